@@ -1,0 +1,152 @@
+// Bit-packs up to 128 numbers into a block.
+//
+// Renumbering gives a posting list long runs of tiny gaps with a few huge ones between them. If the
+// largest gap set the width of its whole block, most of the gain would be lost. So a block has the
+// width that makes it smallest, and stores the bits that don't fit as exceptions:
+//
+//   1 byte     the width, in bits
+//   1 byte     the number of exceptions
+//   1 byte     the width of the exceptions' high bits, if there are any exceptions
+//   1 each     the exceptions' positions
+//   packed     the low bits of every number
+//   packed     the high bits of every exception
+//
+// Packed bits go lowest first, and are padded to a whole byte. The reader has to know the count.
+
+must not panic
+
+pub const capacity = 128
+
+pub type Count = Int where 0 <= it <= capacity
+type Width = Int where 0 <= it <= 64
+
+// A block that has been found in its bytes, which is all that it takes to skip it.
+pub type Block {
+  count: Count,
+  width: Width,
+  high_width: Width,
+  positions: [u8],
+  low_bits: [u8],
+  high_bits: [u8],
+} where positions.size <= capacity, low_bits.size <= 8 * capacity, high_bits.size <= 8 * capacity
+  claim @positions.is_empty() or @width < 64
+  claim every position in @positions { position < @count }
+
+pub fn put(edit out: List<u8>, values: [u64]) {
+  require values.size <= capacity
+
+  (width, high_width) = best_widths(values)
+  var positions = [u8(0); capacity], highs = [u64(0); capacity], exceptions: Count = 0
+  if high_width > 0 and width < 64 {
+    for at, value in values {
+      invariant exceptions <= at
+
+      positions[exceptions] = u8(at)
+      highs[exceptions] = value >> width
+      exceptions += Int(value >> width != 0)
+    }
+  }
+
+  out.extend([u8(width), u8(exceptions)])
+  if exceptions > 0 { out.push(u8(high_width)) }
+  out.extend(positions[..exceptions])
+  pack(edit out, values, width)
+  pack(edit out, highs[..exceptions], high_width)
+}
+
+// Returns the block of `count` numbers at `at` and moves past it, or none if it's malformed.
+pub fn read(bytes: [u8], edit at: Int, count: Count) -> Block? {
+  width = try Width.of(try next_byte(bytes, edit at))
+  exceptions = try Count.of(try next_byte(bytes, edit at))
+  high_width = if exceptions == 0 { 0 } else { try Width.of(try next_byte(bytes, edit at)) }
+  if exceptions > 0 and (high_width == 0 or width + high_width > 64) { return none }
+
+  positions = try next_bytes(bytes, edit at, exceptions)
+  if positions.any(position => position >= count) { return none }
+  low_bits = try next_bytes(bytes, edit at, packed_size(count, width))
+  high_bits = try next_bytes(bytes, edit at, packed_size(exceptions, high_width))
+  Block { count, width, high_width, positions, low_bits, high_bits }
+}
+
+// Writes the block's numbers at the start of `values`.
+pub fn Block.unpack(self, edit values: [u64; capacity]) {
+  each_packed(@low_bits, @count, @width, (at, low) => { values[at] = low })
+  each_packed(@high_bits, @positions.size, @high_width, (at, high) => {
+    values[@positions[at]] |= high <<% @width
+  })
+}
+
+// Returns the widths of the low and the high bits that make the smallest block.
+fn best_widths(values: [u64]) -> (Width, Width) {
+  require values.size <= capacity
+
+  var counts = [u8(0); 65], widest: Width = 0
+  for at, value in values {
+    invariant every count in counts { count <= at }
+
+    counts[value.bit_width()] += 1
+    widest = max(widest, value.bit_width())
+  }
+
+  var best: Width = widest, best_bits = values.size * widest, exceptions = 0
+  for width in reverse 0..widest {
+    exceptions += counts[width + 1]
+    bits = values.size * width + 8 + exceptions * (8 + widest - width)
+    if bits < best_bits { (best, best_bits) = (width, bits) }
+  }
+
+  (best, widest - best)
+}
+
+fn packed_size(count: Count, width: Width) -> Size { (count * width + 7) / 8 }
+
+fn low_mask(width: Width) -> u64 {
+  if width == 64 { ~u64(0) } else { (u64(1) << width) - 1 }
+}
+
+// Appends the low bits of each value.
+fn pack(edit out: List<u8>, values: [u64], width: Width) {
+  mask = low_mask(width)
+  var pending = u64(0), pending_bits = 0
+  for value in values {
+    invariant 0 <= pending_bits < 64
+
+    low = value & mask
+    pending |= low <<% pending_bits
+    pending_bits += width
+    if pending_bits >= 64 {
+      out.put_le64(pending)
+      pending_bits -= 64
+      pending = if pending_bits == 0 { 0 } else { low >> (width - pending_bits) }
+    }
+  }
+
+  for shift in 0..pending_bits by 8 { out.push(u8.wrap(pending >> shift)) }
+}
+
+// Calls visit with the position and the value of each packed number.
+inline fn each_packed(packed: [u8], count: Count, width: Width, visit: fn(Int, u64)) {
+  require packed.size <= 8 * capacity
+
+  // The spare bytes let even the last number be read by whole loads.
+  var padded = [u8(0); 8 * capacity + 9]
+  padded[..packed.size].copy_from(packed)
+  mask = low_mask(width)
+  for at in 0..count {
+    (byte, shift) = (at * width / 8, at * width % 8)
+    var word = padded.load_le64(byte) >> shift
+    if width > 56 and shift > 0 { word |= u64(padded[byte + 8]) <<% (64 - shift) }
+    visit(at, word & mask)
+  }
+}
+
+fn next_byte(bytes: [u8], edit at: Int) -> u8? { (try next_bytes(bytes, edit at, 1))[0] }
+
+// Returns the `size` bytes at `at` and moves past them, or none if the bytes end first.
+pub fn next_bytes(bytes: [u8], edit at: Int, size: Int) -> [u8]? {
+  claim if result is some(found) { found.size == size }
+
+  if at < 0 or size < 0 or size > bytes.size - at { return none }
+  at += size
+  bytes[at - size..at]
+}
