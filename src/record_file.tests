@@ -1,0 +1,29 @@
+import system { FakeDisk }
+
+with Fs, Disk, FileInfo, FileControl = FakeDisk.new()
+
+const samples: List<List<u8>> = [[1, 2, 3], [], [0, 0], [9]]
+
+fn read_back(bytes: [u8]) -> List<List<u8>> {
+  Fs.files["records"] = bytes
+  reader = Reader.of(io.open("records"))
+  List.filled_by(reader.count, position => reader.read(position))
+}
+
+test "records read back" (records: List<List<u8>>) { expect read_back(encode(records)) == records }
+
+test "a flip of any bit is noticed" {
+  for at in 0..encode(samples).size {
+    for bit in 0..8 {
+      var bytes = encode(samples)
+      bytes[at] ^= u8(1) << bit
+      expect read_back(bytes) fails Damaged { file: "records" }
+    }
+  }
+}
+
+test "a file that's too short or too long is noticed" {
+  bytes = encode(samples)
+  for size in 0..bytes.size { expect read_back(bytes[..size]) fails Damaged { .. } }
+  expect read_back(bytes + [0]) fails Damaged { .. }
+}
