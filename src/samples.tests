@@ -3,14 +3,23 @@
 import ./segments { Segment }
 
 // There are only a few, so that generated pictures often share them.
-pub table Tag { cat; dog; ink; oil; sky }
+pub table Tag {
+  cat
+  dog
+  ink
+  oil
+  sky
+}
 
 // The IDs are distinct, and out of order.
 pub fn id_at(position: Int) -> u64 { u64(position * 7919 % 100_003) }
 
 pub fn segment_of(pictures: [List<Tag>], first_position: Int = 0) -> Segment {
   var segment = Segment.new()
-  for at, tags in pictures { segment.add(id_at(first_position + at), tags.map(tag => tag.name)) }
+  for at, tags in pictures {
+    segment.add(id_at(first_position + at), tags.map(tag => tag.name))
+  }
+
   segment
 }
 

@@ -7,11 +7,13 @@ import ./postings { Number }
 pub const max_pictures = 1 << 32
 
 pub type Segment {
-  pub readonly ids: List<Id> = [],                       // the ID of each number
-  pub readonly lists: Map<Text, List<Number>> = Map(),   // the numbers that have each tag
+  pub readonly ids: List<Id> = [],                      // the ID of each number
+  pub readonly lists: Map<Text, List<Number>> = Map(),  // the numbers that have each tag
 }
   claim @ids.size <= max_pictures
-  claim every _, list in @lists { every number in list { number < @ids.size } }
+  claim every _, list in @lists {
+    every number in list { number < @ids.size }
+  }
 
 pub Segment is Equal
 

@@ -1,0 +1,72 @@
+// The folder that holds an index. Only this module writes to it.
+//
+// A segment's file never changes. A writer holds the folder's lock, saves any new segment, saves
+// the manifest, and only then removes the segments that it no longer lists. Readers take no lock.
+
+import bytes
+import io
+import ./manifest { Entry, Manifest }
+import ./record_file { Damaged }
+import ./segment_file { Encoded }
+
+const manifest_name = "manifest"
+
+pub type Store { folder: io.Folder }
+
+pub type FolderProblem = no_index(folder: Text) | has_index(folder: Text)
+
+// Makes an empty index, and its folder if that's missing.
+pub fn create(path: Path) {
+  store = Store { folder: io.Folder.open_or_create(path) }
+  _lock = store.folder.lock()
+
+  // Segments whose manifest was lost would be removed by the new index's first change.
+  if store.folder.list_names().any(name => name == manifest_name or file_of(name) is not none) {
+    fail FolderProblem.has_index(store.folder.name)
+  }
+
+  store.save(Manifest {})
+}
+
+pub fn open_to_read(path: Path) -> Store { Store { folder: io.Folder.open_to_read(path) } }
+pub fn open_to_edit(path: Path) -> Store { Store { folder: io.Folder.open_to_edit(path) } }
+
+fn segment_name(file: Size) -> Text { "{file}.segment" }
+
+fn file_of(name: Str) -> Size? {
+  file = try Size.of(try (try name.strip_suffix(".segment")).parse_digits(10))
+  if segment_name(file) == name { file } else { none }
+}
+
+pub fn Store.load(self) -> Manifest {
+  file = @folder.open(manifest_name) catch io.Error { reason: :missing, .. } {
+    fail FolderProblem.no_index(@folder.name)
+  }
+
+  records = record_file.Reader.of(file)
+  bytes.try_decode<Manifest>(records.read(0)) else fail records.damaged()
+}
+
+fn Store.save(self, manifest: Manifest) {
+  @folder.save(manifest_name, record_file.encode([bytes.encode(manifest)]))
+}
+
+pub fn Store.open_segment(self, entry: Entry) -> segment_file.Reader {
+  segment_file.Reader.of(@folder.open(segment_name(entry.file)), entry.header)
+}
+
+// Changes the manifest, while other writers wait. If `apply` fails, the index stays as it was.
+pub fn Store.change<E>(self, apply: fn(edit Manifest) fails E) {
+  _lock = @folder.lock()
+  var manifest = @load()
+  apply(edit manifest)
+  @save(manifest)
+}
+
+// Saves a segment's file during a change, and returns the number for its entry.
+pub fn Store.save_segment(self, edit manifest: Manifest, segment: Encoded) -> Size {
+  file = manifest.next_file
+  @folder.save(segment_name(file), segment.file)
+  manifest.next_file += 1
+  file
+}
