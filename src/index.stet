@@ -2,6 +2,7 @@
 
 import sorted/numbers
 import ./manifest { Entry }
+import ./marks { Marks }
 import ./number_map { Id }
 import ./postings { Work }
 import ./search { Query }
@@ -9,7 +10,7 @@ import ./segment_file
 import ./segments { Segment }
 import ./store { Store }
 
-pub type IdProblem = already_added(Id)
+pub type IdProblem = already_added(Id) | unknown(Id)
 
 // Adds the pictures as a new segment. If any ID is taken, it adds none of them.
 pub fn add(store: Store, segment: Segment) {
@@ -18,27 +19,50 @@ pub fn add(store: Store, segment: Segment) {
   store.change((edit manifest) => {
     if sorted_ids.is_empty() { return }
     for entry in manifest.entries {
-      each_held(store, entry, sorted_ids, (_, id) => fail IdProblem.already_added(id))
+      if held_in(store, entry, sorted_ids).first() is some((_, id)) {
+        fail IdProblem.already_added(id)
+      }
     }
 
     file = store.save_segment(edit manifest, encoded)
-    manifest.entries.push(Entry { file, header: encoded.header })
+    manifest.entries.push(Entry {
+      file,
+      header: encoded.header,
+      hidden: Marks.new(segment.ids.size),
+    })
   })
 }
 
-// Calls `visit` with the number and the ID of each of these pictures that's in the segment.
-fn each_held<E>(store: Store, entry: Entry, sorted_ids: [Id], visit: fn(Size, Id) fails E) {
+// Hides the pictures, or shows them again. If any ID is unknown, it changes none of them.
+pub fn set_hidden(store: Store, ids: [Id], is_hidden: Bool) {
+  sorted_ids = ids.sorted()
+  store.change((edit manifest) => {
+    var found = Set<Id>()
+    for edit entry in manifest.entries {
+      for (number, id) in held_in(store, entry, sorted_ids) {
+        entry.hidden.set(number, is_hidden)
+        found.add(id)
+      }
+    }
+
+    if ids.first_where(id => not found.has(id)) is some(id) { fail IdProblem.unknown(id) }
+  })
+}
+
+// Returns the number and the ID of each of these pictures that's in the segment.
+fn held_in(store: Store, entry: Entry, sorted_ids: [Id]) -> List<(Size, Id)> {
   // New IDs are usually above all the old ones, and then no map has to be read.
   start = sorted_ids.partition_point(id => id < entry.header.lowest_id)
-  candidates = sorted_ids[start..].first_items(
-    sorted_ids[start..].partition_point(id => id <= entry.header.highest_id)
-  )
+  end = sorted_ids.partition_point(id => id <= entry.header.highest_id)
+  if start >= end { return [] }
 
-  if candidates.is_empty() { return }
-  sought = Set.of(candidates)
+  sought = Set.of(sorted_ids[start..end])
+  var held = List<(Size, Id)>()
   for number, id in store.open_segment(entry).read_ids() {
-    if sought.has(id) { visit(number, id) }
+    if sought.has(id) { held.push((number, id)) }
   }
+
+  held
 }
 
 pub data Found { ids: List<Id> = [], work: Work = Work {} }
@@ -47,7 +71,7 @@ pub data Found { ids: List<Id> = [], work: Work = Work {} }
 pub fn find(store: Store, query: Query) -> Found {
   var found = Found {}
   for entry in store.load().entries {
-    found.ids.append(search.find(store.open_segment(entry), query, edit found.work))
+    found.ids.append(search.find(store.open_segment(entry), entry.hidden, query, edit found.work))
   }
 
   numbers.sort_u64s(edit found.ids)

@@ -19,6 +19,10 @@ type Command =
   | init                              // make an empty index
   | add(file: cli.FileOrDash?)        // add pictures, from lines of "ID TAG..."
   | search(tags: List<Text>, Search)  // print the IDs of the pictures that have all these tags
+  | hide(ids: Ids)                    // leave these pictures out of every search
+  | unhide(ids: Ids)                  // show these pictures again
+
+type Ids = List<u64> where it.size > 0
 
 data Search {
   without: List<Text>,  // leave out the pictures that have this tag
@@ -34,6 +38,8 @@ fn run(folder: Path, command: Command) {
     :init => store.create(folder)
     :add(file) => add(folder, file?.path())
     :search(tags, options) => print_search(folder, tags, options)
+    :hide(ids) => index.set_hidden(store.open_to_edit(folder), ids, true)
+    :unhide(ids) => index.set_hidden(store.open_to_edit(folder), ids, false)
   }
 }
 
@@ -79,6 +85,7 @@ fn main() -> u8 {
       input.BadInput(:bad_id(line)) => report(refused, "line {line} doesn't start with an ID")
       input.BadInput(:repeated(id)) => report(refused, "picture {id} is in the input twice")
       index.IdProblem(:already_added(id)) => report(refused, "picture {id} is already in the index")
+      index.IdProblem(:unknown(id)) => report(refused, "picture {id} isn't in the index")
       segments.TooManyPictures(_) => report(refused, "a segment can't hold over 2^32 pictures")
       store.FolderProblem(:has_index(folder)) => report(refused, "{folder} already has an index")
       store.FolderProblem(:no_index(folder)) => report(unusable, "{folder} has no index")

@@ -51,6 +51,32 @@ test "an add that's refused adds nothing" with scenarios {
   })
 }
 
+test "a hidden picture is in no search until it's unhidden" with scenarios {
+  with_index(() => {
+    expect output_of("hide 30 20 30") == "" and output_of("hide 20") == ""
+    expect output_of("search cat") == "40\n" and output_of("search") == "10\n40\n"
+    expect run_command("art add", input: "20 cat")
+      == failure(1, "picture 20 is already in the index")
+    expect output_of("unhide 20 10") == ""
+    expect output_of("search") == "10\n20\n40\n"
+  })
+}
+
+test "an unknown ID stops a hide from changing anything" with scenarios {
+  with_index(() => {
+    expect run_command("art hide 10 25") == failure(1, "picture 25 isn't in the index")
+    expect output_of("search") == "10\n20\n30\n40\n"
+  })
+}
+
+test "the lowest and the highest ID can be found and hidden" with scenarios {
+  with_index(() => {
+    _ = output_of("add", "18446744073709551615 sky\n0 sky")
+    expect output_of("search sky") == "0\n18446744073709551615\n"
+    expect output_of("hide 0 18446744073709551615") == "" and output_of("search sky") == ""
+  })
+}
+
 test "init never replaces an index, even one that has lost its manifest" with scenarios {
   with_index(() => {
     expect run_command("art init") == failure(1, "art already has an index")
@@ -60,6 +86,7 @@ test "init never replaces an index, even one that has lost its manifest" with sc
   })
 }
 
-test "whatever fails, an add is made whole or not at all" with scenarios {
-  with_index(() => check_all_or_nothing("art add more", reads: ["art search cat"]))
+test "whatever fails, a change is made whole or not at all" with scenarios {
+  command = each("add more", "hide 20 30")
+  with_index(() => check_all_or_nothing("art {command}", reads: ["art search cat"]))
 }

@@ -1,9 +1,11 @@
-// The manifest lists an index's segments. Saving it is what commits a change.
+// The manifest lists an index's segments, and which pictures in each are hidden. Saving it is what
+// commits a change.
 
 import bytes { Bytes }
+import ./marks { Marks }
 import ./segment_file { Header }
 
-pub data Entry { file: Size, header: Header }
+pub data Entry { file: Size, header: Header, hidden: Marks } where hidden.size == header.pictures
 
 pub data Manifest {
   entries: List<Entry> = [],  // oldest first

@@ -1,5 +1,6 @@
 // Searches one segment's file.
 
+import ./marks { Marks }
 import ./number_map { Id, chunk_size }
 import ./postings { Number, Packed, Work }
 import ./segment_file { Reader }
@@ -7,14 +8,15 @@ import ./segment_file { Reader }
 // A picture matches if it has every wanted tag and no unwanted one.
 pub data Query { wanted: List<Text> = [], unwanted: List<Text> = [] }
 
-// Returns the IDs of the pictures that match, in the order of their numbers.
-pub fn find(reader: Reader, query: Query, edit work: Work) -> List<Id> {
+// Returns the IDs of the visible pictures that match, in the order of their numbers.
+pub fn find(reader: Reader, hidden: Marks, query: Query, edit work: Work) -> List<Id> {
   var numbers = intersect(reader, query.wanted, edit work)
   for tag in query.unwanted {
     record = reader.find_list(tag) else continue
     numbers = packed(reader, record).select(numbers, false, edit work) else fail reader.damaged()
   }
 
+  numbers.retain(number => not hidden.has(number))
   ids_of(reader, numbers)
 }
 

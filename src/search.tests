@@ -8,9 +8,16 @@ test "a search agrees with looking at each picture" (
   pictures: List<List<Tag>>,
   wanted: List<Tag>,
   unwanted: List<Tag>,
+  hidden_numbers: List<u8>,
 ) {
   var expected = List<Id>(), work = Work {}
+  var hidden = Marks.new(pictures.size)
   for at, tags in pictures {
+    if hidden_numbers.any(number => number == at) {
+      hidden.set(at, true)
+      continue
+    }
+
     if wanted.all(tag => tags.has(tag)) and not unwanted.any(tag => tags.has(tag)) {
       expected.push(samples.id_at(at))
     }
@@ -21,13 +28,19 @@ test "a search agrees with looking at each picture" (
     unwanted: unwanted.map(tag => "{tag.name}"),
   }
 
-  expect find(segment_file.saved(samples.segment_of(pictures)), query, edit work) == expected
+  expect find(segment_file.saved(samples.segment_of(pictures)), hidden, query, edit work)
+    == expected
 }
 
 test "a search across many blocks and chunks" {
   reader = segment_file.saved(samples.multiples(5000, tags: 7))
   var work = Work {}
-  found = find(reader, Query { wanted: ["by2", "by7", "by3"], unwanted: ["by5", "no"] }, edit work)
+  found = find(
+    reader,
+    Marks.new(5000),
+    Query { wanted: ["by2", "by7", "by3"], unwanted: ["by5", "no"] },
+    edit work,
+  )
   matching = List.filled_by(5000, at => at).filter(at => at % 42 == 0 and at % 5 != 0)
   expect found == matching.map(at => samples.id_at(at))
 }
@@ -35,7 +48,11 @@ test "a search across many blocks and chunks" {
 test "a rare tag lets the search skip most of a common one" {
   var segment = samples.multiples(1280, tags: 1), work = Work {}
   segment.add(500_000, ["by1", "rare"])
-  expect find(segment_file.saved(segment), Query { wanted: ["by1", "rare"] }, edit work)
-    == [500_000]
+  expect find(
+    segment_file.saved(segment),
+    Marks.new(1281),
+    Query { wanted: ["by1", "rare"] },
+    edit work,
+  ) == [500_000]
   expect work == Work { blocks: 12, unpacked: 2 }
 }

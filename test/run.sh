@@ -20,3 +20,5 @@ echo '20 cat oil' | expect 0 'added 1 picture' add
 expect 1 'pictag: picture 30 is already in the index' add pictures
 expect 0 '20 30' search cat
 expect 0 '10' search ink --without cat
+expect 0 '' hide 30
+expect 0 '20' search cat
