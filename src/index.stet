@@ -69,11 +69,13 @@ pub data Found { ids: List<Id> = [], work: Work = Work {} }
 
 // The IDs are sorted, so that not even their order depends on the numbering.
 pub fn find(store: Store, query: Query) -> Found {
-  var found = Found {}
-  for entry in store.load().entries {
-    found.ids.append(search.find(store.open_segment(entry), entry.hidden, query, edit found.work))
-  }
+  store.view(manifest => {
+    var found = Found {}
+    for entry in manifest.entries {
+      found.ids.append(search.find(store.open_segment(entry), entry.hidden, query, edit found.work))
+    }
 
-  numbers.sort_u64s(edit found.ids)
-  found
+    numbers.sort_u64s(edit found.ids)
+    found
+  })
 }

@@ -7,6 +7,7 @@ import io
 import system
 import ./index
 import ./input
+import ./merge
 import ./record_file
 import ./search { Query }
 import ./segments
@@ -21,6 +22,7 @@ type Command =
   | search(tags: List<Text>, Search)  // print the IDs of the pictures that have all these tags
   | hide(ids: Ids)                    // leave these pictures out of every search
   | unhide(ids: Ids)                  // show these pictures again
+  | merge(Merge)                      // merge segments into one
 
 type Ids = List<u64> where it.size > 0
 
@@ -30,8 +32,15 @@ data Search {
   explain: Bool,        // say on standard error how many blocks were skipped
 }
 
+data Merge {
+  newest: SegmentCount?,  // merge only the newest N segments
+}
+
+type SegmentCount = Size where it > 0
+
 Options is cli.Cli { folder as "INDEX", command as "COMMAND" }
 Search is cli.Cli { without as "--without TAG" }
+Merge is cli.Cli { newest as "--newest N" }
 
 fn run(folder: Path, command: Command) {
   match command {
@@ -40,6 +49,7 @@ fn run(folder: Path, command: Command) {
     :search(tags, options) => print_search(folder, tags, options)
     :hide(ids) => index.set_hidden(store.open_to_edit(folder), ids, true)
     :unhide(ids) => index.set_hidden(store.open_to_edit(folder), ids, false)
+    :merge(options) => print_merge(folder, options)
   }
 }
 
@@ -68,6 +78,16 @@ fn print_search(folder: Path, tags: List<Text>, options: Search) {
   }
 }
 
+fn print_merge(folder: Path, options: Merge) {
+  merged = merge.run(store.open_to_edit(folder), options.newest) else {
+    Console.print("there is nothing to merge")
+    return
+  }
+
+  segment_count = merged.segments.with_noun("segment", "segments")
+  Console.print("merged {segment_count} with {merged.pictures.with_noun("picture", "pictures")}")
+}
+
 // The exit codes. 2 is also for a wrong command line.
 const refused = 1
 const unusable = 2
@@ -86,6 +106,7 @@ fn main() -> u8 {
       input.BadInput(:repeated(id)) => report(refused, "picture {id} is in the input twice")
       index.IdProblem(:already_added(id)) => report(refused, "picture {id} is already in the index")
       index.IdProblem(:unknown(id)) => report(refused, "picture {id} isn't in the index")
+      merge.Overtaken(_) => report(refused, "another merge finished first")
       segments.TooManyPictures(_) => report(refused, "a segment can't hold over 2^32 pictures")
       store.FolderProblem(:has_index(folder)) => report(refused, "{folder} already has an index")
       store.FolderProblem(:no_index(folder)) => report(unusable, "{folder} has no index")

@@ -1,6 +1,6 @@
 // These tests run the real main on a simulated machine.
 
-import server/scenarios { CommandResult, check_all_or_nothing, run_command }
+import server/scenarios { CommandResult, check_all_or_nothing, check_concurrent, run_command }
 
 // Runs a command on the index "art", and returns what it printed. It has to succeed.
 fn output_of(command: Str, input: Str = "") -> Text {
@@ -11,6 +11,10 @@ fn output_of(command: Str, input: Str = "") -> Text {
 
 fn failure(exit_code: Int, message: Str) -> CommandResult {
   CommandResult { exit_code, stderr: "pictag: {message}\n" }
+}
+
+fn segment_files() -> List<Int> {
+  List.filled_by(9, n => n).filter(n => scenarios.read_file_bytes("art/{n}.segment") is not none)
 }
 
 // Runs a scene on an index of two segments.
@@ -77,6 +81,27 @@ test "the lowest and the highest ID can be found and hidden" with scenarios {
   })
 }
 
+test "a merge leaves one segment, and the same results" with scenarios {
+  with_index(() => {
+    _ = output_of("hide 40")
+    expect output_of("merge").starts_with("merged 2 segments with 4 pictures\n")
+    expect output_of("search cat") == "20\n30\n"
+    expect segment_files() == [3]
+    expect output_of("unhide 40") == "" and output_of("search cat") == "20\n30\n40\n"
+  })
+}
+
+test "--newest leaves the older segments alone" with scenarios {
+  with_index(() => {
+    _ = output_of("add more")
+    expect output_of("merge --newest 2").starts_with("merged 2 segments with 3 pictures\n")
+    expect segment_files() == [1, 4] and output_of("search cat") == "20\n30\n40\n50\n"
+    expect run_command("art merge --newest 0").exit_code == 2
+    expect run_command("empty init").exit_code == 0
+    expect run_command("empty merge") == CommandResult { stdout: "there is nothing to merge\n" }
+  })
+}
+
 test "init never replaces an index, even one that has lost its manifest" with scenarios {
   with_index(() => {
     expect run_command("art init") == failure(1, "art already has an index")
@@ -87,6 +112,22 @@ test "init never replaces an index, even one that has lost its manifest" with sc
 }
 
 test "whatever fails, a change is made whole or not at all" with scenarios {
-  command = each("add more", "hide 20 30")
+  command = each("add more", "hide 20 30", "merge")
   with_index(() => check_all_or_nothing("art {command}", reads: ["art search cat"]))
+}
+
+table Concurrent | arguments: Str {
+  add            | "art add more"
+  hide           | "art hide 20 30"
+  merge          | "art merge"
+  search         | "art search cat"
+}
+
+test "two commands at once act as if one ran after the other" with scenarios {
+  (first, second) = (each(Concurrent.all), each(Concurrent.all))
+  with_index(
+    () => check_concurrent(first.arguments, second.arguments, reads: ["art search cat"], busy: [
+      "another merge",
+    ])
+  )
 }

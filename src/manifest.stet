@@ -13,3 +13,5 @@ pub data Manifest {
 }
 
 pub Manifest is Bytes { is_saved = true }
+
+pub fn Manifest.files(self) -> List<Size> { @entries.map(entry => entry.file) }

@@ -29,6 +29,19 @@ pub fn Marks.set(edit self, number: Size, is_marked: Bool) {
   @bits[number / 8] = with_bit(@bits[number / 8], number % 8, is_marked)
 }
 
+// Adds the other segment's marks after these.
+pub fn Marks.append(edit self, other: Marks) {
+  claim @size == old @size + other.size
+  claim every number in 0..@size {
+    @has(number) == ((old self).has(number) or other.has(number - old @size))
+  }
+
+  offset = @size
+  @size += other.size
+  @bits.grow_to((@size + 7) / 8, 0)
+  for number in 0..other.size { @set(offset + number, other.has(number)) }
+}
+
 pub fn Marks.count(self) -> Int { @bits.sum(byte => u64(byte).count_ones()) }
 
 type Bit = Int where 0 <= it < 8

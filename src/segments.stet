@@ -29,6 +29,16 @@ pub fn Segment.of(take ids: List<Id>, take lists: Map<Text, List<Number>>) -> Se
   Segment { ids, lists }
 }
 
+pub spec fn Segment.has_tag(self, number: Int, tag: Text) -> Bool { holds(@lists, tag, number) }
+
+spec fn holds(lists: Map<Text, List<Number>>, tag: Text, number: Int) -> Bool {
+  lists.get(tag) is some(list) and is_in(list, number)
+}
+
+spec fn is_in(list: [Number], number: Int) -> Bool {
+  0 <= number < max_pictures and list.has(Number(number))
+}
+
 // Gives the picture the next number. A tag that's repeated counts once.
 pub fn Segment.add(edit self, id: Id, tags: [Str]) {
   number = Number.of(@ids.size) else fail TooManyPictures {}
@@ -36,5 +46,49 @@ pub fn Segment.add(edit self, id: Id, tags: [Str]) {
   for tag in tags {
     edit list = @lists.get_or_insert(tag, [])
     if list.last() != number { list.push(number) }
+  }
+}
+
+// Adds the other segment's pictures after these, in their order.
+pub fn Segment.append(edit self, other: Segment) {
+  claim fails == (old @ids.size + other.ids.size > max_pictures)
+  claim if succeeds { @ids == old @ids + other.ids }
+  claim if succeeds {
+    every tag: Text, number: Int {
+      @has_tag(number, tag)
+        == ((old self).has_tag(number, tag) or other.has_tag(number - old @ids.size, tag))
+    }
+  }
+
+  offset = @ids.size
+  if offset + other.ids.size > max_pictures { fail TooManyPictures {} }
+  @ids.extend(other.ids)
+  for tag, list in other.lists {
+    invariant @ids == old @ids + other.ids
+    invariant every _, kept in @lists {
+      every number in kept { number < @ids.size }
+    }
+
+    invariant every name: Text, number: Int {
+      holds(@lists, name, number)
+        == (holds(old @lists, name, number)
+          or (not _rest.has(name) and holds(other.lists, name, number - offset)))
+    }
+
+    append_shifted(edit @lists.get_or_insert(tag, []), list, offset)
+  }
+}
+
+fn append_shifted(edit list: List<Number>, more: [Number], offset: Size) {
+  claim every number: Int {
+    is_in(list, number) == (is_in(old list, number) or is_in(more, number - offset))
+  }
+
+  for at, number in more {
+    invariant every n: Int {
+      is_in(list, n) == (is_in(old list, n) or is_in(more[..at], n - offset))
+    }
+
+    list.push(Number(offset + number))
   }
 }

@@ -8,6 +8,7 @@ import io
 import ./manifest { Entry, Manifest }
 import ./record_file { Damaged }
 import ./segment_file { Encoded }
+import ./segments { TooManyPictures }
 
 const manifest_name = "manifest"
 
@@ -38,7 +39,7 @@ fn file_of(name: Str) -> Size? {
   if segment_name(file) == name { file } else { none }
 }
 
-pub fn Store.load(self) -> Manifest {
+fn Store.load(self) -> Manifest {
   file = @folder.open(manifest_name) catch io.Error { reason: :missing, .. } {
     fail FolderProblem.no_index(@folder.name)
   }
@@ -55,12 +56,40 @@ pub fn Store.open_segment(self, entry: Entry) -> segment_file.Reader {
   segment_file.Reader.of(@folder.open(segment_name(entry.file)), entry.header)
 }
 
+// Reads the index as it was at one moment. If a merge removes a segment before `look` has opened
+// it, `look` starts again with the new manifest.
+pub fn Store.view<T: Owned>(
+  self,
+  look: fn(Manifest) -> T fails io.Error | Damaged | TooManyPictures,
+) -> T {
+  var manifest = @load()
+  loop {
+    return look(manifest) catch io.Error { reason: :missing, path, .. } {
+      latest = @load()
+      if latest.files() == manifest.files() { fail Damaged { file: path } }
+      manifest = latest
+      continue
+    }
+  }
+}
+
 // Changes the manifest, while other writers wait. If `apply` fails, the index stays as it was.
 pub fn Store.change<E>(self, apply: fn(edit Manifest) fails E) {
   _lock = @folder.lock()
   var manifest = @load()
   apply(edit manifest)
   @save(manifest)
+
+  // The change is made, so this can't fail the command. The next change will try again.
+  @remove_unlisted(manifest) catch e { Log.line("pictag: an unused file is left over: {e}") }
+}
+
+// Removes the segments that were merged, and any whose command was interrupted.
+fn Store.remove_unlisted(self, manifest: Manifest) {
+  listed = Set.of(manifest.files())
+  for name in @folder.list_names() {
+    if file_of(name) is some(file) and not listed.has(file) { @folder.remove(name) }
+  }
 }
 
 // Saves a segment's file during a change, and returns the number for its entry.
