@@ -3,6 +3,7 @@
 // It takes the same room on disk whichever bits are set, so renumbering can't make it larger.
 
 import bytes { Bytes }
+import ./order { Order }
 
 pub type Marks { pub readonly size: Size, bits: List<u8> }
   claim @bits.size == (@size + 7) / 8
@@ -40,6 +41,17 @@ pub fn Marks.append(edit self, other: Marks) {
   @size += other.size
   @bits.grow_to((@size + 7) / 8, 0)
   for number in 0..other.size { @set(offset + number, other.has(number)) }
+}
+
+// Each picture keeps its mark under its new number.
+pub fn Marks.renumbered(self, order: Order) -> Marks {
+  require order.size() == @size
+  claim result.size == @size
+  claim every number in 0..@size { result.has(number) == @has(order.old_numbers[number]) }
+
+  var moved = Marks.new(@size)
+  for number, old_number in order.old_numbers { moved.set(number, @has(old_number)) }
+  moved
 }
 
 pub fn Marks.count(self) -> Int { @bits.sum(byte => u64(byte).count_ones()) }

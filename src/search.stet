@@ -2,11 +2,51 @@
 
 import ./marks { Marks }
 import ./number_map { Id, chunk_size }
+import ./order { Order }
 import ./postings { Number, Packed, Work }
 import ./segment_file { Reader }
+import ./segments { Segment }
 
 // A picture matches if it has every wanted tag and no unwanted one.
 pub data Query { wanted: List<Text> = [], unwanted: List<Text> = [] }
+
+// What a search is meant to find. The tests compare `find` with the same rule.
+spec fn is_match(segment: Segment, hidden: Marks, query: Query, number: Int) -> Bool {
+  not hidden.has(number)
+    and (every tag in query.wanted { segment.has_tag(number, tag) })
+    and (every tag in query.unwanted { not segment.has_tag(number, tag) })
+}
+
+spec fn is_result(segment: Segment, hidden: Marks, query: Query, id: Id) -> Bool {
+  any number in 0..segment.ids.size {
+    segment.ids[number] == id and is_match(segment, hidden, query, number)
+  }
+}
+
+// No order can add a picture to a search's results, or take one away.
+pub proof fn renumbering_keeps_results(
+  segment: Segment,
+  hidden: Marks,
+  order: Order,
+  query: Query,
+  id: Id,
+) {
+  require order.size() == segment.ids.size, hidden.size == segment.ids.size
+  claim is_result(segment.renumbered(order), hidden.renumbered(order), query, id)
+    == is_result(segment, hidden, query, id)
+
+  (moved, moved_hidden) = (segment.renumbered(order), hidden.renumbered(order))
+  prove every number in 0..order.size() {
+    is_match(moved, moved_hidden, query, number)
+      == is_match(segment, hidden, query, order.old_numbers[number])
+  }
+
+  prove every number in 0..order.size() {
+    moved.ids[order.new_numbers[number]] == segment.ids[number]
+      and is_match(moved, moved_hidden, query, order.new_numbers[number])
+        == is_match(segment, hidden, query, number)
+  }
+}
 
 // Returns the IDs of the visible pictures that match, in the order of their numbers.
 pub fn find(reader: Reader, hidden: Marks, query: Query, edit work: Work) -> List<Id> {

@@ -1,3 +1,4 @@
+import random
 import system { FakeDisk }
 import ./samples { Tag }
 import ./segment_file
@@ -55,4 +56,24 @@ test "a rare tag lets the search skip most of a common one" {
     edit work,
   ) == [500_000]
   expect work == Work { blocks: 12, unpacked: 2 }
+}
+
+test "a search of a renumbered file finds the same pictures" (
+  pictures: List<List<Tag>>,
+  wanted: Tag,
+  unwanted: Tag,
+  seed: u8,
+) {
+  segment = samples.segment_of(pictures)
+  var rng = random.new(seed), hidden = Marks.new(pictures.size), work = Work {}
+  var shuffled = List.filled_by(pictures.size, at => Number(at))
+  rng.shuffle(edit shuffled)
+  for number in 0..pictures.size { hidden.set(number, rng.chance(0.3)) }
+  order = Order.of(shuffled) else panic("a shuffle is an order")
+
+  query = Query { wanted: [wanted.name], unwanted: [unwanted.name] }
+  before = find(segment_file.saved(segment), hidden, query, edit work)
+  after =
+    find(segment_file.saved(segment.renumbered(order)), hidden.renumbered(order), query, edit work)
+  expect after.sorted() == before.sorted()
 }

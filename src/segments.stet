@@ -1,6 +1,8 @@
 // A segment in memory: some pictures, and the posting lists of their tags.
 
+import sorted/numbers
 import ./number_map { Id }
+import ./order { Order }
 import ./postings { Number }
 
 // A picture's number has 32 bits.
@@ -91,4 +93,46 @@ fn append_shifted(edit list: List<Number>, more: [Number], offset: Size) {
 
     list.push(Number(offset + number))
   }
+}
+
+// Each picture keeps its ID and its tags under its new number.
+pub fn Segment.renumbered(self, order: Order) -> Segment {
+  require order.size() == @ids.size
+  claim result.ids.size == @ids.size
+  claim every number in 0..@ids.size { result.ids[number] == @ids[order.old_numbers[number]] }
+  claim every tag: Text {
+    every number in 0..@ids.size {
+      result.has_tag(number, tag) == @has_tag(order.old_numbers[number], tag)
+    }
+  }
+
+  var lists = Map<Text, List<Number>>()
+  for tag, list in @lists {
+    invariant every _, done in lists {
+      every number in done { number < @ids.size }
+    }
+
+    invariant every name: Text {
+      every number in 0..@ids.size {
+        holds(lists, name, number)
+          == (not _rest.has(name) and holds(@lists, name, order.old_numbers[number]))
+      }
+    }
+
+    lists[tag] = renumbered_list(list, order)
+  }
+
+  Segment { ids: order.old_numbers.map(number => @ids[number]), lists }
+}
+
+fn renumbered_list(list: [Number], order: Order) -> List<Number> {
+  proved require every number in list { number < order.size() }
+  claim result.is_sorted() and every number in result { number < order.size() }
+  claim every number in 0..order.size() {
+    is_in(result, number) == is_in(list, order.old_numbers[number])
+  }
+
+  var moved = list.map(number => order.new_numbers[number])
+  numbers.sort_u32s(edit moved)
+  moved
 }
