@@ -22,7 +22,7 @@ type Command =
   | search(tags: List<Text>, Search)  // print the IDs of the pictures that have all these tags
   | hide(ids: Ids)                    // leave these pictures out of every search
   | unhide(ids: Ids)                  // show these pictures again
-  | merge(Merge)                      // merge segments into one
+  | merge(Merge)                      // merge segments, and renumber them if that saves space
 
 type Ids = List<u64> where it.size > 0
 
@@ -86,6 +86,17 @@ fn print_merge(folder: Path, options: Merge) {
 
   segment_count = merged.segments.with_noun("segment", "segments")
   Console.print("merged {segment_count} with {merged.pictures.with_noun("picture", "pictures")}")
+  outcome = merged.outcome
+  print_sizes("original order", outcome.original)
+  print_sizes("new order", outcome.reordered)
+  kept = if outcome.is_renumbered { "new" } else { "original" }
+  Console.print("kept the {kept} order, saving {outcome.saved} bytes")
+}
+
+fn print_sizes(label: Str, sizes: merge.Sizes) {
+  Console.print(
+    "{label}: {sizes.total} bytes (posting lists {sizes.lists}, number map {sizes.map})"
+  )
 }
 
 // The exit codes. 2 is also for a wrong command line.

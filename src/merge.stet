@@ -1,10 +1,12 @@
-// Merges segments into one.
+// Merges segments into one, and renumbers its pictures if that makes it smaller.
 //
 // The slow part, `prepare`, holds no lock, so pictures can be added and hidden while it runs. It
 // never looks at what's hidden. `commit` takes that from the manifest as it is by then.
 
+import ./bisection
 import ./manifest { Entry }
 import ./marks { Marks }
+import ./order { Order }
 import ./segment_file { Encoded }
 import ./segments { Segment }
 import ./store { Store }
@@ -12,15 +14,27 @@ import ./store { Store }
 // Another merge has replaced some of this one's segments.
 pub data Overtaken {}
 
-pub data Report { segments: Size, pictures: Size }
+// The bytes in a segment's whole file, and how many of them are posting lists and the number map.
+pub data Sizes { total: Size, lists: Size, map: Size }
 
-type Prepared { sources: List<Size>, encoded: Encoded }
+pub data Outcome { original: Sizes, reordered: Sizes, is_renumbered: Bool, saved: Size }
+
+pub data Report { segments: Size, pictures: Size, outcome: Outcome }
+
+// What a merge will write. It has an order only if it renumbers.
+type Choice { segment: Segment, encoded: Encoded, order: Order?, outcome: Outcome }
+
+type Prepared { sources: List<Size>, choice: Choice }
 
 // Merges the newest segments, or else all of them. Returns none if the index is empty.
 pub fn run(store: Store, newest: Size?) -> Report? {
   prepared = try prepare(store, newest)
   commit(store, prepared)
-  Report { segments: prepared.sources.size, pictures: prepared.encoded.header.pictures }
+  Report {
+    segments: prepared.sources.size,
+    pictures: prepared.choice.segment.ids.size,
+    outcome: prepared.choice.outcome,
+  }
 }
 
 fn prepare(store: Store, newest: Size?) -> Prepared? {
@@ -32,21 +46,101 @@ fn prepare(store: Store, newest: Size?) -> Prepared? {
   })
 
   if sources.is_empty() { return none }
-  Prepared { sources, encoded: segment_file.encode(joined) }
+  order = Order.of(bisection.propose(joined)) else panic("bisection places every picture once")
+  Prepared { sources, choice: choose(joined, order) }
+}
+
+// Encodes the segment in both orders, and keeps the new one only if its whole file is smaller.
+fn choose(take joined: Segment, take proposed: Order) -> Choice {
+  spec original_size = segment_file.encode(old joined).file.size
+  spec reordered_size = segment_file.encode((old joined).renumbered(old proposed)).file.size
+  claim result.order == if reordered_size < original_size { some(old proposed) } else { none }
+  claim identical(
+    result.segment,
+    if result.order is some(order) { (old joined).renumbered(order) } else { old joined },
+  )
+  claim result.encoded == segment_file.encode(result.segment)
+  claim result.outcome.is_renumbered == (result.order is not none)
+  claim result.outcome.saved == original_size - result.encoded.file.size
+
+  // Whatever order is proposed, trying it never costs disk space.
+  claim result.encoded.file.size <= original_size
+
+  renumbered = joined.renumbered(proposed)
+  (original, reordered) = (segment_file.encode(joined), segment_file.encode(renumbered))
+  saved = original.file.size - reordered.file.size
+  outcome = Outcome {
+    original: sizes(original),
+    reordered: sizes(reordered),
+    is_renumbered: saved > 0,
+    saved: max(saved, 0),
+  }
+
+  if outcome.is_renumbered {
+    Choice { segment: renumbered, encoded: reordered, order: proposed, outcome }
+  } else {
+    Choice { segment: joined, encoded: original, order: none, outcome }
+  }
+}
+
+fn sizes(encoded: Encoded) -> Sizes {
+  Sizes { total: encoded.file.size, lists: encoded.list_bytes, map: encoded.map_bytes }
 }
 
 fn commit(store: Store, prepared: Prepared) {
+  choice = prepared.choice
   store.change((edit manifest) => {
     files = manifest.files()
     start = files.find(prepared.sources[0]) else fail Overtaken {}
     end = start + prepared.sources.size
     if files.slice(start, end) != prepared.sources[..] { fail Overtaken {} }
 
-    var hidden = Marks.new(0)
-    for source in manifest.entries[start..end] { hidden.append(source.hidden) }
-    file = store.save_segment(edit manifest, prepared.encoded)
-    manifest.entries.replace_range(start, end, [
-      Entry { file, header: prepared.encoded.header, hidden },
-    ])
+    hidden = carry_hidden(manifest.entries[start..end], choice.order)
+    file = store.save_segment(edit manifest, choice.encoded)
+    entry = Entry { file, header: choice.encoded.header, hidden }
+
+    // The sources are about to be removed, and then a slip in the encoder couldn't be undone.
+    if store.open_segment(entry).read_segment() != choice.segment {
+      panic("a merged segment reads back as it was written")
+    }
+
+    manifest.entries.replace_range(start, end, [entry])
   })
+}
+
+// Where a source's pictures start, with the sources end to end.
+spec fn offset_of(sources: [Entry], source: Int) -> Int {
+  sources[..source].sum(entry => entry.hidden.size)
+}
+
+spec fn new_number(order: Order?, number: Int) -> Int {
+  if order is some(known) and known.new_numbers.get(number) is some(moved) { moved } else { number }
+}
+
+// Each picture is hidden under its new number exactly if it was under its old one.
+fn carry_hidden(sources: [Entry], order: Order?) -> Marks {
+  claim every source, entry in sources {
+    every number in 0..entry.hidden.size {
+      result.has(new_number(order, offset_of(sources, source) + number)) == entry.hidden.has(number)
+    }
+  }
+
+  var joined = Marks.new(0)
+  for done, next in sources {
+    invariant joined.size == offset_of(sources, done)
+    invariant every source in 0..done {
+      0 <= offset_of(sources, source)
+        and offset_of(sources, source) + sources[source].hidden.size <= joined.size
+    }
+
+    invariant every source in 0..done {
+      every number in 0..sources[source].hidden.size {
+        joined.has(offset_of(sources, source) + number) == sources[source].hidden.has(number)
+      }
+    }
+
+    joined.append(next.hidden)
+  }
+
+  if order is some(known) { joined.renumbered(known) } else { joined }
 }

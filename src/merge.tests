@@ -1,0 +1,96 @@
+import io
+import splitmix
+import system { FakeDisk }
+import ./index
+import ./number_map { Id }
+import ./search { Query }
+import ./store as stores
+
+with Fs, Disk, FileInfo, FileControl = FakeDisk.new()
+
+const theme_tags = 12
+
+// Even and odd IDs have different themes, so sorting them apart pays.
+fn themed(ids: [Id]) -> Segment {
+  var segment = Segment.new()
+  for id in ids {
+    tags = List.filled_by(theme_tags, n => "theme{id % 2}_{n}")
+    segment.add(id, tags.map(tag => tag[..]))
+  }
+
+  segment
+}
+
+fn id_range(from: Int, to: Int) -> List<Id> { List.filled_by(to - from, at => Id(from + at)) }
+
+fn index_of(segments: [Segment], name: Str = "art") -> Store {
+  stores.create("./{name}")
+  store = stores.open_to_edit("./{name}")
+  for segment in segments { index.add(store, segment) }
+  store
+}
+
+fn found(store: Store, wanted: List<Text> = []) -> List<Id> {
+  index.find(store, Query { wanted }).ids
+}
+
+fn folder_size(name: Str) -> Int { io.list("./{name}").sum(entry => entry.stat.size) }
+
+fn merged(store: Store) -> Outcome { (run(store, none) else panic("there are segments")).outcome }
+
+test "the reported saving is the difference between the folders on disk" {
+  hidden = id_range(20, 60)
+  store = index_of([themed(id_range(0, 150)), themed(id_range(150, 400))])
+  index.set_hidden(store, hidden, true)
+  outcome = merged(store)
+
+  unmerged = index_of([themed(id_range(0, 400))], "plain")
+  index.set_hidden(unmerged, hidden, true)
+  expect outcome.is_renumbered and outcome.saved > 0
+  expect outcome.saved == folder_size("plain") - folder_size("art")
+  expect found(store, ["theme1_0"]) == found(unmerged, ["theme1_0"])
+}
+
+test "the original order is kept if the number map eats up what the lists save" {
+  var segment = Segment.new()
+  for id in id_range(0, 400) {
+    segment.add(id, if splitmix.mix(id) % 2 == 0 { ["cat"] } else { ["dog"][..0] })
+  }
+
+  outcome = merged(index_of([segment]))
+  expect outcome.reordered.lists < outcome.original.lists
+  expect outcome.reordered.total > outcome.original.total
+  expect not outcome.is_renumbered and outcome.saved == 0
+  expect io.read("art/2.segment") == segment_file.encode(segment).file
+}
+
+test "a tie keeps the original order" {
+  choice = choose(themed([1, 3]), Order.of([1, 0]) else panic("it's an order"))
+  expect choice.outcome.original.total == choice.outcome.reordered.total
+  expect choice.order is none and choice.segment.ids == [1, 3]
+}
+
+test "what's hidden, unhidden and added during a merge survives its renumbering" {
+  store = index_of([themed(id_range(0, 150)), themed(id_range(150, 400))])
+  index.set_hidden(store, [3, 4], true)
+
+  prepared = prepare(store, none) else panic("there are segments")
+  index.set_hidden(store, [1, 149, 150, 398], true)
+  index.set_hidden(store, [4], false)
+  index.add(store, themed([400, 401]))
+  index.set_hidden(store, [401], true)
+  commit(store, prepared)
+
+  expected = id_range(0, 402).filter(id => id is not (1 | 3 | 149 | 150 | 398 | 401))
+  expect prepared.choice.outcome.is_renumbered and found(store) == expected
+  expect found(store, ["theme1_0"]) == expected.filter(id => id % 2 == 1)
+}
+
+test "a merge that was overtaken changes nothing" {
+  store = index_of([themed([1]), themed([2])])
+  prepared = prepare(store, none) else panic("there are segments")
+  _ = run(store, each(1, 2))
+  before = io.read("art/manifest")
+  expect commit(store, prepared) fails Overtaken {}
+  expect io.read("art/manifest") == before and found(store) == [1, 2]
+}
