@@ -8,7 +8,7 @@ import ./postings { Work }
 import ./search { Query }
 import ./segment_file
 import ./segments { Segment }
-import ./store { Store }
+import ./store { Store, segment_name }
 
 pub type IdProblem = already_added(Id) | unknown(Id)
 
@@ -77,5 +77,24 @@ pub fn find(store: Store, query: Query) -> Found {
 
     numbers.sort_u64s(edit found.ids)
     found
+  })
+}
+
+pub data SegmentStats { name: Text, pictures: Size, hidden: Int, tags: Size, bytes: Size }
+
+pub fn stats(store: Store) -> List<SegmentStats> {
+  store.view(manifest => manifest.entries.map(entry => SegmentStats {
+    name: segment_name(entry.file),
+    pictures: entry.header.pictures,
+    hidden: entry.hidden.count(),
+    tags: entry.header.tags,
+    bytes: store.open_segment(entry).file_size(),
+  }))
+}
+
+// Reads the whole index, and fails if any of it is damaged.
+pub fn check(store: Store) {
+  store.view(manifest => {
+    for entry in manifest.entries { _ = store.open_segment(entry).read_segment() }
   })
 }

@@ -23,6 +23,8 @@ type Command =
   | hide(ids: Ids)                    // leave these pictures out of every search
   | unhide(ids: Ids)                  // show these pictures again
   | merge(Merge)                      // merge segments, and renumber them if that saves space
+  | stats                             // list the segments, oldest first
+  | check                             // read every file, to look for damage
 
 type Ids = List<u64> where it.size > 0
 
@@ -50,6 +52,11 @@ fn run(folder: Path, command: Command) {
     :hide(ids) => index.set_hidden(store.open_to_edit(folder), ids, true)
     :unhide(ids) => index.set_hidden(store.open_to_edit(folder), ids, false)
     :merge(options) => print_merge(folder, options)
+    :stats => print_stats(folder)
+    :check => {
+      index.check(store.open_to_read(folder))
+      Console.print("no damage found")
+    }
   }
 }
 
@@ -99,6 +106,13 @@ fn print_sizes(label: Str, sizes: merge.Sizes) {
   )
 }
 
+fn print_stats(folder: Path) {
+  for segment in index.stats(store.open_to_read(folder)) {
+    counts = "pictures {segment.pictures}, hidden {segment.hidden}, tags {segment.tags}"
+    Console.print("{segment.name}: {counts}, bytes {segment.bytes}")
+  }
+}
+
 // The exit codes. 2 is also for a wrong command line.
 const refused = 1
 const unusable = 2
@@ -122,7 +136,7 @@ fn main() -> u8 {
       store.FolderProblem(:has_index(folder)) => report(refused, "{folder} already has an index")
       store.FolderProblem(:no_index(folder)) => report(unusable, "{folder} has no index")
       io.Error(error) => report(unusable, error.unquoted())
-      record_file.Damaged(damage) => report(damaged, "{damage.file} is damaged")
+      record_file.Damaged(damage) => report(damaged, "{damage.file} is damaged or missing")
     }
   }
 

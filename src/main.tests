@@ -102,6 +102,46 @@ test "--newest leaves the older segments alone" with scenarios {
   })
 }
 
+fn contents(path: Str) -> List<u8> {
+  scenarios.read_file_bytes(path) else panic("the file is there")
+}
+
+test "stats lists the segments" with scenarios {
+  with_index(() => {
+    _ = output_of("hide 40")
+    expect output_of("stats").lines() == [
+      "1.segment: pictures 2, hidden 0, tags 3, bytes {contents("art/1.segment").size}",
+      "2.segment: pictures 2, hidden 1, tags 4, bytes {contents("art/2.segment").size}",
+    ]
+  })
+}
+
+test "check finds damage to any byte, and a search is right or says so" with scenarios {
+  path = each("art/manifest", "art/2.segment")
+  with_index(() => {
+    expect output_of("hide 20") == "" and output_of("check") == "no damage found\n"
+    (intact, refusal) = (contents(path), failure(3, "{path} is damaged or missing"))
+    for at in 0..intact.size {
+      var changed = copy intact
+      changed[at] ^= u8(1) << (at % 8)
+      scenarios.write_file(path, changed)
+      expect run_command("art check") == refusal and run_command("art merge") == refusal
+
+      // A search doesn't read other tags' lists.
+      result = run_command("art search cat")
+      expect result == refusal or result == CommandResult { stdout: "30\n40\n" }
+    }
+  })
+}
+
+test "a missing segment is reported" with scenarios {
+  command = each("search cat", "hide 10", "merge", "stats", "check")
+  with_index(() => {
+    scenarios.remove_file("art/1.segment")
+    expect run_command("art {command}") == failure(3, "art/1.segment is damaged or missing")
+  })
+}
+
 test "init never replaces an index, even one that has lost its manifest" with scenarios {
   with_index(() => {
     expect run_command("art init") == failure(1, "art already has an index")

@@ -15,10 +15,10 @@ const magic: [u8; 8] = ['P', 'I', 'C', 'T', 'A', 'G', 0, 1]
 const head_size = 16
 const entry_size = 12
 
-// A file doesn't hold what was written to it.
+// A file is missing, or doesn't hold what was written to it.
 pub data Damaged { file: Text }
 
-pub type Reader { file: io.File, size: Size, pub readonly count: Size }
+pub type Reader { file: io.File, pub readonly size: Size, pub readonly count: Size }
 
 pub fn encode(records: [List<u8>]) -> List<u8> {
   var out = List<u8>(), end = head_size + entry_size * records.size

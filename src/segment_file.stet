@@ -76,6 +76,7 @@ pub fn Reader.of(take file: io.File, header: Header) -> Reader {
   Reader { records, header }
 }
 
+pub fn Reader.file_size(self) -> Size { @records.size }
 pub fn Reader.damaged(self) -> record_file.Damaged { @records.damaged() }
 
 // Returns the IDs of the numbers from `chunk * chunk_size` on.

@@ -32,7 +32,7 @@ pub fn create(path: Path) {
 pub fn open_to_read(path: Path) -> Store { Store { folder: io.Folder.open_to_read(path) } }
 pub fn open_to_edit(path: Path) -> Store { Store { folder: io.Folder.open_to_edit(path) } }
 
-fn segment_name(file: Size) -> Text { "{file}.segment" }
+pub fn segment_name(file: Size) -> Text { "{file}.segment" }
 
 fn file_of(name: Str) -> Size? {
   file = try Size.of(try (try name.strip_suffix(".segment")).parse_digits(10))
@@ -53,7 +53,12 @@ fn Store.save(self, manifest: Manifest) {
 }
 
 pub fn Store.open_segment(self, entry: Entry) -> segment_file.Reader {
-  segment_file.Reader.of(@folder.open(segment_name(entry.file)), entry.header)
+  name = segment_name(entry.file)
+  file = @folder.open(name) catch io.Error { reason: :missing, .. } {
+    fail Damaged { file: @folder.name_of(name) }
+  }
+
+  segment_file.Reader.of(file, entry.header)
 }
 
 // Reads the index as it was at one moment. If a merge removes a segment before `look` has opened
@@ -64,9 +69,9 @@ pub fn Store.view<T: Owned>(
 ) -> T {
   var manifest = @load()
   loop {
-    return look(manifest) catch io.Error { reason: :missing, path, .. } {
+    return look(manifest) catch Damaged(damage) {
       latest = @load()
-      if latest.files() == manifest.files() { fail Damaged { file: path } }
+      if latest.files() == manifest.files() { fail damage }
       manifest = latest
       continue
     }
