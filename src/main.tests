@@ -151,23 +151,107 @@ test "init never replaces an index, even one that has lost its manifest" with sc
   })
 }
 
+// Lines for pictures whose even and odd IDs have different tags, so that renumbering pays.
+fn themed(ids: [Int]) -> Text {
+  ids.map(id => "{id} {List.filled_by(20, n => "theme{id % 2}_{n}").join(" ")}\n").join("")
+}
+
+fn with_index_worth_renumbering(scene: fn()) {
+  with_index(() => {
+    _ = output_of("add", themed(List.filled_by(124, at => 100 + at)))
+    _ = output_of("hide 40 103")
+    scene()
+  })
+}
+
+const searches: List<Text> = ["art search", "art search theme1_0"]
+
+test "a merge reports both orders, and what it saved" with scenarios {
+  with_index_worth_renumbering(() => {
+    before = searches.map(search => run_command(search))
+    expect output_of("merge").lines() == [
+      "merged 3 segments with 128 pictures",
+      "original order: 1626 bytes (posting lists 618, number map 16)",
+      "new order: 1320 bytes (posting lists 297, number map 31)",
+      "kept the new order, saving 306 bytes",
+    ]
+
+    expect contents("art/4.segment").size == 1320
+
+    expect searches.map(search => run_command(search)) == before
+  })
+}
+
 test "whatever fails, a change is made whole or not at all" with scenarios {
-  command = each("add more", "hide 20 30", "merge")
-  with_index(() => check_all_or_nothing("art {command}", reads: ["art search cat"]))
+  set_time_limit(120s)
+  command = each("add more", "hide 20 30 101", "unhide 40 103", "merge")
+  with_index_worth_renumbering(() => check_all_or_nothing("art {command}", reads: searches))
+}
+
+test "an init that's interrupted can be run again" with scenarios {
+  with_index(() => check_all_or_nothing("new init", reads: ["new check"]))
 }
 
 table Concurrent | arguments: Str {
   add            | "art add more"
-  hide           | "art hide 20 30"
+  hide           | "art hide 20 30 101"
+  unhide         | "art unhide 40 103"
   merge          | "art merge"
-  search         | "art search cat"
+  search         | "art search"
 }
 
 test "two commands at once act as if one ran after the other" with scenarios {
+  set_time_limit(120s)
   (first, second) = (each(Concurrent.all), each(Concurrent.all))
-  with_index(
-    () => check_concurrent(first.arguments, second.arguments, reads: ["art search cat"], busy: [
+  with_index_worth_renumbering(
+    () => check_concurrent(first.arguments, second.arguments, reads: searches, busy: [
       "another merge",
     ])
   )
+}
+
+type Step = add(count: u8) | hide(u16) | unhide(u16) | merge | merge_newest
+
+data Picture { id: Int, tags: List<Text>, is_hidden: Bool = false }
+
+// The IDs are out of order. The themes have enough tags to make renumbering pay.
+fn nth_picture(n: Int) -> Picture {
+  tags = List.filled_by(30, tag => "theme{n % 3}_{tag}") + ["style{n % 2}", "subject{n % 7}"]
+  Picture { id: n * 7919 % 100_003, tags }
+}
+
+fn expect_search(pictures: [Picture], wanted: [Text], unwanted: Str) {
+  visible = pictures.filter(picture => not picture.is_hidden and not picture.tags.has(unwanted))
+  ids = visible
+    .filter(picture => wanted.all(tag => picture.tags.has(tag)))
+    .map(picture => picture.id)
+  expected = ids.sorted().map(id => "{id}\n").join("")
+  expect output_of("search {wanted.join(" ")} --without {unwanted}") == expected
+}
+
+test "any commands agree with a plain list of pictures" (steps: List<Step>) with scenarios {
+  set_time_limit(120s)
+  scenarios.run(main, autostart: false, () => {
+    _ = output_of("init")
+    var pictures = List<Picture>()
+    for step in [Step.add(90)] + steps.first_items(8).list() + [Step.merge] {
+      match step {
+        :add(count) => {
+          added = List.filled_by(count % 100, at => nth_picture(pictures.size + at))
+          _ = output_of("add", added.map(new => "{new.id} {new.tags.join(" ")}").join("\n"))
+          pictures.append(added)
+        }
+        :hide(choice) | :unhide(choice) => {
+          edit picture = pictures[choice % pictures.size]
+          picture.is_hidden = step is :hide(_)
+          _ = output_of("{if picture.is_hidden { "hide" } else { "unhide" }} {picture.id}")
+        }
+        :merge => _ = output_of("merge")
+        :merge_newest => _ = output_of("merge --newest 2")
+      }
+
+      expect_search(pictures, [], "nothing")
+      expect_search(pictures, ["theme1_0", "style0"], "subject3")
+    }
+  })
 }

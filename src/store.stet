@@ -29,8 +29,17 @@ pub fn create(path: Path) {
   store.save(Manifest {})
 }
 
-pub fn open_to_read(path: Path) -> Store { Store { folder: io.Folder.open_to_read(path) } }
-pub fn open_to_edit(path: Path) -> Store { Store { folder: io.Folder.open_to_edit(path) } }
+pub fn open_to_read(path: Path) -> Store { open(() => io.Folder.open_to_read(path)) }
+pub fn open_to_edit(path: Path) -> Store { open(() => io.Folder.open_to_edit(path)) }
+
+// A missing folder is reported like an empty one, which an interrupted `create` can leave.
+fn open(open_folder: fn() -> io.Folder fails io.Error) -> Store {
+  folder = open_folder() catch io.Error { reason: :missing, path, .. } {
+    fail FolderProblem.no_index(path)
+  }
+
+  Store { folder }
+}
 
 pub fn segment_name(file: Size) -> Text { "{file}.segment" }
 
@@ -80,6 +89,9 @@ pub fn Store.view<T: Owned>(
 
 // Changes the manifest, while other writers wait. If `apply` fails, the index stays as it was.
 pub fn Store.change<E>(self, apply: fn(edit Manifest) fails E) {
+  // The old segments stay until the manifest that replaces them is safely saved.
+  claim before Store.remove_unlisted(_, kept) { Store.save(_, kept) returned _ }
+
   _lock = @folder.lock()
   var manifest = @load()
   apply(edit manifest)

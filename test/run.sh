@@ -13,7 +13,7 @@ expect() {
 }
 
 printf '30 cat ink\n10 dog ink\n' > pictures
-expect 2 'pictag: art: no such file or folder' search cat
+expect 2 'pictag: art has no index' search cat
 expect 0 '' init
 expect 0 'added 2 pictures' add pictures
 echo '20 cat oil' | expect 0 'added 1 picture' add
