@@ -16,3 +16,21 @@
 5. Once a command has succeeded, no crash, power cut or other command loses its change. A command
    that's interrupted makes all of its change or none.
 6. A damaged file is reported, and never gives a wrong answer.
+
+## Other rules
+- An ID is a whole number from 0 to 2^64 - 1, in digits. `007` and `7` are the same picture.
+- A tag is any UTF-8 text without ASCII whitespace, and is compared byte for byte, so `Cat` isn't
+  `cat`. To search for one that starts with a dash, put it after `--`, or write `--without=-tag`.
+- Blank lines are skipped, a tag that's repeated on a line counts once, and a picture may have no
+  tags. A search with no tags matches every visible picture.
+- An `add` with a bad line, or an ID that's repeated or already in the index, adds nothing. A hidden
+  picture's ID stays taken.
+- A `hide` or `unhide` with an unknown ID changes nothing. Hiding a hidden picture succeeds.
+- `init` refuses a folder that has a manifest or a segment. No other command makes an index.
+- A merge of one segment tries to renumber it again. If both orders are the same size, the original
+  is kept.
+- Searches never wait. Changes take turns, but a merge only takes its turn to write its result, and
+  leaves out the segments that were added after it began.
+- If two merges share a segment, the one that finishes second is refused and changes nothing.
+- A segment holds at most 2^32 pictures, and has to fit in memory to be added, merged or checked.
+- A search only notices damage in the records that it reads.
