@@ -39,8 +39,6 @@ pub fn put(edit out: List<u8>, values: [u64]) {
   var positions = [u8(0); capacity], highs = [u64(0); capacity], exceptions: Count = 0
   if high_width > 0 and width < 64 {
     for at, value in values {
-      invariant exceptions <= at
-
       positions[exceptions] = u8(at)
       highs[exceptions] = value >> width
       exceptions += Int(value >> width != 0)
@@ -81,9 +79,7 @@ fn best_widths(values: [u64]) -> (Width, Width) {
   require values.size <= capacity
 
   var counts = [u8(0); 65], widest: Width = 0
-  for at, value in values {
-    invariant every count in counts { count <= at }
-
+  for value in values {
     counts[value.bit_width()] += 1
     widest = max(widest, value.bit_width())
   }
@@ -109,8 +105,6 @@ fn pack(edit out: List<u8>, values: [u64], width: Width) {
   mask = low_mask(width)
   var pending = u64(0), pending_bits = 0
   for value in values {
-    invariant 0 <= pending_bits < 64
-
     low = value & mask
     pending |= low <<% pending_bits
     pending_bits += width

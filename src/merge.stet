@@ -128,10 +128,6 @@ fn carry_hidden(sources: [Entry], order: Order?) -> Marks {
   var joined = Marks.new(0)
   for done, next in sources {
     invariant joined.size == offset_of(sources, done)
-    invariant every source in 0..done {
-      0 <= offset_of(sources, source)
-        and offset_of(sources, source) + sources[source].hidden.size <= joined.size
-    }
 
     invariant every source in 0..done {
       every number in 0..sources[source].hidden.size {

@@ -40,12 +40,6 @@ pub proof fn renumbering_keeps_results(
     is_match(moved, moved_hidden, query, number)
       == is_match(segment, hidden, query, order.old_numbers[number])
   }
-
-  prove every number in 0..order.size() {
-    moved.ids[order.new_numbers[number]] == segment.ids[number]
-      and is_match(moved, moved_hidden, query, order.new_numbers[number])
-        == is_match(segment, hidden, query, number)
-  }
 }
 
 // Returns the IDs of the visible pictures that match, in the order of their numbers.

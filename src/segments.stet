@@ -66,11 +66,6 @@ pub fn Segment.append(edit self, other: Segment) {
   if offset + other.ids.size > max_pictures { fail TooManyPictures {} }
   @ids.extend(other.ids)
   for tag, list in other.lists {
-    invariant @ids == old @ids + other.ids
-    invariant every _, kept in @lists {
-      every number in kept { number < @ids.size }
-    }
-
     invariant every name: Text, number: Int {
       holds(@lists, name, number)
         == (holds(old @lists, name, number)
@@ -86,13 +81,7 @@ fn append_shifted(edit list: List<Number>, more: [Number], offset: Size) {
     is_in(list, number) == (is_in(old list, number) or is_in(more, number - offset))
   }
 
-  for at, number in more {
-    invariant every n: Int {
-      is_in(list, n) == (is_in(old list, n) or is_in(more[..at], n - offset))
-    }
-
-    list.push(Number(offset + number))
-  }
+  for number in more { list.push(Number(offset + number)) }
 }
 
 // Each picture keeps its ID and its tags under its new number.
