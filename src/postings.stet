@@ -8,7 +8,8 @@
 // The varint lets an intersection skip a block without unpacking it.
 
 import leb128
-import ./blocks
+import ./blocks { Count, capacity }
+import ./gaps { Malformed, Values }
 
 // A picture's place in its segment. A merge changes it, so it's never shown to a user.
 pub type Number = u32
@@ -17,103 +18,167 @@ pub type Number = u32
 pub data Work { blocks: Int = 0, unpacked: Int = 0 }
 
 // One block of a list, whose numbers are all in first..=last.
-type Span { first: Number, last: Number, count: blocks.Count, gaps: blocks.Block } where count > 0
+type Span { first: Number, last: Number, count: Count, gaps: gaps.Block } where count > 0
 
-// A stored list, with its blocks found but not unpacked.
-pub type Packed { pub readonly count: Size, spans: List<Span> }
+// Goes through a stored list, a block at a time.
+pub type Cursor {
+  bytes: [u8],
+  picture_count: Size,
+  pub readonly count: Size,
+  unpacked: Int = 0,  // how many blocks it has unpacked
+  at: Size,
+  left: Size,      // how many numbers are in the blocks to come
+  next: Size = 0,  // the first number that the next block could have
+}
 
-pub fn put(edit out: List<u8>, numbers: [Number]) {
+pub simd fn put(edit out: List<u8>, numbers: [Number]) {
   leb128.put(edit out, u64(numbers.size))
-  var next = 0, gaps = [u64(0); blocks.capacity]
-  for start in 0..numbers.size by blocks.capacity {
-    block = numbers[start..min(start + blocks.capacity, numbers.size)]
-    last = block[block.size - 1]
-    leb128.put(edit out, gap(next, last))
-    for at in 0..block.size - 1 {
-      gaps[at] = gap(next, block[at])
-      next = Int(block[at]) + 1
+  var next = 0
+  for start in 0..numbers.size by capacity {
+    block = numbers[start..min(start + capacity, numbers.size)]
+    (count, last) = (block.size - 1, block[block.size - 1])
+    var values = [u32(0); capacity], disorder = u32(block[0] < next)
+    values[0] = u32.wrap(block[0] - next)
+    for at in 1..block.size {
+      values[at] = block[at] -% block[at - 1] -% 1
+      disorder |= u32(block[at] <= block[at - 1])
     }
 
-    blocks.put(edit out, gaps[..block.size - 1])
+    if disorder != 0 { panic("a posting list is in ascending order") }
+    values[count] = 0
+    leb128.put(edit out, u64(last - next))
+    gaps.put(edit out, values, count)
     next = Int(last) + 1
   }
 }
 
-fn gap(next: Int, number: Number) -> u64 {
-  require next >= 0
+// The list may only have numbers below `picture_count`. Each block is checked as it's reached.
+pub fn Cursor.of(bytes: [u8], picture_count: Size) -> Cursor {
+  var at = 0
+  count = leb128.read(bytes, edit at) else fail Malformed {}
 
-  u64.of(Int(number) - next) else panic("a posting list is in ascending order")
+  // Every block takes three bytes or more, so a wrong count can't ask for much memory.
+  if count > picture_count or count > capacity * bytes.size { fail Malformed {} }
+  Cursor { bytes, picture_count, count: Size(count), at, left: Size(count) }
 }
 
-// Returns none if the bytes aren't a list of numbers below `picture_count`.
-pub fn Packed.of(bytes: [u8], picture_count: Size) -> Packed? {
-  var at = 0, next: Size = 0, spans = List<Span>()
-  count = try Size.of(try leb128.read(bytes, edit at))
-  for start in 0..count by blocks.capacity {
-    first = try Number.of(next)
-    last = try first.checked_add(try Number.of(try leb128.read(bytes, edit at)))
-    if last >= picture_count { return none }
-    size = min(blocks.capacity, count - start)
-    spans.push(Span { first, last, count: size, gaps: try blocks.read(bytes, edit at, size - 1) })
-    next = Int(last) + 1
+pub fn Work.add(edit self, cursor: Cursor) {
+  @blocks += cursor.count.ceil_div(capacity)
+  @unpacked += cursor.unpacked
+}
+
+inline fn Cursor.next_span(edit self) -> Span? {
+  if @left == 0 {
+    if @at != @bytes.size { fail Malformed {} }
+    return none
   }
 
-  if at == bytes.size { Packed { count, spans } } else { none }
+  var at: Int = @at
+  reach = leb128.read(@bytes, edit at) else fail Malformed {}
+  if reach >= @picture_count - @next { fail Malformed {} }
+  (first, last, count) = (Number(@next), Number(@next + Int(reach)), min(@left, capacity))
+  block = gaps.Block.at(@bytes, at, count - 1)
+  (@at, @left, @next) = (block.end, @left - count, Int(last) + 1)
+  Span { first, last, count, gaps: block }
 }
 
-// Returns every number in the list, or none if a block is malformed.
-pub fn Packed.unpack(self, edit work: Work) -> List<Number>? {
-  var numbers = List<Number>(), scratch = [u64(0); blocks.capacity]
-  for span in @spans {
-    if not span.unpack(edit scratch) { return none }
-    for number in scratch[..span.count] { numbers.push(Number(number)) }
+// Writes the span's numbers at the start of `numbers`.
+inline fn Cursor.unpack(edit self, span: Span, edit values: Values, edit numbers: [Number]) {
+  span.gaps.unpack(@bytes, edit values)
+  for edit value in values { value = value +% 1 }
+
+  // A step is 0 only if a gap was 2^32 - 1, which leaves no room for the last number.
+  var number = Int(span.first) - 1, least_step = u32(1)
+  edit unpacked = numbers[..span.count - 1]
+  for at in 0..unpacked.size { least_step = min(least_step, values[at]) }
+  for at in 0..unpacked.size {
+    number = number +% values[at]
+    unpacked[at] = u32.wrap(number)
   }
 
-  work.blocks += @spans.size
-  work.unpacked += @spans.size
-  numbers
+  if number >= span.last or least_step == 0 { fail Malformed {} }
+  numbers[span.count - 1] = span.last
+  @unpacked += 1
 }
 
-// Returns those of the ascending candidates that are in the list, or if `is_wanted` is false, those
-// that aren't. It only unpacks a block that a candidate falls in, and returns none if that block is
-// malformed.
-pub fn Packed.select(
-  self,
-  candidates: [Number],
+// Unpacks as many of the next blocks as fit in `numbers`, and returns how many numbers they had.
+pub simd fn Cursor.read(edit self, edit numbers: [Number]) -> Size {
+  var size = 0, values = [u32(0); capacity]
+  while min(@left, capacity) <= numbers.size - size {
+    span = @next_span() else break
+    @unpack(span, edit values, edit numbers[size..])
+    size += span.count
+  }
+
+  size
+}
+
+// Adds every number in the list to the end of `numbers`.
+pub fn Cursor.append_to(take self, edit numbers: List<Number>) {
+  start = numbers.size
+  numbers.grow_by(@left, 0)
+  _ = @read(edit numbers[start..])
+}
+
+// A filter looks up this many neighboring numbers at once.
+const window = 4096
+
+// Keeps the candidates that are in a list, or else those that aren't. It only unpacks a block that
+// a candidate falls in.
+pub type Filter {
+  pub readonly cursor: Cursor,
   is_wanted: Bool,
-  edit work: Work,
-) -> List<Number>? {
-  var selected = List<Number>(), scratch = [u64(0); blocks.capacity], rest = candidates
-  for span in @spans {
-    if rest.is_empty() { break }
-    if rest[0] > span.last { continue }
-    if not span.unpack(edit scratch) { return none }
-    work.unpacked += 1
+  numbers: Values,  // the block that was unpacked last
+  size: Count = 0,
+  noted: Count = 0,  // how many of that block's numbers have gone into `recent`
 
-    // The block ends with span.last, so `at` stays inside it.
-    var at = 0
-    while not rest.is_empty() and rest[0] <= span.last {
-      while scratch[at] < rest[0] { at += 1 }
-      if (scratch[at] == rest[0]) == is_wanted { selected.push(rest[0]) }
-      rest = rest[1..]
+  // Each of the list's latest numbers is at its place modulo `window`, so a lookup needs no branch.
+  recent: [Number; window],
+}
+
+pub fn Filter.of(take cursor: Cursor, is_wanted: Bool) -> Filter {
+  var filter = Filter { cursor, is_wanted, numbers: [0; capacity], recent: [0; window] }
+  filter.recent[0] = 1  // No place starts with a number that belongs there.
+  filter
+}
+
+// Moves the candidates that pass to the front, and returns how many there are. Candidates have to
+// ascend, from one call to the next too.
+pub simd fn Filter.select(edit self, edit candidates: [Number]) -> Size {
+  var at = 0, kept = 0, values = [u32(0); capacity]
+  is_wanted = @is_wanted
+  while at < candidates.size and @reach(candidates[at], edit values) {
+    last = Number(min(Int(candidates[at]) + window - 1, Int(@numbers[@size - 1])))
+    unnoted = @numbers[@noted..@size]
+    var count = unnoted.size
+    if last < @numbers[@size - 1] {
+      count = unnoted.find_where(number => number > last) else count
+    }
+
+    for number in unnoted[..count] { @recent[number % window] = number }
+    @noted += count
+    while at < candidates.size and candidates[at] <= last {
+      candidate = candidates[at]
+      candidates[kept] = candidate
+      kept += Int((@recent[candidate % window] == candidate) == is_wanted)
+      at += 1
     }
   }
 
-  if not is_wanted { selected.extend(rest) }
-  work.blocks += @spans.size
-  selected
+  if is_wanted { return kept }
+  candidates.copy_items(at, kept, candidates.size - at)
+  kept + candidates.size - at
 }
 
-// Writes the block's numbers at the start of `numbers`. Returns false if they pass its last one.
-fn Span.unpack(self, edit numbers: [u64; blocks.capacity]) -> Bool {
-  @gaps.unpack(edit numbers)
-  var next = u64(@first)
-  for edit number in numbers[..@count - 1] {
-    if number >= @last or next + number >= @last { return false }
-    number += next
-    next = number + 1
+// Moves on to the block that the candidate falls in. Returns false if the list ends before that.
+inline fn Filter.reach(edit self, candidate: Number, edit values: Values) -> Bool {
+  if @size > 0 and candidate <= @numbers[@size - 1] { return true }
+  while @cursor.next_span() is some(span) {
+    if span.last < candidate { continue }
+    @cursor.unpack(span, edit values, edit @numbers)
+    (@size, @noted) = (span.count, 0)
+    return true
   }
 
-  numbers[@count - 1] = @last
-  true
+  false
 }

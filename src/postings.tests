@@ -7,15 +7,28 @@ fn encoded(numbers: [Number]) -> List<u8> {
 }
 
 fn decoded(bytes: [u8], picture_count: Size = all_numbers) -> List<Number>? {
-  var work = Work {}
-  (try Packed.of(bytes, picture_count)).unpack(edit work)
+  var numbers = List<Number>()
+  Cursor.of(bytes, picture_count).append_to(edit numbers) catch _ { return none }
+  numbers
 }
 
-fn selected(list: [Number], candidates: [Number], is_wanted: Bool) -> (List<Number>?, Work) {
+// The candidates are given to the filter in batches, as a search gives them.
+fn selected(
+  list: [Number],
+  candidates: [Number],
+  is_wanted: Bool,
+  batch_size: Size = 100,
+) -> (List<Number>, Work) {
   bytes = encoded(list)
-  packed = Packed.of(bytes, all_numbers) else panic("the list was just written")
+  var filter = Filter.of(Cursor.of(bytes, all_numbers), is_wanted), found = List<Number>()
+  for chunk in candidates.chunks(batch_size) {
+    var batch = copy chunk
+    kept = filter.select(edit batch)
+    found.extend(batch[..kept])
+  }
+
   var work = Work {}
-  found = packed.select(candidates, is_wanted, edit work)
+  work.add(filter.cursor)
   (found, work)
 }
 
@@ -65,6 +78,16 @@ test "select agrees with a filter" (list_runs: List<(u8, u8)>, runs: List<(u8, u
   expect selected(list, candidates, wanted).0 == candidates.filter(n => members.has(n) == wanted)
 }
 
+test "select tells apart numbers that share a place in its window" (picks: List<(u8, u8)>) {
+  spread = (picks.map(((lap, place)) => Number(Int(lap % 8) * window + Int(place % 3) * 2047)))
+  list = Set.of(spread[..spread.size / 2]).keys().sorted()
+  candidates = Set.of(spread + [0, 1]).keys().sorted()
+  for wanted in [true, false] {
+    expected = candidates.filter(n => list.has(n) == wanted)
+    expect selected(list, candidates, wanted, batch_size: 3).0 == expected
+  }
+}
+
 test "select only unpacks the blocks that candidates fall in" {
   evens = List.filled_by(1280, at => Number(2 * at))
   (found, work) = selected(evens, [300, 301, 302, 2000], true)
@@ -76,7 +99,8 @@ test "a malformed list is refused" {
   for size in 0..bytes.size { expect decoded(bytes[..size]) is none }
   expect decoded(bytes + [0]) is none
   expect decoded(bytes, picture_count: 9) is none
-  expect decoded([3, 3, 2, 0, 0b00_10]) is none  // The gaps reach the last number.
+  expect decoded([3, 3, 2, 0, 0b00_10]) is none              // The gaps reach the last number.
+  expect decoded([2, 9, 32, 0, 255, 255, 255, 255]) is none  // A gap goes all the way round.
 }
 
 test "any bytes are refused, or are an ascending list" (bytes: List<u8>) {

@@ -1,9 +1,12 @@
 // Searches one segment's file.
 
+import io
+import ./gaps { Malformed }
 import ./marks { Marks }
 import ./number_map { Id, chunk_size }
 import ./order { Order }
-import ./postings { Number, Packed, Work }
+import ./postings { Cursor, Filter, Number, Work }
+import ./record_file { Damaged }
 import ./segment_file { Reader }
 import ./segments { Segment }
 
@@ -42,39 +45,75 @@ pub proof fn renumbering_keeps_results(
   }
 }
 
+// Matches are found this many at a time, so that they stay in the cache.
+const batch_size = 2048
+
 // Returns the IDs of the visible pictures that match, in the order of their numbers.
 pub fn find(reader: Reader, hidden: Marks, query: Query, edit work: Work) -> List<Id> {
-  var numbers = intersect(reader, query.wanted, edit work)
-  for tag in query.unwanted {
-    record = reader.find_list(tag) else continue
-    numbers = packed(reader, record).select(numbers, false, edit work) else fail reader.damaged()
-  }
-
+  var numbers = List<Number>()
+  each_match(reader, query, edit work, (edit batch) => numbers.extend(batch))
   numbers.retain(number => not hidden.has(number))
   ids_of(reader, numbers)
 }
 
-// Returns the numbers that have all the tags.
-fn intersect(reader: Reader, tags: [Text], edit work: Work) -> List<Number> {
-  if tags.is_empty() {
-    return List.filled_by(reader.header.pictures, at => Number(at))
+// Calls `visit` with the numbers that match, whether or not they're hidden, in ascending batches.
+inline fn each_match(
+  reader: Reader,
+  query: Query,
+  edit work: Work,
+  visit: fn(edit [Number]) fails io.Error | Damaged,
+) {
+  var wanted = List<List<u8>>()
+  for tag in query.wanted { wanted.push(reader.find_list(tag) else return) }
+  unwanted = query.unwanted.filter_map(tag => reader.find_list(tag))
+
+  {
+    var matches = Matches.of(wanted, unwanted, reader.header.pictures)
+    var batch = [Number(0); batch_size]
+    while matches.next(edit batch) is some(size) { visit(edit batch[..size]) }
+    matches.add_work(edit work)
+  } catch Malformed(_) {
+    fail reader.damaged()
   }
-
-  var records = List<List<u8>>()
-  for tag in tags { records.push(reader.find_list(tag) else return []) }
-
-  // The shortest list goes first, so that the others have the most blocks to skip.
-  lists = records.map(record => packed(reader, record)).sorted_by(list => list.count)
-  var numbers = lists[0].unpack(edit work) else fail reader.damaged()
-  for list in lists[1..] {
-    numbers = list.select(numbers, true, edit work) else fail reader.damaged()
-  }
-
-  numbers
 }
 
-fn packed(reader: Reader, record: [u8]) -> Packed {
-  Packed.of(record, reader.header.pictures) else fail reader.damaged()
+type Matches {
+  lead: Cursor?,          // the list that gives the candidates, or none if every picture is one
+  filters: List<Filter>,  // the other lists
+  pictures: Size,
+  taken: Size = 0,  // how many candidates there have been
+}
+
+fn Matches.of(wanted: [List<u8>], unwanted: [List<u8>], pictures: Size) -> Matches {
+  // The shortest list goes first, so that the others have the most blocks to skip.
+  var cursors = wanted.map(list => Cursor.of(list, pictures)).sorted_by(cursor => cursor.count)
+  lead = if cursors.is_empty() { none } else { some(cursors.remove(0)) }
+  var filters = List<Filter>()
+  filters.reserve_exact(cursors.size + unwanted.size)
+  for cursor in take cursors { filters.push(Filter.of(cursor, true)) }
+  for list in unwanted { filters.push(Filter.of(Cursor.of(list, pictures), false)) }
+  Matches { lead, filters, pictures }
+}
+
+// Writes the next matches at the start of `batch` and returns how many there are, which may be 0.
+// Returns none once the candidates have run out.
+fn Matches.next(edit self, edit batch: [Number]) -> Size? {
+  var size = min(batch.size, @pictures - @taken)
+  if edit @lead is some(lead) {
+    size = lead.read(edit batch)
+  } else {
+    for at in 0..size { batch[at] = Number(@taken + at) }
+  }
+
+  if size == 0 { return none }
+  @taken += size
+  for edit filter in @filters { size = filter.select(edit batch[..size]) }
+  size
+}
+
+fn Matches.add_work(self, edit work: Work) {
+  if @lead is some(lead) { work.add(lead) }
+  for filter in @filters { work.add(filter.cursor) }
 }
 
 fn ids_of(reader: Reader, numbers: [Number]) -> List<Id> {

@@ -124,12 +124,16 @@ pub fn Reader.find_list(self, tag: Str) -> List<u8>? {
 
 // Reads every record, so it finds any damage.
 pub fn Reader.read_segment(self) -> Segment {
-  var lists = Map<Text, List<Number>>(), work = postings.Work {}
+  var lists = Map<Text, List<Number>>()
   for group in 0..@header.tags.ceil_div(group_size) {
     for at, tag in @read_group(group) {
       record = @records.read(@header.first_list() + group * group_size + at)
-      packed = postings.Packed.of(record, @header.pictures) else fail @damaged()
-      lists[tag] = packed.unpack(edit work) else fail @damaged()
+      var numbers = List<Number>()
+      postings.Cursor.of(record, @header.pictures).append_to(edit numbers) catch _ {
+        fail @damaged()
+      }
+
+      lists[tag] = numbers
     }
   }
 
