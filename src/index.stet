@@ -1,10 +1,10 @@
 // What the commands do to an index.
 
 import sorted/numbers
+import ./hidden { Hidden }
 import ./manifest { Entry }
-import ./marks { Marks }
 import ./number_map { Id }
-import ./postings { Work }
+import ./postings { Number, Work }
 import ./search { Query }
 import ./segment_file
 import ./segments { Segment }
@@ -28,7 +28,7 @@ pub fn add(store: Store, segment: Segment) {
     manifest.entries.push(Entry {
       file,
       header: encoded.header,
-      hidden: Marks.new(segment.ids.size),
+      hidden: Hidden.new(segment.ids.size),
     })
   })
 }
@@ -39,10 +39,9 @@ pub fn set_hidden(store: Store, ids: [Id], is_hidden: Bool) {
   store.change((edit manifest) => {
     var found = Set<Id>()
     for edit entry in manifest.entries {
-      for (number, id) in held_in(store, entry, sorted_ids) {
-        entry.hidden.set(number, is_hidden)
-        found.add(id)
-      }
+      held = held_in(store, entry, sorted_ids)
+      entry.hidden.set(held.map(((number, _)) => Number(number)), is_hidden)
+      for (_, id) in held { found.add(id) }
     }
 
     if ids.first_where(id => not found.has(id)) is some(id) { fail IdProblem.unknown(id) }

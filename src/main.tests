@@ -255,3 +255,26 @@ test "any commands agree with a plain list of pictures" (steps: List<Step>) with
     }
   })
 }
+
+// The first version of the program wrote this index. Picture 100 + 2n, for each n below 1,200, has
+// the theme n % 2, and the tag by7 if 7 divides n. Those were renumbered. Then 31, 11 and 501 were
+// added, and 102, 114 and 11 are hidden.
+const version1 = embed "../test/version1/"
+
+test "an index from the first version can be searched, changed and merged" with scenarios {
+  scenarios.run(main, autostart: false, () => {
+    _ = output_of("init")
+    for (name, saved) in version1 { scenarios.write_file("art/{name}", saved) }
+    var by7 = ([31, 501] + List.filled_by(172, n => 100 + 14 * n)).filter(id => id != 114)
+    for command in ["check", "hide 31 128", "unhide 114", "merge", "check"] {
+      _ = output_of(command)
+      if command == "hide 31 128" { by7.retain(id => id is not (31 | 128)) }
+      if command == "unhide 114" { by7.push(114) }
+      expect output_of("search by7") == by7.sorted().map(id => "{id}\n").join("")
+      expect output_of("search --count --without theme0_0 --without by7") == "513\n"
+      expect run_command("art add", input: "2498 cat")
+        == failure(1, "picture 2498 is already in the index")
+      expect run_command("art hide 103") == failure(1, "picture 103 isn't in the index")
+    }
+  })
+}

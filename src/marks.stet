@@ -4,6 +4,7 @@
 
 import bytes { Bytes }
 import ./order { Order }
+import ./postings { Number }
 
 pub type Marks { pub readonly size: Size, bits: List<u8> }
   claim @bits.size == (@size + 7) / 8
@@ -52,6 +53,20 @@ pub fn Marks.renumbered(self, order: Order) -> Marks {
   var moved = Marks.new(@size)
   for number, old_number in order.old_numbers { moved.set(number, @has(old_number)) }
   moved
+}
+
+// Returns the marked numbers in ascending order.
+pub fn Marks.numbers(self) -> List<Number> {
+  var numbers = List<Number>()
+  for at in 0..@bits.size by 8 {
+    var rest = @bits[at..].load_le64_padded()
+    while rest != 0 {
+      numbers.push(Number(8 * at + rest.trailing_zeros()))
+      rest &= rest - 1
+    }
+  }
+
+  numbers
 }
 
 pub fn Marks.count(self) -> Int { @bits.sum(byte => u64(byte).count_ones()) }

@@ -4,6 +4,7 @@
 // never looks at what's hidden. `commit` takes that from the manifest as it is by then.
 
 import ./bisection
+import ./hidden { Hidden }
 import ./manifest { Entry }
 import ./marks { Marks }
 import ./order { Order }
@@ -95,7 +96,8 @@ fn commit(store: Store, prepared: Prepared) {
     end = start + prepared.sources.size
     if files.slice(start, end) != prepared.sources[..] { fail Overtaken {} }
 
-    hidden = carry_hidden(manifest.entries[start..end], choice.order)
+    marks = manifest.entries[start..end].map(entry => entry.hidden.marks())
+    hidden = Hidden.of(carry_hidden(marks, choice.order))
     file = store.save_segment(edit manifest, choice.encoded)
     entry = Entry { file, header: choice.encoded.header, hidden }
 
@@ -109,8 +111,8 @@ fn commit(store: Store, prepared: Prepared) {
 }
 
 // Where a source's pictures start, with the sources end to end.
-spec fn offset_of(sources: [Entry], source: Int) -> Int {
-  sources[..source].sum(entry => entry.hidden.size)
+spec fn offset_of(sources: [Marks], source: Int) -> Int {
+  sources[..source].sum(marks => marks.size)
 }
 
 spec fn new_number(order: Order?, number: Int) -> Int {
@@ -118,10 +120,10 @@ spec fn new_number(order: Order?, number: Int) -> Int {
 }
 
 // Each picture is hidden under its new number exactly if it was under its old one.
-fn carry_hidden(sources: [Entry], order: Order?) -> Marks {
-  claim every source, entry in sources {
-    every number in 0..entry.hidden.size {
-      result.has(new_number(order, offset_of(sources, source) + number)) == entry.hidden.has(number)
+fn carry_hidden(sources: [Marks], order: Order?) -> Marks {
+  claim every source, marks in sources {
+    every number in 0..marks.size {
+      result.has(new_number(order, offset_of(sources, source) + number)) == marks.has(number)
     }
   }
 
@@ -130,12 +132,12 @@ fn carry_hidden(sources: [Entry], order: Order?) -> Marks {
     invariant joined.size == offset_of(sources, done)
 
     invariant every source in 0..done {
-      every number in 0..sources[source].hidden.size {
-        joined.has(offset_of(sources, source) + number) == sources[source].hidden.has(number)
+      every number in 0..sources[source].size {
+        joined.has(offset_of(sources, source) + number) == sources[source].has(number)
       }
     }
 
-    joined.append(next.hidden)
+    joined.append(next)
   }
 
   if order is some(known) { joined.renumbered(known) } else { joined }

@@ -2,6 +2,7 @@
 
 import io
 import ./gaps { Malformed }
+import ./hidden { Hidden }
 import ./marks { Marks }
 import ./number_map { Id, chunk_size }
 import ./order { Order }
@@ -49,10 +50,10 @@ pub proof fn renumbering_keeps_results(
 const batch_size = 2048
 
 // Returns the IDs of the visible pictures that match, in the order of their numbers.
-pub fn find(reader: Reader, hidden: Marks, query: Query, edit work: Work) -> List<Id> {
+pub fn find(reader: Reader, hidden: Hidden, query: Query, edit work: Work) -> List<Id> {
   var numbers = List<Number>()
   each_match(reader, query, edit work, (edit batch) => numbers.extend(batch))
-  numbers.retain(number => not hidden.has(number))
+  numbers.truncate(hidden.keep_visible(edit numbers))
   ids_of(reader, numbers)
 }
 

@@ -29,7 +29,7 @@ test "a search agrees with looking at each picture" (
     unwanted: unwanted.map(tag => "{tag.name}"),
   }
 
-  expect find(segment_file.saved(samples.segment_of(pictures)), hidden, query, edit work)
+  expect find(segment_file.saved(samples.segment_of(pictures)), Hidden.of(hidden), query, edit work)
     == expected
 }
 
@@ -38,7 +38,7 @@ test "a search across many blocks and chunks" {
   var work = Work {}
   found = find(
     reader,
-    Marks.new(5000),
+    Hidden.new(5000),
     Query { wanted: ["by2", "by7", "by3"], unwanted: ["by5", "no"] },
     edit work,
   )
@@ -51,7 +51,7 @@ test "a rare tag lets the search skip most of a common one" {
   segment.add(500_000, ["by1", "rare"])
   expect find(
     segment_file.saved(segment),
-    Marks.new(1281),
+    Hidden.new(1281),
     Query { wanted: ["by1", "rare"] },
     edit work,
   ) == [500_000]
@@ -72,8 +72,12 @@ test "a search of a renumbered file finds the same pictures" (
   order = Order.of(shuffled) else panic("a shuffle is an order")
 
   query = Query { wanted: [wanted.name], unwanted: [unwanted.name] }
-  before = find(segment_file.saved(segment), hidden, query, edit work)
-  after =
-    find(segment_file.saved(segment.renumbered(order)), hidden.renumbered(order), query, edit work)
+  before = find(segment_file.saved(segment), Hidden.of(hidden), query, edit work)
+  after = find(
+    segment_file.saved(segment.renumbered(order)),
+    Hidden.of(hidden.renumbered(order)),
+    query,
+    edit work,
+  )
   expect after.sorted() == before.sorted()
 }
