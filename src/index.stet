@@ -35,12 +35,12 @@ pub fn add(store: Store, segment: Segment) {
 
 // Hides the pictures, or shows them again. If any ID is unknown, it changes none of them.
 pub fn set_hidden(store: Store, ids: [Id], is_hidden: Bool) {
-  sorted_ids = ids.sorted()
+  sorted_ids = Set.of(ids).keys().sorted()
   store.change((edit manifest) => {
     var found = Set<Id>()
     for edit entry in manifest.entries {
       held = held_in(store, entry, sorted_ids)
-      entry.hidden.set(held.map(((number, _)) => Number(number)), is_hidden)
+      entry.hidden.set(held.map(((number, _)) => number), is_hidden)
       for (_, id) in held { found.add(id) }
     }
 
@@ -49,19 +49,11 @@ pub fn set_hidden(store: Store, ids: [Id], is_hidden: Bool) {
 }
 
 // Returns the number and the ID of each of these pictures that's in the segment.
-fn held_in(store: Store, entry: Entry, sorted_ids: [Id]) -> List<(Size, Id)> {
+fn held_in(store: Store, entry: Entry, sorted_ids: [Id]) -> List<(Number, Id)> {
   // New IDs are usually above all the old ones, and then no map has to be read.
   start = sorted_ids.partition_point(id => id < entry.header.lowest_id)
   end = sorted_ids.partition_point(id => id <= entry.header.highest_id)
-  if start >= end { return [] }
-
-  sought = Set.of(sorted_ids[start..end])
-  var held = List<(Size, Id)>()
-  for number, id in store.open_segment(entry).read_ids() {
-    if sought.has(id) { held.push((number, id)) }
-  }
-
-  held
+  if start >= end { [] } else { store.open_segment(entry).locate(sorted_ids[start..end]) }
 }
 
 pub data Found { ids: List<Id> = [], work: Work = Work {} }

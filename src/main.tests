@@ -171,12 +171,12 @@ test "a merge reports both orders, and what it saved" with scenarios {
     before = searches.map(search => run_command(search))
     expect output_of("merge").lines() == [
       "merged 3 segments with 128 pictures",
-      "original order: 1626 bytes (posting lists 618, number map 16)",
-      "new order: 1320 bytes (posting lists 297, number map 31)",
-      "kept the new order, saving 306 bytes",
+      "original order: 1647 bytes (posting lists 618, number map 25)",
+      "new order: 1339 bytes (posting lists 297, number map 38)",
+      "kept the new order, saving 308 bytes",
     ]
 
-    expect contents("art/4.segment").size == 1320
+    expect contents("art/4.segment").size == 1339
 
     expect searches.map(search => run_command(search)) == before
   })

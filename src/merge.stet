@@ -53,8 +53,8 @@ fn prepare(store: Store, newest: Size?) -> Prepared? {
 
 // Encodes the segment in both orders, and keeps the new one only if its whole file is smaller.
 fn choose(take joined: Segment, take proposed: Order) -> Choice {
-  spec original_size = segment_file.encode(old joined).file.size
-  spec reordered_size = segment_file.encode((old joined).renumbered(old proposed)).file.size
+  spec original_size = segment_file.encode(old joined).size()
+  spec reordered_size = segment_file.encode((old joined).renumbered(old proposed)).size()
   claim result.order == if reordered_size < original_size { some(old proposed) } else { none }
   claim identical(
     result.segment,
@@ -62,14 +62,14 @@ fn choose(take joined: Segment, take proposed: Order) -> Choice {
   )
   claim result.encoded == segment_file.encode(result.segment)
   claim result.outcome.is_renumbered == (result.order is not none)
-  claim result.outcome.saved == original_size - result.encoded.file.size
+  claim result.outcome.saved == original_size - result.encoded.size()
 
   // Whatever order is proposed, trying it never costs disk space.
-  claim result.encoded.file.size <= original_size
+  claim result.encoded.size() <= original_size
 
   renumbered = joined.renumbered(proposed)
   (original, reordered) = (segment_file.encode(joined), segment_file.encode(renumbered))
-  saved = original.file.size - reordered.file.size
+  saved = original.size() - reordered.size()
   outcome = Outcome {
     original: sizes(original),
     reordered: sizes(reordered),
@@ -85,7 +85,7 @@ fn choose(take joined: Segment, take proposed: Order) -> Choice {
 }
 
 fn sizes(encoded: Encoded) -> Sizes {
-  Sizes { total: encoded.file.size, lists: encoded.list_bytes, map: encoded.map_bytes }
+  Sizes { total: encoded.size(), lists: encoded.list_bytes, map: encoded.map_bytes }
 }
 
 fn commit(store: Store, prepared: Prepared) {

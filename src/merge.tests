@@ -61,13 +61,13 @@ test "the original order is kept if the number map eats up what the lists save" 
   expect outcome.reordered.lists < outcome.original.lists
   expect outcome.reordered.total > outcome.original.total
   expect not outcome.is_renumbered and outcome.saved == 0
-  expect io.read("art/2.segment") == segment_file.encode(segment).file
+  expect io.read("art/2.segment") == segment_file.file_of(segment_file.encode(segment))
 }
 
 test "a tie keeps the original order" {
-  choice = choose(themed([1, 3]), Order.of([1, 0]) else panic("it's an order"))
+  choice = choose(themed([5, 1, 3]), Order.of([1, 0, 2]) else panic("it's an order"))
   expect choice.outcome.original.total == choice.outcome.reordered.total
-  expect choice.order is none and choice.segment.ids == [1, 3]
+  expect choice.order is none and choice.segment.ids == [5, 1, 3]
 }
 
 test "what's hidden, unhidden and added during a merge survives its renumbering" {

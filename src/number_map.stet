@@ -1,8 +1,8 @@
-// The number map gives the permanent ID of each picture number in a segment.
+// The number map gives the permanent ID of each picture number in a segment. This module stores its
+// IDs, and `ranks` says which number has which.
 //
-// It's what renumbering costs. IDs that were added in order take almost no room, and shuffled ones
-// take about log2(count) bits each. The map is cut into chunks, so that a search only reads those
-// that have its results. A chunk is:
+// IDs that follow each other take almost no room. They're cut into chunks, so that a search only
+// reads those that have its results. A chunk is:
 //
 //   varint   its lowest ID
 //   varint   how far its highest ID is above that
@@ -57,6 +57,11 @@ pub fn decode_chunk(bytes: [u8], count: Size) -> List<Id>? {
   }
 
   if at == bytes.size { ids } else { none }
+}
+
+pub fn lowest_in(chunk: [u8]) -> Id? {
+  var at = 0
+  leb128.read(chunk, edit at)
 }
 
 fn step_between(previous: Id, id: Id, lowest: Id, highest: Id) -> u64 {

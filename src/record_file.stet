@@ -5,61 +5,154 @@
 //   12 each   a record's CRC-32C, and where it ends, which is where the next one starts
 //   the rest  the records
 //
-// Numbers are little-endian. A checksum covers the record's position too, so that one record can't
-// pass for another.
+// Numbers are little-endian. A checksum covers the record's position and the version too, so that
+// one record can't pass for another.
 
 import crc
 import io
 
-const magic: [u8; 8] = ['P', 'I', 'C', 'T', 'A', 'G', 0, 1]
+// The versions differ only in what a segment keeps in its records.
+pub type Version = Int where 1 <= it <= 2
+
+const latest: Version = 2
+const magic: [u8; 7] = ['P', 'I', 'C', 'T', 'A', 'G', 0]
 const head_size = 16
 const entry_size = 12
 
 // A file is missing, or doesn't hold what was written to it.
 pub data Damaged { file: Text }
 
-pub type Reader { file: io.File, pub readonly size: Size, pub readonly count: Size }
+// Some neighboring records of a file that's being made. Each core can fill a part of its own.
+pub type Part { first: Size, pub readonly bytes: List<u8> = [], entries: List<Entry> = [] }
 
-pub fn encode(records: [List<u8>]) -> List<u8> {
-  var out = List<u8>(), end = head_size + entry_size * records.size
-  out.reserve_exact(end + records.sum(record => record.size))
-  out.extend(magic)
-  out.put_le64(u64(end))
-  for position, record in records {
-    end += record.size
-    out.put_le32(checksum(position, record))
-    out.put_le64(u64(end))
+data Entry { checksum: u32, end: Size }
+
+pub Part is Equal
+
+pub fn Part.at(first: Size) -> Part { Part { first } }
+
+// Adds a record, whose bytes `put` appends.
+pub inline fn Part.add<E>(edit self, put: fn(edit List<u8>) fails E) {
+  start = @bytes.size
+  put(edit @bytes)
+  position = @first + @entries.size
+  @entries.push(Entry { checksum: checksum(latest, position, @bytes[start..]), end: @bytes.size })
+}
+
+pub fn file_size(parts: [Part]) -> Size {
+  head_size + parts.sum(part => entry_size * part.entries.size + part.bytes.size)
+}
+
+// Passes the file's bytes to `add`, a piece at a time.
+pub fn write<E>(parts: [Part], add: fn([u8]) fails E) {
+  var head = List<u8>(), start = head_size + entry_size * parts.sum(part => part.entries.size)
+  head.reserve_exact(start)
+  head.extend(magic)
+  head.push(u8(latest))
+  head.put_le64(u64(start))
+  for part in parts {
+    if head.size != head_size + entry_size * part.first { panic("a file's parts are in order") }
+    for entry in part.entries {
+      head.put_le32(entry.checksum)
+      head.put_le64(u64(start + entry.end))
+    }
+
+    start += part.bytes.size
   }
 
-  for record in records { out.extend(record) }
+  add(head)
+  for part in parts { add(part.bytes) }
+}
+
+pub fn encode(records: [List<u8>]) -> List<u8> {
+  var part = Part.at(0), out = List<u8>()
+  for record in records { part.add((edit bytes) => bytes.extend(record)) }
+  write([part], piece => out.extend(piece))
   out
 }
 
-fn checksum(position: Int, record: [u8]) -> u32 {
-  crc.crc32c(crc.crc32c(0, u64(position).le_bytes()), record)
+fn checksum(version: Version, position: Int, record: [u8]) -> u32 {
+  crc.crc32c(crc.crc32c(0, (u64(position) + (u64(version - 1) << 56)).le_bytes()), record)
+}
+
+pub type Reader {
+  file: io.File,
+  pub readonly version: Version,
+  pub readonly size: Size,
+  pub readonly count: Size,
 }
 
 pub fn Reader.of(take file: io.File) -> Reader {
   damaged = Damaged { file: file.name }
   size = file.size()
   head = file.read_exact(0, head_size) else fail damaged
+  version = Version.of(head[magic.size]) else fail damaged
   table_end = head.load_le64(8)
   if not head.starts_with(magic) or table_end < head_size or table_end > size { fail damaged }
 
   last_end = file.read_exact(Int(table_end) - 8, 8) else fail damaged
   if last_end.load_le64(0) != size { fail damaged }
-  Reader { file, size, count: (Int(table_end) - head_size) / entry_size }
-}
-
-pub fn Reader.read(self, position: Size) -> List<u8> {
-  if position >= @count { fail @damaged() }
-  entry = @file.read_exact(8 + entry_size * position, 8 + entry_size) else fail @damaged()
-  (start, end) = (entry.load_le64(0), entry.load_le64(entry_size))
-  if start > end or end > @size { fail @damaged() }
-
-  record = @file.read_exact(Int(start), Int(end - start)) else fail @damaged()
-  if checksum(position, record) != entry.load_le32(8) { fail @damaged() }
-  record
+  Reader { file, version, size, count: (Int(table_end) - head_size) / entry_size }
 }
 
 pub fn Reader.damaged(self) -> Damaged { Damaged { file: @file.name } }
+
+pub fn Reader.read(self, position: Size) -> List<u8> {
+  table = @table(position, position + 1)
+  (start, end) = @bounds(table, position, position + 1)
+  record = @file.read_exact(start, end - start) else fail @damaged()
+  if checksum(@version, position, record) != table.checksum(position) { fail @damaged() }
+  record
+}
+
+// Where some neighboring records are. With it, any run of them takes just one read.
+pub type Table { first: Size, entries: List<u8> }
+
+pub fn Reader.table(self, first: Size, end: Size) -> Table {
+  if end > @count { fail @damaged() }
+  entries = @file.read_exact(8 + entry_size * first, 8 + entry_size * (end - first))
+  Table { first, entries: entries else fail @damaged() }
+}
+
+// A record's start is only known to be right once its checksum has passed.
+pub fn Table.start(self, position: Size) -> u64 {
+  @entries.load_le64(entry_size * (position - @first))
+}
+
+fn Table.checksum(self, position: Size) -> u32 {
+  @entries.load_le32(entry_size * (position - @first) + 8)
+}
+
+fn Reader.bounds(self, table: Table, first: Size, end: Size) -> (Size, Size) {
+  (from, to) = (table.start(first), table.start(end))
+  if from > to or to > @size { fail @damaged() }
+  (Size(from), Size(to))
+}
+
+// Some neighboring records that have been read. It keeps its memory from one run to the next, since
+// touching a new page costs more than reading one.
+pub type Run { first: Size = 0, bounds: List<Size> = [0], buffer: List<u8> = [] }
+
+pub fn Run.new() -> Run { Run {} }
+
+pub fn Run.has(self, position: Size) -> Bool { 0 <= position - @first < @bounds.size - 1 }
+
+pub fn Run.record(self, position: Size) -> [u8] {
+  @buffer[@bounds[position - @first]..@bounds[position - @first + 1]]
+}
+
+// Puts the records from `first` up to `end` in the run, in place of those that it had.
+pub fn Reader.read_run(self, table: Table, first: Size, end: Size, edit run: Run) {
+  (from, to) = @bounds(table, first, end)
+  run.first = first
+  run.bounds.truncate(1)
+  run.buffer.grow_to(to - from, 0)
+  if @file.read_at(from, edit run.buffer[..to - from]) != to - from { fail @damaged() }
+
+  for position in first..end {
+    (start, stop) = @bounds(table, position, position + 1)
+    record = run.buffer[..to - from].slice(start - from, stop - from) else fail @damaged()
+    if checksum(@version, position, record) != table.checksum(position) { fail @damaged() }
+    run.bounds.push(stop - from)
+  }
+}

@@ -4,7 +4,7 @@ import io
 import ./gaps { Malformed }
 import ./hidden { Hidden }
 import ./marks { Marks }
-import ./number_map { Id, chunk_size }
+import ./number_map { Id }
 import ./order { Order }
 import ./postings { Cursor, Filter, Number, Work }
 import ./record_file { Damaged }
@@ -49,12 +49,14 @@ pub proof fn renumbering_keeps_results(
 // Matches are found this many at a time, so that they stay in the cache.
 const batch_size = 2048
 
-// Returns the IDs of the visible pictures that match, in the order of their numbers.
+// Returns the IDs of the visible pictures that match, in ascending order.
 pub fn find(reader: Reader, hidden: Hidden, query: Query, edit work: Work) -> List<Id> {
   var numbers = List<Number>()
   each_match(reader, query, edit work, (edit batch) => numbers.extend(batch))
   numbers.truncate(hidden.keep_visible(edit numbers))
-  ids_of(reader, numbers)
+  var lookup = segment_file.RankLookup.new()
+  reader.to_ranks(edit numbers, edit lookup)
+  reader.ids_at(numbers.sorted())
 }
 
 // Calls `visit` with the numbers that match, whether or not they're hidden, in ascending batches.
@@ -115,14 +117,4 @@ fn Matches.next(edit self, edit batch: [Number]) -> Size? {
 fn Matches.add_work(self, edit work: Work) {
   if @lead is some(lead) { work.add(lead) }
   for filter in @filters { work.add(filter.cursor) }
-}
-
-fn ids_of(reader: Reader, numbers: [Number]) -> List<Id> {
-  var ids = List<Id>()
-  for neighbors in numbers.chunks_by(number => number / chunk_size) {
-    chunk = reader.read_chunk(neighbors[0] / chunk_size)
-    for number in neighbors { ids.push(chunk[number % chunk_size]) }
-  }
-
-  ids
 }

@@ -30,7 +30,7 @@ test "a search agrees with looking at each picture" (
   }
 
   expect find(segment_file.saved(samples.segment_of(pictures)), Hidden.of(hidden), query, edit work)
-    == expected
+    == expected.sorted()
 }
 
 test "a search across many blocks and chunks" {
@@ -43,7 +43,7 @@ test "a search across many blocks and chunks" {
     edit work,
   )
   matching = List.filled_by(5000, at => at).filter(at => at % 42 == 0 and at % 5 != 0)
-  expect found == matching.map(at => samples.id_at(at))
+  expect found == matching.map(at => samples.id_at(at)).sorted()
 }
 
 test "a rare tag lets the search skip most of a common one" {

@@ -1,122 +1,328 @@
 // A segment on disk is a record file, whose records are:
 //
 //   the header
-//   the number map's chunks
+//   the chunks of IDs, in ascending order
 //   the tags in sorted order, 64 to a record, each after its size
 //   the posting list of each tag, in the same order
+//   the chunks of ranks, unless each number is its own rank
 //
 // So a search reads a few records of tags, its own lists, and the chunks that have its results.
+//
+// A file of version 1 has no ranks, and has its IDs in the order of their numbers.
 
 import bytes { Bytes }
 import cursor
 import io
 import parallel
+import sorted/numbers
 import ./number_map { Id, chunk_size }
 import ./postings { Number }
-import ./record_file
+import ./ranks { NumberMap, Rank }
+import ./record_file { Part, Run, Table }
 import ./segments { Segment }
 
 const group_size = 64
+
+// A core encodes this many chunks at a time, and no more than this many are read at once.
+const run_chunks = 16
 
 // What a segment holds. None of it depends on the order of the pictures.
 pub data Header { pictures: Size, tags: Size, lowest_id: Id, highest_id: Id }
 
 pub Header is Bytes { is_saved = true }
 
-// A segment's whole file, and how many of its bytes are in the lists and in the number map.
-pub data Encoded { header: Header, file: List<u8>, list_bytes: Size, map_bytes: Size }
-
-pub type Reader { records: record_file.Reader, pub readonly header: Header }
-
-fn Header.first_group(self) -> Size { 1 + @pictures.ceil_div(chunk_size) }
+pub fn Header.chunks(self) -> Size { @pictures.ceil_div(chunk_size) }
+fn Header.first_group(self) -> Size { 1 + @chunks() }
 fn Header.first_list(self) -> Size { @first_group() + @tags.ceil_div(group_size) }
+fn Header.first_ranks(self) -> Size { @first_list() + @tags }
 
-pub fn encode(segment: Segment) -> Encoded {
-  tags = segment.lists.keys().sorted()
+fn Header.size_of_chunk(self, chunk: Size) -> Size {
+  min(chunk_size, @pictures - chunk * chunk_size)
+}
+
+// A segment's whole file, and how many of its bytes are in the lists and in the number map.
+pub data Encoded { header: Header, parts: List<Part>, list_bytes: Size, map_bytes: Size }
+
+pub fn Encoded.size(self) -> Size { record_file.file_size(@parts) }
+
+// Starts a file with the records that are the same in any order. IDs and tags have to be sorted.
+pub fn Encoded.start(ids: [Id], tags: [Text]) -> Encoded {
   header = Header {
-    pictures: segment.ids.size,
+    pictures: ids.size,
     tags: tags.size,
-    lowest_id: segment.ids.min() else 0,
-    highest_id: segment.ids.max() else 0,
+    lowest_id: ids.first() else 0,
+    highest_id: ids.last() else 0,
   }
 
-  chunks = parallel.map(segment.ids.chunks(chunk_size).list(), ids => number_map.encode_chunk(ids))
-  lists = parallel.map(tags, tag => encode_list(segment.lists[tag]))
-  (map_bytes, list_bytes) = (chunks.sum(chunk => chunk.size), lists.sum(list => list.size))
+  var head = Part.at(0), groups = Part.at(header.first_group())
+  head.add((edit out) => bytes.encode_to(header, edit out))
+  for group in tags.chunks(group_size) {
+    groups.add((edit out) => for tag in group { cursor.put_length_prefixed(edit out, tag) })
+  }
 
-  var records: List<List<u8>> = [bytes.encode(header)]
-  records.append(chunks)
-  for group in tags.chunks(group_size) { records.push(encode_group(group)) }
-  records.append(lists)
-  Encoded { header, file: record_file.encode(records), list_bytes, map_bytes }
+  chunks = chunk_parts(1, ids, (edit out, chunk) => out.extend(number_map.encode_chunk(chunk)))
+  map_bytes = byte_count(chunks)
+  Encoded { header, parts: [head] + chunks + [groups], list_bytes: 0, map_bytes }
 }
 
-fn encode_list(numbers: [Number]) -> List<u8> {
-  var out = List<u8>()
-  postings.put(edit out, numbers)
-  out
+// Returns an empty part, for the lists of the tags from this one on.
+pub fn Header.lists_from(self, tag: Size) -> Part { Part.at(@first_list() + tag) }
+
+// Completes the file with the records that depend on the order.
+pub fn Encoded.finish(take self, take lists: List<Part>, order: [Rank]) -> Encoded {
+  @list_bytes = byte_count(lists)
+  @parts.append(lists)
+  if not order.is_sorted() {
+    chunks = chunk_parts(@header.first_ranks(), order, ranks.put_chunk)
+    @map_bytes += byte_count(chunks)
+    @parts.append(chunks)
+  }
+
+  self
 }
 
-fn encode_group(tags: [Text]) -> List<u8> {
-  var out = List<u8>()
-  for tag in tags { cursor.put_length_prefixed(edit out, tag) }
-  out
+fn byte_count(parts: [Part]) -> Size { parts.sum(part => part.bytes.size) }
+
+fn chunk_parts<T: Plain>(first: Size, items: [T], put: pure fn(edit List<u8>, [T])) -> List<Part> {
+  parallel.filled_by(items.size.ceil_div(run_chunks * chunk_size), run => {
+    var part = Part.at(first + run * run_chunks)
+    for chunk in items.chunk_up_to(run, run_chunks * chunk_size).chunks(chunk_size) {
+      part.add((edit out) => put(edit out, chunk))
+    }
+
+    part
+  })
 }
+
+pub fn encode(segment: Segment) -> Encoded {
+  (tags, map) = (segment.lists.keys().sorted(), NumberMap.of(segment.ids))
+  start = Encoded.start(map.ids, tags)
+  lists = parallel.filled_by(tags.size.ceil_div(group_size), group => {
+    var part = start.header.lists_from(group * group_size)
+    for tag in tags.chunk_up_to(group, group_size) {
+      part.add((edit out) => postings.put(edit out, segment.lists[tag]))
+    }
+
+    part
+  })
+
+  start.finish(lists, map.ranks)
+}
+
+pub type Reader { records: record_file.Reader, pub readonly header: Header }
 
 // Fails unless the file has the header that's expected, so that no other segment can stand in.
 pub fn Reader.of(take file: io.File, header: Header) -> Reader {
   records = record_file.Reader.of(file)
   if bytes.try_decode<Header>(records.read(0)) != header { fail records.damaged() }
-  if header.pictures > segments.max_pictures
-      or header.tags > records.count
-      or records.count != header.first_list() + header.tags {
+  if header.pictures > segments.max_pictures or header.tags > records.count {
     fail records.damaged()
   }
 
+  extra = records.count - header.first_ranks()
+  if extra != 0 and (records.version == 1 or extra != header.chunks()) { fail records.damaged() }
   Reader { records, header }
 }
 
 pub fn Reader.file_size(self) -> Size { @records.size }
 pub fn Reader.damaged(self) -> record_file.Damaged { @records.damaged() }
 
-// Returns the IDs of the numbers from `chunk * chunk_size` on.
-pub fn Reader.read_chunk(self, chunk: Size) -> List<Id> {
-  count = min(chunk_size, @header.pictures - chunk * chunk_size)
+pub fn Reader.has_ranks(self) -> Bool { @records.count > @header.first_ranks() }
+
+// Returns the lowest ID if the others follow it with none left out. Then no chunk of IDs is needed.
+pub fn Reader.unbroken_from(self) -> Id? {
+  is_unbroken = @header.highest_id -% @header.lowest_id == u64.wrap(@header.pictures - 1)
+  if @records.version > 1 and is_unbroken { @header.lowest_id } else { none }
+}
+
+fn Reader.read_id_chunk(self, chunk: Size) -> List<Id> {
+  count = @header.size_of_chunk(chunk)
   number_map.decode_chunk(@records.read(1 + chunk), count) else fail @damaged()
 }
 
-pub fn Reader.read_ids(self) -> List<Id> {
+fn Reader.read_ids(self) -> List<Id> {
   var ids = List<Id>()
-  for chunk in 0..@header.pictures.ceil_div(chunk_size) { ids.append(@read_chunk(chunk)) }
+  for chunk in 0..@header.chunks() { ids.append(@read_id_chunk(chunk)) }
   ids
+}
+
+// Returns the IDs at the ascending ranks, in ascending order.
+pub fn Reader.ids_at(self, sought: [Rank]) -> List<Id> {
+  if @unbroken_from() is some(lowest) { return sought.map(rank => lowest + rank) }
+
+  var ids = List<Id>()
+  ids.reserve_exact(sought.size)
+  for neighbors in sought.chunks_by(rank => rank / chunk_size) {
+    chunk = @read_id_chunk(neighbors[0] / chunk_size)
+    for rank in neighbors { ids.push(chunk[rank % chunk_size]) }
+  }
+
+  if @records.version == 1 { numbers.sort_u64s(edit ids) }
+  ids
+}
+
+// Returns the number and the ID of each of these pictures that's here, in the order of the numbers.
+pub fn Reader.locate(self, ascending: [Id]) -> List<(Number, Id)> {
+  var found = @ranks_of(ascending)
+  if found.is_empty() or not @has_ranks() { return found }
+
+  for at, number in @numbers_of(found.map(((rank, _)) => rank)) { found[at].0 = number }
+  found.sorted()
+}
+
+fn Reader.ranks_of(self, ascending: [Id]) -> List<(Rank, Id)> {
+  var found = List<(Rank, Id)>(), rest = ascending, chunk = 0
+  if @unbroken_from() is some(lowest) {
+    for id in ascending {
+      if lowest <= id <= @header.highest_id { found.push((Rank(id - lowest), id)) }
+    }
+  } else if @records.version == 1 {
+    sought = Set.of(ascending)
+    for number, id in @read_ids() {
+      if sought.has(id) { found.push((Rank(number), id)) }
+    }
+  } else {
+    while not rest.is_empty() and chunk < @header.chunks() {
+      chunk = @last_chunk_up_to(rest[0], chunk)
+      ids = @read_id_chunk(chunk)
+      while not rest.is_empty() and rest[0] <= ids[ids.size - 1] {
+        at = ids.partition_point(id => id < rest[0])
+        if ids[at] == rest[0] { found.push((Rank(chunk * chunk_size + at), rest[0])) }
+        rest = rest[1..]
+      }
+
+      chunk += 1
+    }
+  }
+
+  found
+}
+
+// Returns the last chunk that doesn't start above the ID, or `first` if that's later.
+fn Reader.last_chunk_up_to(self, id: Id, first: Size) -> Size {
+  var low = first, high = @header.chunks()
+  while high - low > 1 {
+    middle = (low + high) / 2
+    lowest = number_map.lowest_in(@records.read(1 + middle)) else fail @damaged()
+    if lowest <= id { low = middle } else { high = middle }
+  }
+
+  low
+}
+
+// Returns the number that has each of the ascending ranks.
+fn Reader.numbers_of(self, sought: [Rank]) -> List<Number> {
+  var found = List.filled(sought.size, Number(0)), may_be_sought = [false; 4096], count = 0
+  for rank in sought { may_be_sought[rank % 4096] = true }
+  @each_rank_run(
+    (first, run) => for at, rank in run {
+      if not may_be_sought[rank % 4096] { continue }
+      place = sought.partition_point(other => other < rank)
+      if sought.get(place) == rank { (found[place], count) = (Number(first + at), count + 1) }
+    }
+  )
+
+  if count != sought.size { fail @damaged() }
+  found
+}
+
+// Calls `visit` with each run of ranks, and the number that it starts at.
+inline fn Reader.each_rank_run(self, visit: fn(Size, [Rank])) {
+  var lookup = RankLookup.new(), run = List<Rank>()
+  for first in 0..@header.pictures by run_chunks * chunk_size {
+    run.clear()
+    for number in first..min(first + run_chunks * chunk_size, @header.pictures) {
+      run.push(Number(number))
+    }
+
+    @to_ranks(edit run, edit lookup)
+    visit(first, run)
+  }
+}
+
+// What one lookup of ranks leaves for the next.
+pub type RankLookup { table: Table? = none, run: Run }
+
+pub fn RankLookup.new() -> RankLookup { RankLookup { run: Run.new() } }
+
+// Replaces each of the ascending numbers by its rank.
+pub fn Reader.to_ranks(self, edit ascending: [Number], edit lookup: RankLookup) {
+  if ascending.is_empty() or not @has_ranks() { return }
+  first = @header.first_ranks()
+  if lookup.table is none { lookup.table = @records.table(first, @records.count) }
+  table = lookup.table else panic("the table was just read")
+
+  var at = 0
+  while at < ascending.size {
+    chunk = Int(ascending[at]) / chunk_size
+    end = at + count_in_chunk(ascending[at..], chunk)
+    if not lookup.run.has(first + chunk) {
+      wanted = 1 + chunks_in_a_row(ascending[end..], chunk + 1)
+      @records.read_run(table, first + chunk, first + chunk + wanted, edit lookup.run)
+    }
+
+    (record, count) = (lookup.run.record(first + chunk), @header.size_of_chunk(chunk))
+    ranks.look_up(record, count, @header.pictures, edit ascending[at..end]) catch _ {
+      fail @damaged()
+    }
+
+    at = end
+  }
+}
+
+fn count_in_chunk(ascending: [Number], chunk: Size) -> Size {
+  ascending.first_items(chunk_size).partition_point(number => number / chunk_size <= chunk)
+}
+
+// Returns how many chunks in a row, from this one on, have some of the numbers.
+fn chunks_in_a_row(ascending: [Number], chunk: Size) -> Size {
+  var rest = ascending, count = 0
+  while count < run_chunks - 1 and not rest.is_empty() and rest[0] / chunk_size == chunk + count {
+    rest = rest[count_in_chunk(rest, chunk + count)..]
+    count += 1
+  }
+
+  count
+}
+
+pub fn Reader.read_map(self) -> NumberMap {
+  if @records.version == 1 { return NumberMap.of(@read_ids()) }
+
+  var map = NumberMap { ids: @read_ids(), ranks: [] }
+  if @has_ranks() { @each_rank_run((_, run) => map.ranks.extend(run)) }
+  if not map.ids.is_sorted() or not ranks.is_permutation(map.ranks) { fail @damaged() }
+  map
 }
 
 fn Reader.read_group(self, group: Size) -> List<Text> {
   record = @records.read(@header.first_group() + group)
   var tags = List<Text>(), rest = cursor.new(record)
-  while not rest.is_at_end() {
-    tag = rest.length_prefixed() catch _ { fail @damaged() }
-    tags.push(tag.utf8() else fail @damaged())
-  }
-
+  while not rest.is_at_end() { tags.push(@next_tag(edit rest).utf8() else fail @damaged()) }
   if tags.size != min(group_size, @header.tags - group * group_size) { fail @damaged() }
   tags
 }
 
+fn Reader.next_tag(self, edit rest: cursor.Cursor) -> [u8] {
+  rest.length_prefixed() catch _ { fail @damaged() }
+}
+
 // Returns the bytes of the tag's posting list, or none if no picture here has the tag.
 pub fn Reader.find_list(self, tag: Str) -> List<u8>? {
-  var low = 0, high = @header.tags.ceil_div(group_size)
-  while low < high {
-    group = (low + high) / 2
-    tags = @read_group(group)
-    if tag < tags[0] {
-      high = group
-    } else if tag > tags[tags.size - 1] {
-      low = group + 1
-    } else {
-      at = try tags.find_where(other => other == tag)
-      return @records.read(@header.first_list() + group * group_size + at)
-    }
+  if @header.tags == 0 { return none }
+  var low = @header.first_group(), high = @header.first_list(), run = Run.new()
+  table = @records.table(low, high)
+  while high - low > 1 {
+    middle = (low + high) / 2
+    @records.read_run(table, middle, middle + 1, edit run)
+    var rest = cursor.new(run.record(middle))
+    if tag.bytes < @next_tag(edit rest) { high = middle } else { low = middle }
+  }
+
+  if not run.has(low) { @records.read_run(table, low, low + 1, edit run) }
+  var rest = cursor.new(run.record(low))
+  first = (low - @header.first_group()) * group_size
+  for at in first..min(first + group_size, @header.tags) {
+    if @next_tag(edit rest) == tag.bytes { return @records.read(@header.first_list() + at) }
   }
 
   none
@@ -128,14 +334,13 @@ pub fn Reader.read_segment(self) -> Segment {
   for group in 0..@header.tags.ceil_div(group_size) {
     for at, tag in @read_group(group) {
       record = @records.read(@header.first_list() + group * group_size + at)
-      var numbers = List<Number>()
-      postings.Cursor.of(record, @header.pictures).append_to(edit numbers) catch _ {
-        fail @damaged()
-      }
+      var list = List<Number>()
+      postings.Cursor.of(record, @header.pictures).append_to(edit list) catch _ { fail @damaged() }
 
-      lists[tag] = numbers
+      lists[tag] = list
     }
   }
 
-  Segment.of(@read_ids(), lists) else fail @damaged()
+  map = @read_map()
+  Segment.of(List.filled_by(map.ids.size, number => map.id_of(number)), lists) else fail @damaged()
 }

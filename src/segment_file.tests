@@ -3,9 +3,22 @@ import ./samples
 
 with Fs, Disk, FileInfo, FileControl = FakeDisk.new()
 
+pub fn file_of(encoded: Encoded) -> List<u8> {
+  var file = List<u8>()
+  record_file.write(encoded.parts, piece => file.extend(piece))
+  expect file.size == encoded.size()
+  file
+}
+
+fn encode_list(list: [Number]) -> List<u8> {
+  var out = List<u8>()
+  postings.put(edit out, list)
+  out
+}
+
 pub fn saved(segment: Segment) -> Reader {
   encoded = encode(segment)
-  io.save("segment", encoded.file)
+  io.save("segment", file_of(encoded))
   Reader.of(io.open("segment"), encoded.header)
 }
 
@@ -34,4 +47,19 @@ test "another segment's file is refused" {
   _ = saved(samples.multiples(10, tags: 3))
   other = encode(samples.multiples(11, tags: 3))
   expect Reader.of(io.open("segment"), other.header) fails record_file.Damaged { .. }
+}
+
+test "every picture is located, and no other" {
+  (count, spacing, is_shuffled) = (each(1, 1024, 3000), each(1, 3), each(false, true))
+  ids = List.filled_by(
+    count,
+    at => Id(5 + spacing * if is_shuffled { at * 7919 % count } else { at }),
+  )
+  reader = saved(Segment.of(ids, Map()) else panic("there are no lists"))
+  for step in [1, 997] {
+    sought = List.filled_by(9100 / step, at => Id(at * step))
+    expected = List.filled_by(count, at => (Number(at), ids[at]))
+    expect reader.locate(sought)
+      == expected.filter(((_, id)) => id % u64(step) == 0 and id / u64(step) < sought.size)
+  }
 }

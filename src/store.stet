@@ -112,7 +112,7 @@ fn Store.remove_unlisted(self, manifest: Manifest) {
 // Saves a segment's file during a change, and returns the number for its entry.
 pub fn Store.save_segment(self, edit manifest: Manifest, segment: Encoded) -> Size {
   file = manifest.next_file
-  @folder.save(segment_name(file), segment.file)
+  @folder.save_with(segment_name(file), fill: add => record_file.write(segment.parts, add))
   manifest.next_file += 1
   file
 }

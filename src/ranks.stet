@@ -1,0 +1,93 @@
+// A picture's rank is its place among its segment's IDs, in ascending order. A number map is stored
+// as the sorted IDs and each number's rank, so that a search can put its results in order by
+// setting bits. Ranks are cut into chunks as IDs are. A chunk is usually packed, to be read at any
+// place:
+//
+//   1 byte    the width, in bits
+//   4 bytes   the lowest rank
+//   packed    how far each rank is above that
+//
+// If steps are much smaller, it's the byte 255, and then a chunk as `number_map` stores IDs.
+
+import parallel
+import sorted/numbers
+import ./blocks
+import ./gaps { Malformed }
+import ./number_map { Id, chunk_size }
+
+pub type Rank = u32
+
+pub data NumberMap {
+  ids: List<Id>,      // in ascending order
+  ranks: List<Rank>,  // for each number, or empty if each number is its own rank
+}
+
+// Takes the ID of each number.
+pub fn NumberMap.of(take ids: List<Id>) -> NumberMap {
+  if ids.is_sorted() { return NumberMap { ids, ranks: [] } }
+
+  var order = List.filled_by(ids.size, number => u32(number))
+  parallel.sort_by_int(edit order, number => Int.wrap(ids[number] ^ (u64(1) << 63)))
+  var ranks = List.filled(ids.size, Rank(0))
+  for rank, number in order { ranks[number] = Rank(rank) }
+  numbers.sort_u64s(edit ids)
+  NumberMap { ids, ranks }
+}
+
+pub fn NumberMap.id_of(self, number: Size) -> Id {
+  if @ranks.is_empty() { @ids[number] } else { @ids[@ranks[number]] }
+}
+
+const steps_marker = 255
+const head_size = 5
+
+pub simd fn put_chunk(edit out: List<u8>, ranks: [Rank]) {
+  (some(lowest), some(highest)) = (ranks.min(), ranks.max()) else return
+  width = u64(highest - lowest).bit_width()
+  steps = number_map.encode_chunk(ranks.map(rank => Id(rank)))
+  if 3 * steps.size < 2 * (head_size + gaps.packed_size(ranks.size, width)) {
+    out.push(steps_marker)
+    out.extend(steps)
+    return
+  }
+
+  out.push(u8(width))
+  out.put_le32(lowest)
+  for block in ranks.chunks(blocks.capacity) {
+    var values = [u32(0); blocks.capacity]
+    for at, rank in block { values[at] = rank - lowest }
+    gaps.pack(edit out, values, block.size, width)
+  }
+}
+
+// Replaces some numbers in a chunk of `count` by their ranks, which have to be below `limit`.
+pub simd fn look_up(chunk: [u8], count: Size, limit: Size, edit numbers: [u32]) {
+  width = chunk.first() else fail Malformed {}
+  var highest = u64(0)
+  if width == steps_marker {
+    ranks = number_map.decode_chunk(chunk[1..], count) else fail Malformed {}
+    highest = ranks.max() else 0
+    for edit number in numbers { number = u32.wrap(ranks[number % chunk_size]) }
+  } else {
+    if width > 32 or chunk.size != head_size + gaps.packed_size(count, width) { fail Malformed {} }
+    (lowest, packed, mask) = (chunk.load_le32(1), chunk[head_size..], gaps.low_mask(width))
+    for edit number in numbers {
+      rank = u64(lowest) + (gaps.bits_at(packed, Int(number % chunk_size) * width) & mask)
+      highest = max(highest, rank)
+      number = u32.wrap(rank)
+    }
+  }
+
+  if highest >= limit { fail Malformed {} }
+}
+
+// Whether the list has each number below its size once.
+pub fn is_permutation(ranks: [Rank]) -> Bool {
+  var seen = List.filled(ranks.size.ceil_div(64), u64(0))
+  for rank in ranks {
+    if rank >= ranks.size { return false }
+    seen[rank / 64] |= u64(1) << (rank % 64)
+  }
+
+  seen.sum(word => word.count_ones()) == ranks.size
+}
