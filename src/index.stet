@@ -1,12 +1,12 @@
 // What the commands do to an index.
 
-import sorted/numbers
+import ./found { Found }
 import ./hidden { Hidden }
 import ./manifest { Entry }
 import ./number_map { Id }
 import ./postings { Number, Work }
 import ./search { Query }
-import ./segment_file
+import ./segment_file { Header }
 import ./segments { Segment }
 import ./store { Store, segment_name }
 
@@ -56,18 +56,50 @@ fn held_in(store: Store, entry: Entry, sorted_ids: [Id]) -> List<(Number, Id)> {
   if start >= end { [] } else { store.open_segment(entry).locate(sorted_ids[start..end]) }
 }
 
-pub data Found { ids: List<Id> = [], work: Work = Work {} }
-
-// The IDs are sorted, so that not even their order depends on the numbering.
-pub fn find(store: Store, query: Query) -> Found {
+// The IDs ascend through all the parts, so that not even their order depends on the numbering.
+pub fn find(store: Store, query: Query) -> (List<Found>, Work) {
   store.view(manifest => {
-    var found = Found {}
+    var work = Work {}, parts = List<(Header, Found)>()
     for entry in manifest.entries {
-      found.ids.append(search.find(store.open_segment(entry), entry.hidden, query, edit found.work))
+      part = search.find(store.open_segment(entry), entry.hidden, query, edit work)
+      parts.push((entry.header, part))
     }
 
-    numbers.sort_u64s(edit found.ids)
-    found
+    (in_order(parts), work)
+  })
+}
+
+// Usually each segment has its own range of IDs. Only those that overlap have to be sorted
+// together.
+fn in_order(take parts: List<(Header, Found)>) -> List<Found> {
+  parts.sort_by(part => part.0.lowest_id)
+  var groups = List<List<Found>>(), highest: Id? = none
+  for (header, part) in take parts {
+    if highest is some(id) and header.lowest_id <= id {
+      groups[groups.size - 1].push(part)
+    } else {
+      groups.push([part])
+    }
+
+    highest = max(highest else 0, header.highest_id)
+  }
+
+  var ordered = List<Found>()
+  for group in take groups {
+    if group.size == 1 { ordered.append(group) } else { ordered.push(found.mixed(group)) }
+  }
+
+  ordered
+}
+
+pub fn count(store: Store, query: Query) -> (Int, Work) {
+  store.view(manifest => {
+    var work = Work {}, total = 0
+    for entry in manifest.entries {
+      total += search.count(store.open_segment(entry), entry.hidden, query, edit work)
+    }
+
+    (total, work)
   })
 }
 

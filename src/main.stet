@@ -5,9 +5,11 @@
 import cli
 import io
 import system
+import ./found
 import ./index
 import ./input
 import ./merge
+import ./postings { Work }
 import ./record_file
 import ./search { Query }
 import ./segments
@@ -70,19 +72,24 @@ fn add(folder: Path, file: Path?) {
 }
 
 fn print_search(folder: Path, tags: List<Text>, options: Search) {
-  found = index.find(store.open_to_read(folder), Query { wanted: tags, unwanted: options.without })
-  if options.count {
-    Console.print("{found.ids.size}")
-  } else {
-    io.with_stdout(write => for id in found.ids { write("{id}\n") })
-  }
-
+  (opened, query) = (store.open_to_read(folder), Query { wanted: tags, unwanted: options.without })
+  work = if options.count { print_count(opened, query) } else { print_ids(opened, query) }
   if options.explain {
-    skipped = found.work.blocks - found.work.unpacked
-    io.print_error(
-      "unpacked {found.work.unpacked} of {found.work.blocks} blocks, skipped {skipped}"
-    )
+    skipped = work.blocks - work.unpacked
+    io.print_error("unpacked {work.unpacked} of {work.blocks} blocks, skipped {skipped}")
   }
+}
+
+fn print_count(opened: store.Store, query: Query) -> Work {
+  (count, work) = index.count(opened, query)
+  Console.print("{count}")
+  work
+}
+
+fn print_ids(opened: store.Store, query: Query) -> Work {
+  (parts, work) = index.find(opened, query)
+  io.with_stdout(write => found.print(parts, write))
+  work
 }
 
 fn print_merge(folder: Path, options: Merge) {

@@ -40,6 +40,16 @@ test "a search prints sorted IDs from every segment" with scenarios {
   })
 }
 
+test "results are in order however the segments' IDs overlap" with scenarios {
+  with_index(() => {
+    for lines in ["90 cat\n91 cat", "1 cat\n2 cat", "35 cat\n36 cat", "89 cat\n93 cat\n92 cat"] {
+      _ = output_of("add", lines)
+    }
+
+    expect output_of("search cat").lines().join(" ") == "1 2 20 30 35 36 40 89 90 91 92 93"
+  })
+}
+
 test "an add that's refused adds nothing" with scenarios {
   with_index(() => {
     expect run_command("art add", input: "5 cat\n20 cat")

@@ -1,6 +1,7 @@
 import io
 import splitmix
 import system { FakeDisk }
+import ./found as results
 import ./index
 import ./number_map { Id }
 import ./search { Query }
@@ -31,7 +32,7 @@ fn index_of(segments: [Segment], name: Str = "art") -> Store {
 }
 
 fn found(store: Store, wanted: List<Text> = []) -> List<Id> {
-  index.find(store, Query { wanted }).ids
+  results.ids_in(index.find(store, Query { wanted }).0)
 }
 
 fn folder_size(name: Str) -> Int { io.list("./{name}").sum(entry => entry.stat.size) }

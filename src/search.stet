@@ -1,6 +1,7 @@
 // Searches one segment's file.
 
 import io
+import ./found { Found, RankSet }
 import ./gaps { Malformed }
 import ./hidden { Hidden }
 import ./marks { Marks }
@@ -8,7 +9,7 @@ import ./number_map { Id }
 import ./order { Order }
 import ./postings { Cursor, Filter, Number, Work }
 import ./record_file { Damaged }
-import ./segment_file { Reader }
+import ./segment_file { RankLookup, Reader }
 import ./segments { Segment }
 
 // A picture matches if it has every wanted tag and no unwanted one.
@@ -49,31 +50,68 @@ pub proof fn renumbering_keeps_results(
 // Matches are found this many at a time, so that they stay in the cache.
 const batch_size = 2048
 
-// Returns the IDs of the visible pictures that match, in ascending order.
-pub fn find(reader: Reader, hidden: Hidden, query: Query, edit work: Work) -> List<Id> {
-  var numbers = List<Number>()
-  each_match(reader, query, edit work, (edit batch) => numbers.extend(batch))
-  numbers.truncate(hidden.keep_visible(edit numbers))
-  var lookup = segment_file.RankLookup.new()
-  reader.to_ranks(edit numbers, edit lookup)
-  reader.ids_at(numbers.sorted())
+// Returns the visible pictures that match.
+pub fn find(reader: Reader, hidden: Hidden, query: Query, edit work: Work) -> Found {
+  lists = Lists.of(reader, query) else return :listed([])
+  var ranks = RankSet.new(reader.header.pictures), lookup = RankLookup.new()
+  each_match(reader, lists, hidden, edit work, (edit batch) => {
+    reader.to_ranks(edit batch, edit lookup)
+    ranks.add(batch)
+  })
+
+  if reader.unbroken_from() is some(lowest) { return ranks.counted_from(lowest) }
+  :listed(reader.ids_at(ranks.ascending()))
 }
 
-// Calls `visit` with the numbers that match, whether or not they're hidden, in ascending batches.
+// Returns how many visible pictures match, for which it needs no IDs.
+pub fn count(reader: Reader, hidden: Hidden, query: Query, edit work: Work) -> Int {
+  lists = Lists.of(reader, query) else return 0
+  if lists.unwanted.is_empty() {
+    if lists.wanted.is_empty() { return reader.header.pictures - hidden.count() }
+    if lists.wanted is [list] {
+      return count_visible(list, hidden, edit work) catch _ { fail reader.damaged() }
+    }
+  }
+
+  var total = 0
+  each_match(reader, lists, hidden, edit work, (edit batch) => { total += batch.size })
+  total
+}
+
+// A list says how many numbers it has, so only the blocks with hidden ones have to be unpacked.
+fn count_visible(list: [u8], hidden: Hidden, edit work: Work) -> Int {
+  var filter = Filter.of(Cursor.of(list, hidden.size), true), numbers = hidden.numbers()
+  visible = filter.cursor.count - filter.select(edit numbers)
+  work.add(filter.cursor)
+  visible
+}
+
+// The stored lists of a query's tags.
+type Lists { wanted: List<List<u8>>, unwanted: List<List<u8>> }
+
+// Returns none if no picture here has one of the wanted tags.
+fn Lists.of(reader: Reader, query: Query) -> Lists? {
+  var wanted = List<List<u8>>()
+  for tag in query.wanted { wanted.push(try reader.find_list(tag)) }
+  Lists { wanted, unwanted: query.unwanted.filter_map(tag => reader.find_list(tag)) }
+}
+
+// Calls `visit` with the visible numbers that match, in ascending batches.
 inline fn each_match(
   reader: Reader,
-  query: Query,
+  lists: Lists,
+  hidden: Hidden,
   edit work: Work,
   visit: fn(edit [Number]) fails io.Error | Damaged,
 ) {
-  var wanted = List<List<u8>>()
-  for tag in query.wanted { wanted.push(reader.find_list(tag) else return) }
-  unwanted = query.unwanted.filter_map(tag => reader.find_list(tag))
-
   {
-    var matches = Matches.of(wanted, unwanted, reader.header.pictures)
+    var matches = Matches.of(lists.wanted, lists.unwanted, reader.header.pictures)
     var batch = [Number(0); batch_size]
-    while matches.next(edit batch) is some(size) { visit(edit batch[..size]) }
+    while matches.next(edit batch) is some(size) {
+      visible = hidden.keep_visible(edit batch[..size])
+      visit(edit batch[..visible])
+    }
+
     matches.add_work(edit work)
   } catch Malformed(_) {
     fail reader.damaged()

@@ -5,6 +5,14 @@ import ./segment_file
 
 with Fs, Disk, FileInfo, FileControl = FakeDisk.new()
 
+// It checks that counting agrees.
+fn found_ids(reader: Reader, hidden: Hidden, query: Query, edit work: Work) -> List<Id> {
+  ids = found.ids_in([find(reader, hidden, query, edit work)])
+  var other_work = Work {}
+  expect count(reader, hidden, query, edit other_work) == ids.size
+  ids
+}
+
 test "a search agrees with looking at each picture" (
   pictures: List<List<Tag>>,
   wanted: List<Tag>,
@@ -29,27 +37,31 @@ test "a search agrees with looking at each picture" (
     unwanted: unwanted.map(tag => "{tag.name}"),
   }
 
-  expect find(segment_file.saved(samples.segment_of(pictures)), Hidden.of(hidden), query, edit work)
-    == expected.sorted()
+  expect found_ids(
+    segment_file.saved(samples.segment_of(pictures)),
+    Hidden.of(hidden),
+    query,
+    edit work,
+  ) == expected.sorted()
 }
 
 test "a search across many blocks and chunks" {
   reader = segment_file.saved(samples.multiples(5000, tags: 7))
   var work = Work {}
-  found = find(
+  ids = found_ids(
     reader,
     Hidden.new(5000),
     Query { wanted: ["by2", "by7", "by3"], unwanted: ["by5", "no"] },
     edit work,
   )
   matching = List.filled_by(5000, at => at).filter(at => at % 42 == 0 and at % 5 != 0)
-  expect found == matching.map(at => samples.id_at(at)).sorted()
+  expect ids == matching.map(at => samples.id_at(at)).sorted()
 }
 
 test "a rare tag lets the search skip most of a common one" {
   var segment = samples.multiples(1280, tags: 1), work = Work {}
   segment.add(500_000, ["by1", "rare"])
-  expect find(
+  expect found_ids(
     segment_file.saved(segment),
     Hidden.new(1281),
     Query { wanted: ["by1", "rare"] },
@@ -72,8 +84,8 @@ test "a search of a renumbered file finds the same pictures" (
   order = Order.of(shuffled) else panic("a shuffle is an order")
 
   query = Query { wanted: [wanted.name], unwanted: [unwanted.name] }
-  before = find(segment_file.saved(segment), Hidden.of(hidden), query, edit work)
-  after = find(
+  before = found_ids(segment_file.saved(segment), Hidden.of(hidden), query, edit work)
+  after = found_ids(
     segment_file.saved(segment.renumbered(order)),
     Hidden.of(hidden.renumbered(order)),
     query,

@@ -1,0 +1,184 @@
+// A search's results, and their printing.
+
+import hint
+import sorted/numbers
+import ./number_map { Id }
+import ./ranks { Rank }
+
+// One segment's results.
+pub type Found =
+  | listed(List<Id>)                    // in ascending order
+  | marked(first: Id, bits: List<u64>)  // a bit for each ID from the first on
+
+// Collects ranks in any order, and gives them back in ascending order. It lists them until a bit
+// for each picture would be quicker than sorting.
+pub type RankSet { pictures: Size, list: List<Rank> = [], bits: List<u64> = [] }
+
+pub fn RankSet.new(pictures: Size) -> RankSet { RankSet { pictures } }
+
+pub simd fn RankSet.add(edit self, ranks: [Rank]) {
+  if @bits.is_empty() {
+    if @list.size + ranks.size <= @pictures / 512 {
+      @list.extend(ranks)
+      return
+    }
+
+    @bits = List.filled(@pictures.ceil_div(64), 0)
+    set_bits(edit @bits, @list.take())
+  }
+
+  set_bits(edit @bits, ranks)
+}
+
+// Neighboring ranks often share a word, and each would wait for the last. So it goes through four
+// stretches side by side.
+inline fn set_bits(edit bits: [u64], ranks: [Rank]) {
+  quarter = ranks.size / 4
+  for at in 0..quarter {
+    for stretch in 0..4 {
+      rank = ranks[stretch * quarter + at]
+      bits[rank / 64] |= u64(1) <<% (rank % 64)
+    }
+  }
+
+  for rank in ranks[4 * quarter..] { bits[rank / 64] |= u64(1) <<% (rank % 64) }
+}
+
+pub fn RankSet.ascending(take self) -> List<Rank> {
+  numbers.sort_u32s(edit @list)
+  each_bit(@bits, rank => @list.push(Rank(rank)))
+  take @list
+}
+
+// Returns the results, given that each ID is `first` plus its rank.
+pub fn RankSet.counted_from(take self, first: Id) -> Found {
+  if @bits.is_empty() {
+    :listed(@ascending().map(rank => first + rank))
+  } else {
+    :marked(first, take @bits)
+  }
+}
+
+inline fn each_bit<E>(bits: [u64], visit: fn(u64) fails E) {
+  for at, word in bits {
+    var rest = word
+    while rest != 0 {
+      visit(u64.wrap(64 * at + rest.trailing_zeros()))
+      rest &= rest - 1
+    }
+  }
+}
+
+inline fn Found.each<E>(self, visit: fn(Id) fails E) {
+  match self {
+    :listed(ids) => for id in ids { visit(id) }
+    :marked(first, bits) => each_bit(bits, rank => visit(first + rank))
+  }
+}
+
+pub fn ids_in(parts: [Found]) -> List<Id> {
+  var ids = List<Id>()
+  for part in parts { part.each(id => ids.push(id)) }
+  ids
+}
+
+// Puts together the results of segments whose IDs are mixed.
+pub fn mixed(parts: [Found]) -> Found {
+  var ids = ids_in(parts)
+  numbers.sort_u64s(edit ids)
+  :listed(ids)
+}
+
+const buffer_size = 64 * 1024
+
+// What one word of bits can print, with room for the whole words that are stored.
+const margin = 65 * 32
+
+// The last three digits of a line, and its end.
+const endings: List<u32> = List.filled_by(1000, n => "{n.zero_pad(3)}\n".bytes.load_le32(0))
+
+// The digits that a thousand neighboring IDs share, which are all but the last three.
+type Thousand { first: Id, digits: [u64; 3], size: Int where 0 <= it <= 17 }
+
+fn Thousand.of(id: Id) -> Thousand {
+  var text = [u8(0); 24], rest = id / 1000
+  size = rest.ilog10() + 1
+  for at in reverse 0..size { (text[at], rest) = (u8('0' + rest % 10), rest / 10) }
+  digits = [text.load_le64(0), text.load_le64(8), text.load_le64(16)]
+  Thousand { first: id - id % 1000, digits, size }
+}
+
+// Writes the ID's line at `at`, and returns where it ends.
+inline fn put_line(edit buffer: [u8], at: Size, edit thousand: Thousand, id: Id) -> Size {
+  if id < thousand.first or id - thousand.first >= 1000 {
+    if id < 1000 { return put_short_line(edit buffer, at, id) }
+    thousand = Thousand.of(id)
+  }
+
+  edit line = buffer[at..at + 32]
+  line.store_le64(0, thousand.digits[0])
+  if thousand.size > 8 {
+    line.store_le64(8, thousand.digits[1])
+    line.store_le64(16, thousand.digits[2])
+  }
+
+  line.store_le32(thousand.size, endings[id - thousand.first])
+  at + thousand.size + 4
+}
+
+fn put_short_line(edit buffer: [u8], at: Size, id: Id) -> Size {
+  hint.no_inline()
+  zeros = Int(id < 100) + Int(id < 10)
+  buffer.store_le32(at, endings[id] >> (8 * zeros))
+  at + 4 - zeros
+}
+
+// Prints the part's items from `next` on, until the buffer is nearly full. Returns where it ends.
+simd fn Found.fill(self, edit next: Size, edit buffer: [u8], start: Size) -> Size {
+  var at = start, item = next, thousand = Thousand.of(1000)
+  match self {
+    :listed(ids) => while item < ids.size and at + margin <= buffer.size {
+      at = put_line(edit buffer, at, edit thousand, ids[item])
+      item += 1
+    }
+    :marked(first, bits) => while item < bits.size and at + margin <= buffer.size {
+      var rest = bits[item]
+      base = first + u64(64 * item)
+      while rest != 0 {
+        at = put_line(edit buffer, at, edit thousand, base +% u64(rest.trailing_zeros()))
+        rest &= rest - 1
+      }
+
+      item += 1
+    }
+  }
+
+  next = item
+  at
+}
+
+fn Found.items(self) -> Size {
+  match self {
+    :listed(ids) => ids.size
+    :marked(_, bits) => bits.size
+  }
+}
+
+// Passes a line for each ID to `write`, many lines at a time.
+pub fn print<E>(parts: [Found], write: fn([u8]) fails E) {
+  var buffer = List<u8>(), size = 0
+  for part in parts {
+    var next: Size = 0
+    while next < part.items() {
+      if size + margin > buffer_size {
+        write(buffer[..size])
+        size = 0
+      }
+
+      buffer.grow_to(min(2 * size + 2 * margin, buffer_size), 0)
+      size = part.fill(edit next, edit buffer, size)
+    }
+  }
+
+  if size > 0 { write(buffer[..size]) }
+}

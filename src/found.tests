@@ -1,0 +1,29 @@
+fn printed(parts: [Found]) -> Text {
+  var out = List<u8>()
+  print(parts, piece => out.extend(piece))
+  out.into_text() else panic("digits are text")
+}
+
+fn plain_printed(ids: [Id]) -> Text { ids.map(id => "{id}\n").join("") }
+
+test "any IDs are printed as they're plainly written" (numbers: List<(Id, u8)>) {
+  ids = numbers.map(((id, shift)) => id >> (shift % 64)).sorted()
+  expect printed([:listed(ids), :listed([]), :listed(ids)]) == plain_printed(ids + ids)
+}
+
+test "IDs are printed across each power of ten, and across buffers" {
+  firsts = List.filled_by(16, n => u64(10).pow(n + 4) - 2048) + [0, Id.max_value() - 4095]
+  for first in firsts {
+    ids = List.filled_by(4096, at => first + u64(at))
+    expect printed([:marked(first, List.filled(64, ~u64(0)))]) == plain_printed(ids)
+  }
+}
+
+test "a set gives its ranks back in order" (choices: Set<u16>, pictures_per_rank: u8) {
+  ranks = choices.keys().map(rank => Rank(rank % 2048)).sorted()
+  var distinct = copy ranks, set = RankSet.new(2048 + 100 * Int(pictures_per_rank))
+  distinct.dedup()
+  for batch in distinct.reversed().chunks(5) { set.add(batch) }
+  expect set.ascending() == distinct
+  expect ids_in([set.counted_from(7)]) == distinct.map(rank => Id(rank) + 7)
+}
