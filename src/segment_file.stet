@@ -5,6 +5,7 @@
 //   the tags in sorted order, 64 to a record, each after its size
 //   the posting list of each tag, in the same order
 //   the chunks of ranks, unless each number is its own rank
+//   the shortcuts, in chunks like those of ranks, if there are ranks and many pictures
 //
 // So a search reads a few records of tags, its own lists, and the chunks that have its results.
 //
@@ -20,11 +21,15 @@ import ./postings { Number }
 import ./ranks { NumberMap, Rank }
 import ./record_file { Part, Run, Table }
 import ./segments { Segment }
+import ./shortcuts
 
 const group_size = 64
 
 // A core encodes this many chunks at a time, and no more than this many are read at once.
 const run_chunks = 16
+
+// With fewer pictures, reading all the ranks is as quick as taking shortcuts.
+const least_for_shortcuts = 64 * chunk_size
 
 // What a segment holds. None of it depends on the order of the pictures.
 pub data Header { pictures: Size, tags: Size, lowest_id: Id, highest_id: Id }
@@ -36,9 +41,13 @@ fn Header.first_group(self) -> Size { 1 + @chunks() }
 fn Header.first_list(self) -> Size { @first_group() + @tags.ceil_div(group_size) }
 fn Header.first_ranks(self) -> Size { @first_list() + @tags }
 
-fn Header.size_of_chunk(self, chunk: Size) -> Size {
-  min(chunk_size, @pictures - chunk * chunk_size)
+fn Header.first_shortcuts(self) -> Size { @first_ranks() + @chunks() }
+
+fn Header.shortcuts(self) -> Size {
+  if @pictures < least_for_shortcuts { 0 } else { shortcuts.count(@pictures) }
 }
+
+fn size_of_chunk(chunk: Size, total: Size) -> Size { min(chunk_size, total - chunk * chunk_size) }
 
 // A segment's whole file, and how many of its bytes are in the lists and in the number map.
 pub data Encoded { header: Header, parts: List<Part>, list_bytes: Size, map_bytes: Size }
@@ -73,7 +82,11 @@ pub fn Encoded.finish(take self, take lists: List<Part>, order: [Rank]) -> Encod
   @list_bytes = byte_count(lists)
   @parts.append(lists)
   if not order.is_sorted() {
-    chunks = chunk_parts(@header.first_ranks(), order, ranks.put_chunk)
+    var chunks = chunk_parts(@header.first_ranks(), order, ranks.put_chunk)
+    if @header.shortcuts() > 0 {
+      chunks.append(chunk_parts(@header.first_shortcuts(), shortcuts.of(order), ranks.put_chunk))
+    }
+
     @map_bytes += byte_count(chunks)
     @parts.append(chunks)
   }
@@ -119,8 +132,12 @@ pub fn Reader.of(take file: io.File, header: Header) -> Reader {
     fail records.damaged()
   }
 
-  extra = records.count - header.first_ranks()
-  if extra != 0 and (records.version == 1 or extra != header.chunks()) { fail records.damaged() }
+  with_ranks = header.first_shortcuts() + header.shortcuts().ceil_div(chunk_size)
+  if records.count != header.first_ranks()
+      and (records.version == 1 or records.count != with_ranks) {
+    fail records.damaged()
+  }
+
   Reader { records, header }
 }
 
@@ -136,7 +153,7 @@ pub fn Reader.unbroken_from(self) -> Id? {
 }
 
 fn Reader.read_id_chunk(self, chunk: Size) -> List<Id> {
-  count = @header.size_of_chunk(chunk)
+  count = size_of_chunk(chunk, @header.pictures)
   number_map.decode_chunk(@records.read(1 + chunk), count) else fail @damaged()
 }
 
@@ -166,7 +183,8 @@ pub fn Reader.locate(self, ascending: [Id]) -> List<(Number, Id)> {
   var found = @ranks_of(ascending)
   if found.is_empty() or not @has_ranks() { return found }
 
-  for at, number in @numbers_of(found.map(((rank, _)) => rank)) { found[at].0 = number }
+  sought = found.map(((rank, _)) => rank)
+  for at, number in @walk_to(sought) else @scan_for(sought) { found[at].0 = number }
   found.sorted()
 }
 
@@ -210,8 +228,44 @@ fn Reader.last_chunk_up_to(self, id: Id, first: Size) -> Size {
   low
 }
 
-// Returns the number that has each of the ascending ranks.
-fn Reader.numbers_of(self, sought: [Rank]) -> List<Number> {
+// Returns the number that has each rank, or none if that would read more chunks than there are.
+fn Reader.walk_to(self, sought: [Rank]) -> List<Number>? {
+  var steps_left: Int = @header.chunks(), found = List<Number>()
+  if @header.shortcuts() == 0 or sought.size * shortcuts.spacing > steps_left { return none }
+
+  table = @records.table(@header.first_ranks(), @records.count)
+  var run = Run.new(), other_run = Run.new()
+  for rank in sought {
+    found.push(
+      try shortcuts.number_of(
+        rank,
+        edit steps_left,
+        number => @item(table, @header.first_ranks(), @header.pictures, number, edit run),
+        stop => @item(table, @header.first_shortcuts(), @header.shortcuts(), stop, edit other_run),
+      )
+    )
+  }
+
+  found
+}
+
+// Returns one item of a permutation of `total`, whose chunks start at the record `first`.
+fn Reader.item(self, table: Table, first: Size, total: Size, at: u32, edit run: Run) -> u32 {
+  var items = [at]
+  chunk = Int(at) / chunk_size
+  if not run.has(first + chunk) {
+    @records.read_run(table, first + chunk, first + chunk + 1, edit run)
+  }
+
+  ranks.look_up(run.record(first + chunk), size_of_chunk(chunk, total), total, edit items) catch _ {
+    fail @damaged()
+  }
+
+  items[0]
+}
+
+// Returns the number that has each of the ascending ranks, by reading all the ranks.
+fn Reader.scan_for(self, sought: [Rank]) -> List<Number> {
   var found = List.filled(sought.size, Number(0)), may_be_sought = [false; 4096], count = 0
   for rank in sought { may_be_sought[rank % 4096] = true }
   @each_rank_run(
@@ -261,7 +315,7 @@ pub fn Reader.to_ranks(self, edit ascending: [Number], edit lookup: RankLookup) 
       @records.read_run(table, first + chunk, first + chunk + wanted, edit lookup.run)
     }
 
-    (record, count) = (lookup.run.record(first + chunk), @header.size_of_chunk(chunk))
+    (record, count) = (lookup.run.record(first + chunk), size_of_chunk(chunk, @header.pictures))
     ranks.look_up(record, count, @header.pictures, edit ascending[at..end]) catch _ {
       fail @damaged()
     }
@@ -291,7 +345,13 @@ pub fn Reader.read_map(self) -> NumberMap {
   var map = NumberMap { ids: @read_ids(), ranks: [] }
   if @has_ranks() { @each_rank_run((_, run) => map.ranks.extend(run)) }
   if not map.ids.is_sorted() or not ranks.is_permutation(map.ranks) { fail @damaged() }
+  if @has_ranks() { @check_shortcuts() }
   map
+}
+
+// A wrong shortcut would only lose time, since a walk ends at a rank that it has read.
+fn Reader.check_shortcuts(self) {
+  for position in @header.first_shortcuts()..@records.count { _ = @records.read(position) }
 }
 
 fn Reader.read_group(self, group: Size) -> List<Text> {

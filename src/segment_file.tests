@@ -63,3 +63,24 @@ test "every picture is located, and no other" {
       == expected.filter(((_, id)) => id % u64(step) == 0 and id / u64(step) < sought.size)
   }
 }
+
+test "pictures are located by shortcuts, or if those fail by reading every rank" {
+  (count, has_few_stops) = (2 * least_for_shortcuts, each(false, true))
+  ids = List.filled_by(
+    count,
+    at => Id(
+      if has_few_stops {
+        (at + 16) % count
+      } else {
+        at * 7918 % (count - 1) + at / (count - 1) * at
+      }
+    ),
+  )
+  reader = saved(Segment.of(ids, Map()) else panic("there are no lists"))
+  for number in [1, 70_001, count - 2] {
+    expect reader.locate([ids[number]]) == [(Number(number), ids[number])]
+    expect (reader.walk_to([Rank(ids[number])]) is none) == has_few_stops
+  }
+
+  expect reader.read_segment().ids == ids
+}
