@@ -6,16 +6,13 @@ import ./manifest { Entry }
 import ./number_map { Id }
 import ./postings { Number, Work }
 import ./search { Query }
-import ./segment_file { Header }
-import ./segments { Segment }
+import ./segment_file { Encoded, Header }
 import ./store { Store, segment_name }
 
 pub type IdProblem = already_added(Id) | unknown(Id)
 
 // Adds the pictures as a new segment. If any ID is taken, it adds none of them.
-pub fn add(store: Store, segment: Segment) {
-  encoded = segment_file.encode(segment)
-  sorted_ids = segment.ids.sorted()
+pub fn add(store: Store, encoded: Encoded, sorted_ids: [Id]) {
   store.change((edit manifest) => {
     if sorted_ids.is_empty() { return }
     for entry in manifest.entries {
@@ -28,7 +25,7 @@ pub fn add(store: Store, segment: Segment) {
     manifest.entries.push(Entry {
       file,
       header: encoded.header,
-      hidden: Hidden.new(segment.ids.size),
+      hidden: Hidden.new(sorted_ids.size),
     })
   })
 }

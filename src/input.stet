@@ -1,36 +1,239 @@
 // Reads the pictures to add. Each line has an ID and then its tags, with spaces or tabs between.
+//
+// The input is cut into pieces of whole lines, and the cores parse a batch of them at a time. They
+// share one dictionary, which learns the batch's new tags afterward.
 
-import sorted/numbers
+import masks
+import parallel
+import ./dictionary { Dictionary }
 import ./number_map { Id }
-import ./segments { Segment }
+import ./postings { Number }
+import ./ranks { NumberMap }
+import ./segment_file { Encoded }
+import ./segments { TooManyPictures, max_pictures }
 
 pub type BadInput = not_utf8(line: Int) | bad_id(line: Int) | repeated(Id)
 
-pub type Parser { segment: Segment, line_number: Int = 0 }
+const byte_order_mark: [u8; 3] = [0xef, 0xbb, 0xbf]
 
-pub fn Parser.new() -> Parser { Parser { segment: Segment.new() } }
+// Batches start small, while most tags are new, and grow to this many pieces.
+const max_batch = 32
 
-pub fn Parser.add_line(edit self, line: [u8]) {
-  @line_number += 1
-  text = line.utf8() else fail BadInput.not_utf8(@line_number)
-  words = text.words().list()
-  if words.is_empty() { return }
+// The pieces are turned into lists in this many groups, side by side.
+const group_count = 4
 
-  id = words[0].to_u64() else fail BadInput.bad_id(@line_number)
-  @segment.add(id, words[1..])
+pub type Parser {
+  unfinished: List<u8> = [],     // the start of a line
+  waiting: List<List<u8>> = [],  // pieces that haven't been parsed
+  pieces: List<Piece> = [],
+  dictionary: Dictionary,
+  ids: List<Id> = [],
+  lines: Int = 0,
 }
 
-pub fn Parser.finish(take self) -> Segment {
-  if repeated_id(@segment.ids) is some(id) { fail BadInput.repeated(id) }
-  take @segment
+// Some pictures' tags, by their numbers in the dictionary.
+type Piece { first: Size = 0, tags: List<u32> = [], ends: List<Size> = [] }
+
+type Parsed {
+  piece: Piece = Piece {},
+  ids: List<Id> = [],
+  new_tags: List<NewTag> = [],
+  lines: Int = 0,
+  problem: Problem? = none,  // what's wrong with the last of those lines
 }
 
-// Returns the lowest ID that's there more than once.
-pub fn repeated_id(take ids: List<Id>) -> Id? {
-  numbers.sort_u64s(edit ids)
-  for at in 1..ids.size {
-    if ids[at - 1] == ids[at] { return ids[at] }
+// A tag that wasn't in the dictionary: where it goes in the piece, and where it is in the text.
+type NewTag { place: Size, start: Size, end: Size }
+
+type Problem = not_utf8 | bad_id
+
+pub fn Parser.new() -> Parser { Parser { dictionary: Dictionary.new() } }
+
+// Takes the next bytes of the input, which may end anywhere.
+pub fn Parser.add(edit self, take bytes: List<u8>) {
+  line_end = bytes.find_last('\n') else {
+    @unfinished.extend(bytes)
+    return
   }
 
-  none
+  // The line that crosses into these bytes is a piece by itself, so that they needn't be copied.
+  rest = copy bytes[line_end + 1..]
+  bytes.truncate(line_end + 1)
+  first_end = bytes.find_or_end('\n') + 1
+  @unfinished.extend(bytes[..first_end])
+  @waiting.push(@unfinished.take())
+  if first_end < bytes.size {
+    bytes[..first_end].fill(' ')
+    @waiting.push(bytes)
+  }
+
+  @unfinished = rest
+  if @waiting.size >= 2 * min(1 + @pieces.size / 4, max_batch) { @parse_waiting() }
+}
+
+fn Parser.parse_waiting(edit self) {
+  var texts = @waiting.take()
+  if @pieces.is_empty() and texts[0].starts_with(byte_order_mark) { texts[0][..3].fill(' ') }
+
+  dictionary = @dictionary
+  var results = parallel.map(texts, text => parse(text, dictionary))
+  for at, edit parsed in results {
+    @lines += parsed.lines
+    if parsed.problem is :not_utf8 { fail BadInput.not_utf8(@lines) }
+    if parsed.problem is :bad_id { fail BadInput.bad_id(@lines) }
+    for tag in parsed.new_tags {
+      parsed.piece.tags[tag.place] = @dictionary.add(texts[at], tag.start, tag.end)
+    }
+
+    parsed.piece.first = @ids.size
+    @ids.extend(parsed.ids)
+    if @ids.size > max_pictures { fail TooManyPictures {} }
+    @pieces.push(replace(edit parsed.piece, Piece {}))
+  }
+}
+
+simd fn parse(text: [u8], dictionary: Dictionary) -> Parsed {
+  (edges, line_ends) = find_edges(text)
+  invalid_at = text.find_invalid_utf8() else text.size
+  var parsed = Parsed {}, tags = List.filled(edges.size / 2, u32(0)), count = 0, at = 0
+  for line_end in line_ends {
+    parsed.lines += 1
+    if invalid_at < line_end { return Parsed { lines: parsed.lines, problem: :not_utf8 } }
+    if edges[at] >= line_end { continue }
+
+    id = text[edges[at]..edges[at + 1]].to_u64()
+      else return Parsed { lines: parsed.lines, problem: :bad_id }
+
+    at += 2
+    while edges[at] < line_end {
+      (start, end) = (edges[at], edges[at + 1])
+      if dictionary.find(text, start, end) is some(tag) {
+        tags[count] = tag
+      } else {
+        parsed.new_tags.push(NewTag { place: count, start, end })
+      }
+
+      (count, at) = (count + 1, at + 2)
+    }
+
+    parsed.ids.push(id)
+    parsed.piece.ends.push(count)
+  }
+
+  parsed.piece.tags = tags
+  parsed
+}
+
+// Returns where each word starts and ends, and then the text's end. Also returns where lines end.
+inline fn find_edges(text: [u8]) -> (List<Size>, List<Size>) {
+  var edges = List<Size>.filled(text.size / 4 + 66, 0), count = 0, line_ends = List<Size>()
+  var was_in_word = u64(0), block = [u8(' '); 64]
+  for start in 0..=text.size by 64 {
+    if start + 64 <= text.size {
+      block.copy_from(text[start..start + 64])
+    } else {
+      block.fill(' ')
+      block[..text.size - start].copy_from(text[start..])
+    }
+
+    in_word = ~masks.bitmask_x64(k => is_space(block[k]))
+    var changes = in_word ^ ((in_word <<% 1) | was_in_word)
+    was_in_word = in_word >> 63
+
+    // Writing eight at a time, even past the last, makes the loop's end easier to predict.
+    if edges.size < count + 66 { edges.grow_to(2 * edges.size, 0) }
+    added = changes.count_ones()
+    for first in 0..added by 8 {
+      edit next = edges[count + first..count + first + 8]
+      for k in 0..8 {
+        next[k] = start + changes.trailing_zeros()
+        changes &= changes -% 1
+      }
+    }
+
+    count += added
+    var newlines = masks.bitmask_x64(k => block[k] == '\n')
+    while newlines != 0 {
+      line_ends.push(start + newlines.trailing_zeros())
+      newlines &= newlines - 1
+    }
+  }
+
+  edges[count] = text.size
+  edges.truncate(count + 1)
+  if text.last() != '\n' { line_ends.push(text.size) }
+  (edges, line_ends)
+}
+
+inline fn is_space(byte: u8) -> Bool {
+  (byte == ' ') | ((byte -% '\t' <= '\r' - '\t') & (byte != 0x0b))
+}
+
+// Returns the new segment's file, and its IDs in ascending order.
+pub fn Parser.finish(take self) -> (Encoded, List<Id>) {
+  @waiting.push(@unfinished.take())
+  @parse_waiting()
+  map = NumberMap.of(@ids.take())
+  for at in 1..map.ids.size {
+    if map.ids[at - 1] == map.ids[at] { fail BadInput.repeated(map.ids[at]) }
+  }
+
+  (tags, numbers) = @dictionary.sorted()
+  var places = List.filled(numbers.size, u32(0))
+  for place, number in numbers { places[number] = u32(place) }
+  pieces = @pieces.take()
+  groups = parallel.map(pieces.chunks(pieces.size.ceil_div(group_count)).list(), group => {
+    Lists.of(group, places)
+  })
+
+  start = Encoded.start(map.ids, tags)
+  lists = start.header.encode_lists(
+    (tag, edit list) => for group in groups { group.append_to(tag, edit list) }
+  )
+
+  (start.finish(lists, map.ranks), take map.ids)
+}
+
+// The numbers that have each tag, among some pieces.
+type Lists { starts: List<Size>, numbers: List<Number> }
+
+// `places` gives each tag's place in sorted order, which is how the lists are laid out.
+fn Lists.of(pieces: [Piece], places: [u32]) -> Lists {
+  var next = List<Size>.filled(places.size, 0), starts = List<Size>.filled(places.size + 1, 0)
+  for piece in pieces {
+    for tag in piece.tags[..piece.ends.last() else 0] { next[tag] += 1 }
+  }
+
+  for tag, place in places { starts[place + 1] = next[tag] }
+  for place in 0..places.size { starts[place + 1] += starts[place] }
+  for tag, place in places { next[tag] = starts[place] }
+
+  var numbers = List.filled(starts[places.size], Number(0))
+  for piece in pieces {
+    var start = 0
+    for at, end in piece.ends {
+      number = Number(piece.first + at)
+      for tag in piece.tags[start..end] {
+        numbers[next[tag]] = number
+        next[tag] += 1
+      }
+
+      start = end
+    }
+  }
+
+  Lists { starts, numbers }
+}
+
+// A tag that's repeated on a line counts once.
+fn Lists.append_to(self, place: Size, edit list: List<Number>) {
+  var kept = list.size, previous = -1
+  list.grow_by(@starts[place + 1] - @starts[place], 0)
+  for number in @numbers[@starts[place]..@starts[place + 1]] {
+    list[kept] = number
+    kept += Int(number != previous)
+    previous = number
+  }
+
+  list.truncate(kept)
 }

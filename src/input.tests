@@ -1,11 +1,47 @@
-pub fn parse(text: [u8]) -> Segment {
+import sim
+import ./segments { Segment }
+
+// The plain version, which goes a line at a time.
+fn plain_parse(text: [u8]) -> Segment {
+  var segment = Segment.new()
+  for at, line in (text.strip_prefix(byte_order_mark) else text).lines() {
+    words = (line.utf8() else fail BadInput.not_utf8(at + 1)).words().list()
+    if words.is_empty() { continue }
+    segment.add(words[0].to_u64() else fail BadInput.bad_id(at + 1), words[1..])
+  }
+
+  ids = segment.ids.sorted()
+  for at in 1..ids.size {
+    if ids[at - 1] == ids[at] { fail BadInput.repeated(ids[at]) }
+  }
+
+  segment
+}
+
+fn fast_parse(text: [u8], read_size: Size) -> (Encoded, List<Id>) {
   var parser = Parser.new()
-  for line in text.lines() { parser.add_line(line) }
+  for bytes in text.chunks(read_size) { parser.add(copy bytes) }
   parser.finish()
 }
 
+// Returns what the plain version does, once it has checked that the real one does the same.
+fn parsed(text: [u8], read_size: Size = 7) -> Segment {
+  segment = plain_parse(text) catch BadInput(problem) {
+    _ = fast_parse(text, read_size) catch BadInput(same) {
+      expect same == problem
+      fail problem
+    }
+
+    panic("the input is refused")
+  }
+
+  (encoded, ids) = fast_parse(text, read_size) catch e { panic("the input is accepted") }
+  expect encoded == segment_file.encode(segment) and ids == segment.ids.sorted()
+  segment
+}
+
 test "pictures are numbered in the order of their lines" {
-  segment = parse("70 cat ink\n\n  5\tcat  cat 猫 \n18446744073709551615\n")
+  segment = parsed("70 cat ink\n\n  5\tcat  cat 猫 \n18446744073709551615\n")
   expect segment.ids == [70, 5, 18446744073709551615]
   expect segment.lists.size == 3
   expect segment.lists["cat"] == [0, 1] and segment.lists["ink"] == [0]
@@ -14,10 +50,48 @@ test "pictures are numbered in the order of their lines" {
 
 test "a bad line is refused, with its number" {
   id = each("cat", "-1", "+1", "1.0", "18446744073709551616")
-  expect parse("1 cat\n\n{id} ink") fails BadInput.bad_id(3)
-  expect parse(['1', ' ', 0xff]) fails BadInput.not_utf8(1)
+  expect parsed("1 cat\n\n{id} ink") fails BadInput.bad_id(3)
+  expect parsed(['1', ' ', 0xff]) fails BadInput.not_utf8(1)
 }
 
 test "an ID can't be given twice" {
-  expect parse("7 cat\n8 cat\n007 dog") fails BadInput.repeated(7)
+  expect parsed("7 cat\n8 cat\n007 dog") fails BadInput.repeated(7)
+}
+
+test "only ASCII whitespace ends a word" (byte: u8) { expect is_space(byte) == byte.is_space() }
+
+test "a byte-order mark is dropped, but only at the start" {
+  expect parsed("\u{feff}7 cat", each(1, 2, 99)).ids == [7]
+  expect parsed("7 cat\n\u{feff}8 cat") fails BadInput.bad_id(2)
+}
+
+test "any bytes are read as the plain version reads them" (text: List<u8>, read_size: u8) {
+  _ = parsed(text, 1 + Int(read_size)) catch _ { return }
+}
+
+const separators: List<Text> = [" ", " ", "\t", "  \r", "\u{c}"]
+
+const some_tags: List<Text> = [
+  "a",
+  "cat",
+  "猫",
+  "\u{b}",
+  "sixteen_bytes_ab",
+  "sixteen_bytes_abc",
+  "7",
+]
+
+test "generated lines are read as the plain version reads them" (lines: u8, read_size: u8) {
+  var text = List<u8>()
+  for line in 0..lines {
+    if Sim.below(9) > 0 { text.extend("{Int(line) * 7919 % 1009}") } else { text.push('\n') }
+    if text.last() == '\n' { continue }
+    for _ in 0..Sim.below(12) { text.extend(sim.one_of(separators) + sim.one_of(some_tags)) }
+    if Sim.below(400) == 0 { text.extend(sim.one_of(["\nx", "\n7", " é"])) }
+    if Sim.below(900) == 0 { text.push(0xff) }
+    text.extend(sim.one_of(["\n", "\r\n", " \n "]))
+  }
+
+  text.truncate(max(text.size - Sim.below(3), 0))
+  _ = parsed(text, 1 + 3 * Int(read_size)) catch _ { return }
 }

@@ -64,11 +64,11 @@ fn run(folder: Path, command: Command) {
 
 fn add(folder: Path, file: Path?) {
   opened = store.open_to_edit(folder)
-  var parser = input.Parser.new()
-  io.reader_or_stdin(file).each_line(line => parser.add_line(line))
-  segment = parser.finish()
-  index.add(opened, segment)
-  Console.print("added {segment.ids.size.with_noun("picture", "pictures")}")
+  var parser = input.Parser.new(), reader = io.reader_or_stdin(file)
+  while reader.next() is some(bytes) { parser.add(bytes) }
+  (encoded, ids) = parser.finish()
+  index.add(opened, encoded, ids)
+  Console.print("added {ids.size.with_noun("picture", "pictures")}")
 }
 
 fn print_search(folder: Path, tags: List<Text>, options: Search) {

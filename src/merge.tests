@@ -24,10 +24,14 @@ fn themed(ids: [Id]) -> Segment {
 
 fn id_range(from: Int, to: Int) -> List<Id> { List.filled_by(to - from, at => Id(from + at)) }
 
+fn add(store: Store, segment: Segment) {
+  index.add(store, segment_file.encode(segment), segment.ids.sorted())
+}
+
 fn index_of(segments: [Segment], name: Str = "art") -> Store {
   stores.create("./{name}")
   store = stores.open_to_edit("./{name}")
-  for segment in segments { index.add(store, segment) }
+  for segment in segments { add(store, segment) }
   store
 }
 
@@ -78,7 +82,7 @@ test "what's hidden, unhidden and added during a merge survives its renumbering"
   prepared = prepare(store, none) else panic("there are segments")
   index.set_hidden(store, [1, 149, 150, 398], true)
   index.set_hidden(store, [4], false)
-  index.add(store, themed([400, 401]))
+  add(store, themed([400, 401]))
   index.set_hidden(store, [401], true)
   commit(store, prepared)
 

@@ -107,18 +107,24 @@ fn chunk_parts<T: Plain>(first: Size, items: [T], put: pure fn(edit List<u8>, [T
   })
 }
 
-pub fn encode(segment: Segment) -> Encoded {
-  (tags, map) = (segment.lists.keys().sorted(), NumberMap.of(segment.ids))
-  start = Encoded.start(map.ids, tags)
-  lists = parallel.filled_by(tags.size.ceil_div(group_size), group => {
-    var part = start.header.lists_from(group * group_size)
-    for tag in tags.chunk_up_to(group, group_size) {
-      part.add((edit out) => postings.put(edit out, segment.lists[tag]))
+// Encodes every tag's list, whose numbers `fill` adds to the empty list that it's given.
+pub inline fn Header.encode_lists(self, fill: pure fn(Size, edit List<Number>)) -> List<Part> {
+  parallel.filled_by(@tags.ceil_div(group_size), group => {
+    var part = @lists_from(group * group_size), list = List<Number>()
+    for tag in group * group_size..min((group + 1) * group_size, @tags) {
+      list.clear()
+      fill(tag, edit list)
+      part.add((edit out) => postings.put(edit out, list))
     }
 
     part
   })
+}
 
+pub fn encode(segment: Segment) -> Encoded {
+  (tags, map) = (segment.lists.keys().sorted(), NumberMap.of(segment.ids))
+  start = Encoded.start(map.ids, tags)
+  lists = start.header.encode_lists((tag, edit list) => list.extend(segment.lists[tags[tag]]))
   start.finish(lists, map.ranks)
 }
 
