@@ -4,50 +4,63 @@
 // It divides the pictures into halves, swaps pictures between them while that makes the lists
 // cheaper to store, and then does the same inside each half. It's only a heuristic: the merge
 // checks that the result is a permutation, and measures whether it helps.
+//
+// In a large segment, the rounds of swaps are tried on a sample of each part. That shows which half
+// each tag belongs in, and then one round swaps all of the part's pictures accordingly.
 
+import parallel
 import splitmix
-import ./number_map { Id }
-import ./postings { Number }
-import ./segments { Segment }
+import sorted/numbers
+import ./ranks { Rank }
+import ./rows { Code, Row, Rows, affects_order, code_count, first_tag_code }
 
-// A part this small is left in ID order. Halving it again would cost the number map another bit for
-// each picture, which is about all that the lists would gain.
-const leaf_size = 32
+// A segment is sampled more thinly as it grows past this size, down to one picture in `max_stride`.
+const full_size = 65_536
+const max_stride = 16
+const least_sample = 64
 
-const max_rounds = 20
+// A part whose sample would be this small is sorted by its commonest tags, and not halved again.
+const leaf_sample = 32
+
+const max_rounds = 12
 
 // A smaller job isn't worth handing to another core.
-const job_size = 4096
+const job_size = 32_768
 
-// Gains are whole numbers, of this many units to a bit. The first swap in an even mix of millions
-// gains only millionths of a bit, and if that rounded to nothing, the halves would never separate.
-const units_per_bit = 1 << 24
-
-// Some of the pictures, with a private copy of their tags, so that a small part fits in the cache.
-// Tags are numbered afresh in each part, and those that can't affect its order are left out.
-type Part {
-  numbers: List<Number>,
-  starts: List<Size>,  // where each picture's tags start, and then where the last one's end
-  tags: List<u32>,
-  tag_count: Size,
-}
+// Gains are whole numbers, of this many units to a bit. The first swap in an even mix gains very
+// little, and if that rounded to nothing, the halves would never separate. A tag gains under 32
+// bits, so a whole row's gain fits in an i32.
+const units_per_bit = 1 << 20
 
 // 0 for the first half, and 1 for the second.
-type Side = u8 where it <= 1
+type Side = Int where 0 <= it <= 1
 
-// A part's division into halves.
-type Split {
-  sides: List<Side>,       // for each picture
-  counts: List<[u32; 2]>,  // for each tag, how many pictures on each side have it
+type Plan { stride: Size where it > 0, savings: List<i32> }
+
+// Takes the rank of each old number, or nothing if those are the same. Returns the rank of each new
+// number.
+pub fn propose(take rows: Rows, ranks: [Rank]) -> List<Rank> {
+  match take rows.table {
+    :narrow(table) => propose_for(table, ranks)
+    :medium(table) => propose_for(table, ranks)
+    :wide(table) => propose_for(table, ranks)
+  }
 }
 
-// A picture that might change sides. Those with the lowest rank would gain the most.
-type Move { picture: u32, gain: Int, rank: Int }
+fn propose_for<n>(take rows: List<Row<n>>, ranks: [Rank]) -> List<Rank> {
+  rows.parallel_chunks(
+    job_size,
+    (first, edit chunk) => for at, edit row in chunk {
+      row.label = if ranks.is_empty() { Rank(first + at) } else { ranks[first + at] }
+    },
+  )
 
-// Returns the old number for each new one.
-pub fn propose(segment: Segment) -> List<Number> {
-  savings = List.filled_by(segment.ids.size + 1, count => saving_from_joining(count))
-  arrange(Part.of(segment), segment.ids, savings)
+  stride = (rows.size / full_size).clamp(1, max_stride)
+  savings =
+    parallel.filled_by(rows.size / stride + 2 * least_sample, count => saving_from_joining(count))
+  var tally = Tally.new()
+  arrange(edit rows, Plan { stride, savings }, edit tally)
+  parallel.map(rows, row => row.label)
 }
 
 // `count` numbers among `size` take about count * log2(size / (count + 1)) bits as gaps. The halves
@@ -59,162 +72,267 @@ fn saving_from_joining(count: Size) -> i32 {
   i32((bits * F64(units_per_bit)).round().to_int() else panic("a saving is under 64 bits"))
 }
 
-fn arrange(take part: Part, ids: [Id], savings: [i32]) -> List<Number> {
-  size = part.numbers.size
-  if size <= leaf_size or part.tag_count == 0 {
-    return part.numbers.sorted_by(number => ids[number])
+fn arrange<n>(edit rows: [Row<n>], plan: Plan, edit tally: Tally) {
+  if rows.size <= leaf_sample * plan.stride or not halve(edit rows, plan, edit tally) {
+    return sort_leaf(edit rows, edit tally)
   }
 
-  var halves = halve(part, savings)
-  if size < job_size {
-    return arrange(take halves.0, ids, savings) + arrange(take halves.1, ids, savings)
+  middle = rows.size / 2
+  if rows.size < 4 * job_size {
+    arrange(edit rows[..middle], plan, edit tally)
+    arrange(edit rows[middle..], plan, edit tally)
+  } else {
+    parallel.parts(edit rows, [0, middle, rows.size], (_, edit half) => {
+      var own = Tally.new()
+      arrange(edit half, plan, edit own)
+    })
   }
-
-  // Each job moves its half out, since a closure that only captured it would have to copy it.
-  var jobs: List<(Part?, List<Number>)> = [(take halves.0, []), (take halves.1, [])]
-  jobs.parallel_each((_, edit job) => {
-    if job.0.take() is some(half) { job.1 = arrange(half, ids, savings) }
-  })
-
-  jobs[0].1 + jobs[1].1
 }
 
-// It takes the part, so that its memory is free before the halves are arranged.
-fn halve(take part: Part, savings: [i32]) -> (Part, Part) {
-  var split = Split.of(part)
+// Returns false, with nothing moved, if it sees no tag that tells the pictures apart.
+fn halve<n>(edit rows: [Row<n>], plan: Plan, edit tally: Tally) -> Bool {
+  stride = min(plan.stride, rows.size / least_sample)
+  if stride <= 1 {
+    is_halved = improve(edit rows, plan.savings, edit tally)
+    tally.clear()
+    return is_halved
+  }
+
+  // The hash keeps the sample from falling into step with a pattern in the pictures.
+  var sample = List.filled_by(rows.size / stride, at => {
+    rows[at * stride + below(stride, u64(at + rows.size))]
+  })
+
+  is_halved = improve(edit sample, plan.savings, edit tally)
+  if is_halved {
+    tally.weigh_newcomers(plan.savings)
+    (lefts, rights) = misplaced(scores_of(rows, tally.weights[0], tally.weights[0]))
+    for at, left in lefts { rows.swap(left, rights[at]) }
+  }
+
+  tally.clear()
+  is_halved
+}
+
+// Returns a number below `limit`, which looks random.
+fn below(limit: Size, seed: u64) -> Size { Size(splitmix.mix(seed).mul_high(u64(limit))) }
+
+// Swaps pictures between the halves while that gains, and leaves their counts in the tally. Returns
+// false if no tag tells them apart.
+fn improve<n>(edit rows: [Row<n>], savings: [i32], edit tally: Tally) -> Bool {
+  tally.count(rows[..rows.size / 2], 0)
+  tally.count(rows[rows.size / 2..], 1)
+  if not tally.tags()
+      .any(code => code >= first_tag_code and affects_order(tally.total(code), rows.size)) {
+    return false
+  }
+
   for round in 0..max_rounds {
-    if split.improve(part, savings, round) == 0 { break }
+    tally.weigh_members(savings)
+    var (lefts, rights) = misplaced(scores_of(rows, tally.weights[0], tally.weights[1]))
+
+    // By position, two halves with the same pattern would only ever pair like with like.
+    for at in 1..rights.size { rights.swap(at, below(at + 1, u64(at + (round << 32)))) }
+
+    // The scores ignore the tags that the two share, and this round's earlier swaps. Trusting them
+    // would let two like crowds change places for ever.
+    var swaps = 0
+    for at, left in lefts {
+      right = rights[at]
+      if tally.move(rows[left], 0, savings) + tally.move(rows[right], 1, savings) > 0 {
+        rows.swap(left, right)
+        swaps += 1
+      } else {
+        _ = tally.move(rows[left], 1, savings) + tally.move(rows[right], 0, savings)
+      }
+    }
+
+    if swaps <= rows.size / 512 { break }
   }
 
-  (part.half(split, 0), part.half(split, 1))
+  true
 }
 
-// A tag that only one picture has, or that all have, is the same in any order.
-fn affects_order(count: Int, pictures: Int) -> Bool { 1 < count < pictures }
+// Returns how much each picture would rather be in the second half, by each half's weights.
+fn scores_of<n>(rows: [Row<n>], first_weights: [i32], second_weights: [i32]) -> List<i32> {
+  middle = rows.size / 2
+  var scores = List.filled(rows.size, i32(0))
+  score(rows[..middle], first_weights, edit scores[..middle])
+  score(rows[middle..], second_weights, edit scores[middle..])
+  scores
+}
 
-fn Part.of(segment: Segment) -> Part {
-  size = segment.ids.size
-  var lists = List<[Number]>(), starts = List<Size>.filled(size + 1, 0)
-  for _, list in segment.lists {
-    if affects_order(list.size, size) { lists.push(list) }
+fn score<n>(rows: [Row<n>], weights: [i32], edit scores: [i32]) {
+  if rows.size > 8 * job_size {
+    scores.parallel_chunks(job_size, (first, edit chunk) => {
+      score(rows[first..first + chunk.size], weights, edit chunk)
+    })
+
+    return
   }
 
-  for list in lists {
-    for number in list { starts[number] += 1 }
+  table = weights[..code_count]
+  for at, row in rows {
+    var sum = 0
+    for code in row.tags { sum += table[code] }
+    scores[at] = i32(sum)
+  }
+}
+
+// Returns as many pictures from the first half as from the second, whose swapping would give the
+// first half the lower scores. Scores that are very close count as equal.
+simd fn misplaced(scores: [i32]) -> (List<u32>, List<u32>) {
+  var lowest = i32.max_value(), highest = i32.min_value()
+  for value in scores {
+    (lowest, highest) = (min(lowest, value), max(highest, value))
   }
 
-  // Each picture's place is filled from its end, which leaves `starts` at its start.
-  for at in 1..=size { starts[at] += starts[at - 1] }
-  var tags = List.filled(starts[size], u32(0))
-  for tag, list in lists {
-    for number in list {
-      starts[number] -= 1
-      tags[starts[number]] = u32(tag)
+  bin_bits = (u64(scores.size).bit_width() - 1).clamp(4, 11)
+  shift = max(u64(Int(highest) - lowest).bit_width() - bin_bits, 0)
+
+  middle = scores.size / 2
+  var bins = List.filled(1 << bin_bits, [u32(0); 2])
+  for value in scores[..middle] { bins[(Int(value) - lowest) >> shift][0] += 1 }
+  for value in scores[middle..] { bins[(Int(value) - lowest) >> shift][1] += 1 }
+
+  // The median's bin gives the ties that make the two lists the same size.
+  var median = 0, low_lefts = 0, low_rights = 0
+  while low_lefts + low_rights + bins[median][0] + bins[median][1] < middle {
+    (low_lefts, low_rights) = (low_lefts + bins[median][0], low_rights + bins[median][1])
+    median += 1
+  }
+
+  count = max(middle - low_lefts - bins[median][0], low_rights)
+  (from, to) = (Int(lowest) + (median << shift), Int(lowest) + ((median + 1) << shift))
+  (
+    gather(scores, 0, middle, count, value => value >= to, value => from <= value < to),
+    gather(scores, middle, scores.size, count, value => value < from, value => from <= value < to),
+  )
+}
+
+// Returns `count` positions from `start..end`: all that must move, and then some that may.
+inline fn gather(
+  scores: [i32],
+  start: Size,
+  end: Size,
+  count: Size,
+  must_move: fn(i32) -> Bool,
+  may_move: fn(i32) -> Bool,
+) -> List<u32> {
+  var found = List.filled(count + 1, u32(0)), size = 0
+  for at, value in scores[start..end] {
+    found[size] = u32.wrap(start + at)
+    size += Int(must_move(value))
+  }
+
+  for at in start..end {
+    if size == count { break }
+    found[size] = u32.wrap(at)
+    size += Int(may_move(scores[at]))
+  }
+
+  found.truncate(count)
+  found
+}
+
+// Sorts the labels by the part's 32 commonest tags, and then by rank. The tags are read as a Gray
+// code, so that a run of pictures with one tag tends to carry on across a change in a commoner one.
+fn sort_leaf<n>(edit rows: [Row<n>], edit tally: Tally) {
+  tally.count(rows, 0)
+  var commonest = List<u64>()
+  for code in tally.tags() {
+    count = tally.total(code)
+    if code >= first_tag_code and affects_order(count, rows.size) {
+      commonest.push((u64(rows.size - count) << 16) + code)
     }
   }
 
-  Part { numbers: List.filled_by(size, at => Number(at)), starts, tags, tag_count: lists.size }
-}
+  numbers.sort_u64s(edit commonest)
+  edit bits = tally.weights[0][..code_count]
+  for place, key in commonest.first_items(32) { bits[Code.wrap(key)] = i32.wrap(1 << (31 - place)) }
 
-fn Part.tags_of(self, picture: Int) -> [u32] { @tags[@starts[picture]..@starts[picture + 1]] }
-
-fn Part.half(self, split: Split, side: Side) -> Part {
-  size = split.sides.count(other => other == side)
-  var half = Part { numbers: [], starts: [0], tags: [], tag_count: 0 }
-  var renamed = List<u32?>.filled(@tag_count, none), total = 0
-  for tag, counts in split.counts {
-    if not affects_order(counts[side], size) { continue }
-    renamed[tag] = u32(half.tag_count)
-    half.tag_count += 1
-    total += counts[side]
-  }
-
-  half.tags.reserve_exact(total)
-  for picture, number in @numbers {
-    if split.sides[picture] != side { continue }
-    for tag in @tags_of(picture) {
-      if renamed[tag] is some(new_tag) { half.tags.push(new_tag) }
-    }
-
-    half.numbers.push(number)
-    half.starts.push(half.tags.size)
-  }
-
-  half
-}
-
-// Divides the pictures as they stand.
-fn Split.of(part: Part) -> Split {
-  size = part.numbers.size
-  sides = List<Side>.filled_by(size, picture => if picture < size / 2 { 0 } else { 1 })
-  var counts = List.filled(part.tag_count, [u32(0); 2])
-  for picture, side in sides {
-    for tag in part.tags_of(picture) { counts[tag][side] += 1 }
-  }
-
-  Split { sides, counts }
-}
-
-// Pairs the pictures that would gain the most by changing sides, swaps those pairs that really do
-// gain, and returns how many there were.
-fn Split.improve(edit self, part: Part, savings: [i32], round: Int) -> Int {
-  (lefts, rights) = (@ranked_moves(part, savings, 0, round), @ranked_moves(part, savings, 1, round))
-  var swaps = 0
-  for at, left in lefts {
-    right = rights[at]
-    if left.gain + right.gain <= 0 { break }
-
-    // The estimates ignore the tags that the two share, and this round's earlier swaps. Trusting
-    // them would let two like crowds change places for ever.
-    if @move(part, savings, left.picture) + @move(part, savings, right.picture) > 0 {
-      swaps += 1
-    } else {
-      _ = @move(part, savings, left.picture) + @move(part, savings, right.picture)
-    }
-  }
-
-  swaps
-}
-
-// Returns a side's pictures, with what each would gain if it alone moved, and the best first.
-fn Split.ranked_moves(self, part: Part, savings: [i32], side: Side, round: Int) -> List<Move> {
-  gains = @counts.map(counts => {
-    (here, there) = (counts[side], counts[1 - side])
-    if here == 0 { 0 } else { savings[there] - savings[here - 1] }
+  var keys = rows.map(row => {
+    var held = u32(0)
+    for code in row.tags { held |= u32.wrap(bits[code]) }
+    for shift in [1, 2, 4, 8, 16] { held ^= held >> shift }
+    (u64(held) << 32) + row.label
   })
 
-  var moves = List<Move>()
-  moves.reserve_exact(@sides.size / 2 + 1)
-  for picture, its_side in @sides {
-    if its_side == side { moves.push(Move { picture: u32(picture), gain: 0, rank: 0 }) }
-  }
-
-  moves.parallel_chunks(
-    job_size,
-    (_, edit chunk) => for edit move in chunk {
-      move.gain = part.tags_of(move.picture).sum(tag => Int(gains[tag]))
-
-      // Ties are broken by a hash. By position, two halves with the same pattern would only ever
-      // pair like with like.
-      move.rank = Int(splitmix.mix(u64(move.picture) + (u64(round) << 32)) % 16) - 16 * move.gain
-    },
-  )
-
-  moves.sort_by_int(move => move.rank)
-  moves
+  numbers.sort_u64s(edit keys)
+  for at, key in keys { rows[at].label = u32.wrap(key) }
+  tally.clear()
 }
 
-// Moves the picture to the other side, and returns what that gains.
-fn Split.move(edit self, part: Part, savings: [i32], picture: Int) -> Int {
-  (from, to) = (@sides[picture], 1 - @sides[picture])
-  var gain = 0
-  for tag in part.tags_of(picture) {
-    edit counts = @counts[tag]
-    counts[from] -= 1
-    gain += savings[counts[to]] - savings[counts[from]]
-    counts[to] += 1
+// The tags of one part. It's all zeros between parts, and only touches the codes that a part has.
+type Tally {
+  counts: List<[u32; 2]>,   // for each code, how many pictures in each half have it
+  weights: [List<i32>; 2],  // for each half and code, how much it pulls toward the second half
+  present: List<Code>,      // the codes whose counts aren't zero, up to `size`
+  size: Size = 0,
+}
+
+fn Tally.new() -> Tally {
+  Tally {
+    counts: List.filled(code_count, [0; 2]),
+    weights: [List.filled(code_count, 0), List.filled(code_count, 0)],
+    present: List.filled(code_count + 1, 0),
+  }
+}
+
+fn Tally.tags(self) -> [Code] { @present[..@size] }
+
+fn Tally.total(self, code: Code) -> Int { Int(@counts[code][0]) + @counts[code][1] }
+
+inline fn Tally.count<n>(edit self, rows: [Row<n>], side: Side) {
+  edit counts = @counts[..code_count]
+  edit present = @present[..]
+  var size = @size
+  for row in rows {
+    for code in row.tags {
+      present[size] = code
+      size += Int(counts[code][0] | counts[code][1] == 0)
+      counts[code][side] += 1
+    }
   }
 
-  @sides[picture] = to
+  @size = size
+}
+
+fn Tally.clear(edit self) {
+  for code in @present[..@size] {
+    (@counts[code], @weights[0][code], @weights[1][code]) = ([0, 0], 0, 0)
+  }
+
+  @size = 0
+}
+
+// Sets the weights for the pictures that were counted, each of which would leave its own half.
+fn Tally.weigh_members(edit self, savings: [i32]) {
+  for code in @present[..@size] {
+    if code < first_tag_code { continue }
+    (first, second) = (Int(@counts[code][0]), Int(@counts[code][1]))
+    @weights[0][code] = savings[second] - savings[max(first - 1, 0)]
+    @weights[1][code] = savings[max(second - 1, 0)] - savings[first]
+  }
+}
+
+// Sets the first half's weights for pictures that weren't counted, wherever they are.
+fn Tally.weigh_newcomers(edit self, savings: [i32]) {
+  for code in @present[..@size] {
+    if code < first_tag_code { continue }
+    @weights[0][code] = savings[@counts[code][1]] - savings[@counts[code][0]]
+  }
+}
+
+// Counts the picture in the other half, and returns what that gains.
+inline fn Tally.move<n>(edit self, row: Row<n>, from: Side, savings: [i32]) -> Int {
+  edit counts = @counts[..code_count]
+  var gain = 0
+  for code in row.tags {
+    (here, there) = (counts[code][from] - 1, counts[code][1 - from])
+    (counts[code][from], counts[code][1 - from]) = (here, there + 1)
+    gain += (Int(savings[there]) - savings[here]) * Int(code >= first_tag_code)
+  }
+
   gain
 }

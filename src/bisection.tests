@@ -1,5 +1,9 @@
+import ./merge { proposal_for }
+import ./number_map { Id }
 import ./order { Order }
+import ./postings { Number }
 import ./samples
+import ./segments { Segment }
 
 // The pictures take turns among the themes, and each theme has three tags of its own.
 pub fn interleaved(count: Int, themes: Int) -> Segment {
@@ -14,17 +18,17 @@ pub fn interleaved(count: Int, themes: Int) -> Segment {
 
 test "a proposal has every picture once" (pictures: List<List<samples.Tag>>, copies: u8) {
   segment = samples.segment_of(pictures.first_items(20).repeat(copies % 16))
-  expect propose(segment).sorted() == List.filled_by(segment.ids.size, at => Number(at))
+  expect proposal_for(segment).sorted() == List.filled_by(segment.ids.size, at => Number(at))
 }
 
 test "themes that take turns are each brought into one run" {
-  (count, themes) = each((128, 2), (512, 4), (2 * job_size, 2))
-  proposal = propose(interleaved(count, themes))
+  (count, themes) = each((128, 2), (512, 4), (8192, 2), (2 * full_size, 2))
+  proposal = proposal_for(interleaved(count, themes))
   expect proposal.chunks_by(number => number % themes).size == themes
 }
 
 test "pictures that no tag tells apart are left in ID order, which is cheapest to map" {
   segment = samples.multiples(100, tags: 1)
-  order = Order.of(propose(segment)) else panic("a proposal is an order")
+  order = Order.of(proposal_for(segment)) else panic("a proposal is an order")
   expect segment.renumbered(order).ids.is_sorted()
 }

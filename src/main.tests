@@ -182,11 +182,11 @@ test "a merge reports both orders, and what it saved" with scenarios {
     expect output_of("merge").lines() == [
       "merged 3 segments with 128 pictures",
       "original order: 1647 bytes (posting lists 618, number map 25)",
-      "new order: 1339 bytes (posting lists 297, number map 38)",
-      "kept the new order, saving 308 bytes",
+      "new order: 1375 bytes (posting lists 298, number map 73)",
+      "kept the new order, saving 272 bytes",
     ]
 
-    expect contents("art/4.segment").size == 1339
+    expect contents("art/4.segment").size == 1375
 
     expect searches.map(search => run_command(search)) == before
   })

@@ -8,6 +8,9 @@ import ./hidden { Hidden }
 import ./manifest { Entry }
 import ./marks { Marks }
 import ./order { Order }
+import ./postings
+import ./ranks { NumberMap }
+import ./rows { Rows, StoredList }
 import ./segment_file { Encoded }
 import ./segments { Segment }
 import ./store { Store }
@@ -47,8 +50,28 @@ fn prepare(store: Store, newest: Size?) -> Prepared? {
   })
 
   if sources.is_empty() { return none }
-  order = Order.of(bisection.propose(joined)) else panic("bisection places every picture once")
+  order = Order.of(proposal_for(joined)) else panic("bisection places every picture once")
   Prepared { sources, choice: choose(joined, order) }
+}
+
+// Returns the old number for each new one.
+pub fn proposal_for(segment: Segment) -> List<u32> {
+  lists = segment.lists.map((_, list) => {
+    var stored = List<u8>()
+    postings.put(edit stored, list)
+    stored
+  })
+
+  pictures = segment.ids.size
+  var table = Rows.new(pictures, segment.lists.map((_, list) => list.size))
+  stored =
+    List.filled_by(lists.size, tag => StoredList { tag, offset: 0, pictures, bytes: lists[tag] })
+  table.add(stored) catch _ { panic("the lists were just written") }
+
+  old_ranks = NumberMap.of(segment.ids).ranks
+  var numbers = List.filled_by(pictures, number => u32(number))
+  for number, rank in old_ranks { numbers[rank] = u32(number) }
+  bisection.propose(table, old_ranks).map(rank => numbers[rank])
 }
 
 // Encodes the segment in both orders, and keeps the new one only if its whole file is smaller.

@@ -82,6 +82,18 @@ inline fn Cursor.next_span(edit self) -> Span? {
   Span { first, last, count, gaps: block }
 }
 
+// Passes over the blocks that end before this number.
+pub fn Cursor.skip_to(edit self, number: Int) {
+  while @next < number {
+    (at, left, next) = (@at, @left, @next)
+    span = @next_span() else return
+    if span.last >= number {
+      (@at, @left, @next) = (at, left, next)
+      return
+    }
+  }
+}
+
 // Writes the span's numbers at the start of `numbers`.
 inline fn Cursor.unpack(edit self, span: Span, edit values: Values, edit numbers: [Number]) {
   span.gaps.unpack(@bytes, edit values)

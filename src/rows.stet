@@ -1,0 +1,119 @@
+// Each picture's tags, as bisection needs them.
+//
+// A row has a fixed size, so rows are swapped in place and read with no branches. To fit, rare tags
+// may share a code, and a picture with more tags than most loses its commonest. That only affects
+// which order is proposed, since the merge takes the tags themselves from the lists.
+
+import parallel
+import ./blocks
+import ./postings { Cursor, Number }
+
+// Stands for a tag. Commoner tags have lower codes.
+pub type Code = u16
+
+pub const code_count = 1 << 16
+
+// Each unused place in a row has its own position as its code. If they shared one, counting it
+// would wait for the count before.
+pub const first_tag_code = 64
+
+// Codes from here on are shared, if there are too many tags.
+const first_shared_code = 1 << 14
+
+// The label is a picture's rank, but counts its tags while the row is being filled.
+pub data Row<n> { label: u32, tags: [Code; n] }
+
+// These take half a cache line, one and two.
+pub type Table = narrow(List<Row<14>>) | medium(List<Row<30>>) | wide(List<Row<62>>)
+
+pub data Rows {
+  table: Table,
+  codes: List<Code?>,  // for each tag, or none if it can't affect the order
+}
+
+// A tag's list in one of the segments that are being joined, whose numbers start at `offset`.
+pub data StoredList { tag: Size, offset: Size, pictures: Size, bytes: [u8] }
+
+// A tag that only one picture has, or that all have, is the same in any order.
+pub fn affects_order(count: Int, pictures: Int) -> Bool { 1 < count < pictures }
+
+// Takes how many pictures have each tag.
+pub fn Rows.new(pictures: Size, counts: [Size]) -> Rows {
+  var tags =
+    List.filled_by(counts.size, tag => tag).filter(tag => affects_order(counts[tag], pictures))
+  tags.sort_by_int(tag => -counts[tag])
+  var codes = List<Code?>.filled(counts.size, none)
+  for place, tag in tags {
+    code = first_tag_code + place
+    shared = first_shared_code + (code - first_shared_code) % (code_count - first_shared_code)
+    codes[tag] = Code(if code < code_count { code } else { shared })
+  }
+
+  total = tags.sum(tag => counts[tag])
+  table: Table = if total <= 13 * pictures {
+    :narrow(empty_rows<14>(pictures))
+  } else if total <= 28 * pictures {
+    :medium(empty_rows<30>(pictures))
+  } else {
+    :wide(empty_rows<62>(pictures))
+  }
+
+  Rows { table, codes }
+}
+
+fn empty_rows<n>(pictures: Size) -> List<Row<n>> {
+  var empty = Row<n> { label: 0, tags: [0; n] }
+  for place in 0..n { empty.tags[place] = Code(place) }
+  parallel.filled_by(pictures, _ => empty)
+}
+
+pub fn Rows.add(edit self, lists: [StoredList]) {
+  match edit @table {
+    :narrow(rows) => add_to(edit rows, lists, @codes)
+    :medium(rows) => add_to(edit rows, lists, @codes)
+    :wide(rows) => add_to(edit rows, lists, @codes)
+  }
+}
+
+// Each core fills its own stretch of rows. More stretches would unpack short lists more often.
+const stretches = 4
+
+fn add_to<n>(edit rows: [Row<n>], lists: [StoredList], codes: [Code?]) {
+  rows.parallel_chunks(max(rows.size.ceil_div(stretches), 4096), (first, edit stretch) => {
+    var numbers = [Number(0); blocks.capacity]
+    for list in lists {
+      code = codes[list.tag] else continue
+      (from, to) = (first - list.offset, first + stretch.size - list.offset)
+      if to <= 0 or from >= list.pictures { continue }
+
+      var cursor = Cursor.of(list.bytes, list.pictures)
+      cursor.skip_to(from)
+      loop {
+        block = numbers[..cursor.read(edit numbers)]
+        for number in block {
+          if from <= number < to { stretch.prefetch(number - from) }
+        }
+
+        for number in block {
+          if from <= number < to { add_tag(edit stretch[number - from], code) }
+        }
+
+        if block.size < blocks.capacity or block[block.size - 1] >= to { break }
+      }
+    }
+  })
+}
+
+inline fn add_tag<n>(edit row: Row<n>, code: Code) {
+  if row.label < n {
+    row.tags[row.label] = code
+    row.label += 1
+  } else {
+    var commonest = 0
+    for place in 1..n {
+      commonest = if row.tags[place] < row.tags[commonest] { place } else { commonest }
+    }
+
+    row.tags[commonest] = max(row.tags[commonest], code)
+  }
+}
