@@ -1,9 +1,12 @@
+import system { FakeDisk }
 import ./merge { proposal_for }
 import ./number_map { Id }
 import ./order { Order }
 import ./postings { Number }
 import ./samples
 import ./segments { Segment }
+
+with Fs, Disk, FileInfo, FileControl = FakeDisk.new()
 
 // The pictures take turns among the themes, and each theme has three tags of its own.
 pub fn interleaved(count: Int, themes: Int) -> Segment {

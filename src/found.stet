@@ -45,9 +45,40 @@ inline fn set_bits(edit bits: [u64], ranks: [Rank]) {
 }
 
 pub fn RankSet.ascending(take self) -> List<Rank> {
-  numbers.sort_u32s(edit @list)
-  each_bit(@bits, rank => @list.push(Rank(rank)))
+  if @bits.is_empty() { numbers.sort_u32s(edit @list) } else { list_bits(@bits, edit @list) }
+
   take @list
+}
+
+// Sorts different numbers that are all below `limit`.
+pub simd fn sort_distinct(edit list: List<u32>, limit: Size) {
+  if list.size <= limit / 256 { return numbers.sort_u32s(edit list) }
+  var bits = List.filled(limit.ceil_div(64), u64(0))
+  set_bits(edit bits, list)
+  list_bits(bits, edit list)
+}
+
+// Replaces the list by the positions of the bits.
+simd fn list_bits(bits: [u64], edit list: List<u32>) {
+  count = bits.sum(word => word.count_ones())
+  list.grow_to(count + 4, 0)
+  var size = 0
+  for at, word in bits {
+    // Writing four at a time, even past the last, makes the loop's end easier to predict.
+    var rest = word, next = size
+    size += word.count_ones()
+    while next < size {
+      edit four = list[next..next + 4]
+      for k in 0..4 {
+        four[k] = u32.wrap(64 * at + rest.trailing_zeros())
+        rest &= rest -% 1
+      }
+
+      next += 4
+    }
+  }
+
+  list.truncate(count)
 }
 
 // Returns the results, given that each ID is `first` plus its rank.

@@ -27,3 +27,10 @@ test "a set gives its ranks back in order" (choices: Set<u16>, pictures_per_rank
   expect set.ascending() == distinct
   expect ids_in([set.counted_from(7)]) == distinct.map(rank => Id(rank) + 7)
 }
+
+test "distinct numbers are sorted, whether they're few or many" (numbers: Set<u8>, spread: u8) {
+  var list = numbers.keys().map(number => u32(number) * (1 + u32(spread)))
+  expected = list.sorted()
+  sort_distinct(edit list, 256 * (1 + Int(spread)))
+  expect list == expected
+}

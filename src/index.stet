@@ -2,6 +2,7 @@
 
 import ./found { Found }
 import ./hidden { Hidden }
+import ./joined
 import ./manifest { Entry }
 import ./number_map { Id }
 import ./postings { Number, Work }
@@ -115,6 +116,6 @@ pub fn stats(store: Store) -> List<SegmentStats> {
 // Reads the whole index, and fails if any of it is damaged.
 pub fn check(store: Store) {
   store.view(manifest => {
-    for entry in manifest.entries { _ = store.open_segment(entry).read_segment() }
+    for entry in manifest.entries { _ = joined.digest_of(store, entry) }
   })
 }

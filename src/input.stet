@@ -179,8 +179,7 @@ pub fn Parser.finish(take self) -> (Encoded, List<Id>) {
   }
 
   (tags, numbers) = @dictionary.sorted()
-  var places = List.filled(numbers.size, u32(0))
-  for place, number in numbers { places[number] = u32(place) }
+  places = ranks.inverse(numbers)
   pieces = @pieces.take()
   groups = parallel.map(pieces.chunks(pieces.size.ceil_div(group_count)).list(), group => {
     Lists.of(group, places)

@@ -3,16 +3,22 @@
 // The slow part, `prepare`, holds no lock, so pictures can be added and hidden while it runs. It
 // never looks at what's hidden. `commit` takes that from the manifest as it is by then.
 
+import cores
+import io
+import parallel
 import ./bisection
+import ./digest { Digest }
+import ./found
 import ./hidden { Hidden }
-import ./manifest { Entry }
+import ./joined { Joined }
+import ./manifest { Entry, Manifest }
 import ./marks { Marks }
 import ./order { Order }
-import ./postings
-import ./ranks { NumberMap }
-import ./rows { Rows, StoredList }
-import ./segment_file { Encoded }
-import ./segments { Segment }
+import ./postings { Number }
+import ./ranks { Rank }
+import ./record_file { Damaged, Part }
+import ./rows { Rows }
+import ./segment_file { Encoded, Header }
 import ./store { Store }
 
 // Another merge has replaced some of this one's segments.
@@ -26,106 +32,186 @@ pub data Outcome { original: Sizes, reordered: Sizes, is_renumbered: Bool, saved
 pub data Report { segments: Size, pictures: Size, outcome: Outcome }
 
 // What a merge will write. It has an order only if it renumbers.
-type Choice { segment: Segment, encoded: Encoded, order: Order?, outcome: Outcome }
+type Choice { encoded: Encoded, digest: Digest, order: Order?, outcome: Outcome }
 
 type Prepared { sources: List<Size>, choice: Choice }
 
 // Merges the newest segments, or else all of them. Returns none if the index is empty.
 pub fn run(store: Store, newest: Size?) -> Report? {
   prepared = try prepare(store, newest)
-  commit(store, prepared)
-  Report {
+  report = Report {
     segments: prepared.sources.size,
-    pictures: prepared.choice.segment.ids.size,
+    pictures: prepared.choice.encoded.header.pictures,
     outcome: prepared.choice.outcome,
   }
+
+  commit(store, prepared)
+  report
 }
 
 fn prepare(store: Store, newest: Size?) -> Prepared? {
   (sources, joined) = store.view(manifest => {
     entries = manifest.entries.last_items(newest else manifest.entries.size)
-    var segment = Segment.new()
-    for entry in entries { segment.append(store.open_segment(entry).read_segment()) }
-    (entries.map(entry => entry.file), segment)
+    (entries.map(entry => entry.file), Joined.open(store, entries))
   })
 
   if sources.is_empty() { return none }
-  order = Order.of(proposal_for(joined)) else panic("bisection places every picture once")
-  Prepared { sources, choice: choose(joined, order) }
+  Prepared { choice: choose_among(store, sources, joined), sources }
 }
 
-// Returns the old number for each new one.
-pub fn proposal_for(segment: Segment) -> List<u32> {
-  lists = segment.lists.map((_, list) => {
-    var stored = List<u8>()
-    postings.put(edit stored, list)
-    stored
-  })
-
-  pictures = segment.ids.size
-  var table = Rows.new(pictures, segment.lists.map((_, list) => list.size))
-  stored =
-    List.filled_by(lists.size, tag => StoredList { tag, offset: 0, pictures, bytes: lists[tag] })
-  table.add(stored) catch _ { panic("the lists were just written") }
-
-  old_ranks = NumberMap.of(segment.ids).ranks
-  var numbers = List.filled_by(pictures, number => u32(number))
-  for number, rank in old_ranks { numbers[rank] = u32(number) }
-  bisection.propose(table, old_ranks).map(rank => numbers[rank])
+// The sources are read more than once, and another merge may remove them meanwhile.
+fn choose_among(store: Store, sources: [Size], joined: Joined) -> Choice {
+  choose(store, joined, propose) catch Damaged(damage) {
+    if store.view(manifest => start_of(sources, manifest)) is none { fail Overtaken {} }
+    fail damage
+  }
 }
 
-// Encodes the segment in both orders, and keeps the new one only if its whole file is smaller.
-fn choose(take joined: Segment, take proposed: Order) -> Choice {
-  spec original_size = segment_file.encode(old joined).size()
-  spec reordered_size = segment_file.encode((old joined).renumbered(old proposed)).size()
-  claim result.order == if reordered_size < original_size { some(old proposed) } else { none }
-  claim identical(
-    result.segment,
-    if result.order is some(order) { (old joined).renumbered(order) } else { old joined },
-  )
-  claim result.encoded == segment_file.encode(result.segment)
-  claim result.outcome.is_renumbered == (result.order is not none)
-  claim result.outcome.saved == original_size - result.encoded.size()
+// Returns where the sources start among the manifest's entries, if they're all still there.
+fn start_of(sources: [Size], manifest: Manifest) -> Size? {
+  files = manifest.files()
+  start = try files.find(sources[0])
+  if files.slice(start, start + sources.size) == sources { start } else { none }
+}
+
+// Takes how many pictures have each tag, and each number's rank. Returns each new number's rank.
+fn propose(store: Store, joined: Joined, counts: [Size], old_ranks: [Rank]) -> List<Rank> {
+  var rows = Rows.new(joined.pictures, counts)
+  for tags in joined.batches {
+    batch = joined.read(store, tags)
+    rows.add(joined.lists(batch)) catch _ { panic("these lists have been unpacked before") }
+  }
+
+  bisection.propose(rows, old_ranks)
+}
+
+// Measures the file in both orders, and keeps the new one only if its whole file is smaller.
+fn choose(
+  store: Store,
+  joined: Joined,
+  proposer: fn(Store, Joined, [Size], [Rank]) -> List<Rank> fails io.Error | Damaged,
+) -> Choice {
+  (start, names, old_ranks) = start_file(store, joined)
+
+  // The original order seldom wins, so its lists are only measured, and made again if it does.
+  measured = encode_lists(store, joined, start.header, none, is_kept: false)
+  original = sizes(start.finish([], old_ranks), measured)
+
+  new_ranks = proposer(store, joined, measured.counts, old_ranks)
+  order = order_between(old_ranks, new_ranks) else panic("bisection places every picture once")
+  var lists = encode_lists(store, joined, start.header, order, is_kept: true)
+  var encoded = start.finish(lists.parts.take(), new_ranks)
+  outcome = outcome_of(original, sizes(encoded, Lists {}))
+  if outcome.is_renumbered {
+    whole = digest.sum([names, digest.of_ranks(new_ranks), lists.digest])
+    return Choice { encoded, digest: whole, order, outcome }
+  }
+
+  lists = encode_lists(store, joined, start.header, none, is_kept: true)
+  encoded = start.finish(lists.parts.take(), old_ranks)
+  if sizes(encoded, Lists {}) != original { panic("a file is the size that was measured") }
+  whole = digest.sum([names, digest.of_ranks(old_ranks), lists.digest])
+  Choice { encoded, digest: whole, order: none, outcome }
+}
+
+fn outcome_of(original: Sizes, reordered: Sizes) -> Outcome {
+  claim result.original == original and result.reordered == reordered
+  claim result.is_renumbered == (reordered.total < original.total)
 
   // Whatever order is proposed, trying it never costs disk space.
-  claim result.encoded.size() <= original_size
+  claim original.total - result.saved
+    == if result.is_renumbered { reordered.total } else { original.total }
 
-  renumbered = joined.renumbered(proposed)
-  (original, reordered) = (segment_file.encode(joined), segment_file.encode(renumbered))
-  saved = original.size() - reordered.size()
-  outcome = Outcome {
-    original: sizes(original),
-    reordered: sizes(reordered),
-    is_renumbered: saved > 0,
-    saved: max(saved, 0),
+  saved = original.total - reordered.total
+  Outcome { original, reordered, is_renumbered: saved > 0, saved: max(saved, 0) }
+}
+
+// Returns the records that are the same in any order, their digest, and each number's rank.
+fn start_file(store: Store, joined: Joined) -> (Encoded, Digest, List<Rank>) {
+  map = joined.read_map(store)
+  (Encoded.start(map.ids, joined.tags), digest.of_names(map.ids, joined.tags), take map.ranks)
+}
+
+// Returns the order in which each picture keeps its rank, and so its ID.
+fn order_between(old_ranks: [Rank], new_ranks: [Rank]) -> Order? {
+  if old_ranks.is_empty() { return Order.of(copy new_ranks) }
+  old_numbers = ranks.inverse(old_ranks)
+  Order.of(parallel.map(new_ranks, rank => old_numbers[rank]))
+}
+
+// The posting lists in one order, or just their measurements.
+data Lists {
+  parts: List<Part> = [],
+  digest: Digest = 0,
+  counts: List<Size> = [],  // how many pictures have each tag
+  dropped_bytes: Size = 0,  // of lists that aren't in the parts
+  dropped_size: Size = 0,   // what those would add to the file
+}
+
+fn encode_lists(
+  store: Store,
+  joined: Joined,
+  header: Header,
+  order: read Order?,
+  is_kept: Bool,
+) -> Lists {
+  batches = cores.map(joined.batches, tags => {
+    var lists = Lists {}, part = header.lists_from(tags.first)
+    joined.each_list(store, tags, (tag, edit numbers) => {
+      if order is some(known) { renumber(edit numbers, known) }
+      part.add((edit out) => postings.put(edit out, numbers))
+      lists.counts.push(numbers.size)
+      if is_kept { lists.digest +%= digest.of_list(tag, numbers) }
+    })
+
+    if is_kept {
+      lists.parts.push(part)
+    } else {
+      (lists.dropped_bytes, lists.dropped_size) = (part.bytes.size, part.size())
+    }
+
+    lists
+  })
+
+  var all = Lists {}
+  for batch in take batches {
+    all.digest +%= batch.digest
+    all.counts.extend(batch.counts)
+    all.dropped_bytes += batch.dropped_bytes
+    all.dropped_size += batch.dropped_size
+    all.parts.append(take batch.parts)
   }
 
-  if outcome.is_renumbered {
-    Choice { segment: renumbered, encoded: reordered, order: proposed, outcome }
-  } else {
-    Choice { segment: joined, encoded: original, order: none, outcome }
+  all
+}
+
+// Gives the list's pictures their new numbers, in ascending order.
+fn renumber(edit list: List<Number>, order: Order) {
+  for edit number in list { number = order.new_numbers[number] }
+  found.sort_distinct(edit list, order.size())
+}
+
+fn sizes(encoded: Encoded, lists: Lists) -> Sizes {
+  Sizes {
+    total: encoded.size() + lists.dropped_size,
+    lists: encoded.list_bytes + lists.dropped_bytes,
+    map: encoded.map_bytes,
   }
 }
 
-fn sizes(encoded: Encoded) -> Sizes {
-  Sizes { total: encoded.size(), lists: encoded.list_bytes, map: encoded.map_bytes }
-}
-
-fn commit(store: Store, prepared: Prepared) {
-  choice = prepared.choice
+fn commit(store: Store, take prepared: Prepared) {
+  edit choice = prepared.choice
   store.change((edit manifest) => {
-    files = manifest.files()
-    start = files.find(prepared.sources[0]) else fail Overtaken {}
+    start = start_of(prepared.sources, manifest) else fail Overtaken {}
     end = start + prepared.sources.size
-    if files.slice(start, end) != prepared.sources[..] { fail Overtaken {} }
-
     marks = manifest.entries[start..end].map(entry => entry.hidden.marks())
-    hidden = Hidden.of(carry_hidden(marks, choice.order))
+    hidden = Hidden.of(carry_hidden(marks, choice.order.take()))
     file = store.save_segment(edit manifest, choice.encoded)
     entry = Entry { file, header: choice.encoded.header, hidden }
+    choice.encoded.parts.clear()
 
     // The sources are about to be removed, and then a slip in the encoder couldn't be undone.
-    if store.open_segment(entry).read_segment() != choice.segment {
+    if joined.digest_of(store, entry) != choice.digest {
       panic("a merged segment reads back as it was written")
     }
 

@@ -1,10 +1,12 @@
-import io
+import random
 import splitmix
 import system { FakeDisk }
 import ./found as results
 import ./index
 import ./number_map { Id }
+import ./samples { Tag }
 import ./search { Query }
+import ./segments { Segment }
 import ./store as stores
 
 with Fs, Disk, FileInfo, FileControl = FakeDisk.new()
@@ -69,10 +71,77 @@ test "the original order is kept if the number map eats up what the lists save" 
   expect io.read("art/2.segment") == segment_file.file_of(segment_file.encode(segment))
 }
 
+fn joined_in(store: Store) -> Joined {
+  store.view(manifest => Joined.open(store, manifest.entries))
+}
+
+// Chooses between the original order and this one, which is given by its old numbers.
+fn choose_with(store: Store, whole: Segment, old_numbers: [Number]) -> Choice {
+  sorted_ids = whole.ids.sorted()
+  new_ranks =
+    old_numbers.map(number => Rank(sorted_ids.partition_point(id => id < whole.ids[number])))
+  choose(store, joined_in(store), (_, _, _, _) => new_ranks)
+}
+
 test "a tie keeps the original order" {
-  choice = choose(themed([5, 1, 3]), Order.of([1, 0, 2]) else panic("it's an order"))
+  segment = themed([5, 1, 3])
+  choice = choose_with(index_of([segment]), segment, [1, 0, 2])
   expect choice.outcome.original.total == choice.outcome.reordered.total
-  expect choice.order is none and choice.segment.ids == [5, 1, 3]
+  expect choice.order is none and choice.encoded == segment_file.encode(segment)
+}
+
+// The plain version holds the segment in memory, and encodes it in both orders.
+fn expect_plain_choice(choice: Choice, whole: Segment, order: Order) {
+  (original, reordered) = (segment_file.encode(whole), segment_file.encode(whole.renumbered(order)))
+  is_smaller = reordered.size() < original.size()
+  file = segment_file.file_of(if is_smaller { reordered } else { original })
+  expect segment_file.file_of(choice.encoded) == file
+  expect choice.order == if is_smaller { some(order) } else { none }
+  expect choice.outcome == Outcome {
+    original: Sizes { total: original.size(), lists: original.list_bytes, map: original.map_bytes },
+    reordered: Sizes {
+      total: reordered.size(),
+      lists: reordered.list_bytes,
+      map: reordered.map_bytes,
+    },
+    is_renumbered: is_smaller,
+    saved: original.size() - file.size,
+  }
+}
+
+test "for any segments and any order, a merge writes what the plain version does" (
+  parts: List<List<List<Tag>>>,
+  seed: u8,
+) {
+  var segments = List<Segment>(), whole = Segment.new(), rng = random.new(seed)
+  for pictures in parts.first_items(4).list() + [[[Tag.cat]]] {
+    segments.push(samples.segment_of(pictures, first_position: whole.ids.size))
+    whole.append(segments[segments.size - 1])
+  }
+
+  var shuffled = List.filled_by(whole.ids.size, at => Number(at))
+  rng.shuffle(edit shuffled)
+  if seed % 2 == 0 { shuffled.sort_by(number => whole.ids[number]) }  // This often wins.
+  order = Order.of(shuffled) else panic("a shuffle is an order")
+  expect_plain_choice(choose_with(index_of(segments), whole, shuffled), whole, order)
+}
+
+// Returns the old number for each new one, as bisection proposes.
+pub fn proposal_for(segment: Segment) -> List<Number> {
+  if segment.ids.is_empty() { return [] }
+  store = index_of([segment], "proposal")
+  joined = joined_in(store)
+  counts: List<Size> = joined.tags.map(tag => segment.lists[tag].size)
+  old_ranks = joined.read_map(store).ranks
+  order = order_between(old_ranks, propose(store, joined, counts, old_ranks))
+  (order else panic("a proposal is an order")).old_numbers
+}
+
+test "a merge whose sources are removed as it reads them is overtaken, and not damaged" {
+  store = index_of([themed([1]), themed([2])])
+  joined = joined_in(store)
+  _ = run(store, none)
+  expect choose_among(store, [1, 2], joined) fails Overtaken {}
 }
 
 test "what's hidden, unhidden and added during a merge survives its renumbering" {

@@ -125,11 +125,20 @@ pub simd fn Cursor.read(edit self, edit numbers: [Number]) -> Size {
   size
 }
 
-// Adds every number in the list to the end of `numbers`.
-pub fn Cursor.append_to(take self, edit numbers: List<Number>) {
-  start = numbers.size
-  numbers.grow_by(@left, 0)
-  _ = @read(edit numbers[start..])
+// A tag's list in one of several segments that are being joined, whose numbers start at `offset`.
+pub data StoredList { tag: Size, offset: Size, pictures: Size, bytes: [u8] }
+
+// Adds every number in the list, with its offset, to the end of `numbers`.
+pub simd fn StoredList.append_to(self, edit numbers: List<Number>) {
+  require @offset + max(@pictures, 1) <= 1 << 32
+
+  var cursor = Cursor.of(@bytes, @pictures)
+  (start, offset) = (numbers.size, Number(@offset))
+  numbers.grow_by(cursor.count, 0)
+  _ = cursor.read(edit numbers[start..])
+  if offset > 0 {
+    for edit number in numbers[start..] { number +%= offset }  // The cursor has checked its range.
+  }
 }
 
 // A filter looks up this many neighboring numbers at once.

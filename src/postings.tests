@@ -8,7 +8,8 @@ fn encoded(numbers: [Number]) -> List<u8> {
 
 fn decoded(bytes: [u8], picture_count: Size = all_numbers) -> List<Number>? {
   var numbers = List<Number>()
-  Cursor.of(bytes, picture_count).append_to(edit numbers) catch _ { return none }
+  list = StoredList { tag: 0, offset: 0, pictures: picture_count, bytes }
+  list.append_to(edit numbers) catch _ { return none }
   numbers
 }
 

@@ -28,10 +28,28 @@ pub fn NumberMap.of(take ids: List<Id>) -> NumberMap {
 
   var order = List.filled_by(ids.size, number => u32(number))
   parallel.sort_by_int(edit order, number => Int.wrap(ids[number] ^ (u64(1) << 63)))
-  var ranks = List.filled(ids.size, Rank(0))
-  for rank, number in order { ranks[number] = Rank(rank) }
   numbers.sort_u64s(edit ids)
-  NumberMap { ids, ranks }
+  NumberMap { ids, ranks: inverse(order) }
+}
+
+// Adds the other map's pictures after these. The IDs are out of order until the next `sort`.
+pub fn NumberMap.append(edit self, other: NumberMap) {
+  offset = @ids.size
+  @ids.extend(other.ids)
+  if @ranks.is_empty() and other.ranks.is_empty() { return }
+
+  for number in @ranks.size..offset { @ranks.push(Rank(number)) }
+  if other.ranks.is_empty() {
+    for number in offset..@ids.size { @ranks.push(Rank(number)) }
+  } else {
+    for rank in other.ranks { @ranks.push(Rank(offset + rank)) }
+  }
+}
+
+pub fn NumberMap.sort(edit self) {
+  if not @ids.is_sorted() {
+    self = NumberMap.of(List.filled_by(@ids.size, number => @id_of(number)))
+  }
 }
 
 pub fn NumberMap.id_of(self, number: Size) -> Id {
@@ -90,4 +108,15 @@ pub fn is_permutation(ranks: [Rank]) -> Bool {
   }
 
   seen.sum(word => word.count_ones()) == ranks.size
+}
+
+// Returns where each number is in a permutation.
+pub fn inverse(permutation: [u32]) -> List<u32> {
+  var places = List.filled(permutation.size, u32(0))
+  for place, number in permutation { places[number] = u32(place) }
+  places
+}
+
+pub fn is_rising(list: [u32]) -> Bool {
+  every at in 1..list.size { list[at - 1] < list[at] }
 }

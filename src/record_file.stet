@@ -39,9 +39,10 @@ pub inline fn Part.add<E>(edit self, put: fn(edit List<u8>) fails E) {
   @entries.push(Entry { checksum: checksum(latest, position, @bytes[start..]), end: @bytes.size })
 }
 
-pub fn file_size(parts: [Part]) -> Size {
-  head_size + parts.sum(part => entry_size * part.entries.size + part.bytes.size)
-}
+// How much it adds to a file.
+pub fn Part.size(self) -> Size { entry_size * @entries.size + @bytes.size }
+
+pub fn file_size(parts: [Part]) -> Size { head_size + parts.sum(part => part.size()) }
 
 // Passes the file's bytes to `add`, a piece at a time.
 pub fn write<E>(parts: [Part], add: fn([u8]) fails E) {
@@ -114,16 +115,14 @@ pub fn Reader.table(self, first: Size, end: Size) -> Table {
   Table { first, entries: entries else fail @damaged() }
 }
 
-// A record's start is only known to be right once its checksum has passed.
-pub fn Table.start(self, position: Size) -> u64 {
-  @entries.load_le64(entry_size * (position - @first))
-}
+fn Table.start(self, position: Size) -> u64 { @entries.load_le64(entry_size * (position - @first)) }
 
 fn Table.checksum(self, position: Size) -> u32 {
   @entries.load_le32(entry_size * (position - @first) + 8)
 }
 
-fn Reader.bounds(self, table: Table, first: Size, end: Size) -> (Size, Size) {
+// Returns where the records start and end. That's only known to be right once they've been read.
+pub fn Reader.bounds(self, table: Table, first: Size, end: Size) -> (Size, Size) {
   (from, to) = (table.start(first), table.start(end))
   if from > to or to > @size { fail @damaged() }
   (Size(from), Size(to))
@@ -137,9 +136,11 @@ pub fn Run.new() -> Run { Run {} }
 
 pub fn Run.has(self, position: Size) -> Bool { 0 <= position - @first < @bounds.size - 1 }
 
-pub fn Run.record(self, position: Size) -> [u8] {
-  @buffer[@bounds[position - @first]..@bounds[position - @first + 1]]
-}
+pub fn Run.size(self) -> Size { @bounds.size - 1 }
+
+pub fn Run.nth(self, at: Size) -> [u8] { @buffer[@bounds[at]..@bounds[at + 1]] }
+
+pub fn Run.record(self, position: Size) -> [u8] { @nth(position - @first) }
 
 // Puts the records from `first` up to `end` in the run, in place of those that it had.
 pub fn Reader.read_run(self, table: Table, first: Size, end: Size, edit run: Run) {

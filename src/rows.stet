@@ -6,7 +6,7 @@
 
 import parallel
 import ./blocks
-import ./postings { Cursor, Number }
+import ./postings { Cursor, Number, StoredList }
 
 // Stands for a tag. Commoner tags have lower codes.
 pub type Code = u16
@@ -30,9 +30,6 @@ pub data Rows {
   table: Table,
   codes: List<Code?>,  // for each tag, or none if it can't affect the order
 }
-
-// A tag's list in one of the segments that are being joined, whose numbers start at `offset`.
-pub data StoredList { tag: Size, offset: Size, pictures: Size, bytes: [u8] }
 
 // A tag that only one picture has, or that all have, is the same in any order.
 pub fn affects_order(count: Int, pictures: Int) -> Bool { 1 < count < pictures }

@@ -20,7 +20,7 @@ import ./number_map { Id, chunk_size }
 import ./postings { Number }
 import ./ranks { NumberMap, Rank }
 import ./record_file { Part, Run, Table }
-import ./segments { Segment }
+import ./segments
 import ./shortcuts
 
 const group_size = 64
@@ -119,13 +119,6 @@ pub inline fn Header.encode_lists(self, fill: pure fn(Size, edit List<Number>)) 
 
     part
   })
-}
-
-pub fn encode(segment: Segment) -> Encoded {
-  (tags, map) = (segment.lists.keys().sorted(), NumberMap.of(segment.ids))
-  start = Encoded.start(map.ids, tags)
-  lists = start.header.encode_lists((tag, edit list) => list.extend(segment.lists[tags[tag]]))
-  start.finish(lists, map.ranks)
 }
 
 pub type Reader { records: record_file.Reader, pub readonly header: Header }
@@ -360,12 +353,25 @@ fn Reader.check_shortcuts(self) {
   for position in @header.first_shortcuts()..@records.count { _ = @records.read(position) }
 }
 
-fn Reader.read_group(self, group: Size) -> List<Text> {
-  record = @records.read(@header.first_group() + group)
-  var tags = List<Text>(), rest = cursor.new(record)
-  while not rest.is_at_end() { tags.push(@next_tag(edit rest).utf8() else fail @damaged()) }
-  if tags.size != min(group_size, @header.tags - group * group_size) { fail @damaged() }
-  tags
+// Calls `visit` with some text, where each tag starts and ends in it, and the size of the tag's
+// list.
+pub inline fn Reader.each_tag(self, visit: fn([u8], Size, Size, u64)) {
+  (first_group, first_list) = (@header.first_group(), @header.first_list())
+  table = @records.table(first_group, @header.first_ranks())
+  var run = Run.new()
+  @records.read_run(table, first_group, first_list, edit run)
+  for group in 0..run.size() {
+    text = run.nth(group)
+    var rest = cursor.new(text)
+    for at in group * group_size..min((group + 1) * group_size, @header.tags) {
+      tag = @next_tag(edit rest)
+      if tag.is_empty() or tag.has(' ') or tag.utf8() is none { fail @damaged() }
+      (from, to) = @records.bounds(table, first_list + at, first_list + at + 1)
+      visit(text, rest.position() - tag.size, rest.position(), u64(to - from))
+    }
+
+    if not rest.is_at_end() { fail @damaged() }
+  }
 }
 
 fn Reader.next_tag(self, edit rest: cursor.Cursor) -> [u8] {
@@ -394,19 +400,10 @@ pub fn Reader.find_list(self, tag: Str) -> List<u8>? {
   none
 }
 
-// Reads every record, so it finds any damage.
-pub fn Reader.read_segment(self) -> Segment {
-  var lists = Map<Text, List<Number>>()
-  for group in 0..@header.tags.ceil_div(group_size) {
-    for at, tag in @read_group(group) {
-      record = @records.read(@header.first_list() + group * group_size + at)
-      var list = List<Number>()
-      postings.Cursor.of(record, @header.pictures).append_to(edit list) catch _ { fail @damaged() }
-
-      lists[tag] = list
-    }
-  }
-
-  map = @read_map()
-  Segment.of(List.filled_by(map.ids.size, number => map.id_of(number)), lists) else fail @damaged()
+// Reads the lists of the tags from `first` up to `end`.
+pub fn Reader.read_lists(self, first: Size, end: Size) -> Run {
+  (from, to) = (@header.first_list() + first, @header.first_list() + end)
+  var run = Run.new()
+  @records.read_run(@records.table(from, to), from, to, edit run)
+  run
 }

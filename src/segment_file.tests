@@ -1,7 +1,31 @@
 import system { FakeDisk }
+import ./postings { StoredList }
 import ./samples
+import ./segments { Segment }
 
 with Fs, Disk, FileInfo, FileControl = FakeDisk.new()
+
+pub fn encode(segment: Segment) -> Encoded {
+  (tags, map) = (segment.lists.keys().sorted(), NumberMap.of(segment.ids))
+  start = Encoded.start(map.ids, tags)
+  lists = start.header.encode_lists((tag, edit list) => list.extend(segment.lists[tags[tag]]))
+  start.finish(lists, map.ranks)
+}
+
+// Reads the whole segment, as plainly as it can.
+pub fn read_segment(reader: Reader) -> Segment {
+  var tags = List<Text>(), lists = Map<Text, List<Number>>()
+  reader.each_tag((text, start, end, _) => tags.push(text[start..end].utf8_lossy()))
+  run = reader.read_lists(0, tags.size)
+  for at, tag in tags {
+    list = StoredList { tag: at, offset: 0, pictures: reader.header.pictures, bytes: run.nth(at) }
+    list.append_to(edit lists.get_or_insert(tag, []))
+  }
+
+  map = reader.read_map()
+  Segment.of(List.filled_by(map.ids.size, number => map.id_of(number)), lists)
+    else panic("it's whole")
+}
 
 pub fn file_of(encoded: Encoded) -> List<u8> {
   var file = List<u8>()
@@ -24,12 +48,12 @@ pub fn saved(segment: Segment) -> Reader {
 
 test "a segment reads back" (pictures: List<List<samples.Tag>>) {
   segment = samples.segment_of(pictures)
-  expect saved(segment).read_segment() == segment
+  expect read_segment(saved(segment)) == segment
 }
 
 test "a segment reads back at the edges of a chunk and of a group" {
   segment = samples.multiples(each(1023, 1024, 1025), tags: each(63, 64, 65))
-  expect saved(segment).read_segment() == segment
+  expect read_segment(saved(segment)) == segment
 }
 
 test "every tag is found, and no other" {
@@ -82,5 +106,5 @@ test "pictures are located by shortcuts, or if those fail by reading every rank"
     expect (reader.walk_to([Rank(ids[number])]) is none) == has_few_stops
   }
 
-  expect reader.read_segment().ids == ids
+  expect read_segment(reader).ids == ids
 }

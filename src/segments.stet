@@ -1,4 +1,7 @@
 // A segment in memory: some pictures, and the posting lists of their tags.
+//
+// This is the plain model of adding, joining and renumbering. The commands never hold a segment in
+// this form, and the tests compare their files with it.
 
 import sorted/numbers
 import ./number_map { Id }

@@ -62,12 +62,15 @@ fn Store.save(self, manifest: Manifest) {
 }
 
 pub fn Store.open_segment(self, entry: Entry) -> segment_file.Reader {
-  name = segment_name(entry.file)
-  file = @folder.open(name) catch io.Error { reason: :missing, .. } {
-    fail Damaged { file: @folder.name_of(name) }
+  file = @folder.open(segment_name(entry.file)) catch io.Error { reason: :missing, .. } {
+    fail @damaged(entry)
   }
 
   segment_file.Reader.of(file, entry.header)
+}
+
+pub fn Store.damaged(self, entry: Entry) -> Damaged {
+  Damaged { file: @folder.name_of(segment_name(entry.file)) }
 }
 
 // Reads the index as it was at one moment. If a merge removes a segment before `look` has opened

@@ -1,0 +1,162 @@
+// Reads some segments as if they were one, with their pictures end to end.
+//
+// The lists stay in their files, and are read a batch of tags at a time whenever they're needed.
+// A file is only open while it's being read, since there may be thousands.
+
+import cores
+import ./dictionary { Dictionary }
+import ./digest { Digest }
+import ./gaps { Malformed }
+import ./manifest { Entry }
+import ./postings { Cursor, Number, StoredList }
+import ./ranks { NumberMap, Rank }
+import ./record_file { Damaged, Run }
+import ./segments { TooManyPictures, max_pictures }
+import ./store { Store }
+
+// A batch has about this many bytes of lists, or more if opening its files would take longer.
+const batch_bytes = 512 * 1024
+const batch_bytes_per_source = 32 * 1024
+
+pub type Joined {
+  sources: List<Source>,
+  pub readonly pictures: Size,
+  pub readonly tags: List<Text>,     // in sorted order
+  pub readonly batches: List<Tags>,  // which cover the tags, in order
+}
+
+// The tags from `first` up to `end`.
+pub data Tags { first: Size, end: Size }
+
+type Source {
+  entry: Entry,
+  offset: Size,       // the number of its first picture
+  places: List<u32>,  // where each of its tags is among the joined tags
+}
+
+pub fn Joined.open(store: Store, entries: [Entry]) -> Joined {
+  var dictionary = Dictionary.new(), sources = List<Source>(), pictures = 0, sizes = List<u64>()
+  for entry in entries {
+    reader = store.open_segment(entry)
+    var places = List<u32>()
+    reader.each_tag((text, start, end, list_size) => {
+      number = dictionary.add(text, start, end)
+      sizes.grow_to(dictionary.size(), 0)
+      sizes[number] += list_size
+      places.push(number)
+    })
+
+    sources.push(Source { entry, offset: pictures, places })
+    pictures += entry.header.pictures
+    if pictures > max_pictures { fail TooManyPictures {} }
+  }
+
+  (tags, numbers) = dictionary.sorted()
+  place_of = ranks.inverse(numbers)
+  for edit source in sources {
+    for edit place in source.places { place = place_of[place] }
+    if not ranks.is_rising(source.places) { fail store.damaged(source.entry) }
+  }
+
+  limit = max(batch_bytes, batch_bytes_per_source * sources.size)
+  Joined {
+    sources,
+    pictures,
+    tags,
+    batches: batches_of(numbers.map(number => sizes[number]), limit),
+  }
+}
+
+fn batches_of(sizes: [u64], limit: Size) -> List<Tags> {
+  var batches = List<Tags>(), first = 0, total = u64(0)
+  for tag, size in sizes {
+    total += size
+    if total >= limit or tag == sizes.size - 1 {
+      batches.push(Tags { first, end: tag + 1 })
+      (first, total) = (tag + 1, 0)
+    }
+  }
+
+  batches
+}
+
+pub fn Joined.read_map(self, store: Store) -> NumberMap {
+  var map = NumberMap { ids: [], ranks: [] }
+  for source in @sources {
+    var next = store.open_segment(source.entry).read_map()
+    if @sources.size == 1 { return next }
+    if source.offset == 0 { map.ids.reserve_exact(@pictures) }
+    map.append(next)
+  }
+
+  map.sort()
+  map
+}
+
+// The stored lists of some tags. For each source, it has the first of that source's own tags that's
+// among them, and the lists from there on.
+pub type Batch { runs: List<(Int, Run)> }
+
+pub fn Joined.read(self, store: Store, tags: Tags) -> Batch {
+  runs = @sources.map(source => {
+    first = source.places.partition_point(place => place < tags.first)
+    end = source.places.partition_point(place => place < tags.end)
+    (
+      first,
+      if first < end { store.open_segment(source.entry).read_lists(first, end) } else { Run.new() },
+    )
+  })
+
+  Batch { runs }
+}
+
+// Returns the batch's lists in the order of their tags, and for each tag in that of their sources.
+pub fn Joined.lists(self, batch: Batch) -> List<StoredList> {
+  var lists = List<StoredList>()
+  for at, source in @sources {
+    (first, run) = (batch.runs[at].0, batch.runs[at].1)
+    for own in 0..run.size() {
+      lists.push(StoredList {
+        tag: source.places[first + own],
+        offset: source.offset,
+        pictures: source.entry.header.pictures,
+        bytes: run.nth(own),
+      })
+    }
+  }
+
+  lists.sort_by_int(list => list.tag)
+  lists
+}
+
+// Calls `visit` with each of the tags, and its joined list.
+pub inline fn Joined.each_list(self, store: Store, tags: Tags, visit: fn(Size, edit List<Number>)) {
+  batch = @read(store, tags)
+  var numbers = List<Number>()
+  for same_tag in @lists(batch).chunks_by(list => list.tag) {
+    numbers.clear()
+    for list in same_tag {
+      list.append_to(edit numbers) catch Malformed(_) { fail @damaged(store, list) }
+    }
+
+    visit(same_tag[0].tag, edit numbers)
+  }
+}
+
+fn Joined.damaged(self, store: Store, list: StoredList) -> Damaged {
+  source = @sources.last_where(source => source.offset <= list.offset) else panic("it has a source")
+  store.damaged(source.entry)
+}
+
+// Reads every record of a segment, so it finds any damage.
+pub fn digest_of(store: Store, entry: Entry) -> Digest {
+  joined = Joined.open(store, [entry])
+  map = joined.read_map(store)
+  lists = cores.map(joined.batches, tags => {
+    var sum = Digest(0)
+    joined.each_list(store, tags, (tag, edit numbers) => { sum +%= digest.of_list(tag, numbers) })
+    sum
+  })
+
+  digest.sum([digest.of_names(map.ids, joined.tags), digest.of_ranks(map.ranks), digest.sum(lists)])
+}
