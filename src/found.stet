@@ -30,6 +30,12 @@ pub simd fn RankSet.add(edit self, ranks: [Rank]) {
   set_bits(edit @bits, ranks)
 }
 
+pub simd fn RankSet.add_all(edit self, take other: RankSet) {
+  if @bits.is_empty() and not other.bits.is_empty() { swap(edit self, edit other) }
+  if other.bits.is_empty() { return @add(other.list) }
+  for at, word in other.bits { @bits[at] |= word }
+}
+
 // Neighboring ranks often share a word, and each would wait for the last. So it goes through four
 // stretches side by side.
 inline fn set_bits(edit bits: [u64], ranks: [Rank]) {

@@ -1,13 +1,17 @@
 // What the commands do to an index.
 
+import cores
+import io
+import ./blocks
 import ./found { Found }
 import ./hidden { Hidden }
 import ./joined
 import ./manifest { Entry }
 import ./number_map { Id }
 import ./postings { Number, Work }
-import ./search { Query }
-import ./segment_file { Encoded, Header }
+import ./record_file { Damaged }
+import ./search { Query, worth_sharing }
+import ./segment_file { Encoded, Header, Reader }
 import ./store { Store, segment_name }
 
 pub type IdProblem = already_added(Id) | unknown(Id)
@@ -55,15 +59,51 @@ fn held_in(store: Store, entry: Entry, sorted_ids: [Id]) -> List<(Number, Id)> {
 }
 
 // The IDs ascend through all the parts, so that not even their order depends on the numbering.
-pub fn find(store: Store, query: Query) -> (List<Found>, Work) {
+pub fn find(store: Store, query: Query, limit: Int = worth_sharing) -> (List<Found>, Work) {
+  (parts, work) = in_each_segment(store, limit, (reader, hidden, edit done) => {
+    (reader.header, search.find(reader, hidden, query, edit done, limit))
+  })
+
+  (in_order(parts), work)
+}
+
+pub fn count(store: Store, query: Query, limit: Int = worth_sharing) -> (Int, Work) {
+  (counts, work) = in_each_segment(store, limit, (reader, hidden, edit done) => {
+    search.count(reader, hidden, query, edit done, limit)
+  })
+
+  (counts.sum(), work)
+}
+
+// Searches the segments in turn, until those so far show that the rest are worth sharing.
+inline fn in_each_segment<T: Copy + Owned>(
+  store: Store,
+  limit: Int,
+  look: concurrent fn(Reader, Hidden, edit Work) -> T fails io.Error | Damaged,
+) -> (List<T>, Work) {
   store.view(manifest => {
-    var work = Work {}, parts = List<(Header, Found)>()
-    for entry in manifest.entries {
-      part = search.find(store.open_segment(entry), entry.hidden, query, edit work)
-      parts.push((entry.header, part))
+    var results = List<T>(), work = Work {}, rest = manifest.entries[..]
+    var searched = 0, left = rest.sum(entry => entry.header.pictures)
+    while rest.first() is some(entry) {
+      effort = F64(2 * blocks.capacity * work.unpacked) * F64(left) / F64(max(searched, 1))
+      if rest.size > 1 and effort > F64(limit) { break }
+      results.push(look(store.open_segment(entry), entry.hidden, edit work))
+      (searched, left, rest) =
+        (searched + entry.header.pictures, left - entry.header.pictures, rest[1..])
     }
 
-    (in_order(parts), work)
+    if rest.is_empty() { return (results, work) }
+    shared = cores.map(rest, entry => {
+      var done = Work {}
+      (look(store.open_segment(entry), entry.hidden, edit done), done)
+    })
+
+    for (result, done) in take shared {
+      results.push(result)
+      work = Work { blocks: work.blocks + done.blocks, unpacked: work.unpacked + done.unpacked }
+    }
+
+    (results, work)
   })
 }
 
@@ -88,17 +128,6 @@ fn in_order(take parts: List<(Header, Found)>) -> List<Found> {
   }
 
   ordered
-}
-
-pub fn count(store: Store, query: Query) -> (Int, Work) {
-  store.view(manifest => {
-    var work = Work {}, total = 0
-    for entry in manifest.entries {
-      total += search.count(store.open_segment(entry), entry.hidden, query, edit work)
-    }
-
-    (total, work)
-  })
 }
 
 pub data SegmentStats { name: Text, pictures: Size, hidden: Int, tags: Size, bytes: Size }

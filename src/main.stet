@@ -73,21 +73,29 @@ fn add(folder: Path, file: Path?) {
 
 fn print_search(folder: Path, tags: List<Text>, options: Search) {
   (opened, query) = (store.open_to_read(folder), Query { wanted: tags, unwanted: options.without })
-  work = if options.count { print_count(opened, query) } else { print_ids(opened, query) }
+
+  // Cores that share a search may unpack the same block, so one that's explained isn't shared.
+  limit = if options.explain { Int.max_value() } else { search.worth_sharing }
+  work = if options.count {
+    print_count(opened, query, limit)
+  } else {
+    print_ids(opened, query, limit)
+  }
+
   if options.explain {
     skipped = work.blocks - work.unpacked
     io.print_error("unpacked {work.unpacked} of {work.blocks} blocks, skipped {skipped}")
   }
 }
 
-fn print_count(opened: store.Store, query: Query) -> Work {
-  (count, work) = index.count(opened, query)
+fn print_count(opened: store.Store, query: Query, limit: Int) -> Work {
+  (count, work) = index.count(opened, query, limit)
   Console.print("{count}")
   work
 }
 
-fn print_ids(opened: store.Store, query: Query) -> Work {
-  (parts, work) = index.find(opened, query)
+fn print_ids(opened: store.Store, query: Query, limit: Int) -> Work {
+  (parts, work) = index.find(opened, query, limit)
   io.with_stdout(write => found.print(parts, write))
   work
 }

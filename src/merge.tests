@@ -38,7 +38,11 @@ fn index_of(segments: [Segment], name: Str = "art") -> Store {
 }
 
 fn found(store: Store, wanted: List<Text> = []) -> List<Id> {
-  results.ids_in(index.find(store, Query { wanted }).0)
+  query = Query { wanted }
+  ids = results.ids_in(index.find(store, query).0)
+  expect results.ids_in(index.find(store, query, limit: 0).0) == ids
+  expect index.count(store, query, limit: 0).0 == ids.size
+  ids
 }
 
 fn folder_size(name: Str) -> Int { io.list("./{name}").sum(entry => entry.stat.size) }

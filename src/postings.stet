@@ -82,6 +82,10 @@ inline fn Cursor.next_span(edit self) -> Span? {
   Span { first, last, count, gaps: block }
 }
 
+pub fn Cursor.skip_blocks(edit self, count: Size) {
+  for _ in 0..count { _ = @next_span() }
+}
+
 // Passes over the blocks that end before this number.
 pub fn Cursor.skip_to(edit self, number: Int) {
   while @next < number {

@@ -5,11 +5,13 @@ import ./segment_file
 
 with Fs, Disk, FileInfo, FileControl = FakeDisk.new()
 
-// It checks that counting agrees.
+// It checks that counting agrees, and that both do when the cores share them.
 fn found_ids(reader: Reader, hidden: Hidden, query: Query, edit work: Work) -> List<Id> {
   ids = found.ids_in([find(reader, hidden, query, edit work)])
   var other_work = Work {}
   expect count(reader, hidden, query, edit other_work) == ids.size
+  expect count(reader, hidden, query, edit other_work, limit: 0) == ids.size
+  expect found.ids_in([find(reader, hidden, query, edit other_work, limit: 0)]) == ids
   ids
 }
 
