@@ -8,31 +8,43 @@ import ./ranks { Rank }
 // One segment's results.
 pub type Found =
   | listed(List<Id>)                    // in ascending order
+  | ranked(first: Id, List<Rank>)       // the same, as how far each ID is above the first
   | marked(first: Id, bits: List<u64>)  // a bit for each ID from the first on
 
-// Collects ranks in any order, and gives them back in ascending order. It lists them until a bit
-// for each picture would be quicker than sorting.
-pub type RankSet { pictures: Size, list: List<Rank> = [], bits: List<u64> = [] }
+// Setting bits is quicker than sorting, for more than one picture in this many.
+pub const sparse = 512
 
-pub fn RankSet.new(pictures: Size) -> RankSet { RankSet { pictures } }
+// Collects ranks in any order, and gives them back in ascending order. It lists up to `max_listed`
+// of them, and then has a bit for each picture.
+pub type RankSet { pictures: Size, max_listed: Size, list: List<Rank> = [], bits: List<u64> = [] }
+
+pub fn RankSet.new(pictures: Size, max_listed: Size) -> RankSet { RankSet { pictures, max_listed } }
 
 pub simd fn RankSet.add(edit self, ranks: [Rank]) {
-  if @bits.is_empty() {
-    if @list.size + ranks.size <= @pictures / 512 {
-      @list.extend(ranks)
-      return
-    }
-
-    @bits = List.filled(@pictures.ceil_div(64), 0)
-    set_bits(edit @bits, @list.take())
+  if @bits.is_empty() and @list.size + ranks.size <= @max_listed {
+    // Room that isn't used costs nothing, but growing by steps would touch twice the pages.
+    if @list.size + ranks.size > 1024 { @list.reserve_exact(@max_listed - @list.size) }
+    @list.extend(ranks)
+  } else {
+    @mark_listed()
+    set_bits(edit @bits, ranks)
   }
+}
 
-  set_bits(edit @bits, ranks)
+simd fn RankSet.mark_listed(edit self) {
+  @bits.grow_to(@pictures.ceil_div(64), 0)
+  set_bits(edit @bits, @list.take())
+}
+
+fn RankSet.put_in_order(edit self) {
+  if @list.is_sorted() { return }
+  if @list.size > @pictures / sparse { @mark_listed() } else { numbers.sort_u32s(edit @list) }
 }
 
 pub simd fn RankSet.add_all(edit self, take other: RankSet) {
   if @bits.is_empty() and not other.bits.is_empty() { swap(edit self, edit other) }
-  if other.bits.is_empty() { return @add(other.list) }
+  if @bits.is_empty() and @list.size + other.list.size > @pictures / sparse { @mark_listed() }
+  @add(other.list)
   for at, word in other.bits { @bits[at] |= word }
 }
 
@@ -51,8 +63,8 @@ inline fn set_bits(edit bits: [u64], ranks: [Rank]) {
 }
 
 pub fn RankSet.ascending(take self) -> List<Rank> {
-  if @bits.is_empty() { numbers.sort_u32s(edit @list) } else { list_bits(@bits, edit @list) }
-
+  @put_in_order()
+  if not @bits.is_empty() { list_bits(@bits, edit @list) }
   take @list
 }
 
@@ -89,33 +101,23 @@ simd fn list_bits(bits: [u64], edit list: List<u32>) {
 
 // Returns the results, given that each ID is `first` plus its rank.
 pub fn RankSet.counted_from(take self, first: Id) -> Found {
-  if @bits.is_empty() {
-    :listed(@ascending().map(rank => first + rank))
-  } else {
-    :marked(first, take @bits)
-  }
-}
-
-inline fn each_bit<E>(bits: [u64], visit: fn(u64) fails E) {
-  for at, word in bits {
-    var rest = word
-    while rest != 0 {
-      visit(u64.wrap(64 * at + rest.trailing_zeros()))
-      rest &= rest - 1
-    }
-  }
-}
-
-inline fn Found.each<E>(self, visit: fn(Id) fails E) {
-  match self {
-    :listed(ids) => for id in ids { visit(id) }
-    :marked(first, bits) => each_bit(bits, rank => visit(first + rank))
-  }
+  @put_in_order()
+  if @bits.is_empty() { :ranked(first, take @list) } else { :marked(first, take @bits) }
 }
 
 pub fn ids_in(parts: [Found]) -> List<Id> {
-  var ids = List<Id>()
-  for part in parts { part.each(id => ids.push(id)) }
+  var ids = List<Id>(), marked = List<Rank>()
+  for part in parts {
+    match part {
+      :listed(more) => ids.extend(more)
+      :ranked(first, ranks) => for rank in ranks { ids.push(first + rank) }
+      :marked(first, bits) => {
+        list_bits(bits, edit marked)
+        for rank in marked { ids.push(first + rank) }
+      }
+    }
+  }
+
   ids
 }
 
@@ -131,17 +133,25 @@ const buffer_size = 64 * 1024
 // What one word of bits can print, with room for the whole words that are stored.
 const margin = 65 * 32
 
-// The last three digits of a line, and its end.
-const endings: List<u32> = List.filled_by(1000, n => "{n.zero_pad(3)}\n".bytes.load_le32(0))
+// The last three digits of a line, and its end. `put_word` may look one past 999.
+const endings: List<u32> =
+  List.filled_by(1001, n => "{(n % 1000).zero_pad(3)}\n".bytes.load_le32(0))
 
 // The digits that a thousand neighboring IDs share, which are all but the last three.
 type Thousand { first: Id, digits: [u64; 3], size: Int where 0 <= it <= 17 }
 
-fn Thousand.of(id: Id) -> Thousand {
-  var text = [u8(0); 24], rest = id / 1000
-  size = rest.ilog10() + 1
-  for at in reverse 0..size { (text[at], rest) = (u8('0' + rest % 10), rest / 10) }
-  digits = [text.load_le64(0), text.load_le64(8), text.load_le64(16)]
+inline fn Thousand.of(id: Id) -> Thousand {
+  var digits = [u64(0); 3], rest = id / 1000, size = 0
+  while rest > 0 {
+    digits = [
+      (digits[0] <<% 8) | ('0' + rest % 10),
+      (digits[1] <<% 8) | (digits[0] >> 56),
+      (digits[2] <<% 8) | (digits[1] >> 56),
+    ]
+
+    (rest, size) = (rest / 10, size + 1)
+  }
+
   Thousand { first: id - id % 1000, digits, size }
 }
 
@@ -170,6 +180,32 @@ fn put_short_line(edit buffer: [u8], at: Size, id: Id) -> Size {
   at + 4 - zeros
 }
 
+// Writes a line for each bit of a word, whose IDs all share the thousand's digits, of up to eight.
+inline fn put_word(
+  edit buffer: [u8],
+  start: Size,
+  thousand: Thousand,
+  offset: Size,
+  word: u64,
+) -> Size {
+  (digits, size, near) = (thousand.digits[0], thousand.size, endings[offset..offset + 65])
+  end = start + word.count_ones() * (size + 4)
+  var at = start, rest = word
+
+  // Writing four at a time, even past the last, makes the loop's end easier to predict.
+  loop {
+    edit lines = buffer[at..at + 96]
+    for k in 0..4 {
+      lines.store_le64(k * (size + 4), digits)
+      lines.store_le32(k * (size + 4) + size, near[rest.trailing_zeros()])
+      rest &= rest -% 1
+    }
+
+    at += 4 * (size + 4)
+    if rest == 0 { return end }
+  }
+}
+
 // Prints the part's items from `next` on, until the buffer is nearly full. Returns where it ends.
 simd fn Found.fill(self, edit next: Size, edit buffer: [u8], start: Size) -> Size {
   var at = start, item = next, thousand = Thousand.of(1000)
@@ -178,11 +214,20 @@ simd fn Found.fill(self, edit next: Size, edit buffer: [u8], start: Size) -> Siz
       at = put_line(edit buffer, at, edit thousand, ids[item])
       item += 1
     }
+    :ranked(first, ranks) => while item < ranks.size and at + margin <= buffer.size {
+      at = put_line(edit buffer, at, edit thousand, first + ranks[item])
+      item += 1
+    }
     :marked(first, bits) => while item < bits.size and at + margin <= buffer.size {
       var rest = bits[item]
       base = first + u64(64 * item)
+      if thousand.first <= base and base - thousand.first <= 1000 - 64 and thousand.size <= 8 {
+        at = put_word(edit buffer, at, thousand, Size(base - thousand.first), rest)
+        rest = 0
+      }
+
       while rest != 0 {
-        at = put_line(edit buffer, at, edit thousand, base +% u64(rest.trailing_zeros()))
+        at = put_line(edit buffer, at, edit thousand, base + u64(rest.trailing_zeros()))
         rest &= rest - 1
       }
 
@@ -197,6 +242,7 @@ simd fn Found.fill(self, edit next: Size, edit buffer: [u8], start: Size) -> Siz
 fn Found.items(self) -> Size {
   match self {
     :listed(ids) => ids.size
+    :ranked(_, ranks) => ranks.size
     :marked(_, bits) => bits.size
   }
 }

@@ -70,19 +70,20 @@ pub fn find(
 ) -> Found {
   lists = Lists.of(reader, query) else return :listed([])
   chunks = if reader.has_ranks() { min(lists.candidates / 2, reader.header.chunks()) } else { 0 }
-  var sets = in_shares(
-    lists.effort + chunk_effort * chunks > limit,
-    edit work,
-    (share, edit done) => {
-      var ranks = RankSet.new(reader.header.pictures), lookup = RankLookup.new()
-      each_match(reader, lists, hidden, share, edit done, (edit batch) => {
-        reader.to_ranks(edit batch, edit lookup)
-        ranks.add(batch)
-      })
+  is_shared = lists.effort + chunk_effort * chunks > limit
 
-      ranks
-    },
-  )
+  // Ranks that come in order need no sorting, and a share's are better marked with the others'.
+  pictures = reader.header.pictures
+  max_listed = pictures / if reader.has_ranks() and not is_shared { found.sparse } else { 64 }
+  var sets = in_shares(is_shared, edit work, (share, edit done) => {
+    var ranks = RankSet.new(pictures, max_listed), lookup = RankLookup.new()
+    each_match(reader, lists, hidden, share, edit done, (edit batch) => {
+      reader.to_ranks(edit batch, edit lookup)
+      ranks.add(batch)
+    })
+
+    ranks
+  })
 
   var all = sets.remove(0)
   for set in take sets { all.add_all(set) }
