@@ -54,6 +54,9 @@ pub inline fn Block.at(bytes: [u8], at: Size, count: Count) -> Block {
   Block { count, width, high_width, exceptions, has_bitmap, positions_at, lows_at, highs_at, end }
 }
 
+// How many bits a gap can have.
+pub fn Block.widest(self) -> Int { @width + @high_width }
+
 // Writes the block's gaps at the start of `gaps`. What follows them is unspecified.
 pub inline fn Block.unpack(self, bytes: [u8], edit gaps: Values) {
   unpack_bits(bytes[@lows_at..], @count, @width, edit gaps)

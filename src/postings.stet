@@ -98,23 +98,45 @@ pub fn Cursor.skip_to(edit self, number: Int) {
   }
 }
 
-// Writes the span's numbers at the start of `numbers`.
-inline fn Cursor.unpack(edit self, span: Span, edit values: Values, edit numbers: [Number]) {
-  span.gaps.unpack(@bytes, edit values)
-  for edit value in values { value = value +% 1 }
-
-  // A step is 0 only if a gap was 2^32 - 1, which leaves no room for the last number.
-  var number = Int(span.first) - 1, least_step = u32(1)
-  edit unpacked = numbers[..span.count - 1]
-  for at in 0..unpacked.size { least_step = min(least_step, values[at]) }
-  for at in 0..unpacked.size {
-    number = number +% values[at]
-    unpacked[at] = u32.wrap(number)
+// Writes the span's numbers at the start of `numbers`. What follows them is unspecified.
+inline fn Cursor.unpack(edit self, span: Span, edit numbers: Values) {
+  span.gaps.unpack(@bytes, edit numbers)
+  count = span.count - 1
+  room = Int(span.last) - span.first - count  // what the gaps can add up to
+  if span.gaps.widest() <= 24 {
+    add_up(edit numbers, count, span.first)
+    if count > 0 and numbers[count - 1] -% span.first >= span.last - span.first {
+      fail Malformed {}
+    }
+  } else {
+    // Wider gaps could wrap all the way round.
+    if numbers[..count].sum(gap => Int(gap)) > room { fail Malformed {} }
+    add_up(edit numbers, count, span.first)
   }
 
-  if number >= span.last or least_step == 0 { fail Malformed {} }
-  numbers[span.count - 1] = span.last
+  numbers[count] = span.last
   @unpacked += 1
+}
+
+// Turns gaps into numbers, sixteen at a time.
+inline fn add_up(edit numbers: Values, count: Count, first: Number) {
+  var before = [first -% 1; 16]
+  for group in 0..(count + 15) / 16 {
+    var row = [u32(0); 16]
+    for k in 0..16 { row[k] = numbers[16 * group + k] +% 1 }
+    row = plus_earlier<8>(plus_earlier<4>(plus_earlier<2>(plus_earlier<1>(row))))
+    for k in 0..16 { numbers[16 * group + k] = before[k] +% row[k] }
+    for k in 0..16 { before[k] +%= row[15] }
+  }
+}
+
+inline fn plus_earlier<distance>(row: [u32; 16]) -> [u32; 16] {
+  var sums = [u32(0); 16]
+  for k in 0..16 {
+    sums[k] = row[k] +% if k >= distance { row[(k + 16 - distance) % 16] } else { 0 }
+  }
+
+  sums
 }
 
 // Unpacks as many of the next blocks as fit in `numbers`, and returns how many numbers they had.
@@ -122,7 +144,8 @@ pub simd fn Cursor.read(edit self, edit numbers: [Number]) -> Size {
   var size = 0, values = [u32(0); capacity]
   while min(@left, capacity) <= numbers.size - size {
     span = @next_span() else break
-    @unpack(span, edit values, edit numbers[size..])
+    @unpack(span, edit values)
+    numbers[size..size + span.count].copy_from(values[..span.count])
     size += span.count
   }
 
@@ -170,9 +193,9 @@ pub fn Filter.of(take cursor: Cursor, is_wanted: Bool) -> Filter {
 // Moves the candidates that pass to the front, and returns how many there are. Candidates have to
 // ascend, from one call to the next too.
 pub simd fn Filter.select(edit self, edit candidates: [Number]) -> Size {
-  var at = 0, kept = 0, values = [u32(0); capacity]
+  var at = 0, kept = 0
   is_wanted = @is_wanted
-  while at < candidates.size and @reach(candidates[at], edit values) {
+  while at < candidates.size and @reach(candidates[at]) {
     last = Number(min(Int(candidates[at]) + window - 1, Int(@numbers[@size - 1])))
     unnoted = @numbers[@noted..@size]
     var count = unnoted.size
@@ -196,11 +219,11 @@ pub simd fn Filter.select(edit self, edit candidates: [Number]) -> Size {
 }
 
 // Moves on to the block that the candidate falls in. Returns false if the list ends before that.
-inline fn Filter.reach(edit self, candidate: Number, edit values: Values) -> Bool {
+inline fn Filter.reach(edit self, candidate: Number) -> Bool {
   if @size > 0 and candidate <= @numbers[@size - 1] { return true }
   while @cursor.next_span() is some(span) {
     if span.last < candidate { continue }
-    @cursor.unpack(span, edit values, edit @numbers)
+    @cursor.unpack(span, edit @numbers)
     (@size, @noted) = (span.count, 0)
     return true
   }
