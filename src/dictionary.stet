@@ -1,6 +1,5 @@
 // Numbers tags as they're met, from 0. A tag has no whitespace, and isn't empty.
 
-import hint
 import parallel
 
 pub type Dictionary {
@@ -67,15 +66,47 @@ inline fn Dictionary.slot_of(self, key: Key) -> Size {
 }
 
 // Looks up `text[start..end]`. It's quickest if the text goes on past that.
-pub inline fn Dictionary.find(self, text: [u8], start: Size, end: Size) -> u32? {
-  if end - start > key_size { return @find_long(text[start..end]) }
+fn Dictionary.find(self, text: [u8], start: Size, end: Size) -> u32? {
+  if end - start > key_size { return @long_tags.get(text[start..end]) }
   held = @slots[@slot_of(Key.of(text, start, end - start))]
   if held == 0 { none } else { held - 1 }
 }
 
-fn Dictionary.find_long(self, tag: [u8]) -> u32? {
-  hint.no_inline()
-  @long_tags.get(tag)
+// Tags are looked up this many at a time, a step at a time, so that their cache misses overlap.
+const lookups = 64
+
+// Looks up the tags that start and end at each pair of edges. Returns their numbers, and the places
+// among those of the tags that aren't here.
+pub simd fn Dictionary.find_all(self, text: [u8], edges: [Size]) -> (List<u32>, List<Size>) {
+  var numbers = List.filled(edges.size / 2, u32(0)), missing = List<Size>()
+  var keys = [Key { front: 0, back: 0 }; lookups], slots = [u64(0); lookups]
+  mask = u64(@slots.size - 1)
+  for first in 0..numbers.size by lookups {
+    edit held = numbers[first..min(first + lookups, numbers.size)]
+    spans = edges[2 * first..2 * (first + held.size)]
+    for at in 0..held.size {
+      keys[at] = Key.of(text, spans[2 * at], min(spans[2 * at + 1] - spans[2 * at], key_size))
+      slots[at] = keys[at].hash() & mask
+      @slots.prefetch(Int(slots[at]))
+    }
+
+    for at in 0..held.size {
+      held[at] = @slots[slots[at]] -% 1  // An empty slot gives a number that no tag has.
+      @keys.prefetch(held[at])
+    }
+
+    for at in 0..held.size {
+      (start, end) = (spans[2 * at], spans[2 * at + 1])
+      if end - start <= key_size and @keys.get(held[at]) == keys[at] { continue }
+      if @find(text, start, end) is some(number) {
+        held[at] = number
+      } else {
+        missing.push(first + at)
+      }
+    }
+  }
+
+  (numbers, missing)
 }
 
 // Returns the number of `text[start..end]`, which is the next one if the tag is new.
@@ -130,7 +161,8 @@ test "it agrees with a Map, on tags that differ only in their length or their en
   for (size, last) in choices.repeat(2) + List.filled_by(99, n => (u8(n), u8(n / 20))) {
     tag = "\u{0}".repeat(size % 20) + ["\u{0}", "!", "a", "é"][last % 4]
     text = "x {tag} {"y".repeat(last % 17)}"
-    expect dictionary.find(text, 2, 2 + tag.size) == model.get(tag)
+    (found, missing) = dictionary.find_all(text, [2, 2 + tag.size])
+    expect model.get(tag) == if missing.is_empty() { some(found[0]) } else { none }
     next = u32(model.size)
     expect dictionary.add(text, 2, 2 + tag.size) == model.get_or_insert(tag, next)
   }

@@ -93,9 +93,11 @@ fn Parser.parse_waiting(edit self) {
 }
 
 simd fn parse(text: [u8], dictionary: Dictionary) -> Parsed {
-  (edges, line_ends) = find_edges(text)
+  var (edges, line_ends) = find_edges(text)
   invalid_at = text.find_invalid_utf8() else text.size
-  var parsed = Parsed {}, tags = List.filled(edges.size / 2, u32(0)), count = 0, at = 0
+
+  // The edges of the tags are moved up over those of the IDs.
+  var parsed = Parsed {}, kept = 0, at = 0
   for line_end in line_ends {
     parsed.lines += 1
     if invalid_at < line_end { return Parsed { lines: parsed.lines, problem: :not_utf8 } }
@@ -106,21 +108,18 @@ simd fn parse(text: [u8], dictionary: Dictionary) -> Parsed {
 
     at += 2
     while edges[at] < line_end {
-      (start, end) = (edges[at], edges[at + 1])
-      if dictionary.find(text, start, end) is some(tag) {
-        tags[count] = tag
-      } else {
-        parsed.new_tags.push(NewTag { place: count, start, end })
-      }
-
-      (count, at) = (count + 1, at + 2)
+      (edges[kept], edges[kept + 1]) = (edges[at], edges[at + 1])
+      (kept, at) = (kept + 2, at + 2)
     }
 
     parsed.ids.push(id)
-    parsed.piece.ends.push(count)
+    parsed.piece.ends.push(kept / 2)
   }
 
+  (tags, missing) = dictionary.find_all(text, edges[..kept])
   parsed.piece.tags = tags
+  parsed.new_tags =
+    missing.map(place => NewTag { place, start: edges[2 * place], end: edges[2 * place + 1] })
   parsed
 }
 
@@ -200,7 +199,7 @@ type Lists { starts: List<Size>, numbers: List<Number> }
 fn Lists.of(pieces: [Piece], places: [u32]) -> Lists {
   var next = List<Size>.filled(places.size, 0), starts = List<Size>.filled(places.size + 1, 0)
   for piece in pieces {
-    for tag in piece.tags[..piece.ends.last() else 0] { next[tag] += 1 }
+    for tag in piece.tags { next[tag] += 1 }
   }
 
   for tag, place in places { starts[place + 1] = next[tag] }

@@ -21,12 +21,12 @@ const batch_bytes_per_source = 32 * 1024
 pub type Joined {
   sources: List<Source>,
   pub readonly pictures: Size,
-  pub readonly tags: List<Text>,     // in sorted order
-  pub readonly batches: List<Tags>,  // which cover the tags, in order
+  pub readonly tags: List<Text>,         // in sorted order
+  pub readonly batches: List<TagRange>,  // which cover the tags, in order
 }
 
 // The tags from `first` up to `end`.
-pub data Tags { first: Size, end: Size }
+pub data TagRange { first: Size, end: Size }
 
 type Source {
   entry: Entry,
@@ -35,17 +35,19 @@ type Source {
 }
 
 pub fn Joined.open(store: Store, entries: [Entry]) -> Joined {
-  var dictionary = Dictionary.new(), sources = List<Source>(), pictures = 0, sizes = List<u64>()
+  var dictionary = Dictionary.new(), sources = List<Source>(), pictures = 0, sizes = List<Int>()
   for entry in entries {
-    reader = store.open_segment(entry)
-    var places = List<u32>()
-    reader.each_tag((text, start, end, list_size) => {
-      number = dictionary.add(text, start, end)
-      sizes.grow_to(dictionary.size(), 0)
-      sizes[number] += list_size
-      places.push(number)
-    })
+    own = store.open_segment(entry).read_tags()
+    var (places, missing) = dictionary.find_all(own.text, own.edges)
+    for at in missing {
+      (start, end) = (own.edges[2 * at], own.edges[2 * at + 1])
+      tag = own.text[start..end]
+      if tag.is_empty() or tag.has(' ') or tag.utf8() is none { fail store.damaged(entry) }
+      places[at] = dictionary.add(own.text, start, end)
+    }
 
+    sizes.grow_to(dictionary.size(), 0)
+    for at, number in places { sizes[number] += own.list_sizes[at] }
     sources.push(Source { entry, offset: pictures, places })
     pictures += entry.header.pictures
     if pictures > max_pictures { fail TooManyPictures {} }
@@ -67,12 +69,12 @@ pub fn Joined.open(store: Store, entries: [Entry]) -> Joined {
   }
 }
 
-fn batches_of(sizes: [u64], limit: Size) -> List<Tags> {
-  var batches = List<Tags>(), first = 0, total = u64(0)
+fn batches_of(sizes: [Int], limit: Size) -> List<TagRange> {
+  var batches = List<TagRange>(), first = 0, total = 0
   for tag, size in sizes {
     total += size
     if total >= limit or tag == sizes.size - 1 {
-      batches.push(Tags { first, end: tag + 1 })
+      batches.push(TagRange { first, end: tag + 1 })
       (first, total) = (tag + 1, 0)
     }
   }
@@ -97,7 +99,7 @@ pub fn Joined.read_map(self, store: Store) -> NumberMap {
 // among them, and the lists from there on.
 pub type Batch { runs: List<(Int, Run)> }
 
-pub fn Joined.read(self, store: Store, tags: Tags) -> Batch {
+pub fn Joined.read(self, store: Store, tags: TagRange) -> Batch {
   runs = @sources.map(source => {
     first = source.places.partition_point(place => place < tags.first)
     end = source.places.partition_point(place => place < tags.end)
@@ -130,7 +132,12 @@ pub fn Joined.lists(self, batch: Batch) -> List<StoredList> {
 }
 
 // Calls `visit` with each of the tags, and its joined list.
-pub inline fn Joined.each_list(self, store: Store, tags: Tags, visit: fn(Size, edit List<Number>)) {
+pub inline fn Joined.each_list(
+  self,
+  store: Store,
+  tags: TagRange,
+  visit: fn(Size, edit List<Number>),
+) {
   batch = @read(store, tags)
   var numbers = List<Number>()
   for same_tag in @lists(batch).chunks_by(list => list.tag) {

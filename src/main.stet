@@ -3,6 +3,7 @@
 // Reads the command line, runs one command on the index, and prints its result.
 
 import cli
+import cores
 import io
 import system
 import ./found
@@ -63,6 +64,7 @@ fn run(folder: Path, command: Command) {
 }
 
 fn add(folder: Path, file: Path?) {
+  cores.use_huge_pages()
   opened = store.open_to_edit(folder)
   var parser = input.Parser.new(), reader = io.reader_or_stdin(file)
   while reader.next() is some(bytes) { parser.add(bytes) }
@@ -101,6 +103,7 @@ fn print_ids(opened: store.Store, query: Query, limit: Int) -> Work {
 }
 
 fn print_merge(folder: Path, options: Merge) {
+  cores.use_huge_pages()
   merged = merge.run(store.open_to_edit(folder), options.newest) else {
     Console.print("there is nothing to merge")
     return

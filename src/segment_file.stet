@@ -353,25 +353,33 @@ fn Reader.check_shortcuts(self) {
   for position in @header.first_shortcuts()..@records.count { _ = @records.read(position) }
 }
 
-// Calls `visit` with some text, where each tag starts and ends in it, and the size of the tag's
-// list.
-pub inline fn Reader.each_tag(self, visit: fn([u8], Size, Size, u64)) {
+// A segment's tags in sorted order.
+pub data Tags {
+  text: List<u8> = [],
+  edges: List<Size> = [],       // where each tag starts in the text, and where it ends
+  list_sizes: List<Size> = [],  // in bytes
+}
+
+pub fn Reader.read_tags(self) -> Tags {
   (first_group, first_list) = (@header.first_group(), @header.first_list())
   table = @records.table(first_group, @header.first_ranks())
-  var run = Run.new()
+  var run = Run.new(), tags = Tags {}
   @records.read_run(table, first_group, first_list, edit run)
   for group in 0..run.size() {
-    text = run.nth(group)
-    var rest = cursor.new(text)
+    var rest = cursor.new(run.nth(group))
     for at in group * group_size..min((group + 1) * group_size, @header.tags) {
-      tag = @next_tag(edit rest)
-      if tag.is_empty() or tag.has(' ') or tag.utf8() is none { fail @damaged() }
+      size = @next_tag(edit rest).size
+      end = tags.text.size + rest.position()
+      tags.edges.extend([end - size, end])
       (from, to) = @records.bounds(table, first_list + at, first_list + at + 1)
-      visit(text, rest.position() - tag.size, rest.position(), u64(to - from))
+      tags.list_sizes.push(to - from)
     }
 
     if not rest.is_at_end() { fail @damaged() }
+    tags.text.extend(run.nth(group))
   }
+
+  tags
 }
 
 fn Reader.next_tag(self, edit rest: cursor.Cursor) -> [u8] {

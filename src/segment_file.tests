@@ -14,8 +14,9 @@ pub fn encode(segment: Segment) -> Encoded {
 
 // Reads the whole segment, as plainly as it can.
 pub fn read_segment(reader: Reader) -> Segment {
-  var tags = List<Text>(), lists = Map<Text, List<Number>>()
-  reader.each_tag((text, start, end, _) => tags.push(text[start..end].utf8_lossy()))
+  var lists = Map<Text, List<Number>>()
+  stored = reader.read_tags()
+  tags = stored.edges.chunks(2).map(edges => stored.text[edges[0]..edges[1]].utf8_lossy())
   run = reader.read_lists(0, tags.size)
   for at, tag in tags {
     list = StoredList { tag: at, offset: 0, pictures: reader.header.pictures, bytes: run.nth(at) }
