@@ -19,6 +19,9 @@ const full_size = 65_536
 const max_stride = 16
 const least_sample = 64
 
+// The first few samples are thinner still, since each has only one core.
+const max_sample = 100_000
+
 // A part whose sample would be this small is sorted by its commonest tags, and not halved again.
 const leaf_sample = 32
 
@@ -91,7 +94,7 @@ fn arrange<n>(edit rows: [Row<n>], plan: Plan, edit tally: Tally) {
 
 // Returns false, with nothing moved, if it sees no tag that tells the pictures apart.
 fn halve<n>(edit rows: [Row<n>], plan: Plan, edit tally: Tally) -> Bool {
-  stride = min(plan.stride, rows.size / least_sample)
+  stride = max(min(plan.stride, rows.size / least_sample), rows.size / max_sample)
   if stride <= 1 {
     is_halved = improve(edit rows, plan.savings, edit tally)
     tally.clear()

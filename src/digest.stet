@@ -2,6 +2,7 @@
 // without keeping a second copy. It's for catching slips, and wouldn't stop a forger.
 
 import crc
+import parallel
 import splitmix
 import ./number_map { Id }
 import ./postings { Number }
@@ -25,12 +26,19 @@ pub fn of_ranks(ranks: [Rank]) -> Digest {
   if ranks.is_sorted() { 0 } else { of_numbers(ranks) }
 }
 
-pub fn of_names(ids: [Id], tags: [Text]) -> Digest {
-  var total = Digest(0), checksum = u32(0)
-  for at, id in ids {
-    total +%= splitmix.mix(id +% u64(at) *% 0x9e37_79b9_7f4a_7c15)
-  }
+const ids_at_once = 1 << 16
 
+pub fn of_names(ids: [Id], tags: [Text]) -> Digest {
+  total = sum(parallel.filled_by(ids.size.ceil_div(ids_at_once), part => {
+    var subtotal = Digest(0)
+    for at, id in ids.chunk_up_to(part, ids_at_once) {
+      subtotal +%= splitmix.mix(id +% u64(part * ids_at_once + at) *% 0x9e37_79b9_7f4a_7c15)
+    }
+
+    subtotal
+  }))
+
+  var checksum = u32(0)
   for tag in tags { checksum = crc.crc32c(crc.crc32c(checksum, tag), " ") }
   splitmix.mix(total +% checksum)
 }

@@ -4,6 +4,7 @@
 // A file is only open while it's being read, since there may be thousands.
 
 import cores
+import parallel
 import ./dictionary { Dictionary }
 import ./digest { Digest }
 import ./gaps { Malformed }
@@ -83,16 +84,26 @@ fn batches_of(sizes: [Int], limit: Size) -> List<TagRange> {
 }
 
 pub fn Joined.read_map(self, store: Store) -> NumberMap {
-  var map = NumberMap { ids: [], ranks: [] }
+  var map = NumberMap { ids: List.filled(@pictures, 0), ranks: [] }
   for source in @sources {
-    var next = store.open_segment(source.entry).read_map()
-    if @sources.size == 1 { return next }
-    if source.offset == 0 { map.ids.reserve_exact(@pictures) }
-    map.append(next)
+    reader = store.open_segment(source.entry)
+    (start, end) = (source.offset, source.offset + reader.header.pictures)
+    reader.read_ids(edit map.ids[start..end])
+    if reader.has_ranks() {
+      if map.ranks.is_empty() {
+        map.ranks = parallel.filled_by(@pictures, number => Rank(number))
+      }
+
+      reader.read_ranks(edit map.ranks[start..end])
+      if start > 0 {
+        for edit rank in map.ranks[start..end] { rank += Rank(start) }
+      }
+    }
   }
 
-  map.sort()
-  map
+  // Unless each source's IDs were above the last one's, the ranks have to be worked out again.
+  if map.ids.is_sorted() { return map }
+  NumberMap.of(List.filled_by(@pictures, number => map.id_of(number)))
 }
 
 // The stored lists of some tags. For each source, it has the first of that source's own tags that's

@@ -4,6 +4,7 @@ import system { FakeDisk }
 import ./found as results
 import ./index
 import ./number_map { Id }
+import ./ranks { NumberMap }
 import ./samples { Tag }
 import ./search { Query }
 import ./segments { Segment }
@@ -171,4 +172,12 @@ test "a merge that was overtaken changes nothing" {
   before = io.read("art/manifest")
   expect commit(store, prepared) fails Overtaken {}
   expect io.read("art/manifest") == before and found(store) == [1, 2]
+}
+
+test "number maps are joined end to end" (ids: Set<Id>, cut: u8, kind: u8) {
+  var all = if kind % 3 == 0 { ids.keys() } else { ids.keys().sorted() }
+  middle = cut % (all.size + 1)
+  if kind % 3 == 1 { all[middle..].reverse() }
+  store = index_of([themed(all[..middle]), themed(all[middle..])])
+  expect joined_in(store).read_map(store) == NumberMap.of(all)
 }

@@ -1,6 +1,8 @@
 // A new order for a segment's pictures, in which none is lost and none is repeated.
 
+import parallel
 import ./postings { Number }
+import ./ranks
 
 pub type Order {
   pub readonly old_numbers: List<Number>,  // for each new number, the old one
@@ -18,17 +20,29 @@ fn are_inverses(there: [Number], back: [Number]) -> Bool {
 pub fn Order.of(take old_numbers: List<Number>) -> Order? {
   claim if result is some(order) { order.old_numbers == old old_numbers }
 
-  var new_numbers = List.filled(old_numbers.size, Number(0))
-  for at, number in old_numbers {
-    if number >= new_numbers.size { return none }
-    new_numbers[number] = try Number.of(at)
-  }
-
-  if not are_inverses(old_numbers, new_numbers) or not are_inverses(new_numbers, old_numbers) {
+  new_numbers = ranks.inverse(old_numbers)
+  if not check_inverses(old_numbers, new_numbers) or not check_inverses(new_numbers, old_numbers) {
     return none
   }
 
   Order { old_numbers, new_numbers }
+}
+
+// Each core checks this many numbers at a time.
+const stretch = 1 << 16
+
+fn check_inverses(there: [Number], back: [Number]) -> Bool {
+  claim result == are_inverses(there, back)
+
+  if there.size != back.size { return false }
+  passes = parallel.filled_by(there.size / stretch + 1, part => leads_back(there, back, part))
+  passes.all(has_passed => has_passed)
+}
+
+fn leads_back(there: [Number], back: [Number], part: Size) -> Bool {
+  every at in part * stretch..min((part + 1) * stretch, there.size) {
+    there[at] < back.size and back[there[at]] == at
+  }
 }
 
 pub fn Order.size(self) -> Size { @old_numbers.size }

@@ -32,26 +32,6 @@ pub fn NumberMap.of(take ids: List<Id>) -> NumberMap {
   NumberMap { ids, ranks: inverse(order) }
 }
 
-// Adds the other map's pictures after these. The IDs are out of order until the next `sort`.
-pub fn NumberMap.append(edit self, other: NumberMap) {
-  offset = @ids.size
-  @ids.extend(other.ids)
-  if @ranks.is_empty() and other.ranks.is_empty() { return }
-
-  for number in @ranks.size..offset { @ranks.push(Rank(number)) }
-  if other.ranks.is_empty() {
-    for number in offset..@ids.size { @ranks.push(Rank(number)) }
-  } else {
-    for rank in other.ranks { @ranks.push(Rank(offset + rank)) }
-  }
-}
-
-pub fn NumberMap.sort(edit self) {
-  if not @ids.is_sorted() {
-    self = NumberMap.of(List.filled_by(@ids.size, number => @id_of(number)))
-  }
-}
-
 pub fn NumberMap.id_of(self, number: Size) -> Id {
   if @ranks.is_empty() { @ids[number] } else { @ids[@ranks[number]] }
 }
@@ -113,7 +93,21 @@ pub fn is_permutation(ranks: [Rank]) -> Bool {
 // Returns where each number is in a permutation.
 pub fn inverse(permutation: [u32]) -> List<u32> {
   var places = List.filled(permutation.size, u32(0))
-  for place, number in permutation { places[number] = u32(place) }
+
+  // Each core reads the whole list, and fills its own stretch of the result.
+  places.parallel_chunks(max(places.size.ceil_div(4), 1 << 16), (first, edit stretch) => {
+    var own = [(u32(0), u32(0)); 256]
+    for start in 0..permutation.size by own.size {
+      var count = 0
+      for at, number in permutation[start..].first_items(own.size) {
+        own[count] = (number, u32.wrap(start + at))
+        count += Int((first <= number) & (number < first + stretch.size))
+      }
+
+      for (number, place) in own[..count] { stretch[number - first] = place }
+    }
+  })
+
   places
 }
 

@@ -38,12 +38,3 @@ test "a number map gives each number its ID" (ids: Set<Id>) {
 }
 
 expect not is_permutation([0, 0, 1]) and not is_permutation([0, 1, 3])
-
-test "maps are joined end to end" (ids: Set<Id>, cut: u8, is_sorted: Bool) {
-  all = if is_sorted { ids.keys().sorted() } else { ids.keys() }
-  middle = cut % (all.size + 1)
-  var map = NumberMap.of(copy all[..middle])
-  map.append(NumberMap.of(copy all[middle..]))
-  map.sort()
-  expect map == NumberMap.of(all)
-}

@@ -16,9 +16,10 @@ import cursor
 import io
 import parallel
 import sorted/numbers
+import ./gaps { Malformed }
 import ./number_map { Id, chunk_size }
 import ./postings { Number }
-import ./ranks { NumberMap, Rank }
+import ./ranks { Rank }
 import ./record_file { Part, Run, Table }
 import ./segments
 import ./shortcuts
@@ -156,10 +157,25 @@ fn Reader.read_id_chunk(self, chunk: Size) -> List<Id> {
   number_map.decode_chunk(@records.read(1 + chunk), count) else fail @damaged()
 }
 
-fn Reader.read_ids(self) -> List<Id> {
-  var ids = List<Id>()
-  for chunk in 0..@header.chunks() { ids.append(@read_id_chunk(chunk)) }
-  ids
+// Reads the IDs as they're stored, which is in ascending order unless the file is of version 1.
+pub fn Reader.read_ids(self, edit ids: [Id]) {
+  require ids.size == @header.pictures
+
+  run = @read_run(1, @header.first_group())
+  ids.parallel_chunks(chunk_size, (first, edit chunk) => {
+    decoded = number_map.decode_chunk(run.nth(first / chunk_size), chunk.size)
+    chunk.copy_from(decoded else fail Malformed {})
+  }) catch _ {
+    fail @damaged()
+  }
+
+  if @records.version > 1 and not ids.is_sorted() { fail @damaged() }
+}
+
+fn Reader.read_run(self, first: Size, end: Size) -> Run {
+  var run = Run.new()
+  @records.read_run(@records.table(first, end), first, end, edit run)
+  run
 }
 
 // Returns the IDs at the ascending ranks, in ascending order.
@@ -195,8 +211,10 @@ fn Reader.ranks_of(self, ascending: [Id]) -> List<(Rank, Id)> {
     }
   } else if @records.version == 1 {
     sought = Set.of(ascending)
-    for number, id in @read_ids() {
-      if sought.has(id) { found.push((Rank(number), id)) }
+    for each_chunk in 0..@header.chunks() {
+      for at, id in @read_id_chunk(each_chunk) {
+        if sought.has(id) { found.push((Rank(each_chunk * chunk_size + at), id)) }
+      }
     }
   } else {
     while not rest.is_empty() and chunk < @header.chunks() {
@@ -281,13 +299,11 @@ fn Reader.scan_for(self, sought: [Rank]) -> List<Number> {
 
 // Calls `visit` with each run of ranks, and the number that it starts at.
 inline fn Reader.each_rank_run(self, visit: fn(Size, [Rank])) {
-  var lookup = RankLookup.new(), run = List<Rank>()
+  var lookup = RankLookup.new()
+  var run = List.filled(min(run_chunks * chunk_size, @header.pictures), Rank(0))
   for first in 0..@header.pictures by run_chunks * chunk_size {
-    run.clear()
-    for number in first..min(first + run_chunks * chunk_size, @header.pictures) {
-      run.push(Number(number))
-    }
-
+    run.truncate(@header.pictures - first)
+    for at, edit number in run { number = Number(first + at) }
     @to_ranks(edit run, edit lookup)
     visit(first, run)
   }
@@ -338,19 +354,16 @@ fn chunks_in_a_row(ascending: [Number], chunk: Size) -> Size {
   count
 }
 
-pub fn Reader.read_map(self) -> NumberMap {
-  if @records.version == 1 { return NumberMap.of(@read_ids()) }
+// Reads each number's rank.
+pub fn Reader.read_ranks(self, edit all: [Rank]) {
+  require all.size == @header.pictures
 
-  var map = NumberMap { ids: @read_ids(), ranks: [] }
-  if @has_ranks() { @each_rank_run((_, run) => map.ranks.extend(run)) }
-  if not map.ids.is_sorted() or not ranks.is_permutation(map.ranks) { fail @damaged() }
-  if @has_ranks() { @check_shortcuts() }
-  map
-}
+  @each_rank_run((first, run) => all[first..first + run.size].copy_from(run))
+  if not ranks.is_permutation(all) { fail @damaged() }
 
-// A wrong shortcut would only lose time, since a walk ends at a rank that it has read.
-fn Reader.check_shortcuts(self) {
-  for position in @header.first_shortcuts()..@records.count { _ = @records.read(position) }
+  // Only their checksums matter. A wrong shortcut would just lose time, since a walk ends at a rank
+  // that it has read.
+  if @has_ranks() { _ = @read_run(@header.first_shortcuts(), @records.count) }
 }
 
 // A segment's tags in sorted order.
@@ -410,8 +423,5 @@ pub fn Reader.find_list(self, tag: Str) -> List<u8>? {
 
 // Reads the lists of the tags from `first` up to `end`.
 pub fn Reader.read_lists(self, first: Size, end: Size) -> Run {
-  (from, to) = (@header.first_list() + first, @header.first_list() + end)
-  var run = Run.new()
-  @records.read_run(@records.table(from, to), from, to, edit run)
-  run
+  @read_run(@header.first_list() + first, @header.first_list() + end)
 }

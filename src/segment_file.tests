@@ -1,5 +1,6 @@
 import system { FakeDisk }
 import ./postings { StoredList }
+import ./ranks { NumberMap }
 import ./samples
 import ./segments { Segment }
 
@@ -23,7 +24,10 @@ pub fn read_segment(reader: Reader) -> Segment {
     list.append_to(edit lists.get_or_insert(tag, []))
   }
 
-  map = reader.read_map()
+  count = reader.header.pictures
+  var map = NumberMap { ids: List.filled(count, 0), ranks: List.filled(count, 0) }
+  reader.read_ids(edit map.ids)
+  reader.read_ranks(edit map.ranks)
   Segment.of(List.filled_by(map.ids.size, number => map.id_of(number)), lists)
     else panic("it's whole")
 }
