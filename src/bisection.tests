@@ -35,3 +35,14 @@ test "pictures that no tag tells apart are left in ID order, which is cheapest t
   order = Order.of(proposal_for(segment)) else panic("a proposal is an order")
   expect segment.renumbered(order).ids.is_sorted()
 }
+
+test "themes are brought together in rows of every size" {
+  var segment = Segment.new()
+  tag_count = each(14, 30, 70)
+  for at in 0..128 {
+    tags = List.filled_by(tag_count, tag => "theme{at % 2}_{tag}")
+    segment.add(Id(at), tags.map(tag => tag[..]))
+  }
+
+  expect proposal_for(segment).chunks_by(number => number % 2).size == 2
+}

@@ -15,10 +15,6 @@ import ./record_file { Damaged, Run }
 import ./segments { TooManyPictures, max_pictures }
 import ./store { Store }
 
-// A batch has about this many bytes of lists, or more if opening its files would take longer.
-const batch_bytes = 512 * 1024
-const batch_bytes_per_source = 32 * 1024
-
 pub type Joined {
   sources: List<Source>,
   pub readonly pictures: Size,
@@ -35,7 +31,8 @@ type Source {
   places: List<u32>,  // where each of its tags is among the joined tags
 }
 
-pub fn Joined.open(store: Store, entries: [Entry]) -> Joined {
+// A batch has about `batch_bytes` of lists, or more if it has dozens of files to open.
+pub fn Joined.open(store: Store, entries: [Entry], batch_bytes: Size = 512 * 1024) -> Joined {
   var dictionary = Dictionary.new(), sources = List<Source>(), pictures = 0, sizes = List<Int>()
   for entry in entries {
     own = store.open_segment(entry).read_tags()
@@ -61,7 +58,7 @@ pub fn Joined.open(store: Store, entries: [Entry]) -> Joined {
     if not ranks.is_rising(source.places) { fail store.damaged(source.entry) }
   }
 
-  limit = max(batch_bytes, batch_bytes_per_source * sources.size)
+  limit = batch_bytes * max(sources.size / 16, 1)
   Joined {
     sources,
     pictures,

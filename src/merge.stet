@@ -77,12 +77,14 @@ fn start_of(sources: [Size], manifest: Manifest) -> Size? {
 // Takes how many pictures have each tag, and each number's rank. Returns each new number's rank.
 fn propose(store: Store, joined: Joined, counts: [Size], old_ranks: [Rank]) -> List<Rank> {
   var rows = Rows.new(joined.pictures, counts)
-  for tags in joined.batches {
-    batch = joined.read(store, tags)
-    rows.add(joined.lists(batch)) catch _ { panic("these lists have been unpacked before") }
-  }
+  loop {
+    for tags in joined.batches {
+      batch = joined.read(store, tags)
+      rows.add(joined.lists(batch)) catch _ { panic("these lists have been unpacked before") }
+    }
 
-  bisection.propose(rows, old_ranks)
+    if not rows.widen() { return bisection.propose(rows, old_ranks) }
+  }
 }
 
 // Measures the file in both orders, and keeps the new one only if its whole file is smaller.

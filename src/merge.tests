@@ -181,3 +181,25 @@ test "number maps are joined end to end" (ids: Set<Id>, cut: u8, kind: u8) {
   store = index_of([themed(all[..middle]), themed(all[middle..])])
   expect joined_in(store).read_map(store) == NumberMap.of(all)
 }
+
+test "lists that take several batches are merged as the plain version merges them" {
+  segments = [samples.multiples(300, tags: 90), themed(id_range(200_000, 200_100))]
+  var whole = copy segments[0]
+  whole.append(segments[1])
+  store = index_of(segments)
+  joined = store.view(manifest => Joined.open(store, manifest.entries, batch_bytes: 50))
+  order = Order.of(proposal_for(whole)) else panic("a proposal is an order")
+  expect joined.batches.size > 20
+  expect_plain_choice(choose(store, joined, propose), whole, order)
+}
+
+test "the digest of a merge's file is the one that the merge expects, and no other segment's" {
+  store = index_of([themed(id_range(0, 150)), themed(id_range(150, 400))])
+  prepared = prepare(store, none) else panic("there are segments")
+  commit(store, prepared)
+  unmerged = index_of([themed(id_range(0, 400))], "plain")
+  expect store.view(manifest => joined.digest_of(store, manifest.entries[0]))
+    == prepared.choice.digest
+  expect unmerged.view(manifest => joined.digest_of(unmerged, manifest.entries[0]))
+    != prepared.choice.digest
+}

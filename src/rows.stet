@@ -29,6 +29,7 @@ pub type Table = narrow(List<Row<14>>) | medium(List<Row<30>>) | wide(List<Row<6
 pub data Rows {
   table: Table,
   codes: List<Code?>,  // for each tag, or none if it can't affect the order
+  total: Int,          // how many tags the pictures have in all, of those with a code
 }
 
 // A tag that only one picture has, or that all have, is the same in any order.
@@ -47,15 +48,39 @@ pub fn Rows.new(pictures: Size, counts: [Size]) -> Rows {
   }
 
   total = tags.sum(tag => counts[tag])
-  table: Table = if total <= 13 * pictures {
+  table: Table = if total <= 14 * pictures {
     :narrow(empty_rows<14>(pictures))
-  } else if total <= 28 * pictures {
+  } else if total <= 30 * pictures {
     :medium(empty_rows<30>(pictures))
   } else {
     :wide(empty_rows<62>(pictures))
   }
 
-  Rows { table, codes }
+  Rows { table, codes, total }
+}
+
+// If the filled rows have lost over a tenth of the tags, and wider ones exist, this replaces them
+// by empty ones of the next size and returns true. That happens if a few pictures have many tags.
+pub fn Rows.widen(edit self) -> Bool {
+  (pictures, kept) = match @table {
+    :narrow(rows) => (rows.size, tags_in(rows))
+    :medium(rows) => (rows.size, tags_in(rows))
+    :wide(_) => return false
+  }
+
+  if 10 * kept >= 9 * @total { return false }
+  was_narrow = replace(edit @table, :wide([])) is :narrow(_)
+  @table = if was_narrow {
+    :medium(empty_rows<30>(pictures))
+  } else {
+    :wide(empty_rows<62>(pictures))
+  }
+
+  true
+}
+
+fn tags_in<n>(rows: [Row<n>]) -> Int {
+  parallel.reduce(rows, 0, (sum, row) => sum + row.label, (a, b) => a + b)
 }
 
 fn empty_rows<n>(pictures: Size) -> List<Row<n>> {
