@@ -36,6 +36,10 @@ fn check_inverses(there: [Number], back: [Number]) -> Bool {
 
   if there.size != back.size { return false }
   passes = parallel.filled_by(there.size / stretch + 1, part => leads_back(there, back, part))
+  prove every at in 0..there.size {
+    if passes[at / stretch] { there[at] < back.size and back[there[at]] == at }
+  }
+
   passes.all(has_passed => has_passed)
 }
 
