@@ -1,6 +1,5 @@
 // A search's results, and their printing.
 
-import hint
 import sorted/numbers
 import ./number_map { Id }
 import ./ranks { Rank }
@@ -174,7 +173,6 @@ inline fn put_line(edit buffer: [u8], at: Size, edit thousand: Thousand, id: Id)
 }
 
 fn put_short_line(edit buffer: [u8], at: Size, id: Id) -> Size {
-  hint.no_inline()
   zeros = Int(id < 100) + Int(id < 10)
   buffer.store_le32(at, endings[id] >> (8 * zeros))
   at + 4 - zeros

@@ -4,7 +4,6 @@
 // blocks with dozens of exceptions. Such a block has a bit for each gap in place of the positions,
 // and says so by the top bit of its first byte.
 
-import hint
 import masks
 import ./blocks { Count, capacity }
 
@@ -95,10 +94,7 @@ pub inline fn bits_at(packed: [u8], bit: Size) -> u32 {
   u32.wrap(word >> (bit % 8))
 }
 
-fn last_word(packed: [u8], at: Size) -> u64 {
-  hint.no_inline()
-  packed[min(at, packed.size)..].load_le64_padded()
-}
+fn last_word(packed: [u8], at: Size) -> u64 { packed[min(at, packed.size)..].load_le64_padded() }
 
 // Eight numbers fill a whole number of bytes, so they're unpacked together, as one vector.
 inline fn unpack_bits(packed: [u8], count: Count, width: Width, edit values: Values) {

@@ -19,6 +19,7 @@ import ./ranks { Rank }
 import ./record_file { Damaged, Part }
 import ./rows { Rows }
 import ./segment_file { Encoded, Header }
+import ./segments
 import ./store { Store }
 
 // Another merge has replaced some of this one's segments.
@@ -74,8 +75,9 @@ fn start_of(sources: [Size], manifest: Manifest) -> Size? {
   if files.slice(start, start + sources.size) == sources { start } else { none }
 }
 
-// Takes how many pictures have each tag, and each number's rank. Returns each new number's rank.
-fn propose(store: Store, joined: Joined, counts: [Size], old_ranks: [Rank]) -> List<Rank> {
+// Takes how many pictures have each tag, and each number's rank. Returns the old number for each
+// new one.
+fn propose(store: Store, joined: Joined, counts: [Size], old_ranks: [Rank]) -> List<Number> {
   var rows = Rows.new(joined.pictures, counts)
   loop {
     for tags in joined.batches {
@@ -83,15 +85,23 @@ fn propose(store: Store, joined: Joined, counts: [Size], old_ranks: [Rank]) -> L
       rows.add(joined.lists(batch)) catch _ { panic("these lists have been unpacked before") }
     }
 
-    if not rows.widen() { return bisection.propose(rows, old_ranks) }
+    if not rows.widen() { break }
   }
+
+  var proposal = bisection.propose(rows, old_ranks)
+  if not old_ranks.is_empty() {
+    old_numbers = ranks.inverse(old_ranks)
+    proposal.parallel_each((_, edit rank) => { rank = old_numbers[rank] })
+  }
+
+  proposal
 }
 
 // Measures the file in both orders, and keeps the new one only if its whole file is smaller.
 fn choose(
   store: Store,
   joined: Joined,
-  proposer: fn(Store, Joined, [Size], [Rank]) -> List<Rank> fails io.Error | Damaged,
+  proposer: fn(Store, Joined, [Size], [Rank]) -> List<Number> fails io.Error | Damaged,
 ) -> Choice {
   (start, names, old_ranks) = start_file(store, joined)
 
@@ -99,21 +109,17 @@ fn choose(
   measured = encode_lists(store, joined, start.header, none, is_kept: false)
   original = sizes(start.finish([], old_ranks), measured)
 
-  new_ranks = proposer(store, joined, measured.counts, old_ranks)
-  order = order_between(old_ranks, new_ranks) else panic("bisection places every picture once")
-  var lists = encode_lists(store, joined, start.header, order, is_kept: true)
-  var encoded = start.finish(lists.parts.take(), new_ranks)
-  outcome = outcome_of(original, sizes(encoded, Lists {}))
+  proposal = proposer(store, joined, measured.counts, old_ranks)
+  order = Order.of(proposal) else panic("bisection places every picture once")
+  (reordered, new_digest) = finish_file(store, joined, start, order, ranks_in(order, old_ranks))
+  outcome = outcome_of(original, sizes(reordered, Lists {}))
   if outcome.is_renumbered {
-    whole = digest.sum([names, digest.of_ranks(new_ranks), lists.digest])
-    return Choice { encoded, digest: whole, order, outcome }
+    return Choice { encoded: reordered, digest: names +% new_digest, order, outcome }
   }
 
-  lists = encode_lists(store, joined, start.header, none, is_kept: true)
-  encoded = start.finish(lists.parts.take(), old_ranks)
+  (encoded, its_digest) = finish_file(store, joined, start, none, old_ranks)
   if sizes(encoded, Lists {}) != original { panic("a file is the size that was measured") }
-  whole = digest.sum([names, digest.of_ranks(old_ranks), lists.digest])
-  Choice { encoded, digest: whole, order: none, outcome }
+  Choice { encoded, digest: names +% its_digest, order: none, outcome }
 }
 
 fn outcome_of(original: Sizes, reordered: Sizes) -> Outcome {
@@ -134,11 +140,30 @@ fn start_file(store: Store, joined: Joined) -> (Encoded, Digest, List<Rank>) {
   (Encoded.start(map.ids, joined.tags), digest.of_names(map.ids, joined.tags), take map.ranks)
 }
 
-// Returns the order in which each picture keeps its rank, and so its ID.
-fn order_between(old_ranks: [Rank], new_ranks: [Rank]) -> Order? {
-  if old_ranks.is_empty() { return Order.of(copy new_ranks) }
-  old_numbers = ranks.inverse(old_ranks)
-  Order.of(parallel.map(new_ranks, rank => old_numbers[rank]))
+// Returns the whole file in this order, and the digest of what it adds to the start.
+fn finish_file(
+  store: Store,
+  joined: Joined,
+  start: Encoded,
+  order: read Order?,
+  new_ranks: [Rank],
+) -> (Encoded, Digest) {
+  var lists = encode_lists(store, joined, start.header, order, is_kept: true)
+  (start.finish(lists.parts.take(), new_ranks), digest.of_ranks(new_ranks) +% lists.digest)
+}
+
+// Each picture keeps its rank, and so its ID, under its new number.
+fn ranks_in(order: Order, old_ranks: [Rank]) -> List<Rank> {
+  require old_ranks.is_empty() or old_ranks.size == order.size()
+  claim result.size == order.size()
+  claim every number, old_number in order.old_numbers {
+    result[number] == if old_ranks.is_empty() { old_number } else { old_ranks[old_number] }
+  }
+
+  parallel.filled_by(order.size(), number => {
+    old_number = order.old_numbers[number]
+    if old_ranks.is_empty() { old_number } else { old_ranks[old_number] }
+  })
 }
 
 // The posting lists in one order, or just their measurements.
@@ -189,6 +214,11 @@ fn encode_lists(
 
 // Gives the list's pictures their new numbers, in ascending order.
 fn renumber(edit list: List<Number>, order: Order) {
+  tested claim if ranks.is_rising(old list)
+      and (every number in old list { number < order.size() }) {
+    list == segments.renumbered_list(old list, order)
+  }
+
   for edit number in list { number = order.new_numbers[number] }
   found.sort_distinct(edit list, order.size())
 }

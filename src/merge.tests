@@ -80,17 +80,14 @@ fn joined_in(store: Store) -> Joined {
   store.view(manifest => Joined.open(store, manifest.entries))
 }
 
-// Chooses between the original order and this one, which is given by its old numbers.
-fn choose_with(store: Store, whole: Segment, old_numbers: [Number]) -> Choice {
-  sorted_ids = whole.ids.sorted()
-  new_ranks =
-    old_numbers.map(number => Rank(sorted_ids.partition_point(id => id < whole.ids[number])))
-  choose(store, joined_in(store), (_, _, _, _) => new_ranks)
+// Chooses between the original order and this one.
+fn choose_with(store: Store, old_numbers: List<Number>) -> Choice {
+  choose(store, joined_in(store), (_, _, _, _) => old_numbers)
 }
 
 test "a tie keeps the original order" {
   segment = themed([5, 1, 3])
-  choice = choose_with(index_of([segment]), segment, [1, 0, 2])
+  choice = choose_with(index_of([segment]), [1, 0, 2])
   expect choice.outcome.original.total == choice.outcome.reordered.total
   expect choice.order is none and choice.encoded == segment_file.encode(segment)
 }
@@ -128,7 +125,7 @@ test "for any segments and any order, a merge writes what the plain version does
   rng.shuffle(edit shuffled)
   if seed % 2 == 0 { shuffled.sort_by(number => whole.ids[number]) }  // This often wins.
   order = Order.of(shuffled) else panic("a shuffle is an order")
-  expect_plain_choice(choose_with(index_of(segments), whole, shuffled), whole, order)
+  expect_plain_choice(choose_with(index_of(segments), shuffled), whole, order)
 }
 
 // Returns the old number for each new one, as bisection proposes.
@@ -137,9 +134,7 @@ pub fn proposal_for(segment: Segment) -> List<Number> {
   store = index_of([segment], "proposal")
   joined = joined_in(store)
   counts: List<Size> = joined.tags.map(tag => segment.lists[tag].size)
-  old_ranks = joined.read_map(store).ranks
-  order = order_between(old_ranks, propose(store, joined, counts, old_ranks))
-  (order else panic("a proposal is an order")).old_numbers
+  propose(store, joined, counts, joined.read_map(store).ranks)
 }
 
 test "a merge whose sources are removed as it reads them is overtaken, and not damaged" {

@@ -117,7 +117,7 @@ pub fn Segment.renumbered(self, order: Order) -> Segment {
   Segment { ids: order.old_numbers.map(number => @ids[number]), lists }
 }
 
-fn renumbered_list(list: [Number], order: Order) -> List<Number> {
+pub fn renumbered_list(list: [Number], order: Order) -> List<Number> {
   proved require every number in list { number < order.size() }
   claim result.is_sorted() and every number in result { number < order.size() }
   claim every number in 0..order.size() {
