@@ -31,8 +31,7 @@ const max_rounds = 12
 const job_size = 32_768
 
 // Gains are whole numbers, of this many units to a bit. The first swap in an even mix gains very
-// little, and if that rounded to nothing, the halves would never separate. A tag gains under 32
-// bits, so a whole row's gain fits in an i32.
+// little, and if that rounded to nothing, the halves would never separate.
 const units_per_bit = 1 << 20
 
 // 0 for the first half, and 1 for the second.
@@ -108,8 +107,8 @@ fn halve<n>(edit rows: [Row<n>], plan: Plan, edit tally: Tally) -> Bool {
 
   is_halved = improve(edit sample, plan.savings, edit tally)
   if is_halved {
-    tally.weigh_newcomers(plan.savings)
-    (lefts, rights) = misplaced(scores_of(rows, tally.weights[0], tally.weights[0]))
+    heaviest = tally.weigh_newcomers(plan.savings)
+    (lefts, rights) = misplaced(scores_of(rows, tally.weights[0], tally.weights[0], heaviest))
     for at, left in lefts { rows.swap(left, rights[at]) }
   }
 
@@ -131,8 +130,8 @@ fn improve<n>(edit rows: [Row<n>], savings: [i32], edit tally: Tally) -> Bool {
   }
 
   for round in 0..max_rounds {
-    tally.weigh_members(savings)
-    var (lefts, rights) = misplaced(scores_of(rows, tally.weights[0], tally.weights[1]))
+    heaviest = tally.weigh_members(savings)
+    var (lefts, rights) = misplaced(scores_of(rows, tally.weights[0], tally.weights[1], heaviest))
 
     // By position, two halves with the same pattern would only ever pair like with like.
     for at in 1..rights.size { rights.swap(at, below(at + 1, u64(at + (round << 32)))) }
@@ -156,19 +155,29 @@ fn improve<n>(edit rows: [Row<n>], savings: [i32], edit tally: Tally) -> Bool {
   true
 }
 
-// Returns how much each picture would rather be in the second half, by each half's weights.
-fn scores_of<n>(rows: [Row<n>], first_weights: [i32], second_weights: [i32]) -> List<i32> {
-  middle = rows.size / 2
-  var scores = List.filled(rows.size, i32(0))
-  score(rows[..middle], first_weights, edit scores[..middle])
-  score(rows[middle..], second_weights, edit scores[middle..])
+// How much a picture would rather be in the second half, in units that suit its part.
+type Score = i16
+
+// Scores each picture by its own half's weights, none of which is further from 0 than `heaviest`.
+fn scores_of<n>(
+  rows: [Row<n>],
+  first_weights: [i32],
+  second_weights: [i32],
+  heaviest: Int,
+) -> List<Score> {
+  (middle, shift) = (rows.size / 2, max(u64(n * heaviest).bit_width() - 15, 0))
+  var scores = List.filled(rows.size, Score(0))
+  score(rows[..middle], first_weights, shift, edit scores[..middle])
+  score(rows[middle..], second_weights, shift, edit scores[middle..])
   scores
 }
 
-fn score<n>(rows: [Row<n>], weights: [i32], edit scores: [i32]) {
+fn score<n>(rows: [Row<n>], weights: [i32], shift: Int, edit scores: [Score]) {
+  require 0 <= shift < 64
+
   if rows.size > 8 * job_size {
     scores.parallel_chunks(job_size, (first, edit chunk) => {
-      score(rows[first..first + chunk.size], weights, edit chunk)
+      score(rows[first..first + chunk.size], weights, shift, edit chunk)
     })
 
     return
@@ -178,14 +187,14 @@ fn score<n>(rows: [Row<n>], weights: [i32], edit scores: [i32]) {
   for at, row in rows {
     var sum = 0
     for code in row.tags { sum += table[code] }
-    scores[at] = i32(sum)
+    scores[at] = Score(sum >> shift)
   }
 }
 
 // Returns as many pictures from the first half as from the second, whose swapping would give the
 // first half the lower scores. Scores that are very close count as equal.
-simd fn misplaced(scores: [i32]) -> (List<u32>, List<u32>) {
-  var lowest = i32.max_value(), highest = i32.min_value()
+simd fn misplaced(scores: [Score]) -> (List<u32>, List<u32>) {
+  var lowest = Score.max_value(), highest = Score.min_value()
   for value in scores {
     (lowest, highest) = (min(lowest, value), max(highest, value))
   }
@@ -215,12 +224,12 @@ simd fn misplaced(scores: [i32]) -> (List<u32>, List<u32>) {
 
 // Returns `count` positions from `start..end`: all that must move, and then some that may.
 inline fn gather(
-  scores: [i32],
+  scores: [Score],
   start: Size,
   end: Size,
   count: Size,
-  must_move: fn(i32) -> Bool,
-  may_move: fn(i32) -> Bool,
+  must_move: fn(Score) -> Bool,
+  may_move: fn(Score) -> Bool,
 ) -> List<u32> {
   var found = List.filled(count + 1, u32(0)), size = 0
   for at, value in scores[start..end] {
@@ -310,21 +319,33 @@ fn Tally.clear(edit self) {
 }
 
 // Sets the weights for the pictures that were counted, each of which would leave its own half.
-fn Tally.weigh_members(edit self, savings: [i32]) {
+// Returns how far the heaviest is from 0.
+fn Tally.weigh_members(edit self, savings: [i32]) -> Int {
+  var heaviest = 0
   for code in @present[..@size] {
     if code < first_tag_code { continue }
     (first, second) = (Int(@counts[code][0]), Int(@counts[code][1]))
-    @weights[0][code] = savings[second] - savings[max(first - 1, 0)]
-    @weights[1][code] = savings[max(second - 1, 0)] - savings[first]
+    in_first = savings[second] - savings[max(first - 1, 0)]
+    in_second = savings[max(second - 1, 0)] - savings[first]
+    (@weights[0][code], @weights[1][code]) = (in_first, in_second)
+
+    // The first is never the lower of the two.
+    heaviest = max(heaviest, max(Int(in_first), -Int(in_second)))
   }
+
+  heaviest
 }
 
-// Sets the first half's weights for pictures that weren't counted, wherever they are.
-fn Tally.weigh_newcomers(edit self, savings: [i32]) {
+// The same for pictures that weren't counted. They use the first half's weights, wherever they are.
+fn Tally.weigh_newcomers(edit self, savings: [i32]) -> Int {
+  var heaviest = 0
   for code in @present[..@size] {
     if code < first_tag_code { continue }
     @weights[0][code] = savings[@counts[code][1]] - savings[@counts[code][0]]
+    heaviest = max(heaviest, Int(@weights[0][code]).abs())
   }
+
+  heaviest
 }
 
 // Counts the picture in the other half, and returns what that gains.

@@ -166,12 +166,17 @@ fn Joined.damaged(self, store: Store, list: StoredList) -> Damaged {
 // Reads every record of a segment, so it finds any damage.
 pub fn digest_of(store: Store, entry: Entry) -> Digest {
   joined = Joined.open(store, [entry])
-  map = joined.read_map(store)
+  of_map = digest_of_map(joined.read_map(store), joined.tags)
   lists = cores.map(joined.batches, tags => {
     var sum = Digest(0)
     joined.each_list(store, tags, (tag, edit numbers) => { sum +%= digest.of_list(tag, numbers) })
     sum
   })
 
-  digest.sum([digest.of_names(map.ids, joined.tags), digest.of_ranks(map.ranks), digest.sum(lists)])
+  of_map +% digest.sum(lists)
+}
+
+// It takes the map, so that its memory is free before the lists are read.
+fn digest_of_map(take map: NumberMap, tags: [Text]) -> Digest {
+  digest.of_names(map.ids, tags) +% digest.of_ranks(map.ranks)
 }
