@@ -42,14 +42,15 @@ type Plan { stride: Size where it > 0, savings: List<i32> }
 // Takes the rank of each old number, or nothing if those are the same. Returns the rank of each new
 // number.
 pub fn propose(take rows: Rows, ranks: [Rank]) -> List<Rank> {
+  sharing = rows.sharing
   match take rows.table {
-    :narrow(table) => propose_for(table, ranks)
-    :medium(table) => propose_for(table, ranks)
-    :wide(table) => propose_for(table, ranks)
+    :narrow(table) => propose_for(table, sharing, ranks)
+    :medium(table) => propose_for(table, sharing, ranks)
+    :wide(table) => propose_for(table, sharing, ranks)
   }
 }
 
-fn propose_for<n>(take rows: List<Row<n>>, ranks: [Rank]) -> List<Rank> {
+fn propose_for<n>(take rows: List<Row<n>>, sharing: Size, ranks: [Rank]) -> List<Rank> {
   rows.parallel_chunks(
     job_size,
     (first, edit chunk) => for at, edit row in chunk {
@@ -58,8 +59,11 @@ fn propose_for<n>(take rows: List<Row<n>>, ranks: [Rank]) -> List<Rank> {
   )
 
   stride = (rows.size / full_size).clamp(1, max_stride)
-  savings =
-    parallel.filled_by(rows.size / stride + 2 * least_sample, count => saving_from_joining(count))
+
+  // A half has one more picture in the middle of a swap, and a row may have a shared code twice.
+  largest_sample = min(rows.size / stride + 2 * least_sample, 2 * max_sample)
+  largest_count = (largest_sample / 2 + 2) * min(sharing, n)
+  savings = parallel.filled_by(largest_count + 1, count => saving_from_joining(count))
   var tally = Tally.new()
   arrange(edit rows, Plan { stride, savings }, edit tally)
   parallel.map(rows, row => row.label)

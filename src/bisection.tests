@@ -46,3 +46,10 @@ test "themes are brought together in rows of every size" {
 
   expect proposal_for(segment).chunks_by(number => number % 2).size == 2
 }
+
+test "a row may have the same code many times, if its tags share it" {
+  var table = List.filled(300, Row<14> { label: 0, tags: [20_000; 14] })
+  for at, edit row in table { row.tags[0] = Code(first_tag_code + at % 2) }
+  proposal = propose(Rows { table: :narrow(table), codes: [], total: 0, sharing: 99 }, [])
+  expect proposal.sorted() == List.filled_by(300, at => Rank(at))
+}

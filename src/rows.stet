@@ -30,6 +30,7 @@ pub data Rows {
   table: Table,
   codes: List<Code?>,  // for each tag, or none if it can't affect the order
   total: Int,          // how many tags the pictures have in all, of those with a code
+  sharing: Size,       // the most tags that have the same code
 }
 
 // A tag that only one picture has, or that all have, is the same in any order.
@@ -56,7 +57,9 @@ pub fn Rows.new(pictures: Size, counts: [Size]) -> Rows {
     :wide(empty_rows<62>(pictures))
   }
 
-  Rows { table, codes, total }
+  unshared = first_shared_code - first_tag_code
+  sharing = max(tags.size - unshared, 1).ceil_div(code_count - first_shared_code)
+  Rows { table, codes, total, sharing }
 }
 
 // If the filled rows have lost over a tenth of the tags, and wider ones exist, this replaces them

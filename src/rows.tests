@@ -41,6 +41,6 @@ test "rows are widened if a few pictures have most of the tags" {
 
 test "if there are too many tags, only rare ones share a code" {
   rows = Rows.new(5, List.filled_by(70_000, tag => if tag < 100 { 3 } else { 2 }))
-  expect rows.codes[99] == Code(first_tag_code + 99)
+  expect rows.sharing == 2 and rows.codes[99] == Code(first_tag_code + 99)
   expect rows.codes[100..].all(code => code is some(rare) and rare >= first_tag_code + 100)
 }
