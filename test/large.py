@@ -3,8 +3,10 @@
 
 The results are compared with Python's sets. The argument is the number of pictures.
 """
+import fcntl
 import os
 import re
+import signal
 import subprocess
 import sys
 import time
@@ -22,6 +24,7 @@ QUERIES = [  # the wanted tags, and the unwanted
     (["cat", "watercolor", "chibi"], []),
     (["fandom3", "dragon"], ["digital"]),
     (["character30_1", "portrait"], []),
+    ([], ["portrait", "landscape", "cat", "dragon", "city", "anime", "realism", "digital", "ink"]),
 ]
 
 tagged = {tag: set() for wanted, unwanted in QUERIES for tag in wanted + unwanted}
@@ -34,20 +37,42 @@ def run(*args, input=None):
 
 def expect_search(wanted, unwanted):
     """Returns how many blocks the search unpacked."""
-    matches = set.intersection(*(tagged[tag] for tag in wanted))
+    matches = set.intersection(*[tagged[tag] for tag in wanted] or [set(range(1, COUNT + 1))])
     expected = sorted(matches.difference(hidden, *(tagged[tag] for tag in unwanted)))
-    result = run("search", "--explain", *wanted, *(f"--without={tag}" for tag in unwanted))
+    query = [*wanted, *(f"--without={tag}" for tag in unwanted)]
+    result = run("search", "--explain", *query)
     assert expected and list(map(int, result.stdout.split())) == expected, (wanted, unwanted)
+
+    # Without --explain, the cores share a long search.
+    assert run("search", *query).stdout == result.stdout
+    assert int(run("search", "--count", *query).stdout) == len(expected)
     return int(result.stderr.split()[1])
 
 
 def expect_searches():
     assert int(run("search", "--count").stdout) == COUNT - len(hidden)
-    return sum(expect_search(*query) for query in QUERIES)
+    unpacked = [expect_search(*query) for query in QUERIES]
+    return sum(unpacked[:-1])  # The last query can't skip anything.
 
 
-def start_merge():
-    return subprocess.Popen([*PICTAG, "merge"], stdout=subprocess.PIPE, text=True)
+def cpu_ticks(process):
+    with open(f"/proc/{process.pid}/stat") as stat:
+        return sum(map(int, stat.read().rpartition(")")[2].split()[11:13]))
+
+
+def start_paused_merge():
+    """Returns a merge that's stopped in the middle of its work, however quick it is."""
+    folder = os.open("art", os.O_RDONLY)
+    fcntl.flock(folder, fcntl.LOCK_EX)  # It can't finish until this is released.
+    merge = subprocess.Popen([*PICTAG, "merge"], stdout=subprocess.PIPE, text=True)
+    deadline = time.monotonic() + 30
+    while cpu_ticks(merge) < 5:
+        assert merge.poll() is None and time.monotonic() < deadline, "a merge works with no lock"
+        time.sleep(0.002)
+    merge.send_signal(signal.SIGSTOP)
+    os.waitpid(merge.pid, os.WUNTRACED)
+    os.close(folder)
+    return merge
 
 
 run("init")
@@ -62,18 +87,28 @@ for picture, tags in pictures(COUNT):
 
 unpacked_before = expect_searches()
 
-with start_merge() as killed:
-    time.sleep(0.2)
+with start_paused_merge() as killed:
     killed.kill()
 expect_searches()
 
 to_hide = sorted(tagged["ink"])
-with start_merge() as merge:
+
+
+def hide_one():
+    picture = to_hide.pop(len(to_hide) // 3)
+    run("hide", str(picture))
+    hidden.add(picture)
+    expect_search(["ink"], [])
+
+
+with start_paused_merge() as merge:
+    try:
+        hide_one()
+        hide_one()
+    finally:
+        merge.send_signal(signal.SIGCONT)
     while merge.poll() is None:
-        picture = to_hide.pop(len(to_hide) // 3)
-        run("hide", str(picture))
-        hidden.add(picture)
-        expect_search(["ink"], [])
+        hide_one()
     report = merge.stdout.read()
 
 assert merge.returncode == 0 and len(hidden) > 1, "pictures can be hidden while a merge runs"
