@@ -25,10 +25,13 @@ const group_count = 4
 pub type Parser {
   unfinished: List<u8> = [],     // the start of a line
   waiting: List<List<u8>> = [],  // pieces that haven't been parsed
-  pieces: List<Piece> = [],
+  pieces: List<Piece> = [],      // pieces that have been parsed, but not turned into lists
+  groups: List<Lists> = [],
   dictionary: Dictionary,
   ids: List<Id> = [],
   lines: Int = 0,
+  parsed_count: Int = 0,  // of pieces
+  max_held: Size,
 }
 
 // Some pictures' tags, by their numbers in the dictionary.
@@ -47,7 +50,11 @@ type NewTag { place: Size, start: Size, end: Size }
 
 type Problem = not_utf8 | bad_id
 
-pub fn Parser.new() -> Parser { Parser { dictionary: Dictionary.new() } }
+// It turns the pieces into lists whenever they have over `max_held` tags, so that a long input
+// isn't held in both forms.
+pub fn Parser.new(max_held: Size = 1 << 23) -> Parser {
+  Parser { dictionary: Dictionary.new(), max_held }
+}
 
 // Takes the next bytes of the input, which may end anywhere.
 pub fn Parser.add(edit self, take bytes: List<u8>) {
@@ -68,12 +75,12 @@ pub fn Parser.add(edit self, take bytes: List<u8>) {
   }
 
   @unfinished = rest
-  if @waiting.size >= 2 * min(1 + @pieces.size / 4, max_batch) { @parse_waiting() }
+  if @waiting.size >= 2 * min(1 + @parsed_count / 4, max_batch) { @parse_waiting() }
 }
 
 fn Parser.parse_waiting(edit self) {
   var texts = @waiting.take()
-  if @pieces.is_empty() and texts[0].starts_with(byte_order_mark) { texts[0][..3].fill(' ') }
+  if @parsed_count == 0 and texts[0].starts_with(byte_order_mark) { texts[0][..3].fill(' ') }
 
   dictionary = @dictionary
   var results = parallel.map(texts, text => parse(text, dictionary))
@@ -90,6 +97,17 @@ fn Parser.parse_waiting(edit self) {
     if @ids.size > max_pictures { fail TooManyPictures {} }
     @pieces.push(replace(edit parsed.piece, Piece {}))
   }
+
+  // Each group has a place for every tag, which is only worth it for many times that number.
+  @parsed_count += texts.size
+  held = @pieces.sum(piece => piece.tags.size)
+  if held > max(@max_held, 16 * @dictionary.size()) { @make_lists() }
+}
+
+fn Parser.make_lists(edit self) {
+  (pieces, tag_count) = (@pieces.take(), @dictionary.size())
+  groups = pieces.chunks(max(pieces.size.ceil_div(group_count), 1)).list()
+  @groups.append(parallel.map(groups, group => Lists.of(group, tag_count)))
 }
 
 simd fn parse(text: [u8], dictionary: Dictionary) -> Parsed {
@@ -177,43 +195,36 @@ pub fn Parser.finish(take self) -> (Encoded, List<Id>) {
     if map.ids[at - 1] == map.ids[at] { fail BadInput.repeated(map.ids[at]) }
   }
 
-  (tags, numbers) = @dictionary.sorted()
-  places = ranks.inverse(numbers)
-  pieces = @pieces.take()
-  groups = parallel.map(pieces.chunks(pieces.size.ceil_div(group_count)).list(), group => {
-    Lists.of(group, places)
-  })
-
+  @make_lists()
+  ((tags, numbers), groups) = (@dictionary.sorted(), @groups.take())
   start = Encoded.start(map.ids, tags)
-  lists = start.header.encode_lists(
-    (tag, edit list) => for group in groups { group.append_to(tag, edit list) }
-  )
+  lists = start.header.encode_lists((place, edit list) => {
+    for group in groups { group.append_to(numbers[place], edit list) }
+  })
 
   (start.finish(lists, map.ranks), take map.ids)
 }
 
-// The numbers that have each tag, among some pieces.
+// The numbers that have each tag, among some pieces. Tags that were met later have no start.
 type Lists { starts: List<Size>, numbers: List<Number> }
 
-// `places` gives each tag's place in sorted order, which is how the lists are laid out.
-fn Lists.of(pieces: [Piece], places: [u32]) -> Lists {
-  var next = List<Size>.filled(places.size, 0), starts = List<Size>.filled(places.size + 1, 0)
+fn Lists.of(pieces: [Piece], tag_count: Size) -> Lists {
+  // Each tag's end moves up from its start as it's filled, and is then the next tag's start.
+  var starts = List<Size>.filled(tag_count + 1, 0), total = 0
+  edit ends = starts[1..]
   for piece in pieces {
-    for tag in piece.tags { next[tag] += 1 }
+    for tag in piece.tags { ends[tag] += 1 }
   }
 
-  for tag, place in places { starts[place + 1] = next[tag] }
-  for place in 0..places.size { starts[place + 1] += starts[place] }
-  for tag, place in places { next[tag] = starts[place] }
-
-  var numbers = List.filled(starts[places.size], Number(0))
+  for edit end in ends { (end, total) = (total, total + end) }
+  var numbers = List.filled(total, Number(0))
   for piece in pieces {
     var start = 0
     for at, end in piece.ends {
       number = Number(piece.first + at)
       for tag in piece.tags[start..end] {
-        numbers[next[tag]] = number
-        next[tag] += 1
+        numbers[ends[tag]] = number
+        ends[tag] += 1
       }
 
       start = end
@@ -224,10 +235,11 @@ fn Lists.of(pieces: [Piece], places: [u32]) -> Lists {
 }
 
 // A tag that's repeated on a line counts once.
-fn Lists.append_to(self, place: Size, edit list: List<Number>) {
+fn Lists.append_to(self, tag: Size, edit list: List<Number>) {
+  if tag + 1 >= @starts.size { return }
   var kept = list.size, previous = -1
-  list.grow_by(@starts[place + 1] - @starts[place], 0)
-  for number in @numbers[@starts[place]..@starts[place + 1]] {
+  list.grow_by(@starts[tag + 1] - @starts[tag], 0)
+  for number in @numbers[@starts[tag]..@starts[tag + 1]] {
     list[kept] = number
     kept += Int(number != previous)
     previous = number

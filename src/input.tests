@@ -19,7 +19,7 @@ fn plain_parse(text: [u8]) -> Segment {
 }
 
 fn fast_parse(text: [u8], read_size: Size) -> (Encoded, List<Id>) {
-  var parser = Parser.new()
+  var parser = Parser.new(max_held: read_size % 2 * 1000)
   for bytes in text.chunks(read_size) { parser.add(copy bytes) }
   parser.finish()
 }
@@ -87,6 +87,7 @@ test "generated lines are read as the plain version reads them" (lines: u8, read
     if Sim.below(9) > 0 { text.extend("{Int(line) * 7919 % 1009}") } else { text.push('\n') }
     if text.last() == '\n' { continue }
     for _ in 0..Sim.below(12) { text.extend(sim.one_of(separators) + sim.one_of(some_tags)) }
+    if line % 50 == 49 { text.extend(" late{line}") }
     if Sim.below(400) == 0 { text.extend(sim.one_of(["\nx", "\n7", " é"])) }
     if Sim.below(900) == 0 { text.push(0xff) }
     text.extend(sim.one_of(["\n", "\r\n", " \n "]))
