@@ -6,6 +6,8 @@
 - **What is the "original order"?** Here it's the order that the merge would write if it didn't
   reorder: its segments end to end, oldest first, each in the order that it has now.
 - **When do segments merge?** Only when the `merge` command is run.
+- **Does every round of swaps have to look at every picture?** Here it doesn't. From 131,072
+  pictures up, a part's rounds are tried on a sample, and one round then swaps all its pictures.
 
 ## Rules that must always hold
 1. Renumbering never changes what a search prints.
@@ -32,5 +34,10 @@
 - Searches never wait. Changes take turns, but a merge only takes its turn to write its result, and
   leaves out the segments that were added after it began.
 - If two merges share a segment, the one that finishes second is refused and changes nothing.
-- A segment holds at most 2^32 pictures, and has to fit in memory to be added, merged or checked.
+- A segment holds at most 2^32 pictures. It has to fit in memory to be added or merged, and its
+  number map has to fit to be checked.
+- An index that the first version wrote still works, and its segments get quicker once they've been
+  merged. The first version reports an index that this one has changed as damaged.
+- `--explain` keeps a search on one core. A `--count` of one tag only unpacks the blocks that hidden
+  pictures fall in.
 - A search only notices damage in the records that it reads.

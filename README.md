@@ -38,35 +38,45 @@ Renumbering needs more pictures than that to pay for its number map:
     added 100,000 pictures
     $ pictag big merge
     merged 1 segment with 100,000 pictures
-    original order: 2130638 bytes (posting lists 1553620, number map 2037)
-    new order: 1848368 bytes (posting lists 1093232, number map 180155)
-    kept the new order, saving 282270 bytes
+    original order: 2126746 bytes (posting lists 1549728, number map 2037)
+    new order: 1773458 bytes (posting lists 971998, number map 225219)
+    kept the new order, saving 353288 bytes
 
-With five million of those invented pictures, on four cores, `add` takes 6 s. A merge takes 30 s and
-1 GB of memory, and shrinks the segment from 82 MB to 65 MB. A search for `character30_1 portrait`
-then takes 6 ms, and unpacks 126 blocks where it used to unpack 4,291.
+With five million of those invented pictures, on four cores, adding them takes 1 s. A merge takes
+1.3 s and 220 MB of memory, and shrinks the segment from 82 MB to 63 MB. A search for
+`character30_1 portrait` then takes under 2 ms, and unpacks 116 blocks where it unpacked 4,103.
+`python3 demo/load.py tmp/pictag tmp/load` times a whole load of adds, hides, searches and merges.
 
 ## What's proved
-These are about segments in memory, and hold for any order that bisection might propose.
-- Renumbering keeps each picture's ID and tags, so the same IDs match every query. That the search
-  of a file finds exactly the pictures that match is only tested.
-- Joining two segments keeps every ID and tag, and adds none.
+These hold for any order that bisection might propose.
+- An order that passes the merge's check has each picture exactly once.
 - Given the merged segments' hidden marks, each picture is hidden under its new number exactly if it
-  was under its old one. That a merge uses the latest marks, and joins the marks and the segments in
-  the same order, is only tested.
-- A merge chooses the new order exactly when its encoded file, with the number map, is smaller, and
-  the saving is the difference. That the folder on disk shrinks by that much, and the printed
-  report, are only tested.
+  was under its old one. That a merge uses the latest marks, joins the marks and the segments in the
+  same order, and saves the marks in the manifest unchanged, is only tested.
+- Given each picture's rank, which is its place among the sorted IDs, it has the same rank under its
+  new number. Reading and writing the IDs and ranks is only tested.
+- Given the sizes of the file in both orders, the report says that the new order is kept exactly
+  when it's smaller, and the saving is the difference. That those sizes are right, that the chosen
+  file is the one written, and that the folder shrinks by that much, are only tested.
+
+These are proved of the plain model in src/segments.stet, which holds a segment in memory. The
+commands work from the files, and that they agree with the model is only tested.
+- Renumbering keeps each picture's ID and tags, so the same IDs match every query.
+- Joining two segments keeps every ID and tag, and adds none.
 
 It's also proved that a change only starts removing old segments once its manifest has been saved.
 
 ## What's checked at run time
 - Every merge checks that its order has each picture once, and reads its new file back before it
-  gives up the old ones.
+  gives up the old ones. It compares a 64-bit digest of the IDs, ranks, tags and lists.
 - Every record's checksum is checked as it's read.
 
 ## What's only tested
-- The file formats, and how much bisection gains.
+- The file formats, and how much bisection gains. That includes reading an index that the first
+  version wrote (test/version1).
+- That a search of a file finds exactly the pictures that match, and prints them in order.
+- That `add` and `merge` write the same files as the plain model, and that each posting list is
+  renumbered as the model renumbers it.
 - Whole commands, against a plain list of pictures.
 - A kill, a power cut or a failing disk at each file operation, pairs of commands at once, and
   damage to each byte of a file.
@@ -74,6 +84,13 @@ It's also proved that a change only starts removing old segments once its manife
   (test/large.py). `PROGRAM=$PWD/tmp/pictag slow/millions.sh` does the same with five million.
 
 ## Where things are
-In src/, main reads the command line, and index and merge do the work. bisection proposes the order.
-store and manifest keep the folder. segment_file, record_file, postings, number_map and blocks each
-describe their part of the format at the top.
+In src/, main reads the command line, and index and merge do the work.
+- **Adding:** input parses the lines, and dictionary numbers their tags.
+- **Searching:** search intersects the lists, and found sorts and prints the results.
+- **Merging:** joined reads the segments as one, rows and bisection propose the order, order checks
+  it, and digest checks the new file.
+- **Files:** store, manifest and hidden keep the folder. segment_file, record_file, postings, gaps,
+  number_map, ranks, shortcuts and blocks each describe their part of the format at the top.
+
+src/main.counts is a profile that speeds up the build's code by about 4%. After a large change, take
+it again with `stet build --profile -- python3 demo/load.py tmp/main tmp/load`.

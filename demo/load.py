@@ -86,4 +86,5 @@ browse("after merge 2", sum(SIZES))
 
 for step, (seconds, cpu, peak) in totals.items():
     print(f"{step:24} {seconds:7.2f} s {cpu:7.2f} s of CPU {peak:6.0f} MB")
-print(f"{'all':24} {sum(total[0] for total in totals.values()):7.2f} s, digest {digest.hexdigest()[:16]}")
+in_all = sum(total[0] for total in totals.values())
+print(f"{'all':24} {in_all:7.2f} s, digest {digest.hexdigest()[:16]}")
