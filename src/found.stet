@@ -1,8 +1,11 @@
 // A search's results, and their printing.
 
+part proofs/found
+
 import sorted/numbers
 import ./number_map { Id }
 import ./ranks { Rank }
+import ./terms { are_distinct, ascends, set_in_word }
 
 // One segment's results.
 pub type Found =
@@ -47,18 +50,52 @@ pub simd fn RankSet.add_all(edit self, take other: RankSet) {
   for at, word in other.bits { @bits[at] |= word }
 }
 
+// This many words have a bit for every 32-bit number.
+const max_words = 1 << 26
+
+spec fn is_set(bits: [u64], number: u32) -> Bool {
+  number / 64 < bits.size and has_bit(bits[number / 64], number % 64)
+}
+
+inline fn set_bit(edit bits: [u64], rank: Rank) {
+  claim every other: Rank {
+    is_set(bits, other) == (is_set(old bits, other) or other == rank)
+  }
+
+  proof set_bit_if(bits.get(rank / 64) else 0, rank % 64, true)
+  bits[rank / 64] |= u64(1) <<% (rank % 64)
+}
+
 // Neighboring ranks often share a word, and each would wait for the last. So it goes through four
 // stretches side by side.
 inline fn set_bits(edit bits: [u64], ranks: [Rank]) {
+  claim every rank: Rank {
+    is_set(bits, rank) == (is_set(old bits, rank) or ranks.has(rank))
+  }
+
   quarter = ranks.size / 4
   for at in 0..quarter {
+    invariant only_adds(old bits, bits, ranks)
+    invariant every place, rank in ranks {
+      if is_done(place, quarter, at, 0) { is_set(bits, rank) }
+    }
+
     for stretch in 0..4 {
-      rank = ranks[stretch * quarter + at]
-      bits[rank / 64] |= u64(1) <<% (rank % 64)
+      invariant only_adds(old bits, bits, ranks)
+      invariant every place, rank in ranks {
+        if is_done(place, quarter, at, stretch) { is_set(bits, rank) }
+      }
+
+      set_bit(edit bits, ranks[stretch * quarter + at])
     }
   }
 
-  for rank in ranks[4 * quarter..] { bits[rank / 64] |= u64(1) <<% (rank % 64) }
+  for at in 4 * quarter..ranks.size {
+    invariant only_adds(old bits, bits, ranks)
+    invariant every place in 0..at { is_set(bits, ranks[place]) }
+
+    set_bit(edit bits, ranks[at])
+  }
 }
 
 pub fn RankSet.ascending(take self) -> List<Rank> {
@@ -69,6 +106,10 @@ pub fn RankSet.ascending(take self) -> List<Rank> {
 
 // Sorts different numbers that are all below `limit`.
 pub simd fn sort_distinct(edit list: List<u32>, limit: Size) {
+  proved require limit <= 1 << 32
+  claim every number: u32 { list.has(number) == (old list).has(number) }
+  claim if are_distinct(old list) { ascends(list) }
+
   if list.size <= limit / 256 { return numbers.sort_u32s(edit list) }
   var bits = List.filled(limit.ceil_div(64), u64(0))
   set_bits(edit bits, list)
@@ -77,25 +118,53 @@ pub simd fn sort_distinct(edit list: List<u32>, limit: Size) {
 
 // Replaces the list by the positions of the bits.
 simd fn list_bits(bits: [u64], edit list: List<u32>) {
+  claim if bits.size <= max_words { list == set_in(bits, bits.size) }
+
   count = bits.sum(word => word.count_ones())
   list.grow_to(count + 4, 0)
   var size = 0
   for at, word in bits {
-    // Writing four at a time, even past the last, makes the loop's end easier to predict.
-    var rest = word, next = size
-    size += word.count_ones()
-    while next < size {
-      edit four = list[next..next + 4]
-      for k in 0..4 {
-        four[k] = u32.wrap(64 * at + rest.trailing_zeros())
-        rest &= rest -% 1
-      }
+    invariant size == bits[..at].sum(each => each.count_ones()) and size <= list.size
+    invariant if bits.size <= max_words { list[..size] == set_in(bits, at) }
 
-      next += 4
-    }
+    list_word(word, 64 * at, edit list, size)
+    size += word.count_ones()
   }
 
   list.truncate(count)
+}
+
+// Writes the positions of the word's bits from `start` on. What follows them is unspecified.
+inline fn list_word(word: u64, first: Size, edit list: [u32], start: Size) {
+  proved require start <= list.size
+  claim start + word.count_ones() <= list.size and list[..start] == (old list)[..start]
+  claim if first <= (1 << 32) - 64 {
+    list[start..start + word.count_ones()] == set_in_word(word, first)
+  }
+
+  // Writing four at a time, even past the last, makes the loop's end easier to predict.
+  var rest = word, next = start
+  end = start + word.count_ones()
+  while next < end {
+    invariant start <= next <= list.size and list[..start] == (old list)[..start]
+    invariant if first <= (1 << 32) - 64 {
+      list[start..min(next, end)] + set_in_word(rest, first) == set_in_word(word, first)
+    }
+
+    edit four = list[next..next + 4]
+    spec before = rest
+    for k in 0..4 {
+      invariant if first <= (1 << 32) - 64 {
+        four[..min(k, before.count_ones())] + set_in_word(rest, first) == set_in_word(before, first)
+      }
+
+      proof terms.lowest_bit(rest)
+      four[k] = u32.wrap(first + rest.trailing_zeros())
+      rest &= rest -% 1
+    }
+
+    next += 4
+  }
 }
 
 // Returns the results, given that each ID is `first` plus its rank.

@@ -21,6 +21,7 @@ import ./rows { Rows }
 import ./segment_file { Encoded, Header }
 import ./segments
 import ./store { Store }
+import ./terms { ascends }
 
 // Another merge has replaced some of this one's segments.
 pub data Overtaken {}
@@ -214,13 +215,28 @@ fn encode_lists(
 
 // Gives the list's pictures their new numbers, in ascending order.
 fn renumber(edit list: List<Number>, order: Order) {
-  tested claim if ranks.is_rising(old list)
-      and (every number in old list { number < order.size() }) {
+  claim if ascends(old list) and (every number in old list { number < order.size() }) {
     list == segments.renumbered_list(old list, order)
   }
 
+  // No picture gains the tag or loses it.
+  claim every number in list { number < order.size() }
+  claim every number, old_number in order.old_numbers {
+    list.has(Number(number)) == (old list).has(old_number)
+  }
+
+  claim if ascends(old list) { ascends(list) }
+
   for edit number in list { number = order.new_numbers[number] }
+  prove every at, number in old list {
+    number < order.size() and list[at] == order.new_numbers[number]
+  }
+
+  prove if ascends(old list) { terms.are_distinct(list) }
   found.sort_distinct(edit list, order.size())
+  proof if ascends(old list) {
+    terms.same_numbers(list, segments.renumbered_list(old list, order))
+  }
 }
 
 fn sizes(encoded: Encoded, lists: Lists) -> Sizes {

@@ -9,6 +9,7 @@ pub type Order {
   pub readonly new_numbers: List<Number>,  // for each old number, the new one
 }
   claim are_inverses(@old_numbers, @new_numbers) and are_inverses(@new_numbers, @old_numbers)
+  claim @old_numbers.size <= 1 << 32
 
 fn are_inverses(there: [Number], back: [Number]) -> Bool {
   there.size == back.size

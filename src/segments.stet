@@ -7,6 +7,7 @@ import sorted/numbers
 import ./number_map { Id }
 import ./order { Order }
 import ./postings { Number }
+import ./terms { ascends }
 
 // A picture's number has 32 bits.
 pub const max_pictures = 1 << 32
@@ -120,6 +121,7 @@ pub fn Segment.renumbered(self, order: Order) -> Segment {
 pub fn renumbered_list(list: [Number], order: Order) -> List<Number> {
   proved require every number in list { number < order.size() }
   claim result.is_sorted() and every number in result { number < order.size() }
+  claim if ascends(list) { ascends(result) }
   claim every number in 0..order.size() {
     is_in(result, number) == is_in(list, order.old_numbers[number])
   }

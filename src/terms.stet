@@ -1,0 +1,55 @@
+// Terms and lemmas that the claims of several modules share. None of this is compiled.
+
+// The numbers are in ascending order, and none is repeated.
+pub spec fn ascends(list: [u32]) -> Bool {
+  every later in 0..list.size {
+    every at in 0..later { list[at] < list[later] }
+  }
+}
+
+pub spec fn are_distinct(list: [u32]) -> Bool {
+  every later in 0..list.size {
+    every at in 0..later { list[at] != list[later] }
+  }
+}
+
+// Only one ascending list has a given set of numbers.
+pub proof fn same_numbers(a: [u32], b: [u32]) {
+  require ascends(a), ascends(b)
+  require every number in a { b.has(number) }
+  require every number in b { a.has(number) }
+  claim a == b
+
+  same_members_sorted(a, b, (x, y) => x < y)
+}
+
+// One step of a loop over a word's set bits.
+pub proof fn lowest_bit(word: u64) {
+  claim (word == 0) == (word.count_ones() == 0)
+  claim if word != 0 { (word & (word -% 1)).count_ones() == word.count_ones() - 1 }
+  claim if word != 0 { has_bit(word, word.trailing_zeros()) }
+  claim every k in 0..64 {
+    if has_bit(word, k) { k >= word.trailing_zeros() }
+  }
+
+  claim every k in 0..64 {
+    has_bit(word & (word -% 1), k) == (has_bit(word, k) and k != word.trailing_zeros())
+  }
+}
+
+// The positions of a word's set bits, counted from `first`.
+pub spec fn set_in_word(word: u64, first: Int) -> List<u32> {
+  require 0 <= first <= (1 << 32) - 64
+  decreases word.count_ones()
+  claim result.size == word.count_ones()
+  claim every number in result { has_bit(word, number - first) }
+  claim every k in 0..64 {
+    if has_bit(word, k) { result.has(u32(first + k)) }
+  }
+
+  claim ascends(result)
+
+  lowest_bit(word)
+  if word == 0 { return [] }
+  [u32(first + word.trailing_zeros())] + set_in_word(word & (word -% 1), first)
+}
