@@ -38,8 +38,21 @@ type Choice { encoded: Encoded, digest: Digest, order: Order?, outcome: Outcome 
 
 type Prepared { sources: List<Size>, choice: Choice }
 
+// The file is in the new order exactly if that's smaller, and the saving is the real difference.
+spec fn is_report_of(outcome: Outcome, file: Encoded) -> Bool {
+  outcome.is_renumbered == (outcome.reordered.total < outcome.original.total)
+    and file.size() == min(outcome.original.total, outcome.reordered.total)
+    and outcome.saved == outcome.original.total - file.size()
+}
+
 // Merges the newest segments, or else all of them. Returns none if the index is empty.
 pub fn run(store: Store, newest: Size?) -> Report? {
+  // It saves one file, which is the chosen one, and reports that choice.
+  claim Store.save_segment.calls.size <= 1
+  claim if succeeds and result is some(report) {
+    any Store.save_segment(_, _, saved) returned _ { is_report_of(report.outcome, saved) }
+  }
+
   prepared = try prepare(store, newest)
   report = Report {
     segments: prepared.sources.size,
@@ -104,6 +117,23 @@ fn choose(
   joined: Joined,
   proposer: fn(Store, Joined, [Size], [Rank]) -> List<Number> fails io.Error | Damaged,
 ) -> Choice {
+  claim if succeeds { is_report_of(result.outcome, result.encoded) }
+  claim if succeeds { result.outcome.is_renumbered == (result.order is not none) }
+
+  // The order that will move the hidden marks is the one that the file was made with.
+  claim if succeeds {
+    any finish_file(_, _, _, order, _) returned made {
+      order == result.order and made.0 == result.encoded
+    }
+  }
+
+  // A file's ranks are in the same order as its lists.
+  claim before finish_file(_, _, _, order, new_ranks) {
+    any Joined.read_map returned map {
+      new_ranks == if order is some(known) { ranks_in(known, map.ranks) } else { map.ranks }
+    }
+  }
+
   (start, names, old_ranks) = start_file(store, joined)
 
   // The original order seldom wins, so its lists are only measured, and made again if it does.
@@ -149,6 +179,12 @@ fn finish_file(
   order: read Order?,
   new_ranks: [Rank],
 ) -> (Encoded, Digest) {
+  claim if succeeds {
+    any encode_lists(_, _, _, used, is_kept) returned lists {
+      used == order and is_kept and result.0 == start.finish(lists.parts, new_ranks)
+    }
+  }
+
   var lists = encode_lists(store, joined, start.header, order, is_kept: true)
   (start.finish(lists.parts.take(), new_ranks), digest.of_ranks(new_ranks) +% lists.digest)
 }

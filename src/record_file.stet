@@ -8,6 +8,8 @@
 // Numbers are little-endian. A checksum covers the record's position and the version too, so that
 // one record can't pass for another.
 
+part proofs/record_file
+
 import crc
 import io
 
@@ -46,6 +48,14 @@ pub fn file_size(parts: [Part]) -> Size { head_size + parts.sum(part => part.siz
 
 // Passes the file's bytes to `add`, a piece at a time.
 pub fn write<E>(parts: [Part], add: fn([u8]) fails E) {
+  add(head_of(parts))
+  for part in parts { add(part.bytes) }
+}
+
+// Returns all that comes before the first record.
+fn head_of(parts: [Part]) -> List<u8> {
+  claim result.size == head_size + entry_size * parts.sum(part => part.entries.size)
+
   var head = List<u8>(), start = head_size + entry_size * parts.sum(part => part.entries.size)
   head.reserve_exact(start)
   head.extend(magic)
@@ -61,14 +71,36 @@ pub fn write<E>(parts: [Part], add: fn([u8]) fails E) {
     start += part.bytes.size
   }
 
-  add(head)
-  for part in parts { add(part.bytes) }
+  head
 }
 
 pub fn encode(records: [List<u8>]) -> List<u8> {
-  var part = Part.at(0), out = List<u8>()
+  var part = Part.at(0)
   for record in records { part.add((edit bytes) => bytes.extend(record)) }
-  write([part], piece => out.extend(piece))
+  contents_of([part])
+}
+
+// Returns all that `write` passes on.
+pub fn contents_of(parts: [Part]) -> List<u8> {
+  claim if file_size(parts) returns size { result.size == size }
+
+  var out = List<u8>()
+  spec var pieces = 0
+  write(parts, piece => {
+    invariant 0 <= pieces <= parts.size + 1
+    invariant out
+      == if pieces == 0 {
+        []
+      } else {
+        head_of(parts) + parts[..pieces - 1].flat_map(part => part.bytes)
+      }
+
+    out.extend(piece)
+    spec pieces += 1
+  })
+
+  prove pieces == parts.size + 1
+  proof sizes_add_up(parts)
   out
 }
 

@@ -33,8 +33,7 @@ pub fn read_segment(reader: Reader) -> Segment {
 }
 
 pub fn file_of(encoded: Encoded) -> List<u8> {
-  var file = List<u8>()
-  record_file.write(encoded.parts, piece => file.extend(piece))
+  file = record_file.contents_of(encoded.parts)
   expect file.size == encoded.size()
   file
 }
