@@ -7,8 +7,14 @@
 import bytes { Bytes }
 import ./marks { Marks }
 import ./postings { Number }
+import ./ranks
+import ./terms { ascends, is_in }
 
 pub type Hidden { pub readonly size: Size, form: Form }
+  claim match @form {
+    :listed(list) => is_listing(list, @size)
+    :marked(marks) => marks.size == @size
+  }
 
 // A list has four bytes for each number, in ascending order.
 type Form = listed(List<u8>) | marked(Marks)
@@ -16,16 +22,43 @@ type Form = listed(List<u8>) | marked(Marks)
 pub Hidden is Bytes
 pub Hidden is Equal
 
-pub fn Hidden.new(size: Size) -> Hidden { Hidden { size, form: :listed([]) } }
+spec fn is_listing(list: [u8], size: Int) -> Bool {
+  list.size % 4 == 0 and every at in 0..list.size / 4 {
+    list.load_le32(4 * at) < size
+      and (at == 0 or list.load_le32(4 * (at - 1)) < list.load_le32(4 * at))
+  }
+}
+
+spec fn numbers_in(list: [u8]) -> List<Number> {
+  range_list(0, list.size / 4).map(at => list.load_le32(4 * at))
+}
+
+// Whether the picture with this number is hidden.
+pub spec fn Hidden.has(self, number: Int) -> Bool {
+  0 <= number < @size and match @form {
+    :listed(list) => is_in(numbers_in(list), number)
+    :marked(marks) => marks.has(number)
+  }
+}
+
+pub fn Hidden.new(size: Size) -> Hidden {
+  claim result.size == size and every number in 0..size { not result.has(number) }
+
+  Hidden { size, form: :listed([]) }
+}
 
 // Keeps a bit for each picture, as the first version of the manifest always did.
 pub fn Hidden.marked(take marks: Marks) -> Hidden {
   claim result.size == old marks.size
+  claim every number in 0..marks.size { result.has(number) == marks.has(number) }
 
   Hidden { size: marks.size, form: :marked(marks) }
 }
 
 pub fn Hidden.of(take marks: Marks) -> Hidden {
+  claim result.size == marks.size
+  claim every number in 0..marks.size { result.has(number) == marks.has(number) }
+
   if is_few(marks.count(), marks.size) {
     listing(marks.numbers(), marks.size)
   } else {
@@ -36,12 +69,25 @@ pub fn Hidden.of(take marks: Marks) -> Hidden {
 fn is_few(count: Int, size: Size) -> Bool { count == 0 or count < size / 32 }
 
 fn listing(numbers: [Number], size: Size) -> Hidden {
+  proved require ascends(numbers), every number in numbers { number < size }
+  claim result.size == size
+  claim every number in 0..size { result.has(number) == is_in(numbers, number) }
+
   var list = List<u8>()
   list.put_le32s(numbers, number => number)
+  prove every at, number in numbers { list.load_le32(4 * at) == number }
+  prove numbers_in(list) == numbers
   Hidden { size, form: :listed(list) }
 }
 
 pub fn Hidden.count(self) -> Int {
+  claim result == range_list(0, @size).count(number => @has(number))
+
+  proof if @form is :listed(list) {
+    terms.neighbors_ascend(numbers_in(list))
+    terms.size_counts_members(numbers_in(list), @size)
+  }
+
   match @form {
     :listed(list) => list.size / 4
     :marked(marks) => marks.count()
@@ -50,6 +96,9 @@ pub fn Hidden.count(self) -> Int {
 
 // Returns the hidden numbers in ascending order.
 pub fn Hidden.numbers(self) -> List<Number> {
+  claim ascends(result) and every number: Int { is_in(result, number) == @has(number) }
+
+  proof if @form is :listed(list) { terms.neighbors_ascend(numbers_in(list)) }
   match @form {
     :listed(list) => list.load_le32s(number => number)
     :marked(marks) => marks.numbers()
@@ -57,35 +106,81 @@ pub fn Hidden.numbers(self) -> List<Number> {
 }
 
 pub fn Hidden.marks(self) -> Marks {
+  claim result.size == @size and every number in 0..@size { result.has(number) == @has(number) }
+
   if @form is :marked(marks) { return marks }
   var marks = Marks.new(@size)
-  for number in @numbers() { marks.set(number, true) }
+  marks.set_all(@numbers(), true)
   marks
 }
 
 // Hides the ascending numbers, or shows them again.
 pub fn Hidden.set(edit self, numbers: [Number], is_hidden: Bool) {
+  require ranks.is_rising(numbers), numbers.all(number => number < @size)
   claim @size == old @size
+  claim every number in 0..@size {
+    @has(number) == if is_in(numbers, number) { is_hidden } else { (old self).has(number) }
+  }
+
+  proof terms.neighbors_ascend(numbers)
 
   if numbers.is_empty() { return }
   if @form is :listed(_) and is_few(@count() + numbers.size, @size) {
-    var others = @numbers()
-    others.truncate(remove_all(edit others, numbers.size, at => numbers[at]))
-    @form = listing(if is_hidden { (others + numbers).sorted() } else { others }, @size).form
+    others = without(@numbers(), numbers)
+    self = listing(if is_hidden { together(others, numbers) } else { others }, @size)
   } else {
     var marks = @marks()
-    for number in numbers { marks.set(number, is_hidden) }
-    @form = Hidden.of(marks).form
+    marks.set_all(numbers, is_hidden)
+    self = Hidden.of(marks)
   }
+}
+
+fn without(take numbers: List<Number>, others: [Number]) -> List<Number> {
+  proved require ascends(numbers), ascends(others)
+  claim ascends(result)
+  claim every number: Number {
+    result.has(number) == (numbers.has(number) and not others.has(number))
+  }
+
+  proof terms.filter_ascends(numbers, number => not others.has(number))
+  numbers.truncate(remove_all(edit numbers, proof_only(others), others.size, at => others[at]))
+  numbers
+}
+
+fn together(numbers: [Number], others: [Number]) -> List<Number> {
+  proved require ascends(numbers),
+    ascends(others),
+    every number in numbers { not others.has(number) }
+  claim ascends(result)
+  claim every number: Number {
+    result.has(number) == (numbers.has(number) or others.has(number))
+  }
+
+  prove terms.are_distinct(numbers + others)
+  (numbers + others).sorted()
 }
 
 // Moves the visible ones of the ascending numbers to the front, and returns how many there are.
 pub fn Hidden.keep_visible(self, edit numbers: [Number]) -> Size {
+  claim result <= numbers.size
+  claim if ascends(old numbers) {
+    numbers[..result] == (old numbers).filter(number => not @has(number))
+  }
+
+  proof if @form is :listed(list) { terms.neighbors_ascend(numbers_in(list)) }
   match @form {
-    :listed(list) => remove_all(edit numbers, list.size / 4, at => list.load_le32(4 * at))
+    :listed(list) => remove_all(
+      edit numbers,
+      proof_only(numbers_in(list)),
+      list.size / 4,
+      at => list.load_le32(4 * at),
+    )
     :marked(marks) => {
       var kept = 0
       for at in 0..numbers.size {
+        invariant kept <= at and numbers[at..] == (old numbers)[at..]
+        invariant numbers[..kept] == (old numbers)[..at].filter(each => not @has(each))
+
         number = numbers[at]
         numbers[kept] = number
         kept += Int(not marks.has(number))
@@ -98,11 +193,35 @@ pub fn Hidden.keep_visible(self, edit numbers: [Number]) -> Size {
 
 // Closes up `numbers` without the `count` others, and returns how many are left. Both ascend, and
 // each leaps ahead to the other, so the shorter one sets the number of steps.
-inline fn remove_all(edit numbers: [Number], count: Size, other_at: fn(Int) -> Number) -> Size {
+inline fn remove_all(
+  edit numbers: [Number],
+  others: ProofOnly<List<Number>>,
+  count: Size,
+  other_at: fn(Int) -> Number,
+) -> Size {
+  spec both_ascend = ascends(old numbers) and ascends(others)
+  proved require count == others.size and every place, other in others { other_at(place) == other }
+  claim result <= numbers.size
+  claim if both_ascend {
+    numbers[..result] == (old numbers).filter(number => not others.has(number))
+  }
+
   var at = 0, kept = 0, other = 0
   while at < numbers.size {
+    invariant 0 <= kept <= at <= numbers.size
+      and 0 <= other <= count
+      and numbers[at..] == (old numbers)[at..]
+    invariant if both_ascend {
+      numbers[..kept] == (old numbers)[..at].filter(number => not others.has(number))
+    }
+
+    invariant if both_ascend and other > 0 and at < numbers.size { others[other - 1] < numbers[at] }
+
     var end = count
     while other < end {
+      invariant 0 <= other <= end <= count and (end == count or others[end] >= numbers[at])
+      invariant if both_ascend and other > 0 { others[other - 1] < numbers[at] }
+
       middle = (other + end) / 2
       if other_at(middle) < numbers[at] { other = middle + 1 } else { end = middle }
     }
@@ -110,6 +229,16 @@ inline fn remove_all(edit numbers: [Number], count: Size, other_at: fn(Int) -> N
     var run = numbers.size - at
     if other < count {
       run = numbers[at..].partition_point(number => number < other_at(other))
+    }
+
+    prove if both_ascend {
+      every number in numbers[at..at + run] { not others.has(number) }
+    }
+
+    prove if both_ascend and run == 0 { others.has(numbers[at]) }
+    prove if both_ascend {
+      (old numbers)[at..at + max(run, 1)].filter(number => not others.has(number))
+        == numbers[at..at + run]
     }
 
     if kept < at { numbers.copy_items(at, kept, run) }

@@ -26,3 +26,12 @@ test "its size on disk doesn't depend on which pictures are hidden" {
   last.set(List.filled_by(count, at => Number(size - 2 * count + 2 * at)), true)
   expect bytes.encode(first).size == bytes.encode(last).size
 }
+
+test "a saved list that's out of order, repeats a number or is past the end is refused" {
+  var hidden = Hidden.new(size)
+  hidden.set([5, 9], true)
+  var saved = bytes.encode(hidden)
+  expect bytes.try_decode<Hidden>(saved) == hidden
+  saved.store_le32(saved.find_bytes([9, 0, 0, 0]) else panic("9 is listed"), each(4, 5, size))
+  expect bytes.try_decode<Hidden>(saved) is none
+}

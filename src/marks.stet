@@ -2,12 +2,17 @@
 //
 // It takes the same room on disk whichever bits are set, so renumbering can't make it larger.
 
+part proofs/marks
+
 import bytes { Bytes }
 import ./order { Order }
 import ./postings { Number }
+import ./terms { ascends, is_in }
 
 pub type Marks { pub readonly size: Size, bits: List<u8> }
   claim @bits.size == (@size + 7) / 8
+  // The last byte's spare bits are 0, so they're never counted or listed.
+  claim @size % 8 == 0 or (@bits.last() else 0) >> (@size % 8) == 0
 
 pub Marks is Bytes
 pub Marks is Equal
@@ -29,6 +34,21 @@ pub fn Marks.set(edit self, number: Size, is_marked: Bool) {
   claim every other in 0..@size { other == number or @has(other) == (old self).has(other) }
 
   @bits[number / 8] = with_bit(@bits[number / 8], number % 8, is_marked)
+}
+
+pub fn Marks.set_all(edit self, numbers: [Number], is_marked: Bool) {
+  claim @size == old @size
+  claim every number in 0..@size {
+    @has(number) == if is_in(numbers, number) { is_marked } else { (old self).has(number) }
+  }
+
+  for done, number in numbers {
+    invariant @size == old @size and every other in 0..@size {
+      @has(other) == if is_in(numbers[..done], other) { is_marked } else { (old self).has(other) }
+    }
+
+    @set(number, is_marked)
+  }
 }
 
 // Adds the other segment's marks after these.
@@ -57,11 +77,27 @@ pub fn Marks.renumbered(self, order: Order) -> Marks {
 
 // Returns the marked numbers in ascending order.
 pub fn Marks.numbers(self) -> List<Number> {
+  claim ascends(result) and every number in result { @has(number) }
+  claim every number in 0..@size {
+    if @has(number) { number < 1 << 32 and result.has(Number(number)) }
+  }
+
   var numbers = List<Number>()
-  for at in 0..@bits.size by 8 {
-    var rest = @bits[at..].load_le64_padded()
+  for word in 0..@bits.size.ceil_div(8) {
+    invariant lists_marks(numbers, self, 64 * word)
+
+    var rest = @bits[8 * word..].load_le64_padded()
+    proof word_has_marks(self, 8 * word, rest)
+    spec var from = 0
     while rest != 0 {
-      numbers.push(Number(8 * at + rest.trailing_zeros()))
+      invariant 0 <= from <= 64 and lists_marks(numbers, self, 64 * word + from)
+      invariant every bit in 0..64 {
+        has_bit(rest, bit) == (bit >= from and @has(64 * word + bit))
+      }
+
+      proof terms.lowest_bit(rest)
+      spec from = rest.trailing_zeros() + 1
+      numbers.push(Number(64 * word + rest.trailing_zeros()))
       rest &= rest - 1
     }
   }
@@ -69,7 +105,17 @@ pub fn Marks.numbers(self) -> List<Number> {
   numbers
 }
 
-pub fn Marks.count(self) -> Int { @bits.sum(byte => u64(byte).count_ones()) }
+pub spec fn Marks.count_below(self, end: Int) -> Int {
+  range_list(0, end).count(number => number < @size and @has(number))
+}
+
+pub fn Marks.count(self) -> Int {
+  claim result == @count_below(@size)
+
+  proof bytes_count_marks(self, @bits.size)
+  prove every end in @size..8 * @bits.size + 1 { @count_below(end) == @count_below(@size) }
+  @bits.sum(byte => u64(byte).count_ones())
+}
 
 type Bit = Int where 0 <= it < 8
 

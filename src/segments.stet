@@ -7,7 +7,7 @@ import sorted/numbers
 import ./number_map { Id }
 import ./order { Order }
 import ./postings { Number }
-import ./terms { ascends }
+import ./terms { ascends, is_in }
 
 // A picture's number has 32 bits.
 pub const max_pictures = 1 << 32
@@ -39,10 +39,6 @@ pub spec fn Segment.has_tag(self, number: Int, tag: Text) -> Bool { holds(@lists
 
 spec fn holds(lists: Map<Text, List<Number>>, tag: Text, number: Int) -> Bool {
   lists.get(tag) is some(list) and is_in(list, number)
-}
-
-spec fn is_in(list: [Number], number: Int) -> Bool {
-  0 <= number < max_pictures and list.has(Number(number))
 }
 
 // Gives the picture the next number. A tag that's repeated counts once.

@@ -7,6 +7,18 @@ pub spec fn ascends(list: [u32]) -> Bool {
   }
 }
 
+pub proof fn neighbors_ascend(list: [u32]) {
+  claim ascends(list) == every at in 1..list.size { list[at - 1] < list[at] }
+}
+
+pub proof fn filter_ascends(list: [u32], keeps: fn(u32) -> Bool) {
+  claim if ascends(list) { ascends(list.filter(keeps)) }
+}
+
+pub spec fn is_in(list: [u32], number: Int) -> Bool {
+  0 <= number < 1 << 32 and list.has(u32(number))
+}
+
 pub spec fn are_distinct(list: [u32]) -> Bool {
   every later in 0..list.size {
     every at in 0..later { list[at] != list[later] }
@@ -52,4 +64,15 @@ pub spec fn set_in_word(word: u64, first: Int) -> List<u32> {
   lowest_bit(word)
   if word == 0 { return [] }
   [u32(first + word.trailing_zeros())] + set_in_word(word & (word -% 1), first)
+}
+
+pub proof fn size_counts_members(list: [u32], end: Int) {
+  require 0 <= end, ascends(list), every number in list { number < end }
+  decreases end
+  claim list.size == range_list(0, end).count(number => is_in(list, number))
+
+  if end == 0 { return }
+  rest = if is_in(list, end - 1) { list[..list.size - 1] } else { list }
+  size_counts_members(rest, end - 1)
+  count_same(range_list(0, end - 1), number => is_in(list, number), number => is_in(rest, number))
 }
