@@ -18,6 +18,11 @@ pub type IdProblem = already_added(Id) | unknown(Id)
 
 // Adds the pictures as a new segment. If any ID is taken, it adds none of them.
 pub fn add(store: Store, encoded: Encoded, sorted_ids: [Id]) {
+  // The other segments stay as they are, and so does what's hidden in them.
+  claim before Store.save(_, now) {
+    last Store.load returned was and was.entries.is_prefix_of(now.entries)
+  }
+
   store.change((edit manifest) => {
     if sorted_ids.is_empty() { return }
     for entry in manifest.entries {
@@ -35,23 +40,85 @@ pub fn add(store: Store, encoded: Encoded, sorted_ids: [Id]) {
   })
 }
 
+// The number and the ID of some of a segment's pictures.
+type Held = List<(Number, Id)>
+
+// Just these pictures have been hidden, or shown again.
+spec fn marks_just(was: Entry, now: Entry, held: Held, is_hidden: Bool) -> Bool {
+  now.file == was.file and now.header == was.header and every number in 0..was.header.pictures {
+    now.hidden.has(number)
+      == if any picture in held { picture.0 == number } {
+        is_hidden
+      } else {
+        was.hidden.has(number)
+      }
+  }
+}
+
 // Hides the pictures, or shows them again. If any ID is unknown, it changes none of them.
 pub fn set_hidden(store: Store, ids: [Id], is_hidden: Bool) {
-  sorted_ids = Set.of(ids).keys().sorted()
-  store.change((edit manifest) => {
-    var found = Set<Id>()
-    for edit entry in manifest.entries {
-      held = held_in(store, entry, sorted_ids)
-      entry.hidden.set(held.map(((number, _)) => number), is_hidden)
-      for (_, id) in held { found.add(id) }
+  claim before Store.save(_, now) {
+    last Store.load returned was and any locate_all(_, entries, sought) returned held {
+      entries == was.entries
+        and sought == ids
+        and now.entries.size == entries.size == held.size
+        and every at, entry in entries { marks_just(entry, now.entries[at], held[at], is_hidden) }
     }
+  }
 
-    if ids.first_where(id => not found.has(id)) is some(id) { fail IdProblem.unknown(id) }
+  store.change((edit manifest) => {
+    held = locate_all(store, manifest.entries, ids)
+    spec was = manifest.entries
+    for at in 0..held.size {
+      invariant manifest.entries.size == was.size and manifest.entries[at..] == was[at..]
+      invariant every done in 0..at {
+        marks_just(was[done], manifest.entries[done], held[done], is_hidden)
+      }
+
+      mark(edit manifest.entries[at], held[at], is_hidden)
+    }
   })
 }
 
+fn mark(edit entry: Entry, held: Held, is_hidden: Bool) {
+  claim marks_just(old entry, entry, held, is_hidden)
+
+  entry.hidden.set(held.map(((number, _)) => number), is_hidden)
+}
+
+// Returns which of the pictures each segment has. It fails if one is in none of them.
+fn locate_all(store: Store, entries: [Entry], ids: [Id]) -> List<Held> {
+  claim if succeeds { result.size == entries.size }
+  claim if succeeds {
+    every id in ids {
+      any held in result {
+        any picture in held { picture.1 == id }
+      }
+    }
+  }
+
+  claim if succeeds {
+    every at, held in result {
+      any held_in(_, entry, sought) returned pictures {
+        entry == entries[at] and pictures == held and every id: Id { sought.has(id) == ids.has(id) }
+      }
+    }
+  }
+
+  sorted_ids = Set.of(ids).keys().sorted()
+  var all = List<Held>(), found = Set<Id>()
+  for entry in entries {
+    held = held_in(store, entry, sorted_ids)
+    for (_, id) in held { found.add(id) }
+    all.push(held)
+  }
+
+  if ids.first_where(id => not found.has(id)) is some(id) { fail IdProblem.unknown(id) }
+  all
+}
+
 // Returns the number and the ID of each of these pictures that's in the segment.
-fn held_in(store: Store, entry: Entry, sorted_ids: [Id]) -> List<(Number, Id)> {
+fn held_in(store: Store, entry: Entry, sorted_ids: [Id]) -> Held {
   // New IDs are usually above all the old ones, and then no map has to be read.
   start = sorted_ids.partition_point(id => id < entry.header.lowest_id)
   end = sorted_ids.partition_point(id => id <= entry.header.highest_id)

@@ -8,7 +8,7 @@ import parallel
 import ./dictionary { Dictionary }
 import ./digest { Digest }
 import ./gaps { Malformed }
-import ./manifest { Entry }
+import ./manifest { Entry, SegmentKey, keys_of, offset_of }
 import ./postings { Cursor, Number, StoredList }
 import ./ranks { NumberMap, Rank }
 import ./record_file { Damaged, Run }
@@ -17,9 +17,18 @@ import ./store { Store }
 
 pub type Joined {
   sources: List<Source>,
+  pub readonly keys: List<SegmentKey>,  // of the sources
   pub readonly pictures: Size,
   pub readonly tags: List<Text>,         // in sorted order
   pub readonly batches: List<TagRange>,  // which cover the tags, in order
+}
+  claim @sources.size == @keys.size and @pictures == offset_of(@keys, @keys.size)
+  claim every at, source in @sources { at < @keys.size and is_source(source, @keys, at) }
+
+spec fn is_source(source: Source, keys: [SegmentKey], at: Int) -> Bool {
+  source.entry.file == keys[at].file
+    and source.entry.header == keys[at].header
+    and source.offset == offset_of(keys, at)
 }
 
 // The tags from `first` up to `end`.
@@ -33,8 +42,14 @@ type Source {
 
 // A batch has about `batch_bytes` of lists, or more if it has dozens of files to open.
 pub fn Joined.open(store: Store, entries: [Entry], batch_bytes: Size = 512 * 1024) -> Joined {
+  claim if succeeds { result.keys == keys_of(entries) }
+
+  keys = keys_of(entries)
   var dictionary = Dictionary.new(), sources = List<Source>(), pictures = 0, sizes = List<Int>()
-  for entry in entries {
+  for done, entry in entries {
+    invariant sources.size == done and pictures == offset_of(keys, done)
+    invariant every at, source in sources { is_source(source, keys, at) }
+
     own = store.open_segment(entry).read_tags()
     var (places, missing) = dictionary.find_all(own.text, own.edges)
     for at in missing {
@@ -61,6 +76,7 @@ pub fn Joined.open(store: Store, entries: [Entry], batch_bytes: Size = 512 * 102
   limit = batch_bytes * max(sources.size / 16, 1)
   Joined {
     sources,
+    keys,
     pictures,
     tags,
     batches: batches_of(numbers.map(number => sizes[number]), limit),

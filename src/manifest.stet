@@ -27,3 +27,30 @@ pub data Manifest {
 pub Manifest is Bytes { is_saved = true }
 
 pub fn Manifest.files(self) -> List<Size> { @entries.map(entry => entry.file) }
+
+// Tells a segment from any other. Hiding its pictures doesn't change it.
+pub data SegmentKey { file: Size, header: Header }
+
+pub fn keys_of(entries: [Entry]) -> List<SegmentKey> {
+  entries.map(entry => SegmentKey { file: entry.file, header: entry.header })
+}
+
+// Where a segment's pictures start, with the segments end to end. A merge's claims about the lists
+// and about the hidden marks both go by this.
+pub spec fn offset_of(segments: [SegmentKey], segment: Int) -> Int {
+  require 0 <= segment <= segments.size
+  claim result >= 0
+
+  if segment == 0 {
+    0
+  } else {
+    offset_of(segments, segment - 1) + segments[segment - 1].header.pictures
+  }
+}
+
+pub proof fn offsets_ascend(segments: [SegmentKey], later: Int) {
+  require 0 <= later <= segments.size
+  claim every segment in 0..later {
+    offset_of(segments, segment) + segments[segment].header.pictures <= offset_of(segments, later)
+  }
+}

@@ -11,7 +11,7 @@ import ./digest { Digest }
 import ./found
 import ./hidden { Hidden }
 import ./joined { Joined }
-import ./manifest { Entry, Manifest }
+import ./manifest { Entry, Manifest, SegmentKey, keys_of, offset_of, offsets_ascend }
 import ./marks { Marks }
 import ./order { Order }
 import ./postings { Number }
@@ -36,7 +36,7 @@ pub data Report { segments: Size, pictures: Size, outcome: Outcome }
 // What a merge will write. It has an order only if it renumbers.
 type Choice { encoded: Encoded, digest: Digest, order: Order?, outcome: Outcome }
 
-type Prepared { sources: List<Size>, choice: Choice }
+type Prepared { sources: List<SegmentKey>, choice: Choice }
 
 // The file is in the new order exactly if that's smaller, and the saving is the real difference.
 spec fn is_report_of(outcome: Outcome, file: Encoded) -> Bool {
@@ -48,9 +48,13 @@ spec fn is_report_of(outcome: Outcome, file: Encoded) -> Bool {
 // Merges the newest segments, or else all of them. Returns none if the index is empty.
 pub fn run(store: Store, newest: Size?) -> Report? {
   // It saves one file, which is the chosen one, and reports that choice.
-  claim Store.save_segment.calls.size <= 1
+  claim if succeeds { Store.save_segment.calls.size <= 1 }
   claim if succeeds and result is some(report) {
     any Store.save_segment(_, _, saved) returned _ { is_report_of(report.outcome, saved) }
+  }
+
+  claim if succeeds and result is not none {
+    any commit(_, committed) returned _ { any prepare returned made { made == committed } }
   }
 
   prepared = try prepare(store, newest)
@@ -65,28 +69,34 @@ pub fn run(store: Store, newest: Size?) -> Report? {
 }
 
 fn prepare(store: Store, newest: Size?) -> Prepared? {
-  (sources, joined) = store.view(manifest => {
-    entries = manifest.entries.last_items(newest else manifest.entries.size)
-    (entries.map(entry => entry.file), Joined.open(store, entries))
+  // The segments that will be replaced are those that were joined, in that order.
+  claim if succeeds and result is some(prepared) {
+    any choose(_, joined, _) returned choice {
+      joined.keys == prepared.sources and choice == prepared.choice
+    }
+  }
+
+  joined = store.view(manifest => {
+    Joined.open(store, manifest.entries.last_items(newest else manifest.entries.size))
   })
 
-  if sources.is_empty() { return none }
-  Prepared { choice: choose_among(store, sources, joined), sources }
+  if joined.keys.is_empty() { return none }
+  Prepared { sources: joined.keys, choice: choose_among(store, joined) }
 }
 
 // The sources are read more than once, and another merge may remove them meanwhile.
-fn choose_among(store: Store, sources: [Size], joined: Joined) -> Choice {
+fn choose_among(store: Store, joined: Joined) -> Choice {
   choose(store, joined, propose) catch Damaged(damage) {
-    if store.view(manifest => start_of(sources, manifest)) is none { fail Overtaken {} }
+    if store.view(manifest => start_of(joined.keys, manifest)) is none { fail Overtaken {} }
     fail damage
   }
 }
 
 // Returns where the sources start among the manifest's entries, if they're all still there.
-fn start_of(sources: [Size], manifest: Manifest) -> Size? {
-  files = manifest.files()
-  start = try files.find(sources[0])
-  if files.slice(start, start + sources.size) == sources { start } else { none }
+fn start_of(sources: [SegmentKey], manifest: Manifest) -> Size? {
+  keys = keys_of(manifest.entries)
+  start = try keys.find(try sources.first())
+  if keys.slice(start, start + sources.size) == sources { start } else { none }
 }
 
 // Takes how many pictures have each tag, and each number's rank. Returns the old number for each
@@ -283,13 +293,41 @@ fn sizes(encoded: Encoded, lists: Lists) -> Sizes {
   }
 }
 
+// The sources, which were at `start`, have become one segment with the same pictures hidden. No
+// other segment has changed.
+spec fn is_merged(was: [Entry], now: [Entry], start: Int, prepared: Prepared) -> Bool {
+  end = start + prepared.sources.size
+  0 <= start < now.size
+    and end <= was.size
+    and now == was[..start] + [now[start]] + was[end..]
+    and keys_of(was[start..end]) == prepared.sources
+    and hides_the_same(was[start..end], prepared.choice.order, now[start].hidden)
+}
+
 fn commit(store: Store, take prepared: Prepared) {
+  // It goes by the manifest as it is once the lock is held, whatever was hidden meanwhile.
+  claim before Store.save(_, now) {
+    last Store.load returned was
+      and start_of(prepared.sources, was) is some(start)
+      and is_merged(was.entries, now.entries, start, prepared)
+  }
+
+  // The new entry is for the chosen file, and that has been saved and read back.
+  claim before Store.save_segment(_, _, saved) { saved == prepared.choice.encoded }
+  claim before Store.save(_, now) {
+    any joined.digest_of(_, entry) returned sum {
+      now.entries.has(entry)
+        and sum == prepared.choice.digest
+        and last Store.save_segment returned file
+        and file == entry.file
+    }
+  }
+
   edit choice = prepared.choice
   store.change((edit manifest) => {
     start = start_of(prepared.sources, manifest) else fail Overtaken {}
     end = start + prepared.sources.size
-    marks = manifest.entries[start..end].map(entry => entry.hidden.marks())
-    hidden = Hidden.of(carry_hidden(marks, choice.order.take()))
+    hidden = carry_hidden(manifest.entries[start..end], choice.order.take())
     file = store.save_segment(edit manifest, choice.encoded)
     entry = Entry { file, header: choice.encoded.header, hidden }
     choice.encoded.parts.clear()
@@ -303,35 +341,37 @@ fn commit(store: Store, take prepared: Prepared) {
   })
 }
 
-// Where a source's pictures start, with the sources end to end.
-spec fn offset_of(sources: [Marks], source: Int) -> Int {
-  sources[..source].sum(marks => marks.size)
-}
-
 spec fn new_number(order: Order?, number: Int) -> Int {
   if order is some(known) and known.new_numbers.get(number) is some(moved) { moved } else { number }
 }
 
 // Each picture is hidden under its new number exactly if it was under its old one.
-fn carry_hidden(sources: [Marks], order: Order?) -> Marks {
-  claim every source, marks in sources {
-    every number in 0..marks.size {
-      result.has(new_number(order, offset_of(sources, source) + number)) == marks.has(number)
+spec fn hides_the_same(sources: [Entry], order: Order?, hidden: Hidden) -> Bool {
+  every source, entry in sources {
+    every number in 0..entry.header.pictures {
+      hidden.has(new_number(order, offset_of(keys_of(sources), source) + number))
+        == entry.hidden.has(number)
     }
   }
+}
 
+fn carry_hidden(sources: [Entry], order: Order?) -> Hidden {
+  claim hides_the_same(sources, order, result)
+
+  spec keys = keys_of(sources)
   var joined = Marks.new(0)
   for done, next in sources {
-    invariant joined.size == offset_of(sources, done)
-
+    invariant joined.size == offset_of(keys, done)
     invariant every source in 0..done {
-      every number in 0..sources[source].size {
-        joined.has(offset_of(sources, source) + number) == sources[source].has(number)
+      every number in 0..sources[source].header.pictures {
+        joined.has(offset_of(keys, source) + number) == sources[source].hidden.has(number)
       }
     }
 
-    joined.append(next)
+    proof offsets_ascend(keys, done)
+    joined.append(next.hidden.marks())
   }
 
-  if order is some(known) { joined.renumbered(known) } else { joined }
+  proof offsets_ascend(keys, keys.size)
+  Hidden.of(if order is some(known) { joined.renumbered(known) } else { joined })
 }

@@ -141,7 +141,7 @@ test "a merge whose sources are removed as it reads them is overtaken, and not d
   store = index_of([themed([1]), themed([2])])
   joined = joined_in(store)
   _ = run(store, none)
-  expect choose_among(store, [1, 2], joined) fails Overtaken {}
+  expect choose_among(store, joined) fails Overtaken {}
 }
 
 test "what's hidden, unhidden and added during a merge survives its renumbering" {

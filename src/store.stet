@@ -95,6 +95,10 @@ pub fn Store.change<E>(self, apply: fn(edit Manifest) fails E) {
   // The old segments stay until the manifest that replaces them is safely saved.
   claim before Store.remove_unlisted(_, kept) { Store.save(_, kept) returned _ }
 
+  // It takes its turn before it reads the manifest, and only succeeds once it has saved it.
+  claim before Store.load(_) { io.Folder.lock returned _ }
+  claim if succeeds { Store.save returned _ }
+
   _lock = @folder.lock()
   var manifest = @load()
   apply(edit manifest)
