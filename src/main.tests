@@ -192,6 +192,42 @@ test "a merge reports both orders, and what it saved" with scenarios {
   })
 }
 
+// Runs a command on the index as `manifest` has it. Returns its result and the manifest it leaves.
+fn run_from(manifest: [u8], command: Str) -> (CommandResult, List<u8>) {
+  scenarios.write_file("art/manifest", manifest)
+  (run_command("art {command}"), contents("art/manifest"))
+}
+
+test "with any byte of a renumbered segment damaged, a command is right or says so" with scenarios {
+  set_time_limit(120s)
+  command = each(
+    "search theme1_0 --without cat",
+    "search --count theme1_0",
+    "search --count theme1_0 theme1_1 --without cat",
+    "hide 20 101",
+    "unhide 40",
+    "add more",
+    "add taken",
+    "stats",
+  )
+
+  with_index_worth_renumbering(() => {
+    expect output_of("merge").contains("kept the new order")
+    scenarios.write_file("taken", "101 cat\n")
+    (path, manifest) = ("art/4.segment", contents("art/manifest"))
+    (intact, right) = (contents(path), run_from(manifest, command))
+    refusal = (failure(3, "{path} is damaged or missing"), manifest)
+    expect right.0.exit_code == Int(command == "add taken")
+    for at in 0..intact.size {
+      var changed = copy intact
+      changed[at] ^= u8(1) << (at % 8)
+      scenarios.write_file(path, changed)
+      result = run_from(manifest, command)
+      expect result == refusal or result == right
+    }
+  })
+}
+
 test "whatever fails, a change is made whole or not at all" with scenarios {
   set_time_limit(120s)
   command = each("add more", "hide 20 30 101", "unhide 40 103", "merge")

@@ -54,7 +54,9 @@ pub fn run(store: Store, newest: Size?) -> Report? {
   }
 
   claim if succeeds and result is not none {
-    any commit(_, committed) returned _ { any prepare returned made { made == committed } }
+    any commit(_, committed) returned _ {
+      any prepare returned made { made == committed }
+    }
   }
 
   prepared = try prepare(store, newest)
