@@ -15,6 +15,8 @@
 
 must not panic
 
+import ./packing { is_packed, is_pending, is_written, nth }
+
 pub const capacity = 128
 
 pub type Count = Int where 0 <= it <= capacity
@@ -31,6 +33,8 @@ pub type Block {
 } where positions.size <= capacity, low_bits.size <= 8 * capacity, high_bits.size <= 8 * capacity
   claim @positions.is_empty() or @width < 64
   claim every position in @positions { position < @count }
+  claim @count * @width <= 8 * @low_bits.size
+    and @positions.size * @high_width <= 8 * @high_bits.size
 
 pub fn put(edit out: List<u8>, values: [u64]) {
   require values.size <= capacity
@@ -102,36 +106,92 @@ fn low_mask(width: Width) -> u64 {
 
 // Appends the low bits of each value.
 fn pack(edit out: List<u8>, values: [u64], width: Width) {
+  claim (old out).is_prefix_of(out) and is_packed(out[old out.size..], values, width)
+
   mask = low_mask(width)
   var pending = u64(0), pending_bits = 0
-  for value in values {
+  spec var added: List<u8> = []
+  for at, value in values {
+    invariant out == old out + added and is_written(added, values, width, 8 * added.size)
+    invariant 0 <= pending_bits < 64 and 8 * added.size + pending_bits == at * width
+    invariant is_pending(pending, values, width, 8 * added.size, at * width)
+
     low = value & mask
+    spec end = at * width + width
+    prove low == packing.low_part(value, width)
+    proof packing.value_is_pending(values, width, at)
+    proof packing.pending_joins(pending, low, values, width, 8 * added.size, at * width, end)
     pending |= low <<% pending_bits
     pending_bits += width
     if pending_bits >= 64 {
       out.put_le64(pending)
+      proof packing.pending_is_stored(
+        pending,
+        added,
+        out[old out.size..],
+        values,
+        width,
+        added.size,
+        end,
+      )
+      spec added = out[old out.size..]
       pending_bits -= 64
+      proof if pending_bits > 0 {
+        packing.pending_shifts(low, values, width, at * width, end, width - pending_bits)
+      }
+
       pending = if pending_bits == 0 { 0 } else { low >> (width - pending_bits) }
     }
   }
 
-  for shift in 0..pending_bits by 8 { out.push(u8.wrap(pending >> shift)) }
+  for byte in 0..(pending_bits + 7) / 8 {
+    invariant out.size == old out.size + added.size + byte and (old out + added).is_prefix_of(out)
+    invariant every k in 0..byte {
+      out[old out.size + added.size + k] == u8.wrap(pending >> (8 * k))
+    }
+
+    out.push(u8.wrap(pending >> (8 * byte)))
+  }
+
+  spec all = out[old out.size..]
+  proof packing.pending_is_stored(
+    pending,
+    added,
+    all,
+    values,
+    width,
+    added.size,
+    values.size * width,
+  )
+  proof packing.written_is_packed(all, values, width, values.size)
 }
 
 // Calls visit with the position and the value of each packed number.
 inline fn each_packed(packed: [u8], count: Count, width: Width, visit: fn(Int, u64)) {
   require packed.size <= 8 * capacity
+  proved require count * width <= 8 * packed.size
 
   // The spare bytes let even the last number be read by whole loads.
   var padded = [u8(0); 8 * capacity + 9]
   padded[..packed.size].copy_from(packed)
-  mask = low_mask(width)
-  for at in 0..count {
-    (byte, shift) = (at * width / 8, at * width % 8)
-    var word = padded.load_le64(byte) >> shift
-    if width > 56 and shift > 0 { word |= u64(padded[byte + 8]) <<% (64 - shift) }
-    visit(at, word & mask)
+  proof packing.ignores_the_rest(packed, padded, count, width)
+  for at in 0..count { visit(at, packed_at(padded, width, at)) }
+}
+
+inline fn packed_at(padded: [u8], width: Width, at: Count) -> u64 {
+  claim result == nth(padded, width, at)
+
+  (byte, shift) = (at * width / 8, at * width % 8)
+  loaded = padded.load_le64(byte)
+  var word = loaded >> shift
+  proof packing.load_is_word(padded, byte)
+  proof if shift + width <= 64 { packing.field_in_word(loaded, padded, byte, shift, width) }
+  if width > 56 and shift > 0 {
+    word |= u64(padded[byte + 8]) <<% (64 - shift)
+    proof packing.field_past_word(loaded, padded, byte, shift, width)
   }
+
+  word & low_mask(width)
 }
 
 fn next_byte(bytes: [u8], edit at: Int) -> u8? { (try next_bytes(bytes, edit at, 1))[0] }

@@ -4,8 +4,11 @@
 // blocks with dozens of exceptions. Such a block has a bit for each gap in place of the positions,
 // and says so by the top bit of its first byte.
 
+part proofs/gaps
+
 import masks
 import ./blocks { Count, capacity }
+import ./packing { field, is_packed, is_pending, is_word_at, is_written, nth }
 
 pub type Values = [u32; capacity]
 
@@ -62,12 +65,12 @@ pub inline fn Block.unpack(self, bytes: [u8], edit gaps: Values) {
   if @exceptions == 0 { return }
 
   (positions, highs) = (bytes[@positions_at..@lows_at], bytes[@highs_at..])
-  (width, high_width, mask) = (@width, @high_width, low_mask(@high_width))
+  (width, high_width) = (@width, @high_width)
   var bit = 0
   if not @has_bitmap {
     for position in positions {
       if position >= @count { fail Malformed {} }
-      gaps[position] |= (bits_at(highs, bit) & mask) <<% width
+      gaps[position] |= field_at(highs, bit, high_width) <<% width
       bit += high_width
     }
 
@@ -78,7 +81,7 @@ pub inline fn Block.unpack(self, bytes: [u8], edit gaps: Values) {
     var rest = positions[min(8 * half, positions.size)..].load_le64_padded()
     if rest != 0 and 64 * half + rest.bit_width() > @count { fail Malformed {} }
     while rest != 0 {
-      gaps[64 * half + rest.trailing_zeros()] |= (bits_at(highs, bit) & mask) <<% width
+      gaps[64 * half + rest.trailing_zeros()] |= field_at(highs, bit, high_width) <<% width
       bit += high_width
       rest &= rest - 1
     }
@@ -87,43 +90,89 @@ pub inline fn Block.unpack(self, bytes: [u8], edit gaps: Values) {
   if bit != @exceptions * high_width { fail Malformed {} }
 }
 
-// Returns the 32 bits from this one on, with zeros past the end.
-pub inline fn bits_at(packed: [u8], bit: Size) -> u32 {
+// Returns the `width` bits from this one on, with zeros past the end.
+pub inline fn field_at(packed: [u8], bit: Size, width: Width) -> u32 {
+  claim result == field(packed, bit, width)
+
   at = bit / 8
   word = if at + 8 <= packed.size { packed.load_le64(at) } else { last_word(packed, at) }
-  u32.wrap(word >> (bit % 8))
+  proof packing.load_is_word(packed, at)
+  proof masked_is_field(word, packed, at, bit % 8, width)
+  u32.wrap(word >> (bit % 8)) & low_mask(width)
 }
 
-fn last_word(packed: [u8], at: Size) -> u64 { packed[min(at, packed.size)..].load_le64_padded() }
+fn last_word(packed: [u8], at: Size) -> u64 {
+  claim is_word_at(result, packed, at)
+
+  packed[min(at, packed.size)..].load_le64_padded()
+}
 
 // Eight numbers fill a whole number of bytes, so they're unpacked together, as one vector.
 inline fn unpack_bits(packed: [u8], count: Count, width: Width, edit values: Values) {
-  (mask, groups) = (low_mask(width), (count + 7) / 8)
+  claim is_unpacked(packed, width, values, count)
+
+  groups = (count + 7) / 8
   if width == 0 {
     values.fill(0)
   } else if groups * width + slack > packed.size {
-    for at in 0..count { values[at] = bits_at(packed, at * width) & mask }
+    for at in 0..count { values[at] = field_at(packed, at * width, width) }
   } else if width <= 8 {
-    var shifts = [u32(0); 8], row = [u32(0); 8]
+    var shifts = [u32(0); 8]
     for k in 0..8 { shifts[k] = u32(k % 4 * width) }
     for group in 0..groups {
-      word = packed.load_le64(group * width)
-      (front, back) = (u32.wrap(word), u32.wrap(word >> (4 * width)))
-      for k in 0..8 {
-        row[k] = if k < 4 { front } else { back }
-      }
+      invariant is_unpacked(packed, width, values, 8 * group)
 
-      for k in 0..8 {
-        values[8 * group + k] = (row[k] >> Int(shifts[k] & 31)) & mask
-      }
+      unpack_narrow(packed, group, width, shifts, edit values)
     }
   } else {
     for group in 0..groups {
-      window = packed[group * width..][..slack]
-      for k in 0..8 {
-        values[8 * group + k] = u32.wrap(window.load_le64(k * width / 8) >> (k * width % 8)) & mask
-      }
+      invariant is_unpacked(packed, width, values, 8 * group)
+
+      unpack_wide(packed, group, width, edit values)
     }
+  }
+}
+
+spec fn is_unpacked(packed: [u8], width: Int, values: [u32], end: Int) -> Bool {
+  end <= values.size and every at in 0..end { values[at] == nth(packed, width, at) }
+}
+
+inline fn unpack_narrow(
+  packed: [u8],
+  group: Size,
+  width: Width,
+  shifts: [u32; 8],
+  edit values: Values,
+) {
+  proved require width <= 8 and every k in 0..8 { shifts[k] == k % 4 * width }
+  proved require is_unpacked(packed, width, values, 8 * group)
+  claim is_unpacked(packed, width, values, 8 * group + 8)
+
+  word = packed.load_le64(group * width)
+  (front, back, mask) = (u32.wrap(word), u32.wrap(word >> (4 * width)), low_mask(width))
+  var row = [u32(0); 8]
+  for k in 0..8 {
+    row[k] = if k < 4 { front } else { back }
+  }
+
+  for k in 0..8 {
+    invariant is_unpacked(packed, width, values, 8 * group + k)
+
+    proof narrow_lane(packed, group, width, k, row[k], shifts[k])
+    values[8 * group + k] = (row[k] >> Int(shifts[k] & 31)) & mask
+  }
+}
+
+inline fn unpack_wide(packed: [u8], group: Size, width: Width, edit values: Values) {
+  proved require is_unpacked(packed, width, values, 8 * group)
+  claim is_unpacked(packed, width, values, 8 * group + 8)
+
+  (window, mask) = (packed[group * width..][..slack], low_mask(width))
+  for k in 0..8 {
+    invariant is_unpacked(packed, width, values, 8 * group + k)
+
+    proof wide_lane(packed, group, width, k, window)
+    values[8 * group + k] = u32.wrap(window.load_le64(k * width / 8) >> (k * width % 8)) & mask
   }
 }
 
@@ -185,6 +234,8 @@ inline fn wider_than(widths: [u8; capacity], width: Width) -> [u64; 2] {
 
 // Appends the low bits of the first `count` values. The others have to be 0.
 pub inline fn pack(edit out: List<u8>, values: Values, count: Count, width: Width) {
+  claim (old out).is_prefix_of(out) and is_packed(out[old out.size..], values[..count], width)
+
   if width == 0 { return }
   (start, size) = (out.size, packed_size(count, width))
   out.grow_by(size + slack, 0)
@@ -194,21 +245,50 @@ pub inline fn pack(edit out: List<u8>, values: Values, count: Count, width: Widt
     pack_by<1>(edit out[start..], values, count, width)
   }
 
+  proof packing.written_is_packed(out[start..], values, width, count)
+  spec packed = out[start..][..size]
   out.truncate(start + size)
+  prove out[start..] == packed
 }
 
 // Stores `step` values at a time, which have to fit in 56 bits.
 inline fn pack_by<step>(edit packed: [u8], values: Values, count: Count, width: Width) {
+  proved require step * width <= 56
+  claim is_written(packed, values, width, count * width)
+
   mask = low_mask(width)
   var pending = u64(0), bit = 0
-  for first in 0..count by step {
+  for group in 0..(count + step - 1) / step {
+    invariant bit == step * group * width and bit >= 0 and is_written(packed, values, width, bit)
+    invariant is_pending(pending, values, width, bit - bit % 8, bit)
+
     var joined = u64(0)
-    for k in 0..step { joined |= u64(values[first + k] & mask) <<% (k * width) }
+    for k in 0..step {
+      invariant is_pending(joined, values, width, bit, bit + k * width)
+
+      proof value_joins(joined, values, width, step * group, k)
+      joined |= u64(values[step * group + k] & mask) <<% (k * width)
+    }
+
+    spec end = bit + step * width
+    spec before = packed
+    proof packing.pending_joins(pending, joined, values, width, bit - bit % 8, bit, end)
     pending |= joined <<% (bit % 8)
     packed.store_le64(bit / 8, pending)
+    proof packing.pending_is_stored(pending, before, packed, values, width, bit / 8, end)
+    proof packing.pending_shifts(
+      pending,
+      values,
+      width,
+      bit - bit % 8,
+      end,
+      8 * (end / 8 - bit / 8),
+    )
     pending >>= 8 * ((bit % 8 + step * width) / 8)
     bit += step * width
   }
+
+  prove count * width <= bit
 }
 
 pub inline fn packed_size(count: Size, width: Width) -> Size { (count * width + 7) / 8 }

@@ -68,9 +68,9 @@ pub simd fn look_up(chunk: [u8], count: Size, limit: Size, edit numbers: [u32]) 
     for edit number in numbers { number = u32.wrap(ranks[number % chunk_size]) }
   } else {
     if width > 32 or chunk.size != head_size + gaps.packed_size(count, width) { fail Malformed {} }
-    (lowest, packed, mask) = (chunk.load_le32(1), chunk[head_size..], gaps.low_mask(width))
+    (lowest, packed) = (chunk.load_le32(1), chunk[head_size..])
     for edit number in numbers {
-      rank = u64(lowest) + (gaps.bits_at(packed, Int(number % chunk_size) * width) & mask)
+      rank = u64(lowest) + gaps.field_at(packed, Int(number % chunk_size) * width, width)
       highest = max(highest, rank)
       number = u32.wrap(rank)
     }

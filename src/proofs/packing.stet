@@ -1,0 +1,195 @@
+part of packing
+
+pub proof fn same_bits(a: u64, b: u64) {
+  require every k in 0..64 { has_bit(a, k) == has_bit(b, k) }
+  claim a == b by bits
+}
+
+proof fn shifts_move_bits(word: u64, shift: Int) {
+  require 0 <= shift < 64
+  claim every k in 0..64 { has_bit(word <<% shift, k) == has_bit(word, k - shift) }
+  claim every k in 0..64 { has_bit(word >> shift, k) == has_bit(word, k + shift) }
+}
+
+proof fn low_part_has_bits(word: u64, width: Int) {
+  claim every k in 0..64 {
+    has_bit(low_part(word, width), k) == (k < width and has_bit(word, k))
+  }
+}
+
+// The word has the eight bytes from `at` on, with zeros past the end.
+pub spec fn is_word_at(word: u64, bytes: [u8], at: Int) -> Bool {
+  0 <= at and every k in 0..8 { u8.wrap(word >> (8 * k)) == byte_or_zero(bytes, at + k) }
+}
+
+pub proof fn load_is_word(bytes: [u8], at: Int) {
+  claim if 0 <= at <= bytes.size - 8 { is_word_at(bytes.load_le64(at), bytes, at) }
+}
+
+pub proof fn word_has_bits(word: u64, bytes: [u8], at: Int) {
+  require is_word_at(word, bytes, at)
+  claim every k in 0..64 { has_bit(word, k) == bit_in(bytes, 8 * at + k) } by {
+    bit_in_byte(word, k)
+  }
+}
+
+pub proof fn field_in_word(word: u64, bytes: [u8], at: Int, shift: Int, width: Int) {
+  require is_word_at(word, bytes, at), 0 <= shift < 64, shift + width <= 64
+  claim field(bytes, 8 * at + shift, width) == low_part(word >> shift, width)
+
+  word_has_bits(word, bytes, at)
+  shifts_move_bits(word, shift)
+  low_part_has_bits(word >> shift, width)
+  same_bits(field(bytes, 8 * at + shift, width), low_part(word >> shift, width))
+}
+
+pub proof fn field_in_field(bytes: [u8], bit: Int, whole: Int, shift: Int, width: Int) {
+  require 0 <= shift < 64, shift + width <= whole <= 64
+  claim field(bytes, bit + shift, width) == low_part(field(bytes, bit, whole) >> shift, width)
+
+  shifts_move_bits(field(bytes, bit, whole), shift)
+  low_part_has_bits(field(bytes, bit, whole) >> shift, width)
+  same_bits(field(bytes, bit + shift, width), low_part(field(bytes, bit, whole) >> shift, width))
+}
+
+// A field of over 56 bits may reach into a ninth byte.
+pub proof fn field_past_word(word: u64, bytes: [u8], at: Int, shift: Int, width: Int) {
+  require is_word_at(word, bytes, at), at + 8 < bytes.size, 0 < shift < 8
+  claim field(bytes, 8 * at + shift, width)
+    == low_part((word >> shift) | (u64(bytes[at + 8]) <<% (64 - shift)), width)
+
+  joined = (word >> shift) | (u64(bytes[at + 8]) <<% (64 - shift))
+  word_has_bits(word, bytes, at)
+  prove every k in 0..64 {
+    has_bit(joined, k)
+      == if k + shift < 64 {
+        has_bit(word, k + shift)
+      } else {
+        has_bit(bytes[at + 8], k + shift - 64)
+      }
+  }
+
+  prove every k in 0..64 { has_bit(joined, k) == bit_in(bytes, 8 * at + shift + k) }
+  low_part_has_bits(joined, width)
+  same_bits(field(bytes, 8 * at + shift, width), low_part(joined, width))
+}
+
+// What follows some packed numbers doesn't change them.
+pub proof fn ignores_the_rest(packed: [u8], longer: [u8], count: Int, width: Int) {
+  require packed.is_prefix_of(longer), 0 <= width, count * width <= 8 * packed.size
+  claim every at in 0..count { nth(longer, width, at) == nth(packed, width, at) } by {
+    prove at * width + width <= count * width
+    prove every bit in 0..8 * packed.size { bit_in(longer, bit) == bit_in(packed, bit) }
+    same_bits(nth(longer, width, at), nth(packed, width, at))
+  }
+}
+
+// The bit that a writer has to put at this place.
+pub spec fn bit_for(values: [u64], width: Int, bit: Int) -> Bool {
+  opaque
+  width > 0 and has_bit(values.get(bit / width) else 0, bit % width)
+}
+
+proof fn bits_for_value(values: [u64], width: Int, at: Int) {
+  require 0 <= at < values.size
+  claim every k in 0..width {
+    bit_for(values, width, at * width + k) == has_bit(values[at], k)
+  } by {
+    prove (at * width + k) / width == at
+    prove (at * width + k) % width == k
+    unfold bit_for(values, width, at * width + k)
+  }
+}
+
+// The word has the bits that go from `from` up to `end`, and then zeros.
+pub spec fn is_pending(word: u64, values: [u64], width: Int, from: Int, end: Int) -> Bool {
+  every k in 0..64 {
+    has_bit(word, k) == (from + k < end and bit_for(values, width, from + k))
+  }
+}
+
+pub spec fn is_written(bytes: [u8], values: [u64], width: Int, end: Int) -> Bool {
+  every bit in 0..end { bit_in(bytes, bit) == bit_for(values, width, bit) }
+}
+
+pub proof fn value_is_pending(values: [u64], width: Int, at: Int) {
+  require 0 <= at < values.size
+  claim is_pending(low_part(values[at], width), values, width, at * width, at * width + width)
+
+  bits_for_value(values, width, at)
+  low_part_has_bits(values[at], width)
+}
+
+pub proof fn pending_joins(
+  word: u64,
+  more: u64,
+  values: [u64],
+  width: Int,
+  from: Int,
+  middle: Int,
+  end: Int,
+) {
+  require is_pending(word, values, width, from, middle),
+    is_pending(more, values, width, middle, end)
+  require 0 <= middle - from < 64, middle <= end
+  claim is_pending(word | (more <<% (middle - from)), values, width, from, end)
+
+  moved = more <<% (middle - from)
+  shifts_move_bits(more, middle - from)
+  prove every k in 0..64 {
+    has_bit(word | moved, k) == (has_bit(word, k) or has_bit(moved, k))
+  }
+}
+
+pub proof fn pending_shifts(word: u64, values: [u64], width: Int, from: Int, end: Int, shift: Int) {
+  require is_pending(word, values, width, from, end), end - from <= 64, 0 <= shift < 64
+  claim is_pending(word >> shift, values, width, from + shift, end)
+
+  shifts_move_bits(word, shift)
+}
+
+// The bytes before `at` are as they were, and the pending word has been stored after them.
+pub proof fn pending_is_stored(
+  word: u64,
+  before: [u8],
+  bytes: [u8],
+  values: [u64],
+  width: Int,
+  at: Int,
+  end: Int,
+) {
+  require 0 <= at <= before.size, at <= bytes.size, bytes[..at] == before[..at]
+  require is_written(before, values, width, 8 * at), is_pending(word, values, width, 8 * at, end)
+  require every k in 0..8 {
+    if 8 * (at + k) < end { byte_or_zero(bytes, at + k) == u8.wrap(word >> (8 * k)) }
+  }
+
+  claim is_written(bytes, values, width, min(end, 8 * at + 64))
+
+  prove every bit in 0..8 * at { bit_in(bytes, bit) == bit_in(before, bit) }
+  prove every bit in 8 * at..min(end, 8 * at + 64) {
+    bit_in(bytes, bit) == has_bit(word, bit - 8 * at)
+  } by {
+    bit_in_byte(word, bit - 8 * at)
+  }
+}
+
+proof fn bit_in_byte(word: u64, k: Int) {
+  require 0 <= k < 64
+  claim has_bit(word, k) == has_bit(u8.wrap(word >> (8 * (k / 8))), k % 8)
+}
+
+pub proof fn written_is_packed(bytes: [u8], values: [u64], width: Int, count: Int) {
+  require 0 <= count <= values.size, 0 <= width, (count * width + 7) / 8 <= bytes.size
+  require is_written(bytes, values, width, count * width)
+  claim is_packed(bytes[..(count * width + 7) / 8], values[..count], width)
+
+  prove every at in 0..count { nth(bytes, width, at) == low_part(values[at], width) } by {
+    prove 0 <= at * width and at * width + width <= count * width
+    bits_for_value(values, width, at)
+    low_part_has_bits(values[at], width)
+    same_bits(nth(bytes, width, at), low_part(values[at], width))
+  }
+
+  ignores_the_rest(bytes[..(count * width + 7) / 8], bytes, count, width)
+}
