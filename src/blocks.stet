@@ -15,6 +15,7 @@
 
 must not panic
 
+import ./layout { Layout, fits_in, is_block, is_block_of, is_split, layout_of }
 import ./packing { is_packed, is_pending, is_written, nth }
 
 pub const capacity = 128
@@ -30,34 +31,79 @@ pub type Block {
   positions: [u8],
   low_bits: [u8],
   high_bits: [u8],
+  layout: ProofOnly<Layout>,
 } where positions.size <= capacity, low_bits.size <= 8 * capacity, high_bits.size <= 8 * capacity
   claim @positions.is_empty() or @width < 64
   claim every position in @positions { position < @count }
+  claim @layout.width == @width and @layout.high_width == @high_width and not @layout.has_bitmap
+  claim @layout.places == @positions and @layout.exceptions == @positions.size
+  claim @layout.lows == @low_bits and @layout.highs == @high_bits
   claim @count * @width <= 8 * @low_bits.size
     and @positions.size * @high_width <= 8 * @high_bits.size
 
+// The bytes start with a block of this format, which never has a bitmap.
+pub spec fn starts_block(bytes: [u8], count: Int) -> Bool {
+  is_block(bytes, count, 64) and not layout_of(bytes, count).has_bitmap
+}
+
+pub spec fn holds_just(bytes: [u8], values: [u64]) -> Bool {
+  starts_block(bytes, values.size) and is_block_of(bytes, values, 64)
+}
+
 pub fn put(edit out: List<u8>, values: [u64]) {
   require values.size <= capacity
+  claim (old out).is_prefix_of(out) and holds_just(out[old out.size..], values)
 
   (width, high_width) = best_widths(values)
+  prove every value in values { fits_in(value, width, high_width) } by {
+    layout.high_part_fits(value, width, width + high_width)
+  }
+
   var positions = [u8(0); capacity], highs = [u64(0); capacity], exceptions: Count = 0
+  spec var found: List<u32> = []
   if high_width > 0 and width < 64 {
     for at, value in values {
+      invariant exceptions <= at and is_split(values[..at], width, found, highs[..exceptions])
+      invariant every place, position in found { positions[place] == position }
+
       positions[exceptions] = u8(at)
       highs[exceptions] = value >> width
       exceptions += Int(value >> width != 0)
+      spec found = if value >> width != 0 { found + [u32(at)] } else { found }
     }
   }
 
+  prove is_split(values, width, found, highs[..exceptions])
   out.extend([u8(width), u8(exceptions)])
   if exceptions > 0 { out.push(u8(high_width)) }
   out.extend(positions[..exceptions])
+  spec lows_at = out.size
   pack(edit out, values, width)
+  spec lows = out[lows_at..]
   pack(edit out, highs[..exceptions], high_width)
+  spec block = Layout {
+    width,
+    high_width: if exceptions > 0 { high_width } else { 0 },
+    exceptions,
+    has_bitmap: false,
+    places: positions[..exceptions],
+    lows,
+    highs: out[lows_at + lows.size..],
+    size: out.size - old out.size,
+  }
+
+  prove block.positions() == found
+  proof layout.reads_back(out[old out.size..], block, values, highs[..exceptions], 64)
 }
 
 // Returns the block of `count` numbers at `at` and moves past it, or none if it's malformed.
 pub fn read(bytes: [u8], edit at: Int, count: Count) -> Block? {
+  claim if 0 <= old at <= bytes.size and starts_block(bytes[old at..], count) {
+    result is some(block)
+      and block.values() == layout.values_in(bytes[old at..], count)
+      and at == old at + layout_of(bytes[old at..], count).size
+  }
+
   width = try Width.of(try next_byte(bytes, edit at))
   exceptions = try Count.of(try next_byte(bytes, edit at))
   high_width = if exceptions == 0 { 0 } else { try Width.of(try next_byte(bytes, edit at)) }
@@ -67,13 +113,34 @@ pub fn read(bytes: [u8], edit at: Int, count: Count) -> Block? {
   if positions.any(position => position >= count) { return none }
   low_bits = try next_bytes(bytes, edit at, packed_size(count, width))
   high_bits = try next_bytes(bytes, edit at, packed_size(exceptions, high_width))
-  Block { count, width, high_width, positions, low_bits, high_bits }
+  Block {
+    count,
+    width,
+    high_width,
+    positions,
+    low_bits,
+    high_bits,
+    layout: proof_only(layout_of(bytes[old at..], count)),
+  }
+}
+
+pub spec fn Block.values(self) -> List<u64> {
+  range_list(0, @count).map(at => @layout.value(at, @layout.exceptions))
 }
 
 // Writes the block's numbers at the start of `values`.
 pub fn Block.unpack(self, edit values: [u64; capacity]) {
-  each_packed(@low_bits, @count, @width, (at, low) => { values[at] = low })
+  claim values[..@values().size] == @values()
+
+  each_packed(@low_bits, @count, @width, (at, low) => {
+    invariant every done in 0..at { values[done] == @layout.value(done, 0) }
+
+    values[at] = low
+  })
+
   each_packed(@high_bits, @positions.size, @high_width, (at, high) => {
+    invariant every place in 0..@count { values[place] == @layout.value(place, at) }
+
     values[@positions[at]] |= high <<% @width
   })
 }
@@ -81,6 +148,8 @@ pub fn Block.unpack(self, edit values: [u64; capacity]) {
 // Returns the widths of the low and the high bits that make the smallest block.
 fn best_widths(values: [u64]) -> (Width, Width) {
   require values.size <= capacity
+  claim result.0 + result.1 <= 64
+    and every value in values { value.bit_width() <= result.0 + result.1 }
 
   var counts = [u8(0); 65], widest: Width = 0
   for value in values {

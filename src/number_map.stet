@@ -12,45 +12,133 @@
 
 must not panic
 
+part proofs/number_map
+
 import leb128
-import ./blocks
+import ./blocks { capacity }
+import ./layout { layout_of, values_in }
+import ./terms { after_varint, has_varint }
 
 // The permanent name of a picture.
 pub type Id = u64
 
 pub const chunk_size = 1024
 
+pub proof fn ids_read_back(ids: [Id]) {
+  require not ids.is_empty()
+  claim decode_chunk(encode_chunk(ids), ids.size) == ids
+}
+
+pub spec fn is_chunk(bytes: [u8], count: Int) -> Bool {
+  rest = after_varint(bytes)
+  has_varint(bytes)
+    and has_varint(rest)
+    and leb128.first(bytes) + leb128.first(rest) < 1 << 64
+    and are_blocks(after_varint(rest), count)
+}
+
+spec fn are_blocks(bytes: [u8], count: Int) -> Bool {
+  decreases count
+
+  if count <= 0 { return bytes.size == 0 }
+  size = min(count, capacity)
+  blocks.starts_block(bytes, size) and are_blocks(layout.after_block(bytes, size), count - size)
+}
+
+pub spec fn ids_in(bytes: [u8], count: Int) -> List<Id> {
+  (lowest, rest) = (leb128.first(bytes), after_varint(bytes))
+  steps = steps_in(after_varint(rest), count)
+  range_list(0, count).map(at => id_after(steps, at + 1, lowest, lowest +% leb128.first(rest)))
+}
+
+spec fn steps_in(bytes: [u8], count: Int) -> List<u64> {
+  decreases count
+  claim result.size == max(count, 0)
+
+  if count <= 0 { return [] }
+  size = min(count, capacity)
+  values_in(bytes, size) + steps_in(layout.after_block(bytes, size), count - size)
+}
+
+spec fn id_after(steps: [u64], taken: Int, lowest: Id, highest: Id) -> Id {
+  decreases taken
+
+  if taken <= 0 or taken > steps.size { return highest }
+  take_step(id_after(steps, taken - 1, lowest, highest), steps[taken - 1], lowest, highest)
+}
+
 pub fn encode_chunk(ids: [Id]) -> List<u8> {
-  var out = List<u8>(), steps = [u64(0); blocks.capacity]
+  claim if not ids.is_empty() {
+    is_chunk(result, ids.size) and ids_in(result, ids.size) == ids
+  }
+
+  var out = List<u8>(), steps = [u64(0); capacity]
   (some(lowest), some(highest)) = (ids.min(), ids.max()) else return out
   leb128.put(edit out, lowest)
   leb128.put(edit out, highest -% lowest)
 
-  var previous = highest
-  for start in 0..ids.size by blocks.capacity {
-    block = ids[start..min(start + blocks.capacity, ids.size)]
+  spec head = out
+  spec var body: List<u8> = []
+  var previous = highest, start = 0
+  while start < ids.size {
+    invariant 0 <= start <= ids.size and (start % capacity == 0 or start == ids.size)
+    invariant previous == if start == 0 { highest } else { ids[start - 1] }
+    invariant out == head + body and are_blocks(body, start)
+    invariant are_steps(steps_in(body, start), ids, lowest, highest)
+
+    block = ids[start..min(start + capacity, ids.size)]
     for at, id in block {
+      invariant previous == if start + at == 0 { highest } else { ids[start + at - 1] }
+      invariant are_steps(steps_in(body, start) + steps[..at], ids, lowest, highest)
+
       steps[at] = step_between(previous, id, lowest, highest)
       previous = id
     }
 
     blocks.put(edit out, steps[..block.size])
+    spec added = out[head.size + body.size..]
+    proof block_is_added(body, start, added, steps[..block.size])
+    spec body = body + added
+    start += block.size
   }
 
+  proof chunk_reads_back(out, body, ids, lowest, highest)
   out
 }
 
 // Returns none if the bytes aren't a chunk of `count` IDs.
 pub fn decode_chunk(bytes: [u8], count: Size) -> List<Id>? {
-  var at = 0, ids = List<Id>(), steps = [u64(0); blocks.capacity]
+  claim if is_chunk(bytes, count) { result == ids_in(bytes, count) }
+
+  var at = 0, ids = List<Id>(), steps = [u64(0); capacity]
   lowest = try leb128.read(bytes, edit at)
   highest = try lowest.checked_add(try leb128.read(bytes, edit at))
 
+  spec all = steps_in(bytes[at..], count)
+  prove bytes[at..] == after_varint(after_varint(bytes))
   var previous = highest
-  for start in 0..count by blocks.capacity {
-    size = min(blocks.capacity, count - start)
+  while ids.size < count {
+    invariant ids.size <= count
+    invariant if is_chunk(bytes, count) {
+      0 <= at <= bytes.size
+        and are_blocks(bytes[at..], count - ids.size)
+        and steps_in(bytes[at..], count - ids.size) == all[ids.size..]
+        and is_walked(ids, previous, all, lowest, highest)
+    }
+
+    size = min(capacity, count - ids.size)
+    spec (start, block_at) = (ids.size, at)
     (try blocks.read(bytes, edit at, size)).unpack(edit steps)
-    for step in steps[..size] {
+    prove if is_chunk(bytes, count) { bytes[at..] == layout.after_block(bytes[block_at..], size) }
+    prove if is_chunk(bytes, count) {
+      all[start..] == steps[..size] + steps_in(bytes[at..], count - start - size)
+    }
+
+    for done, step in steps[..size] {
+      invariant ids.size == start + done
+      invariant if is_chunk(bytes, count) { is_walked(ids, previous, all, lowest, highest) }
+
+      prove if is_chunk(bytes, count) { all[start + done] == step }
       previous = take_step(previous, step, lowest, highest)
       ids.push(previous)
     }

@@ -1,5 +1,7 @@
 // Terms and lemmas that the claims of several modules share. None of this is compiled.
 
+import leb128
+
 // The numbers are in ascending order, and none is repeated.
 pub spec fn ascends(list: [u32]) -> Bool {
   every later in 0..list.size {
@@ -75,4 +77,14 @@ pub proof fn size_counts_members(list: [u32], end: Int) {
   rest = if is_in(list, end - 1) { list[..list.size - 1] } else { list }
   size_counts_members(rest, end - 1)
   count_same(range_list(0, end - 1), number => is_in(list, number), number => is_in(rest, number))
+}
+
+pub spec fn has_varint(bytes: [u8]) -> Bool { leb128.end(bytes, 0) > 0 }
+pub spec fn after_varint(bytes: [u8]) -> List<u8> { bytes[leb128.end(bytes, 0)..] }
+
+pub proof fn varint_reads_back(bytes: [u8], number: u64, rest: [u8]) {
+  require bytes == leb128.encoding(number) + rest
+  claim has_varint(bytes) and leb128.first(bytes) == number and after_varint(bytes) == rest
+
+  leb128.reads_back(bytes, number)
 }
