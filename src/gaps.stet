@@ -8,7 +8,9 @@ part proofs/gaps
 
 import masks
 import ./blocks { Count, capacity }
+import ./layout { Layout, fits_in, is_block, is_block_of, is_split, layout_of, values_in }
 import ./packing { field, is_packed, is_pending, is_word_at, is_written, nth }
+import ./terms { set_in_word }
 
 pub type Values = [u32; capacity]
 
@@ -35,8 +37,36 @@ pub type Block {
   pub readonly end: Size,
 }
 
+spec fn Block.start(self) -> Int { @positions_at - 2 - Int(@exceptions > 0) }
+
+spec fn Block.own(self, bytes: [u8]) -> List<u8> { bytes.slice(@start(), bytes.size) else [] }
+
+spec fn Block.layout(self, bytes: [u8]) -> Layout { layout_of(@own(bytes), @count) }
+
+// The bytes have a well-formed block where this says.
+pub spec fn Block.is_in(self, bytes: [u8]) -> Bool {
+  found = @layout(bytes)
+  is_block(@own(bytes), @count, 32)
+    and found.width == @width
+    and found.high_width == @high_width
+    and found.exceptions == @exceptions
+    and found.has_bitmap == @has_bitmap
+    and @lows_at == @positions_at + found.places.size
+    and @highs_at == @lows_at + found.lows.size
+}
+
+pub spec fn Block.values(self, bytes: [u8]) -> List<u64> { values_in(@own(bytes), @count) }
+
 // Finds the block of `count` gaps that starts at `at`.
 pub inline fn Block.at(bytes: [u8], at: Size, count: Count) -> Block {
+  claim if at <= bytes.size and is_block(bytes[at..], count, 32) {
+    succeeds
+      and result.is_in(bytes)
+      and result.values(bytes) == values_in(bytes[at..], count)
+      and result.end <= bytes.size
+      and bytes[result.end..] == layout.after_block(bytes[at..], count)
+  }
+
   if at + 2 > bytes.size { fail Malformed {} }
   width = Width.of(bytes[at] % bitmap_flag) else fail Malformed {}
   exceptions = Count.of(bytes[at + 1]) else fail Malformed {}
@@ -61,33 +91,73 @@ pub fn Block.widest(self) -> Int { @width + @high_width }
 
 // Writes the block's gaps at the start of `gaps`. What follows them is unspecified.
 pub inline fn Block.unpack(self, bytes: [u8], edit gaps: Values) {
+  claim if @is_in(bytes) {
+    succeeds and every at, gap in @values(bytes) { gaps[at] == gap }
+  }
+
+  proof if @is_in(bytes) { parts_are_found(self, bytes) }
   unpack_bits(bytes[@lows_at..], @count, @width, edit gaps)
   if @exceptions == 0 { return }
 
   (positions, highs) = (bytes[@positions_at..@lows_at], bytes[@highs_at..])
-  (width, high_width) = (@width, @high_width)
   var bit = 0
+  spec block = @layout(bytes)
   if not @has_bitmap {
-    for position in positions {
+    for done, position in positions {
+      invariant bit == done * @high_width
+      invariant if @is_in(bytes) { is_patched(gaps, block, @count, done) }
+
       if position >= @count { fail Malformed {} }
-      gaps[position] |= field_at(highs, bit, high_width) <<% width
-      bit += high_width
+      high = field_at(highs, bit, @high_width)
+      proof if @is_in(bytes) { patch_applies(gaps, block, @count, done, high) }
+      gaps[position] |= high <<% @width
+      bit += @high_width
     }
 
     return
   }
 
+  spec (low_half, high_half) = (field(positions, 0, 64), field(positions, 64, 64))
+  spec var done = 0
   for half in 0..2 {
+    invariant bit == done * @high_width and done >= 0
+    invariant if @is_in(bytes) {
+      is_patched(gaps, block, @count, done)
+        and done <= @exceptions
+        and block.positions()[done..] == set_from(low_half, high_half, half)
+    }
+
     var rest = positions[min(8 * half, positions.size)..].load_le64_padded()
+    proof word_is_field(rest, positions, half)
+    prove if rest != 0 { has_bit(rest, rest.bit_width() - 1) }
+    prove if @is_in(bytes) {
+      every position in set_in_word(rest, 64 * half) { position < @count }
+    }
+
     if rest != 0 and 64 * half + rest.bit_width() > @count { fail Malformed {} }
     while rest != 0 {
-      gaps[64 * half + rest.trailing_zeros()] |= field_at(highs, bit, high_width) <<% width
-      bit += high_width
+      invariant bit == done * @high_width and done >= 0
+      invariant if @is_in(bytes) {
+        is_patched(gaps, block, @count, done)
+          and done <= @exceptions
+          and block.positions()[done..]
+            == set_in_word(rest, 64 * half) + set_from(low_half, high_half, half + 1)
+      }
+
+      high = field_at(highs, bit, @high_width)
+      proof if @is_in(bytes) {
+        prove done < @exceptions and block.positions()[done] == 64 * half + rest.trailing_zeros()
+        patch_applies(gaps, block, @count, done, high)
+      }
+
+      gaps[64 * half + rest.trailing_zeros()] |= high <<% @width
+      bit += @high_width
       rest &= rest - 1
+      spec done += 1
     }
   }
 
-  if bit != @exceptions * high_width { fail Malformed {} }
+  if bit != @exceptions * @high_width { fail Malformed {} }
 }
 
 // Returns the `width` bits from this one on, with zeros past the end.
@@ -178,42 +248,117 @@ inline fn unpack_wide(packed: [u8], group: Size, width: Width, edit values: Valu
 
 // Appends a block of the first `count` gaps. The others have to be 0.
 pub inline fn put(edit out: List<u8>, gaps: Values, count: Count) {
+  claim (old out).is_prefix_of(out) and is_block_of(out[old out.size..], gaps[..count], 32)
+
+  (width, high_width, bitmap) = choose_widths(gaps, count)
+  var positions = [u8(0); capacity], highs = [u32(0); capacity]
+  exceptions = list_exceptions(gaps, count, width, bitmap, edit positions, edit highs)
+  spec found = set_from(bitmap[0], bitmap[1], 0)
+
+  has_bitmap = exceptions > packed_size(count, 1)
+  out.extend([u8(width + bitmap_flag * Int(has_bitmap)), u8(exceptions)])
+  if exceptions > 0 { out.push(u8(high_width)) }
+  spec places_at = out.size
+  if has_bitmap { put_bitmap(edit out, bitmap, count) } else { out.extend(positions[..exceptions]) }
+  spec places = out[places_at..]
+  pack(edit out, gaps, count, width)
+  spec lows = out[places_at + places.size..]
+  pack(edit out, highs, exceptions, high_width)
+  spec block = Layout {
+    width,
+    high_width: if exceptions > 0 { high_width } else { 0 },
+    exceptions,
+    has_bitmap,
+    places,
+    lows,
+    highs: out[places_at + places.size + lows.size..],
+    size: out.size - old out.size,
+  }
+
+  prove block.positions() == found
+  proof layout.reads_back(out[old out.size..], block, gaps[..count], highs[..exceptions], 32)
+}
+
+// Returns the widths of the low and the high bits, and which gaps have high ones.
+inline fn choose_widths(gaps: Values, count: Count) -> (Width, Width, [u64; 2]) {
+  claim result.0 + result.1 <= 32 and every gap in gaps { fits_in(gap, result.0, result.1) }
+  claim marks_wide_gaps(result.2, gaps, count, result.0)
+
   var widths = [u8(0); capacity], all_bits = u32(0)
-  for gap in gaps { all_bits |= gap }
+  for at, gap in gaps {
+    invariant every done in 0..at { gaps[done] <= all_bits }
+
+    all_bits |= gap
+  }
+
   for at in 0..count { widths[at] = u8(u64(gaps[at]).bit_width()) }
   widest = Width(u64(all_bits).bit_width())
   width = best_width(widths, widest, count)
-  bitmap = wider_than(widths, width)
+  prove every gap in gaps { fits_in(gap, width, widest - width) } by {
+    layout.high_part_fits(gap, width, widest)
+  }
 
-  var positions = [u8(0); capacity], highs = [u32(0); capacity], exceptions: Count = 0
+  (width, widest - width, wider_than(widths, width))
+}
+
+// Writes each exception's position and its high bits, and returns how many there are.
+inline fn list_exceptions(
+  gaps: Values,
+  _count: Count,
+  width: Width,
+  bitmap: [u64; 2],
+  edit positions: [u8; capacity],
+  edit highs: Values,
+) -> Count {
+  spec all = set_from(bitmap[0], bitmap[1], 0)
+  proved require marks_wide_gaps(bitmap, gaps, _count, width)
+  claim is_split(gaps[.._count], width, all, highs[..result])
+  claim every at, position in all { positions[at] == position }
+
+  var exceptions: Count = 0
   for half in 0..2 {
+    invariant exceptions <= all.size and all[exceptions..] == set_from(bitmap[0], bitmap[1], half)
+    invariant are_listed(all[..exceptions], gaps, width, positions, highs)
+
     var rest = bitmap[half]
     while rest != 0 {
+      invariant exceptions <= all.size
+        and all[exceptions..]
+          == set_in_word(rest, 64 * half) + set_from(bitmap[0], bitmap[1], half + 1)
+      invariant are_listed(all[..exceptions], gaps, width, positions, highs)
+
       at = 64 * half + rest.trailing_zeros()
+      prove exceptions < all.size and all[exceptions] == at
       (positions[exceptions], highs[exceptions]) = (u8(at), u32.wrap(u64(gaps[at]) >> width))
       exceptions += 1
       rest &= rest - 1
     }
   }
 
-  has_bitmap = exceptions > packed_size(count, 1)
-  out.extend([u8(width + bitmap_flag * Int(has_bitmap)), u8(exceptions)])
-  if exceptions > 0 { out.push(u8(widest - width)) }
-  if has_bitmap {
-    end = out.size + packed_size(count, 1)
-    for half in bitmap { out.put_le64(half) }
-    out.truncate(end)
-  } else {
-    out.extend(positions[..exceptions])
-  }
+  proof bitmap_lists_wide_gaps(bitmap, gaps, _count, width)
+  exceptions
+}
 
-  pack(edit out, gaps, count, width)
-  pack(edit out, highs, exceptions, widest - width)
+inline fn put_bitmap(edit out: List<u8>, bitmap: [u64; 2], count: Count) {
+  proved require every at in count..capacity { not has_bit(bitmap[at / 64], at % 64) }
+  claim (old out).is_prefix_of(out) and out.size == old out.size + packed_size(count, 1)
+  claim every half in 0..2 { field(out[old out.size..], 64 * half, 64) == bitmap[half] }
+
+  end = out.size + packed_size(count, 1)
+  out.put_le64(bitmap[0])
+  out.put_le64(bitmap[1])
+  spec whole = out[old out.size..]
+  proof bitmap_reads_back(bitmap, whole, count, 0)
+  proof bitmap_reads_back(bitmap, whole, count, 1)
+  out.truncate(end)
+  prove out[old out.size..] == whole[..packed_size(count, 1)]
 }
 
 // Returns the width of the low bits that makes the smallest block. An exception counts as one bit
 // more than it takes, since it's slower to unpack.
 inline fn best_width(widths: [u8; capacity], widest: Width, count: Count) -> Width {
+  claim result <= widest
+
   var best: Width = widest, best_bits = count * widest
   for width in reverse 0..widest {
     bitmap = wider_than(widths, width)

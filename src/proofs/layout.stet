@@ -17,7 +17,7 @@ pub spec fn Layout.head(self) -> List<u8> {
 
 // A writer has split the values into their low bits, and the high bits of those at `positions`.
 pub spec fn is_split(values: [u64], width: Int, positions: [u32], highs: [u64]) -> Bool {
-  positions.size == highs.size <= values.size
+  positions.size == highs.size
     and (every at, position in positions {
       position < values.size and highs[at] == high_part(values[position], width)
     })
@@ -28,6 +28,7 @@ pub proof fn reads_back(bytes: [u8], block: Layout, values: [u64], highs: [u64],
   require bytes == block.head() + block.places + block.lows + block.highs, block.size == bytes.size
   require 0 <= block.width, 0 <= block.high_width, block.width + block.high_width <= bits <= 64
   require values.size <= 128,
+    highs.size <= 128,
     block.exceptions == highs.size,
     (block.high_width > 0) == (highs.size > 0)
   require block.places.size == if block.has_bitmap { (values.size + 7) / 8 } else { highs.size }
