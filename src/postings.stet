@@ -7,9 +7,13 @@
 //
 // The varint lets an intersection skip a block without unpacking it.
 
+part proofs/postings
+
 import leb128
 import ./blocks { Count, capacity }
 import ./gaps { Malformed, Values }
+import ./layout { after_block, is_block, values_in }
+import ./terms { after_varint, ascends, has_varint }
 
 // A picture's place in its segment. A merge changes it, so it's never shown to a user.
 pub type Number = u32
@@ -31,29 +35,156 @@ pub type Cursor {
   next: Size = 0,  // the first number that the next block could have
 }
 
+// The bytes are a well-formed list, of numbers below `pictures`.
+pub spec fn is_list(bytes: [u8], pictures: Int) -> Bool {
+  has_varint(bytes)
+    and are_spans(after_varint(bytes), leb128.first(bytes), 0)
+    and every number in numbers_in(bytes) { number < pictures }
+}
+
+pub spec fn numbers_in(bytes: [u8]) -> List<Number> {
+  spans_in(after_varint(bytes), leb128.first(bytes), 0)
+}
+
+spec fn are_spans(bytes: [u8], count: Int, next: Int) -> Bool {
+  decreases count
+  claim if result { count <= capacity * bytes.size }
+
+  if count <= 0 { return bytes.size == 0 }
+  size = min(count, capacity)
+  is_span(bytes, size, next)
+    and are_spans(after_span(bytes, size), count - size, last_in(bytes, next) + 1)
+}
+
+spec fn spans_in(bytes: [u8], count: Int, next: Int) -> List<Number> {
+  decreases count
+  claim result.size == max(count, 0)
+
+  if count <= 0 { return [] }
+  size = min(count, capacity)
+  span_in(bytes, size, next)
+    + spans_in(after_span(bytes, size), count - size, last_in(bytes, next) + 1)
+}
+
+spec fn is_span(bytes: [u8], count: Int, next: Int) -> Bool {
+  0 <= next
+    and has_varint(bytes)
+    and is_block(after_varint(bytes), count - 1, 32)
+    and after_gaps(values_in(after_varint(bytes), count - 1), next, count - 1)
+      <= last_in(bytes, next)
+      < 1 << 32
+}
+
+spec fn span_in(bytes: [u8], count: Int, next: Int) -> List<Number> {
+  added_up(values_in(after_varint(bytes), count - 1), next, last_in(bytes, next))
+}
+
+spec fn last_in(bytes: [u8], next: Int) -> Int { next + leb128.first(bytes) }
+
+spec fn after_span(bytes: [u8], count: Int) -> List<u8> {
+  after_block(after_varint(bytes), count - 1)
+}
+
+spec fn added_up(values: [u64], first: Int, last: Int) -> List<Number> {
+  range_list(0, values.size).map(at => as_number(after_gaps(values, first, at + 1) - 1))
+    + [as_number(last)]
+}
+
+// The first number that could come after this many gaps, and their numbers.
+spec fn after_gaps(values: [u64], first: Int, count: Int) -> Int {
+  decreases count
+
+  if count <= 0 or count > values.size {
+    first
+  } else {
+    after_gaps(values, first, count - 1) + values[count - 1] + 1
+  }
+}
+
+spec fn as_number(number: Int) -> Number {
+  if 0 <= number < 1 << 32 { Number(number) } else { 0 }
+}
+
+pub proof fn list_ascends(bytes: [u8], pictures: Int) {
+  require is_list(bytes, pictures), 0 <= pictures
+  claim ascends(numbers_in(bytes)) and numbers_in(bytes).size <= pictures
+
+  spans_ascend(after_varint(bytes), leb128.first(bytes), 0)
+  terms.size_counts_members(numbers_in(bytes), pictures)
+}
+
 pub simd fn put(edit out: List<u8>, numbers: [Number]) {
+  claim (old out).is_prefix_of(out)
+  claim is_list(out[old out.size..], 1 << 32) and numbers_in(out[old out.size..]) == numbers
+
   leb128.put(edit out, u64(numbers.size))
-  var next = 0
-  for start in 0..numbers.size by capacity {
+  spec head = out
+  spec var body: List<u8> = []
+  var start = 0, next = 0
+  while start < numbers.size {
+    invariant 0 <= start <= numbers.size and (start % capacity == 0 or start == numbers.size)
+    invariant out == head + body and next == next_after(numbers[..start], 0)
+    invariant are_spans(body, start, 0) and spans_in(body, start, 0) == numbers[..start]
+
     block = numbers[start..min(start + capacity, numbers.size)]
-    (count, last) = (block.size - 1, block[block.size - 1])
-    var values = [u32(0); capacity], disorder = u32(block[0] < next)
-    values[0] = u32.wrap(block[0] - next)
-    for at in 1..block.size {
-      values[at] = block[at] -% block[at - 1] -% 1
-      disorder |= u32(block[at] <= block[at - 1])
+    put_span(edit out, block, next)
+    spec added = out[head.size + body.size..]
+    proof span_is_added(body, start, 0, added, block)
+    spec body = body + added
+    (start, next) = (start + block.size, Int(block[block.size - 1]) + 1)
+  }
+
+  proof terms.varint_reads_back(out[old out.size..], u64(numbers.size), body)
+}
+
+inline fn put_span(edit out: List<u8>, block: [Number], next: Size) {
+  require 0 < block.size <= capacity
+  claim (old out).is_prefix_of(out) and is_span_of(out[old out.size..], block, next)
+
+  (count, last) = (block.size - 1, block[block.size - 1])
+  var values = [u32(0); capacity], disorder = u32(block[0] < next)
+  values[0] = u32.wrap(block[0] - next)
+  for at in 1..block.size {
+    invariant values[0] == u32.wrap(block[0] - next)
+    invariant every done in 1..at { values[done] == block[done] -% block[done - 1] -% 1 }
+    invariant if disorder == 0 {
+      next <= block[0] and every done in 1..at { block[done - 1] < block[done] }
     }
 
-    if disorder != 0 { panic("a posting list is in ascending order") }
-    values[count] = 0
-    leb128.put(edit out, u64(last - next))
-    gaps.put(edit out, values, count)
-    next = Int(last) + 1
+    values[at] = block[at] -% block[at - 1] -% 1
+    disorder |= u32(block[at] <= block[at - 1])
   }
+
+  if disorder != 0 { panic("a posting list is in ascending order") }
+  values[count] = 0
+  leb128.put(edit out, u64(last - next))
+  spec gaps_at = out.size
+  gaps.put(edit out, values, count)
+  proof terms.neighbors_ascend(block)
+  proof span_reads_back(out[old out.size..], out[gaps_at..], values[..count], block, next)
+}
+
+// The blocks to come are well formed.
+pub spec fn Cursor.is_valid(self) -> Bool {
+  @at <= @bytes.size
+    and are_spans(@bytes[@at..], @left, @next)
+    and every number in @remaining() { number < @picture_count }
+}
+
+// The numbers in the blocks to come.
+pub spec fn Cursor.remaining(self) -> List<Number> {
+  spans_in(@bytes[min(@at, @bytes.size)..], @left, @next)
 }
 
 // The list may only have numbers below `picture_count`. Each block is checked as it's reached.
 pub fn Cursor.of(bytes: [u8], picture_count: Size) -> Cursor {
+  claim if is_list(bytes, picture_count) {
+    succeeds and result.is_valid() and result.remaining() == numbers_in(bytes)
+  }
+
+  claim if succeeds { result.count == numbers_in(bytes).size }
+
+  proof if is_list(bytes, picture_count) { list_ascends(bytes, picture_count) }
   var at = 0
   count = leb128.read(bytes, edit at) else fail Malformed {}
 
@@ -68,6 +199,17 @@ pub fn Work.add(edit self, cursor: Cursor) {
 }
 
 inline fn Cursor.next_span(edit self) -> Span? {
+  spec before = (old self).remaining()
+  claim @bytes == old @bytes
+  claim if (old self).is_valid() {
+    succeeds and @is_valid() and match result {
+      some(span) => span.is_in(@bytes)
+        and span.count == min(before.size, capacity)
+        and before == span.numbers(@bytes) + @remaining()
+      none => before == [] and @remaining() == []
+    }
+  }
+
   if @left == 0 {
     if @at != @bytes.size { fail Malformed {} }
     return none
@@ -77,13 +219,25 @@ inline fn Cursor.next_span(edit self) -> Span? {
   reach = leb128.read(@bytes, edit at) else fail Malformed {}
   if reach >= @picture_count - @next { fail Malformed {} }
   (first, last, count) = (Number(@next), Number(@next + Int(reach)), min(@left, capacity))
+  prove @bytes[at..] == after_varint(@bytes[@at..])
   block = gaps.Block.at(@bytes, at, count - 1)
   (@at, @left, @next) = (block.end, @left - count, Int(last) + 1)
   Span { first, last, count, gaps: block }
 }
 
 pub fn Cursor.skip_blocks(edit self, count: Size) {
-  for _ in 0..count { _ = @next_span() }
+  spec before = (old self).remaining()
+  claim if (old self).is_valid() {
+    succeeds and @is_valid() and @remaining() == before[min(count * capacity, before.size)..]
+  }
+
+  for _done in 0..count {
+    invariant if (old self).is_valid() {
+      @is_valid() and @remaining() == before[min(_done * capacity, before.size)..]
+    }
+
+    _ = @next_span()
+  }
 }
 
 // Passes over the blocks that end before this number.
@@ -100,18 +254,27 @@ pub fn Cursor.skip_to(edit self, number: Int) {
 
 // Writes the span's numbers at the start of `numbers`. What follows them is unspecified.
 inline fn Cursor.unpack(edit self, span: Span, edit numbers: Values) {
+  claim @bytes == old @bytes
+    and @is_valid() == (old self).is_valid()
+    and @remaining() == (old self).remaining()
+  claim if span.is_in(@bytes) { succeeds and numbers[..span.count] == span.numbers(@bytes) }
+
   span.gaps.unpack(@bytes, edit numbers)
+  spec unpacked = numbers
   count = span.count - 1
   room = Int(span.last) - span.first - count  // what the gaps can add up to
   if span.gaps.widest() <= 24 {
     add_up(edit numbers, count, span.first)
+    proof if span.is_in(@bytes) { nothing_wraps(span, @bytes, unpacked, numbers) }
     if count > 0 and numbers[count - 1] -% span.first >= span.last - span.first {
       fail Malformed {}
     }
   } else {
     // Wider gaps could wrap all the way round.
+    proof if span.is_in(@bytes) { gaps_have_room(span, @bytes, unpacked) }
     if numbers[..count].sum(gap => Int(gap)) > room { fail Malformed {} }
     add_up(edit numbers, count, span.first)
+    proof if span.is_in(@bytes) { nothing_wraps(span, @bytes, unpacked, numbers) }
   }
 
   numbers[count] = span.last
@@ -120,14 +283,28 @@ inline fn Cursor.unpack(edit self, span: Span, edit numbers: Values) {
 
 // Turns gaps into numbers, sixteen at a time.
 inline fn add_up(edit numbers: Values, count: Count, first: Number) {
+  claim is_added_up(old numbers, numbers, first, count)
+
   var before = [first -% 1; 16]
   for group in 0..(count + 15) / 16 {
+    invariant is_added_up(old numbers, numbers, first, 16 * group)
+    invariant every at in 16 * group..capacity { numbers[at] == (old numbers)[at] }
+    invariant every each in before {
+      each == if group == 0 { first -% 1 } else { numbers[16 * group - 1] }
+    }
+
     var row = [u32(0); 16]
     for k in 0..16 { row[k] = numbers[16 * group + k] +% 1 }
-    row = plus_earlier<8>(plus_earlier<4>(plus_earlier<2>(plus_earlier<1>(row))))
+    row = running_sums(row)
     for k in 0..16 { numbers[16 * group + k] = before[k] +% row[k] }
     for k in 0..16 { before[k] +%= row[15] }
   }
+}
+
+inline fn running_sums(row: [u32; 16]) -> [u32; 16] {
+  claim result[0] == row[0] and every k in 1..16 { result[k] == result[k - 1] +% row[k] }
+
+  plus_earlier<8>(plus_earlier<4>(plus_earlier<2>(plus_earlier<1>(row))))
 }
 
 inline fn plus_earlier<distance>(row: [u32; 16]) -> [u32; 16] {
@@ -141,8 +318,29 @@ inline fn plus_earlier<distance>(row: [u32; 16]) -> [u32; 16] {
 
 // Unpacks as many of the next blocks as fit in `numbers`, and returns how many numbers they had.
 pub simd fn Cursor.read(edit self, edit numbers: [Number]) -> Size {
+  spec before = (old self).remaining()
+  claim if succeeds { result <= numbers.size }
+  claim if (old self).is_valid() {
+    succeeds
+      and @is_valid()
+      and before == numbers[..result] + @remaining()
+      and result
+        == if before.size <= numbers.size {
+          before.size
+        } else {
+          numbers.size - numbers.size % capacity
+        }
+  }
+
   var size = 0, values = [u32(0); capacity]
   while min(@left, capacity) <= numbers.size - size {
+    invariant 0 <= size <= numbers.size
+    invariant if (old self).is_valid() {
+      @is_valid()
+        and before == numbers[..size] + @remaining()
+        and (size % capacity == 0 or @left == 0)
+    }
+
     span = @next_span() else break
     @unpack(span, edit values)
     numbers[size..size + span.count].copy_from(values[..span.count])
@@ -155,9 +353,14 @@ pub simd fn Cursor.read(edit self, edit numbers: [Number]) -> Size {
 // A tag's list in one of several segments that are being joined, whose numbers start at `offset`.
 pub data StoredList { tag: Size, offset: Size, pictures: Size, bytes: [u8] }
 
+pub spec fn StoredList.numbers(self) -> List<Number> {
+  numbers_in(@bytes).map(number => as_number(@offset + number))
+}
+
 // Adds every number in the list, with its offset, to the end of `numbers`.
 pub simd fn StoredList.append_to(self, edit numbers: List<Number>) {
   require @offset + max(@pictures, 1) <= 1 << 32
+  claim if is_list(@bytes, @pictures) { succeeds and numbers == old numbers + @numbers() }
 
   var cursor = Cursor.of(@bytes, @pictures)
   (start, offset) = (numbers.size, Number(@offset))
@@ -166,6 +369,17 @@ pub simd fn StoredList.append_to(self, edit numbers: List<Number>) {
   if offset > 0 {
     for edit number in numbers[start..] { number +%= offset }  // The cursor has checked its range.
   }
+}
+
+// Nothing calls this. It's here for its claim, that a list decodes to what was encoded.
+pub fn read_back(numbers: [Number], pictures: Size) -> List<Number> {
+  require numbers.all(number => number < pictures), pictures <= 1 << 32
+  claim succeeds and result == numbers
+
+  var bytes = List<u8>(), decoded = List<Number>()
+  put(edit bytes, numbers)
+  StoredList { tag: 0, offset: 0, pictures, bytes }.append_to(edit decoded)
+  decoded
 }
 
 // A filter looks up this many neighboring numbers at once.

@@ -88,3 +88,22 @@ pub proof fn varint_reads_back(bytes: [u8], number: u64, rest: [u8]) {
 
   leb128.reads_back(bytes, number)
 }
+
+pub proof fn varint_ignores_the_rest(bytes: [u8], rest: [u8]) {
+  require has_varint(bytes)
+  claim has_varint(bytes + rest) and leb128.first(bytes + rest) == leb128.first(bytes)
+  claim after_varint(bytes + rest) == after_varint(bytes) + rest
+
+  ends_alike(bytes, rest, 0)
+  prove every size in 0..bytes.size + 1 {
+    leb128.value(bytes + rest, size) == leb128.value(bytes, size)
+  }
+}
+
+proof fn ends_alike(bytes: [u8], rest: [u8], at: Int) {
+  require leb128.end(bytes, at) > 0
+  decreases 10 - at
+  claim leb128.end(bytes + rest, at) == leb128.end(bytes, at)
+
+  if bytes[at] >= 128 { ends_alike(bytes, rest, at + 1) }
+}
