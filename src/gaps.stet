@@ -17,7 +17,7 @@ pub type Values = [u32; capacity]
 // The bytes aren't what an encoder writes.
 pub data Malformed {}
 
-type Width = Int where 0 <= it <= 32
+pub type Width = Int where 0 <= it <= 32
 
 const bitmap_flag = 0x80
 

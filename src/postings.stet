@@ -398,7 +398,35 @@ pub type Filter {
   recent: [Number; window],
 }
 
+pub spec fn Filter.is_valid(self) -> Bool {
+  @cursor.is_valid()
+    and @noted <= @size
+    and ascends(@numbers[..@size] + @cursor.remaining())
+    and every number: Number {
+      if is_noted(@recent, number) {
+        @size > 0
+          and number <= @numbers[@size - 1]
+          and (@noted == @size or number < @numbers[@noted])
+      }
+    }
+}
+
+// Whether the list has the number. A filter may forget those below its latest candidate.
+spec fn Filter.has(self, number: Number) -> Bool {
+  is_noted(@recent, number)
+    or (any at in @noted..@size { @numbers[at] == number })
+    or @cursor.remaining().has(number)
+}
+
+pub spec fn Filter.passes(self, number: Number) -> Bool { @has(number) == @is_wanted }
+
 pub fn Filter.of(take cursor: Cursor, is_wanted: Bool) -> Filter {
+  claim result.cursor == cursor and if cursor.is_valid() { result.is_valid() }
+  claim every number: Number {
+    result.passes(number) == (cursor.remaining().has(number) == is_wanted)
+  }
+
+  proof remaining_ascends(cursor)
   var filter = Filter { cursor, is_wanted, numbers: [0; capacity], recent: [0; window] }
   filter.recent[0] = 1  // No place starts with a number that belongs there.
   filter
@@ -407,40 +435,150 @@ pub fn Filter.of(take cursor: Cursor, is_wanted: Bool) -> Filter {
 // Moves the candidates that pass to the front, and returns how many there are. Candidates have to
 // ascend, from one call to the next too.
 pub simd fn Filter.select(edit self, edit candidates: [Number]) -> Size {
-  var at = 0, kept = 0
-  is_wanted = @is_wanted
-  while at < candidates.size and @reach(candidates[at]) {
-    last = Number(min(Int(candidates[at]) + window - 1, Int(@numbers[@size - 1])))
-    unnoted = @numbers[@noted..@size]
-    var count = unnoted.size
-    if last < @numbers[@size - 1] {
-      count = unnoted.find_where(number => number > last) else count
-    }
+  spec is_ready = (old self).is_valid() and ascends(old candidates)
+  claim if succeeds { result <= candidates.size }
+  claim if is_ready {
+    succeeds
+      and candidates[..result] == (old candidates).filter(number => (old self).passes(number))
+  }
 
-    for number in unnoted[..count] { @recent[number % window] = number }
-    @noted += count
-    while at < candidates.size and candidates[at] <= last {
-      candidate = candidates[at]
-      candidates[kept] = candidate
-      kept += Int((@recent[candidate % window] == candidate) == is_wanted)
-      at += 1
+  // It will give the same answers for any later candidates.
+  claim if is_ready {
+    @is_valid() and every number: Number {
+      if number >= ((old candidates).last() else 0) { @passes(number) == (old self).passes(number) }
     }
   }
 
-  if is_wanted { return kept }
+  var at: Size = 0, kept: Size = 0
+  while at < candidates.size and @reach(candidates[at]) {
+    invariant kept <= at <= candidates.size and candidates[at..] == (old candidates)[at..]
+    invariant if is_ready {
+      @is_valid()
+        and agree_from(self, old self, if at == 0 { 0 } else { (old candidates)[at - 1] })
+        and candidates[..kept] == (old candidates)[..at].filter(number => (old self).passes(number))
+    }
+
+    spec from = at
+    last = @note_window(candidates[at])
+    @sift(last, edit candidates, edit at, edit kept)
+    proof if is_ready {
+      prove at > from
+      filter_same(
+        (old candidates)[from..at],
+        number => is_noted(@recent, number) == @is_wanted,
+        number => (old self).passes(number),
+      )
+      prove (old candidates)[..at] == (old candidates)[..from] + (old candidates)[from..at]
+    }
+  }
+
+  proof if is_ready {
+    prove every number in (old candidates)[at..] { not (old self).has(number) }
+    prove (old candidates)[at..].filter(number => (old self).passes(number))
+      == if @is_wanted { [] } else { candidates[at..] }
+    prove old candidates == (old candidates)[..at] + (old candidates)[at..]
+  }
+
+  if @is_wanted { return kept }
   candidates.copy_items(at, kept, candidates.size - at)
   kept + candidates.size - at
 }
 
+// Notes the block's numbers in the window that starts at `first`, and returns where that ends.
+inline fn Filter.note_window(edit self, first: Number) -> Number {
+  claim if (old self).is_valid() and (old self).is_at(first) {
+    @is_valid() and agree_from(self, old self, first) and first <= result and every number: Number {
+      if first <= number <= result { is_noted(@recent, number) == @has(number) }
+    }
+  }
+
+  last = Number(min(Int(first) + window - 1, Int(@numbers[@size - 1])))
+  unnoted = @numbers[@noted..@size]
+  var count = unnoted.size
+  if last < @numbers[@size - 1] {
+    count = unnoted.find_where(number => number > last) else count
+  }
+
+  prove if (old self).is_valid() {
+    ascends(unnoted) and every at, number in unnoted { (number <= last) == (at < count) }
+  }
+
+  note_all(edit @recent, unnoted[..count])
+  @noted += count
+  last
+}
+
+inline fn note_all(edit recent: [Number; window], numbers: [Number]) {
+  claim every number: Number {
+    if is_noted(recent, number) { is_noted(old recent, number) or numbers.has(number) }
+  }
+
+  // A number is only forgotten if another one takes its place.
+  claim every number: Number {
+    if is_noted(old recent, number) or numbers.has(number) {
+      other = recent[number % window]
+      other == number or (numbers.has(other) and other % window == number % window)
+    }
+  }
+
+  for number in numbers { recent[number % window] = number }
+}
+
+// Goes through the candidates from `at` that aren't above `last`, and keeps those that pass.
+inline fn Filter.sift(
+  self,
+  last: Number,
+  edit candidates: [Number],
+  edit at: Size,
+  edit kept: Size,
+) {
+  proved require kept <= at <= candidates.size
+  claim is_sifted(self, last, old candidates, old at, old kept, candidates, at, kept)
+  claim at == candidates.size or (old candidates)[at] > last
+
+  is_wanted = @is_wanted
+  while at < candidates.size and candidates[at] <= last {
+    invariant is_sifted(self, last, old candidates, old at, old kept, candidates, at, kept)
+
+    candidate = candidates[at]
+    candidates[kept] = candidate
+    kept += Int((@recent[candidate % window] == candidate) == is_wanted)
+    at += 1
+  }
+}
+
+spec fn Filter.is_at(self, candidate: Number) -> Bool {
+  @size > 0 and candidate <= @numbers[@size - 1]
+}
+
 // Moves on to the block that the candidate falls in. Returns false if the list ends before that.
 inline fn Filter.reach(edit self, candidate: Number) -> Bool {
+  claim if (old self).is_valid() {
+    succeeds
+      and @is_valid()
+      and agree_from(self, old self, candidate)
+      and if result {
+        @is_at(candidate)
+      } else {
+        every number: Number { number < candidate or not @has(number) }
+      }
+  }
+
   if @size > 0 and candidate <= @numbers[@size - 1] { return true }
-  while @cursor.next_span() is some(span) {
+  loop {
+    invariant @numbers == old @numbers and @size == old @size and @noted == old @noted
+    invariant if (old self).is_valid() { @is_valid() and agree_from(self, old self, candidate) }
+
+    proof remaining_ascends(@cursor)
+    span = @cursor.next_span() else return false
+    prove if (old self).is_valid() {
+      span.numbers(@cursor.bytes).last() == span.last
+        and every number in span.numbers(@cursor.bytes) { number <= span.last }
+    }
+
     if span.last < candidate { continue }
     @cursor.unpack(span, edit @numbers)
     (@size, @noted) = (span.count, 0)
     return true
   }
-
-  false
 }

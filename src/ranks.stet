@@ -14,6 +14,7 @@ import sorted/numbers
 import ./blocks
 import ./gaps { Malformed }
 import ./number_map { Id, chunk_size }
+import ./packing { is_packed, nth }
 
 pub type Rank = u32
 
@@ -39,27 +40,88 @@ pub fn NumberMap.id_of(self, number: Size) -> Id {
 const steps_marker = 255
 const head_size = 5
 
+// The bytes are a well-formed chunk of `count` ranks.
+pub spec fn is_chunk(chunk: [u8], count: Int) -> Bool {
+  width = chunk.first() else return false
+  if width == steps_marker { return number_map.is_chunk(chunk[1..], count) }
+  width <= 32 and chunk.size == head_size + (count * width + 7) / 8
+}
+
+pub spec fn ranks_in(chunk: [u8], count: Int) -> List<u64> {
+  claim result.size == max(count, 0)
+
+  width = chunk.first() else 0
+  if width == steps_marker { return number_map.ids_in(chunk[1..], count) }
+  (lowest, packed) = (chunk.le32(1) else 0, chunk[min(head_size, chunk.size)..])
+  range_list(0, count).map(at => u64(lowest) +% nth(packed, width, at))
+}
+
 pub simd fn put_chunk(edit out: List<u8>, ranks: [Rank]) {
+  claim (old out).is_prefix_of(out)
+  claim if not ranks.is_empty() {
+    is_chunk(out[old out.size..], ranks.size)
+      and ranks_in(out[old out.size..], ranks.size) == ranks.map(rank => u64(rank))
+  }
+
   (some(lowest), some(highest)) = (ranks.min(), ranks.max()) else return
   width = u64(highest - lowest).bit_width()
   steps = number_map.encode_chunk(ranks.map(rank => Id(rank)))
   if 3 * steps.size < 2 * (head_size + gaps.packed_size(ranks.size, width)) {
     out.push(steps_marker)
     out.extend(steps)
+    prove out[old out.size..][1..] == steps
     return
   }
 
   out.push(u8(width))
   out.put_le32(lowest)
-  for block in ranks.chunks(blocks.capacity) {
+  pack_above(edit out, ranks, lowest, width)
+  spec chunk = out[old out.size..]
+  prove chunk.le32(1) == lowest and chunk[head_size..] == out[old out.size + head_size..]
+  prove every rank in ranks { packing.low_part(rank -% lowest, width) == rank - lowest } by {
+    packing.fits_its_width(rank -% lowest, highest -% lowest)
+  }
+}
+
+// Appends how far each rank is above the lowest.
+inline fn pack_above(edit out: List<u8>, ranks: [Rank], lowest: Rank, width: gaps.Width) {
+  spec above = ranks.map(rank => u64(rank -% lowest))
+  claim (old out).is_prefix_of(out) and is_packed(out[old out.size..], above, width)
+
+  spec var packed: List<u8> = []
+  var start = 0
+  while start < ranks.size {
+    invariant 0 <= start <= ranks.size and (start % 8 == 0 or start == ranks.size)
+    invariant out == old out + packed and is_packed(packed, above[..start], width)
+
+    block = ranks[start..].first_items(blocks.capacity)
     var values = [u32(0); blocks.capacity]
     for at, rank in block { values[at] = rank - lowest }
     gaps.pack(edit out, values, block.size, width)
+    spec added = out[old out.size + packed.size..]
+    proof packing.packed_joins(
+      packed,
+      above[..start],
+      added,
+      above[start..start + block.size],
+      width,
+    )
+    spec packed = packed + added
+    start += block.size
   }
 }
 
 // Replaces some numbers in a chunk of `count` by their ranks, which have to be below `limit`.
 pub simd fn look_up(chunk: [u8], count: Size, limit: Size, edit numbers: [u32]) {
+  spec stored = ranks_in(chunk, count)
+  spec is_valid = is_chunk(chunk, count)
+    and 0 < limit <= 1 << 32
+    and (every rank in stored { rank < limit })
+    and (every number in old numbers { number % chunk_size < count })
+  claim if is_valid {
+    succeeds and every at, number in old numbers { numbers[at] == stored[number % chunk_size] }
+  }
+
   width = chunk.first() else fail Malformed {}
   var highest = u64(0)
   if width == steps_marker {
@@ -69,14 +131,34 @@ pub simd fn look_up(chunk: [u8], count: Size, limit: Size, edit numbers: [u32]) 
   } else {
     if width > 32 or chunk.size != head_size + gaps.packed_size(count, width) { fail Malformed {} }
     (lowest, packed) = (chunk.load_le32(1), chunk[head_size..])
-    for edit number in numbers {
-      rank = u64(lowest) + gaps.field_at(packed, Int(number % chunk_size) * width, width)
+    for at in 0..numbers.size {
+      invariant numbers[at..] == (old numbers)[at..]
+      invariant every done in 0..at {
+        numbers[done]
+          == u32.wrap(u64(lowest) +% nth(packed, width, (old numbers)[done] % chunk_size))
+      }
+
+      invariant if is_valid { highest < limit }
+
+      rank = u64(lowest) + gaps.field_at(packed, Int(numbers[at] % chunk_size) * width, width)
+      prove if is_valid { rank == stored[numbers[at] % chunk_size] }
       highest = max(highest, rank)
-      number = u32.wrap(rank)
+      numbers[at] = u32.wrap(rank)
     }
   }
 
   if highest >= limit { fail Malformed {} }
+}
+
+// Nothing calls this. It's here for its claim, that ranks decode to what was encoded.
+pub fn read_back(ranks: [Rank]) -> List<Rank> {
+  require 0 < ranks.size <= chunk_size
+  claim succeeds and result == ranks
+
+  var chunk = List<u8>(), decoded = List.filled_by(ranks.size, number => u32(number))
+  put_chunk(edit chunk, ranks)
+  look_up(chunk, ranks.size, 1 << 32, edit decoded)
+  decoded
 }
 
 // Whether the list has each number below its size once.

@@ -43,15 +43,6 @@ pub proof fn field_in_word(word: u64, bytes: [u8], at: Int, shift: Int, width: I
   same_bits(field(bytes, 8 * at + shift, width), low_part(word >> shift, width))
 }
 
-pub proof fn field_in_field(bytes: [u8], bit: Int, whole: Int, shift: Int, width: Int) {
-  require 0 <= shift < 64, shift + width <= whole <= 64
-  claim field(bytes, bit + shift, width) == low_part(field(bytes, bit, whole) >> shift, width)
-
-  shifts_move_bits(field(bytes, bit, whole), shift)
-  low_part_has_bits(field(bytes, bit, whole) >> shift, width)
-  same_bits(field(bytes, bit + shift, width), low_part(field(bytes, bit, whole) >> shift, width))
-}
-
 // A field of over 56 bits may reach into a ninth byte.
 pub proof fn field_past_word(word: u64, bytes: [u8], at: Int, shift: Int, width: Int) {
   require is_word_at(word, bytes, at), at + 8 < bytes.size, 0 < shift < 8
@@ -192,4 +183,32 @@ pub proof fn written_is_packed(bytes: [u8], values: [u64], width: Int, count: In
   }
 
   ignores_the_rest(bytes[..(count * width + 7) / 8], bytes, count, width)
+}
+
+// Numbers that are packed after a whole number of bytes carry on from those.
+pub proof fn packed_joins(bytes: [u8], values: [u64], more_bytes: [u8], more: [u64], width: Int) {
+  require is_packed(bytes, values, width),
+    is_packed(more_bytes, more, width),
+    values.size % 8 == 0,
+    0 <= width
+  claim is_packed(bytes + more_bytes, values + more, width)
+
+  prove values.size * width == 8 * (values.size / 8 * width)
+
+  ignores_the_rest(bytes, bytes + more_bytes, values.size, width)
+  prove every at in 0..more.size {
+    nth(bytes + more_bytes, width, values.size + at) == nth(more_bytes, width, at)
+  } by {
+    prove 0 <= at * width and (values.size + at) * width == 8 * bytes.size + at * width
+    prove every k in 0..64 {
+      bit_in(bytes + more_bytes, 8 * bytes.size + at * width + k)
+        == bit_in(more_bytes, at * width + k)
+    }
+
+    same_bits(nth(bytes + more_bytes, width, values.size + at), nth(more_bytes, width, at))
+  }
+}
+
+pub proof fn fits_its_width(value: u64, largest: u64) {
+  claim if value <= largest { low_part(value, largest.bit_width()) == value }
 }

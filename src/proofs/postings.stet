@@ -141,3 +141,44 @@ proof fn gaps_have_room(span: Span, bytes: [u8], unpacked: Values) {
     after_gaps(values, span.first, at) == span.first + at + unpacked[..at].sum(gap => Int(gap))
   }
 }
+
+// Filtering
+
+pub proof fn remaining_ascends(cursor: Cursor) {
+  claim if cursor.is_valid() { ascends(cursor.remaining()) }
+
+  if cursor.is_valid() {
+    spans_ascend(cursor.bytes[cursor.at..], cursor.left, cursor.next)
+  }
+}
+
+spec fn is_noted(recent: [Number; window], number: Number) -> Bool {
+  recent[number % window] == number
+}
+
+// The two filters find the same numbers, from this one up.
+spec fn agree_from(a: Filter, b: Filter, from: Int) -> Bool {
+  every number: Number {
+    if number >= from { a.has(number) == b.has(number) }
+  }
+}
+
+// The candidates from `from` up to `at` have been tried, and those that passed have been kept.
+spec fn is_sifted(
+  filter: Filter,
+  last: Number,
+  before: [Number],
+  from: Int,
+  kept_before: Int,
+  candidates: [Number],
+  at: Int,
+  kept: Int,
+) -> Bool {
+  0 <= kept_before <= from <= at <= before.size == candidates.size
+    and 0 <= kept <= at
+    and candidates[at..] == before[at..]
+    and (every place in from..at { before[place] <= last })
+    and candidates[..kept]
+      == before[..kept_before]
+        + before[from..at].filter(number => is_noted(filter.recent, number) == filter.is_wanted)
+}
