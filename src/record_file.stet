@@ -115,7 +115,32 @@ pub type Reader {
   pub readonly count: Size,
 }
 
+pub spec fn version_in(contents: [u8]) -> Int { byte_or_zero(contents, magic.size) }
+
+pub spec fn count_in(contents: [u8]) -> Int { (start_in(contents, 0) - head_size) / entry_size }
+
+pub spec fn record_in(contents: [u8], position: Int) -> List<u8> {
+  (from, to) = (start_in(contents, position), start_in(contents, position + 1))
+  if from <= to <= contents.size { contents[from..to] } else { [] }
+}
+
+spec fn start_in(contents: [u8], position: Int) -> Int {
+  at = 8 + entry_size * position
+  if 0 <= at <= contents.size - 8 { contents.load_le64(at) } else { 0 }
+}
+
+// Every read of the file so far has agreed with these contents.
+pub spec fn Reader.holds(self, contents: [u8]) -> Bool { io.holds(@file.name, contents) }
+
+pub spec fn Reader.is_of(self, contents: [u8]) -> Bool {
+  @version == version_in(contents) and @count == count_in(contents)
+}
+
 pub fn Reader.of(take file: io.File) -> Reader {
+  claim every contents: List<u8> {
+    if succeeds and result.holds(contents) { result.is_of(contents) }
+  }
+
   damaged = Damaged { file: file.name }
   size = file.size()
   head = file.read_exact(0, head_size) else fail damaged
@@ -131,6 +156,10 @@ pub fn Reader.of(take file: io.File) -> Reader {
 pub fn Reader.damaged(self) -> Damaged { Damaged { file: @file.name } }
 
 pub fn Reader.read(self, position: Size) -> List<u8> {
+  claim every contents: List<u8> {
+    if succeeds and @holds(contents) { result == record_in(contents, position) }
+  }
+
   table = @table(position, position + 1)
   (start, end) = @bounds(table, position, position + 1)
   record = @file.read_exact(start, end - start) else fail @damaged()
@@ -141,7 +170,15 @@ pub fn Reader.read(self, position: Size) -> List<u8> {
 // Where some neighboring records are. With it, any run of them takes just one read.
 pub type Table { first: Size, entries: List<u8> }
 
+pub spec fn Table.is_of(self, contents: [u8]) -> Bool {
+  appears_at(contents, @entries, 8 + entry_size * @first)
+}
+
 pub fn Reader.table(self, first: Size, end: Size) -> Table {
+  claim every contents: List<u8> {
+    if succeeds and @holds(contents) { result.is_of(contents) }
+  }
+
   if end > @count { fail @damaged() }
   entries = @file.read_exact(8 + entry_size * first, 8 + entry_size * (end - first))
   Table { first, entries: entries else fail @damaged() }
@@ -155,6 +192,12 @@ fn Table.checksum(self, position: Size) -> u32 {
 
 // Returns where the records start and end. That's only known to be right once they've been read.
 pub fn Reader.bounds(self, table: Table, first: Size, end: Size) -> (Size, Size) {
+  claim every contents: List<u8> {
+    if succeeds and table.is_of(contents) {
+      result.0 == start_in(contents, first) and result.1 == start_in(contents, end)
+    }
+  }
+
   (from, to) = (table.start(first), table.start(end))
   if from > to or to > @size { fail @damaged() }
   (Size(from), Size(to))
@@ -163,6 +206,7 @@ pub fn Reader.bounds(self, table: Table, first: Size, end: Size) -> (Size, Size)
 // Some neighboring records that have been read. It keeps its memory from one run to the next, since
 // touching a new page costs more than reading one.
 pub type Run { first: Size = 0, bounds: List<Size> = [0], buffer: List<u8> = [] }
+  claim @bounds.first() == 0
 
 pub fn Run.new() -> Run { Run {} }
 
@@ -174,8 +218,19 @@ pub fn Run.nth(self, at: Size) -> [u8] { @buffer[@bounds[at]..@bounds[at + 1]] }
 
 pub fn Run.record(self, position: Size) -> [u8] { @nth(position - @first) }
 
+pub spec fn Run.is_of(self, contents: [u8]) -> Bool {
+  every at in 0..@bounds.size - 1 {
+    @bounds[at] <= @bounds[at + 1] <= @buffer.size
+      and @buffer[@bounds[at]..@bounds[at + 1]] == record_in(contents, @first + at)
+  }
+}
+
 // Puts the records from `first` up to `end` in the run, in place of those that it had.
 pub fn Reader.read_run(self, table: Table, first: Size, end: Size, edit run: Run) {
+  claim every contents: List<u8> {
+    if succeeds and @holds(contents) and table.is_of(contents) { run.is_of(contents) }
+  }
+
   (from, to) = @bounds(table, first, end)
   run.first = first
   run.bounds.truncate(1)
@@ -183,6 +238,13 @@ pub fn Reader.read_run(self, table: Table, first: Size, end: Size, edit run: Run
   if @file.read_at(from, edit run.buffer[..to - from]) != to - from { fail @damaged() }
 
   for position in first..end {
+    invariant run.first == first and run.bounds.size == 1 + position - first and run.bounds[0] == 0
+    invariant every contents: List<u8> {
+      if @holds(contents) and table.is_of(contents) {
+        run.is_of(contents) and from + run.bounds[position - first] == start_in(contents, position)
+      }
+    }
+
     (start, stop) = @bounds(table, position, position + 1)
     record = run.buffer[..to - from].slice(start - from, stop - from) else fail @damaged()
     if checksum(@version, position, record) != table.checksum(position) { fail @damaged() }

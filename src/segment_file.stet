@@ -11,9 +11,12 @@
 //
 // A file of version 1 has no ranks, and has its IDs in the order of their numbers.
 
+part stored, proofs/segment_file
+
 import bytes { Bytes }
 import cursor
 import io
+import leb128
 import parallel
 import sorted/numbers
 import ./gaps { Malformed }
@@ -23,6 +26,7 @@ import ./ranks { Rank }
 import ./record_file { Part, Run, Table }
 import ./segments
 import ./shortcuts
+import ./terms { after_varint, ascends, has_varint }
 
 const group_size = 64
 
@@ -148,11 +152,26 @@ pub fn Reader.has_ranks(self) -> Bool { @records.count > @header.first_ranks() }
 
 // Returns the lowest ID if the others follow it with none left out. Then no chunk of IDs is needed.
 pub fn Reader.unbroken_from(self) -> Id? {
+  claim every file: Stored {
+    if @is_of(file) and result is some(lowest) {
+      every rank in 0..@header.pictures { file.id_at(rank) == lowest + rank }
+    }
+  } by {
+    unbroken_ids_follow(file)
+  }
+
   is_unbroken = @header.highest_id -% @header.lowest_id == u64.wrap(@header.pictures - 1)
   if @records.version > 1 and is_unbroken { @header.lowest_id } else { none }
 }
 
 fn Reader.read_id_chunk(self, chunk: Size) -> List<Id> {
+  claim every file: Stored {
+    if succeeds and @reads(file) and chunk < file.chunks() {
+      result.size == file.size_of(chunk)
+        and every at, id in result { id == file.id_at(chunk * chunk_size + at) }
+    }
+  }
+
   count = size_of_chunk(chunk, @header.pictures)
   number_map.decode_chunk(@records.read(1 + chunk), count) else fail @damaged()
 }
@@ -180,16 +199,55 @@ fn Reader.read_run(self, first: Size, end: Size) -> Run {
 
 // Returns the IDs at the ascending ranks, in ascending order.
 pub fn Reader.ids_at(self, sought: [Rank]) -> List<Id> {
-  if @unbroken_from() is some(lowest) { return sought.map(rank => lowest + rank) }
-
-  var ids = List<Id>()
-  ids.reserve_exact(sought.size)
-  for neighbors in sought.chunks_by(rank => rank / chunk_size) {
-    chunk = @read_id_chunk(neighbors[0] / chunk_size)
-    for rank in neighbors { ids.push(chunk[rank % chunk_size]) }
+  claim every file: Stored {
+    if succeeds
+        and @reads(file)
+        and ascends(sought)
+        and (every rank in sought { rank < @header.pictures }) {
+      terms.ids_ascend(result) and every id: Id {
+        result.has(id) == any rank in sought { file.id_at(rank) == id }
+      }
+    }
   }
 
+  var ids = @look_up_ids(sought)
+  spec unsorted = ids
   if @records.version == 1 { numbers.sort_u64s(edit ids) }
+  prove every id: Id { ids.has(id) == unsorted.has(id) }
+  ids
+}
+
+fn Reader.look_up_ids(self, sought: [Rank]) -> List<Id> {
+  claim if succeeds { result.size == sought.size }
+  claim every file: Stored {
+    if succeeds and @reads(file) {
+      every at, rank in sought { rank >= @header.pictures or result[at] == file.id_at(rank) }
+    }
+  }
+
+  if @unbroken_from() is some(lowest) { return sought.map(rank => lowest + rank) }
+
+  var ids = List<Id>(), chunk = -1, in_chunk = List<Id>()
+  ids.reserve_exact(sought.size)
+  for done, rank in sought {
+    invariant ids.size == done and every file: Stored {
+      if @reads(file) {
+        (every at in 0..done {
+          sought[at] >= @header.pictures or ids[at] == file.id_at(sought[at])
+        })
+          and (chunk >= file.chunks()
+            or every at, id in in_chunk { id == file.id_at(chunk * chunk_size + at) })
+      }
+    }
+
+    if rank / chunk_size != chunk {
+      chunk = rank / chunk_size
+      in_chunk = @read_id_chunk(chunk)
+    }
+
+    ids.push(in_chunk[rank % chunk_size])
+  }
+
   ids
 }
 
@@ -270,10 +328,7 @@ fn Reader.walk_to(self, sought: [Rank]) -> List<Number>? {
 fn Reader.item(self, table: Table, first: Size, total: Size, at: u32, edit run: Run) -> u32 {
   var items = [at]
   chunk = Int(at) / chunk_size
-  if not run.has(first + chunk) {
-    @records.read_run(table, first + chunk, first + chunk + 1, edit run)
-  }
-
+  @load(table, first + chunk, edit run)
   ranks.look_up(run.record(first + chunk), size_of_chunk(chunk, total), total, edit items) catch _ {
     fail @damaged()
   }
@@ -314,8 +369,21 @@ pub type RankLookup { table: Table? = none, run: Run }
 
 pub fn RankLookup.new() -> RankLookup { RankLookup { run: Run.new() } }
 
+pub spec fn RankLookup.is_of(self, file: Stored) -> Bool {
+  @run.is_of(file.bytes) and if @table is some(table) { table.is_of(file.bytes) } else { true }
+}
+
 // Replaces each of the ascending numbers by its rank.
 pub fn Reader.to_ranks(self, edit ascending: [Number], edit lookup: RankLookup) {
+  spec are_numbers = ascends(old ascending)
+    and every number in old ascending { number < @header.pictures }
+  claim every file: Stored {
+    if succeeds and @reads(file) and (old lookup).is_of(file) and are_numbers {
+      lookup.is_of(file)
+        and every at, number in old ascending { ascending[at] == file.rank_of(number) }
+    }
+  }
+
   if ascending.is_empty() or not @has_ranks() { return }
   first = @header.first_ranks()
   if lookup.table is none { lookup.table = @records.table(first, @records.count) }
@@ -323,6 +391,15 @@ pub fn Reader.to_ranks(self, edit ascending: [Number], edit lookup: RankLookup) 
 
   var at = 0
   while at < ascending.size {
+    invariant 0 <= at <= ascending.size and ascending[at..] == (old ascending)[at..]
+    invariant every file: Stored {
+      if @reads(file) and (old lookup).is_of(file) and are_numbers {
+        lookup.is_of(file)
+          and table.is_of(file.bytes)
+          and every done in 0..at { ascending[done] == file.rank_of((old ascending)[done]) }
+      }
+    }
+
     chunk = Int(ascending[at]) / chunk_size
     end = at + count_in_chunk(ascending[at..], chunk)
     if not lookup.run.has(first + chunk) {
@@ -330,16 +407,36 @@ pub fn Reader.to_ranks(self, edit ascending: [Number], edit lookup: RankLookup) 
       @records.read_run(table, first + chunk, first + chunk + wanted, edit lookup.run)
     }
 
-    (record, count) = (lookup.run.record(first + chunk), size_of_chunk(chunk, @header.pictures))
-    ranks.look_up(record, count, @header.pictures, edit ascending[at..end]) catch _ {
-      fail @damaged()
-    }
-
+    @look_up_ranks(chunk, lookup.run.record(first + chunk), edit ascending[at..end])
     at = end
   }
 }
 
+inline fn Reader.look_up_ranks(self, chunk: Size, record: [u8], edit some_numbers: [Number]) {
+  claim every file: Stored {
+    if succeeds
+        and @is_of(file)
+        and file.has_ranks()
+        and record == file.rank_chunk(chunk)
+        and (every number in old some_numbers {
+          number < @header.pictures and number / chunk_size == chunk
+        }) {
+      every at, number in old some_numbers { some_numbers[at] == file.rank_of(number) }
+    }
+  } by {
+    if chunk < file.chunks() { chunk_has_ranks(file, chunk) }
+  }
+
+  count = size_of_chunk(chunk, @header.pictures)
+  ranks.look_up(record, count, @header.pictures, edit some_numbers) catch _ { fail @damaged() }
+}
+
 fn count_in_chunk(ascending: [Number], chunk: Size) -> Size {
+  claim result <= ascending.size
+  claim if ascends(ascending) {
+    every number in ascending[..result] { number / chunk_size <= chunk }
+  }
+
   ascending.first_items(chunk_size).partition_point(number => number / chunk_size <= chunk)
 }
 
@@ -401,24 +498,68 @@ fn Reader.next_tag(self, edit rest: cursor.Cursor) -> [u8] {
 
 // Returns the bytes of the tag's posting list, or none if no picture here has the tag.
 pub fn Reader.find_list(self, tag: Str) -> List<u8>? {
+  claim every file: Stored {
+    if succeeds and @reads(file) {
+      match result {
+        some(list) => any at in 0..@header.tags {
+          file.tag_at(at) == tag.bytes and list == file.list_at(at)
+        }
+        none => every at in 0..@header.tags { file.tag_at(at) != tag.bytes }
+      }
+    }
+  }
+
   if @header.tags == 0 { return none }
-  var low = @header.first_group(), high = @header.first_list(), run = Run.new()
-  table = @records.table(low, high)
+  first_group = @header.first_group()
+  var low = 0, high = @header.tags.ceil_div(group_size), run = Run.new()
+  table = @records.table(first_group, first_group + high)
   while high - low > 1 {
+    invariant 0 <= low < high and (high - 1) * group_size < @header.tags
+    invariant every file: Stored {
+      if @reads(file) {
+        run.is_of(file.bytes)
+          and table.is_of(file.bytes)
+          and (low == 0 or not tag.bytes.less(file.tag_at(low * group_size)))
+          and (high * group_size >= @header.tags or tag.bytes.less(file.tag_at(high * group_size)))
+      }
+    }
+
     middle = (low + high) / 2
-    @records.read_run(table, middle, middle + 1, edit run)
-    var rest = cursor.new(run.record(middle))
+    @load(table, first_group + middle, edit run)
+    var rest = cursor.new(run.record(first_group + middle))
+    prove every file: Stored {
+      if @reads(file) { rest.rest == file.tags_from(middle * group_size) }
+    }
+
     if tag.bytes < @next_tag(edit rest) { high = middle } else { low = middle }
   }
 
-  if not run.has(low) { @records.read_run(table, low, low + 1, edit run) }
-  var rest = cursor.new(run.record(low))
-  first = (low - @header.first_group()) * group_size
-  for at in first..min(first + group_size, @header.tags) {
+  @load(table, first_group + low, edit run)
+  var rest = cursor.new(run.record(first_group + low))
+  end = min((low + 1) * group_size, @header.tags)
+  for at in low * group_size..end {
+    invariant every file: Stored {
+      if @reads(file) {
+        (at == end or rest.rest == file.tags_from(at))
+          and every done in 0..at { file.tag_at(done) != tag.bytes }
+      }
+    }
+
     if @next_tag(edit rest) == tag.bytes { return @records.read(@header.first_list() + at) }
   }
 
   none
+}
+
+// Reads one record into the run, unless it's there already.
+fn Reader.load(self, table: Table, position: Size, edit run: Run) {
+  claim every file: Stored {
+    if succeeds and @reads(file) and table.is_of(file.bytes) and (old run).is_of(file.bytes) {
+      run.is_of(file.bytes)
+    }
+  }
+
+  if not run.has(position) { @records.read_run(table, position, position + 1, edit run) }
 }
 
 // Reads the lists of the tags from `first` up to `end`.

@@ -112,3 +112,32 @@ test "pictures are located by shortcuts, or if those fail by reading every rank"
 
   expect read_segment(reader).ids == ids
 }
+
+// The claims about reading only cover a well-formed file, so this checks that it's what is written.
+pub fn check_stored(_segment: Segment, _header: Header, _bytes: List<u8>) {
+  spec file = Stored { header: _header, bytes: _bytes }
+  tested claim file.is_well_formed() and _header.tags == _segment.lists.size
+  tested claim range_list(0, _header.pictures).map(number => file.id_of(number)) == _segment.ids
+  tested claim every tag, list in _segment.lists {
+    every number in 0.._header.pictures {
+      file.has_tag(Number(number), tag.bytes) == list.has(Number(number))
+    }
+  }
+}
+
+fn check_encoding(segment: Segment) {
+  encoded = encode(segment)
+  check_stored(segment, encoded.header, file_of(encoded))
+}
+
+test "a file is well formed, and holds its segment" (pictures: List<List<samples.Tag>>) {
+  check_encoding(samples.segment_of([[samples.Tag.cat]] + pictures.first_items(12).list()))
+}
+
+test "a file of two groups of tags is well formed" {
+  set_max_claim_steps(100_000_000)
+  var segment = Segment.new()
+  tags = List.filled_by(group_size + 1, n => "tag{n}")
+  segment.add(7, tags.map(tag => tag[..]))
+  check_encoding(segment)
+}

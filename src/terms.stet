@@ -9,6 +9,12 @@ pub spec fn ascends(list: [u32]) -> Bool {
   }
 }
 
+pub spec fn ids_ascend(ids: [u64]) -> Bool {
+  every later in 0..ids.size {
+    every at in 0..later { ids[at] < ids[later] }
+  }
+}
+
 pub proof fn neighbors_ascend(list: [u32]) {
   claim ascends(list) == every at in 1..list.size { list[at - 1] < list[at] }
 }

@@ -1,0 +1,119 @@
+// What a segment's file means, for the claims about reading it. None of this is compiled.
+
+part of segment_file
+
+// All the bytes of a file, and the header that the manifest has for it.
+pub spec data Stored { header: Header, bytes: List<u8> }
+
+pub spec fn Stored.id_of(self, number: Int) -> Id { @id_at(@rank_of(number)) }
+
+pub spec fn Stored.has_tag(self, number: Number, tag: [u8]) -> Bool {
+  any at in 0..@header.tags {
+    @tag_at(at) == tag and postings.numbers_in(@list_at(at)).has(number)
+  }
+}
+
+// The file is well formed, and every read so far has agreed with it. Nothing ever changes a
+// segment's file, so that's true unless it's damaged.
+pub spec fn Reader.reads(self, file: Stored) -> Bool { @is_of(file) and @records.holds(file.bytes) }
+
+pub spec fn Reader.is_of(self, file: Stored) -> Bool {
+  @header == file.header and file.is_well_formed() and @records.is_of(file.bytes)
+}
+
+pub spec fn Stored.is_well_formed(self) -> Bool {
+  0 < @header.pictures <= segments.max_pictures
+    and @header.tags <= @bytes.size <= 1 << 48
+    and @has_valid_ids()
+    and @has_valid_ranks()
+    and @has_valid_tags()
+}
+
+spec fn Stored.record(self, position: Int) -> List<u8> { record_file.record_in(@bytes, position) }
+
+spec fn Stored.chunks(self) -> Int { (@header.pictures + chunk_size - 1) / chunk_size }
+
+spec fn Stored.size_of(self, chunk: Int) -> Int {
+  min(chunk_size, @header.pictures - chunk * chunk_size)
+}
+
+spec fn Stored.first_list(self) -> Int {
+  1 + @chunks() + (@header.tags + group_size - 1) / group_size
+}
+
+// IDs
+
+pub spec fn Stored.id_at(self, rank: Int) -> Id {
+  chunk = rank / chunk_size
+  number_map.ids_in(@record(1 + chunk), @size_of(chunk)).get(rank % chunk_size) else 0
+}
+
+spec fn Stored.has_sorted_ids(self) -> Bool { record_file.version_in(@bytes) > 1 }
+
+spec fn Stored.has_valid_ids(self) -> Bool {
+  (every chunk in 0..@chunks() {
+    number_map.is_chunk(@record(1 + chunk), @size_of(chunk))
+      and (not @has_sorted_ids() or leb128.first(@record(1 + chunk)) == @id_at(chunk * chunk_size))
+  })
+    and every later in 0..@header.pictures {
+      @header.lowest_id <= @id_at(later) <= @header.highest_id and every rank in 0..later {
+        if @has_sorted_ids() { @id_at(rank) < @id_at(later) } else { @id_at(rank) != @id_at(later) }
+      }
+    }
+}
+
+// Ranks
+
+spec fn Stored.has_ranks(self) -> Bool {
+  record_file.count_in(@bytes) > @first_list() + @header.tags
+}
+
+spec fn Stored.rank_chunk(self, chunk: Int) -> List<u8> {
+  @record(@first_list() + @header.tags + chunk)
+}
+
+pub spec fn Stored.rank_of(self, number: Int) -> Int {
+  if not @has_ranks() { return number }
+  chunk = number / chunk_size
+  Int(ranks.ranks_in(@rank_chunk(chunk), @size_of(chunk)).get(number % chunk_size) else 0)
+}
+
+// Each rank belongs to exactly one number.
+spec fn Stored.has_valid_ranks(self) -> Bool {
+  pictures = @header.pictures
+  (every chunk in 0..@chunks() {
+    not @has_ranks() or ranks.is_chunk(@rank_chunk(chunk), @size_of(chunk))
+  })
+    and (every later in 0..pictures {
+      @rank_of(later) < pictures
+        and every number in 0..later { @rank_of(number) != @rank_of(later) }
+    })
+}
+
+// Tags
+
+// The rest of a group of tags, from this one on.
+spec fn Stored.tags_from(self, at: Int) -> List<u8> {
+  decreases at
+
+  if at <= 0 or at % group_size == 0 { return @record(1 + @chunks() + at / group_size) }
+  before = @tags_from(at - 1)
+  after_varint(before)[first_tag(before).size..]
+}
+
+spec fn first_tag(group: [u8]) -> List<u8> {
+  after_varint(group)[..min(Int(leb128.first(group)), after_varint(group).size)]
+}
+
+pub spec fn Stored.tag_at(self, at: Int) -> List<u8> { first_tag(@tags_from(at)) }
+
+pub spec fn Stored.list_at(self, at: Int) -> List<u8> { @record(@first_list() + at) }
+
+spec fn Stored.has_valid_tags(self) -> Bool {
+  every later in 0..@header.tags {
+    has_varint(@tags_from(later))
+      and @tag_at(later).size == leb128.first(@tags_from(later))
+      and postings.is_list(@list_at(later), @header.pictures)
+      and every at in 0..later { @tag_at(at).less(@tag_at(later)) }
+  }
+}
