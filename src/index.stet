@@ -11,8 +11,9 @@ import ./number_map { Id }
 import ./postings { Number, Work }
 import ./record_file { Damaged }
 import ./search { Query, worth_sharing }
-import ./segment_file { Encoded, Header, Reader }
+import ./segment_file { Encoded, Header, Reader, Stored }
 import ./store { Store, segment_name }
+import ./terms { ids_ascend }
 
 pub type IdProblem = already_added(Id) | unknown(Id)
 
@@ -44,26 +45,23 @@ pub fn add(store: Store, encoded: Encoded, sorted_ids: [Id]) {
 type Held = List<(Number, Id)>
 
 // Just these pictures have been hidden, or shown again.
-spec fn marks_just(was: Entry, now: Entry, held: Held, is_hidden: Bool) -> Bool {
+spec fn marks_just(was: Entry, now: Entry, file: Stored, ids: [Id], is_hidden: Bool) -> Bool {
   now.file == was.file and now.header == was.header and every number in 0..was.header.pictures {
     now.hidden.has(number)
-      == if any picture in held { picture.0 == number } {
-        is_hidden
-      } else {
-        was.hidden.has(number)
-      }
+      == if ids.has(file.id_of(number)) { is_hidden } else { was.hidden.has(number) }
   }
 }
 
 // Hides the pictures, or shows them again. If any ID is unknown, it changes none of them.
 pub fn set_hidden(store: Store, ids: [Id], is_hidden: Bool) {
   claim before Store.save(_, now) {
-    last Store.load returned was and any locate_all(_, entries, sought) returned held {
-      entries == was.entries
-        and sought == ids
-        and now.entries.size == entries.size == held.size
-        and every at, entry in entries { marks_just(entry, now.entries[at], held[at], is_hidden) }
-    }
+    last Store.load returned was
+      and now.entries.size == was.entries.size
+      and every at, entry in was.entries {
+        every file: Stored {
+          if store.holds(entry, file) { marks_just(entry, now.entries[at], file, ids, is_hidden) }
+        }
+      }
   }
 
   store.change((edit manifest) => {
@@ -72,7 +70,7 @@ pub fn set_hidden(store: Store, ids: [Id], is_hidden: Bool) {
     for at in 0..held.size {
       invariant manifest.entries.size == was.size and manifest.entries[at..] == was[at..]
       invariant every done in 0..at {
-        marks_just(was[done], manifest.entries[done], held[done], is_hidden)
+        is_marked(was[done], manifest.entries[done], held[done], is_hidden)
       }
 
       mark(edit manifest.entries[at], held[at], is_hidden)
@@ -80,8 +78,15 @@ pub fn set_hidden(store: Store, ids: [Id], is_hidden: Bool) {
   })
 }
 
+spec fn is_marked(was: Entry, now: Entry, held: Held, is_hidden: Bool) -> Bool {
+  now.file == was.file and now.header == was.header and every number in 0..was.header.pictures {
+    is_named = any picture in held { picture.0 == number }
+    now.hidden.has(number) == if is_named { is_hidden } else { was.hidden.has(number) }
+  }
+}
+
 fn mark(edit entry: Entry, held: Held, is_hidden: Bool) {
-  claim marks_just(old entry, entry, held, is_hidden)
+  claim is_marked(old entry, entry, held, is_hidden)
 
   entry.hidden.set(held.map(((number, _)) => number), is_hidden)
 }
@@ -99,15 +104,22 @@ fn locate_all(store: Store, entries: [Entry], ids: [Id]) -> List<Held> {
 
   claim if succeeds {
     every at, held in result {
-      any held_in(_, entry, sought) returned pictures {
-        entry == entries[at] and pictures == held and every id: Id { sought.has(id) == ids.has(id) }
+      every file: Stored {
+        if store.holds(entries[at], file) { file.locates(ids, held) }
       }
     }
   }
 
   sorted_ids = Set.of(ids).keys().sorted()
   var all = List<Held>(), found = Set<Id>()
-  for entry in entries {
+  prove ids_ascend(sorted_ids) and every id: Id { sorted_ids.has(id) == ids.has(id) }
+  for done, entry in entries {
+    invariant all.size == done and every at, held in all {
+      every file: Stored {
+        if store.holds(entries[at], file) { file.locates(ids, held) }
+      }
+    }
+
     held = held_in(store, entry, sorted_ids)
     for (_, id) in held { found.add(id) }
     all.push(held)
@@ -119,6 +131,12 @@ fn locate_all(store: Store, entries: [Entry], ids: [Id]) -> List<Held> {
 
 // Returns the number and the ID of each of these pictures that's in the segment.
 fn held_in(store: Store, entry: Entry, sorted_ids: [Id]) -> Held {
+  claim every file: Stored {
+    if succeeds and store.holds(entry, file) and ids_ascend(sorted_ids) {
+      file.locates(sorted_ids, result)
+    }
+  }
+
   // New IDs are usually above all the old ones, and then no map has to be read.
   start = sorted_ids.partition_point(id => id < entry.header.lowest_id)
   end = sorted_ids.partition_point(id => id <= entry.header.highest_id)

@@ -118,6 +118,10 @@ pub simd fn look_up(chunk: [u8], count: Size, limit: Size, edit numbers: [u32]) 
     and 0 < limit <= 1 << 32
     and (every rank in stored { rank < limit })
     and (every number in old numbers { number % chunk_size < count })
+  claim if succeeds and limit <= 1 << 32 {
+    every number in numbers { number < limit }
+  }
+
   claim if is_valid {
     succeeds and every at, number in old numbers { numbers[at] == stored[number % chunk_size] }
   }
@@ -139,6 +143,7 @@ pub simd fn look_up(chunk: [u8], count: Size, limit: Size, edit numbers: [u32]) 
       }
 
       invariant if is_valid { highest < limit }
+      invariant every done in 0..at { numbers[done] <= highest }
 
       rank = u64(lowest) + gaps.field_at(packed, Int(numbers[at] % chunk_size) * width, width)
       prove if is_valid { rank == stored[numbers[at] % chunk_size] }

@@ -132,6 +132,8 @@ spec fn start_in(contents: [u8], position: Int) -> Int {
 // Every read of the file so far has agreed with these contents.
 pub spec fn Reader.holds(self, contents: [u8]) -> Bool { io.holds(@file.name, contents) }
 
+pub spec fn Reader.name(self) -> Text { @file.name }
+
 pub spec fn Reader.is_of(self, contents: [u8]) -> Bool {
   @version == version_in(contents) and @count == count_in(contents)
 }

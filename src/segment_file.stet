@@ -253,39 +253,112 @@ fn Reader.look_up_ids(self, sought: [Rank]) -> List<Id> {
 
 // Returns the number and the ID of each of these pictures that's here, in the order of the numbers.
 pub fn Reader.locate(self, ascending: [Id]) -> List<(Number, Id)> {
-  var found = @ranks_of(ascending)
-  if found.is_empty() or not @has_ranks() { return found }
+  claim every file: Stored {
+    if succeeds and @reads(file) and terms.ids_ascend(ascending) { file.locates(ascending, result) }
+  }
 
-  sought = found.map(((rank, _)) => rank)
-  for at, number in @walk_to(sought) else @scan_for(sought) { found[at].0 = number }
+  ranked = @ranks_of(ascending)
+  if ranked.is_empty() or not @has_ranks() { return ranked }
+
+  sought = ranked.map(((rank, _)) => rank)
+  their_numbers = @walk_to(sought) else @scan_for(sought)
+  found = List.filled_by(ranked.size, at => (their_numbers[at], ranked[at].1))
+  prove every file: Stored {
+    if @reads(file) and terms.ids_ascend(ascending) {
+      have_ranks(their_numbers, sought, file) and file.locates(ascending, found)
+    }
+  }
+
   found.sorted()
 }
 
 fn Reader.ranks_of(self, ascending: [Id]) -> List<(Rank, Id)> {
-  var found = List<(Rank, Id)>(), rest = ascending, chunk = 0
-  if @unbroken_from() is some(lowest) {
-    for id in ascending {
-      if lowest <= id <= @header.highest_id { found.push((Rank(id - lowest), id)) }
+  claim every file: Stored {
+    if succeeds and @reads(file) and terms.ids_ascend(ascending) {
+      lists_ranks(result, file, ascending, @header.pictures)
     }
-  } else if @records.version == 1 {
-    sought = Set.of(ascending)
-    for each_chunk in 0..@header.chunks() {
-      for at, id in @read_id_chunk(each_chunk) {
-        if sought.has(id) { found.push((Rank(each_chunk * chunk_size + at), id)) }
+  }
+
+  lowest = @unbroken_from() else {
+    return if @records.version == 1 { @scan_ids(ascending) } else { @search_ids(ascending) }
+  }
+
+  var found = List<(Rank, Id)>()
+  for done, id in ascending {
+    invariant every file: Stored {
+      if @is_of(file) and terms.ids_ascend(ascending) {
+        lists_ranks(found, file, ascending[..done], @header.pictures)
       }
     }
-  } else {
-    while not rest.is_empty() and chunk < @header.chunks() {
-      chunk = @last_chunk_up_to(rest[0], chunk)
-      ids = @read_id_chunk(chunk)
-      while not rest.is_empty() and rest[0] <= ids[ids.size - 1] {
-        at = ids.partition_point(id => id < rest[0])
-        if ids[at] == rest[0] { found.push((Rank(chunk * chunk_size + at), rest[0])) }
-        rest = rest[1..]
+
+    if lowest <= id <= @header.highest_id { found.push((Rank(id - lowest), id)) }
+  }
+
+  found
+}
+
+// For IDs that are stored in any order.
+fn Reader.scan_ids(self, ids: [Id]) -> List<(Rank, Id)> {
+  claim every file: Stored {
+    if succeeds and @reads(file) { lists_ranks(result, file, ids, @header.pictures) }
+  }
+
+  var found = List<(Rank, Id)>()
+  sought = Set.of(ids)
+  for chunk in 0..@header.chunks() {
+    invariant every file: Stored {
+      if @reads(file) { lists_ranks(found, file, ids, chunk * chunk_size) }
+    }
+
+    for at, id in @read_id_chunk(chunk) {
+      invariant every file: Stored {
+        if @reads(file) { lists_ranks(found, file, ids, chunk * chunk_size + at) }
       }
 
-      chunk += 1
+      if sought.has(id) { found.push((Rank(chunk * chunk_size + at), id)) }
     }
+  }
+
+  found
+}
+
+// For IDs that are stored in ascending order. It only reads the chunks that could have these.
+fn Reader.search_ids(self, ascending: [Id]) -> List<(Rank, Id)> {
+  spec is_ordered = terms.ids_ascend(ascending) and @records.version > 1
+  claim every file: Stored {
+    if succeeds and @reads(file) and is_ordered {
+      lists_ranks(result, file, ascending, @header.pictures)
+    }
+  }
+
+  var found = List<(Rank, Id)>(), chunk = -1, ids = List<Id>()
+  for done, id in ascending {
+    invariant every file: Stored {
+      if @reads(file) and is_ordered {
+        lists_ranks(found, file, ascending[..done], @header.pictures)
+          and is_at_chunk(file, chunk, ids, if done == 0 { 0 } else { ascending[done - 1] })
+      }
+    }
+
+    while chunk + 1 < @header.chunks() and (ids.is_empty() or ids[ids.size - 1] < id) {
+      invariant every file: Stored {
+        if @reads(file) and is_ordered { is_at_chunk(file, chunk, ids, id) }
+      }
+
+      chunk = @last_chunk_up_to(id, chunk + 1)
+      ids = @read_id_chunk(chunk)
+    }
+
+    at = ids.partition_point(other => other < id)
+    prove every file: Stored {
+      if @reads(file) and is_ordered {
+        every rank in 0..@header.pictures {
+          (file.id_at(rank) == id) == (ids.get(at) == id and rank == chunk * chunk_size + at)
+        }
+      }
+    }
+
+    if ids.get(at) == id { found.push((Rank(chunk * chunk_size + at), id)) }
   }
 
   found
@@ -293,8 +366,22 @@ fn Reader.ranks_of(self, ascending: [Id]) -> List<(Rank, Id)> {
 
 // Returns the last chunk that doesn't start above the ID, or `first` if that's later.
 fn Reader.last_chunk_up_to(self, id: Id, first: Size) -> Size {
+  claim if succeeds { first <= result < max(@header.chunks(), first + 1) }
+  claim every file: Stored {
+    if succeeds and @reads(file) and file.has_sorted_ids() {
+      result == first or file.id_at(result * chunk_size) <= id
+    }
+  }
+
   var low = first, high = @header.chunks()
   while high - low > 1 {
+    invariant first <= low < max(high, first + 1) and high <= @header.chunks()
+    invariant every file: Stored {
+      if @reads(file) and file.has_sorted_ids() {
+        low == first or file.id_at(low * chunk_size) <= id
+      }
+    }
+
     middle = (low + high) / 2
     lowest = number_map.lowest_in(@records.read(1 + middle)) else fail @damaged()
     if lowest <= id { low = middle } else { high = middle }
@@ -305,18 +392,30 @@ fn Reader.last_chunk_up_to(self, id: Id, first: Size) -> Size {
 
 // Returns the number that has each rank, or none if that would read more chunks than there are.
 fn Reader.walk_to(self, sought: [Rank]) -> List<Number>? {
+  claim every file: Stored {
+    if succeeds and @reads(file) and file.has_ranks() and result is some(found) {
+      have_ranks(found, sought, file)
+    }
+  }
+
   var steps_left: Int = @header.chunks(), found = List<Number>()
   if @header.shortcuts() == 0 or sought.size * shortcuts.spacing > steps_left { return none }
 
   table = @records.table(@header.first_ranks(), @records.count)
   var run = Run.new(), other_run = Run.new()
-  for rank in sought {
+  for done, rank in sought {
+    invariant every file: Stored {
+      if @reads(file) and file.has_ranks() {
+        table.is_of(file.bytes) and have_ranks(found, sought[..done], file)
+      }
+    }
+
     found.push(
       try shortcuts.number_of(
         rank,
         edit steps_left,
-        number => @item(table, @header.first_ranks(), @header.pictures, number, edit run),
-        stop => @item(table, @header.first_shortcuts(), @header.shortcuts(), stop, edit other_run),
+        number => @rank_of(number, table, edit run),
+        stop => @shortcut_of(stop, table, edit other_run),
       )
     )
   }
@@ -324,12 +423,29 @@ fn Reader.walk_to(self, sought: [Rank]) -> List<Number>? {
   found
 }
 
-// Returns one item of a permutation of `total`, whose chunks start at the record `first`.
-fn Reader.item(self, table: Table, first: Size, total: Size, at: u32, edit run: Run) -> u32 {
-  var items = [at]
-  chunk = Int(at) / chunk_size
-  @load(table, first + chunk, edit run)
-  ranks.look_up(run.record(first + chunk), size_of_chunk(chunk, total), total, edit items) catch _ {
+fn Reader.rank_of(self, number: Number, table: Table, edit run: Run) -> Rank {
+  require number < @header.pictures
+  claim every file: Stored {
+    if succeeds and @reads(file) and file.has_ranks() and table.is_of(file.bytes) {
+      result == file.rank_of(number)
+    }
+  }
+
+  var items = [number]
+  chunk = Int(number) / chunk_size
+  position = @header.first_ranks() + chunk
+  @records.read_run(table, position, position + 1, edit run)
+  @look_up_ranks(chunk, run.record(position), edit items)
+  items[0]
+}
+
+// A wrong shortcut would only lose time, since a walk ends at a rank that it has read.
+fn Reader.shortcut_of(self, stop: u32, table: Table, edit run: Run) -> u32 {
+  var items = [stop]
+  (chunk, total) = (Int(stop) / chunk_size, @header.shortcuts())
+  position = @header.first_shortcuts() + chunk
+  @load(table, position, edit run)
+  ranks.look_up(run.record(position), size_of_chunk(chunk, total), total, edit items) catch _ {
     fail @damaged()
   }
 
@@ -338,30 +454,63 @@ fn Reader.item(self, table: Table, first: Size, total: Size, at: u32, edit run: 
 
 // Returns the number that has each of the ascending ranks, by reading all the ranks.
 fn Reader.scan_for(self, sought: [Rank]) -> List<Number> {
+  spec are_ranks = ascends(sought) and every rank in sought { rank < @header.pictures }
+  claim every file: Stored {
+    if succeeds and @reads(file) and are_ranks { have_ranks(result, sought, file) }
+  }
+
   var found = List.filled(sought.size, Number(0)), may_be_sought = [false; 4096], count = 0
   for rank in sought { may_be_sought[rank % 4096] = true }
-  @each_rank_run(
-    (first, run) => for at, rank in run {
+  prove every rank in sought { may_be_sought[rank % 4096] }
+  var lookup = RankLookup.new(), run = List<Rank>(), first = 0
+  while first < @header.pictures {
+    invariant 0 <= first <= @header.pictures and found.size == sought.size
+    invariant every file: Stored {
+      if @reads(file) and are_ranks {
+        lookup.is_of(file) and is_scanned(found, sought, file, first)
+      }
+    }
+
+    @read_rank_run(first, edit run, edit lookup)
+    for at, rank in run {
+      invariant found.size == sought.size
+      invariant every file: Stored {
+        if @reads(file) and are_ranks { is_scanned(found, sought, file, first + at) }
+      }
+
       if not may_be_sought[rank % 4096] { continue }
       place = sought.partition_point(other => other < rank)
       if sought.get(place) == rank { (found[place], count) = (Number(first + at), count + 1) }
     }
-  )
+
+    first += run.size
+  }
 
   if count != sought.size { fail @damaged() }
+  prove every file: Stored {
+    if @reads(file) and are_ranks { have_ranks(found, sought, file) }
+  } by {
+    scan_finds_all(found, sought, file)
+  }
+
   found
 }
 
-// Calls `visit` with each run of ranks, and the number that it starts at.
-inline fn Reader.each_rank_run(self, visit: fn(Size, [Rank])) {
-  var lookup = RankLookup.new()
-  var run = List.filled(min(run_chunks * chunk_size, @header.pictures), Rank(0))
-  for first in 0..@header.pictures by run_chunks * chunk_size {
-    run.truncate(@header.pictures - first)
-    for at, edit number in run { number = Number(first + at) }
-    @to_ranks(edit run, edit lookup)
-    visit(first, run)
+// Replaces the run by the ranks of the next numbers, from `first` on.
+fn Reader.read_rank_run(self, first: Size, edit run: List<Rank>, edit lookup: RankLookup) {
+  require first < @header.pictures
+  claim first + run.size <= @header.pictures
+  claim every file: Stored {
+    if succeeds and @reads(file) and (old lookup).is_of(file) {
+      lookup.is_of(file) and every at, rank in run { rank == file.rank_of(first + at) }
+    }
   }
+
+  size = min(run_chunks * chunk_size, @header.pictures - first)
+  run.grow_to(size, 0)
+  run.truncate(size)
+  for at, edit number in run { number = Number(first + at) }
+  @to_ranks(edit run, edit lookup)
 }
 
 // What one lookup of ranks leaves for the next.
@@ -454,12 +603,28 @@ fn chunks_in_a_row(ascending: [Number], chunk: Size) -> Size {
 // Reads each number's rank.
 pub fn Reader.read_ranks(self, edit all: [Rank]) {
   require all.size == @header.pictures
+  claim every file: Stored {
+    if succeeds and @reads(file) {
+      every number, rank in all { rank == file.rank_of(number) }
+    }
+  }
 
-  @each_rank_run((first, run) => all[first..first + run.size].copy_from(run))
+  var lookup = RankLookup.new(), run = List<Rank>(), first = 0
+  while first < all.size {
+    invariant 0 <= first <= all.size and every file: Stored {
+      if @reads(file) {
+        lookup.is_of(file) and every number in 0..first { all[number] == file.rank_of(number) }
+      }
+    }
+
+    @read_rank_run(first, edit run, edit lookup)
+    all[first..first + run.size].copy_from(run)
+    first += run.size
+  }
+
   if not ranks.is_permutation(all) { fail @damaged() }
 
-  // Only their checksums matter. A wrong shortcut would just lose time, since a walk ends at a rank
-  // that it has read.
+  // Only the shortcuts' checksums matter.
   if @has_ranks() { _ = @read_run(@header.first_shortcuts(), @records.count) }
 }
 

@@ -7,7 +7,7 @@ import bytes
 import io
 import ./manifest { Entry, Manifest }
 import ./record_file { Damaged }
-import ./segment_file { Encoded }
+import ./segment_file { Encoded, Stored }
 import ./segments { TooManyPictures }
 
 const manifest_name = "manifest"
@@ -61,7 +61,22 @@ fn Store.save(self, manifest: Manifest) {
   @folder.save(manifest_name, record_file.encode([bytes.encode(manifest)]))
 }
 
+// The entry's file is well formed, and every read of it so far has agreed with `file`.
+pub spec fn Store.holds(self, entry: Entry, file: Stored) -> Bool {
+  file.header == entry.header and file.is_well_formed() and io.holds(@name_of(entry), file.bytes)
+}
+
+pub fn Store.name_of(self, entry: Entry) -> Text { @folder.name_of(segment_name(entry.file)) }
+
 pub fn Store.open_segment(self, entry: Entry) -> segment_file.Reader {
+  claim if succeeds {
+    result.name() == @name_of(entry) and result.header == entry.header
+  }
+
+  claim every stored: Stored {
+    if succeeds and @holds(entry, stored) { result.is_of(stored) }
+  }
+
   file = @folder.open(segment_name(entry.file)) catch io.Error { reason: :missing, .. } {
     fail @damaged(entry)
   }
@@ -69,9 +84,7 @@ pub fn Store.open_segment(self, entry: Entry) -> segment_file.Reader {
   segment_file.Reader.of(file, entry.header)
 }
 
-pub fn Store.damaged(self, entry: Entry) -> Damaged {
-  Damaged { file: @folder.name_of(segment_name(entry.file)) }
-}
+pub fn Store.damaged(self, entry: Entry) -> Damaged { Damaged { file: @name_of(entry) } }
 
 // Reads the index as it was at one moment. If a merge removes a segment before `look` has opened
 // it, `look` starts again with the new manifest.

@@ -13,9 +13,23 @@ pub spec fn Stored.has_tag(self, number: Number, tag: [u8]) -> Bool {
   }
 }
 
+// The list has the number and the ID of each of these pictures that's in the file, and no other.
+pub spec fn Stored.locates(self, ids: [Id], found: [(Number, Id)]) -> Bool {
+  (every pair in found {
+    pair.0 < @header.pictures and @id_of(pair.0) == pair.1 and ids.has(pair.1)
+  })
+    and every number in 0..@header.pictures {
+      not ids.has(@id_of(number)) or any pair in found { pair.0 == number }
+    }
+}
+
 // The file is well formed, and every read so far has agreed with it. Nothing ever changes a
 // segment's file, so that's true unless it's damaged.
-pub spec fn Reader.reads(self, file: Stored) -> Bool { @is_of(file) and @records.holds(file.bytes) }
+pub spec fn Reader.reads(self, file: Stored) -> Bool {
+  @is_of(file) and io.holds(@name(), file.bytes)
+}
+
+pub spec fn Reader.name(self) -> Text { @records.name() }
 
 pub spec fn Reader.is_of(self, file: Stored) -> Bool {
   @header == file.header and file.is_well_formed() and @records.is_of(file.bytes)
