@@ -142,7 +142,7 @@ fn without(take numbers: List<Number>, others: [Number]) -> List<Number> {
     result.has(number) == (numbers.has(number) and not others.has(number))
   }
 
-  proof terms.filter_ascends(numbers, number => not others.has(number))
+  proof terms.filter_keeps(numbers, number => not others.has(number))
   numbers.truncate(remove_all(edit numbers, proof_only(others), others.size, at => others[at]))
   numbers
 }

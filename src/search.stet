@@ -1,7 +1,8 @@
 // Searches one segment's file.
 
+part proofs/search
+
 import cores
-import io
 import ./blocks
 import ./found { Found, RankSet }
 import ./gaps { Malformed }
@@ -9,16 +10,36 @@ import ./hidden { Hidden }
 import ./marks { Marks }
 import ./number_map { Id }
 import ./order { Order }
-import ./postings { Cursor, Filter, Number, Work }
-import ./record_file { Damaged }
-import ./segment_file { RankLookup, Reader }
+import ./postings { Cursor, Filter, Number, Work, is_list, numbers_in }
+import ./segment_file { RankLookup, Reader, Stored }
 import ./segments { Segment }
+import ./terms { ascends, numbers_between }
 
 // A picture matches if it has every wanted tag and no unwanted one.
 pub data Query { wanted: List<Text> = [], unwanted: List<Text> = [] }
 
-// What a search is meant to find. The tests compare `find` with the same rule.
-spec fn is_match(segment: Segment, hidden: Marks, query: Query, number: Int) -> Bool {
+pub spec fn has_tags(file: Stored, query: Query, number: Number) -> Bool {
+  (every tag in query.wanted { file.has_tag(number, tag.bytes) })
+    and every tag in query.unwanted { not file.has_tag(number, tag.bytes) }
+}
+
+// What a search is meant to find.
+pub spec fn is_match(file: Stored, hidden: Hidden, query: Query, number: Number) -> Bool {
+  number < file.header.pictures and not hidden.has(number) and has_tags(file, query, number)
+}
+
+pub spec fn matching(file: Stored, hidden: Hidden, query: Query) -> List<Number> {
+  claim ascends(result)
+    and every number: Number { result.has(number) == is_match(file, hidden, query, number) }
+
+  all = numbers_between(0, min(file.header.pictures, 1 << 32))
+  prove every number: Number { number >= file.header.pictures or all[number] == number }
+  terms.filter_keeps(all, number => is_match(file, hidden, query, number))
+  all.filter(number => is_match(file, hidden, query, number))
+}
+
+// The same rule, for the plain model.
+spec fn is_model_match(segment: Segment, hidden: Marks, query: Query, number: Int) -> Bool {
   not hidden.has(number)
     and (every tag in query.wanted { segment.has_tag(number, tag) })
     and (every tag in query.unwanted { not segment.has_tag(number, tag) })
@@ -26,7 +47,7 @@ spec fn is_match(segment: Segment, hidden: Marks, query: Query, number: Int) -> 
 
 spec fn is_result(segment: Segment, hidden: Marks, query: Query, id: Id) -> Bool {
   any number in 0..segment.ids.size {
-    segment.ids[number] == id and is_match(segment, hidden, query, number)
+    segment.ids[number] == id and is_model_match(segment, hidden, query, number)
   }
 }
 
@@ -44,13 +65,15 @@ pub proof fn renumbering_keeps_results(
 
   (moved, moved_hidden) = (segment.renumbered(order), hidden.renumbered(order))
   prove every number in 0..order.size() {
-    is_match(moved, moved_hidden, query, number)
-      == is_match(segment, hidden, query, order.old_numbers[number])
+    is_model_match(moved, moved_hidden, query, number)
+      == is_model_match(segment, hidden, query, order.old_numbers[number])
   }
 }
 
 // Matches are found this many at a time, so that they stay in the cache.
 const batch_size = 2048
+
+type Batch = [Number; batch_size]
 
 // Starting other cores takes about as long as unpacking half this many numbers.
 pub const worth_sharing = 1_400_000
@@ -75,14 +98,19 @@ pub fn find(
   // Ranks that come in order need no sorting, and a share's are better marked with the others'.
   pictures = reader.header.pictures
   max_listed = pictures / if reader.has_ranks() and not is_shared { found.sparse } else { 64 }
-  var sets = in_shares(is_shared, edit work, (share, edit done) => {
+  var sets = in_shares(is_shared, edit work, share => {
     var ranks = RankSet.new(pictures, max_listed), lookup = RankLookup.new()
-    each_match(reader, lists, hidden, share, edit done, (edit batch) => {
-      reader.to_ranks(edit batch, edit lookup)
-      ranks.add(batch)
-    })
+    {
+      var matches = Matches.of(lists, share), batch = [Number(0); batch_size]
+      while matches.next(hidden, edit batch) is some(size) {
+        reader.to_ranks(edit batch[..size], edit lookup)
+        ranks.add(batch[..size])
+      }
 
-    ranks
+      (ranks, matches.work())
+    } catch Malformed(_) {
+      fail reader.damaged()
+    }
   })
 
   var all = sets.remove(0)
@@ -99,19 +127,56 @@ pub fn count(
   edit work: Work,
   limit: Int = worth_sharing,
 ) -> Int {
+  require hidden.size == reader.header.pictures
+  claim every file: Stored {
+    if succeeds and reader.reads(file) { result == matching(file, hidden, query).size }
+  }
+
   lists = Lists.of(reader, query) else return 0
-  if lists.unwanted.is_empty() {
-    if lists.wanted.is_empty() { return reader.header.pictures - hidden.count() }
-    if lists.wanted is [list] {
-      return count_visible(list, hidden, edit work) catch _ { fail reader.damaged() }
+  prove every file: Stored {
+    if reader.reads(file) { lists.matches(hidden) == matching(file, hidden, query) }
+  } by {
+    lists_give_matches(lists, file, hidden, query)
+  }
+
+  lists.count(hidden, edit work, limit) catch Malformed(_) { fail reader.damaged() }
+}
+
+fn Lists.count(self, hidden: Hidden, edit work: Work, limit: Int) -> Int {
+  claim if succeeds and @is_valid() and hidden.size == @pictures { result == @matches(hidden).size }
+
+  if @unwanted.is_empty() and @wanted.size <= 1 {
+    prove @passing(@all_candidates()) == @all_candidates()
+    if @wanted is [list] { return count_visible(list, hidden, edit work) }
+    proof if @pictures <= 1 << 32 { all_but_the_hidden(hidden, @pictures) }
+    return @pictures - hidden.count()
+  }
+
+  counts = in_shares(@effort > limit, edit work, share => @count_in(share, hidden))
+  proof shares_cover(self, counts.size, hidden)
+  prove if @is_valid() {
+    every end in 0..counts.size + 1 {
+      counts[..end].sum() == @matches_before(end, counts.size, hidden).size
     }
   }
 
-  in_shares(lists.effort > limit, edit work, (share, edit done) => {
-    var total = 0
-    each_match(reader, lists, hidden, share, edit done, (edit batch) => { total += batch.size })
-    total
-  }).sum()
+  counts.sum()
+}
+
+fn Lists.count_in(self, share: Share, hidden: Hidden) -> (Int, Work) {
+  claim if @is_valid() { succeeds and result.0 == @matches_in(share, hidden).size }
+
+  var matches = Matches.of(self, share), batch = [Number(0); batch_size], total = 0
+  while matches.next(hidden, edit batch) is some(size) {
+    invariant if @is_valid() {
+      matches.is_valid()
+        and total + matches.remaining(hidden).size == @matches_in(share, hidden).size
+    }
+
+    total += size
+  }
+
+  (total, matches.work())
 }
 
 // One of `count` equal stretches of the candidates.
@@ -123,20 +188,19 @@ fn Share.range(self, total: Size) -> (Size, Size) {
 }
 
 // A block that two shares both unpack counts twice in the work.
-inline fn in_shares<T: Copy + Owned>(
+inline fn in_shares<T: Copy + Owned, E: Copy>(
   is_shared: Bool,
   edit work: Work,
-  look: concurrent fn(Share, edit Work) -> T fails io.Error | Damaged,
+  look: concurrent fn(Share) -> (T, Work) fails E,
 ) -> List<T> {
-  if not is_shared { return [look(Share { index: 0, count: 1 }, edit work)] }
-
-  shares = cores.map(
-    List.filled_by(max_shares, index => Share { index, count: max_shares }),
-    share => {
-      var done = Work {}
-      (look(share, edit done), done)
-    },
-  )
+  shares: List<(T, Work)> = if is_shared {
+    cores.map(
+      List.filled_by(max_shares, index => Share { index, count: max_shares }),
+      share => look(share),
+    )
+  } else {
+    [look(Share { index: 0, count: 1 })]
+  }
 
   work.blocks += shares[0].1.blocks
   var results = List<T>()
@@ -150,96 +214,143 @@ inline fn in_shares<T: Copy + Owned>(
 
 // A list says how many numbers it has, so only the blocks with hidden ones have to be unpacked.
 fn count_visible(list: [u8], hidden: Hidden, edit work: Work) -> Int {
+  claim if is_list(list, hidden.size) {
+    succeeds and result == visible(numbers_in(list), hidden).size
+  }
+
   var filter = Filter.of(Cursor.of(list, hidden.size), true), numbers = hidden.numbers()
-  visible = filter.cursor.count - filter.select(edit numbers)
+  proof if is_list(list, hidden.size) {
+    postings.list_ascends(list, hidden.size)
+    visible_are_the_rest(numbers_in(list), hidden, numbers)
+    filter_same(numbers, number => filter.passes(number), number => numbers_in(list).has(number))
+  }
+
+  left = filter.cursor.count - filter.select(edit numbers)
   work.add(filter.cursor)
-  visible
+  left
 }
 
 // The stored lists of a query's tags.
 type Lists {
   wanted: List<List<u8>>,  // shortest first, so that the others have the most blocks to skip
   unwanted: List<List<u8>>,
+  pictures: Size,
   candidates: Size,
   effort: Int,  // about how many numbers the search will unpack or test
 }
 
 // Returns none if no picture here has one of the wanted tags.
 fn Lists.of(reader: Reader, query: Query) -> Lists? {
-  var wanted = List<List<u8>>()
-  for tag in query.wanted { wanted.push(try reader.find_list(tag)) }
-  unwanted = query.unwanted.filter_map(tag => reader.find_list(tag))
-
-  wanted.sort_by(list => count_of(reader, list))
-  candidates = if wanted.first() is some(lead) {
-    count_of(reader, lead)
-  } else {
-    reader.header.pictures
+  claim every file: Stored {
+    if succeeds and reader.reads(file) {
+      match result {
+        some(lists) => lists.are_for(file, query)
+        none => every number: Number { not has_tags(file, query, number) }
+      }
+    }
   }
 
+  pictures = reader.header.pictures
+  var wanted = List<List<u8>>(), unwanted = List<List<u8>>()
+  for done, tag in query.wanted {
+    invariant wanted.size == done and every file: Stored {
+      if reader.reads(file) {
+        every at, list in wanted { is_list_of(list, file, query.wanted[at].bytes) }
+      }
+    }
+
+    wanted.push(try list_of(reader, tag))
+  }
+
+  for done, tag in query.unwanted {
+    invariant every file: Stored {
+      if reader.reads(file) {
+        (every list in unwanted { is_list(list, pictures) }) and every number: Number {
+          is_in_none(unwanted, number)
+            == every at in 0..done { not file.has_tag(number, query.unwanted[at].bytes) }
+        }
+      }
+    }
+
+    if list_of(reader, tag) is some(list) { unwanted.push(list) }
+  }
+
+  Lists.arranged(wanted, unwanted, pictures) catch Malformed(_) { fail reader.damaged() }
+}
+
+inline fn list_of(reader: Reader, tag: Str) -> List<u8>? {
+  claim every file: Stored {
+    if succeeds and reader.reads(file) {
+      match result {
+        some(list) => is_list_of(list, file, tag.bytes)
+        none => every number: Number { not file.has_tag(number, tag.bytes) }
+      }
+    }
+  }
+
+  reader.find_list(tag)
+}
+
+fn Lists.arranged(
+  take wanted: List<List<u8>>,
+  take unwanted: List<List<u8>>,
+  pictures: Size,
+) -> Lists {
+  claim if succeeds {
+    result.pictures == pictures and result.candidates == result.all_candidates().size
+  }
+
+  claim if succeeds {
+    result.unwanted == unwanted and every list in result.wanted { wanted.has(list) }
+  }
+
+  claim if succeeds {
+    every number: Number {
+      is_in_all(result.wanted, number) == is_in_all(wanted, number)
+    }
+  }
+
+  wanted.sort_by(list => count_of(list, pictures))
+  candidates = if wanted.first() is some(lead) { count_of(lead, pictures) } else { pictures }
   reach = candidates * blocks.capacity
   effort = candidates
-    + wanted.sum(list => min(count_of(reader, list), reach))
-    + unwanted.sum(list => min(count_of(reader, list), reach))
-  Lists { wanted, unwanted, candidates, effort }
+    + wanted.sum(list => min(count_of(list, pictures), reach))
+    + unwanted.sum(list => min(count_of(list, pictures), reach))
+  Lists { wanted, unwanted, pictures, candidates, effort }
 }
 
-fn count_of(reader: Reader, list: [u8]) -> Size {
-  Cursor.of(list, reader.header.pictures).count catch _ { fail reader.damaged() }
+fn count_of(list: [u8], pictures: Size) -> Size { Cursor.of(list, pictures).count }
+
+// The pictures that one share of a search has to try.
+type Candidates {
+  lead: Cursor?,  // the list that gives them, or none if every picture is one
+  taken: Size,    // how many have been tried, or are in earlier shares
+  end: Size,      // how many there are up to the end of this share
 }
 
-// Calls `visit` with the visible numbers that match, in ascending batches.
-inline fn each_match(
-  reader: Reader,
-  lists: Lists,
-  hidden: Hidden,
-  share: Share,
-  edit work: Work,
-  visit: fn(edit [Number]) fails io.Error | Damaged,
-) {
-  {
-    var matches = Matches.of(lists, reader.header.pictures, share)
-    var batch = [Number(0); batch_size]
-    while matches.next(edit batch) is some(size) {
-      visible = hidden.keep_visible(edit batch[..size])
-      visit(edit batch[..visible])
-    }
-
-    matches.add_work(edit work)
-  } catch Malformed(_) {
-    fail reader.damaged()
+fn Candidates.of(lists: Lists, share: Share) -> Candidates {
+  claim if lists.is_valid() {
+    succeeds and result.is_valid() and result.remaining() == lists.candidates_in(share)
   }
-}
 
-type Matches {
-  lead: Cursor?,          // the list that gives the candidates, or none if every picture is one
-  filters: List<Filter>,  // the other lists
-  taken: Size,            // how many candidates have been tried, or are in earlier shares
-  end: Size,              // how many there are up to the end of this share
-}
-
-fn Matches.of(lists: Lists, pictures: Size, share: Share) -> Matches {
   (first_block, end_block) = share.range(lists.candidates.ceil_div(blocks.capacity))
-  var lead: Cursor? = none, filters = List<Filter>()
-  filters.reserve_exact(max(lists.wanted.size - 1, 0) + lists.unwanted.size)
-  for at, list in lists.wanted {
-    var cursor = Cursor.of(list, pictures)
-    if at > 0 {
-      filters.push(Filter.of(cursor, true))
-    } else {
-      cursor.skip_blocks(first_block)
-      lead = cursor
-    }
-  }
-
-  for list in lists.unwanted { filters.push(Filter.of(Cursor.of(list, pictures), false)) }
   end = min(end_block * blocks.capacity, lists.candidates)
-  Matches { lead, filters, taken: min(first_block * blocks.capacity, end), end }
+  taken = min(first_block * blocks.capacity, end)
+  list = lists.wanted.first() else return Candidates { lead: none, taken, end }
+  var lead = Cursor.of(list, lists.pictures)
+  lead.skip_blocks(first_block)
+  Candidates { lead, taken, end }
 }
 
-// Writes the next matches at the start of `batch` and returns how many there are, which may be 0.
-// Returns none once the candidates have run out.
-fn Matches.next(edit self, edit batch: [Number]) -> Size? {
+// Writes the next candidates at the start of `batch`, and returns how many there are.
+fn Candidates.next(edit self, edit batch: Batch) -> Size {
+  claim if (old self).is_valid() {
+    succeeds
+      and @is_valid()
+      and result == min((old self).remaining().size, batch_size)
+      and (old self).remaining() == batch[..result] + @remaining()
+  }
+
   var size = min(batch.size, @end - @taken)
   if edit @lead is some(lead) {
     size = lead.read(edit batch[..size])
@@ -247,13 +358,105 @@ fn Matches.next(edit self, edit batch: [Number]) -> Size? {
     for at in 0..size { batch[at] = Number(@taken + at) }
   }
 
-  if size == 0 { return none }
   @taken += size
-  for edit filter in @filters { size = filter.select(edit batch[..size]) }
   size
 }
 
-fn Matches.add_work(self, edit work: Work) {
-  if @lead is some(lead) { work.add(lead) }
+type Matches {
+  candidates: Candidates,
+  filters: List<Filter>,  // the lists other than the candidates'
+}
+
+fn Matches.of(lists: Lists, share: Share) -> Matches {
+  claim if lists.is_valid() {
+    succeeds
+      and result.is_valid()
+      and every hidden: Hidden { result.remaining(hidden) == lists.matches_in(share, hidden) }
+  }
+
+  others = lists.wanted[min(1, lists.wanted.size)..]
+  var filters = List<Filter>()
+  filters.reserve_exact(others.size + lists.unwanted.size)
+  for at in 0..others.size + lists.unwanted.size {
+    invariant filters.size == at
+    invariant if lists.is_valid() {
+      every done, filter in filters {
+        is_filter_of(filter, (others + lists.unwanted)[done], done < others.size)
+      }
+    }
+
+    list = if at < others.size { others[at][..] } else { lists.unwanted[at - others.size][..] }
+    filters.push(Filter.of(Cursor.of(list, lists.pictures), at < others.size))
+  }
+
+  proof if lists.is_valid() { filters_agree(lists, share, filters) }
+  Matches { candidates: Candidates.of(lists, share), filters }
+}
+
+// Writes the next visible matches at the start of `batch` and returns how many there are, which may
+// be 0. Returns none once the candidates have run out.
+fn Matches.next(edit self, hidden: Hidden, edit batch: Batch) -> Size? {
+  spec before = (old self).remaining(hidden)
+  claim if (old self).is_valid() {
+    succeeds and @is_valid() and match result {
+      some(size) => size <= batch_size
+        and ascends(batch[..size])
+        and before == batch[..size] + @remaining(hidden)
+      none => before == []
+    }
+  }
+
+  size = @candidates.next(edit batch)
+  if size == 0 { return none }
+  spec (tried, rest) = (batch[..min(size, batch_size)], @candidates.remaining())
+  passed = apply_all(edit @filters, edit batch[..size])
+  proof if (old self).is_valid() {
+    prove ascends(tried) and ascends(rest) and every number in rest { number > tried[size - 1] }
+    filter_same(
+      rest,
+      number => all_pass(@filters, @filters.size, number),
+      number => all_pass(old @filters, @filters.size, number),
+    )
+    terms.filter_keeps(batch[..passed], number => not hidden.has(number))
+  }
+
+  hidden.keep_visible(edit batch[..passed])
+}
+
+// Moves the numbers that pass every filter to the front, and returns how many there are.
+fn apply_all(edit filters: [Filter], edit numbers: [Number]) -> Size {
+  spec is_ready = ascends(old numbers) and every filter in old filters { filter.is_valid() }
+  spec last = (old numbers).last() else 0
+  claim if is_ready {
+    succeeds
+      and result <= numbers.size
+      and numbers[..result] == passing_all(old numbers, old filters, filters.size)
+      and every at, filter in filters { carries_on(filter, (old filters)[at], last) }
+  }
+
+  var size = numbers.size
+  for at in 0..filters.size {
+    invariant size <= numbers.size
+      and every later in at..filters.size { identical(filters[later], (old filters)[later]) }
+    invariant if is_ready {
+      numbers[..size] == passing_all(old numbers, old filters, at)
+        and every done in 0..at { carries_on(filters[done], (old filters)[done], last) }
+    }
+
+    proof one_more_filter(old numbers, old filters, at)
+    prove if is_ready {
+      every number in numbers[..size] { number <= last }
+    }
+
+    size = filters[at].select(edit numbers[..size])
+  }
+
+  size
+}
+
+fn Matches.work(self) -> Work {
+  var work = Work {}
+  if @candidates.lead is some(lead) { work.add(lead) }
   for filter in @filters { work.add(filter.cursor) }
+  work
 }

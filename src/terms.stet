@@ -19,8 +19,15 @@ pub proof fn neighbors_ascend(list: [u32]) {
   claim ascends(list) == every at in 1..list.size { list[at - 1] < list[at] }
 }
 
-pub proof fn filter_ascends(list: [u32], keeps: fn(u32) -> Bool) {
+pub proof fn filter_keeps(list: [u32], keeps: fn(u32) -> Bool) {
   claim if ascends(list) { ascends(list.filter(keeps)) }
+  claim every number: u32 {
+    list.filter(keeps).has(number) == (list.has(number) and keeps(number))
+  }
+}
+
+pub spec fn numbers_between(first: Int, end: Int) -> List<u32> {
+  range_list(first, end).map(number => if 0 <= number < 1 << 32 { u32(number) } else { 0 })
 }
 
 pub spec fn is_in(list: [u32], number: Int) -> Bool {

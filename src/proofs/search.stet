@@ -1,0 +1,211 @@
+part of search
+
+// The list has the pictures that have the tag.
+spec fn is_list_of(list: [u8], file: Stored, tag: [u8]) -> Bool {
+  is_list(list, file.header.pictures)
+    and every number: Number { numbers_in(list).has(number) == file.has_tag(number, tag) }
+}
+
+spec fn is_in_all(lists: [List<u8>], number: Number) -> Bool {
+  every list in lists { numbers_in(list).has(number) }
+}
+
+spec fn is_in_none(lists: [List<u8>], number: Number) -> Bool {
+  every list in lists { not numbers_in(list).has(number) }
+}
+
+spec fn Lists.is_valid(self) -> Bool {
+  @pictures <= 1 << 32
+    and @candidates == @all_candidates().size
+    and (every list in @wanted { is_list(list, @pictures) })
+    and every list in @unwanted { is_list(list, @pictures) }
+}
+
+spec fn Lists.passes(self, number: Number) -> Bool {
+  is_in_all(@wanted, number) and is_in_none(@unwanted, number)
+}
+
+spec fn Lists.are_for(self, file: Stored, query: Query) -> Bool {
+  @is_valid()
+    and @pictures == file.header.pictures
+    and every number: Number { @passes(number) == has_tags(file, query, number) }
+}
+
+spec fn Lists.all_candidates(self) -> List<Number> {
+  if @wanted.first() is some(lead) { numbers_in(lead) } else { numbers_between(0, @pictures) }
+}
+
+// Where one of `count` shares starts among the candidates.
+spec fn Lists.start_of(self, index: Int, count: Int) -> Int {
+  claim 0 <= result <= @all_candidates().size
+
+  size = @all_candidates().size
+  if index <= 0 or count <= 0 { return 0 }
+  min((size + blocks.capacity - 1) / blocks.capacity * index / count * blocks.capacity, size)
+}
+
+spec fn Lists.candidates_in(self, share: Share) -> List<Number> {
+  end = @start_of(share.index + 1, share.count)
+  @all_candidates()[min(@start_of(share.index, share.count), end)..end]
+}
+
+spec fn visible(numbers: [Number], hidden: Hidden) -> List<Number> {
+  numbers.filter(number => not hidden.has(number))
+}
+
+spec fn Lists.passing(self, numbers: [Number]) -> List<Number> {
+  numbers.filter(number => @passes(number))
+}
+
+spec fn Lists.matches_in(self, share: Share, hidden: Hidden) -> List<Number> {
+  visible(@passing(@candidates_in(share)), hidden)
+}
+
+spec fn Lists.matches(self, hidden: Hidden) -> List<Number> {
+  visible(@passing(@all_candidates()), hidden)
+}
+
+// The matches of the first `end` of `count` shares.
+spec fn Lists.matches_before(self, end: Int, count: Int, hidden: Hidden) -> List<Number> {
+  visible(@passing(@all_candidates()[..@start_of(end, count)]), hidden)
+}
+
+// Every candidate is in exactly one share.
+proof fn shares_cover(lists: Lists, count: Size, hidden: Hidden) {
+  require count == 1 or count == max_shares
+  claim lists.matches_before(0, count, hidden) == []
+    and lists.matches_before(count, count, hidden) == lists.matches(hidden)
+  claim every index in 0..count {
+    lists.matches_before(index + 1, count, hidden)
+      == lists.matches_before(index, count, hidden)
+        + lists.matches_in(Share { index, count }, hidden)
+  } by {
+    all = lists.all_candidates()
+    prove all[..lists.start_of(index + 1, count)]
+      == all[..lists.start_of(index, count)] + lists.candidates_in(Share { index, count })
+  }
+
+  prove lists.start_of(count, count) == lists.all_candidates().size
+}
+
+proof fn candidates_ascend(lists: Lists) {
+  require lists.is_valid()
+  claim ascends(lists.all_candidates())
+
+  if lists.wanted.first() is some(lead) { postings.list_ascends(lead, lists.pictures) }
+}
+
+proof fn lists_give_matches(lists: Lists, file: Stored, hidden: Hidden, query: Query) {
+  require lists.are_for(file, query)
+  claim lists.matches(hidden) == matching(file, hidden, query)
+
+  candidates_ascend(lists)
+  terms.filter_keeps(lists.all_candidates(), number => lists.passes(number))
+  terms.filter_keeps(lists.passing(lists.all_candidates()), number => not hidden.has(number))
+  terms.same_numbers(lists.matches(hidden), matching(file, hidden, query))
+}
+
+// Counting the hidden pictures that are in a list gives the number of its visible ones.
+proof fn visible_are_the_rest(list: [Number], hidden: Hidden, numbers: [Number]) {
+  require ascends(list),
+    ascends(numbers),
+    every number: Int { terms.is_in(numbers, number) == hidden.has(number) }
+  claim visible(list, hidden).size == list.size - numbers.filter(number => list.has(number)).size
+
+  terms.filter_keeps(list, number => hidden.has(number))
+  terms.filter_keeps(numbers, number => list.has(number))
+  terms.same_numbers(
+    list.filter(number => hidden.has(number)),
+    numbers.filter(number => list.has(number)),
+  )
+}
+
+spec fn all_pass(filters: [Filter], end: Int, number: Number) -> Bool {
+  every at in 0..min(end, filters.size) { filters[at].passes(number) }
+}
+
+spec fn passing_all(numbers: [Number], filters: [Filter], end: Int) -> List<Number> {
+  claim if ascends(numbers) { ascends(result) }
+  claim every number in result { numbers.has(number) }
+
+  terms.filter_keeps(numbers, number => all_pass(filters, end, number))
+  numbers.filter(number => all_pass(filters, end, number))
+}
+
+proof fn one_more_filter(numbers: [Number], filters: [Filter], at: Int) {
+  require 0 <= at < filters.size
+  claim passing_all(numbers, filters, at).filter(number => filters[at].passes(number))
+    == passing_all(numbers, filters, at + 1)
+}
+
+// The filter has been used, but on no candidate above `last`.
+spec fn carries_on(filter: Filter, before: Filter, last: Int) -> Bool {
+  filter.is_valid() and every number: Number {
+    number < last or filter.passes(number) == before.passes(number)
+  }
+}
+
+spec fn Candidates.is_valid(self) -> Bool {
+  left = @end - @taken
+  0 <= left and match @lead {
+    some(lead) => lead.is_valid()
+      and left <= lead.remaining().size
+      and (left % blocks.capacity == 0 or left == lead.remaining().size)
+    none => @end <= 1 << 32
+  }
+}
+
+spec fn Candidates.remaining(self) -> List<Number> {
+  match @lead {
+    some(lead) => lead.remaining()[..max(min(@end - @taken, lead.remaining().size), 0)]
+    none => numbers_between(@taken, @end)
+  }
+}
+
+spec fn Matches.is_valid(self) -> Bool {
+  @candidates.is_valid()
+    and ascends(@candidates.remaining())
+    and every filter in @filters { filter.is_valid() }
+}
+
+spec fn Matches.remaining(self, hidden: Hidden) -> List<Number> {
+  visible(passing_all(@candidates.remaining(), @filters, @filters.size), hidden)
+}
+
+spec fn is_filter_of(filter: Filter, list: [u8], is_wanted: Bool) -> Bool {
+  filter.is_valid() and every number: Number {
+    filter.passes(number) == (numbers_in(list).has(number) == is_wanted)
+  }
+}
+
+proof fn filters_agree(lists: Lists, share: Share, filters: [Filter]) {
+  spec others = lists.wanted[min(1, lists.wanted.size)..]
+  spec tried = lists.candidates_in(share)
+
+  require lists.is_valid(), filters.size == others.size + lists.unwanted.size
+  require every at, filter in filters {
+    is_filter_of(filter, (others + lists.unwanted)[at], at < others.size)
+  }
+
+  claim ascends(tried) and passing_all(tried, filters, filters.size) == lists.passing(tried)
+
+  candidates_ascend(lists)
+  prove every at in 1..lists.wanted.size { is_filter_of(filters[at - 1], lists.wanted[at], true) }
+  prove every at, list in lists.unwanted { is_filter_of(filters[others.size + at], list, false) }
+  filter_same(
+    tried,
+    number => all_pass(filters, filters.size, number),
+    number => lists.passes(number),
+  )
+}
+
+proof fn all_but_the_hidden(hidden: Hidden, end: Int) {
+  require 0 <= end <= 1 << 32
+  decreases end
+  claim visible(numbers_between(0, end), hidden).size
+    == end - range_list(0, end).count(number => hidden.has(number))
+
+  if end == 0 { return }
+  all_but_the_hidden(hidden, end - 1)
+  prove numbers_between(0, end) == numbers_between(0, end - 1) + [Number(end - 1)]
+}
