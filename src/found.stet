@@ -13,16 +13,56 @@ pub type Found =
   | ranked(first: Id, List<Rank>)       // the same, as how far each ID is above the first
   | marked(first: Id, bits: List<u64>)  // a bit for each ID from the first on
 
+pub spec fn Found.ids(self) -> List<Id> {
+  match self {
+    :listed(ids) => ids
+    :ranked(first, _) | :marked(first, _) => above(first, @ranks())
+  }
+}
+
+pub spec fn Found.ranks(self) -> List<Rank> {
+  match self {
+    :listed(_) => []
+    :ranked(_, ranks) => ranks
+    :marked(_, bits) => if bits.size <= max_words { set_in(bits, bits.size) } else { [] }
+  }
+}
+
+pub spec fn above(first: Id, ranks: [Rank]) -> List<Id> { ranks.map(rank => first +% Id(rank)) }
+
 // Setting bits is quicker than sorting, for more than one picture in this many.
 pub const sparse = 512
 
 // Collects ranks in any order, and gives them back in ascending order. It lists up to `max_listed`
 // of them, and then has a bit for each picture.
 pub type RankSet { pictures: Size, max_listed: Size, list: List<Rank> = [], bits: List<u64> = [] }
+  claim @pictures <= 1 << 32
+  claim @bits.is_empty() or (@list.is_empty() and @bits.size == @pictures.ceil_div(64))
 
-pub fn RankSet.new(pictures: Size, max_listed: Size) -> RankSet { RankSet { pictures, max_listed } }
+pub spec fn RankSet.has(self, rank: Rank) -> Bool { @list.has(rank) or is_set(@bits, rank) }
+
+pub spec fn RankSet.has_no_repeats(self) -> Bool { are_distinct(@list) }
+
+// These are the set's ranks, in ascending order.
+pub spec fn RankSet.is_in_order(self, ranks: [Rank]) -> Bool {
+  ascends(ranks) and every rank: Rank { ranks.has(rank) == @has(rank) }
+}
+
+pub fn RankSet.new(pictures: Size, max_listed: Size) -> RankSet {
+  require pictures <= 1 << 32
+  claim result.has_no_repeats() and every rank: Rank { not result.has(rank) }
+
+  RankSet { pictures, max_listed }
+}
 
 pub simd fn RankSet.add(edit self, ranks: [Rank]) {
+  claim every rank: Rank { @has(rank) == ((old self).has(rank) or ranks.has(rank)) }
+  claim if (old self).has_no_repeats()
+      and are_distinct(ranks)
+      and (every rank in ranks { not (old self).has(rank) }) {
+    @has_no_repeats()
+  }
+
   if @bits.is_empty() and @list.size + ranks.size <= @max_listed {
     // Room that isn't used costs nothing, but growing by steps would touch twice the pages.
     if @list.size + ranks.size > 1024 { @list.reserve_exact(@max_listed - @list.size) }
@@ -34,20 +74,77 @@ pub simd fn RankSet.add(edit self, ranks: [Rank]) {
 }
 
 simd fn RankSet.mark_listed(edit self) {
+  claim @list.is_empty() and every rank: Rank { @has(rank) == (old self).has(rank) }
+
   @bits.grow_to(@pictures.ceil_div(64), 0)
   set_bits(edit @bits, @list.take())
 }
 
 fn RankSet.put_in_order(edit self) {
+  claim every rank: Rank { @has(rank) == (old self).has(rank) }
+  claim if (old self).has_no_repeats() { ascends(@list) }
+
+  proof terms.neighbors_ascend(@list)
   if @list.is_sorted() { return }
   if @list.size > @pictures / sparse { @mark_listed() } else { numbers.sort_u32s(edit @list) }
 }
 
 pub simd fn RankSet.add_all(edit self, take other: RankSet) {
+  claim every rank: Rank { @has(rank) == ((old self).has(rank) or other.has(rank)) }
+  claim if (old self).has_no_repeats()
+      and other.has_no_repeats()
+      and (every rank: Rank { not ((old self).has(rank) and other.has(rank)) }) {
+    @has_no_repeats()
+  }
+
   if @bits.is_empty() and not other.bits.is_empty() { swap(edit self, edit other) }
   if @bits.is_empty() and @list.size + other.list.size > @pictures / sparse { @mark_listed() }
   @add(other.list)
-  for at, word in other.bits { @bits[at] |= word }
+  add_words(edit @bits, other.bits)
+}
+
+// No rank is in two of the sets, or twice in one.
+pub spec fn are_apart(sets: [RankSet]) -> Bool {
+  every later, set in sets {
+    set.has_no_repeats() and every at in 0..later {
+      every rank: Rank { not (set.has(rank) and sets[at].has(rank)) }
+    }
+  }
+}
+
+pub fn union(take sets: List<RankSet>) -> RankSet {
+  claim every rank: Rank {
+    result.has(rank) == any set in sets { set.has(rank) }
+  }
+
+  claim if are_apart(sets) { result.has_no_repeats() }
+
+  var all = sets.remove(0)
+  for done, set in take sets {
+    invariant every rank: Rank {
+      all.has(rank) == any at in 0..done + 1 { (old sets)[at].has(rank) }
+    }
+
+    invariant if are_apart(old sets) { all.has_no_repeats() }
+
+    all.add_all(set)
+  }
+
+  all
+}
+
+inline fn add_words(edit bits: [u64], more: [u64]) {
+  claim every rank: Rank {
+    is_set(bits, rank) == (is_set(old bits, rank) or is_set(more, rank))
+  }
+
+  for at, word in more {
+    invariant at <= bits.size and every place in 0..bits.size {
+      bits[place] == if place < at { (old bits)[place] | more[place] } else { (old bits)[place] }
+    }
+
+    bits[at] |= word
+  }
 }
 
 // This many words have a bit for every 32-bit number.
@@ -99,6 +196,8 @@ inline fn set_bits(edit bits: [u64], ranks: [Rank]) {
 }
 
 pub fn RankSet.ascending(take self) -> List<Rank> {
+  claim if @has_no_repeats() { @is_in_order(result) }
+
   @put_in_order()
   if not @bits.is_empty() { list_bits(@bits, edit @list) }
   take @list
@@ -169,6 +268,9 @@ inline fn list_word(word: u64, first: Size, edit list: [u32], start: Size) {
 
 // Returns the results, given that each ID is `first` plus its rank.
 pub fn RankSet.counted_from(take self, first: Id) -> Found {
+  claim result.ids() == above(first, result.ranks())
+  claim if @has_no_repeats() { @is_in_order(result.ranks()) }
+
   @put_in_order()
   if @bits.is_empty() { :ranked(first, take @list) } else { :marked(first, take @bits) }
 }

@@ -11,9 +11,10 @@ import ./marks { Marks }
 import ./number_map { Id }
 import ./order { Order }
 import ./postings { Cursor, Filter, Number, Work, is_list, numbers_in }
+import ./ranks { Rank }
 import ./segment_file { RankLookup, Reader, Stored }
 import ./segments { Segment }
-import ./terms { ascends, numbers_between }
+import ./terms { ascends, ids_ascend, numbers_between }
 
 // A picture matches if it has every wanted tag and no unwanted one.
 pub data Query { wanted: List<Text> = [], unwanted: List<Text> = [] }
@@ -38,14 +39,20 @@ pub spec fn matching(file: Stored, hidden: Hidden, query: Query) -> List<Number>
   all.filter(number => is_match(file, hidden, query, number))
 }
 
-// The same rule, for the plain model.
+pub spec fn is_result(file: Stored, hidden: Hidden, query: Query, id: Id) -> Bool {
+  any number: Number {
+    is_match(file, hidden, query, number) and file.id_of(number) == id
+  }
+}
+
+// The same rules, for the plain model.
 spec fn is_model_match(segment: Segment, hidden: Marks, query: Query, number: Int) -> Bool {
   not hidden.has(number)
     and (every tag in query.wanted { segment.has_tag(number, tag) })
     and (every tag in query.unwanted { not segment.has_tag(number, tag) })
 }
 
-spec fn is_result(segment: Segment, hidden: Marks, query: Query, id: Id) -> Bool {
+spec fn is_model_result(segment: Segment, hidden: Marks, query: Query, id: Id) -> Bool {
   any number in 0..segment.ids.size {
     segment.ids[number] == id and is_model_match(segment, hidden, query, number)
   }
@@ -60,8 +67,8 @@ pub proof fn renumbering_keeps_results(
   id: Id,
 ) {
   require order.size() == segment.ids.size, hidden.size == segment.ids.size
-  claim is_result(segment.renumbered(order), hidden.renumbered(order), query, id)
-    == is_result(segment, hidden, query, id)
+  claim is_model_result(segment.renumbered(order), hidden.renumbered(order), query, id)
+    == is_model_result(segment, hidden, query, id)
 
   (moved, moved_hidden) = (segment.renumbered(order), hidden.renumbered(order))
   prove every number in 0..order.size() {
@@ -91,32 +98,120 @@ pub fn find(
   edit work: Work,
   limit: Int = worth_sharing,
 ) -> Found {
+  claim never uses files except [files.read]
+  claim every file: Stored {
+    if succeeds and reader.reads(file) {
+      ids_ascend(result.ids())
+        and every id: Id { result.ids().has(id) == is_result(file, hidden, query, id) }
+    }
+  }
+
   lists = Lists.of(reader, query) else return :listed([])
-  chunks = if reader.has_ranks() { min(lists.candidates / 2, reader.header.chunks()) } else { 0 }
-  is_shared = lists.effort + chunk_effort * chunks > limit
+  prove every file: Stored {
+    if reader.reads(file) { lists.matches(hidden) == matching(file, hidden, query) }
+  } by {
+    lists_give_matches(lists, file, hidden, query)
+  }
+
+  ids_of(reader, lists.ranks(reader, hidden, edit work, limit))
+}
+
+fn ids_of(reader: Reader, take ranks: RankSet) -> Found {
+  spec are_ranks = (old ranks).has_no_repeats()
+    and every rank: Rank { not (old ranks).has(rank) or rank < reader.header.pictures }
+  claim every file: Stored {
+    if succeeds and reader.reads(file) and are_ranks { are_ids_of(result.ids(), ranks, file) }
+  }
+
+  if reader.unbroken_from() is some(lowest) {
+    results = ranks.counted_from(lowest)
+    prove every file: Stored {
+      if reader.is_of(file) and are_ranks { are_ids_of(results.ids(), old ranks, file) }
+    } by {
+      unbroken_ids(old ranks, results.ranks(), lowest, file)
+    }
+
+    return results
+  }
+
+  :listed(reader.ids_at(ranks.ascending()))
+}
+
+// Returns the ranks of the visible pictures that match.
+fn Lists.ranks(self, reader: Reader, hidden: Hidden, edit work: Work, limit: Int) -> RankSet {
+  spec is_ready = @is_valid() and @pictures == reader.header.pictures
+  claim every file: Stored {
+    if succeeds and reader.reads(file) and is_ready { has_ranks_of(result, @matches(hidden), file) }
+  }
+
+  chunks = if reader.has_ranks() { min(@candidates / 2, reader.header.chunks()) } else { 0 }
+  is_shared = @effort + chunk_effort * chunks > limit
 
   // Ranks that come in order need no sorting, and a share's are better marked with the others'.
-  pictures = reader.header.pictures
-  max_listed = pictures / if reader.has_ranks() and not is_shared { found.sparse } else { 64 }
-  var sets = in_shares(is_shared, edit work, share => {
-    var ranks = RankSet.new(pictures, max_listed), lookup = RankLookup.new()
-    {
-      var matches = Matches.of(lists, share), batch = [Number(0); batch_size]
-      while matches.next(hidden, edit batch) is some(size) {
-        reader.to_ranks(edit batch[..size], edit lookup)
-        ranks.add(batch[..size])
-      }
+  max_listed = @pictures / if reader.has_ranks() and not is_shared { found.sparse } else { 64 }
+  sets = in_shares(
+    is_shared,
+    edit work,
+    share => @ranks_in(share, reader, hidden, max_listed),
+  ) catch Malformed(_) {
+    fail reader.damaged()
+  }
 
-      (ranks, matches.work())
-    } catch Malformed(_) {
-      fail reader.damaged()
+  prove every file: Stored {
+    if reader.reads(file) and is_ready { are_shares_of(sets, self, hidden, file) }
+  }
+
+  prove every file: Stored {
+    if reader.reads(file) and is_ready {
+      found.are_apart(sets) and have_all_ranks(sets, @matches(hidden), file)
     }
-  })
+  } by {
+    sets_divide(sets, self, hidden, file)
+  }
 
-  var all = sets.remove(0)
-  for set in take sets { all.add_all(set) }
-  if reader.unbroken_from() is some(lowest) { return all.counted_from(lowest) }
-  :listed(reader.ids_at(all.ascending()))
+  found.union(sets)
+}
+
+fn Lists.ranks_in(
+  self,
+  share: Share,
+  reader: Reader,
+  hidden: Hidden,
+  max_listed: Size,
+) -> (RankSet, Work) {
+  spec is_ready = @is_valid() and @pictures == reader.header.pictures
+  claim every file: Stored {
+    if succeeds and reader.reads(file) and is_ready {
+      has_ranks_of(result.0, @matches_in(share, hidden), file)
+    }
+  }
+
+  var matches = Matches.of(self, share), batch = [Number(0); batch_size]
+  var ranks = RankSet.new(@pictures, max_listed), lookup = RankLookup.new()
+  spec var done: List<Number> = []
+  proof if is_ready { share_ascends(self, share, hidden) }
+  while matches.next(hidden, edit batch) is some(size) {
+    invariant if is_ready {
+      matches.is_valid() and done + matches.remaining(hidden) == @matches_in(share, hidden)
+    }
+
+    invariant every file: Stored {
+      if reader.reads(file) and is_ready { lookup.is_of(file) and has_ranks_of(ranks, done, file) }
+    }
+
+    spec numbers = batch[..min(size, batch_size)]
+    prove if is_ready {
+      every number in numbers {
+        number < @pictures and every earlier in done { earlier < number }
+      }
+    }
+
+    reader.to_ranks(edit batch[..size], edit lookup)
+    ranks.add(batch[..size])
+    spec done = done + numbers
+  }
+
+  (ranks, matches.work())
 }
 
 // Returns how many visible pictures match, for which it needs no IDs.
@@ -128,6 +223,7 @@ pub fn count(
   limit: Int = worth_sharing,
 ) -> Int {
   require hidden.size == reader.header.pictures
+  claim never uses files except [files.read]
   claim every file: Stored {
     if succeeds and reader.reads(file) { result == matching(file, hidden, query).size }
   }
@@ -202,11 +298,17 @@ inline fn in_shares<T: Copy + Owned, E: Copy>(
     [look(Share { index: 0, count: 1 })]
   }
 
+  results_of(shares, edit work)
+}
+
+fn results_of<T: Copy + Owned>(take shares: List<(T, Work)>, edit work: Work) -> List<T> {
+  claim result.size == shares.size and every at, share in shares { identical(result[at], share.0) }
+
   work.blocks += shares[0].1.blocks
   var results = List<T>()
-  for (result, done) in take shares {
+  for (each, done) in take shares {
     work.unpacked += done.unpacked
-    results.push(result)
+    results.push(each)
   }
 
   results

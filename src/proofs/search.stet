@@ -209,3 +209,125 @@ proof fn all_but_the_hidden(hidden: Hidden, end: Int) {
   all_but_the_hidden(hidden, end - 1)
   prove numbers_between(0, end) == numbers_between(0, end - 1) + [Number(end - 1)]
 }
+
+// The set has the ranks of just these numbers.
+spec fn has_ranks_of(ranks: RankSet, numbers: [Number], file: Stored) -> Bool {
+  ranks.has_no_repeats() and every rank: Rank {
+    ranks.has(rank) == any number in numbers { file.rank_of(number) == rank }
+  }
+}
+
+proof fn share_ascends(lists: Lists, share: Share, hidden: Hidden) {
+  require lists.is_valid()
+  claim ascends(lists.matches_in(share, hidden))
+    and every number in lists.matches_in(share, hidden) { number < lists.pictures }
+
+  candidates_ascend(lists)
+  terms.filter_keeps(lists.candidates_in(share), number => lists.passes(number))
+  terms.filter_keeps(lists.passing(lists.candidates_in(share)), number => not hidden.has(number))
+}
+
+// Each match is in one share, and in no other.
+proof fn shares_divide(lists: Lists, count: Size, hidden: Hidden) {
+  require count == 1 or count == max_shares, ascends(lists.matches(hidden))
+  claim every number: Number {
+    lists.matches(hidden).has(number)
+      == any index in 0..count { lists.matches_in(Share { index, count }, hidden).has(number) }
+  }
+
+  claim every later in 0..count {
+    every index in 0..later {
+      every number in lists.matches_in(Share { index, count }, hidden) {
+        not lists.matches_in(Share { index: later, count }, hidden).has(number)
+      }
+    }
+  }
+
+  shares_cover(lists, count, hidden)
+  parts = range_list(0, count).map(index => lists.matches_in(Share { index, count }, hidden))
+  prove every end in 0..count + 1 {
+    parts[..end].flat_map(part => part) == lists.matches_before(end, count, hidden)
+  }
+
+  prove parts[..count] == parts
+  pieces_are_apart(parts)
+  prove every index in 0..count {
+    parts[index] == lists.matches_in(Share { index, count }, hidden)
+  }
+}
+
+proof fn pieces_are_apart(parts: [List<Number>]) {
+  require ascends(parts.flat_map(part => part))
+  decreases parts.size
+  claim every number: Number {
+    parts.flat_map(part => part).has(number) == any part in parts { part.has(number) }
+  }
+
+  claim every later in 0..parts.size {
+    every at in 0..later {
+      every number in parts[at] { not parts[later].has(number) }
+    }
+  }
+
+  if parts.size == 0 { return }
+  earlier = parts[..parts.size - 1]
+  prove parts.flat_map(part => part) == earlier.flat_map(part => part) + parts[parts.size - 1]
+  pieces_are_apart(earlier)
+}
+
+spec fn are_shares_of(sets: [RankSet], lists: Lists, hidden: Hidden, file: Stored) -> Bool {
+  (sets.size == 1 or sets.size == max_shares) and every index, set in sets {
+    has_ranks_of(set, lists.matches_in(Share { index, count: sets.size }, hidden), file)
+  }
+}
+
+spec fn have_all_ranks(sets: [RankSet], numbers: [Number], file: Stored) -> Bool {
+  every rank: Rank {
+    (any set in sets { set.has(rank) }) == any number in numbers { file.rank_of(number) == rank }
+  }
+}
+
+proof fn sets_divide(sets: [RankSet], lists: Lists, hidden: Hidden, file: Stored) {
+  require lists.is_valid(),
+    file.is_well_formed(),
+    lists.pictures == file.header.pictures,
+    are_shares_of(sets, lists, hidden, file)
+  claim found.are_apart(sets) and have_all_ranks(sets, lists.matches(hidden), file)
+
+  shares_cover(lists, 1, hidden)
+  prove lists.matches(hidden) == lists.matches_in(Share { index: 0, count: 1 }, hidden)
+  share_ascends(lists, Share { index: 0, count: 1 }, hidden)
+  shares_divide(lists, sets.size, hidden)
+  prove every index, set in sets {
+    every rank: Rank {
+      not set.has(rank) or any number in lists.matches(hidden) { file.rank_of(number) == rank }
+    }
+  } by {
+    own = lists.matches_in(Share { index, count: sets.size }, hidden)
+    prove has_ranks_of(set, own, file) and every number in own { lists.matches(hidden).has(number) }
+  }
+
+  prove every number in lists.matches(hidden) {
+    0 <= file.rank_of(number) < 1 << 32 and any set in sets { set.has(Rank(file.rank_of(number))) }
+  } by {
+    prove 0 <= file.rank_of(number) < 1 << 32 and lists.matches(hidden).has(number)
+    prove every index in 0..sets.size {
+      not lists.matches_in(Share { index, count: sets.size }, hidden).has(number)
+        or sets[index].has(Rank(file.rank_of(number)))
+    }
+  }
+}
+
+// The list has the IDs at the set's ranks, in ascending order.
+spec fn are_ids_of(ids: [Id], ranks: RankSet, file: Stored) -> Bool {
+  ids_ascend(ids) and every id: Id {
+    ids.has(id) == any rank: Rank { ranks.has(rank) and file.id_at(rank) == id }
+  }
+}
+
+proof fn unbroken_ids(ranks: RankSet, ordered: [Rank], lowest: Id, file: Stored) {
+  require ranks.is_in_order(ordered), every rank in ordered { file.id_at(rank) == lowest + rank }
+  claim are_ids_of(found.above(lowest, ordered), ranks, file)
+
+  prove every at, rank in ordered { found.above(lowest, ordered)[at] == lowest + rank }
+}
