@@ -5,13 +5,18 @@ part proofs/found
 import sorted/numbers
 import ./number_map { Id }
 import ./ranks { Rank }
-import ./terms { are_distinct, ascends, set_in_word }
+import ./terms { are_distinct, ascends, never_falls, set_in_word }
 
 // One segment's results.
 pub type Found =
-  | listed(List<Id>)                    // in ascending order
-  | ranked(first: Id, List<Rank>)       // the same, as how far each ID is above the first
-  | marked(first: Id, bits: List<u64>)  // a bit for each ID from the first on
+  | listed(List<Id>)                // in ascending order
+  | ranked(first: Id, List<Rank>)   // the same, as how far each ID is above the first
+  | marked(first: Id, bits: Words)  // a bit for each ID from the first on
+
+// This many words have a bit for every 32-bit number.
+const max_words = 1 << 26
+
+type Words = List<u64> where it.size <= max_words
 
 pub spec fn Found.ids(self) -> List<Id> {
   match self {
@@ -24,7 +29,7 @@ pub spec fn Found.ranks(self) -> List<Rank> {
   match self {
     :listed(_) => []
     :ranked(_, ranks) => ranks
-    :marked(_, bits) => if bits.size <= max_words { set_in(bits, bits.size) } else { [] }
+    :marked(_, bits) => set_in(bits, bits.size)
   }
 }
 
@@ -146,9 +151,6 @@ inline fn add_words(edit bits: [u64], more: [u64]) {
     bits[at] |= word
   }
 }
-
-// This many words have a bit for every 32-bit number.
-const max_words = 1 << 26
 
 spec fn is_set(bits: [u64], number: u32) -> Bool {
   number / 64 < bits.size and has_bit(bits[number / 64], number % 64)
@@ -275,15 +277,21 @@ pub fn RankSet.counted_from(take self, first: Id) -> Found {
   if @bits.is_empty() { :ranked(first, take @list) } else { :marked(first, take @bits) }
 }
 
+pub spec fn all_ids(parts: [Found]) -> List<Id> { parts.flat_map(part => part.ids()) }
+
 pub fn ids_in(parts: [Found]) -> List<Id> {
+  claim result == all_ids(parts)
+
   var ids = List<Id>(), marked = List<Rank>()
-  for part in parts {
+  for done, part in parts {
+    invariant ids == all_ids(parts[..done])
+
     match part {
       :listed(more) => ids.extend(more)
-      :ranked(first, ranks) => for rank in ranks { ids.push(first + rank) }
+      :ranked(first, ranks) => add_above(first, ranks, edit ids)
       :marked(first, bits) => {
         list_bits(bits, edit marked)
-        for rank in marked { ids.push(first + rank) }
+        add_above(first, marked, edit ids)
       }
     }
   }
@@ -291,8 +299,18 @@ pub fn ids_in(parts: [Found]) -> List<Id> {
   ids
 }
 
+fn add_above(first: Id, ranks: [Rank], edit ids: List<Id>) {
+  claim ids == old ids + above(first, ranks)
+
+  for rank in ranks { ids.push(first + rank) }
+}
+
 // Puts together the results of segments whose IDs are mixed.
-pub fn mixed(parts: [Found]) -> Found {
+pub fn mixed(take parts: List<Found>) -> Found {
+  claim is_permutation(result.ids(), all_ids(parts))
+  claim if every part in parts { never_falls(part.ids()) } { never_falls(result.ids()) }
+
+  if parts.size == 1 { return parts.remove(0) }
   var ids = ids_in(parts)
   numbers.sort_u64s(edit ids)
   :listed(ids)

@@ -1,19 +1,19 @@
 // What the commands do to an index.
 
+part proofs/index
+
 import cores
-import io
 import ./blocks
-import ./found { Found }
+import ./found { Found, all_ids }
 import ./hidden { Hidden }
 import ./joined
 import ./manifest { Entry }
 import ./number_map { Id }
 import ./postings { Number, Work }
-import ./record_file { Damaged }
 import ./search { Query, worth_sharing }
 import ./segment_file { Encoded, Header, Reader, Stored }
 import ./store { Store, segment_name }
-import ./terms { ids_ascend }
+import ./terms { ids_ascend, never_falls }
 
 pub type IdProblem = already_added(Id) | unknown(Id)
 
@@ -24,14 +24,15 @@ pub fn add(store: Store, encoded: Encoded, sorted_ids: [Id]) {
     last Store.load returned was and was.entries.is_prefix_of(now.entries)
   }
 
+  // No ID is ever in two segments.
+  claim before Store.save_segment(_, _, _) {
+    last Store.load returned was
+      and (not ids_ascend(sorted_ids) or has_none(store, was.entries, sorted_ids))
+  }
+
   store.change((edit manifest) => {
     if sorted_ids.is_empty() { return }
-    for entry in manifest.entries {
-      if held_in(store, entry, sorted_ids).first() is some((_, id)) {
-        fail IdProblem.already_added(id)
-      }
-    }
-
+    refuse_taken(store, manifest.entries, sorted_ids)
     file = store.save_segment(edit manifest, encoded)
     manifest.entries.push(Entry {
       file,
@@ -39,6 +40,24 @@ pub fn add(store: Store, encoded: Encoded, sorted_ids: [Id]) {
       hidden: Hidden.new(sorted_ids.size),
     })
   })
+}
+
+spec fn has_none(store: Store, entries: [Entry], ids: [Id]) -> Bool {
+  every entry in entries {
+    every file: Stored { not store.holds(entry, file) or file.locates(ids, []) }
+  }
+}
+
+fn refuse_taken(store: Store, entries: [Entry], sorted_ids: [Id]) {
+  claim if succeeds and ids_ascend(sorted_ids) { has_none(store, entries, sorted_ids) }
+
+  for done, entry in entries {
+    invariant if ids_ascend(sorted_ids) { has_none(store, entries[..done], sorted_ids) }
+
+    if held_in(store, entry, sorted_ids).first() is some((_, id)) {
+      fail IdProblem.already_added(id)
+    }
+  }
 }
 
 // The number and the ID of some of a segment's pictures.
@@ -143,76 +162,228 @@ fn held_in(store: Store, entry: Entry, sorted_ids: [Id]) -> Held {
   if start >= end { [] } else { store.open_segment(entry).locate(sorted_ids[start..end]) }
 }
 
+spec fn is_found_in(entries: [Entry], files: [Stored], query: Query, id: Id, at: Int) -> Bool {
+  0 <= at < min(entries.size, files.size)
+    and search.is_result(files[at], entries[at].hidden, query, id)
+}
+
+// How many of the segments have a visible picture with this ID that matches.
+pub spec fn times_found(entries: [Entry], files: [Stored], query: Query, id: Id) -> Int {
+  range_list(0, entries.size).count(at => is_found_in(entries, files, query, id, at))
+}
+
 // The IDs ascend through all the parts, so that not even their order depends on the numbering.
 pub fn find(store: Store, query: Query, limit: Int = worth_sharing) -> (List<Found>, Work) {
-  (parts, work) = in_each_segment(store, limit, (reader, hidden, edit done) => {
-    (reader.header, search.find(reader, hidden, query, edit done, limit))
-  })
+  claim never uses files except [files.read]
+  claim if succeeds {
+    last Store.load returned manifest and any find_in(_, entries, asked, _) returned results {
+      entries == manifest.entries and asked == query and results == result
+    }
+  }
 
-  (in_order(parts), work)
+  store.view(manifest => find_in(store, manifest.entries, query, limit))
+}
+
+fn find_in(store: Store, entries: [Entry], query: Query, limit: Int) -> (List<Found>, Work) {
+  claim every files: List<Stored> {
+    if succeeds and store.holds_all(entries, files) {
+      never_falls(all_ids(result.0)) and every id: Id {
+        all_ids(result.0).count_of(id) == times_found(entries, files, query, id)
+      }
+    }
+  }
+
+  question = Question { query, is_count: false, limit }
+  (answers, work) = ask_each(store, entries, question)
+  prove every files: List<Stored> {
+    if store.holds_all(entries, files) {
+      (every answer in answers { answer.is_in_range() }) and every id: Id {
+        answered(answers).count_of(id) == times_found(entries, files, query, id)
+      }
+    }
+  } by {
+    answers_have_results(answers, entries, files, question)
+  }
+
+  (in_order(answers), work)
+}
+
+spec fn matches_in(entries: [Entry], files: [Stored], query: Query, at: Int) -> Int {
+  if 0 <= at < min(entries.size, files.size) {
+    search.matching(files[at], entries[at].hidden, query).size
+  } else {
+    0
+  }
+}
+
+pub spec fn match_count(entries: [Entry], files: [Stored], query: Query) -> Int {
+  range_list(0, entries.size).sum(at => matches_in(entries, files, query, at))
 }
 
 pub fn count(store: Store, query: Query, limit: Int = worth_sharing) -> (Int, Work) {
-  (counts, work) = in_each_segment(store, limit, (reader, hidden, edit done) => {
-    search.count(reader, hidden, query, edit done, limit)
-  })
+  claim never uses files except [files.read]
+  claim if succeeds {
+    last Store.load returned manifest and any count_in(_, entries, asked, _) returned counted {
+      entries == manifest.entries and asked == query and counted == result
+    }
+  }
 
-  (counts.sum(), work)
+  store.view(manifest => count_in(store, manifest.entries, query, limit))
 }
 
+fn count_in(store: Store, entries: [Entry], query: Query, limit: Int) -> (Int, Work) {
+  claim every files: List<Stored> {
+    if succeeds and store.holds_all(entries, files) {
+      result.0 == match_count(entries, files, query)
+    }
+  }
+
+  question = Question { query, is_count: true, limit }
+  (answers, work) = ask_each(store, entries, question)
+  prove every files: List<Stored> {
+    if store.holds_all(entries, files) {
+      answers.sum(answer => answer.count) == match_count(entries, files, query)
+    }
+  } by {
+    answers_add_up(answers, entries, files, question)
+  }
+
+  (answers.sum(answer => answer.count), work)
+}
+
+data Question { query: Query, is_count: Bool, limit: Int }
+
+// One segment's results, or just how many there are.
+data Answer { header: Header, found: Found = :listed([]), count: Int = 0 }
+
 // Searches the segments in turn, until those so far show that the rest are worth sharing.
-inline fn in_each_segment<T: Copy + Owned>(
+fn ask_each(store: Store, entries: [Entry], question: Question) -> (List<Answer>, Work) {
+  claim if succeeds { answer_for(result.0, store, entries, question) }
+
+  var answers = List<Answer>(), work = Work {}
+  var searched = 0, left = entries.sum(entry => entry.header.pictures)
+  for done, entry in entries {
+    invariant answer_for(answers, store, entries[..done], question)
+
+    effort = F64(2 * blocks.capacity * work.unpacked) * F64(left) / F64(max(searched, 1))
+    if entries.size - done > 1 and effort > F64(question.limit) { break }
+    answers.push(ask(store, entry, question, edit work))
+    (searched, left) = (searched + entry.header.pictures, left - entry.header.pictures)
+  }
+
+  if answers.size < entries.size {
+    answers.append(ask_on_cores(store, entries[answers.size..], question, edit work))
+  }
+
+  (answers, work)
+}
+
+fn ask_on_cores(
   store: Store,
-  limit: Int,
-  look: concurrent fn(Reader, Hidden, edit Work) -> T fails io.Error | Damaged,
-) -> (List<T>, Work) {
-  store.view(manifest => {
-    var results = List<T>(), work = Work {}, rest = manifest.entries[..]
-    var searched = 0, left = rest.sum(entry => entry.header.pictures)
-    while rest.first() is some(entry) {
-      effort = F64(2 * blocks.capacity * work.unpacked) * F64(left) / F64(max(searched, 1))
-      if rest.size > 1 and effort > F64(limit) { break }
-      results.push(look(store.open_segment(entry), entry.hidden, edit work))
-      (searched, left, rest) =
-        (searched + entry.header.pictures, left - entry.header.pictures, rest[1..])
-    }
+  entries: [Entry],
+  question: Question,
+  edit work: Work,
+) -> List<Answer> {
+  claim if succeeds { answer_for(result, store, entries, question) }
 
-    if rest.is_empty() { return (results, work) }
-    shared = cores.map(rest, entry => {
-      var done = Work {}
-      (look(store.open_segment(entry), entry.hidden, edit done), done)
-    })
-
-    for (result, done) in take shared {
-      results.push(result)
-      work = Work { blocks: work.blocks + done.blocks, unpacked: work.unpacked + done.unpacked }
-    }
-
-    (results, work)
+  shared = cores.map(entries, entry => {
+    var done = Work {}
+    (ask(store, entry, question, edit done), done)
   })
+
+  work.blocks += shared.sum(pair => pair.1.blocks)
+  search.results_of(shared, edit work)
+}
+
+fn ask(store: Store, entry: Entry, question: Question, edit work: Work) -> Answer {
+  claim every file: Stored {
+    if succeeds and store.holds(entry, file) { result.is_right(entry, file, question) }
+  }
+
+  reader = store.open_segment(entry)
+  if question.is_count {
+    Answer {
+      header: entry.header,
+      count: search.count(reader, entry.hidden, question.query, edit work, question.limit),
+    }
+  } else {
+    Answer {
+      header: entry.header,
+      found: search.find(reader, entry.hidden, question.query, edit work, question.limit),
+    }
+  }
 }
 
 // Usually each segment has its own range of IDs. Only those that overlap have to be sorted
 // together.
-fn in_order(take parts: List<(Header, Found)>) -> List<Found> {
-  parts.sort_by(part => part.0.lowest_id)
-  var groups = List<List<Found>>(), highest: Id? = none
-  for (header, part) in take parts {
-    if highest is some(id) and header.lowest_id <= id {
-      groups[groups.size - 1].push(part)
-    } else {
-      groups.push([part])
+fn in_order(take answers: List<Answer>) -> List<Found> {
+  spec are_in_range = every answer in old answers { answer.is_in_range() }
+  claim every id: Id {
+    all_ids(result).count_of(id) == answered(answers).count_of(id)
+  }
+
+  claim if are_in_range { never_falls(all_ids(result)) }
+
+  answers.sort_by(answer => answer.header.lowest_id)
+  spec sorted = answers
+  prove every id: Id {
+    answered(sorted).count_of(id) == answered(old answers).count_of(id)
+  } by {
+    counts_add_up(sorted, id)
+    counts_add_up(old answers, id)
+  }
+
+  var ordered = List<Found>(), group = List<Found>(), highest: Id = 0
+  spec var lowest: Id = 0  // of the group
+  for done, answer in take answers {
+    invariant every id: Id {
+      all_ids(ordered).count_of(id) + all_ids(group).count_of(id)
+        == answered(sorted[..done]).count_of(id)
     }
 
-    highest = max(highest else 0, header.highest_id)
+    invariant every later in done..sorted.size { lowest <= sorted[later].header.lowest_id }
+    invariant if are_in_range {
+      never_falls(all_ids(ordered))
+        and (every id in all_ids(ordered) { id <= lowest })
+        and (every part in group { never_falls(part.ids()) })
+        and every id in all_ids(group) { lowest <= id <= highest }
+    }
+
+    if answer.header.lowest_id > highest {
+      end_group(edit ordered, edit group)
+      spec lowest = answer.header.lowest_id
+    }
+
+    highest = max(highest, answer.header.highest_id)
+    prove answered(sorted[..done + 1]) == answered(sorted[..done]) + answer.found.ids()
+    spec joined = all_ids(group) + answer.found.ids()
+    group.push(take answer.found)
+    prove all_ids(group) == joined
   }
 
-  var ordered = List<Found>()
-  for group in take groups {
-    if group.size == 1 { ordered.append(group) } else { ordered.push(found.mixed(group)) }
-  }
-
+  end_group(edit ordered, edit group)
   ordered
+}
+
+fn end_group(edit ordered: List<Found>, edit group: List<Found>) {
+  spec earlier = all_ids(old ordered)
+  spec later = all_ids(old group)
+  claim group.is_empty() and every id in all_ids(ordered) { earlier.has(id) or later.has(id) }
+  claim every id: Id {
+    all_ids(ordered).count_of(id) == earlier.count_of(id) + later.count_of(id)
+  }
+
+  claim if never_falls(earlier)
+      and (every part in old group { never_falls(part.ids()) })
+      and (every id in later { (earlier.last() else 0) <= id }) {
+    never_falls(all_ids(ordered))
+  }
+
+  if group.is_empty() { return }
+  part = found.mixed(group.take())
+  spec added = part.ids()
+  ordered.push(part)
+  prove all_ids(ordered) == earlier + added
 }
 
 pub data SegmentStats { name: Text, pictures: Size, hidden: Int, tags: Size, bytes: Size }

@@ -91,6 +91,12 @@ fn print_search(folder: Path, tags: List<Text>, options: Search) {
 }
 
 fn print_count(opened: store.Store, query: Query, limit: Int) -> Work {
+  claim if succeeds {
+    any index.count(_, asked, _) returned counted {
+      asked == query and io.printed() == "{counted.0}\n".bytes
+    }
+  }
+
   (count, work) = index.count(opened, query, limit)
   Console.print("{count}")
   work

@@ -298,13 +298,14 @@ inline fn in_shares<T: Copy + Owned, E: Copy>(
     [look(Share { index: 0, count: 1 })]
   }
 
+  work.blocks += shares[0].1.blocks
   results_of(shares, edit work)
 }
 
-fn results_of<T: Copy + Owned>(take shares: List<(T, Work)>, edit work: Work) -> List<T> {
+// Returns the cores' results, and adds the blocks that they unpacked to the work.
+pub fn results_of<T: Copy + Owned>(take shares: List<(T, Work)>, edit work: Work) -> List<T> {
   claim result.size == shares.size and every at, share in shares { identical(result[at], share.0) }
 
-  work.blocks += shares[0].1.blocks
   var results = List<T>()
   for (each, done) in take shares {
     work.unpacked += done.unpacked

@@ -66,6 +66,10 @@ pub spec fn Store.holds(self, entry: Entry, file: Stored) -> Bool {
   file.header == entry.header and file.is_well_formed() and io.holds(@name_of(entry), file.bytes)
 }
 
+pub spec fn Store.holds_all(self, entries: [Entry], files: [Stored]) -> Bool {
+  files.size == entries.size and every at, entry in entries { @holds(entry, files[at]) }
+}
+
 pub fn Store.name_of(self, entry: Entry) -> Text { @folder.name_of(segment_name(entry.file)) }
 
 pub fn Store.open_segment(self, entry: Entry) -> segment_file.Reader {

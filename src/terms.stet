@@ -15,6 +15,10 @@ pub spec fn ids_ascend(ids: [u64]) -> Bool {
   }
 }
 
+pub spec fn never_falls(ids: [u64]) -> Bool {
+  every at in 1..ids.size { ids[at - 1] <= ids[at] }
+}
+
 pub proof fn neighbors_ascend(list: [u32]) {
   claim ascends(list) == every at in 1..list.size { list[at - 1] < list[at] }
 }

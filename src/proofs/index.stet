@@ -1,0 +1,96 @@
+part of index
+
+spec fn Answer.is_right(self, entry: Entry, file: Stored, question: Question) -> Bool {
+  (ids, query) = (@found.ids(), question.query)
+  @header == entry.header
+    and if question.is_count {
+      @count == search.matching(file, entry.hidden, query).size
+    } else {
+      ids_ascend(ids) and every id: Id {
+        ids.has(id) == search.is_result(file, entry.hidden, query, id)
+      }
+    }
+}
+
+spec fn are_right(
+  answers: [Answer],
+  entries: [Entry],
+  files: [Stored],
+  question: Question,
+) -> Bool {
+  answers.size == entries.size == files.size and every at, answer in answers {
+    files[at].is_well_formed()
+      and files[at].header == entries[at].header
+      and answer.is_right(entries[at], files[at], question)
+  }
+}
+
+spec fn answer_for(answers: [Answer], store: Store, entries: [Entry], question: Question) -> Bool {
+  answers.size == entries.size and every at, answer in answers {
+    every file: Stored {
+      if store.holds(entries[at], file) { answer.is_right(entries[at], file, question) }
+    }
+  }
+}
+
+spec fn Answer.is_in_range(self) -> Bool {
+  never_falls(@found.ids())
+    and every id in @found.ids() { @header.lowest_id <= id <= @header.highest_id }
+}
+
+spec fn answered(answers: [Answer]) -> List<Id> { answers.flat_map(answer => answer.found.ids()) }
+
+proof fn answers_have_results(
+  answers: [Answer],
+  entries: [Entry],
+  files: [Stored],
+  question: Question,
+) {
+  require are_right(answers, entries, files, question), not question.is_count
+  claim every answer in answers { answer.is_in_range() }
+  claim every id: Id {
+    answered(answers).count_of(id) == times_found(entries, files, question.query, id)
+  } by {
+    answers_count_id(answers, entries, files, question, id, answers.size)
+  }
+}
+
+proof fn answers_count_id(
+  answers: [Answer],
+  entries: [Entry],
+  files: [Stored],
+  question: Question,
+  id: Id,
+  end: Int,
+) {
+  require are_right(answers, entries, files, question),
+    not question.is_count,
+    0 <= end <= answers.size
+  decreases end
+  claim answered(answers[..end]).count_of(id)
+    == range_list(0, end).count(at => is_found_in(entries, files, question.query, id, at))
+
+  if end == 0 { return }
+  answers_count_id(answers, entries, files, question, id, end - 1)
+  prove answered(answers[..end]) == answered(answers[..end - 1]) + answers[end - 1].found.ids()
+  counts_once(answers[end - 1].found.ids(), id)
+}
+
+proof fn counts_once(ids: [Id], id: Id) {
+  require ids_ascend(ids)
+  claim ids.count_of(id) == Int(ids.has(id))
+}
+
+proof fn answers_add_up(answers: [Answer], entries: [Entry], files: [Stored], question: Question) {
+  require are_right(answers, entries, files, question), question.is_count
+  claim answers.sum(answer => answer.count) == match_count(entries, files, question.query)
+
+  prove every end in 0..answers.size + 1 {
+    answers[..end].sum(answer => answer.count)
+      == range_list(0, end).sum(at => matches_in(entries, files, question.query, at))
+  }
+}
+
+proof fn counts_add_up(answers: [Answer], id: Id) {
+  claim answered(answers).count_of(id) == answers.sum(answer => answer.found.ids().count_of(id))
+}
