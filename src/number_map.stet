@@ -69,6 +69,10 @@ spec fn id_after(steps: [u64], taken: Int, lowest: Id, highest: Id) -> Id {
 
 pub fn encode_chunk(ids: [Id]) -> List<u8> {
   claim if not ids.is_empty() {
+    ids.has(leb128.first(result)) and every id in ids { leb128.first(result) <= id }
+  }
+
+  claim if not ids.is_empty() {
     is_chunk(result, ids.size) and ids_in(result, ids.size) == ids
   }
 

@@ -23,6 +23,10 @@ pub data NumberMap {
   ranks: List<Rank>,  // for each number, or empty if each number is its own rank
 }
 
+pub spec fn rank_in(ranks: [Rank], number: Int) -> Int {
+  if ranks.get(number) is some(rank) { rank } else { number }
+}
+
 // Takes the ID of each number.
 pub fn NumberMap.of(take ids: List<Id>) -> NumberMap {
   if ids.is_sorted() { return NumberMap { ids, ranks: [] } }
@@ -56,7 +60,17 @@ pub spec fn ranks_in(chunk: [u8], count: Int) -> List<u64> {
   range_list(0, count).map(at => u64(lowest) +% nth(packed, width, at))
 }
 
-pub simd fn put_chunk(edit out: List<u8>, ranks: [Rank]) {
+pub fn encode_chunk(ranks: [Rank]) -> List<u8> {
+  claim if not ranks.is_empty() {
+    is_chunk(result, ranks.size) and ranks_in(result, ranks.size) == ranks.map(rank => u64(rank))
+  }
+
+  var out = List<u8>()
+  put_chunk(edit out, ranks)
+  out
+}
+
+simd fn put_chunk(edit out: List<u8>, ranks: [Rank]) {
   claim (old out).is_prefix_of(out)
   claim if not ranks.is_empty() {
     is_chunk(out[old out.size..], ranks.size)

@@ -26,6 +26,10 @@ pub data Damaged { file: Text }
 
 // Some neighboring records of a file that's being made. Each core can fill a part of its own.
 pub type Part { first: Size, pub readonly bytes: List<u8> = [], entries: List<Entry> = [] }
+  claim @bytes.size == (@entries.last()?.end else 0)
+  claim every at, entry in @entries {
+    entry.end <= @bytes.size and (at == 0 or @entries[at - 1].end <= entry.end)
+  }
 
 data Entry { checksum: u32, end: Size }
 
@@ -33,12 +37,37 @@ pub Part is Equal
 
 pub fn Part.at(first: Size) -> Part { Part { first } }
 
+pub spec fn Part.records(self) -> List<List<u8>> {
+  range_list(0, @entries.size).map(at => @record(at))
+}
+
+spec fn Part.record(self, at: Int) -> List<u8> {
+  if 0 <= at < @entries.size {
+    @bytes[if at == 0 { 0 } else { @entries[at - 1].end }..@entries[at].end]
+  } else {
+    []
+  }
+}
+
+pub spec fn records_of(parts: [Part]) -> List<List<u8>> { parts.flat_map(part => part.records()) }
+
 // Adds a record, whose bytes `put` appends.
-pub inline fn Part.add<E>(edit self, put: fn(edit List<u8>) fails E) {
+pub inline fn Part.add(edit self, put: fn(edit List<u8>)) {
+  claim (old @bytes).is_prefix_of(@bytes)
+    and @records() == (old self).records() + [@bytes[old @bytes.size..]]
+
   start = @bytes.size
   put(edit @bytes)
   position = @first + @entries.size
   @entries.push(Entry { checksum: checksum(latest, position, @bytes[start..]), end: @bytes.size })
+}
+
+pub fn Part.of(first: Size, records: [List<u8>]) -> Part {
+  claim result.records() == records
+
+  var part = Part.at(first)
+  for record in records { part.add((edit bytes) => bytes.extend(record)) }
+  part
 }
 
 // How much it adds to a file.
@@ -55,17 +84,31 @@ pub fn write<E>(parts: [Part], add: fn([u8]) fails E) {
 // Returns all that comes before the first record.
 fn head_of(parts: [Part]) -> List<u8> {
   claim result.size == head_size + entry_size * parts.sum(part => part.entries.size)
+  claim has_bounds(result, bounds_of(parts), result.size)
 
   var head = List<u8>(), start = head_size + entry_size * parts.sum(part => part.entries.size)
   head.reserve_exact(start)
   head.extend(magic)
   head.push(u8(latest))
   head.put_le64(u64(start))
-  for part in parts {
+  spec first = start
+  for done, part in parts {
+    invariant has_bounds(head, bounds_of(parts[..done]), first)
+      and start == first + bytes_of(parts[..done]).size
+
     if head.size != head_size + entry_size * part.first { panic("a file's parts are in order") }
-    for entry in part.entries {
+    for at, entry in part.entries {
+      invariant has_bounds(
+        head,
+        bounds_of(parts[..done]) + ends_of(part.entries[..at], start - first),
+        first,
+      )
+
+      spec before = head
       head.put_le32(entry.checksum)
       head.put_le64(u64(start + entry.end))
+      proof starts_stay(before, head)
+      prove head.load_le64(head.size - 8) == start + entry.end
     }
 
     start += part.bytes.size
@@ -75,14 +118,21 @@ fn head_of(parts: [Part]) -> List<u8> {
 }
 
 pub fn encode(records: [List<u8>]) -> List<u8> {
-  var part = Part.at(0)
-  for record in records { part.add((edit bytes) => bytes.extend(record)) }
-  contents_of([part])
+  claim has_records(result, records)
+
+  contents_of([Part.of(0, records)])
+}
+
+pub spec fn has_records(contents: [u8], records: [List<u8>]) -> Bool {
+  version_in(contents) == latest
+    and count_in(contents) == records.size
+    and every position, record in records { record_in(contents, position) == record }
 }
 
 // Returns all that `write` passes on.
 pub fn contents_of(parts: [Part]) -> List<u8> {
   claim if file_size(parts) returns size { result.size == size }
+  claim has_records(result, records_of(parts))
 
   var out = List<u8>()
   spec var pieces = 0
@@ -101,6 +151,7 @@ pub fn contents_of(parts: [Part]) -> List<u8> {
 
   prove pieces == parts.size + 1
   proof sizes_add_up(parts)
+  proof file_has_records(head_of(parts), bounds_of(parts), bytes_of(parts), records_of(parts))
   out
 }
 

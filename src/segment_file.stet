@@ -23,7 +23,7 @@ import ./gaps { Malformed }
 import ./number_map { Id, chunk_size }
 import ./postings { Number }
 import ./ranks { Rank }
-import ./record_file { Part, Run, Table }
+import ./record_file { Part, Run, Table, records_of }
 import ./segments
 import ./shortcuts
 import ./terms { after_varint, ascends, has_varint }
@@ -61,6 +61,8 @@ pub fn Encoded.size(self) -> Size { record_file.file_size(@parts) }
 
 // Starts a file with the records that are the same in any order. IDs and tags have to be sorted.
 pub fn Encoded.start(ids: [Id], tags: [Text]) -> Encoded {
+  claim result.is_start(ids, tags)
+
   header = Header {
     pictures: ids.size,
     tags: tags.size,
@@ -68,15 +70,33 @@ pub fn Encoded.start(ids: [Id], tags: [Text]) -> Encoded {
     highest_id: ids.last() else 0,
   }
 
-  var head = Part.at(0), groups = Part.at(header.first_group())
-  head.add((edit out) => bytes.encode_to(header, edit out))
-  for group in tags.chunks(group_size) {
-    groups.add((edit out) => for tag in group { cursor.put_length_prefixed(edit out, tag) })
-  }
-
-  chunks = chunk_parts(1, ids, (edit out, chunk) => out.extend(number_map.encode_chunk(chunk)))
+  head = Part.of(0, [bytes.encode(header)])
+  groups = encode_groups(header.first_group(), tags)
+  chunks = id_parts(1, ids)
+  prove records_of([head] + chunks + [groups])
+    == head.records() + records_of(chunks) + groups.records()
   map_bytes = byte_count(chunks)
   Encoded { header, parts: [head] + chunks + [groups], list_bytes: 0, map_bytes }
+}
+
+fn encode_groups(first: Size, tags: [Text]) -> Part {
+  claim are_groups(result.records(), tags)
+
+  Part.of(
+    first,
+    List.filled_by(
+      tags.size.ceil_div(group_size),
+      group => encode_group(tags.chunk_up_to(group, group_size)),
+    ),
+  )
+}
+
+fn encode_group(tags: [Text]) -> List<u8> {
+  claim result == group_of(tags)
+
+  var out = List<u8>()
+  for tag in tags { cursor.put_length_prefixed(edit out, tag) }
+  out
 }
 
 // Returns an empty part, for the lists of the tags from this one on.
@@ -84,32 +104,85 @@ pub fn Header.lists_from(self, tag: Size) -> Part { Part.at(@first_list() + tag)
 
 // Completes the file with the records that depend on the order.
 pub fn Encoded.finish(take self, take lists: List<Part>, order: [Rank]) -> Encoded {
-  @list_bytes = byte_count(lists)
-  @parts.append(lists)
-  if not order.is_sorted() {
-    var chunks = chunk_parts(@header.first_ranks(), order, ranks.put_chunk)
-    if @header.shortcuts() > 0 {
-      chunks.append(chunk_parts(@header.first_shortcuts(), shortcuts.of(order), ranks.put_chunk))
-    }
+  claim result.completes(self, records_of(lists), order)
 
-    @map_bytes += byte_count(chunks)
-    @parts.append(chunks)
+  chunks = encode_ranks(@header, order)
+  spec all = records_of(@parts) + records_of(lists) + records_of(chunks)
+  @list_bytes = byte_count(lists)
+  @map_bytes += byte_count(chunks)
+  @parts.append(lists)
+  @parts.append(chunks)
+  prove records_of(@parts) == all
+  self
+}
+
+// Returns the chunks of ranks and of shortcuts, or none of them if each number is its own rank.
+fn encode_ranks(header: Header, order: [Rank]) -> List<Part> {
+  claim are_rank_chunks(records_of(result), order)
+
+  if every number, rank in order { rank == number } { return [] }
+  var chunks = rank_parts(header.first_ranks(), order)
+  prove are_rank_chunks(records_of(chunks), order)
+  if header.shortcuts() > 0 {
+    more = rank_parts(header.first_shortcuts(), shortcuts.of(order))
+    prove records_of(chunks + more) == records_of(chunks) + records_of(more)
+    chunks.append(more)
   }
 
-  self
+  chunks
 }
 
 fn byte_count(parts: [Part]) -> Size { parts.sum(part => part.bytes.size) }
 
-fn chunk_parts<T: Plain>(first: Size, items: [T], put: pure fn(edit List<u8>, [T])) -> List<Part> {
-  parallel.filled_by(items.size.ceil_div(run_chunks * chunk_size), run => {
-    var part = Part.at(first + run * run_chunks)
-    for chunk in items.chunk_up_to(run, run_chunks * chunk_size).chunks(chunk_size) {
-      part.add((edit out) => put(edit out, chunk))
-    }
+fn id_parts(first: Size, ids: [Id]) -> List<Part> {
+  claim are_id_chunks(records_of(result), ids)
 
-    part
-  })
+  chunks = ids.size.ceil_div(chunk_size)
+  parts =
+    parallel.filled_by(chunks.ceil_div(run_chunks), run => id_part(first, ids, run * run_chunks))
+  proof runs_join(parts, chunks)
+  parts
+}
+
+fn id_part(first: Size, ids: [Id], chunk: Size) -> Part {
+  claim result.records().size == min(run_chunks, ids.size.ceil_div(chunk_size) - chunk)
+  claim every at, record in result.records() {
+    is_id_chunk(record, chunk_of(ids, chunk + at, chunk_size))
+  }
+
+  count = min(run_chunks, ids.size.ceil_div(chunk_size) - chunk)
+  Part.of(
+    first + chunk,
+    List.filled_by(count, at => number_map.encode_chunk(ids.chunk_up_to(chunk + at, chunk_size))),
+  )
+}
+
+fn rank_parts(first: Size, order: [Rank]) -> List<Part> {
+  claim records_of(result).size == order.size.ceil_div(chunk_size)
+  claim every at, record in records_of(result) {
+    is_rank_chunk(record, chunk_of(order, at, chunk_size))
+  }
+
+  chunks = order.size.ceil_div(chunk_size)
+  parts = parallel.filled_by(
+    chunks.ceil_div(run_chunks),
+    run => rank_part(first, order, run * run_chunks),
+  )
+  proof runs_join(parts, chunks)
+  parts
+}
+
+fn rank_part(first: Size, order: [Rank], chunk: Size) -> Part {
+  claim result.records().size == min(run_chunks, order.size.ceil_div(chunk_size) - chunk)
+  claim every at, record in result.records() {
+    is_rank_chunk(record, chunk_of(order, chunk + at, chunk_size))
+  }
+
+  count = min(run_chunks, order.size.ceil_div(chunk_size) - chunk)
+  Part.of(
+    first + chunk,
+    List.filled_by(count, at => ranks.encode_chunk(order.chunk_up_to(chunk + at, chunk_size))),
+  )
 }
 
 // Encodes every tag's list, whose numbers `fill` adds to the empty list that it's given.

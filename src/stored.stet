@@ -2,6 +2,9 @@
 
 part of segment_file
 
+// No list in memory is longer.
+const max_size = 1 << 48
+
 // All the bytes of a file, and the header that the manifest has for it.
 pub spec data Stored { header: Header, bytes: List<u8> }
 
@@ -37,7 +40,7 @@ pub spec fn Reader.is_of(self, file: Stored) -> Bool {
 
 pub spec fn Stored.is_well_formed(self) -> Bool {
   0 < @header.pictures <= segments.max_pictures
-    and @header.tags <= @bytes.size <= 1 << 48
+    and @bytes.size <= max_size
     and @has_valid_ids()
     and @has_valid_ranks()
     and @has_valid_tags()
@@ -129,5 +132,86 @@ spec fn Stored.has_valid_tags(self) -> Bool {
       and @tag_at(later).size == leb128.first(@tags_from(later))
       and postings.is_list(@list_at(later), @header.pictures)
       and every at in 0..later { @tag_at(at).less(@tag_at(later)) }
+  }
+}
+
+// Writing
+
+// The file is what's written for this.
+pub spec fn Encoded.is_file(self, file: Stored) -> Bool {
+  file.header == @header
+    and file.bytes.size <= max_size
+    and record_file.has_records(file.bytes, records_of(@parts))
+}
+
+// This is the start of a file with these IDs and tags.
+pub spec fn Encoded.is_start(self, ids: [Id], tags: [Text]) -> Bool {
+  (records, first_group) = (records_of(@parts), 1 + (ids.size + chunk_size - 1) / chunk_size)
+  @header.pictures == ids.size
+    and @header.tags == tags.size
+    and @header.lowest_id == (ids.first() else 0)
+    and @header.highest_id == (ids.last() else 0)
+    and first_group <= records.size
+    and are_id_chunks(records[1..first_group], ids)
+    and are_groups(records[first_group..], tags)
+}
+
+// This is that start, followed by these lists and ranks.
+pub spec fn Encoded.completes(self, start: Encoded, lists: [List<u8>], order: [Rank]) -> Bool {
+  before = records_of(start.parts) + lists
+  @header == start.header
+    and before.is_prefix_of(records_of(@parts))
+    and are_rank_chunks(records_of(@parts)[before.size..], order)
+}
+
+pub spec fn Stored.has_all(
+  self,
+  ids: [Id],
+  order: [Rank],
+  tags: [Text],
+  lists: [List<u8>],
+) -> Bool {
+  @header.pictures == ids.size
+    and @header.tags == tags.size == lists.size
+    and (every rank, id in ids { @id_at(rank) == id })
+    and (every number in 0..ids.size { @rank_of(number) == ranks.rank_in(order, number) })
+    and every at, tag in tags { @tag_at(at) == tag.bytes and @list_at(at) == lists[at] }
+}
+
+// A file holds what it was made from, and it's well formed if that was.
+pub proof fn file_reads_back(
+  file: Stored,
+  whole: Encoded,
+  start: Encoded,
+  ids: [Id],
+  order: [Rank],
+  tags: [Text],
+  lists: [List<u8>],
+) {
+  require start.is_start(ids, tags), whole.completes(start, lists, order), whole.is_file(file)
+  require lists.size == tags.size, order == [] or order.size == ids.size
+  claim file.has_all(ids, order, tags, lists)
+  claim if 0 < ids.size <= segments.max_pictures
+      and terms.ids_ascend(ids)
+      and terms.are_distinct(order)
+      and (every rank in order { rank < ids.size })
+      and (every later in 0..tags.size {
+        every at in 0..later { tags[at].bytes.less(tags[later].bytes) }
+      })
+      and (every list in lists { postings.is_list(list, ids.size) }) {
+    file.is_well_formed()
+  }
+
+  (records, first_group) = (records_of(start.parts), 1 + file.chunks())
+  prove records.size == file.first_list() and file.has_from(0, records + lists)
+  prove file.has_from(0, records) and file.has_from(file.first_list(), lists)
+  file_has_ids(file, records[1..first_group], ids)
+  file_has_ranks(file, records_of(whole.parts)[records.size + lists.size..], order)
+  prove every at, tag in tags {
+    file.tag_at(at) == tag.bytes
+      and has_varint(file.tags_from(at))
+      and leb128.first(file.tags_from(at)) == tag.size
+  } by {
+    file_has_tag(file, records[first_group..], tags, at)
   }
 }

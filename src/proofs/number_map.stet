@@ -30,7 +30,9 @@ proof fn chunk_reads_back(bytes: [u8], body: [u8], ids: [Id], lowest: Id, highes
   require lowest <= highest,
     bytes == leb128.encoding(lowest) + leb128.encoding(highest - lowest) + body
   require are_blocks(body, ids.size), are_steps(steps_in(body, ids.size), ids, lowest, highest)
-  claim is_chunk(bytes, ids.size) and ids_in(bytes, ids.size) == ids
+  claim is_chunk(bytes, ids.size)
+    and ids_in(bytes, ids.size) == ids
+    and leb128.first(bytes) == lowest
 
   rest = leb128.encoding(highest - lowest) + body
   terms.varint_reads_back(bytes, lowest, rest)

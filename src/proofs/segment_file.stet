@@ -81,3 +81,132 @@ proof fn scan_finds_all(found: [Number], sought: [Rank], file: Stored) {
     rank_has_number(file, rank)
   }
 }
+
+// Writing
+
+spec fn chunk_of<T: Exact>(items: [T], chunk: Int, size: Int) -> List<T> {
+  from = min(max(chunk * size, 0), items.size)
+  items[from..min(from + max(size, 0), items.size)]
+}
+
+spec fn group_of(tags: [Text]) -> List<u8> {
+  tags.flat_map(tag => leb128.encoding(tag.size) + tag.bytes)
+}
+
+spec fn are_id_chunks(records: [List<u8>], ids: [Id]) -> Bool {
+  records.size == (ids.size + chunk_size - 1) / chunk_size
+    and every at, record in records { is_id_chunk(record, chunk_of(ids, at, chunk_size)) }
+}
+
+spec fn is_id_chunk(record: [u8], ids: [Id]) -> Bool {
+  number_map.is_chunk(record, ids.size)
+    and number_map.ids_in(record, ids.size) == ids
+    and ids.has(leb128.first(record))
+    and every id in ids { leb128.first(record) <= id }
+}
+
+spec fn is_rank_chunk(record: [u8], chunk: [Rank]) -> Bool {
+  ranks.is_chunk(record, chunk.size)
+    and ranks.ranks_in(record, chunk.size) == chunk.map(rank => u64(rank))
+}
+
+// Each part but the last has a full run of the `count` records.
+proof fn runs_join(parts: [Part], count: Int) {
+  require 0 <= count, parts.size == (count + run_chunks - 1) / run_chunks
+  require every run, part in parts {
+    part.records().size == min(run_chunks, count - run * run_chunks)
+  }
+
+  claim records_of(parts).size == count
+  claim every at, record in records_of(parts) {
+    parts[at / run_chunks].records()[at % run_chunks] == record
+  }
+
+  prove every end in 0..parts.size + 1 {
+    records_of(parts[..end]).size == min(end * run_chunks, count)
+      and every at, record in records_of(parts[..end]) {
+        parts[at / run_chunks].records().get(at % run_chunks) == record
+      }
+  }
+
+  prove parts[..parts.size] == parts
+}
+
+spec fn are_groups(records: [List<u8>], tags: [Text]) -> Bool {
+  records.size == (tags.size + group_size - 1) / group_size
+    and every at, record in records { record == group_of(chunk_of(tags, at, group_size)) }
+}
+
+spec fn are_rank_chunks(records: [List<u8>], order: [Rank]) -> Bool {
+  chunks = (order.size + chunk_size - 1) / chunk_size
+  if every number, rank in order { rank == number } { return records == [] }
+  records.size >= chunks
+    and every at in 0..chunks { is_rank_chunk(records[at], chunk_of(order, at, chunk_size)) }
+}
+
+// The file has these records from `first` on.
+spec fn Stored.has_from(self, first: Int, records: [List<u8>]) -> Bool {
+  every at, record in records { @record(first + at) == record }
+}
+
+proof fn file_has_ids(file: Stored, records: [List<u8>], ids: [Id]) {
+  require file.has_from(1, records), are_id_chunks(records, ids), file.header.pictures == ids.size
+  require file.header.lowest_id == (ids.first() else 0),
+    file.header.highest_id == (ids.last() else 0)
+  claim every rank, id in ids { file.id_at(rank) == id }
+  claim if terms.ids_ascend(ids) { file.has_valid_ids() }
+
+  prove every chunk in 0..file.chunks() {
+    file.record(1 + chunk) == records[chunk]
+      and file.size_of(chunk) == chunk_of(ids, chunk, chunk_size).size
+  }
+
+  prove every rank, id in ids { file.id_at(rank) == id } by {
+    prove chunk_of(ids, rank / chunk_size, chunk_size)[rank % chunk_size] == id
+  }
+}
+
+proof fn file_has_ranks(file: Stored, records: [List<u8>], order: [Rank]) {
+  spec first = file.first_list() + file.header.tags
+
+  require file.has_from(first, records), record_file.count_in(file.bytes) == first + records.size
+  require are_rank_chunks(records, order), order == [] or order.size == file.header.pictures
+
+  claim every number in 0..file.header.pictures {
+    file.rank_of(number) == ranks.rank_in(order, number)
+  }
+
+  claim if terms.are_distinct(order) and (every rank in order { rank < order.size }) {
+    file.has_valid_ranks()
+  }
+
+  if records == [] { return }
+  prove every chunk in 0..file.chunks() {
+    file.rank_chunk(chunk) == records[chunk]
+      and file.size_of(chunk) == chunk_of(order, chunk, chunk_size).size
+  }
+
+  prove every number, rank in order { file.rank_of(number) == rank } by {
+    prove chunk_of(order, number / chunk_size, chunk_size)[number % chunk_size] == rank
+  }
+}
+
+proof fn file_has_tag(file: Stored, records: [List<u8>], tags: [Text], at: Int) {
+  require file.has_from(1 + file.chunks(), records), are_groups(records, tags), 0 <= at < tags.size
+  decreases at
+
+  spec end = min((at / group_size + 1) * group_size, tags.size)
+  claim has_varint(file.tags_from(at)) and leb128.first(file.tags_from(at)) == tags[at].size
+  claim after_varint(file.tags_from(at)) == tags[at].bytes + group_of(tags[at + 1..end])
+  claim file.tag_at(at) == tags[at].bytes
+
+  if at % group_size > 0 { file_has_tag(file, records, tags, at - 1) }
+  prove file.record(1 + file.chunks() + at / group_size) == records[at / group_size]
+  prove file.tags_from(at) == group_of(tags[at..end])
+  prove tags[at..end] == [tags[at]] + tags[at + 1..end]
+  terms.varint_reads_back(
+    file.tags_from(at),
+    u64(tags[at].size),
+    tags[at].bytes + group_of(tags[at + 1..end]),
+  )
+}
