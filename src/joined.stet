@@ -3,6 +3,8 @@
 // The lists stay in their files, and are read a batch of tags at a time whenever they're needed.
 // A file is only open while it's being read, since there may be thousands.
 
+part proofs/joined
+
 import cores
 import parallel
 import ./dictionary { Dictionary }
@@ -12,6 +14,7 @@ import ./manifest { Entry, SegmentKey, keys_of, offset_of }
 import ./postings { Cursor, Number, StoredList }
 import ./ranks { NumberMap, Rank }
 import ./record_file { Damaged, Run }
+import ./segment_file { Stored }
 import ./segments { TooManyPictures, max_pictures }
 import ./store { Store }
 
@@ -23,6 +26,7 @@ pub type Joined {
   pub readonly batches: List<TagRange>,  // which cover the tags, in order
 }
   claim @sources.size == @keys.size and @pictures == offset_of(@keys, @keys.size)
+  claim @pictures <= max_pictures
   claim every at, source in @sources { at < @keys.size and is_source(source, @keys, at) }
 
 spec fn is_source(source: Source, keys: [SegmentKey], at: Int) -> Bool {
@@ -96,27 +100,67 @@ fn batches_of(sizes: [Int], limit: Size) -> List<TagRange> {
   batches
 }
 
-pub fn Joined.read_map(self, store: Store) -> NumberMap {
-  var map = NumberMap { ids: List.filled(@pictures, 0), ranks: [] }
-  for source in @sources {
-    reader = store.open_segment(source.entry)
-    (start, end) = (source.offset, source.offset + reader.header.pictures)
-    reader.read_ids(edit map.ids[start..end])
-    if reader.has_ranks() {
-      if map.ranks.is_empty() {
-        map.ranks = parallel.filled_by(@pictures, number => Rank(number))
-      }
+// These are the sources' files, which are well formed, and every read so far has agreed with them.
+pub spec fn Joined.reads(self, store: Store, files: [Stored]) -> Bool {
+  files.size == @sources.size
+    and every at, source in @sources { store.holds(source.entry, files[at]) }
+}
 
-      reader.read_ranks(edit map.ranks[start..end])
-      if start > 0 {
-        for edit rank in map.ranks[start..end] { rank += Rank(start) }
+// Each picture has its ID in the map, under its joined number.
+pub spec fn Joined.has_ids(self, files: [Stored], map: NumberMap) -> Bool {
+  files.size == @keys.size and every at in 0..files.size {
+    every number in 0..@keys[at].header.pictures {
+      map.gives(offset_of(@keys, at) + number, files[at].id_of(number))
+    }
+  }
+}
+
+pub fn Joined.read_map(self, store: Store) -> NumberMap {
+  claim if succeeds { result.has_size(@pictures) }
+  claim every files: List<Stored> {
+    if succeeds and @reads(store, files) { @has_ids(files, result) }
+  }
+
+  var map = NumberMap { ids: List.filled(@pictures, 0), ranks: [] }
+  for done, source in @sources {
+    invariant map.has_size(@pictures)
+    invariant every files: List<Stored> {
+      if @reads(store, files) {
+        every at in 0..done { has_stretch(map, offset_of(@keys, at), files[at]) }
       }
     }
+
+    proof manifest.offsets_ascend(@keys, done)
+    source.read_map(store, edit map)
   }
 
   // Unless each source's IDs were above the last one's, the ranks have to be worked out again.
   if map.ids.is_sorted() { return map }
   NumberMap.of(List.filled_by(@pictures, number => map.id_of(number)))
+}
+
+// Fills the source's own stretch of the map.
+fn Source.read_map(self, store: Store, edit map: NumberMap) {
+  proved require map.has_size(map.ids.size)
+  claim map.has_size(old map.ids.size)
+  claim if succeeds { keeps_start(old map, map, @offset) }
+  claim every file: Stored {
+    if succeeds and store.holds(@entry, file) { has_stretch(map, @offset, file) }
+  }
+
+  reader = store.open_segment(@entry)
+  (start, end) = (@offset, @offset + reader.header.pictures)
+  reader.read_ids(edit map.ids[start..end])
+  if not reader.has_ranks() and map.ranks.is_empty() { return }
+
+  if map.ranks.is_empty() {
+    map.ranks = parallel.filled_by(map.ids.size, number => Rank(number))
+  }
+
+  reader.read_ranks(edit map.ranks[start..end])
+  if start > 0 {
+    for edit rank in map.ranks[start..end] { rank += Rank(start) }
+  }
 }
 
 // The stored lists of some tags. For each source, it has the first of that source's own tags that's

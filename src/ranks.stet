@@ -9,12 +9,15 @@
 //
 // If steps are much smaller, it's the byte 255, and then a chunk as `number_map` stores IDs.
 
+part proofs/ranks
+
 import parallel
 import sorted/numbers
 import ./blocks
 import ./gaps { Malformed }
 import ./number_map { Id, chunk_size }
 import ./packing { is_packed, nth }
+import ./terms
 
 pub type Rank = u32
 
@@ -27,15 +30,36 @@ pub spec fn rank_in(ranks: [Rank], number: Int) -> Int {
   if ranks.get(number) is some(rank) { rank } else { number }
 }
 
+pub spec fn NumberMap.gives(self, number: Int, id: Id) -> Bool {
+  @ids.get(rank_in(@ranks, number)) == id
+}
+
+pub spec fn NumberMap.has_size(self, size: Int) -> Bool {
+  @ids.size == size and (@ranks == [] or @ranks.size == size)
+}
+
 // Takes the ID of each number.
 pub fn NumberMap.of(take ids: List<Id>) -> NumberMap {
+  proved require ids.size <= 1 << 32
+  claim result.has_size(ids.size) and every number, id in ids { result.gives(number, id) }
+
   if ids.is_sorted() { return NumberMap { ids, ranks: [] } }
 
   var order = List.filled_by(ids.size, number => u32(number))
-  parallel.sort_by_int(edit order, number => Int.wrap(ids[number] ^ (u64(1) << 63)))
+  spec all = order
+  parallel.sort_by_int(edit order, number => sort_key(ids[number]))
+  prove every number in order { number < ids.size }
+  prove every at in 1..order.size { ids[order[at - 1]] <= ids[order[at]] } by {
+    key_keeps_order(ids[order[at]], ids[order[at - 1]])
+  }
+
   numbers.sort_u64s(edit ids)
+  proof sorts_agree(order, all, old ids, ids)
+  prove every number in 0..ids.size { order.has(all[number]) }
   NumberMap { ids, ranks: inverse(order) }
 }
+
+inline fn sort_key(id: Id) -> Int { Int.wrap(id ^ (u64(1) << 63)) }
 
 pub fn NumberMap.id_of(self, number: Size) -> Id {
   if @ranks.is_empty() { @ids[number] } else { @ids[@ranks[number]] }
@@ -181,7 +205,7 @@ pub fn read_back(ranks: [Rank]) -> List<Rank> {
 }
 
 // Whether the list has each number below its size once.
-pub fn is_permutation(ranks: [Rank]) -> Bool {
+pub fn has_each_once(ranks: [Rank]) -> Bool {
   var seen = List.filled(ranks.size.ceil_div(64), u64(0))
   for rank in ranks {
     if rank >= ranks.size { return false }
@@ -193,23 +217,54 @@ pub fn is_permutation(ranks: [Rank]) -> Bool {
 
 // Returns where each number is in a permutation.
 pub fn inverse(permutation: [u32]) -> List<u32> {
+  claim result.size == permutation.size
+  claim if permutation.size <= 1 << 32 { has_places(result, 0, permutation, permutation.size) }
+
   var places = List.filled(permutation.size, u32(0))
 
   // Each core reads the whole list, and fills its own stretch of the result.
   places.parallel_chunks(max(places.size.ceil_div(4), 1 << 16), (first, edit stretch) => {
-    var own = [(u32(0), u32(0)); 256]
-    for start in 0..permutation.size by own.size {
-      var count = 0
-      for at, number in permutation[start..].first_items(own.size) {
-        own[count] = (number, u32.wrap(start + at))
-        count += Int((first <= number) & (number < first + stretch.size))
-      }
-
-      for (number, place) in own[..count] { stretch[number - first] = place }
+    invariant if permutation.size <= 1 << 32 {
+      has_places(places[..min(first, places.size)], 0, permutation, permutation.size)
     }
+
+    fill_places(edit stretch, first, permutation)
   })
 
   places
+}
+
+inline fn fill_places(edit stretch: [u32], first: Size, permutation: [u32]) {
+  spec fits = permutation.size <= 1 << 32
+  claim if fits { has_places(stretch, first, permutation, permutation.size) }
+
+  var own = [(u32(0), u32(0)); 256]
+  for part in 0..permutation.size.ceil_div(256) {
+    invariant if fits { has_places(stretch, first, permutation, 256 * part) }
+
+    var count = 0
+    (start, end) = (256 * part, min(256 * part + 256, permutation.size))
+    for at in start..end {
+      invariant 0 <= count <= at - start
+      invariant if fits {
+        are_picks(own[..count], first, stretch.size, permutation, start, at)
+      }
+
+      number = permutation[at]
+      own[count] = (number, u32.wrap(at))
+      count += Int((first <= number) & (number < first + stretch.size))
+    }
+
+    for done, pick in own[..count] {
+      invariant if fits {
+        has_places(stretch, first, permutation, start) and every each in own[..done] {
+          stretch.get(each.0 - first) is some(place) and permutation.get(place) == each.0
+        }
+      }
+
+      stretch[pick.0 - first] = pick.1
+    }
+  }
 }
 
 pub fn is_rising(list: [u32]) -> Bool {

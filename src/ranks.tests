@@ -33,8 +33,8 @@ test "a malformed chunk is refused" {
 
 test "a number map gives each number its ID" (ids: Set<Id>) {
   map = NumberMap.of(ids.keys())
-  expect map.ids == ids.keys().sorted() and is_permutation(map.ranks)
+  expect map.ids == ids.keys().sorted() and has_each_once(map.ranks)
   expect List.filled_by(ids.size, number => map.id_of(number)) == ids.keys()
 }
 
-expect not is_permutation([0, 0, 1]) and not is_permutation([0, 1, 3])
+expect not has_each_once([0, 0, 1]) and not has_each_once([0, 1, 3])

@@ -278,10 +278,16 @@ pub spec fn Run.is_of(self, contents: [u8]) -> Bool {
   }
 }
 
+pub spec fn Run.has_just(self, contents: [u8], first: Int, end: Int) -> Bool {
+  @is_of(contents) and @first == first and @bounds.size - 1 == max(end - first, 0)
+}
+
 // Puts the records from `first` up to `end` in the run, in place of those that it had.
 pub fn Reader.read_run(self, table: Table, first: Size, end: Size, edit run: Run) {
   claim every contents: List<u8> {
-    if succeeds and @holds(contents) and table.is_of(contents) { run.is_of(contents) }
+    if succeeds and @holds(contents) and table.is_of(contents) {
+      run.has_just(contents, first, end)
+    }
   }
 
   (from, to) = @bounds(table, first, end)

@@ -252,19 +252,38 @@ fn Reader.read_id_chunk(self, chunk: Size) -> List<Id> {
 // Reads the IDs as they're stored, which is in ascending order unless the file is of version 1.
 pub fn Reader.read_ids(self, edit ids: [Id]) {
   require ids.size == @header.pictures
-
-  run = @read_run(1, @header.first_group())
-  ids.parallel_chunks(chunk_size, (first, edit chunk) => {
-    decoded = number_map.decode_chunk(run.nth(first / chunk_size), chunk.size)
-    chunk.copy_from(decoded else fail Malformed {})
-  }) catch _ {
-    fail @damaged()
+  claim every file: Stored {
+    if succeeds and @reads(file) {
+      every rank, id in ids { id == file.id_at(rank) }
+    }
   }
 
+  run = @read_run(1, @header.first_group())
+  decode_ids(run, edit ids) catch _ { fail @damaged() }
   if @records.version > 1 and not ids.is_sorted() { fail @damaged() }
 }
 
+fn decode_ids(run: Run, edit ids: [Id]) {
+  claim every file: Stored {
+    if succeeds
+        and file.is_well_formed()
+        and file.header.pictures == ids.size
+        and run.has_just(file.bytes, 1, 1 + file.chunks()) {
+      every rank, id in ids { id == file.id_at(rank) }
+    }
+  }
+
+  ids.parallel_chunks(chunk_size, (first, edit chunk) => {
+    decoded = number_map.decode_chunk(run.nth(first / chunk_size), chunk.size)
+    chunk.copy_from(decoded else fail Malformed {})
+  })
+}
+
 fn Reader.read_run(self, first: Size, end: Size) -> Run {
+  claim every file: Stored {
+    if succeeds and @reads(file) { result.has_just(file.bytes, first, end) }
+  }
+
   var run = Run.new()
   @records.read_run(@records.table(first, end), first, end, edit run)
   run
@@ -695,7 +714,7 @@ pub fn Reader.read_ranks(self, edit all: [Rank]) {
     first += run.size
   }
 
-  if not ranks.is_permutation(all) { fail @damaged() }
+  if not ranks.has_each_once(all) { fail @damaged() }
 
   // Only the shortcuts' checksums matter.
   if @has_ranks() { _ = @read_run(@header.first_shortcuts(), @records.count) }
@@ -802,5 +821,9 @@ fn Reader.load(self, table: Table, position: Size, edit run: Run) {
 
 // Reads the lists of the tags from `first` up to `end`.
 pub fn Reader.read_lists(self, first: Size, end: Size) -> Run {
+  claim every file: Stored {
+    if succeeds and @reads(file) { file.has_lists(result, first, end) }
+  }
+
   @read_run(@header.first_list() + first, @header.first_list() + end)
 }

@@ -126,6 +126,11 @@ pub spec fn Stored.tag_at(self, at: Int) -> List<u8> { first_tag(@tags_from(at))
 
 pub spec fn Stored.list_at(self, at: Int) -> List<u8> { @record(@first_list() + at) }
 
+// The run has the lists of the tags from `first` up to `end`.
+pub spec fn Stored.has_lists(self, run: Run, first: Int, end: Int) -> Bool {
+  run.has_just(@bytes, @first_list() + first, @first_list() + end)
+}
+
 spec fn Stored.has_valid_tags(self) -> Bool {
   every later in 0..@header.tags {
     has_varint(@tags_from(later))
