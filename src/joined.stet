@@ -17,6 +17,7 @@ import ./record_file { Damaged, Run }
 import ./segment_file { Stored }
 import ./segments { TooManyPictures, max_pictures }
 import ./store { Store }
+import ./terms
 
 pub type Joined {
   sources: List<Source>,
@@ -27,6 +28,7 @@ pub type Joined {
 }
   claim @sources.size == @keys.size and @pictures == offset_of(@keys, @keys.size)
   claim @pictures <= max_pictures
+  claim cover(@batches, @tags.size)
   claim every at, source in @sources { at < @keys.size and is_source(source, @keys, at) }
 
 spec fn is_source(source: Source, keys: [SegmentKey], at: Int) -> Bool {
@@ -37,6 +39,12 @@ spec fn is_source(source: Source, keys: [SegmentKey], at: Int) -> Bool {
 
 // The tags from `first` up to `end`.
 pub data TagRange { first: Size, end: Size }
+
+spec fn cover(batches: [TagRange], tags: Int) -> Bool {
+  tags == (batches.last()?.end else 0) and every at, batch in batches {
+    batch.first < batch.end and batch.first == if at == 0 { 0 } else { batches[at - 1].end }
+  }
+}
 
 type Source {
   entry: Entry,
@@ -82,14 +90,18 @@ pub fn Joined.open(store: Store, entries: [Entry], batch_bytes: Size = 512 * 102
     sources,
     keys,
     pictures,
+    batches: batches_of(List.filled_by(tags.size, tag => sizes[numbers[tag]]), limit),
     tags,
-    batches: batches_of(numbers.map(number => sizes[number]), limit),
   }
 }
 
 fn batches_of(sizes: [Int], limit: Size) -> List<TagRange> {
+  claim cover(result, sizes.size)
+
   var batches = List<TagRange>(), first = 0, total = 0
   for tag, size in sizes {
+    invariant cover(batches, first) and first <= tag and (tag < sizes.size or first == tag)
+
     total += size
     if total >= limit or tag == sizes.size - 1 {
       batches.push(TagRange { first, end: tag + 1 })
@@ -163,58 +175,183 @@ fn Source.read_map(self, store: Store, edit map: NumberMap) {
   }
 }
 
+// Each tag of each of these well-formed files has its place among the joined tags.
+pub spec fn Joined.has_names(self, files: [Stored]) -> Bool {
+  files.size == @sources.size
+    and every at, source in @sources { source.has_names(files[at], @tags) }
+}
+
+spec fn Source.has_names(self, file: Stored, tags: [Text]) -> Bool {
+  file.header == @entry.header
+    and file.is_well_formed()
+    and terms.ascends(@places)
+    and file.has_tags_at(tags, @places)
+}
+
+// The dictionary only proposes the tags' places. A slip there would give pictures the wrong tags,
+// and a digest wouldn't show that.
+pub fn Joined.check_names(self, store: Store) {
+  claim every files: List<Stored> {
+    if succeeds and @reads(store, files) { @has_names(files) }
+  }
+
+  for done, source in @sources {
+    invariant every files: List<Stored> {
+      if @reads(store, files) {
+        every at in 0..done { @sources[at].has_names(files[at], @tags) }
+      }
+    }
+
+    proof terms.neighbors_ascend(source.places)
+    reader = store.open_segment(source.entry)
+    if not ranks.is_rising(source.places) or not reader.has_tags_at(@tags, source.places) {
+      panic("each source's tags have their places among the joined ones")
+    }
+  }
+}
+
+// Whether the picture with this joined number has the tag at this place.
+pub spec fn Joined.has_tag(self, files: [Stored], tag: Int, number: Number) -> Bool {
+  files.size == @sources.size and any at, source in @sources {
+    any own, place in source.places {
+      place == tag
+        and terms.is_in(postings.numbers_in(files[at].list_at(own)), number - source.offset)
+    }
+  }
+}
+
 // The stored lists of some tags. For each source, it has the first of that source's own tags that's
 // among them, and the lists from there on.
-pub type Batch { runs: List<(Int, Run)> }
+pub type Batch { pub readonly tags: TagRange, runs: List<(Int, Run)> }
+
+pub spec fn Batch.is_of(self, joined: Joined, files: [Stored]) -> Bool {
+  joined.has_names(files)
+    and @runs.size == files.size
+    and every at, run in @runs { joined.sources[at].has_run(files[at], @tags, run.0, run.1) }
+}
 
 pub fn Joined.read(self, store: Store, tags: TagRange) -> Batch {
-  runs = @sources.map(source => {
-    first = source.places.partition_point(place => place < tags.first)
-    end = source.places.partition_point(place => place < tags.end)
-    (
-      first,
-      if first < end { store.open_segment(source.entry).read_lists(first, end) } else { Run.new() },
-    )
-  })
+  claim if succeeds { result.tags == tags }
+  claim every files: List<Stored> {
+    if succeeds and @reads(store, files) and @has_names(files) { result.is_of(self, files) }
+  }
 
-  Batch { runs }
+  var runs = List<(Int, Run)>()
+  for done, source in @sources {
+    invariant runs.size == done and every files: List<Stored> {
+      if @reads(store, files) and @has_names(files) {
+        every at, run in runs { @sources[at].has_run(files[at], tags, run.0, run.1) }
+      }
+    }
+
+    runs.push(source.read(store, tags))
+  }
+
+  Batch { tags, runs }
+}
+
+fn Source.read(self, store: Store, tags: TagRange) -> (Int, Run) {
+  claim every file: Stored {
+    if succeeds and store.holds(@entry, file) and terms.ascends(@places) {
+      @has_run(file, tags, result.0, result.1)
+    }
+  }
+
+  first = @places.partition_point(place => place < tags.first)
+  end = @places.partition_point(place => place < tags.end)
+  (first, if first < end { store.open_segment(@entry).read_lists(first, end) } else { Run.new() })
+}
+
+pub spec fn is_listed(lists: [StoredList], tag: Int, number: Number) -> Bool {
+  any list in lists { list.tag == tag and list.has(number) }
+}
+
+// The lists are well formed, and say which pictures have each of these tags.
+pub spec fn Joined.are_lists(self, files: [Stored], tags: TagRange, lists: [StoredList]) -> Bool {
+  (every list in lists { postings.is_list(list.bytes, list.pictures) })
+    and every tag in tags.first..tags.end {
+      every number: Number {
+        is_listed(lists, tag, number) == @has_tag(files, tag, number)
+      }
+    }
 }
 
 // Returns the batch's lists in the order of their tags, and for each tag in that of their sources.
 pub fn Joined.lists(self, batch: Batch) -> List<StoredList> {
+  claim are_by_tag(result)
+  claim every files: List<Stored> {
+    if batch.is_of(self, files) { @are_lists(files, batch.tags, result) }
+  }
+
   var lists = List<StoredList>()
   for at, source in @sources {
+    invariant every files: List<Stored> {
+      if batch.is_of(self, files) { @has_lists(files, batch.tags, lists, at) }
+    }
+
     (first, run) = (batch.runs[at].0, batch.runs[at].1)
-    for own in 0..run.size() {
-      lists.push(StoredList {
-        tag: source.places[first + own],
-        offset: source.offset,
-        pictures: source.entry.header.pictures,
-        bytes: run.nth(own),
-      })
+    spec start = lists.size
+    lists.append(source.lists(first, run))
+    prove every files: List<Stored> {
+      if batch.is_of(self, files) {
+        every own in first..first + run.size() {
+          source.has_list(files[at], own, lists[start + own - first])
+        }
+      }
     }
   }
 
   lists.sort_by_int(list => list.tag)
+  prove every files: List<Stored> {
+    if batch.is_of(self, files) { @are_lists(files, batch.tags, lists) }
+  } by {
+    lists_have_tags(self, files, batch.tags, lists)
+  }
+
   lists
 }
 
-// Calls `visit` with each of the tags, and its joined list.
-pub inline fn Joined.each_list(
-  self,
-  store: Store,
-  tags: TagRange,
-  visit: fn(Size, edit List<Number>),
-) {
-  batch = @read(store, tags)
-  var numbers = List<Number>()
-  for same_tag in @lists(batch).chunks_by(list => list.tag) {
-    numbers.clear()
-    for list in same_tag {
-      list.append_to(edit numbers) catch Malformed(_) { fail @damaged(store, list) }
+fn Source.lists(self, first: Int, run: Run) -> List<StoredList> {
+  from run
+  claim result.size == run.size()
+  claim every file: Stored {
+    if file.header == @entry.header and file.has_lists(run, first, first + run.size()) {
+      every at, list in result { @has_list(file, first + at, list) }
+    }
+  }
+
+  List.filled_by(run.size(), at => StoredList {
+    tag: @places[first + at],
+    offset: @offset,
+    pictures: @entry.header.pictures,
+    bytes: run.nth(at),
+  })
+}
+
+pub spec fn are_by_tag(lists: [StoredList]) -> Bool {
+  every later in 0..lists.size {
+    every at in 0..later { lists[at].tag <= lists[later].tag }
+  }
+}
+
+// Replaces `numbers` by the tag's joined list.
+pub fn Joined.join(self, store: Store, lists: [StoredList], tag: Size, edit numbers: List<Number>) {
+  spec are_valid = every list in lists { postings.is_list(list.bytes, list.pictures) }
+  proved require are_by_tag(lists)
+  claim if are_valid {
+    succeeds and every number: Number { numbers.has(number) == is_listed(lists, tag, number) }
+  }
+
+  numbers.clear()
+  var at = lists.partition_point(list => list.tag < tag)
+  while at < lists.size and lists[at].tag == tag {
+    invariant 0 <= at <= lists.size and (at == lists.size or lists[at].tag >= tag)
+    invariant if are_valid {
+      every number: Number { numbers.has(number) == is_listed(lists[..at], tag, number) }
     }
 
-    visit(same_tag[0].tag, edit numbers)
+    lists[at].append_to(edit numbers) catch Malformed(_) { fail @damaged(store, lists[at]) }
+    at += 1
   }
 }
 
@@ -228,8 +365,14 @@ pub fn digest_of(store: Store, entry: Entry) -> Digest {
   joined = Joined.open(store, [entry])
   of_map = digest_of_map(joined.read_map(store), joined.tags)
   lists = cores.map(joined.batches, tags => {
-    var sum = Digest(0)
-    joined.each_list(store, tags, (tag, edit numbers) => { sum +%= digest.of_list(tag, numbers) })
+    var sum = Digest(0), numbers = List<Number>()
+    batch = joined.read(store, tags)
+    stored = joined.lists(batch)
+    for tag in tags.first..tags.end {
+      joined.join(store, stored, tag, edit numbers)
+      sum +%= digest.of_list(tag, numbers)
+    }
+
     sum
   })
 

@@ -3,6 +3,8 @@
 // The slow part, `prepare`, holds no lock, so pictures can be added and hidden while it runs. It
 // never looks at what's hidden. `commit` takes that from the manifest as it is by then.
 
+part proofs/merge
+
 import cores
 import io
 import parallel
@@ -10,18 +12,20 @@ import ./bisection
 import ./digest { Digest }
 import ./found
 import ./hidden { Hidden }
-import ./joined { Joined }
+import ./joined { Joined, TagRange, tags_are_its_own }
 import ./manifest { Entry, Manifest, SegmentKey, keys_of, offset_of, offsets_ascend }
 import ./marks { Marks }
+import ./number_map { Id }
 import ./order { Order }
-import ./postings { Number }
-import ./ranks { Rank }
-import ./record_file { Damaged, Part }
+import ./postings { Number, StoredList, numbers_in }
+import ./ranks { NumberMap, Rank }
+import ./record_file { Damaged, Part, records_of }
 import ./rows { Rows }
-import ./segment_file { Encoded, Header }
+import ./search { Query, is_match, is_result }
+import ./segment_file { Encoded, Header, Stored }
 import ./segments
 import ./store { Store }
-import ./terms { ascends }
+import ./terms { ascends, is_in }
 
 // Another merge has replaced some of this one's segments.
 pub data Overtaken {}
@@ -43,6 +47,51 @@ spec fn is_report_of(outcome: Outcome, file: Encoded) -> Bool {
   outcome.is_renumbered == (outcome.reordered.total < outcome.original.total)
     and file.size() == min(outcome.original.total, outcome.reordered.total)
     and outcome.saved == outcome.original.total - file.size()
+}
+
+// No order can add a picture to a search's results, or take one away. `choose` claims the first of
+// these conditions, and `commit` the second.
+pub proof fn merging_keeps_results(
+  entries: [Entry],
+  sources: [Stored],
+  order: Order?,
+  file: Stored,
+  hidden: Hidden,
+  query: Query,
+  id: Id,
+) {
+  require is_merge_of(file, sources, keys_of(entries), order)
+  require hides_the_same(entries, order, hidden)
+  claim is_result(file, hidden, query, id)
+    == any at, source in sources { is_result(source, entries[at].hidden, query, id) }
+
+  keys = keys_of(entries)
+  prove every at, source in sources {
+    every number: Number {
+      not (is_match(source, entries[at].hidden, query, number) and source.id_of(number) == id)
+        or is_result(file, hidden, query, id)
+    }
+  } by {
+    matches_alike(entries, sources, order, file, hidden, query, at, number)
+  }
+
+  prove every moved: Number {
+    not (is_match(file, hidden, query, moved) and file.id_of(moved) == id)
+      or any at, source in sources { is_result(source, entries[at].hidden, query, id) }
+  } by {
+    whole = if order is some(known) { known.old_numbers[moved] } else { moved }
+    from = source_of(keys, keys.size, whole)
+    matches_alike(
+      entries,
+      sources,
+      order,
+      file,
+      hidden,
+      query,
+      from,
+      Number(whole - offset_of(keys, from)),
+    )
+  }
 }
 
 // Merges the newest segments, or else all of them. Returns none if the index is empty.
@@ -123,6 +172,27 @@ fn propose(store: Store, joined: Joined, counts: [Size], old_ranks: [Rank]) -> L
   proposal
 }
 
+// The file has just the sources' pictures, and each has its ID and its tags under its new number.
+spec fn is_merge_of(file: Stored, sources: [Stored], keys: [SegmentKey], order: Order?) -> Bool {
+  sources.size == keys.size
+    and file.header.pictures == offset_of(keys, keys.size)
+    and fits(order, file.header.pictures)
+    and every at, source in sources {
+      source.header == keys[at].header and every number in 0..source.header.pictures {
+        is_same_picture(file, new_number(order, offset_of(keys, at) + number), source, number)
+      }
+    }
+}
+
+spec fn is_same_picture(file: Stored, moved: Int, source: Stored, number: Int) -> Bool {
+  0 <= moved < 1 << 32
+    and 0 <= number < 1 << 32
+    and file.id_of(moved) == source.id_of(number)
+    and every tag: Text {
+      file.has_tag(Number(moved), tag.bytes) == source.has_tag(Number(number), tag.bytes)
+    }
+}
+
 // Measures the file in both orders, and keeps the new one only if its whole file is smaller.
 fn choose(
   store: Store,
@@ -131,6 +201,13 @@ fn choose(
 ) -> Choice {
   claim if succeeds { is_report_of(result.outcome, result.encoded) }
   claim if succeeds { result.outcome.is_renumbered == (result.order is not none) }
+
+  // Whichever order is kept, no picture gains or loses an ID or a tag.
+  claim every sources: List<Stored>, file: Stored {
+    if succeeds and joined.reads(store, sources) and result.encoded.is_file(file) {
+      is_merge_of(file, sources, joined.keys, result.order)
+    }
+  } except [proposer]
 
   // The order that will move the hidden marks is the one that the file was made with.
   claim if succeeds {
@@ -141,12 +218,15 @@ fn choose(
 
   // A file's ranks are in the same order as its lists.
   claim before finish_file(_, _, _, order, new_ranks) {
-    any Joined.read_map returned map {
-      new_ranks == if order is some(known) { ranks_in(known, map.ranks) } else { map.ranks }
+    any Joined.read_map returned old_map {
+      new_ranks == if order is some(known) { ranks_in(known, old_map.ranks) } else { old_map.ranks }
     }
   }
 
-  (start, names, old_ranks) = start_file(store, joined)
+  joined.check_names(store)
+  map = joined.read_map(store)
+  spec whole_map = map
+  (start, names, old_ranks) = start_file(map, joined.tags)
 
   // The original order seldom wins, so its lists are only measured, and made again if it does.
   measured = encode_lists(store, joined, start.header, none, is_kept: false)
@@ -154,10 +234,25 @@ fn choose(
 
   proposal = proposer(store, joined, measured.counts, old_ranks)
   order = Order.of(proposal) else panic("bisection places every picture once")
-  (reordered, new_digest) = finish_file(store, joined, start, order, ranks_in(order, old_ranks))
+  if order.size() != joined.pictures { panic("bisection leaves no picture out") }
+  (reordered, new_digest) = {
+    new_ranks = ranks_in(order, old_ranks)
+    prove every sources: List<Stored> {
+      if joined.reads(store, sources) {
+        is_begun(start, new_ranks, order, joined, sources, whole_map)
+      }
+    }
+
+    finish_file(store, joined, start, order, new_ranks)
+  }
+
   outcome = outcome_of(original, sizes(reordered, Lists {}))
   if outcome.is_renumbered {
     return Choice { encoded: reordered, digest: names +% new_digest, order, outcome }
+  }
+
+  prove every sources: List<Stored> {
+    if joined.reads(store, sources) { is_begun(start, old_ranks, none, joined, sources, whole_map) }
   }
 
   (encoded, its_digest) = finish_file(store, joined, start, none, old_ranks)
@@ -178,9 +273,8 @@ fn outcome_of(original: Sizes, reordered: Sizes) -> Outcome {
 }
 
 // Returns the records that are the same in any order, their digest, and each number's rank.
-fn start_file(store: Store, joined: Joined) -> (Encoded, Digest, List<Rank>) {
-  map = joined.read_map(store)
-  (Encoded.start(map.ids, joined.tags), digest.of_names(map.ids, joined.tags), take map.ranks)
+fn start_file(take map: NumberMap, tags: [Text]) -> (Encoded, Digest, List<Rank>) {
+  (Encoded.start(map.ids, tags), digest.of_names(map.ids, tags), take map.ranks)
 }
 
 // Returns the whole file in this order, and the digest of what it adds to the start.
@@ -197,8 +291,29 @@ fn finish_file(
     }
   }
 
+  claim every sources: List<Stored>, map: NumberMap, file: Stored {
+    if succeeds
+        and joined.reads(store, sources)
+        and is_begun(start, new_ranks, order, joined, sources, map)
+        and result.0.is_file(file) {
+      is_merge_of(file, sources, joined.keys, order)
+    }
+  }
+
   var lists = encode_lists(store, joined, start.header, order, is_kept: true)
-  (start.finish(lists.parts.take(), new_ranks), digest.of_ranks(new_ranks) +% lists.digest)
+  spec records = records_of(lists.parts)
+  whole = start.finish(lists.parts.take(), new_ranks)
+  prove every sources: List<Stored>, map: NumberMap, file: Stored {
+    if joined.reads(store, sources)
+        and is_begun(start, new_ranks, order, joined, sources, map)
+        and whole.is_file(file) {
+      is_merge_of(file, sources, joined.keys, order)
+    }
+  } by {
+    file_is_merge(file, whole, start, records, new_ranks, order, joined, sources, map)
+  }
+
+  (whole, digest.of_ranks(new_ranks) +% lists.digest)
 }
 
 // Each picture keeps its rank, and so its ID, under its new number.
@@ -231,26 +346,108 @@ fn encode_lists(
   order: read Order?,
   is_kept: Bool,
 ) -> Lists {
-  batches = cores.map(joined.batches, tags => {
-    var lists = Lists {}, part = header.lists_from(tags.first)
-    joined.each_list(store, tags, (tag, edit numbers) => {
-      if order is some(known) { renumber(edit numbers, known) }
-      part.add((edit out) => postings.put(edit out, numbers))
-      lists.counts.push(numbers.size)
-      if is_kept { lists.digest +%= digest.of_list(tag, numbers) }
-    })
+  claim every files: List<Stored> {
+    if succeeds
+        and is_kept
+        and joined.reads(store, files)
+        and joined.has_names(files)
+        and fits(order, joined.pictures) {
+      are_merged_lists(records_of(result.parts), joined, files, order, 0, joined.tags.size)
+    }
+  }
 
-    if is_kept {
-      lists.parts.push(part)
-    } else {
-      (lists.dropped_bytes, lists.dropped_size) = (part.bytes.size, part.size())
+  batches =
+    cores.map(joined.batches, tags => encode_batch(store, joined, header, order, tags, is_kept))
+  prove batches[..batches.size] == batches
+  prove every files: List<Stored> {
+    if is_kept
+        and joined.reads(store, files)
+        and joined.has_names(files)
+        and fits(order, joined.pictures) {
+      are_merged_batches(batches, joined, files, order)
+    }
+  }
+
+  prove every files: List<Stored> {
+    if is_kept
+        and joined.reads(store, files)
+        and joined.has_names(files)
+        and fits(order, joined.pictures) {
+      are_merged_lists(records_in(batches), joined, files, order, 0, joined.tags.size)
+    }
+  } by {
+    if are_merged_batches(batches, joined, files, order) {
+      batches_join(batches, joined, files, order, batches.size)
+    }
+  }
+
+  Lists.join(batches)
+}
+
+fn encode_batch(
+  store: Store,
+  joined: Joined,
+  header: Header,
+  order: read Order?,
+  tags: TagRange,
+  is_kept: Bool,
+) -> Lists {
+  claim every files: List<Stored> {
+    if succeeds
+        and is_kept
+        and joined.reads(store, files)
+        and joined.has_names(files)
+        and fits(order, joined.pictures)
+        and tags.first <= tags.end {
+      are_merged_lists(records_of(result.parts), joined, files, order, tags.first, tags.end)
+    }
+  }
+
+  batch = joined.read(store, tags)
+  stored = joined.lists(batch)
+  var lists = Lists {}, part = header.lists_from(tags.first), numbers = List<Number>()
+  for tag in tags.first..tags.end {
+    invariant lists.parts.is_empty() and every files: List<Stored> {
+      if joined.are_lists(files, tags, stored) and fits(order, joined.pictures) {
+        are_merged_lists(part.records(), joined, files, order, tags.first, tag)
+      }
     }
 
-    lists
-  })
+    joined.join(store, stored, tag, edit numbers)
+    add_list(edit part, edit numbers, order)
+    lists.counts.push(numbers.size)
+    if is_kept { lists.digest +%= digest.of_list(tag, numbers) }
+  }
+
+  if is_kept {
+    lists.parts.push(part)
+  } else {
+    (lists.dropped_bytes, lists.dropped_size) = (part.bytes.size, part.size())
+  }
+
+  lists
+}
+
+// Puts the list in this order, and adds it to the part.
+fn add_list(edit part: Part, edit numbers: List<Number>, order: read Order?) {
+  claim part.records().last() is some(record)
+    and part.records() == (old part).records() + [record]
+    and every number: Number {
+      (order is some(known) and number >= known.size())
+        or is_in(numbers_in(record), new_number(order, number)) == (old numbers).has(number)
+    }
+
+  if order is some(known) { renumber(edit numbers, known) }
+  part.add((edit out) => postings.put(edit out, numbers))
+}
+
+fn Lists.join(take batches: List<Lists>) -> Lists {
+  claim records_of(result.parts) == records_in(batches)
 
   var all = Lists {}
-  for batch in take batches {
+  for done, batch in take batches {
+    invariant records_of(all.parts) == records_in((old batches)[..done])
+
     all.digest +%= batch.digest
     all.counts.extend(batch.counts)
     all.dropped_bytes += batch.dropped_bytes

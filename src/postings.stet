@@ -357,10 +357,19 @@ pub spec fn StoredList.numbers(self) -> List<Number> {
   numbers_in(@bytes).map(number => as_number(@offset + number))
 }
 
+pub spec fn StoredList.has(self, number: Number) -> Bool {
+  terms.is_in(numbers_in(@bytes), number - @offset)
+}
+
 // Adds every number in the list, with its offset, to the end of `numbers`.
 pub simd fn StoredList.append_to(self, edit numbers: List<Number>) {
   require @offset + max(@pictures, 1) <= 1 << 32
   claim if is_list(@bytes, @pictures) { succeeds and numbers == old numbers + @numbers() }
+  claim if is_list(@bytes, @pictures) {
+    every number: Number {
+      numbers.has(number) == ((old numbers).has(number) or @has(number))
+    }
+  }
 
   var cursor = Cursor.of(@bytes, @pictures)
   (start, offset) = (numbers.size, Number(@offset))

@@ -749,6 +749,31 @@ pub fn Reader.read_tags(self) -> Tags {
   tags
 }
 
+// Whether the segment's tags are those at these places among `tags`.
+pub fn Reader.has_tags_at(self, tags: [Text], places: [u32]) -> Bool {
+  claim every file: Stored {
+    if succeeds and result and @reads(file) { file.has_tags_at(tags, places) }
+  }
+
+  if places.size != @header.tags { return false }
+  run = @read_run(@header.first_group(), @header.first_list())
+  var rest = cursor.new([])
+  for at, place in places {
+    invariant every file: Stored {
+      if @reads(file) {
+        (at % group_size == 0 or rest.rest == file.tags_from(at)) and every done in 0..at {
+          places[done] < tags.size and tags[places[done]].bytes == file.tag_at(done)
+        }
+      }
+    }
+
+    if at % group_size == 0 { rest = cursor.new(run.nth(at / group_size)) }
+    if @next_tag(edit rest) != tags[place].bytes { return false }
+  }
+
+  true
+}
+
 fn Reader.next_tag(self, edit rest: cursor.Cursor) -> [u8] {
   rest.length_prefixed() catch _ { fail @damaged() }
 }

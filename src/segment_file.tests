@@ -141,3 +141,15 @@ test "a file of two groups of tags is well formed" {
   segment.add(7, tags.map(tag => tag[..]))
   check_encoding(segment)
 }
+
+test "tags are only at their own places, in every group" {
+  segment = samples.multiples(3, tags: 2 * group_size + 1)
+  (reader, tags) = (saved(segment), ["another"] + segment.lists.keys().sorted())
+  places = List.filled_by(tags.size - 1, at => u32(at + 1))
+  expect reader.has_tags_at(tags, places) and not reader.has_tags_at(tags, places[..group_size])
+  for at in 0..places.size {
+    var wrong = copy places
+    wrong[at] -= 1
+    expect not reader.has_tags_at(tags, wrong)
+  }
+}

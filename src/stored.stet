@@ -126,6 +126,11 @@ pub spec fn Stored.tag_at(self, at: Int) -> List<u8> { first_tag(@tags_from(at))
 
 pub spec fn Stored.list_at(self, at: Int) -> List<u8> { @record(@first_list() + at) }
 
+pub spec fn Stored.has_tags_at(self, tags: [Text], places: [u32]) -> Bool {
+  places.size == @header.tags
+    and every at, place in places { place < tags.size and tags[place].bytes == @tag_at(at) }
+}
+
 // The run has the lists of the tags from `first` up to `end`.
 pub spec fn Stored.has_lists(self, run: Run, first: Int, end: Int) -> Bool {
   run.has_just(@bytes, @first_list() + first, @first_list() + end)

@@ -1,0 +1,180 @@
+part of merge
+
+// The record is the tag's joined list, in this order.
+spec fn is_merged_list(
+  record: [u8],
+  joined: Joined,
+  files: [Stored],
+  order: Order?,
+  tag: Int,
+) -> Bool {
+  every number: Number {
+    number >= joined.pictures
+      or is_in(numbers_in(record), new_number(order, number)) == joined.has_tag(files, tag, number)
+  }
+}
+
+spec fn are_merged_lists(
+  records: [List<u8>],
+  joined: Joined,
+  files: [Stored],
+  order: Order?,
+  first: Int,
+  end: Int,
+) -> Bool {
+  records.size == end - first
+    and every at, record in records { is_merged_list(record, joined, files, order, first + at) }
+}
+
+spec fn records_in(batches: [Lists]) -> List<List<u8>> {
+  batches.flat_map(batch => records_of(batch.parts))
+}
+
+spec fn are_merged_batches(
+  batches: [Lists],
+  joined: Joined,
+  files: [Stored],
+  order: Order?,
+) -> Bool {
+  batches.size == joined.batches.size and every at, tags in joined.batches {
+    are_merged_lists(records_of(batches[at].parts), joined, files, order, tags.first, tags.end)
+  }
+}
+
+proof fn batches_join(batches: [Lists], joined: Joined, files: [Stored], order: Order?, end: Int) {
+  require are_merged_batches(batches, joined, files, order), 0 <= end <= batches.size
+  decreases end
+  claim are_merged_lists(
+    records_in(batches[..end]),
+    joined,
+    files,
+    order,
+    0,
+    if end == 0 { 0 } else { joined.batches[end - 1].end },
+  )
+
+  if end == 0 { return }
+  batches_join(batches, joined, files, order, end - 1)
+  prove records_in(batches[..end])
+    == records_in(batches[..end - 1]) + records_of(batches[end - 1].parts)
+}
+
+spec fn fits(order: Order?, pictures: Int) -> Bool {
+  if order is some(known) { known.size() == pictures } else { true }
+}
+
+// The new ranks give each picture its old one, under its new number.
+spec fn are_moved(new_ranks: [Rank], old_ranks: [Rank], order: Order?, pictures: Int) -> Bool {
+  fits(order, pictures)
+    and (new_ranks == [] or new_ranks.size == pictures)
+    and every number in 0..pictures {
+      ranks.rank_in(new_ranks, new_number(order, number)) == ranks.rank_in(old_ranks, number)
+    }
+}
+
+// The start of a file and these ranks have the sources' pictures, in this order.
+spec fn is_begun(
+  start: Encoded,
+  new_ranks: [Rank],
+  order: Order?,
+  joined: Joined,
+  files: [Stored],
+  map: NumberMap,
+) -> Bool {
+  joined.has_names(files)
+    and joined.has_ids(files, map)
+    and map.has_size(joined.pictures)
+    and start.is_start(map.ids, joined.tags)
+    and are_moved(new_ranks, map.ranks, order, joined.pictures)
+}
+
+proof fn file_is_merge(
+  file: Stored,
+  whole: Encoded,
+  start: Encoded,
+  lists: [List<u8>],
+  new_ranks: [Rank],
+  order: Order?,
+  joined: Joined,
+  files: [Stored],
+  map: NumberMap,
+) {
+  require is_begun(start, new_ranks, order, joined, files, map),
+    are_merged_lists(lists, joined, files, order, 0, joined.tags.size)
+  require whole.completes(start, lists, new_ranks), whole.is_file(file)
+  claim is_merge_of(file, files, joined.keys, order)
+
+  segment_file.file_reads_back(file, whole, start, map.ids, new_ranks, joined.tags, lists)
+  offsets_ascend(joined.keys, files.size)
+  prove every at, source in files {
+    every number in 0..source.header.pictures {
+      is_same_picture(file, new_number(order, offset_of(joined.keys, at) + number), source, number)
+    }
+  } by {
+    picture_is_merged(file, lists, new_ranks, order, joined, files, map, at, number)
+  }
+}
+
+proof fn picture_is_merged(
+  file: Stored,
+  lists: [List<u8>],
+  new_ranks: [Rank],
+  order: Order?,
+  joined: Joined,
+  files: [Stored],
+  map: NumberMap,
+  at: Int,
+  number: Int,
+) {
+  require joined.has_names(files), joined.has_ids(files, map), map.has_size(joined.pictures)
+  require are_moved(new_ranks, map.ranks, order, joined.pictures),
+    are_merged_lists(lists, joined, files, order, 0, joined.tags.size)
+  require file.has_all(map.ids, new_ranks, joined.tags, lists)
+  require 0 <= at < files.size, 0 <= number < files[at].header.pictures
+
+  spec whole = offset_of(joined.keys, at) + number
+  claim is_same_picture(file, new_number(order, whole), files[at], number)
+
+  offsets_ascend(joined.keys, files.size)
+  moved = new_number(order, whole)
+  prove 0 <= whole < joined.pictures and 0 <= moved < joined.pictures
+  prove map.gives(whole, files[at].id_of(number))
+  prove file.id_of(moved) == files[at].id_of(number)
+  tags_are_its_own(joined, files, at, Number(number))
+  prove every tag in 0..joined.tags.size {
+    numbers_in(file.list_at(tag)).has(Number(moved)) == joined.has_tag(files, tag, Number(whole))
+  }
+}
+
+// Each joined number is one source's.
+spec fn source_of(keys: [SegmentKey], end: Int, number: Int) -> Int {
+  require 0 <= end <= keys.size, 0 <= number < offset_of(keys, end)
+  decreases end
+  claim 0 <= result < end and 0 <= number - offset_of(keys, result) < keys[result].header.pictures
+
+  if number < offset_of(keys, end - 1) { source_of(keys, end - 1, number) } else { end - 1 }
+}
+
+proof fn matches_alike(
+  entries: [Entry],
+  sources: [Stored],
+  order: Order?,
+  file: Stored,
+  hidden: Hidden,
+  query: Query,
+  at: Int,
+  number: Number,
+) {
+  require is_merge_of(file, sources, keys_of(entries), order),
+    hides_the_same(entries, order, hidden)
+  require 0 <= at < sources.size, number < sources[at].header.pictures
+
+  spec moved = new_number(order, offset_of(keys_of(entries), at) + number)
+  claim 0 <= moved < 1 << 32
+    and file.id_of(moved) == sources[at].id_of(number)
+    and is_match(file, hidden, query, Number(moved))
+      == is_match(sources[at], entries[at].hidden, query, number)
+
+  offsets_ascend(keys_of(entries), entries.size)
+  prove is_same_picture(file, moved, sources[at], number) and moved < file.header.pictures
+}
