@@ -24,7 +24,7 @@ pub fn add(store: Store, encoded: Encoded, sorted_ids: [Id]) {
     last Store.load returned was and was.entries.is_prefix_of(now.entries)
   }
 
-  // No ID is ever in two segments.
+  // It saves nothing if any segment has one of these IDs.
   claim before Store.save_segment(_, _, _) {
     last Store.load returned was
       and (not ids_ascend(sorted_ids) or has_none(store, was.entries, sorted_ids))
@@ -112,6 +112,7 @@ fn mark(edit entry: Entry, held: Held, is_hidden: Bool) {
 
 // Returns which of the pictures each segment has. It fails if one is in none of them.
 fn locate_all(store: Store, entries: [Entry], ids: [Id]) -> List<Held> {
+  claim never uses files except [files.read]
   claim if succeeds { result.size == entries.size }
   claim if succeeds {
     every id in ids {

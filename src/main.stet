@@ -103,6 +103,10 @@ fn print_count(opened: store.Store, query: Query, limit: Int) -> Work {
 }
 
 fn print_ids(opened: store.Store, query: Query, limit: Int) -> Work {
+  claim before found.print(printed, _) {
+    any index.find(_, asked, _) returned results { asked == query and results.0 == printed }
+  }
+
   (parts, work) = index.find(opened, query, limit)
   io.with_stdout(write => found.print(parts, write))
   work

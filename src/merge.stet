@@ -120,6 +120,8 @@ pub fn run(store: Store, newest: Size?) -> Report? {
 }
 
 fn prepare(store: Store, newest: Size?) -> Prepared? {
+  claim never uses files except [files.read]
+
   // The segments that will be replaced are those that were joined, in that order.
   claim if succeeds and result is some(prepared) {
     any choose(_, joined, _) returned choice {
@@ -517,6 +519,7 @@ fn commit(store: Store, take prepared: Prepared) {
     any joined.digest_of(_, entry) returned sum {
       now.entries.has(entry)
         and sum == prepared.choice.digest
+        and entry.header == prepared.choice.encoded.header
         and last Store.save_segment returned file
         and file == entry.file
     }

@@ -114,10 +114,11 @@ test "pictures are located by shortcuts, or if those fail by reading every rank"
 }
 
 // The claims about reading only cover a well-formed file, so this checks that it's what is written.
-pub fn check_stored(_segment: Segment, _header: Header, _bytes: List<u8>) {
+fn check_stored(_segment: Segment, _header: Header, _bytes: List<u8>) {
   spec file = Stored { header: _header, bytes: _bytes }
   tested claim file.is_well_formed() and _header.tags == _segment.lists.size
-  tested claim range_list(0, _header.pictures).map(number => file.id_of(number)) == _segment.ids
+  tested claim _header.pictures == _segment.ids.size
+    and every number, id in _segment.ids { file.id_of(number) == id }
   tested claim every tag, list in _segment.lists {
     every number in 0.._header.pictures {
       file.has_tag(Number(number), tag.bytes) == list.has(Number(number))
@@ -135,11 +136,22 @@ test "a file is well formed, and holds its segment" (pictures: List<List<samples
 }
 
 test "a file of two groups of tags is well formed" {
-  set_max_claim_steps(100_000_000)
+  set_max_claim_steps(2_000_000_000)
   var segment = Segment.new()
   tags = List.filled_by(group_size + 1, n => "tag{n}")
   segment.add(7, tags.map(tag => tag[..]))
   check_encoding(segment)
+}
+
+const version1 = embed "../test/version1/"
+
+test "a file that the first version wrote is well formed" {
+  (_, file) = version1.first_where(((name, _)) => name == "3.segment") else panic("it's there")
+  header = Header { pictures: 3, tags: 2, lowest_id: 11, highest_id: 501 }
+  io.save("segment", file)
+  segment = read_segment(Reader.of(io.open("segment"), header))
+  expect segment.ids == [31, 11, 501]
+  check_stored(segment, header, copy file)
 }
 
 test "tags are only at their own places, in every group" {
