@@ -64,7 +64,6 @@ pub fn put(edit out: List<u8>, values: [u64]) {
   if high_width > 0 and width < 64 {
     for at, value in values {
       invariant exceptions <= at and is_split(values[..at], width, found, highs[..exceptions])
-      invariant every place, position in found { positions[place] == position }
 
       positions[exceptions] = u8(at)
       highs[exceptions] = value >> width
@@ -73,7 +72,6 @@ pub fn put(edit out: List<u8>, values: [u64]) {
     }
   }
 
-  prove is_split(values, width, found, highs[..exceptions])
   out.extend([u8(width), u8(exceptions)])
   if exceptions > 0 { out.push(u8(high_width)) }
   out.extend(positions[..exceptions])
@@ -189,7 +187,6 @@ fn pack(edit out: List<u8>, values: [u64], width: Width) {
     spec end = at * width + width
     prove low == packing.low_part(value, width)
     proof packing.value_is_pending(values, width, at)
-    proof packing.pending_joins(pending, low, values, width, 8 * added.size, at * width, end)
     pending |= low <<% pending_bits
     pending_bits += width
     if pending_bits >= 64 {
@@ -205,9 +202,6 @@ fn pack(edit out: List<u8>, values: [u64], width: Width) {
       )
       spec added = out[old out.size..]
       pending_bits -= 64
-      proof if pending_bits > 0 {
-        packing.pending_shifts(low, values, width, at * width, end, width - pending_bits)
-      }
 
       pending = if pending_bits == 0 { 0 } else { low >> (width - pending_bits) }
     }

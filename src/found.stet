@@ -89,7 +89,6 @@ fn RankSet.put_in_order(edit self) {
   claim every rank: Rank { @has(rank) == (old self).has(rank) }
   claim if (old self).has_no_repeats() { ascends(@list) }
 
-  proof terms.neighbors_ascend(@list)
   if @list.is_sorted() { return }
   if @list.size > @pictures / sparse { @mark_listed() } else { numbers.sort_u32s(edit @list) }
 }
@@ -125,15 +124,7 @@ pub fn union(take sets: List<RankSet>) -> RankSet {
   claim if are_apart(sets) { result.has_no_repeats() }
 
   var all = sets.remove(0)
-  for done, set in take sets {
-    invariant every rank: Rank {
-      all.has(rank) == any at in 0..done + 1 { (old sets)[at].has(rank) }
-    }
-
-    invariant if are_apart(old sets) { all.has_no_repeats() }
-
-    all.add_all(set)
-  }
+  for set in take sets { all.add_all(set) }
 
   all
 }
@@ -161,7 +152,6 @@ inline fn set_bit(edit bits: [u64], rank: Rank) {
     is_set(bits, other) == (is_set(old bits, other) or other == rank)
   }
 
-  proof set_bit_if(bits.get(rank / 64) else 0, rank % 64, true)
   bits[rank / 64] |= u64(1) <<% (rank % 64)
 }
 
@@ -175,12 +165,8 @@ inline fn set_bits(edit bits: [u64], ranks: [Rank]) {
   quarter = ranks.size / 4
   for at in 0..quarter {
     invariant only_adds(old bits, bits, ranks)
-    invariant every place, rank in ranks {
-      if is_done(place, quarter, at, 0) { is_set(bits, rank) }
-    }
 
     for stretch in 0..4 {
-      invariant only_adds(old bits, bits, ranks)
       invariant every place, rank in ranks {
         if is_done(place, quarter, at, stretch) { is_set(bits, rank) }
       }
@@ -225,7 +211,6 @@ simd fn list_bits(bits: [u64], edit list: List<u32>) {
   list.grow_to(count + 4, 0)
   var size = 0
   for at, word in bits {
-    invariant size == bits[..at].sum(each => each.count_ones()) and size <= list.size
     invariant if bits.size <= max_words { list[..size] == set_in(bits, at) }
 
     list_word(word, 64 * at, edit list, size)
@@ -283,9 +268,7 @@ pub fn ids_in(parts: [Found]) -> List<Id> {
   claim result == all_ids(parts)
 
   var ids = List<Id>(), marked = List<Rank>()
-  for done, part in parts {
-    invariant ids == all_ids(parts[..done])
-
+  for part in parts {
     match part {
       :listed(more) => ids.extend(more)
       :ranked(first, ranks) => add_above(first, ranks, edit ids)

@@ -166,7 +166,6 @@ pub inline fn field_at(packed: [u8], bit: Size, width: Width) -> u32 {
 
   at = bit / 8
   word = if at + 8 <= packed.size { packed.load_le64(at) } else { last_word(packed, at) }
-  proof packing.load_is_word(packed, at)
   proof masked_is_field(word, packed, at, bit % 8, width)
   u32.wrap(word >> (bit % 8)) & low_mask(width)
 }
@@ -189,17 +188,9 @@ inline fn unpack_bits(packed: [u8], count: Count, width: Width, edit values: Val
   } else if width <= 8 {
     var shifts = [u32(0); 8]
     for k in 0..8 { shifts[k] = u32(k % 4 * width) }
-    for group in 0..groups {
-      invariant is_unpacked(packed, width, values, 8 * group)
-
-      unpack_narrow(packed, group, width, shifts, edit values)
-    }
+    for group in 0..groups { unpack_narrow(packed, group, width, shifts, edit values) }
   } else {
-    for group in 0..groups {
-      invariant is_unpacked(packed, width, values, 8 * group)
-
-      unpack_wide(packed, group, width, edit values)
-    }
+    for group in 0..groups { unpack_wide(packed, group, width, edit values) }
   }
 }
 
@@ -226,8 +217,6 @@ inline fn unpack_narrow(
   }
 
   for k in 0..8 {
-    invariant is_unpacked(packed, width, values, 8 * group + k)
-
     proof narrow_lane(packed, group, width, k, row[k], shifts[k])
     values[8 * group + k] = (row[k] >> Int(shifts[k] & 31)) & mask
   }
@@ -239,8 +228,6 @@ inline fn unpack_wide(packed: [u8], group: Size, width: Width, edit values: Valu
 
   (window, mask) = (packed[group * width..][..slack], low_mask(width))
   for k in 0..8 {
-    invariant is_unpacked(packed, width, values, 8 * group + k)
-
     proof wide_lane(packed, group, width, k, window)
     values[8 * group + k] = u32.wrap(window.load_le64(k * width / 8) >> (k * width % 8)) & mask
   }
@@ -285,11 +272,7 @@ inline fn choose_widths(gaps: Values, count: Count) -> (Width, Width, [u64; 2]) 
   claim marks_wide_gaps(result.2, gaps, count, result.0)
 
   var widths = [u8(0); capacity], all_bits = u32(0)
-  for at, gap in gaps {
-    invariant every done in 0..at { gaps[done] <= all_bits }
-
-    all_bits |= gap
-  }
+  for gap in gaps { all_bits |= gap }
 
   for at in 0..count { widths[at] = u8(u64(gaps[at]).bit_width()) }
   widest = Width(u64(all_bits).bit_width())
@@ -351,7 +334,6 @@ inline fn put_bitmap(edit out: List<u8>, bitmap: [u64; 2], count: Count) {
   proof bitmap_reads_back(bitmap, whole, count, 0)
   proof bitmap_reads_back(bitmap, whole, count, 1)
   out.truncate(end)
-  prove out[old out.size..] == whole[..packed_size(count, 1)]
 }
 
 // Returns the width of the low bits that makes the smallest block. An exception counts as one bit
@@ -391,9 +373,7 @@ pub inline fn pack(edit out: List<u8>, values: Values, count: Count, width: Widt
   }
 
   proof packing.written_is_packed(out[start..], values, width, count)
-  spec packed = out[start..][..size]
   out.truncate(start + size)
-  prove out[start..] == packed
 }
 
 // Stores `step` values at a time, which have to fit in 56 bits.
@@ -409,8 +389,6 @@ inline fn pack_by<step>(edit packed: [u8], values: Values, count: Count, width: 
 
     var joined = u64(0)
     for k in 0..step {
-      invariant is_pending(joined, values, width, bit, bit + k * width)
-
       proof value_joins(joined, values, width, step * group, k)
       joined |= u64(values[step * group + k] & mask) <<% (k * width)
     }
@@ -432,8 +410,6 @@ inline fn pack_by<step>(edit packed: [u8], values: Values, count: Count, width: 
     pending >>= 8 * ((bit % 8 + step * width) / 8)
     bit += step * width
   }
-
-  prove count * width <= bit
 }
 
 pub inline fn packed_size(count: Size, width: Width) -> Size { (count * width + 7) / 8 }

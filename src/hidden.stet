@@ -75,8 +75,6 @@ fn listing(numbers: [Number], size: Size) -> Hidden {
 
   var list = List<u8>()
   list.put_le32s(numbers, number => number)
-  prove every at, number in numbers { list.load_le32(4 * at) == number }
-  prove numbers_in(list) == numbers
   Hidden { size, form: :listed(list) }
 }
 
@@ -98,7 +96,6 @@ pub fn Hidden.count(self) -> Int {
 pub fn Hidden.numbers(self) -> List<Number> {
   claim ascends(result) and every number: Int { is_in(result, number) == @has(number) }
 
-  proof if @form is :listed(list) { terms.neighbors_ascend(numbers_in(list)) }
   match @form {
     :listed(list) => list.load_le32s(number => number)
     :marked(marks) => marks.numbers()
@@ -122,8 +119,6 @@ pub fn Hidden.set(edit self, numbers: [Number], is_hidden: Bool) {
     @has(number) == if is_in(numbers, number) { is_hidden } else { (old self).has(number) }
   }
 
-  proof terms.neighbors_ascend(numbers)
-
   if numbers.is_empty() { return }
   if @form is :listed(_) and is_few(@count() + numbers.size, @size) {
     others = without(@numbers(), numbers)
@@ -142,7 +137,6 @@ fn without(take numbers: List<Number>, others: [Number]) -> List<Number> {
     result.has(number) == (numbers.has(number) and not others.has(number))
   }
 
-  proof terms.filter_keeps(numbers, number => not others.has(number))
   numbers.truncate(remove_all(edit numbers, proof_only(others), others.size, at => others[at]))
   numbers
 }
@@ -156,7 +150,6 @@ fn together(numbers: [Number], others: [Number]) -> List<Number> {
     result.has(number) == (numbers.has(number) or others.has(number))
   }
 
-  prove terms.are_distinct(numbers + others)
   (numbers + others).sorted()
 }
 
@@ -208,12 +201,14 @@ inline fn remove_all(
 
   var at = 0, kept = 0, other = 0
   while at < numbers.size {
+    // What's been kept is the answer for the numbers so far.
+    invariant if both_ascend and 0 <= kept <= at <= numbers.size {
+      numbers[..kept] == (old numbers)[..at].filter(number => not others.has(number))
+    }
+
     invariant 0 <= kept <= at <= numbers.size
       and 0 <= other <= count
       and numbers[at..] == (old numbers)[at..]
-    invariant if both_ascend {
-      numbers[..kept] == (old numbers)[..at].filter(number => not others.has(number))
-    }
 
     invariant if both_ascend and other > 0 and at < numbers.size { others[other - 1] < numbers[at] }
 

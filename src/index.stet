@@ -51,9 +51,7 @@ spec fn has_none(store: Store, entries: [Entry], ids: [Id]) -> Bool {
 fn refuse_taken(store: Store, entries: [Entry], sorted_ids: [Id]) {
   claim if succeeds and ids_ascend(sorted_ids) { has_none(store, entries, sorted_ids) }
 
-  for done, entry in entries {
-    invariant if ids_ascend(sorted_ids) { has_none(store, entries[..done], sorted_ids) }
-
+  for entry in entries {
     if held_in(store, entry, sorted_ids).first() is some((_, id)) {
       fail IdProblem.already_added(id)
     }
@@ -331,7 +329,6 @@ fn in_order(take answers: List<Answer>) -> List<Found> {
     answered(sorted).count_of(id) == answered(old answers).count_of(id)
   } by {
     counts_add_up(sorted, id)
-    counts_add_up(old answers, id)
   }
 
   var ordered = List<Found>(), group = List<Found>(), highest: Id = 0

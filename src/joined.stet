@@ -100,8 +100,6 @@ fn batches_of(sizes: [Int], limit: Size) -> List<TagRange> {
 
   var batches = List<TagRange>(), first = 0, total = 0
   for tag, size in sizes {
-    invariant cover(batches, first) and first <= tag and (tag < sizes.size or first == tag)
-
     total += size
     if total >= limit or tag == sizes.size - 1 {
       batches.push(TagRange { first, end: tag + 1 })
@@ -290,15 +288,7 @@ pub fn Joined.lists(self, batch: Batch) -> List<StoredList> {
     }
 
     (first, run) = (batch.runs[at].0, batch.runs[at].1)
-    spec start = lists.size
     lists.append(source.lists(first, run))
-    prove every files: List<Stored> {
-      if batch.is_of(self, files) {
-        every own in first..first + run.size() {
-          source.has_list(files[at], own, lists[start + own - first])
-        }
-      }
-    }
   }
 
   lists.sort_by_int(list => list.tag)
@@ -345,11 +335,6 @@ pub fn Joined.join(self, store: Store, lists: [StoredList], tag: Size, edit numb
   numbers.clear()
   var at = lists.partition_point(list => list.tag < tag)
   while at < lists.size and lists[at].tag == tag {
-    invariant 0 <= at <= lists.size and (at == lists.size or lists[at].tag >= tag)
-    invariant if are_valid {
-      every number: Number { numbers.has(number) == is_listed(lists[..at], tag, number) }
-    }
-
     lists[at].append_to(edit numbers) catch Malformed(_) { fail @damaged(store, lists[at]) }
     at += 1
   }

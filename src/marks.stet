@@ -42,13 +42,7 @@ pub fn Marks.set_all(edit self, numbers: [Number], is_marked: Bool) {
     @has(number) == if is_in(numbers, number) { is_marked } else { (old self).has(number) }
   }
 
-  for done, number in numbers {
-    invariant @size == old @size and every other in 0..@size {
-      @has(other) == if is_in(numbers[..done], other) { is_marked } else { (old self).has(other) }
-    }
-
-    @set(number, is_marked)
-  }
+  for number in numbers { @set(number, is_marked) }
 }
 
 // Adds the other segment's marks after these.
@@ -84,8 +78,6 @@ pub fn Marks.numbers(self) -> List<Number> {
 
   var numbers = List<Number>()
   for word in 0..@bits.size.ceil_div(8) {
-    invariant lists_marks(numbers, self, 64 * word)
-
     var rest = @bits[8 * word..].load_le64_padded()
     proof word_has_marks(self, 8 * word, rest)
     spec var from = 0

@@ -360,7 +360,6 @@ fn encode_lists(
 
   batches =
     cores.map(joined.batches, tags => encode_batch(store, joined, header, order, tags, is_kept))
-  prove batches[..batches.size] == batches
   prove every files: List<Stored> {
     if is_kept
         and joined.reads(store, files)
@@ -447,9 +446,7 @@ fn Lists.join(take batches: List<Lists>) -> Lists {
   claim records_of(result.parts) == records_in(batches)
 
   var all = Lists {}
-  for done, batch in take batches {
-    invariant records_of(all.parts) == records_in((old batches)[..done])
-
+  for batch in take batches {
     all.digest +%= batch.digest
     all.counts.extend(batch.counts)
     all.dropped_bytes += batch.dropped_bytes

@@ -85,10 +85,8 @@ pub fn encode_chunk(ids: [Id]) -> List<u8> {
   spec var body: List<u8> = []
   var previous = highest, start = 0
   while start < ids.size {
-    invariant 0 <= start <= ids.size and (start % capacity == 0 or start == ids.size)
     invariant previous == if start == 0 { highest } else { ids[start - 1] }
     invariant out == head + body and are_blocks(body, start)
-    invariant are_steps(steps_in(body, start), ids, lowest, highest)
 
     block = ids[start..min(start + capacity, ids.size)]
     for at, id in block {
@@ -122,7 +120,6 @@ pub fn decode_chunk(bytes: [u8], count: Size) -> List<Id>? {
   prove bytes[at..] == after_varint(after_varint(bytes))
   var previous = highest
   while ids.size < count {
-    invariant ids.size <= count
     invariant if is_chunk(bytes, count) {
       0 <= at <= bytes.size
         and are_blocks(bytes[at..], count - ids.size)
@@ -133,16 +130,11 @@ pub fn decode_chunk(bytes: [u8], count: Size) -> List<Id>? {
     size = min(capacity, count - ids.size)
     spec (start, block_at) = (ids.size, at)
     (try blocks.read(bytes, edit at, size)).unpack(edit steps)
-    prove if is_chunk(bytes, count) { bytes[at..] == layout.after_block(bytes[block_at..], size) }
-    prove if is_chunk(bytes, count) {
-      all[start..] == steps[..size] + steps_in(bytes[at..], count - start - size)
-    }
 
     for done, step in steps[..size] {
       invariant ids.size == start + done
       invariant if is_chunk(bytes, count) { is_walked(ids, previous, all, lowest, highest) }
 
-      prove if is_chunk(bytes, count) { all[start + done] == step }
       previous = take_step(previous, step, lowest, highest)
       ids.push(previous)
     }

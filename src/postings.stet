@@ -122,7 +122,6 @@ pub simd fn put(edit out: List<u8>, numbers: [Number]) {
   spec var body: List<u8> = []
   var start = 0, next = 0
   while start < numbers.size {
-    invariant 0 <= start <= numbers.size and (start % capacity == 0 or start == numbers.size)
     invariant out == head + body and next == next_after(numbers[..start], 0)
     invariant are_spans(body, start, 0) and spans_in(body, start, 0) == numbers[..start]
 
@@ -133,8 +132,6 @@ pub simd fn put(edit out: List<u8>, numbers: [Number]) {
     spec body = body + added
     (start, next) = (start + block.size, Int(block[block.size - 1]) + 1)
   }
-
-  proof terms.varint_reads_back(out[old out.size..], u64(numbers.size), body)
 }
 
 inline fn put_span(edit out: List<u8>, block: [Number], next: Size) {
@@ -145,8 +142,6 @@ inline fn put_span(edit out: List<u8>, block: [Number], next: Size) {
   var values = [u32(0); capacity], disorder = u32(block[0] < next)
   values[0] = u32.wrap(block[0] - next)
   for at in 1..block.size {
-    invariant values[0] == u32.wrap(block[0] - next)
-    invariant every done in 1..at { values[done] == block[done] -% block[done - 1] -% 1 }
     invariant if disorder == 0 {
       next <= block[0] and every done in 1..at { block[done - 1] < block[done] }
     }
@@ -160,7 +155,6 @@ inline fn put_span(edit out: List<u8>, block: [Number], next: Size) {
   leb128.put(edit out, u64(last - next))
   spec gaps_at = out.size
   gaps.put(edit out, values, count)
-  proof terms.neighbors_ascend(block)
   proof span_reads_back(out[old out.size..], out[gaps_at..], values[..count], block, next)
 }
 
@@ -334,7 +328,6 @@ pub simd fn Cursor.read(edit self, edit numbers: [Number]) -> Size {
 
   var size = 0, values = [u32(0); capacity]
   while min(@left, capacity) <= numbers.size - size {
-    invariant 0 <= size <= numbers.size
     invariant if (old self).is_valid() {
       @is_valid()
         and before == numbers[..size] + @remaining()
@@ -477,7 +470,6 @@ pub simd fn Filter.select(edit self, edit candidates: [Number]) -> Size {
         number => is_noted(@recent, number) == @is_wanted,
         number => (old self).passes(number),
       )
-      prove (old candidates)[..at] == (old candidates)[..from] + (old candidates)[from..at]
     }
   }
 
@@ -485,7 +477,6 @@ pub simd fn Filter.select(edit self, edit candidates: [Number]) -> Size {
     prove every number in (old candidates)[at..] { not (old self).has(number) }
     prove (old candidates)[at..].filter(number => (old self).passes(number))
       == if @is_wanted { [] } else { candidates[at..] }
-    prove old candidates == (old candidates)[..at] + (old candidates)[at..]
   }
 
   if @is_wanted { return kept }
@@ -506,10 +497,6 @@ inline fn Filter.note_window(edit self, first: Number) -> Number {
   var count = unnoted.size
   if last < @numbers[@size - 1] {
     count = unnoted.find_where(number => number > last) else count
-  }
-
-  prove if (old self).is_valid() {
-    ascends(unnoted) and every at, number in unnoted { (number <= last) == (at < count) }
   }
 
   note_all(edit @recent, unnoted[..count])
@@ -547,8 +534,6 @@ inline fn Filter.sift(
 
   is_wanted = @is_wanted
   while at < candidates.size and candidates[at] <= last {
-    invariant is_sifted(self, last, old candidates, old at, old kept, candidates, at, kept)
-
     candidate = candidates[at]
     candidates[kept] = candidate
     kept += Int((@recent[candidate % window] == candidate) == is_wanted)
@@ -575,7 +560,6 @@ inline fn Filter.reach(edit self, candidate: Number) -> Bool {
 
   if @size > 0 and candidate <= @numbers[@size - 1] { return true }
   loop {
-    invariant @numbers == old @numbers and @size == old @size and @noted == old @noted
     invariant if (old self).is_valid() { @is_valid() and agree_from(self, old self, candidate) }
 
     proof remaining_ascends(@cursor)

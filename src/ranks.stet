@@ -49,9 +49,6 @@ pub fn NumberMap.of(take ids: List<Id>) -> NumberMap {
   spec all = order
   parallel.sort_by_int(edit order, number => sort_key(ids[number]))
   prove every number in order { number < ids.size }
-  prove every at in 1..order.size { ids[order[at - 1]] <= ids[order[at]] } by {
-    key_keeps_order(ids[order[at]], ids[order[at - 1]])
-  }
 
   numbers.sort_u64s(edit ids)
   proof sorts_agree(order, all, old ids, ids)
@@ -174,12 +171,6 @@ pub simd fn look_up(chunk: [u8], count: Size, limit: Size, edit numbers: [u32]) 
     if width > 32 or chunk.size != head_size + gaps.packed_size(count, width) { fail Malformed {} }
     (lowest, packed) = (chunk.load_le32(1), chunk[head_size..])
     for at in 0..numbers.size {
-      invariant numbers[at..] == (old numbers)[at..]
-      invariant every done in 0..at {
-        numbers[done]
-          == u32.wrap(u64(lowest) +% nth(packed, width, (old numbers)[done] % chunk_size))
-      }
-
       invariant if is_valid { highest < limit }
       invariant every done in 0..at { numbers[done] <= highest }
 
@@ -245,7 +236,6 @@ inline fn fill_places(edit stretch: [u32], first: Size, permutation: [u32]) {
     var count = 0
     (start, end) = (256 * part, min(256 * part + 256, permutation.size))
     for at in start..end {
-      invariant 0 <= count <= at - start
       invariant if fits {
         are_picks(own[..count], first, stretch.size, permutation, start, at)
       }
@@ -255,15 +245,7 @@ inline fn fill_places(edit stretch: [u32], first: Size, permutation: [u32]) {
       count += Int((first <= number) & (number < first + stretch.size))
     }
 
-    for done, pick in own[..count] {
-      invariant if fits {
-        has_places(stretch, first, permutation, start) and every each in own[..done] {
-          stretch.get(each.0 - first) is some(place) and permutation.get(place) == each.0
-        }
-      }
-
-      stretch[pick.0 - first] = pick.1
-    }
+    for pick in own[..count] { stretch[pick.0 - first] = pick.1 }
   }
 }
 

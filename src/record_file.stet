@@ -108,7 +108,6 @@ fn head_of(parts: [Part]) -> List<u8> {
       head.put_le32(entry.checksum)
       head.put_le64(u64(start + entry.end))
       proof starts_stay(before, head)
-      prove head.load_le64(head.size - 8) == start + entry.end
     }
 
     start += part.bytes.size
@@ -137,7 +136,6 @@ pub fn contents_of(parts: [Part]) -> List<u8> {
   var out = List<u8>()
   spec var pieces = 0
   write(parts, piece => {
-    invariant 0 <= pieces <= parts.size + 1
     invariant out
       == if pieces == 0 {
         []
@@ -149,7 +147,6 @@ pub fn contents_of(parts: [Part]) -> List<u8> {
     spec pieces += 1
   })
 
-  prove pieces == parts.size + 1
   proof sizes_add_up(parts)
   proof file_has_records(head_of(parts), bounds_of(parts), bytes_of(parts), records_of(parts))
   out

@@ -323,7 +323,6 @@ fn count_visible(list: [u8], hidden: Hidden, edit work: Work) -> Int {
 
   var filter = Filter.of(Cursor.of(list, hidden.size), true), numbers = hidden.numbers()
   proof if is_list(list, hidden.size) {
-    postings.list_ascends(list, hidden.size)
     visible_are_the_rest(numbers_in(list), hidden, numbers)
     filter_same(numbers, number => filter.passes(number), number => numbers_in(list).has(number))
   }
@@ -514,7 +513,6 @@ fn Matches.next(edit self, hidden: Hidden, edit batch: Batch) -> Size? {
   spec (tried, rest) = (batch[..min(size, batch_size)], @candidates.remaining())
   passed = apply_all(edit @filters, edit batch[..size])
   proof if (old self).is_valid() {
-    prove ascends(tried) and ascends(rest) and every number in rest { number > tried[size - 1] }
     filter_same(
       rest,
       number => all_pass(@filters, @filters.size, number),
@@ -539,17 +537,12 @@ fn apply_all(edit filters: [Filter], edit numbers: [Number]) -> Size {
 
   var size = numbers.size
   for at in 0..filters.size {
-    invariant size <= numbers.size
-      and every later in at..filters.size { identical(filters[later], (old filters)[later]) }
     invariant if is_ready {
       numbers[..size] == passing_all(old numbers, old filters, at)
         and every done in 0..at { carries_on(filters[done], (old filters)[done], last) }
     }
 
     proof one_more_filter(old numbers, old filters, at)
-    prove if is_ready {
-      every number in numbers[..size] { number <= last }
-    }
 
     size = filters[at].select(edit numbers[..size])
   }

@@ -107,12 +107,10 @@ pub fn Encoded.finish(take self, take lists: List<Part>, order: [Rank]) -> Encod
   claim result.completes(self, records_of(lists), order)
 
   chunks = encode_ranks(@header, order)
-  spec all = records_of(@parts) + records_of(lists) + records_of(chunks)
   @list_bytes = byte_count(lists)
   @map_bytes += byte_count(chunks)
   @parts.append(lists)
   @parts.append(chunks)
-  prove records_of(@parts) == all
   self
 }
 
@@ -122,10 +120,8 @@ fn encode_ranks(header: Header, order: [Rank]) -> List<Part> {
 
   if every number, rank in order { rank == number } { return [] }
   var chunks = rank_parts(header.first_ranks(), order)
-  prove are_rank_chunks(records_of(chunks), order)
   if header.shortcuts() > 0 {
     more = rank_parts(header.first_shortcuts(), shortcuts.of(order))
-    prove records_of(chunks + more) == records_of(chunks) + records_of(more)
     chunks.append(more)
   }
 
@@ -442,13 +438,6 @@ fn Reader.search_ids(self, ascending: [Id]) -> List<(Rank, Id)> {
     }
 
     at = ids.partition_point(other => other < id)
-    prove every file: Stored {
-      if @reads(file) and is_ordered {
-        every rank in 0..@header.pictures {
-          (file.id_at(rank) == id) == (ids.get(at) == id and rank == chunk * chunk_size + at)
-        }
-      }
-    }
 
     if ids.get(at) == id { found.push((Rank(chunk * chunk_size + at), id)) }
   }
@@ -467,7 +456,7 @@ fn Reader.last_chunk_up_to(self, id: Id, first: Size) -> Size {
 
   var low = first, high = @header.chunks()
   while high - low > 1 {
-    invariant first <= low < max(high, first + 1) and high <= @header.chunks()
+    // Every chunk that's passed over ends below the ID.
     invariant every file: Stored {
       if @reads(file) and file.has_sorted_ids() {
         low == first or file.id_at(low * chunk_size) <= id
@@ -556,7 +545,6 @@ fn Reader.scan_for(self, sought: [Rank]) -> List<Number> {
   prove every rank in sought { may_be_sought[rank % 4096] }
   var lookup = RankLookup.new(), run = List<Rank>(), first = 0
   while first < @header.pictures {
-    invariant 0 <= first <= @header.pictures and found.size == sought.size
     invariant every file: Stored {
       if @reads(file) and are_ranks {
         lookup.is_of(file) and is_scanned(found, sought, file, first)
@@ -565,7 +553,6 @@ fn Reader.scan_for(self, sought: [Rank]) -> List<Number> {
 
     @read_rank_run(first, edit run, edit lookup)
     for at, rank in run {
-      invariant found.size == sought.size
       invariant every file: Stored {
         if @reads(file) and are_ranks { is_scanned(found, sought, file, first + at) }
       }
@@ -632,7 +619,6 @@ pub fn Reader.to_ranks(self, edit ascending: [Number], edit lookup: RankLookup) 
 
   var at = 0
   while at < ascending.size {
-    invariant 0 <= at <= ascending.size and ascending[at..] == (old ascending)[at..]
     invariant every file: Stored {
       if @reads(file) and (old lookup).is_of(file) and are_numbers {
         lookup.is_of(file)
@@ -813,7 +799,14 @@ pub fn Reader.find_list(self, tag: Str) -> List<u8>? {
       if @reads(file) { rest.rest == file.tags_from(middle * group_size) }
     }
 
-    if tag.bytes < @next_tag(edit rest) { high = middle } else { low = middle }
+    first = @next_tag(edit rest)
+
+    // Without this step, the proof takes a long search.
+    prove every file: Stored {
+      if @reads(file) { first == file.tag_at(middle * group_size) }
+    }
+
+    if tag.bytes < first { high = middle } else { low = middle }
   }
 
   @load(table, first_group + low, edit run)

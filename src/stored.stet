@@ -213,8 +213,6 @@ pub proof fn file_reads_back(
   }
 
   (records, first_group) = (records_of(start.parts), 1 + file.chunks())
-  prove records.size == file.first_list() and file.has_from(0, records + lists)
-  prove file.has_from(0, records) and file.has_from(file.first_list(), lists)
   file_has_ids(file, records[1..first_group], ids)
   file_has_ranks(file, records_of(whole.parts)[records.size + lists.size..], order)
   prove every at, tag in tags {

@@ -50,8 +50,6 @@ pub proof fn same_numbers(a: [u32], b: [u32]) {
   require every number in a { b.has(number) }
   require every number in b { a.has(number) }
   claim a == b
-
-  same_members_sorted(a, b, (x, y) => x < y)
 }
 
 // One step of a loop over a word's set bits.
@@ -102,8 +100,6 @@ pub spec fn after_varint(bytes: [u8]) -> List<u8> { bytes[leb128.end(bytes, 0)..
 pub proof fn varint_reads_back(bytes: [u8], number: u64, rest: [u8]) {
   require bytes == leb128.encoding(number) + rest
   claim has_varint(bytes) and leb128.first(bytes) == number and after_varint(bytes) == rest
-
-  leb128.reads_back(bytes, number)
 }
 
 pub proof fn varint_ignores_the_rest(bytes: [u8], rest: [u8]) {

@@ -72,7 +72,6 @@ proof fn answers_count_id(
 
   if end == 0 { return }
   answers_count_id(answers, entries, files, question, id, end - 1)
-  prove answered(answers[..end]) == answered(answers[..end - 1]) + answers[end - 1].found.ids()
   counts_once(answers[end - 1].found.ids(), id)
 }
 
@@ -84,11 +83,6 @@ proof fn counts_once(ids: [Id], id: Id) {
 proof fn answers_add_up(answers: [Answer], entries: [Entry], files: [Stored], question: Question) {
   require are_right(answers, entries, files, question), question.is_count
   claim answers.sum(answer => answer.count) == match_count(entries, files, question.query)
-
-  prove every end in 0..answers.size + 1 {
-    answers[..end].sum(answer => answer.count)
-      == range_list(0, end).sum(at => matches_in(entries, files, question.query, at))
-  }
 }
 
 proof fn counts_add_up(answers: [Answer], id: Id) {

@@ -57,12 +57,6 @@ spec fn Joined.has_lists(
 proof fn lists_have_tags(joined: Joined, files: [Stored], tags: TagRange, lists: [StoredList]) {
   require joined.has_names(files), joined.has_lists(files, tags, lists, files.size)
   claim joined.are_lists(files, tags, lists)
-
-  prove every list in lists {
-    postings.is_list(list.bytes, list.pictures) and every number: Number {
-      not list.has(number) or joined.has_tag(files, list.tag, number)
-    }
-  }
 }
 
 // A joined picture has the tags that it has in its source, and gets none from any other.
@@ -79,8 +73,6 @@ pub proof fn tags_are_its_own(joined: Joined, files: [Stored], at: Int, number: 
   manifest.offsets_ascend(joined.keys, files.size)
   prove every other, file in files {
     other == at or not (0 <= whole - offset_of(joined.keys, other) < file.header.pictures)
-  } by {
-    manifest.offsets_ascend(joined.keys, max(at, other))
   }
 
   prove every tag in 0..joined.tags.size {

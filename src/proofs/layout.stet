@@ -4,9 +4,6 @@ pub proof fn ignores_the_rest(bytes: [u8], longer: [u8], count: Int, bits: Int) 
   require bytes.is_prefix_of(longer), is_block(bytes, count, bits)
   claim layout_of(longer, count) == layout_of(bytes, count)
   claim is_block(longer, count, bits) and values_in(longer, count) == values_in(bytes, count)
-
-  block = layout_of(bytes, count)
-  prove count * block.width >= 0 and block.exceptions * block.high_width >= 0
 }
 
 // What a writer puts before the block's parts.
@@ -40,11 +37,7 @@ pub proof fn reads_back(bytes: [u8], block: Layout, values: [u64], highs: [u64],
 
   found = layout_of(bytes, values.size)
   prove found.width == block.width and found.has_bitmap == block.has_bitmap
-  prove found.exceptions == block.exceptions and found.high_width == block.high_width
   prove found.size == block.size
-  prove found.places == block.places
-  prove found.lows == block.lows
-  prove found.highs == block.highs
   prove found == block
   prove every at, value in values { block.value(at, highs.size) == value } by {
     is_patched(block, values, highs, at, highs.size)

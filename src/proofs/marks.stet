@@ -40,7 +40,6 @@ proof fn word_has_marks(marks: Marks, at: Int, word: u64) {
   require 0 <= at < marks.bits.size,
     every k in 0..8 { u8.wrap(word >> (8 * k)) == byte_or_zero(marks.bits, at + k) }
   claim every bit in 0..64 { has_bit(word, bit) == marks.has(8 * at + bit) } by {
-    prove has_bit(word, bit) == has_bit(u8.wrap(word >> (8 * (bit / 8))), bit % 8)
     byte_has_marks(marks, at + bit / 8)
   }
 }

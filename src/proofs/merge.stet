@@ -55,8 +55,6 @@ proof fn batches_join(batches: [Lists], joined: Joined, files: [Stored], order: 
 
   if end == 0 { return }
   batches_join(batches, joined, files, order, end - 1)
-  prove records_in(batches[..end])
-    == records_in(batches[..end - 1]) + records_of(batches[end - 1].parts)
 }
 
 spec fn fits(order: Order?, pictures: Int) -> Bool {
@@ -105,7 +103,6 @@ proof fn file_is_merge(
   claim is_merge_of(file, files, joined.keys, order)
 
   segment_file.file_reads_back(file, whole, start, map.ids, new_ranks, joined.tags, lists)
-  offsets_ascend(joined.keys, files.size)
   prove every at, source in files {
     every number in 0..source.header.pictures {
       is_same_picture(file, new_number(order, offset_of(joined.keys, at) + number), source, number)
@@ -135,11 +132,7 @@ proof fn picture_is_merged(
   spec whole = offset_of(joined.keys, at) + number
   claim is_same_picture(file, new_number(order, whole), files[at], number)
 
-  offsets_ascend(joined.keys, files.size)
   moved = new_number(order, whole)
-  prove 0 <= whole < joined.pictures and 0 <= moved < joined.pictures
-  prove map.gives(whole, files[at].id_of(number))
-  prove file.id_of(moved) == files[at].id_of(number)
   tags_are_its_own(joined, files, at, Number(number))
   prove every tag in 0..joined.tags.size {
     numbers_in(file.list_at(tag)).has(Number(moved)) == joined.has_tag(files, tag, Number(whole))
@@ -176,5 +169,4 @@ proof fn matches_alike(
       == is_match(sources[at], entries[at].hidden, query, number)
 
   offsets_ascend(keys_of(entries), entries.size)
-  prove is_same_picture(file, moved, sources[at], number) and moved < file.header.pictures
 }

@@ -34,9 +34,6 @@ proof fn chunk_reads_back(bytes: [u8], body: [u8], ids: [Id], lowest: Id, highes
     and ids_in(bytes, ids.size) == ids
     and leb128.first(bytes) == lowest
 
-  rest = leb128.encoding(highest - lowest) + body
-  terms.varint_reads_back(bytes, lowest, rest)
-  terms.varint_reads_back(rest, highest -% lowest, body)
   prove every at in 0..ids.size {
     id_after(steps_in(body, ids.size), at + 1, lowest, highest) == ids[at]
   }

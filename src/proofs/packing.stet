@@ -5,12 +5,6 @@ pub proof fn same_bits(a: u64, b: u64) {
   claim a == b by bits
 }
 
-proof fn shifts_move_bits(word: u64, shift: Int) {
-  require 0 <= shift < 64
-  claim every k in 0..64 { has_bit(word <<% shift, k) == has_bit(word, k - shift) }
-  claim every k in 0..64 { has_bit(word >> shift, k) == has_bit(word, k + shift) }
-}
-
 proof fn low_part_has_bits(word: u64, width: Int) {
   claim every k in 0..64 {
     has_bit(low_part(word, width), k) == (k < width and has_bit(word, k))
@@ -28,9 +22,7 @@ pub proof fn load_is_word(bytes: [u8], at: Int) {
 
 pub proof fn word_has_bits(word: u64, bytes: [u8], at: Int) {
   require is_word_at(word, bytes, at)
-  claim every k in 0..64 { has_bit(word, k) == bit_in(bytes, 8 * at + k) } by {
-    bit_in_byte(word, k)
-  }
+  claim every k in 0..64 { has_bit(word, k) == bit_in(bytes, 8 * at + k) }
 }
 
 pub proof fn field_in_word(word: u64, bytes: [u8], at: Int, shift: Int, width: Int) {
@@ -38,7 +30,6 @@ pub proof fn field_in_word(word: u64, bytes: [u8], at: Int, shift: Int, width: I
   claim field(bytes, 8 * at + shift, width) == low_part(word >> shift, width)
 
   word_has_bits(word, bytes, at)
-  shifts_move_bits(word, shift)
   low_part_has_bits(word >> shift, width)
   same_bits(field(bytes, 8 * at + shift, width), low_part(word >> shift, width))
 }
@@ -50,28 +41,16 @@ pub proof fn field_past_word(word: u64, bytes: [u8], at: Int, shift: Int, width:
     == low_part((word >> shift) | (u64(bytes[at + 8]) <<% (64 - shift)), width)
 
   joined = (word >> shift) | (u64(bytes[at + 8]) <<% (64 - shift))
-  word_has_bits(word, bytes, at)
-  prove every k in 0..64 {
-    has_bit(joined, k)
-      == if k + shift < 64 {
-        has_bit(word, k + shift)
-      } else {
-        has_bit(bytes[at + 8], k + shift - 64)
-      }
-  }
 
   prove every k in 0..64 { has_bit(joined, k) == bit_in(bytes, 8 * at + shift + k) }
   low_part_has_bits(joined, width)
-  same_bits(field(bytes, 8 * at + shift, width), low_part(joined, width))
 }
 
 // What follows some packed numbers doesn't change them.
 pub proof fn ignores_the_rest(packed: [u8], longer: [u8], count: Int, width: Int) {
   require packed.is_prefix_of(longer), 0 <= width, count * width <= 8 * packed.size
   claim every at in 0..count { nth(longer, width, at) == nth(packed, width, at) } by {
-    prove at * width + width <= count * width
     prove every bit in 0..8 * packed.size { bit_in(longer, bit) == bit_in(packed, bit) }
-    same_bits(nth(longer, width, at), nth(packed, width, at))
   }
 }
 
@@ -85,10 +64,6 @@ proof fn bits_for_value(values: [u64], width: Int, at: Int) {
   require 0 <= at < values.size
   claim every k in 0..width {
     bit_for(values, width, at * width + k) == has_bit(values[at], k)
-  } by {
-    prove (at * width + k) / width == at
-    prove (at * width + k) % width == k
-    unfold bit_for(values, width, at * width + k)
   }
 }
 
@@ -106,9 +81,6 @@ pub spec fn is_written(bytes: [u8], values: [u64], width: Int, end: Int) -> Bool
 pub proof fn value_is_pending(values: [u64], width: Int, at: Int) {
   require 0 <= at < values.size
   claim is_pending(low_part(values[at], width), values, width, at * width, at * width + width)
-
-  bits_for_value(values, width, at)
-  low_part_has_bits(values[at], width)
 }
 
 pub proof fn pending_joins(
@@ -124,19 +96,11 @@ pub proof fn pending_joins(
     is_pending(more, values, width, middle, end)
   require 0 <= middle - from < 64, middle <= end
   claim is_pending(word | (more <<% (middle - from)), values, width, from, end)
-
-  moved = more <<% (middle - from)
-  shifts_move_bits(more, middle - from)
-  prove every k in 0..64 {
-    has_bit(word | moved, k) == (has_bit(word, k) or has_bit(moved, k))
-  }
 }
 
 pub proof fn pending_shifts(word: u64, values: [u64], width: Int, from: Int, end: Int, shift: Int) {
   require is_pending(word, values, width, from, end), end - from <= 64, 0 <= shift < 64
   claim is_pending(word >> shift, values, width, from + shift, end)
-
-  shifts_move_bits(word, shift)
 }
 
 // The bytes before `at` are as they were, and the pending word has been stored after them.
@@ -156,18 +120,6 @@ pub proof fn pending_is_stored(
   }
 
   claim is_written(bytes, values, width, min(end, 8 * at + 64))
-
-  prove every bit in 0..8 * at { bit_in(bytes, bit) == bit_in(before, bit) }
-  prove every bit in 8 * at..min(end, 8 * at + 64) {
-    bit_in(bytes, bit) == has_bit(word, bit - 8 * at)
-  } by {
-    bit_in_byte(word, bit - 8 * at)
-  }
-}
-
-proof fn bit_in_byte(word: u64, k: Int) {
-  require 0 <= k < 64
-  claim has_bit(word, k) == has_bit(u8.wrap(word >> (8 * (k / 8))), k % 8)
 }
 
 pub proof fn written_is_packed(bytes: [u8], values: [u64], width: Int, count: Int) {
@@ -176,9 +128,7 @@ pub proof fn written_is_packed(bytes: [u8], values: [u64], width: Int, count: In
   claim is_packed(bytes[..(count * width + 7) / 8], values[..count], width)
 
   prove every at in 0..count { nth(bytes, width, at) == low_part(values[at], width) } by {
-    prove 0 <= at * width and at * width + width <= count * width
     bits_for_value(values, width, at)
-    low_part_has_bits(values[at], width)
     same_bits(nth(bytes, width, at), low_part(values[at], width))
   }
 
@@ -193,13 +143,10 @@ pub proof fn packed_joins(bytes: [u8], values: [u64], more_bytes: [u8], more: [u
     0 <= width
   claim is_packed(bytes + more_bytes, values + more, width)
 
-  prove values.size * width == 8 * (values.size / 8 * width)
-
   ignores_the_rest(bytes, bytes + more_bytes, values.size, width)
   prove every at in 0..more.size {
     nth(bytes + more_bytes, width, values.size + at) == nth(more_bytes, width, at)
   } by {
-    prove 0 <= at * width and (values.size + at) * width == 8 * bytes.size + at * width
     prove every k in 0..64 {
       bit_in(bytes + more_bytes, 8 * bytes.size + at * width + k)
         == bit_in(more_bytes, at * width + k)

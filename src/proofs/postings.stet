@@ -53,12 +53,7 @@ proof fn span_is_added(bytes: [u8], count: Int, next: Int, added: [u8], block: [
   claim are_spans(bytes + added, count + block.size, next)
   claim spans_in(bytes + added, count + block.size, next) == spans_in(bytes, count, next) + block
 
-  if count == 0 {
-    prove bytes + added == added
-    prove are_spans([], 0, last_in(added, next) + 1)
-      and spans_in([], 0, last_in(added, next) + 1) == []
-    return
-  }
+  if count == 0 { return }
 
   span_ignores_the_rest(bytes, added, capacity, next)
   span_is_added(
@@ -77,12 +72,6 @@ proof fn gaps_ascend(values: [u64], first: Int, last: Int) {
   claim ascends(added_up(values, first, last))
   claim every number in added_up(values, first, last) { first <= number <= last }
   claim every at in 0..values.size + 1 { after_gaps(values, first, at) <= last }
-
-  prove every later in 0..values.size + 1 {
-    every at in 0..later {
-      after_gaps(values, first, at) < after_gaps(values, first, later)
-    }
-  }
 }
 
 proof fn spans_ascend(bytes: [u8], count: Int, next: Int) {

@@ -27,8 +27,6 @@ spec fn are_picks(
     }
 }
 
-proof fn key_keeps_order(a: Id, b: Id) { claim (sort_key(a) < sort_key(b)) == (a < b) }
-
 proof fn sorts_agree(order: [u32], numbers: [u32], unsorted: [Id], ids: [Id]) {
   require numbers.size == unsorted.size, every at, number in numbers { number == at }
   require is_permutation(order, numbers), is_permutation(ids, unsorted), terms.never_falls(ids)
@@ -36,7 +34,6 @@ proof fn sorts_agree(order: [u32], numbers: [u32], unsorted: [Id], ids: [Id]) {
   claim order.map(number => unsorted.get(number) else 0) == ids
 
   picked = order.map(number => unsorted.get(number) else 0)
-  permutation_map(order, numbers, number => unsorted.get(number) else 0)
   prove numbers.map(number => unsorted.get(number) else 0) == unsorted
   permutation_sorted(picked, ids, (a, b) => a < b)
 }

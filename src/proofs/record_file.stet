@@ -42,11 +42,6 @@ proof fn bounds_join(bounds: [Int], bytes: [u8], records: [List<u8>], part: Part
     bytes + part.bytes,
     records + part.records(),
   )
-
-  own = [0] + ends_of(part.entries, 0)
-  prove every at, bound in own {
-    (bounds + ends_of(part.entries, bytes.size))[records.size + at] == bytes.size + bound
-  }
 }
 
 // The head's table has these bounds, for records that start at `first`.
@@ -64,7 +59,4 @@ proof fn starts_stay(head: [u8], longer: [u8]) {
 proof fn file_has_records(head: [u8], bounds: [Int], bytes: [u8], records: [List<u8>]) {
   require has_bounds(head, bounds, head.size), are_bounds(bounds, bytes, records)
   claim has_records(head + bytes, records)
-
-  starts_stay(head, head + bytes)
-  prove every at, bound in bounds { start_in(head + bytes, at) == head.size + bound }
 }

@@ -79,13 +79,7 @@ proof fn shares_cover(lists: Lists, count: Size, hidden: Hidden) {
     lists.matches_before(index + 1, count, hidden)
       == lists.matches_before(index, count, hidden)
         + lists.matches_in(Share { index, count }, hidden)
-  } by {
-    all = lists.all_candidates()
-    prove all[..lists.start_of(index + 1, count)]
-      == all[..lists.start_of(index, count)] + lists.candidates_in(Share { index, count })
   }
-
-  prove lists.start_of(count, count) == lists.all_candidates().size
 }
 
 proof fn candidates_ascend(lists: Lists) {
@@ -112,7 +106,6 @@ proof fn visible_are_the_rest(list: [Number], hidden: Hidden, numbers: [Number])
     every number: Int { terms.is_in(numbers, number) == hidden.has(number) }
   claim visible(list, hidden).size == list.size - numbers.filter(number => list.has(number)).size
 
-  terms.filter_keeps(list, number => hidden.has(number))
   terms.filter_keeps(numbers, number => list.has(number))
   terms.same_numbers(
     list.filter(number => hidden.has(number)),
@@ -190,8 +183,6 @@ proof fn filters_agree(lists: Lists, share: Share, filters: [Filter]) {
   claim ascends(tried) and passing_all(tried, filters, filters.size) == lists.passing(tried)
 
   candidates_ascend(lists)
-  prove every at in 1..lists.wanted.size { is_filter_of(filters[at - 1], lists.wanted[at], true) }
-  prove every at, list in lists.unwanted { is_filter_of(filters[others.size + at], list, false) }
   filter_same(
     tried,
     number => all_pass(filters, filters.size, number),
@@ -207,7 +198,6 @@ proof fn all_but_the_hidden(hidden: Hidden, end: Int) {
 
   if end == 0 { return }
   all_but_the_hidden(hidden, end - 1)
-  prove numbers_between(0, end) == numbers_between(0, end - 1) + [Number(end - 1)]
 }
 
 // The set has the ranks of just these numbers.
@@ -271,7 +261,6 @@ proof fn pieces_are_apart(parts: [List<Number>]) {
 
   if parts.size == 0 { return }
   earlier = parts[..parts.size - 1]
-  prove parts.flat_map(part => part) == earlier.flat_map(part => part) + parts[parts.size - 1]
   pieces_are_apart(earlier)
 }
 
@@ -294,8 +283,8 @@ proof fn sets_divide(sets: [RankSet], lists: Lists, hidden: Hidden, file: Stored
     are_shares_of(sets, lists, hidden, file)
   claim found.are_apart(sets) and have_all_ranks(sets, lists.matches(hidden), file)
 
-  shares_cover(lists, 1, hidden)
   prove lists.matches(hidden) == lists.matches_in(Share { index: 0, count: 1 }, hidden)
+
   share_ascends(lists, Share { index: 0, count: 1 }, hidden)
   shares_divide(lists, sets.size, hidden)
   prove every index, set in sets {

@@ -160,10 +160,6 @@ proof fn file_has_ids(file: Stored, records: [List<u8>], ids: [Id]) {
     file.record(1 + chunk) == records[chunk]
       and file.size_of(chunk) == chunk_of(ids, chunk, chunk_size).size
   }
-
-  prove every rank, id in ids { file.id_at(rank) == id } by {
-    prove chunk_of(ids, rank / chunk_size, chunk_size)[rank % chunk_size] == id
-  }
 }
 
 proof fn file_has_ranks(file: Stored, records: [List<u8>], order: [Rank]) {
@@ -181,14 +177,6 @@ proof fn file_has_ranks(file: Stored, records: [List<u8>], order: [Rank]) {
   }
 
   if records == [] { return }
-  prove every chunk in 0..file.chunks() {
-    file.rank_chunk(chunk) == records[chunk]
-      and file.size_of(chunk) == chunk_of(order, chunk, chunk_size).size
-  }
-
-  prove every number, rank in order { file.rank_of(number) == rank } by {
-    prove chunk_of(order, number / chunk_size, chunk_size)[number % chunk_size] == rank
-  }
 }
 
 proof fn file_has_tag(file: Stored, records: [List<u8>], tags: [Text], at: Int) {
