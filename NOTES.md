@@ -8,6 +8,9 @@
 - **When do segments merge?** Only when the `merge` command is run.
 - **Does every round of swaps have to look at every picture?** Here it doesn't. From 131,072
   pictures up, a part's rounds are tried on a sample, and one round then swaps all its pictures.
+- **Is an intact file under the wrong name "damaged"?** Here that's only noticed if its counts or
+  its range of IDs differ. So a copy of a segment from before a merge, put by hand in place of the
+  renumbered one, passes `check` and hides the wrong pictures. Catching that needs a new format.
 
 ## Rules that must always hold
 1. Renumbering never changes what a search prints.

@@ -48,38 +48,59 @@ With five million of those invented pictures, on four cores, adding them takes 1
 `python3 demo/load.py tmp/pictag tmp/load` times a whole load of adds, hides, searches and merges.
 
 ## What's proved
-These hold for any order that bisection might propose.
-- An order that passes the merge's check has each picture exactly once.
-- Given the merged segments' hidden marks, each picture is hidden under its new number exactly if it
-  was under its old one. That a merge uses the latest marks, joins the marks and the segments in the
-  same order, and saves the marks in the manifest unchanged, is only tested.
-- Given each picture's rank, which is its place among the sorted IDs, it has the same rank under its
-  new number. Reading and writing the IDs and ranks is only tested.
-- Given the sizes of the file in both orders, the report says that the new order is kept exactly
-  when it's smaller, and the saving is the difference. That those sizes are right, that the chosen
-  file is the one written, and that the folder shrinks by that much, are only tested.
+The rules are numbered as in NOTES.md. A proof about a command covers the runs that succeed, and
+supposes that the segments' files are well formed (src/stored.stet) and don't change as they're
+read.
 
-These are proved of the plain model in src/segments.stet, which holds a segment in memory. The
-commands work from the files, and that they agree with the model is only tested.
-- Renumbering keeps each picture's ID and tags, so the same IDs match every query.
-- Joining two segments keeps every ID and tag, and adds none.
+**Renumbering (rule 1).** Whatever order bisection proposes, the file that a merge chooses has just
+its sources' pictures, each with its own ID and tags. With the hidden marks that the merge saves,
+every query then matches the same IDs as before.
 
-It's also proved that a change only starts removing old segments once its manifest has been saved.
+**Searching (rule 2).** A search finds the ID of each visible picture that matches and no other, in
+ascending order, and `--count` prints how many there are. That's proved from the files' bytes, for
+any number of segments, on one core or several. An ID is found once for each segment that has it,
+and `add` saves nothing if a segment already has one of the IDs that it parsed.
+
+**Hiding (rule 3).** These are about the manifest that a command saves, and the last one it read.
+- `hide` and `unhide` change the marks of the pictures with the IDs named, and of no others.
+- After a merge, each picture is hidden under its new number exactly if it was under its old one.
+- `add` and `merge` leave the other segments' marks alone.
+
+**The saving (rule 4).** Given the size that was measured for the original order, a merge renumbers
+exactly when its new file is smaller. It saves the file that it chose, and its report says which
+that was. The saving is the original size less that file's.
+
+**The formats.** Gaps, posting lists, ranks and IDs always decode to what was encoded. A segment's
+file holds the IDs, ranks, tags and lists that it was made from, and is well formed if those were.
+
+**The order of a change (part of rule 5).** It takes the lock before it reads the manifest, and has
+saved the new one before it succeeds or starts to remove old segments.
+
+The tests' plain model, src/segments.stet, is also proved to keep IDs and tags as it joins and
+renumbers.
 
 ## What's checked at run time
-- Every merge checks that its order has each picture once, and reads its new file back before it
-  gives up the old ones. It compares a 64-bit digest of the IDs, ranks, tags and lists.
-- Every record's checksum is checked as it's read.
+- Every merge checks that its order has each picture once, and that it has matched up its sources'
+  tags correctly. So bisection and the dictionary of tags need no proof there.
+- A merge reads its new file back before it gives up the old ones. It compares a 64-bit digest of
+  the IDs, ranks, tags and lists, which shows a fault in writing them, but not in renumbering.
+- Every record's checksum is checked as it's read, and so is the form of a manifest's hidden marks.
 
 ## What's only tested
-- The file formats, and how much bisection gains. That includes reading an index that the first
-  version wrote (test/version1).
-- That a search of a file finds exactly the pictures that match, and prints them in order.
-- That `add` and `merge` write the same files as the plain model, and that each posting list is
-  renumbered as the model renumbers it.
+- That valid commands succeed, and how much bisection gains.
+- Reading the command line and `add`'s input, and printing the IDs that were found and a merge's
+  report.
+- That `add` and `merge` make well-formed files, which are the same as the plain model's, and that
+  the first version did (test/version1).
+- That the original order's size is measured correctly, and that the folder shrinks by the saving.
+- That the files and the manifest reach the disk as they were made, and that the lock keeps other
+  changes out. The tests try a kill, a power cut and a failing disk at each file operation, and
+  pairs of commands at once (rule 5).
+- Damage (rule 6). The tests flip a bit in each byte of a manifest and of two small segments, and
+  run `search`, `--count`, `hide`, `unhide`, `add` and `stats` on the one that's renumbered.
+  test/damage.py damages every seventh byte of a segment with shortcuts, and slow/damage.sh every
+  byte.
 - Whole commands, against a plain list of pictures.
-- A kill, a power cut or a failing disk at each file operation, pairs of commands at once, and
-  damage to each byte of a file.
 - The built program on half a million pictures, hiding and searching during a merge
   (test/large.py). `PROGRAM=$PWD/tmp/pictag slow/millions.sh` does the same with five million.
 
@@ -91,6 +112,9 @@ In src/, main reads the command line, and index and merge do the work.
   it, and digest checks the new file.
 - **Files:** store, manifest and hidden keep the folder. segment_file, record_file, postings, gaps,
   number_map, ranks, shortcuts and blocks each describe their part of the format at the top.
+- **Proofs:** stored, layout and packing say what the bytes mean, terms has the words that claims
+  share, and src/proofs/ has each module's lemmas. `stet doc FILE --code` prints a file without
+  them.
 
 src/main.counts is a profile that speeds up the build's code by about 4%. After a large change, take
-it again with `stet build --profile -- python3 demo/load.py tmp/main tmp/load`.
+it again with `stet build --profile -- python3 demo/load.py tmp/main tmp/load`, in about 12 minutes.

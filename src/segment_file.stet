@@ -197,7 +197,7 @@ pub inline fn Header.encode_lists(self, fill: pure fn(Size, edit List<Number>)) 
 
 pub type Reader { records: record_file.Reader, pub readonly header: Header }
 
-// Fails unless the file has the header that's expected, so that no other segment can stand in.
+// Fails unless the file has the header that's expected. That doesn't tell two orders apart.
 pub fn Reader.of(take file: io.File, header: Header) -> Reader {
   records = record_file.Reader.of(file)
   if bytes.try_decode<Header>(records.read(0)) != header { fail records.damaged() }
