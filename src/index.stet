@@ -105,6 +105,7 @@ spec fn is_marked(was: Entry, now: Entry, held: Held, is_hidden: Bool) -> Bool {
 fn mark(edit entry: Entry, held: Held, is_hidden: Bool) {
   claim is_marked(old entry, entry, held, is_hidden)
 
+  // allow(slow-guard): it only goes through the pictures that were named.
   entry.hidden.set(held.map(((number, _)) => number), is_hidden)
 }
 
