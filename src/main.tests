@@ -228,6 +228,18 @@ test "with any byte of a renumbered segment damaged, a command is right or says 
   })
 }
 
+test "a copy of a segment from before it was renumbered is reported" with scenarios {
+  command = each("search", "hide 100", "merge", "check")
+  scenarios.run(main, autostart: false, () => {
+    _ = output_of("init")
+    _ = output_of("add", themed(List.filled_by(124, at => 100 + at)))
+    earlier = contents("art/1.segment")
+    expect output_of("hide 103") == "" and output_of("merge").contains("kept the new order")
+    scenarios.write_file("art/2.segment", earlier)
+    expect run_command("art {command}") == failure(3, "art/2.segment is damaged or missing")
+  })
+}
+
 test "whatever fails, a change is made whole or not at all" with scenarios {
   set_time_limit(120s)
   command = each("add more", "hide 20 30 101", "unhide 40 103", "merge")

@@ -169,6 +169,15 @@ test "a merge that was overtaken changes nothing" {
   expect io.read("art/manifest") == before and found(store) == [1, 2]
 }
 
+test "a merge changes nothing in an index that was rebuilt while it ran" {
+  store = index_of([themed([1, 2, 3])])
+  prepared = prepare(store, none) else panic("there are segments")
+  for name in io.list_names("art") { io.remove("art/{name}") }
+  index.set_hidden(index_of([themed([3, 2, 1])]), [3], true)
+  expect commit(store, prepared) fails Overtaken {}
+  expect found(store) == [1, 2]
+}
+
 test "number maps are joined end to end" (ids: Set<Id>, cut: u8, kind: u8) {
   var all = if kind % 3 == 0 { ids.keys() } else { ids.keys().sorted() }
   middle = cut % (all.size + 1)
