@@ -77,6 +77,42 @@ test "another segment's file is refused" {
   expect Reader.of(io.open("segment"), other.header) fails record_file.Damaged { .. }
 }
 
+// None of these changes a segment's counts, or its range of IDs.
+type Variation = swap_numbers(u8, u8) | swap_tags(u8, u8) | move_id(u8) | rename_tag
+
+fn varied(variations: [Variation]) -> Encoded {
+  var ids = List.filled_by(6, at => Id(10 * at)), tags = [0, 1, 2, 0, 1, 0]
+  var names: List<Text> = ["cat", "dog", "ink"]
+  for variation in variations {
+    match variation {
+      :swap_numbers(a, b) => {
+        ids.swap(a % 6, b % 6)
+        tags.swap(a % 6, b % 6)
+      }
+      :swap_tags(a, b) => tags.swap(a % 6, b % 6)
+      :move_id(at) => if 0 < ids[at % 6] < 50 { ids[at % 6] ^= 1 }
+      :rename_tag => names[0].add("s")
+    }
+  }
+
+  var segment = Segment.new()
+  for at, id in ids { segment.add(id, [names[tags[at]][..]]) }
+  encode(segment)
+}
+
+test "a header opens the file that it was made for, and no other" (
+  shared: List<Variation>,
+  more: List<Variation>,
+) {
+  (expected, other) = (varied(shared), varied(shared + more))
+  io.save("segment", file_of(other))
+  if file_of(other) == file_of(expected) {
+    _ = Reader.of(io.open("segment"), expected.header)
+  } else {
+    expect Reader.of(io.open("segment"), expected.header) fails record_file.Damaged { .. }
+  }
+}
+
 test "every picture is located, and no other" {
   (count, spacing, is_shuffled) = (each(1, 1024, 3000), each(1, 3), each(false, true))
   ids = List.filled_by(
