@@ -8,9 +8,6 @@
 - **When do segments merge?** Only when the `merge` command is run.
 - **Does every round of swaps have to look at every picture?** Here it doesn't. From 131,072
   pictures up, a part's rounds are tried on a sample, and one round then swaps all its pictures.
-- **Is an intact file under the wrong name "damaged"?** Here that's only noticed if its counts or
-  its range of IDs differ. So a copy of a segment from before a merge, put by hand in place of the
-  renumbered one, passes `check` and hides the wrong pictures. Catching that needs a new format.
 
 ## Rules that must always hold
 1. Renumbering never changes what a search prints.
@@ -39,8 +36,10 @@
 - If two merges share a segment, the one that finishes second is refused and changes nothing.
 - A segment holds at most 2^32 pictures. It has to fit in memory to be added or merged, and its
   number map has to fit to be checked.
-- An index that the first version wrote still works, and its segments get quicker once they've been
-  merged. The first version reports an index that this one has changed as damaged.
+- Another segment's file under a segment's name counts as damaged, even if it's intact.
+- An index that an earlier version wrote still works. Until they've been merged, its segments are
+  known only by their counts and their range of IDs, and the first version's are slower. An earlier
+  version reports an index that this one has added to or merged as damaged.
 - `--explain` keeps a search on one core. A `--count` of one tag only unpacks the blocks that hidden
   pictures fall in.
 - A search only notices damage in the records that it reads.

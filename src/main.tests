@@ -181,12 +181,12 @@ test "a merge reports both orders, and what it saved" with scenarios {
     before = searches.map(search => run_command(search))
     expect output_of("merge").lines() == [
       "merged 3 segments with 128 pictures",
-      "original order: 1647 bytes (posting lists 618, number map 25)",
-      "new order: 1375 bytes (posting lists 298, number map 73)",
+      "original order: 1658 bytes (posting lists 618, number map 25)",
+      "new order: 1386 bytes (posting lists 298, number map 73)",
       "kept the new order, saving 272 bytes",
     ]
 
-    expect contents("art/4.segment").size == 1375
+    expect contents("art/4.segment").size == 1386
 
     expect searches.map(search => run_command(search)) == before
   })
@@ -319,10 +319,14 @@ test "any commands agree with a plain list of pictures" (steps: List<Step>) with
 // added, and 102, 114 and 11 are hidden.
 const version1 = embed "../test/version1/"
 
-test "an index from the first version can be searched, changed and merged" with scenarios {
+// The second version, which had no fingerprints, wrote this one in the same way.
+const version2 = embed "../test/version2/"
+
+test "an index from an earlier version can be searched, changed and merged" with scenarios {
+  files = each(version1, version2)
   scenarios.run(main, autostart: false, () => {
     _ = output_of("init")
-    for (name, saved) in version1 { scenarios.write_file("art/{name}", saved) }
+    for (name, saved) in files { scenarios.write_file("art/{name}", saved) }
     var by7 = ([31, 501] + List.filled_by(172, n => 100 + 14 * n)).filter(id => id != 114)
     for command in ["check", "hide 31 128", "unhide 114", "merge", "check"] {
       _ = output_of(command)

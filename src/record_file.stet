@@ -12,6 +12,7 @@ part proofs/record_file
 
 import crc
 import io
+import xxh
 
 // The versions differ only in what a segment keeps in its records.
 pub type Version = Int where 1 <= it <= 2
@@ -74,6 +75,18 @@ pub fn Part.of(first: Size, records: [List<u8>]) -> Part {
 pub fn Part.size(self) -> Size { entry_size * @entries.size + @bytes.size }
 
 pub fn file_size(parts: [Part]) -> Size { head_size + parts.sum(part => part.size()) }
+
+// Tells some records from any others. As bytes, it takes the same room whatever its value.
+pub type Fingerprint = [u8; 8]
+
+pub fn fingerprint(parts: [Part]) -> Fingerprint {
+  var hash = xxh.Xxh64.new()
+  for part in parts {
+    for entry in part.entries { hash.add(entry.checksum.le_bytes()) }
+  }
+
+  hash.digest().le_bytes()
+}
 
 // Passes the file's bytes to `add`, a piece at a time.
 pub fn write<E>(parts: [Part], add: fn([u8]) fails E) {

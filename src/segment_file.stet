@@ -23,7 +23,7 @@ import ./gaps { Malformed }
 import ./number_map { Id, chunk_size }
 import ./postings { Number }
 import ./ranks { Rank }
-import ./record_file { Part, Run, Table, records_of }
+import ./record_file { Fingerprint, Part, Run, Table, records_of }
 import ./segments
 import ./shortcuts
 import ./terms { after_varint, ascends, has_varint }
@@ -36,8 +36,14 @@ const run_chunks = 16
 // With fewer pictures, reading all the ranks is as quick as taking shortcuts.
 const least_for_shortcuts = 64 * chunk_size
 
-// What a segment holds. None of it depends on the order of the pictures.
-pub data Header { pictures: Size, tags: Size, lowest_id: Id, highest_id: Id }
+// What a segment holds. The manifest has a copy, by which it knows the segment's file.
+pub data Header {
+  pictures: Size,
+  tags: Size,
+  lowest_id: Id,
+  highest_id: Id,
+  fingerprint: Fingerprint? = none,  // of the other records, unless an earlier program wrote them
+}
 
 pub Header is Bytes { is_saved = true }
 
@@ -70,13 +76,11 @@ pub fn Encoded.start(ids: [Id], tags: [Text]) -> Encoded {
     highest_id: ids.last() else 0,
   }
 
-  head = Part.of(0, [bytes.encode(header)])
   groups = encode_groups(header.first_group(), tags)
   chunks = id_parts(1, ids)
-  prove records_of([head] + chunks + [groups])
-    == head.records() + records_of(chunks) + groups.records()
+  prove records_of(chunks + [groups]) == records_of(chunks) + groups.records()
   map_bytes = byte_count(chunks)
-  Encoded { header, parts: [head] + chunks + [groups], list_bytes: 0, map_bytes }
+  Encoded { header, parts: chunks + [groups], list_bytes: 0, map_bytes }
 }
 
 fn encode_groups(first: Size, tags: [Text]) -> Part {
@@ -102,7 +106,7 @@ fn encode_group(tags: [Text]) -> List<u8> {
 // Returns an empty part, for the lists of the tags from this one on.
 pub fn Header.lists_from(self, tag: Size) -> Part { Part.at(@first_list() + tag) }
 
-// Completes the file with the records that depend on the order.
+// Completes the file with the records that depend on the order, which include the header.
 pub fn Encoded.finish(take self, take lists: List<Part>, order: [Rank]) -> Encoded {
   claim result.completes(self, records_of(lists), order)
 
@@ -111,6 +115,8 @@ pub fn Encoded.finish(take self, take lists: List<Part>, order: [Rank]) -> Encod
   @map_bytes += byte_count(chunks)
   @parts.append(lists)
   @parts.append(chunks)
+  @header.fingerprint = record_file.fingerprint(@parts)
+  @parts.insert(0, Part.of(0, [bytes.encode(@header)]))
   self
 }
 
@@ -197,7 +203,7 @@ pub inline fn Header.encode_lists(self, fill: pure fn(Size, edit List<Number>)) 
 
 pub type Reader { records: record_file.Reader, pub readonly header: Header }
 
-// Fails unless the file has the header that's expected. That doesn't tell two orders apart.
+// Fails unless the file has the header that's expected.
 pub fn Reader.of(take file: io.File, header: Header) -> Reader {
   records = record_file.Reader.of(file)
   if bytes.try_decode<Header>(records.read(0)) != header { fail records.damaged() }

@@ -156,22 +156,23 @@ pub spec fn Encoded.is_file(self, file: Stored) -> Bool {
 
 // This is the start of a file with these IDs and tags.
 pub spec fn Encoded.is_start(self, ids: [Id], tags: [Text]) -> Bool {
-  (records, first_group) = (records_of(@parts), 1 + (ids.size + chunk_size - 1) / chunk_size)
+  (records, chunks) = (records_of(@parts), (ids.size + chunk_size - 1) / chunk_size)
   @header.pictures == ids.size
     and @header.tags == tags.size
     and @header.lowest_id == (ids.first() else 0)
     and @header.highest_id == (ids.last() else 0)
-    and first_group <= records.size
-    and are_id_chunks(records[1..first_group], ids)
-    and are_groups(records[first_group..], tags)
+    and chunks <= records.size
+    and are_id_chunks(records[..chunks], ids)
+    and are_groups(records[chunks..], tags)
 }
 
-// This is that start, followed by these lists and ranks.
+// After its header, this has that start, and then these lists and ranks.
 pub spec fn Encoded.completes(self, start: Encoded, lists: [List<u8>], order: [Rank]) -> Bool {
-  before = records_of(start.parts) + lists
-  @header == start.header
-    and before.is_prefix_of(records_of(@parts))
-    and are_rank_chunks(records_of(@parts)[before.size..], order)
+  (records, before) = (records_of(@parts), records_of(start.parts) + lists)
+  @header == Header { ..start.header, fingerprint: @header.fingerprint }
+    and before.size < records.size
+    and records[1..1 + before.size] == before
+    and are_rank_chunks(records[1 + before.size..], order)
 }
 
 pub spec fn Stored.has_all(
@@ -212,14 +213,14 @@ pub proof fn file_reads_back(
     file.is_well_formed()
   }
 
-  (records, first_group) = (records_of(start.parts), 1 + file.chunks())
-  file_has_ids(file, records[1..first_group], ids)
-  file_has_ranks(file, records_of(whole.parts)[records.size + lists.size..], order)
+  records = records_of(start.parts)
+  file_has_ids(file, records[..file.chunks()], ids)
+  file_has_ranks(file, records_of(whole.parts)[1 + records.size + lists.size..], order)
   prove every at, tag in tags {
     file.tag_at(at) == tag.bytes
       and has_varint(file.tags_from(at))
       and leb128.first(file.tags_from(at)) == tag.size
   } by {
-    file_has_tag(file, records[first_group..], tags, at)
+    file_has_tag(file, records[file.chunks()..], tags, at)
   }
 }
