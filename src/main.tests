@@ -161,6 +161,19 @@ test "init never replaces an index, even one that has lost its manifest" with sc
   })
 }
 
+test "a manifest from before a merge doesn't cost the merged segment" with scenarios {
+  command = each("add", "add more")
+  with_index(() => {
+    earlier = contents("art/manifest")
+    _ = output_of("merge")
+    merged = contents("art/3.segment")
+    scenarios.write_file("art/manifest", earlier)
+    result = run_command("art {command}")
+    expect scenarios.read_file_bytes("art/3.segment") == merged
+    expect result == failure(3, "art/1.segment is damaged or missing")
+  })
+}
+
 // Lines for pictures whose even and odd IDs have different tags, so that renumbering pays.
 fn themed(ids: [Int]) -> Text {
   ids.map(id => "{id} {List.filled_by(20, n => "theme{id % 2}_{n}").join(" ")}\n").join("")
