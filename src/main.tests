@@ -174,6 +174,47 @@ test "a manifest from before a merge doesn't cost the merged segment" with scena
   })
 }
 
+fn all_files() -> List<List<u8>> {
+  [contents("art/manifest")] + segment_files().map(file => contents("art/{file}.segment"))
+}
+
+table Change  | arguments: Str {
+  add_nothing | "art add"
+  add         | "art add more"
+  hide_old    | "art hide 10"
+  unhide_new  | "art unhide 60"
+  merge       | "art merge"
+  merge_one   | "art merge --newest 1"
+  merge_two   | "art merge --newest 2"
+}
+
+test "no change touches a folder that lacks one of its manifest's segments" (
+  history: List<Change>,
+  restored: u8,
+  lost: u8,
+) with scenarios {
+  with_index(() => {
+    _ = output_of("add", "60 cat")
+    var manifests: List<List<u8>> = [contents("art/manifest")]
+    for change in history.first_items(4) {
+      _ = run_command(change.arguments)
+      manifests.push(contents("art/manifest"))
+    }
+
+    scenarios.write_file("art/manifest", manifests[restored % manifests.size])
+    stats = run_command("art stats")
+    if stats.exit_code == 0 {
+      listed = stats.stdout.lines()
+      scenarios.remove_file("art/{listed[lost % listed.size].cut(':').0}")
+    }
+
+    before = all_files()
+    for change in Change.all {
+      expect run_command(change.arguments).exit_code == 3 and all_files() == before
+    }
+  })
+}
+
 // Lines for pictures whose even and odd IDs have different tags, so that renumbering pays.
 fn themed(ids: [Int]) -> Text {
   ids.map(id => "{id} {List.filled_by(20, n => "theme{id % 2}_{n}").join(" ")}\n").join("")
