@@ -8,6 +8,9 @@
 - **When do segments merge?** Only when the `merge` command is run.
 - **Does every round of swaps have to look at every picture?** Here it doesn't. From 131,072
   pictures up, a part's rounds are tried on a sample, and one round then swaps all its pictures.
+- **What should restoring an old manifest do?** If all its segments are still there, the index goes
+  back to that moment, and the next change removes the segments that were added since. Refusing
+  that change would keep them, but an interrupted `add` leaves such a segment too.
 
 ## Rules that must always hold
 1. Renumbering never changes what a search prints.
@@ -36,6 +39,7 @@
 - If two merges share a segment, the one that finishes second is refused and changes nothing.
 - A segment holds at most 2^32 pictures. It has to fit in memory to be added or merged, and its
   number map has to fit to be checked.
+- While a segment that the manifest lists is missing, every change is refused as damage.
 - Another segment's file under a segment's name counts as damaged, even if it's intact.
 - An index that an earlier version wrote still works. Until they've been merged, its segments are
   known only by their counts and their range of IDs, and the first version's are slower. An earlier

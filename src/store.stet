@@ -118,11 +118,21 @@ pub fn Store.change<E>(self, apply: fn(edit Manifest) fails E) {
 
   _lock = @folder.lock()
   var manifest = @load()
+  @refuse_missing(manifest)
   apply(edit manifest)
   @save(manifest)
 
   // The change is made, so this can't fail the command. The next change will try again.
   @remove_unlisted(manifest) catch e { Log.line("pictag: an unused file is left over: {e}") }
+}
+
+// A manifest that lists a missing segment may have been restored from before a merge. A change
+// would then take the merged segment for a leftover, and remove or overwrite it.
+fn Store.refuse_missing(self, manifest: Manifest) {
+  present = Set.of(@folder.list_names())
+  for entry in manifest.entries {
+    if not present.has(segment_name(entry.file)) { fail @damaged(entry) }
+  }
 }
 
 // Removes the segments that were merged, and any whose command was interrupted.
