@@ -157,7 +157,16 @@ test "init never replaces an index, even one that has lost its manifest" with sc
     expect run_command("art init") == failure(1, "art already has an index")
     scenarios.remove_file("art/manifest")
     expect run_command("art init") == failure(1, "art already has an index")
-    expect run_command("art add more") == failure(2, "art has no index")
+  })
+}
+
+test "a lost manifest is damage, but a folder with no segments has no index" with scenarios {
+  command = each("search", "add more", "hide 10", "unhide 10", "merge", "stats", "check")
+  with_index(() => {
+    scenarios.remove_file("art/manifest")
+    expect run_command("art {command}") == failure(3, "art/manifest is damaged or missing")
+    for file in segment_files() { scenarios.remove_file("art/{file}.segment") }
+    expect run_command("art {command}") == failure(2, "art has no index")
   })
 }
 
