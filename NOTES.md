@@ -31,7 +31,8 @@
 - An `add` with a bad line, or an ID that's repeated or already in the index, adds nothing. A hidden
   picture's ID stays taken.
 - A `hide` or `unhide` with an unknown ID changes nothing. Hiding a hidden picture succeeds.
-- `init` refuses a folder that has a manifest or a segment. No other command makes an index.
+- `init` refuses a folder that has a manifest or a segment. No other command makes an index. A
+  folder with segments and no manifest is a damaged index.
 - A merge of one segment tries to renumber it again. If both orders are the same size, the original
   is kept.
 - Searches never wait. Changes take turns, but a merge only takes its turn to write its result, and

@@ -50,11 +50,18 @@ fn file_of(name: Str) -> Size? {
 
 fn Store.load(self) -> Manifest {
   file = @folder.open(manifest_name) catch io.Error { reason: :missing, .. } {
+    if @has_lost_manifest() { fail Damaged { file: @folder.name_of(manifest_name) } }
     fail FolderProblem.no_index(@folder.name)
   }
 
   records = record_file.Reader.of(file)
   bytes.try_decode<Manifest>(records.read(0)) else fail records.damaged()
+}
+
+// It looks for the manifest again, since another command may just have made the index.
+fn Store.has_lost_manifest(self) -> Bool {
+  names = @folder.list_names()
+  not names.has(manifest_name) and names.any(name => file_of(name) is not none)
 }
 
 fn Store.save(self, manifest: Manifest) {
