@@ -170,3 +170,19 @@ test "it agrees with a Map, on tags that differ only in their length or their en
   (tags, numbers) = dictionary.sorted()
   expect tags == model.keys().sorted() and numbers == tags.map(tag => model[tag])
 }
+
+test "tags that crowd one dictionary are spread out in the next" (size: u8, first: u16) {
+  var known = Dictionary.new(), next = Dictionary.new()
+  for n in 0..5000 {
+    tag = (Int(first) + n).zero_pad(1 + size % key_size)
+    _ = known.add(tag, 0, tag.size)
+  }
+
+  for key in known.keys {
+    if known.slot_of(key) % 1024 < 50 { _ = next.add(key.tag(), 0, key.tag().size) }
+  }
+
+  // A lookup may have to pass a whole run of full slots.
+  expect next.size() > 100
+  expect next.slots.split_where(slot => slot == 0).all(run => run.size < 100)
+}
