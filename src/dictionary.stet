@@ -1,11 +1,13 @@
 // Numbers tags as they're met, from 0. A tag has no whitespace, and isn't empty.
 
 import parallel
+import splitmix
 
 pub type Dictionary {
   slots: List<u32>,  // a hash table of the short tags: 0 if empty, or else a tag's number plus 1
   keys: List<Key> = [],
   long_tags: Map<List<u8>, u32> = Map(),
+  seed: u64,  // random, so that nobody can choose tags that crowd the same slots
 }
 
 // A short tag's bytes, each exclusive-ored with a space so that none is 0, and then zeros. It's all
@@ -35,10 +37,7 @@ inline fn Key.of(text: [u8], start: Size, size: Size) -> Key {
   Key { front: (front ^ spaces) & mask.front, back: (back ^ spaces) & mask.back }
 }
 
-inline fn Key.hash(self) -> u64 {
-  (a, b) = (@front ^ 0x9e37_79b9_7f4a_7c15, @back ^ 0xd6e8_feb8_6659_fd93)
-  a.mul_high(b) ^ (a *% b)
-}
+inline fn Key.hash(self, seed: u64) -> u64 { splitmix.mix(splitmix.mix(@front ^ seed) ^ @back) }
 
 fn Key.tag(self) -> List<u8> {
   var tag = List<u8>()
@@ -48,14 +47,16 @@ fn Key.tag(self) -> List<u8> {
   tag
 }
 
-pub fn Dictionary.new() -> Dictionary { Dictionary { slots: List.filled(64, 0) } }
+pub fn Dictionary.new() -> Dictionary {
+  Dictionary { slots: List.filled(64, 0), seed: Random.bytes(8).load_le64(0) }
+}
 
 pub fn Dictionary.size(self) -> Size { @keys.size }
 
 // Returns the slot that has the key, or the empty one where it would go.
 inline fn Dictionary.slot_of(self, key: Key) -> Size {
   mask = u64(@slots.size - 1)
-  var slot = key.hash() & mask
+  var slot = key.hash(@seed) & mask
   while @slots[slot] != 0 {
     other = @keys[@slots[slot] - 1]
     if (other.front ^ key.front) | (other.back ^ key.back) == 0 { break }
@@ -86,7 +87,7 @@ pub simd fn Dictionary.find_all(self, text: [u8], edges: [Size]) -> (List<u32>, 
     spans = edges[2 * first..2 * (first + held.size)]
     for at in 0..held.size {
       keys[at] = Key.of(text, spans[2 * at], min(spans[2 * at + 1] - spans[2 * at], key_size))
-      slots[at] = keys[at].hash() & mask
+      slots[at] = keys[at].hash(@seed) & mask
       @slots.prefetch(Int(slots[at]))
     }
 
