@@ -59,10 +59,12 @@ every query then matches the same IDs as before.
 **Searching (rule 2).** A search finds the ID of each visible picture that matches and no other, in
 ascending order, and `--count` prints how many there are. That's proved from the files' bytes, for
 any number of segments, on one core or several. An ID is found once for each segment that has it,
-and `add` saves nothing if a segment already has one of the IDs that it parsed.
+and `add` saves nothing if an ID that it parsed is repeated, or a segment already has it.
+
+**Adding.** An `add` of some pictures saves their segment, and lists it with none of them hidden.
 
 **Hiding (rule 3).** These are about the manifest that a command saves, and the last one it read.
-- `hide` and `unhide` change the marks of the pictures with the IDs named, and of no others.
+- `hide` hides the pictures with the IDs named, and `unhide` shows them. Neither changes any other.
 - After a merge, each picture is hidden under its new number exactly if it was under its old one.
 - `add` and `merge` leave the other segments' marks alone.
 
@@ -74,7 +76,8 @@ that was. The saving is the original size less that file's.
 file holds the IDs, ranks, tags and lists that it was made from, and is well formed if those were.
 
 **The order of a change (part of rule 5).** It takes the lock before it reads the manifest, and has
-saved the new one before it succeeds or starts to remove old segments.
+saved the new one before it succeeds or starts to remove old segments. That cleanup only removes
+segments that the new manifest doesn't list. Saving a segment uses up the manifest's next number.
 
 The tests' plain model, src/segments.stet, is also proved to keep IDs and tags as it joins and
 renumbers.

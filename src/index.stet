@@ -19,6 +19,8 @@ pub type IdProblem = already_added(Id) | unknown(Id)
 
 // Adds the pictures as a new segment. If any ID is taken, it adds none of them.
 pub fn add(store: Store, encoded: Encoded, sorted_ids: [Id]) {
+  proved require ids_ascend(sorted_ids)
+
   // The other segments stay as they are, and so does what's hidden in them.
   claim before Store.save(_, now) {
     last Store.load returned was and was.entries.is_prefix_of(now.entries)
@@ -26,8 +28,20 @@ pub fn add(store: Store, encoded: Encoded, sorted_ids: [Id]) {
 
   // It saves nothing if any segment has one of these IDs.
   claim before Store.save_segment(_, _, _) {
-    last Store.load returned was
-      and (not ids_ascend(sorted_ids) or has_none(store, was.entries, sorted_ids))
+    last Store.load returned was and has_none(store, was.entries, sorted_ids)
+  }
+
+  // It only succeeds once it has saved the segment, and listed it with nothing hidden.
+  claim if succeeds { Store.save returned _ }
+  claim before Store.save(_, now) {
+    sorted_ids.is_empty()
+      or any Store.save_segment(_, _, saved) returned file {
+        saved == encoded
+          and now.entries.last() is some(entry)
+          and entry.file == file
+          and entry.header == encoded.header
+          and every number in 0..entry.hidden.size { not entry.hidden.has(number) }
+      }
   }
 
   store.change((edit manifest) => {
@@ -71,6 +85,7 @@ spec fn marks_just(was: Entry, now: Entry, file: Stored, ids: [Id], is_hidden: B
 
 // Hides the pictures, or shows them again. If any ID is unknown, it changes none of them.
 pub fn set_hidden(store: Store, ids: [Id], is_hidden: Bool) {
+  claim if succeeds { Store.save returned _ }
   claim before Store.save(_, now) {
     last Store.load returned was
       and now.entries.size == was.entries.size

@@ -11,6 +11,7 @@ import ./postings { Number }
 import ./ranks { NumberMap }
 import ./segment_file { Encoded }
 import ./segments { TooManyPictures, max_pictures }
+import ./terms { ids_ascend }
 
 pub type BadInput = not_utf8(line: Int) | bad_id(line: Int) | repeated(Id)
 
@@ -188,6 +189,8 @@ inline fn is_space(byte: u8) -> Bool {
 
 // Returns the new segment's file, and its IDs in ascending order.
 pub fn Parser.finish(take self) -> (Encoded, List<Id>) {
+  claim if succeeds { ids_ascend(result.1) }
+
   @waiting.push(@unfinished.take())
   @parse_waiting()
   map = NumberMap.of(@ids.take())

@@ -48,6 +48,9 @@ Search is cli.Cli { without as "--without TAG" }
 Merge is cli.Cli { newest as "--newest N" }
 
 fn run(folder: Path, command: Command) {
+  claim if succeeds and command is :hide(ids) { index.set_hidden(_, ids, true) returned _ }
+  claim if succeeds and command is :unhide(ids) { index.set_hidden(_, ids, false) returned _ }
+
   match command {
     :init => store.create(folder)
     :add(file) => add(folder, file?.path())
@@ -74,6 +77,10 @@ fn add(folder: Path, file: Path?) {
 }
 
 fn print_search(folder: Path, tags: List<Text>, options: Search) {
+  spec asked = Query { wanted: tags, unwanted: options.without }
+  claim if succeeds and options.count { print_count(_, asked, _) returned _ }
+  claim if succeeds and not options.count { print_ids(_, asked, _) returned _ }
+
   (opened, query) = (store.open_to_read(folder), Query { wanted: tags, unwanted: options.without })
 
   // Cores that share a search may unpack the same block, so one that's explained isn't shared.
@@ -103,6 +110,7 @@ fn print_count(opened: store.Store, query: Query, limit: Int) -> Work {
 }
 
 fn print_ids(opened: store.Store, query: Query, limit: Int) -> Work {
+  claim if succeeds { found.print returned _ }
   claim before found.print(printed, _) {
     any index.find(_, asked, _) returned results { asked == query and results.0 == printed }
   }

@@ -144,6 +144,10 @@ fn Store.refuse_missing(self, manifest: Manifest) {
 
 // Removes the segments that were merged, and any whose command was interrupted.
 fn Store.remove_unlisted(self, manifest: Manifest) {
+  claim before io.Folder.remove(_, name, _) {
+    file_of(name) is some(file) and every entry in manifest.entries { entry.file != file }
+  }
+
   listed = Set.of(manifest.files())
   for name in @folder.list_names() {
     if file_of(name) is some(file) and not listed.has(file) { @folder.remove(name) }
@@ -152,6 +156,15 @@ fn Store.remove_unlisted(self, manifest: Manifest) {
 
 // Saves a segment's file during a change, and returns the number for its entry.
 pub fn Store.save_segment(self, edit manifest: Manifest, segment: Encoded) -> Size {
+  // Each number is used once, so that a segment is never saved over another.
+  claim if succeeds {
+    result == old manifest.next_file and manifest.next_file > result
+  }
+
+  claim if succeeds {
+    io.Folder.save_with(path: segment_name(result), durable: true) returned _
+  }
+
   file = manifest.next_file
   @folder.save_with(segment_name(file), fill: add => record_file.write(segment.parts, add))
   manifest.next_file += 1
