@@ -26,6 +26,7 @@
 - An ID is a whole number from 0 to 2^64 - 1, in digits. `007` and `7` are the same picture.
 - A tag is any UTF-8 text without ASCII whitespace, and is compared byte for byte, so `Cat` isn't
   `cat`. To search for one that starts with a dash, put it after `--`, or write `--without=-tag`.
+- Only a line feed ends a line. A carriage return counts as a space, and a vertical tab doesn't.
 - Blank lines are skipped, a tag that's repeated on a line counts once, and a picture may have no
   tags. A search with no tags matches every visible picture.
 - An `add` with a bad line, or an ID that's repeated or already in the index, adds nothing. A hidden
@@ -44,7 +45,7 @@
 - Another segment's file under a segment's name counts as damaged, even if it's intact.
 - An index that an earlier version wrote still works. Until they've been merged, its segments are
   known only by their counts and their range of IDs, and the first version's are slower. An earlier
-  version reports an index that this one has added to or merged as damaged.
+  version reports an index that this one has changed as damaged.
 - `--explain` keeps a search on one core. A `--count` of one tag only unpacks the blocks that hidden
   pictures fall in.
 - A search only notices damage in the records that it reads.

@@ -29,7 +29,9 @@ Build it with `stet build -o tmp/pictag`, and put tmp/ on your PATH.
 | `pictag INDEX check` | Reads every file, to look for damage. |
 
 Commands can run at the same time. The exit code is 1 if a request is refused, 2 for a wrong command
-line or a file that can't be used, and 3 if the index is damaged.
+line or a file that can't be used, and 3 if the index is damaged. If the output can't be written,
+it's 101 (2 for a list of IDs), or 141 for a closed pipe. An `add` or a `merge` has then already
+made its change.
 
 Renumbering needs more pictures than that to pay for its number map:
 
@@ -38,8 +40,8 @@ Renumbering needs more pictures than that to pay for its number map:
     added 100,000 pictures
     $ pictag big merge
     merged 1 segment with 100,000 pictures
-    original order: 2126746 bytes (posting lists 1549728, number map 2037)
-    new order: 1773458 bytes (posting lists 971998, number map 225219)
+    original order: 2126757 bytes (posting lists 1549728, number map 2037)
+    new order: 1773469 bytes (posting lists 971998, number map 225219)
     kept the new order, saving 353288 bytes
 
 With five million of those invented pictures, on four cores, adding them takes 1 s. A merge takes
@@ -87,6 +89,9 @@ renumbers.
   tags correctly. So bisection and the dictionary of tags need no proof there.
 - A merge reads its new file back before it gives up the old ones. It compares a 64-bit digest of
   the IDs, ranks, tags and lists, which shows a fault in writing them, but not in renumbering.
+- Whenever a segment is opened, its header is compared with the manifest's copy. That has a
+  fingerprint of the segment's records, unless an earlier version wrote it.
+- Before a change, every segment that the manifest lists has to be in the folder.
 - Every record's checksum is checked as it's read, and so is the form of a manifest's hidden marks.
 
 ## What's only tested
@@ -94,7 +99,7 @@ renumbers.
 - Reading the command line and `add`'s input, and printing the IDs that were found and a merge's
   report.
 - That `add` and `merge` make well-formed files, which are the same as the plain model's, and that
-  the first version did (test/version1).
+  the first version did. That earlier versions' indexes still work (test/version1, test/version2).
 - That the original order's size is measured correctly, and that the folder shrinks by the saving.
 - That the files and the manifest reach the disk as they were made, and that the lock keeps other
   changes out. The tests try a kill, a power cut and a failing disk at each file operation, and
@@ -102,7 +107,8 @@ renumbers.
 - Damage (rule 6). The tests flip a bit in each byte of a manifest and of two small segments, and
   run `search`, `--count`, `hide`, `unhide`, `add` and `stats` on the one that's renumbered.
   test/damage.py damages every seventh byte of a segment with shortcuts, and slow/damage.sh every
-  byte.
+  byte. Others lose a file, restore an old manifest, or put one segment in another's place.
+- That chosen tags can't crowd the dictionary, and so slow an `add` or a `merge`.
 - Whole commands, against a plain list of pictures.
 - The built program on half a million pictures, hiding and searching during a merge
   (test/large.py). `PROGRAM=$PWD/tmp/pictag slow/millions.sh` does the same with five million.
