@@ -121,6 +121,9 @@ pub fn run(store: Store, newest: Size?) -> Report? {
 
 fn prepare(store: Store, newest: Size?) -> Prepared? {
   claim never uses files except [files.read]
+  claim if succeeds and result is some(prepared) {
+    is_report_of(prepared.choice.outcome, prepared.choice.encoded)
+  }
 
   // The segments that will be replaced are those that were joined, in that order.
   claim if succeeds and result is some(prepared) {
@@ -139,6 +142,8 @@ fn prepare(store: Store, newest: Size?) -> Prepared? {
 
 // The sources are read more than once, and another merge may remove them meanwhile.
 fn choose_among(store: Store, joined: Joined) -> Choice {
+  claim if succeeds { is_report_of(result.outcome, result.encoded) }
+
   choose(store, joined, propose) catch Damaged(damage) {
     if store.view(manifest => start_of(joined.keys, manifest)) is none { fail Overtaken {} }
     fail damage
@@ -511,6 +516,7 @@ fn commit(store: Store, take prepared: Prepared) {
   }
 
   // The new entry is for the chosen file, and that has been saved and read back.
+  claim if succeeds { Store.save_segment(_, _, prepared.choice.encoded) returned _ }
   claim before Store.save_segment(_, _, saved) { saved == prepared.choice.encoded }
   claim before Store.save(_, now) {
     any joined.digest_of(_, entry) returned sum {
