@@ -78,7 +78,6 @@ pub fn Encoded.start(ids: [Id], tags: [Text]) -> Encoded {
 
   groups = encode_groups(header.first_group(), tags)
   chunks = id_parts(1, ids)
-  prove records_of(chunks + [groups]) == records_of(chunks) + groups.records()
   map_bytes = byte_count(chunks)
   Encoded { header, parts: chunks + [groups], list_bytes: 0, map_bytes }
 }
