@@ -187,6 +187,26 @@ fn all_files() -> List<List<u8>> {
   [contents("art/manifest")] + segment_files().map(file => contents("art/{file}.segment"))
 }
 
+fn older_than(file: Str) -> CommandResult {
+  failure(3, "art/manifest is older than art/{file}.segment")
+}
+
+test "an old manifest is reported, and doesn't cost the newer segments" with scenarios {
+  command = each("search", "add", "add more", "hide 10", "unhide 10", "merge", "stats", "check")
+  with_index(() => {
+    earlier = contents("art/manifest")
+    for id in 1..=3 { _ = output_of("add", "{id} fox") }
+    latest = contents("art/manifest")
+    scenarios.write_file("art/manifest", earlier)
+    before = all_files()
+    expect run_command("art {command}") == older_than("5") and all_files() == before
+    expect run_command("art init") == failure(1, "art already has an index")
+
+    scenarios.write_file("art/manifest", latest)
+    expect output_of("hide 2") == "" and output_of("search fox") == "1\n3\n"
+  })
+}
+
 table Change  | arguments: Str {
   add_nothing | "art add"
   add         | "art add more"
