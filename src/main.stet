@@ -16,6 +16,27 @@ import ./search { Query }
 import ./segments
 import ./store
 
+// No command removes or overwrites a segment whose number is above the manifest's next one.
+claim before io.Folder.remove(_, name, _) {
+  last store.Store.load returned manifest and store.is_segment_up_to(name, manifest.next_file)
+}
+
+claim before io.Folder.save_with(_, name, _, _, _) {
+  last store.Store.load returned manifest and name == store.segment_name(manifest.next_file)
+}
+
+claim before io.Folder.save(_, name, _, _, _) { name == "manifest" }
+
+claim never uses files except [
+  files.read,
+  io.Folder.open_or_create,
+  io.Folder.open_to_edit,
+  io.Folder.lock,
+  io.Folder.remove,
+  io.Folder.save,
+  io.Folder.save_with,
+]
+
 // Keeps an index of pictures' tags in a folder.
 data Options { folder: cli.File, command: Command }
 

@@ -244,6 +244,33 @@ test "no change touches a folder that lacks one of its manifest's segments" (
   })
 }
 
+test "whichever manifest is put back, no command touches a segment above its next one" (
+  history: List<Change>,
+  restored: u8,
+) with scenarios {
+  with_index(() => {
+    var copies: List<(List<u8>, Int)> = [(contents("art/manifest"), 2)], highest = 2
+    for at, change in history.first_items(5) {
+      scenarios.write_file("more", "{60 + at} cat")
+      _ = run_command(change.arguments)
+      highest = segment_files().max() else panic("there are segments")
+      copies.push((contents("art/manifest"), highest))
+    }
+
+    (manifest, highest_then) = copies[restored % copies.size]
+    scenarios.write_file("art/manifest", manifest)
+    if highest <= highest_then + 1 {
+      expect not run_command("art check").stderr.contains("older")
+      return
+    }
+
+    before = all_files()
+    for command in Change.all.map(change => change.arguments) + ["art search", "art check"] {
+      expect run_command(command) == older_than("{highest}") and all_files() == before
+    }
+  })
+}
+
 // Lines for pictures whose even and odd IDs have different tags, so that renumbering pays.
 fn themed(ids: [Int]) -> Text {
   ids.map(id => "{id} {List.filled_by(20, n => "theme{id % 2}_{n}").join(" ")}\n").join("")

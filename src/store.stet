@@ -48,6 +48,10 @@ fn file_of(name: Str) -> Size? {
   if segment_name(file) == name { file } else { none }
 }
 
+pub spec fn is_segment_up_to(name: Str, highest: Size) -> Bool {
+  file_of(name) is some(file) and file <= highest
+}
+
 fn Store.load(self) -> Manifest {
   file = @folder.open(manifest_name) catch io.Error { reason: :missing, .. } {
     if @has_lost_manifest() { fail Damaged { file: @folder.name_of(manifest_name) } }
