@@ -8,9 +8,6 @@
 - **When do segments merge?** Only when the `merge` command is run.
 - **Does every round of swaps have to look at every picture?** Here it doesn't. From 131,072
   pictures up, a part's rounds are tried on a sample, and one round then swaps all its pictures.
-- **What should restoring an old manifest do?** If all its segments are still there, the index goes
-  back to that moment, and the next change removes the segments that were added since. Refusing
-  that change would keep them, but an interrupted `add` leaves such a segment too.
 
 ## Rules that must always hold
 1. Renumbering never changes what a search prints.
@@ -21,6 +18,8 @@
 5. Once a command has succeeded, no crash, power cut or other command loses its change. A command
    that's interrupted makes all of its change or none.
 6. A damaged file is reported, and never gives a wrong answer.
+7. No command removes or overwrites a segment whose number is above the manifest's next one.
+8. A sound index is never reported as damaged, whatever was interrupted or is running.
 
 ## Other rules
 - An ID is a whole number from 0 to 2^64 - 1, in digits. `007` and `7` are the same picture.
@@ -41,6 +40,9 @@
 - If two merges share a segment, the one that finishes second is refused and changes nothing.
 - A segment holds at most 2^32 pictures. It has to fit in memory to be added or merged, and its
   number map has to fit to be checked.
+- A file counts as a segment if its name is a number of any size, with no leading zero, and then
+  `.segment`. One with the manifest's next number is a leftover, which the next change removes or
+  replaces. An old manifest is reported ahead of a missing segment or a fault in `add`'s input.
 - While a segment that the manifest lists is missing, every change is refused as damage.
 - Another segment's file under a segment's name counts as damaged, even if it's intact.
 - An index that an earlier version wrote still works. Until they've been merged, its segments are

@@ -49,6 +49,21 @@ With five million of those invented pictures, on four cores, adding them takes 1
 `character30_1 portrait` then takes under 2 ms, and unpacks 116 blocks where it unpacked 4,103.
 `python3 demo/load.py tmp/pictag tmp/load` times a whole load of adds, hides, searches and merges.
 
+## If an old manifest is put back
+A segment whose number is above the manifest's next one makes the index damaged. Every command but
+`init` then exits with 3, changes nothing, and names the highest such file:
+
+    pictag: art/manifest is older than art/4.segment
+
+Put the right manifest back, and the index works again. If that's lost, copy the whole folder
+somewhere safe, and then move out each file that's named until the report stops. The index is then
+as it was when the old manifest was saved, and the later pictures have to be added again. The copy
+matters, since the segment with the next number is taken for a leftover, and the next change removes
+it. If a merge has since replaced the old manifest's segments, you need those from a backup too.
+
+A manifest that lacks only hides, unhides or one add can't be told from a current one, and those
+changes are lost.
+
 ## What's proved
 The rules are numbered as in NOTES.md. A proof about a command covers the runs that succeed, and
 supposes that the segments' files are well formed (src/stored.stet) and don't change as they're
@@ -81,6 +96,10 @@ file holds the IDs, ranks, tags and lists that it was made from, and is well for
 saved the new one before it succeeds or starts to remove old segments. That cleanup only removes
 segments that the new manifest doesn't list. Saving a segment uses up the manifest's next number.
 
+**Newer segments (rule 7).** In any run, even one that fails, each file that's removed is a segment
+whose number is at most the next one of the manifest that was last read. The only files that are
+saved are the manifest and the segment with that next number.
+
 The tests' plain model, src/segments.stet, is also proved to keep IDs and tags as it joins and
 renumbers.
 
@@ -91,6 +110,7 @@ renumbers.
   the IDs, ranks, tags and lists, which shows a fault in writing them, but not in renumbering.
 - Whenever a segment is opened, its header is compared with the manifest's copy. That has a
   fingerprint of the segment's records, unless an earlier version wrote it.
+- Whenever the manifest is read, no segment's number may be above its next one.
 - Before a change, every segment that the manifest lists has to be in the folder.
 - Every record's checksum is checked as it's read, and so is the form of a manifest's hidden marks.
 
@@ -108,6 +128,8 @@ renumbers.
   run `search`, `--count`, `hide`, `unhide`, `add` and `stats` on the one that's renumbered.
   test/damage.py damages every seventh byte of a segment with shortcuts, and slow/damage.sh every
   byte. Others lose a file, restore an old manifest, or put one segment in another's place.
+- That an old manifest is reported, and that a sound index never is (rule 8). The tests run three
+  changes at each file operation of a reader, and cut the power in an `add` after a killed one.
 - That chosen tags can't crowd the dictionary, and so slow an `add` or a `merge`.
 - Whole commands, against a plain list of pictures.
 - The built program on half a million pictures, hiding and searching during a merge

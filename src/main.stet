@@ -35,6 +35,7 @@ claim never uses files except [
   io.Folder.remove,
   io.Folder.save,
   io.Folder.save_with,
+  io.Folder.sync,
 ]
 
 // Keeps an index of pictures' tags in a folder.
@@ -90,9 +91,15 @@ fn run(folder: Path, command: Command) {
 fn add(folder: Path, file: Path?) {
   cores.use_huge_pages()
   opened = store.open_to_edit(folder)
-  var parser = input.Parser.new(), reader = io.reader_or_stdin(file)
-  while reader.next() is some(bytes) { parser.add(bytes) }
-  (encoded, ids) = parser.finish()
+  (encoded, ids) = {
+    var parser = input.Parser.new(), reader = io.reader_or_stdin(file)
+    while reader.next() is some(bytes) { parser.add(bytes) }
+    parser.finish()
+  } catch problem {
+    opened.refuse_old_manifest()  // Every command reports that, whatever its input.
+    fail problem
+  }
+
   index.add(opened, encoded, ids)
   Console.print("added {ids.size.with_noun("picture", "pictures")}")
 }
@@ -194,6 +201,7 @@ fn main() -> u8 {
       store.FolderProblem(:no_index(folder)) => report(unusable, "{folder} has no index")
       io.Error(error) => report(unusable, error.unquoted())
       record_file.Damaged(damage) => report(damaged, "{damage.file} is damaged or missing")
+      store.OldManifest(files) => report(damaged, "{files.manifest} is older than {files.segment}")
     }
   }
 

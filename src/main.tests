@@ -1,5 +1,6 @@
 // These tests run the real main on a simulated machine.
 
+import sim
 import server/scenarios { CommandResult, check_all_or_nothing, check_concurrent, run_command }
 
 // Runs a command on the index "art", and returns what it printed. It has to succeed.
@@ -200,10 +201,48 @@ test "an old manifest is reported, and doesn't cost the newer segments" with sce
     scenarios.write_file("art/manifest", earlier)
     before = all_files()
     expect run_command("art {command}") == older_than("5") and all_files() == before
+    expect run_command("art add", input: "no ID") == older_than("5")
     expect run_command("art init") == failure(1, "art already has an index")
 
     scenarios.write_file("art/manifest", latest)
     expect output_of("hide 2") == "" and output_of("search fox") == "1\n3\n"
+  })
+}
+
+test "the next segment is a leftover, and the highest above it is named" with scenarios {
+  with_index(() => {
+    for name in ["3.segment", "04.segment", "4.segment.bak", "+4.segment", ".segment"] {
+      scenarios.write_file("art/{name}", "left behind")
+    }
+
+    expect output_of("search cat") == "20\n30\n40\n"
+    expect output_of("hide 30") == "" and segment_files() == [1, 2]
+
+    files = ["4", "9", "10", "72057594037927937", "99999999999999999999", "100000000000000000000"]
+    for file in files {
+      scenarios.write_file("art/{file}.segment", "")
+      expect run_command("art unhide 30") == older_than(file)
+      expect run_command("art search cat") == older_than(file)
+    }
+
+    for file in files { scenarios.remove_file("art/{file}.segment") }
+    expect output_of("search cat") == "20\n40\n"
+  })
+}
+
+test "a reader that several changes overtake finds no damage" with scenarios {
+  (command, operation) = (each("search dog", "stats", "check"), each(1..=120))
+  with_index(() => {
+    (result, changes) = sim.pause_at_file_operation(
+      operation,
+      1m,
+      () => run_command("art {command}"),
+      _ => ["add more", "merge", "merge"].map(change => output_of(change)),
+    )
+
+    if operation == 120 { expect changes is none }  // So no operation was left out.
+    expect result.exit_code == 0 and result.stderr == ""
+    if command == "search dog" { expect result.stdout == "10\n40\n" }
   })
 }
 

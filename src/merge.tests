@@ -178,6 +178,33 @@ test "a merge changes nothing in an index that was rebuilt while it ran" {
   expect found(store) == [1, 2]
 }
 
+test "a merge changes nothing once an old manifest has been put back" {
+  store = index_of([themed([1])])
+  (earlier, prepared) = (io.read("art/manifest"), prepare(store, none) else panic("there is one"))
+  for id in id_range(2, 4) { add(store, themed([id])) }
+  io.save("art/manifest", earlier)
+  expect commit(store, prepared) fails stores.OldManifest { .. }
+  expect io.list_names("art") == ["1.segment", "2.segment", "3.segment", "manifest"]
+}
+
+// A change that's killed may leave a manifest that the next one can read, but that isn't yet safe.
+test "a power cut after a killed change leaves a sound index" {
+  set_time_limit(120s)
+  (killed_at, cut_at) = (each(0..16), each(0..16))
+  store = index_of([themed([1])])
+  Disk.snapshot_at = killed_at
+  add(store, themed([2]))
+  if killed_at == 15 { expect not Disk.has_snapshot() }  // So no change was left out.
+  var disk = Disk.at_snapshot()
+  disk.kill_process()
+  disk.power_loss_after = cut_at
+  with Fs, Disk, FileInfo, FileControl = take disk {
+    add(stores.open_to_edit("./art"), themed([3])) catch io.Error(_) {}
+    Disk.restart(each(0..16))
+    expect found(stores.open_to_read("./art")).has(1)
+  }
+}
+
 test "number maps are joined end to end" (ids: Set<Id>, cut: u8, kind: u8) {
   var all = if kind % 3 == 0 { ids.keys() } else { ids.keys().sorted() }
   middle = cut % (all.size + 1)

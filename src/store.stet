@@ -2,6 +2,8 @@
 //
 // A segment's file never changes. A writer holds the folder's lock, saves any new segment, saves
 // the manifest, and only then removes the segments that it no longer lists. Readers take no lock.
+//
+// So no segment's number is ever above the manifest's next one, unless an old manifest is put back.
 
 import bytes
 import io
@@ -16,13 +18,16 @@ pub type Store { folder: io.Folder }
 
 pub type FolderProblem = no_index(folder: Text) | has_index(folder: Text)
 
+// A segment's number is above the manifest's next one. This names the highest such segment.
+pub data OldManifest { manifest: Text, segment: Text }
+
 // Makes an empty index, and its folder if that's missing.
 pub fn create(path: Path) {
   store = Store { folder: io.Folder.open_or_create(path) }
   _lock = store.folder.lock()
 
   // Segments whose manifest was lost would be removed by the new index's first change.
-  if store.folder.list_names().any(name => name == manifest_name or file_of(name) is not none) {
+  if store.folder.list_names().any(name => name == manifest_name or is_segment(name)) {
     fail FolderProblem.has_index(store.folder.name)
   }
 
@@ -43,29 +48,51 @@ fn open(open_folder: fn() -> io.Folder fails io.Error) -> Store {
 
 pub fn segment_name(file: Size) -> Text { "{file}.segment" }
 
+// Its number may be too large for `file_of`.
+fn is_segment(name: Str) -> Bool {
+  digits = name.strip_suffix(".segment") else return false
+  digits == "0" or (digits.get(0) is some('1'..='9') and digits.bytes.all(byte => byte.is_digit()))
+}
+
 fn file_of(name: Str) -> Size? {
   file = try Size.of(try (try name.strip_suffix(".segment")).parse_digits(10))
   if segment_name(file) == name { file } else { none }
 }
 
-pub spec fn is_segment_up_to(name: Str, highest: Size) -> Bool {
+pub fn is_segment_up_to(name: Str, highest: Size) -> Bool {
   file_of(name) is some(file) and file <= highest
 }
 
-fn Store.load(self) -> Manifest {
+// Takes the folder's names, which have to be listed first. The next number never falls, so a
+// command that's running can't put one of them above that of a manifest that's read afterward.
+fn Store.load(self, names: [Text]) -> Manifest {
+  claim if succeeds {
+    every name in names {
+      not is_segment(name) or is_segment_up_to(name, result.next_file)
+    }
+  }
+
+  manifest_path = @folder.name_of(manifest_name)
   file = @folder.open(manifest_name) catch io.Error { reason: :missing, .. } {
-    if @has_lost_manifest() { fail Damaged { file: @folder.name_of(manifest_name) } }
+    if names.any(name => is_segment(name)) { fail Damaged { file: manifest_path } }
     fail FolderProblem.no_index(@folder.name)
   }
 
   records = record_file.Reader.of(file)
-  bytes.try_decode<Manifest>(records.read(0)) else fail records.damaged()
+  manifest = bytes.try_decode<Manifest>(records.read(0)) else fail records.damaged()
+  newer = names.filter(name => is_segment(name) and not is_segment_up_to(name, manifest.next_file))
+  if newer.max_by(name => (name.size, name[..])) is some(highest) {
+    fail OldManifest { manifest: manifest_path, segment: @folder.name_of(highest) }
+  }
+
+  manifest
 }
 
-// It looks for the manifest again, since another command may just have made the index.
-fn Store.has_lost_manifest(self) -> Bool {
-  names = @folder.list_names()
-  not names.has(manifest_name) and names.any(name => file_of(name) is not none)
+// Fails if the manifest is an old one, but not for any other problem with the index.
+pub fn Store.refuse_old_manifest(self) {
+  _ = @load(@folder.list_names()) catch problem {
+    if problem is OldManifest(files) { fail files }
+  }
 }
 
 fn Store.save(self, manifest: Manifest) {
@@ -107,10 +134,10 @@ pub fn Store.view<T: Owned>(
   self,
   look: fn(Manifest) -> T fails io.Error | Damaged | TooManyPictures,
 ) -> T {
-  var manifest = @load()
+  var manifest = @load(@folder.list_names())
   loop {
     return look(manifest) catch Damaged(damage) {
-      latest = @load()
+      latest = @load(@folder.list_names())
       if latest.files() == manifest.files() { fail damage }
       manifest = latest
       continue
@@ -121,39 +148,40 @@ pub fn Store.view<T: Owned>(
 // Changes the manifest, while other writers wait. If `apply` fails, the index stays as it was.
 pub fn Store.change<E>(self, apply: fn(edit Manifest) fails E) {
   // The old segments stay until the manifest that replaces them is safely saved.
-  claim before Store.remove_unlisted(_, kept) { Store.save(_, kept) returned _ }
+  claim before Store.remove_unlisted(_, kept, _) { Store.save(_, kept) returned _ }
 
   // It takes its turn before it reads the manifest, and only succeeds once it has saved it.
-  claim before Store.load(_) { io.Folder.lock returned _ }
+  claim before Store.load(_, _) { io.Folder.lock returned _ }
   claim if succeeds { Store.save returned _ }
 
   _lock = @folder.lock()
-  var manifest = @load()
-  @refuse_missing(manifest)
+  names = @folder.list_names()
+  var manifest = @load(names)
+  @refuse_missing(manifest, names)
   apply(edit manifest)
   @save(manifest)
 
   // The change is made, so this can't fail the command. The next change will try again.
-  @remove_unlisted(manifest) catch e { Log.line("pictag: an unused file is left over: {e}") }
+  @remove_unlisted(manifest, names) catch e { Log.line("pictag: an unused file is left over: {e}") }
 }
 
 // A manifest that lists a missing segment may have been restored from before a merge. A change
 // would then take the merged segment for a leftover, and remove or overwrite it.
-fn Store.refuse_missing(self, manifest: Manifest) {
-  present = Set.of(@folder.list_names())
+fn Store.refuse_missing(self, manifest: Manifest, names: [Text]) {
+  present = Set.of(names)
   for entry in manifest.entries {
     if not present.has(segment_name(entry.file)) { fail @damaged(entry) }
   }
 }
 
 // Removes the segments that were merged, and any whose command was interrupted.
-fn Store.remove_unlisted(self, manifest: Manifest) {
+fn Store.remove_unlisted(self, manifest: Manifest, names: [Text]) {
   claim before io.Folder.remove(_, name, _) {
     file_of(name) is some(file) and every entry in manifest.entries { entry.file != file }
   }
 
   listed = Set.of(manifest.files())
-  for name in @folder.list_names() {
+  for name in names {
     if file_of(name) is some(file) and not listed.has(file) { @folder.remove(name) }
   }
 }
@@ -168,6 +196,10 @@ pub fn Store.save_segment(self, edit manifest: Manifest, segment: Encoded) -> Si
   claim if succeeds {
     io.Folder.save_with(path: segment_name(result), durable: true) returned _
   }
+
+  // A change that was killed may have left its manifest unsynced. A power cut could then undo that
+  // and keep this segment, whose number would be above the next one.
+  @folder.sync()
 
   file = manifest.next_file
   @folder.save_with(segment_name(file), fill: add => record_file.write(segment.parts, add))
