@@ -66,6 +66,17 @@ test "an add that's refused adds nothing" with scenarios {
   })
 }
 
+test "a carriage return is refused between words, but not around them" with scenarios {
+  with_index(() => {
+    expect run_command("art add", input: "1 cat\r2 dog\r3 cat\r")
+      == failure(1, "line 1 has a carriage return inside it")
+    expect run_command("art add", input: "7 fox\r\n1 cat \r 2 dog\r3 cat\r")
+      == failure(1, "line 2 has a carriage return inside it")
+    expect output_of("add", "1 cat ink\r\n\r2 dog ink \r\r\n7 cat\r") == "added 3 pictures\n"
+    expect output_of("search cat --without ink") == "7\n20\n"
+  })
+}
+
 test "a hidden picture is in no search until it's unhidden" with scenarios {
   with_index(() => {
     expect output_of("hide 30 20 30") == "" and output_of("hide 20") == ""
