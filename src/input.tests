@@ -1,4 +1,5 @@
 import sim
+import ./samples
 import ./segments { Segment }
 
 // The plain version, which goes a line at a time.
@@ -95,4 +96,28 @@ test "generated lines are read as the plain version reads them" (lines: u8, read
 
   text.truncate(max(text.size - Sim.below(3), 0))
   _ = parsed(text, 1 + 3 * Int(read_size)) catch _ { return }
+}
+
+const line_breaks: List<Text> = [
+  "\n", "\r\n", "\r", "\n\r", " \r\r\n", "\r \r", "\t\r\t", "\r\n\r\n",
+]
+
+test "however its lines are broken, each picture gets its own tags, or none is added" (
+  pictures: List<(List<samples.Tag>, u8)>,
+  read_size: u8,
+) {
+  var text = "", has_lone_return = false
+  for at, (tags, kind) in pictures {
+    text.add("{samples.id_at(at)}{tags.map(tag => " {tag.name}").join("")}")
+    line_break = line_breaks[kind % line_breaks.size]
+    if at + 1 < pictures.size and not line_break.has('\n') { has_lone_return = true }
+    text.add(line_break)
+  }
+
+  (encoded, _) = fast_parse(text, 1 + Int(read_size)) catch BadInput(_) {
+    expect has_lone_return
+    return
+  }
+
+  expect encoded == segment_file.encode(samples.segment_of(pictures.map(((tags, _)) => tags)))
 }
