@@ -25,7 +25,9 @@
 - An ID is a whole number from 0 to 2^64 - 1, in digits. `007` and `7` are the same picture.
 - A tag is any UTF-8 text without ASCII whitespace, and is compared byte for byte, so `Cat` isn't
   `cat`. To search for one that starts with a dash, put it after `--`, or write `--without=-tag`.
-- Only a line feed ends a line. A carriage return counts as a space, and a vertical tab doesn't.
+- Only a line feed ends a line. A carriage return between two of a line's words, of which the ID is
+  one, makes it a bad line. Elsewhere it counts as a space, and a vertical tab never does.
+- An `add` reports its first bad line, and any one of that line's faults.
 - Blank lines are skipped, a tag that's repeated on a line counts once, and a picture may have no
   tags. A search with no tags matches every visible picture.
 - An `add` with a bad line, or an ID that's repeated or already in the index, adds nothing. A hidden

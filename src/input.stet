@@ -13,7 +13,7 @@ import ./segment_file { Encoded }
 import ./segments { TooManyPictures, max_pictures }
 import ./terms { ids_ascend }
 
-pub type BadInput = not_utf8(line: Int) | bad_id(line: Int) | repeated(Id)
+pub type BadInput = not_utf8(line: Int) | bad_id(line: Int) | inner_return(line: Int) | repeated(Id)
 
 const byte_order_mark: [u8; 3] = [0xef, 0xbb, 0xbf]
 
@@ -49,7 +49,7 @@ type Parsed {
 // A tag that wasn't in the dictionary: where it goes in the piece, and where it is in the text.
 type NewTag { place: Size, start: Size, end: Size }
 
-type Problem = not_utf8 | bad_id
+type Problem = not_utf8 | bad_id | inner_return
 
 // It turns the pieces into lists whenever they have over `max_held` tags, so that a long input
 // isn't held in both forms.
@@ -89,6 +89,7 @@ fn Parser.parse_waiting(edit self) {
     @lines += parsed.lines
     if parsed.problem is :not_utf8 { fail BadInput.not_utf8(@lines) }
     if parsed.problem is :bad_id { fail BadInput.bad_id(@lines) }
+    if parsed.problem is :inner_return { fail BadInput.inner_return(@lines) }
     for tag in parsed.new_tags {
       parsed.piece.tags[tag.place] = @dictionary.add(texts[at], tag.start, tag.end)
     }
@@ -112,7 +113,7 @@ fn Parser.make_lists(edit self) {
 }
 
 simd fn parse(text: [u8], dictionary: Dictionary) -> Parsed {
-  var (edges, line_ends) = find_edges(text)
+  var (edges, line_ends, has_lone_return) = find_edges(text)
   invalid_at = text.find_invalid_utf8() else text.size
 
   // The edges of the tags are moved up over those of the IDs.
@@ -122,13 +123,18 @@ simd fn parse(text: [u8], dictionary: Dictionary) -> Parsed {
     if invalid_at < line_end { return Parsed { lines: parsed.lines, problem: :not_utf8 } }
     if edges[at] >= line_end { continue }
 
-    id = text[edges[at]..edges[at + 1]].to_u64()
+    start = edges[at]
+    id = text[start..edges[at + 1]].to_u64()
       else return Parsed { lines: parsed.lines, problem: :bad_id }
 
     at += 2
     while edges[at] < line_end {
       (edges[kept], edges[kept + 1]) = (edges[at], edges[at + 1])
       (kept, at) = (kept + 2, at + 2)
+    }
+
+    if has_lone_return and text[start..edges[at - 1]].has('\r') {
+      return Parsed { lines: parsed.lines, problem: :inner_return }
     }
 
     parsed.ids.push(id)
@@ -142,10 +148,11 @@ simd fn parse(text: [u8], dictionary: Dictionary) -> Parsed {
   parsed
 }
 
-// Returns where each word starts and ends, and then the text's end. Also returns where lines end.
-inline fn find_edges(text: [u8]) -> (List<Size>, List<Size>) {
+// Returns where each word starts and ends, and then the text's end. Also returns where lines end,
+// and whether any carriage return is followed by something other than a line feed.
+inline fn find_edges(text: [u8]) -> (List<Size>, List<Size>, Bool) {
   var edges = List<Size>.filled(text.size / 4 + 66, 0), count = 0, line_ends = List<Size>()
-  var was_in_word = u64(0), block = [u8(' '); 64]
+  var was_in_word = u64(0), was_return = u64(0), after_lone_returns = u64(0), block = [u8(' '); 64]
   for start in 0..=text.size by 64 {
     if start + 64 <= text.size {
       block.copy_from(text[start..start + 64])
@@ -171,6 +178,9 @@ inline fn find_edges(text: [u8]) -> (List<Size>, List<Size>) {
 
     count += added
     var newlines = masks.bitmask_x64(k => block[k] == '\n')
+    returns = masks.bitmask_x64(k => block[k] == '\r')
+    after_lone_returns |= ((returns <<% 1) | was_return) & ~newlines
+    was_return = returns >> 63
     while newlines != 0 {
       line_ends.push(start + newlines.trailing_zeros())
       newlines &= newlines - 1
@@ -180,7 +190,7 @@ inline fn find_edges(text: [u8]) -> (List<Size>, List<Size>) {
   edges[count] = text.size
   edges.truncate(count + 1)
   if text.last() != '\n' { line_ends.push(text.size) }
-  (edges, line_ends)
+  (edges, line_ends, after_lone_returns != 0)
 }
 
 inline fn is_space(byte: u8) -> Bool {

@@ -8,7 +8,9 @@ fn plain_parse(text: [u8]) -> Segment {
   for at, line in (text.strip_prefix(byte_order_mark) else text).lines() {
     words = (line.utf8() else fail BadInput.not_utf8(at + 1)).words().list()
     if words.is_empty() { continue }
-    segment.add(words[0].to_u64() else fail BadInput.bad_id(at + 1), words[1..])
+    id = words[0].to_u64() else fail BadInput.bad_id(at + 1)
+    if line.trim().has('\r') { fail BadInput.inner_return(at + 1) }
+    segment.add(id, words[1..])
   }
 
   ids = segment.ids.sorted()
@@ -55,6 +57,13 @@ test "a bad line is refused, with its number" {
   expect parsed(['1', ' ', 0xff]) fails BadInput.not_utf8(1)
 }
 
+test "a carriage return is found between two words, wherever it falls in a block" {
+  (padding, read_size) = (" ".repeat(each(0..130)), each(1, 999))
+  expect parsed("1 cat\r\n{padding}2\rdog\r\n3 x\ry", read_size) fails BadInput.inner_return(2)
+  expect parsed("1 cat\r\n{padding}2\rdog", read_size) fails BadInput.inner_return(2)
+  expect parsed("1 cat\r\n{padding}\r2 dog\r \r\n\r \r\n3\r", read_size).ids == [1, 2, 3]
+}
+
 test "an ID can't be given twice" {
   expect parsed("7 cat\n8 cat\n007 dog") fails BadInput.repeated(7)
 }
@@ -70,7 +79,7 @@ test "any bytes are read as the plain version reads them" (text: List<u8>, read_
   _ = parsed(text, 1 + Int(read_size)) catch _ { return }
 }
 
-const separators: List<Text> = [" ", " ", "\t", "  \r", "\u{c}"]
+const separators: List<Text> = [" ", " ", "\t", "   ", "\u{c}"]
 
 const some_tags: List<Text> = [
   "a",
@@ -89,9 +98,12 @@ test "generated lines are read as the plain version reads them" (lines: u8, read
     if text.last() == '\n' { continue }
     for _ in 0..Sim.below(12) { text.extend(sim.one_of(separators) + sim.one_of(some_tags)) }
     if line % 50 == 49 { text.extend(" late{line}") }
-    if Sim.below(400) == 0 { text.extend(sim.one_of(["\nx", "\n7", " é"])) }
+    if Sim.below(400) == 0 {
+      text.extend(sim.one_of(["\nx", "\n7", " é", "\rcat", "  \r\t7"]))
+    }
+
     if Sim.below(900) == 0 { text.push(0xff) }
-    text.extend(sim.one_of(["\n", "\r\n", " \n "]))
+    text.extend(sim.one_of(["\n", "\r\n", " \n ", "  \r\r\n\r"]))
   }
 
   text.truncate(max(text.size - Sim.below(3), 0))

@@ -192,6 +192,8 @@ fn main() -> u8 {
     return match failure {
       input.BadInput(:not_utf8(line)) => report(refused, "line {line} isn't UTF-8")
       input.BadInput(:bad_id(line)) => report(refused, "line {line} doesn't start with an ID")
+      input.BadInput(:inner_return(line)) =>
+        report(refused, "line {line} has a carriage return inside it")
       input.BadInput(:repeated(id)) => report(refused, "picture {id} is in the input twice")
       index.IdProblem(:already_added(id)) => report(refused, "picture {id} is already in the index")
       index.IdProblem(:unknown(id)) => report(refused, "picture {id} isn't in the index")
