@@ -41,6 +41,21 @@ test "a search prints sorted IDs from every segment" with scenarios {
   })
 }
 
+test "a repeated tag changes neither a search's output nor its work" with scenarios {
+  (repeated, plain) = each(
+    ("cat cat cat --without ink --without ink", "cat --without ink"),
+    ("--count cat cat", "--count cat"),
+    ("oil dog oil", "oil dog"),
+    ("cat cat --without cat --without cat", "cat --without cat"),
+  )
+
+  with_index(() => {
+    expect run_command("art search --explain {repeated}")
+      == run_command("art search --explain {plain}")
+    expect output_of("search cat cat --without cat") == ""
+  })
+}
+
 test "results are in order however the segments' IDs overlap" with scenarios {
   with_index(() => {
     for lines in ["90 cat\n91 cat", "1 cat\n2 cat", "35 cat\n36 cat", "89 cat\n93 cat\n92 cat"] {
