@@ -105,11 +105,15 @@ fn add(folder: Path, file: Path?) {
 }
 
 fn print_search(folder: Path, tags: List<Text>, options: Search) {
-  spec asked = Query { wanted: tags, unwanted: options.without }
-  claim if succeeds and options.count { print_count(_, asked, _) returned _ }
-  claim if succeeds and not options.count { print_ids(_, asked, _) returned _ }
+  claim if succeeds and options.count {
+    any print_count(_, asked, _) returned _ { asked.asks_for(tags, options.without) }
+  }
 
-  (opened, query) = (store.open_to_read(folder), Query { wanted: tags, unwanted: options.without })
+  claim if succeeds and not options.count {
+    any print_ids(_, asked, _) returned _ { asked.asks_for(tags, options.without) }
+  }
+
+  (opened, query) = (store.open_to_read(folder), Query(tags, options.without))
 
   // Cores that share a search may unpack the same block, so one that's explained isn't shared.
   limit = if options.explain { Int.max_value() } else { search.worth_sharing }

@@ -39,7 +39,7 @@ fn index_of(segments: [Segment], name: Str = "art") -> Store {
 }
 
 fn found(store: Store, wanted: List<Text> = []) -> List<Id> {
-  query = Query { wanted }
+  query = Query(wanted)
   ids = results.ids_in(index.find(store, query).0)
   expect results.ids_in(index.find(store, query, limit: 0).0) == ids
   expect index.count(store, query, limit: 0).0 == ids.size

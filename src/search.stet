@@ -17,7 +17,23 @@ import ./segments { Segment }
 import ./terms { ascends, ids_ascend, numbers_between }
 
 // A picture matches if it has every wanted tag and no unwanted one.
-pub data Query { wanted: List<Text> = [], unwanted: List<Text> = [] }
+pub type Query { pub readonly wanted: List<Text>, pub readonly unwanted: List<Text> }
+  // Each tag costs a search the memory and the time for its list.
+  claim @wanted.all_distinct(tag => tag) and @unwanted.all_distinct(tag => tag)
+
+pub Query is Equal
+
+pub fn Query.new(wanted: [Text], unwanted: [Text] = []) -> Query {
+  claim result.asks_for(wanted, unwanted)
+
+  Query { wanted, unwanted }
+}
+
+pub spec fn Query.asks_for(self, wanted: [Text], unwanted: [Text]) -> Bool {
+  every tag: Text {
+    @wanted.has(tag) == wanted.has(tag) and @unwanted.has(tag) == unwanted.has(tag)
+  }
+}
 
 pub spec fn has_tags(file: Stored, query: Query, number: Number) -> Bool {
   (every tag in query.wanted { file.has_tag(number, tag.bytes) })

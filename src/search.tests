@@ -34,11 +34,7 @@ test "a search agrees with looking at each picture" (
     }
   }
 
-  query = Query {
-    wanted: wanted.map(tag => "{tag.name}"),
-    unwanted: unwanted.map(tag => "{tag.name}"),
-  }
-
+  query = Query(wanted.map(tag => "{tag.name}"), unwanted.map(tag => "{tag.name}"))
   expect found_ids(
     segment_file.saved(samples.segment_of(pictures)),
     Hidden.of(hidden),
@@ -50,12 +46,7 @@ test "a search agrees with looking at each picture" (
 test "a search across many blocks and chunks" {
   reader = segment_file.saved(samples.multiples(5000, tags: 7))
   var work = Work {}
-  ids = found_ids(
-    reader,
-    Hidden.new(5000),
-    Query { wanted: ["by2", "by7", "by3"], unwanted: ["by5", "no"] },
-    edit work,
-  )
+  ids = found_ids(reader, Hidden.new(5000), Query(["by2", "by7", "by3"], ["by5", "no"]), edit work)
   matching = List.filled_by(5000, at => at).filter(at => at % 42 == 0 and at % 5 != 0)
   expect ids == matching.map(at => samples.id_at(at)).sorted()
 }
@@ -63,12 +54,8 @@ test "a search across many blocks and chunks" {
 test "a rare tag lets the search skip most of a common one" {
   var segment = samples.multiples(1280, tags: 1), work = Work {}
   segment.add(500_000, ["by1", "rare"])
-  expect found_ids(
-    segment_file.saved(segment),
-    Hidden.new(1281),
-    Query { wanted: ["by1", "rare"] },
-    edit work,
-  ) == [500_000]
+  expect found_ids(segment_file.saved(segment), Hidden.new(1281), Query(["by1", "rare"]), edit work)
+    == [500_000]
   expect work == Work { blocks: 12, unpacked: 2 }
 }
 
@@ -85,7 +72,7 @@ test "a search of a renumbered file finds the same pictures" (
   for number in 0..pictures.size { hidden.set(number, rng.chance(0.3)) }
   order = Order.of(shuffled) else panic("a shuffle is an order")
 
-  query = Query { wanted: [wanted.name], unwanted: [unwanted.name] }
+  query = Query([wanted.name], [unwanted.name])
   before = found_ids(segment_file.saved(segment), Hidden.of(hidden), query, edit work)
   after = found_ids(
     segment_file.saved(segment.renumbered(order)),
