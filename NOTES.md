@@ -30,6 +30,8 @@
 - An `add` reports its first bad line, and any one of that line's faults.
 - Blank lines are skipped, a tag that's repeated on a line counts once, and a picture may have no
   tags. A search with no tags matches every visible picture.
+- A tag that's repeated among a search's wanted tags, or among its unwanted ones, counts once, even
+  in `--explain`'s line, and costs no more than reading it. A tag that's among both matches nothing.
 - An `add` with a bad line, or an ID that's repeated or already in the index, adds nothing. A hidden
   picture's ID stays taken.
 - A `hide` or `unhide` with an unknown ID changes nothing. Hiding a hidden picture succeeds.

@@ -76,7 +76,8 @@ every query then matches the same IDs as before.
 **Searching (rule 2).** A search finds the ID of each visible picture that matches and no other, in
 ascending order, and `--count` prints how many there are. That's proved from the files' bytes, for
 any number of segments, on one core or several. An ID is found once for each segment that has it,
-and `add` saves nothing if an ID that it parsed is repeated, or a segment already has it.
+and `add` saves nothing if an ID that it parsed is repeated, or a segment already has it. A search
+goes by just the tags that it was given, with their repeats left out.
 
 **Adding.** An `add` of some pictures saves their segment, and lists it with none of them hidden.
 
@@ -130,6 +131,7 @@ renumbers.
   byte. Others lose a file, restore an old manifest, or put one segment in another's place.
 - That an old manifest is reported, and that a sound index never is (rule 8). The tests run three
   changes at each file operation of a reader, and cut the power in an `add` after a killed one.
+- That repeating a tag costs a search next to no time or memory (test/repeats.py).
 - That chosen tags can't crowd the dictionary, and so slow an `add` or a `merge`.
 - Whole commands, against a plain list of pictures.
 - The built program on half a million pictures, hiding and searching during a merge

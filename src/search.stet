@@ -23,10 +23,11 @@ pub type Query { pub readonly wanted: List<Text>, pub readonly unwanted: List<Te
 
 pub Query is Equal
 
+// A repeated tag stays where it first came, since the order affects which blocks are unpacked.
 pub fn Query.new(wanted: [Text], unwanted: [Text] = []) -> Query {
   claim result.asks_for(wanted, unwanted)
 
-  Query { wanted, unwanted }
+  Query { wanted: Set.of(wanted).keys(), unwanted: Set.of(unwanted).keys() }
 }
 
 pub spec fn Query.asks_for(self, wanted: [Text], unwanted: [Text]) -> Bool {
