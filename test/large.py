@@ -75,6 +75,13 @@ def start_paused_merge():
     return merge
 
 
+def size_in_one_segment(path):
+    """Returns the size of the segment that one add makes, which is in the order of the lines."""
+    for args in ["init"], ["add", path]:
+        subprocess.run([PICTAG[0], "plain", *args], capture_output=True, check=True)
+    return os.path.getsize("plain/1.segment")
+
+
 run("init")
 lines = []
 for picture, tags in pictures(COUNT):
@@ -83,6 +90,8 @@ for picture, tags in pictures(COUNT):
         tagged[tag].add(picture)
     if len(lines) * SEGMENTS >= COUNT or picture == COUNT:
         run("add", input="".join(lines))
+        with open("pictures", "a") as file:
+            file.writelines(lines)
         lines.clear()
 
 unpacked_before = expect_searches()
@@ -119,6 +128,7 @@ print(f"{report}hid {len(hidden)} meanwhile; blocks unpacked: {unpacked_before},
 original, reordered = map(int, re.findall(r"order: (\d+) bytes", report))
 [segment] = set(os.listdir("art")) - {"manifest"}
 assert os.path.getsize(f"art/{segment}") == reordered
+assert size_in_one_segment("pictures") == original, "the original order's size is the real one"
 assert f"kept the new order, saving {original - reordered} bytes" in report
 assert reordered < 0.9 * original, "renumbering saves at least a tenth"
 assert unpacked_after < unpacked_before, "renumbering lets searches skip more"
