@@ -86,9 +86,10 @@ goes by just the tags that it was given, with their repeats left out.
 - After a merge, each picture is hidden under its new number exactly if it was under its old one.
 - `add` and `merge` leave the other segments' marks alone.
 
-**The saving (rule 4).** Given the size that was measured for the original order, a merge renumbers
-exactly when its new file is smaller. It saves the file that it chose, and its report says which
-that was. The saving is the original size less that file's.
+**The saving (rule 4).** The size in a merge's report for the original order is that of the file
+that it would write in that order, however large. It renumbers exactly when its new file is smaller.
+It saves the file that it chose, and its report says which that was. The saving is the original size
+less that file's.
 
 **The formats.** Gaps, posting lists, ranks and IDs always decode to what was encoded. A segment's
 file holds the IDs, ranks, tags and lists that it was made from, and is well formed if those were.
@@ -109,6 +110,8 @@ renumbers.
   tags correctly. So bisection and the dictionary of tags need no proof there.
 - A merge reads its new file back before it gives up the old ones. It compares a 64-bit digest of
   the IDs, ranks, tags and lists, which shows a fault in writing them, but not in renumbering.
+- A header takes the same room whatever its fingerprint. The proof of the original order's size
+  relies on that, since a merge doesn't work out that order's fingerprint unless it keeps it.
 - Whenever a segment is opened, its header is compared with the manifest's copy. That has a
   fingerprint of the segment's records, unless an earlier version wrote it.
 - Whenever the manifest is read, no segment's number may be above its next one.
@@ -121,7 +124,7 @@ renumbers.
   report.
 - That `add` and `merge` make well-formed files, which are the same as the plain model's, and that
   the first version did. That earlier versions' indexes still work (test/version1, test/version2).
-- That the original order's size is measured correctly, and that the folder shrinks by the saving.
+- That the folder shrinks by the saving.
 - That the files and the manifest reach the disk as they were made, and that the lock keeps other
   changes out. The tests try a kill, a power cut and a failing disk at each file operation, and
   pairs of commands at once (rule 5).

@@ -33,6 +33,12 @@ pub data Overtaken {}
 // The bytes in a segment's whole file, and how many of them are posting lists and the number map.
 pub data Sizes { total: Size, lists: Size, map: Size }
 
+spec fn Sizes.are_of(self, file: Encoded) -> Bool {
+  @total == record_file.size_on_disk(file.parts)
+    and @lists == file.list_bytes
+    and @map == file.map_bytes
+}
+
 pub data Outcome { original: Sizes, reordered: Sizes, is_renumbered: Bool, saved: Size }
 
 pub data Report { segments: Size, pictures: Size, outcome: Outcome }
@@ -102,9 +108,9 @@ pub fn run(store: Store, newest: Size?) -> Report? {
     any Store.save_segment(_, _, saved) returned _ { is_report_of(report.outcome, saved) }
   }
 
-  claim if succeeds and result is not none {
+  claim if succeeds and result is some(report) {
     any commit(_, committed) returned _ {
-      any prepare returned made { made == committed }
+      report.outcome == committed.choice.outcome and any prepare returned made { made == committed }
     }
   }
 
@@ -216,6 +222,20 @@ fn choose(
     }
   } except [proposer]
 
+  // The sizes that it reports for the original order are those of the file that it would write in
+  // that order, which is the one that it does write if it doesn't renumber.
+  claim every sources: List<Stored> {
+    if succeeds and joined.reads(store, sources) {
+      any Joined.read_map returned old_map {
+        begun = Encoded.start(old_map.ids, joined.tags)
+        if begun.finish(original_lists(joined, sources, begun.header), old_map.ranks) returns file {
+          result.outcome.original.are_of(file)
+            and (result.order is not none or result.encoded == file)
+        }
+      }
+    }
+  } except [proposer]
+
   // The order that will move the hidden marks is the one that the file was made with.
   claim if succeeds {
     any finish_file(_, _, _, order, _) returned made {
@@ -238,6 +258,19 @@ fn choose(
   // The original order seldom wins, so its lists are only measured, and made again if it does.
   measured = encode_lists(store, joined, start.header, none, is_kept: false)
   original = sizes(start.finish([], old_ranks), measured)
+  prove every sources: List<Stored> {
+    if joined.reads(store, sources) {
+      if start.finish(original_lists(joined, sources, start.header), old_ranks) returns file {
+        original.are_of(file)
+      }
+    }
+  } by {
+    segment_file.lists_add_their_size(
+      start,
+      original_lists(joined, sources, start.header),
+      old_ranks,
+    )
+  }
 
   proposal = proposer(store, joined, measured.counts, old_ranks)
   order = Order.of(proposal) else panic("bisection places every picture once")
@@ -307,6 +340,12 @@ fn finish_file(
     }
   }
 
+  claim every sources: List<Stored> {
+    if succeeds and order is none and joined.reads(store, sources) and joined.has_names(sources) {
+      result.0 == start.finish(original_lists(joined, sources, start.header), new_ranks)
+    }
+  }
+
   var lists = encode_lists(store, joined, start.header, order, is_kept: true)
   spec records = records_of(lists.parts)
   whole = start.finish(lists.parts.take(), new_ranks)
@@ -363,6 +402,12 @@ fn encode_lists(
     }
   }
 
+  claim every files: List<Stored> {
+    if succeeds and order is none and joined.reads(store, files) and joined.has_names(files) {
+      result.stand_for(original_lists(joined, files, header), is_kept)
+    }
+  }
+
   batches =
     cores.map(joined.batches, tags => encode_batch(store, joined, header, order, tags, is_kept))
   prove every files: List<Stored> {
@@ -387,7 +432,25 @@ fn encode_lists(
     }
   }
 
-  Lists.join(batches)
+  prove every files: List<Stored> {
+    if order is none and joined.reads(store, files) and joined.has_names(files) {
+      batches.size == joined.batches.size and every at, tags in joined.batches {
+        batches[at].is_original(joined, files, header, tags, is_kept)
+      }
+    }
+  }
+
+  spec all = batches
+  whole = Lists.join(batches)
+  prove every files: List<Stored> {
+    if order is none and joined.reads(store, files) and joined.has_names(files) {
+      whole.stand_for(original_lists(joined, files, header), is_kept)
+    }
+  } by {
+    batches_stand_for(all, original_lists(joined, files, header), is_kept)
+  }
+
+  whole
 }
 
 fn encode_batch(
@@ -409,6 +472,12 @@ fn encode_batch(
     }
   }
 
+  claim every files: List<Stored> {
+    if succeeds and order is none and joined.reads(store, files) and joined.has_names(files) {
+      result.is_original(joined, files, header, tags, is_kept)
+    }
+  }
+
   batch = joined.read(store, tags)
   stored = joined.lists(batch)
   var lists = Lists {}, part = header.lists_from(tags.first), numbers = List<Number>()
@@ -419,8 +488,25 @@ fn encode_batch(
       }
     }
 
+    invariant every files: List<Stored> {
+      if order is none and joined.are_lists(files, tags, stored) {
+        original_part(joined, files, header, tags, tag) == part
+      }
+    }
+
     joined.join(store, stored, tag, edit numbers)
+    spec (earlier, list) = (part, numbers)
     add_list(edit part, edit numbers, order)
+    prove if order is none { ascends(list) }
+    prove if order is none { with_list(earlier, list) == part }
+    prove every files: List<Stored> {
+      if order is none and joined.are_lists(files, tags, stored) {
+        list == joined_list(joined, files, tag)
+      }
+    } by {
+      terms.same_numbers(list, joined_list(joined, files, tag))
+    }
+
     lists.counts.push(numbers.size)
     if is_kept { lists.digest +%= digest.of_list(tag, numbers) }
   }
@@ -443,12 +529,18 @@ fn add_list(edit part: Part, edit numbers: List<Number>, order: read Order?) {
         or is_in(numbers_in(record), new_number(order, number)) == (old numbers).has(number)
     }
 
+  claim if order is none { ascends(old numbers) }
+
   if order is some(known) { renumber(edit numbers, known) }
   part.add((edit out) => postings.put(edit out, numbers))
+  proof postings.list_ascends(part.bytes[old part.bytes.size..], 1 << 32)
 }
 
 fn Lists.join(take batches: List<Lists>) -> Lists {
   claim records_of(result.parts) == records_in(batches)
+  claim result.parts == batches.flat_map(batch => batch.parts)
+  claim result.dropped_size == batches.sum(batch => batch.dropped_size)
+  claim result.dropped_bytes == batches.sum(batch => batch.dropped_bytes)
 
   var all = Lists {}
   for batch in take batches {

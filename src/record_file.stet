@@ -74,6 +74,10 @@ pub fn Part.of(first: Size, records: [List<u8>]) -> Part {
 // How much it adds to a file.
 pub fn Part.size(self) -> Size { entry_size * @entries.size + @bytes.size }
 
+pub spec fn size_of(parts: [Part]) -> Int { parts.sum(part => part.size()) }
+
+pub spec fn size_on_disk(parts: [Part]) -> Int { head_size + size_of(parts) }
+
 pub fn file_size(parts: [Part]) -> Size { head_size + parts.sum(part => part.size()) }
 
 // Tells some records from any others. As bytes, it takes the same room whatever its value.
@@ -144,7 +148,7 @@ pub spec fn has_records(contents: [u8], records: [List<u8>]) -> Bool {
 // Returns all that `write` passes on.
 pub fn contents_of(parts: [Part]) -> List<u8> {
   claim if file_size(parts) returns size { result.size == size }
-  claim has_records(result, records_of(parts))
+  claim result.size == size_on_disk(parts) and has_records(result, records_of(parts))
 
   var out = List<u8>()
   spec var pieces = 0

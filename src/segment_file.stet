@@ -23,7 +23,7 @@ import ./gaps { Malformed }
 import ./number_map { Id, chunk_size }
 import ./postings { Number }
 import ./ranks { Rank }
-import ./record_file { Fingerprint, Part, Run, Table, records_of }
+import ./record_file { Fingerprint, Part, Run, Table, records_of, size_of }
 import ./segments
 import ./shortcuts
 import ./terms { after_varint, ascends, has_varint }
@@ -108,15 +108,27 @@ pub fn Header.lists_from(self, tag: Size) -> Part { Part.at(@first_list() + tag)
 // Completes the file with the records that depend on the order, which include the header.
 pub fn Encoded.finish(take self, take lists: List<Part>, order: [Rank]) -> Encoded {
   claim result.completes(self, records_of(lists), order)
+  claim size_of(result.parts)
+    == size_of(@parts) + @header.room() + size_of(lists) + size_of(encode_ranks(@header, order))
 
-  chunks = encode_ranks(@header, order)
+  (chunks, room) = (encode_ranks(@header, order), @header.room())
   @list_bytes = byte_count(lists)
   @map_bytes += byte_count(chunks)
   @parts.append(lists)
   @parts.append(chunks)
   @header.fingerprint = record_file.fingerprint(@parts)
-  @parts.insert(0, Part.of(0, [bytes.encode(@header)]))
+  head = Part.of(0, [bytes.encode(@header)])
+  if head.size() != room {
+    panic("a fingerprint takes the same room whatever its value")
+  }
+
+  @parts.insert(0, head)
   self
+}
+
+// How much the header adds to a file, whatever its fingerprint.
+fn Header.room(self) -> Size {
+  Part.of(0, [bytes.encode(Header { ..self, fingerprint: [0; 8] })]).size()
 }
 
 // Returns the chunks of ranks and of shortcuts, or none of them if each number is its own rank.

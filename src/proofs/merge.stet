@@ -170,3 +170,93 @@ proof fn matches_alike(
 
   offsets_ascend(keys_of(entries), entries.size)
 }
+
+// The original order
+
+// The pictures that have the tag, by their joined numbers.
+spec fn joined_list(joined: Joined, files: [Stored], tag: Int) -> List<Number> {
+  claim ascends(result) and result.size <= 1 << 32
+  claim every number: Number { result.has(number) == joined.has_tag(files, tag, number) }
+
+  all = terms.numbers_between(0, 1 << 32)
+  prove every number: Number { all[number] == number }
+  terms.filter_keeps(all, number => joined.has_tag(files, tag, number))
+  all.filter(number => joined.has_tag(files, tag, number))
+}
+
+// To a proof, these two are none if the code that they call doesn't return.
+fn empty_part(header: Header, tags: TagRange) -> Part? { header.lists_from(tags.first) }
+
+fn with_list(take part: Part, take numbers: List<Number>) -> Part? {
+  add_list(edit part, edit numbers, none)
+  part
+}
+
+// What the encoder makes of the batch's lists, up to the tag at `end`.
+spec fn original_part(
+  joined: Joined,
+  files: [Stored],
+  header: Header,
+  tags: TagRange,
+  end: Int,
+) -> Part? {
+  decreases end - tags.first
+
+  if end <= tags.first { return empty_part(header, tags) }
+  with_list(
+    try original_part(joined, files, header, tags, end - 1),
+    joined_list(joined, files, end - 1),
+  )
+}
+
+spec fn original_lists(joined: Joined, files: [Stored], header: Header) -> List<Part> {
+  opaque
+
+  claim result.size == joined.batches.size and every at, tags in joined.batches {
+    if original_part(joined, files, header, tags, tags.end) is some(part) { result[at] == part }
+  }
+
+  joined.batches.map(tags => original_part(joined, files, header, tags, tags.end) else Part.at(0))
+}
+
+// The lists are these parts, or else their measurements.
+spec fn Lists.stand_for(self, parts: [Part], is_kept: Bool) -> Bool {
+  if is_kept {
+    @parts == parts
+  } else {
+    @dropped_size == parts.sum(part => part.size())
+      and @dropped_bytes == parts.sum(part => part.bytes.size)
+  }
+}
+
+spec fn stand_for(batches: [Lists], parts: [Part], is_kept: Bool) -> Bool {
+  batches.size == parts.size
+    and every at, batch in batches { batch.stand_for([parts[at]], is_kept) }
+}
+
+proof fn batches_stand_for(batches: [Lists], parts: [Part], is_kept: Bool) {
+  require stand_for(batches, parts, is_kept)
+  decreases batches.size
+  claim if is_kept {
+    batches.flat_map(batch => batch.parts) == parts
+  } else {
+    batches.sum(batch => batch.dropped_size) == parts.sum(part => part.size())
+      and batches.sum(batch => batch.dropped_bytes) == parts.sum(part => part.bytes.size)
+  }
+
+  if batches.size > 0 {
+    batches_stand_for(batches[..batches.size - 1], parts[..parts.size - 1], is_kept)
+  }
+}
+
+spec fn Lists.is_original(
+  self,
+  joined: Joined,
+  files: [Stored],
+  header: Header,
+  tags: TagRange,
+  is_kept: Bool,
+) -> Bool {
+  opaque
+  original_part(joined, files, header, tags, tags.end) is some(part) and @stand_for([part], is_kept)
+}

@@ -198,3 +198,13 @@ proof fn file_has_tag(file: Stored, records: [List<u8>], tags: [Text], at: Int) 
     tags[at].bytes + group_of(tags[at + 1..end]),
   )
 }
+
+// Lists add just their own size to a file.
+pub proof fn lists_add_their_size(start: Encoded, lists: [Part], order: [Rank]) {
+  claim if start.finish(lists, order) returns whole and start.finish([], order) returns bare {
+    size_of(whole.parts) == size_of(bare.parts) + size_of(lists)
+      and whole.list_bytes == lists.sum(part => part.bytes.size)
+      and bare.list_bytes == 0
+      and whole.map_bytes == bare.map_bytes
+  }
+}
