@@ -1,13 +1,7 @@
 # Notes
 
 ## Open questions about the spec
-- **Is hiding permanent?** The spec doesn't say. Here it can be undone, so a merge keeps hidden
-  pictures and their tags. Nothing deletes a picture or changes its tags.
-- **What is the "original order"?** Here it's the order that the merge would write if it didn't
-  reorder: its segments end to end, oldest first, each in the order that it has now.
-- **When do segments merge?** Only when the `merge` command is run.
-- **Does every round of swaps have to look at every picture?** Here it doesn't. From 131,072
-  pictures up, a part's rounds are tried on a sample, and one round then swaps all its pictures.
+None.
 
 ## Rules that must always hold
 1. Renumbering never changes what a search prints.
@@ -37,6 +31,13 @@
 - A `hide` or `unhide` with an unknown ID changes nothing. Hiding a hidden picture succeeds.
 - `init` refuses a folder that has a manifest or a segment. No other command makes an index. A
   folder with segments and no manifest is a damaged index.
+- Hiding can be undone, so a merge keeps hidden pictures and their tags. Nothing deletes a picture
+  or changes its tags.
+- Segments only merge when the `merge` command is run.
+- The original order is the one that a merge would write if it didn't reorder: its segments end to
+  end, oldest first, each in the order that it has now.
+- From 131,072 pictures up, a part's rounds of swaps are tried on a sample, and one round then swaps
+  all its pictures.
 - A merge of one segment tries to renumber it again. If both orders are the same size, the original
   is kept.
 - Searches never wait. Changes take turns, but a merge only takes its turn to write its result, and
