@@ -6,7 +6,7 @@ None.
 ## Rules that must always hold
 1. Renumbering never changes what a search prints.
 2. A search prints the permanent ID of every visible picture that matches, once, and no other.
-3. A picture that I hide stays hidden until I unhide it, even if I hide it during a merge.
+3. A picture that I hide stays hidden until I unhide or delete it, even if I hide it during a merge.
 4. A merge keeps the new order only if its files, with the number map, are smaller than with the
    original order, and the saving that it reports is the real one.
 5. Once a command has succeeded, no crash, power cut or other command loses its change. A command
@@ -14,6 +14,10 @@ None.
 6. A damaged file is reported, and never gives a wrong answer.
 7. No command removes or overwrites a segment whose number is above the manifest's next one.
 8. A sound index is never reported as damaged, whatever was interrupted or is running.
+9. A search goes by each picture's latest tags alone. No merge, even one that was already running,
+   brings back old tags or a deleted picture.
+10. A search that runs during a retag sees all of it or none, and never a picture twice.
+11. Only `delete` takes a picture out of the index, and a retag never changes whether it's hidden.
 
 ## Other rules
 - An ID is a whole number from 0 to 2^64 - 1, in digits. `007` and `7` are the same picture.
@@ -27,32 +31,41 @@ None.
 - A tag that's repeated among a search's wanted tags, or among its unwanted ones, counts once, even
   in `--explain`'s line, and costs no more than reading it. A tag that's among both matches nothing.
 - An `add` with a bad line, or an ID that's repeated or already in the index, adds nothing. A hidden
-  picture's ID stays taken.
-- A `hide` or `unhide` with an unknown ID changes nothing. Hiding a hidden picture succeeds.
+  picture's ID stays taken. A deleted one's is unknown, and free for a new, visible picture.
+- A `hide`, `unhide` or `delete` with an unknown ID changes nothing, and names the first. A repeated
+  ID counts once, and hiding a hidden picture succeeds.
+- A `retag` reads lines as `add` does, and counts a picture even if its tags stay the same. One with
+  a bad line, or an ID that's repeated or unknown, changes nothing. It reports them in that order,
+  and names the lowest such ID. One of no pictures adds no segment.
 - `init` refuses a folder that has a manifest or a segment. No other command makes an index. A
   folder with segments and no manifest is a damaged index.
-- Hiding can be undone, so a merge keeps hidden pictures and their tags. Nothing deletes a picture
-  or changes its tags.
+- Hiding can be undone, so a merge keeps hidden pictures and their tags.
+- A retagged or deleted picture leaves one outdated entry in its old segment. In `stats`, "pictures"
+  and "hidden" leave those out, while "tags" and "bytes" describe the file.
+- A merge drops the entries that were outdated in its segments when it began, and the tags that only
+  they had. Those that become outdated while it runs stay so, until a later merge. If no picture
+  remains, it writes no segment, but still reports damage in those that it would remove.
 - Segments only merge when the `merge` command is run.
 - The original order is the one that a merge would write if it didn't reorder: its segments end to
-  end, oldest first, each in the order that it has now.
+  end, oldest first, each in the order that it has now. Both orders leave out the dropped entries.
 - From 131,072 pictures up, a part's rounds of swaps are tried on a sample, and one round then swaps
   all its pictures.
 - A merge of one segment tries to renumber it again. If both orders are the same size, the original
   is kept.
 - Searches never wait. Changes take turns, but a merge only takes its turn to write its result, and
   leaves out the segments that were added after it began.
-- If two merges share a segment, the one that finishes second is refused and changes nothing.
-- A segment holds at most 2^32 pictures. It has to fit in memory to be added or merged, and its
-  number map has to fit to be checked.
+- If two merges share a segment, the one that finishes second is refused and changes nothing. So is
+  a merge that would drop an entry that's no longer outdated, because an old manifest was put back.
+- A segment holds at most 2^32 pictures, and a merge reads at most that many entries. A segment has
+  to fit in memory to be added or merged, and its number map has to fit to be checked.
 - A file counts as a segment if its name is a number of any size, with no leading zero, and then
   `.segment`. One with the manifest's next number is a leftover, which the next change removes or
-  replaces. An old manifest is reported ahead of a missing segment or a fault in `add`'s input.
+  replaces. An old manifest is reported ahead of a missing segment or a fault in the input.
 - While a segment that the manifest lists is missing, every change is refused as damage.
 - Another segment's file under a segment's name counts as damaged, even if it's intact.
 - An index that an earlier version wrote still works. Until they've been merged, its segments are
   known only by their counts and their range of IDs, and the first version's are slower. An earlier
   version reports an index that this one has changed as damaged.
 - `--explain` keeps a search on one core. A `--count` of one tag only unpacks the blocks that hidden
-  pictures fall in.
+  pictures or outdated entries fall in.
 - A search only notices damage in the records that it reads.
