@@ -1,4 +1,5 @@
-// A segment's hidden pictures, as the manifest keeps them.
+// Some of a segment's numbers that searches leave out: its hidden pictures, or its outdated
+// entries.
 //
 // Every command reads the manifest, and usually few pictures are hidden. So those are just listed,
 // until a bit for each picture would be smaller. Either way, the room that they take depends only
@@ -92,6 +93,21 @@ pub fn Hidden.count(self) -> Int {
   }
 }
 
+pub fn Hidden.is_empty(self) -> Bool {
+  claim if result {
+    every number in 0..@size { not @has(number) }
+  }
+
+  @count() == 0
+}
+
+pub fn Hidden.contains(self, number: Number) -> Bool {
+  claim result == @has(number)
+
+  var alone = [number]
+  @keep_visible(edit alone) == 0
+}
+
 // Returns the hidden numbers in ascending order.
 pub fn Hidden.numbers(self) -> List<Number> {
   claim ascends(result) and every number: Int { is_in(result, number) == @has(number) }
@@ -128,6 +144,16 @@ pub fn Hidden.set(edit self, numbers: [Number], is_hidden: Bool) {
     marks.set_all(numbers, is_hidden)
     self = Hidden.of(marks)
   }
+}
+
+pub fn Hidden.union(self, other: Hidden) -> Hidden {
+  require other.size == @size
+  claim result.size == @size
+  claim every number in 0..@size { result.has(number) == (@has(number) or other.has(number)) }
+
+  var both = copy self
+  both.set(other.numbers(), true)
+  both
 }
 
 fn without(take numbers: List<Number>, others: [Number]) -> List<Number> {

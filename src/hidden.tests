@@ -10,6 +10,7 @@ test "it agrees with plain marks" (changes: List<(List<u8>, Bool)>, candidates: 
     for number in numbers { model.set(number, is_hidden) }
     expect hidden.marks() == model and hidden == Hidden.of(model)
     expect hidden.count() == model.count()
+    expect every number in 0..size { hidden.contains(Number(number)) == model.has(number) }
     expect hidden.numbers() == List.filled_by(size, n => Number(n)).filter(n => model.has(n))
 
     all = ascending(candidates + [0, 17, 34, 35, 255])
@@ -17,6 +18,15 @@ test "it agrees with plain marks" (changes: List<(List<u8>, Bool)>, candidates: 
     visible.truncate(hidden.keep_visible(edit visible))
     expect visible == all.filter(number => not model.has(number))
   }
+}
+
+test "a union has the numbers of both, in either form" (first: List<u8>, second: List<u8>) {
+  more: List<u8> = each([], [0, 1, 2, 3, 100, 101, 254, 255])
+  var (one, other) = (Hidden.new(size), Hidden.new(size))
+  one.set(ascending(first), true)
+  other.set(ascending(second + more), true)
+  expect one.union(other).numbers() == ascending(first + second + more)
+  expect other.union(one).numbers() == ascending(first + second + more)
 }
 
 test "its size on disk doesn't depend on which pictures are hidden" {

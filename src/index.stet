@@ -26,12 +26,12 @@ pub fn add(store: Store, encoded: Encoded, sorted_ids: [Id]) {
     last Store.load returned was and was.entries.is_prefix_of(now.entries)
   }
 
-  // It saves nothing if any segment has one of these IDs.
+  // It saves nothing if a picture in any segment has one of these IDs.
   claim before Store.save_segment(_, _, _) {
     last Store.load returned was and has_none(store, was.entries, sorted_ids)
   }
 
-  // It only succeeds once it has saved the segment, and listed it with nothing hidden.
+  // It only succeeds once it has saved the segment, and listed it with every picture visible.
   claim if succeeds { Store.save returned _ }
   claim before Store.save(_, now) {
     sorted_ids.is_empty()
@@ -40,7 +40,7 @@ pub fn add(store: Store, encoded: Encoded, sorted_ids: [Id]) {
           and now.entries.last() is some(entry)
           and entry.file == file
           and entry.header == encoded.header
-          and every number in 0..entry.hidden.size { not entry.hidden.has(number) }
+          and every number in 0..entry.header.pictures { entry.shows(number) }
       }
   }
 
@@ -48,17 +48,15 @@ pub fn add(store: Store, encoded: Encoded, sorted_ids: [Id]) {
     if sorted_ids.is_empty() { return }
     refuse_taken(store, manifest.entries, sorted_ids)
     file = store.save_segment(edit manifest, encoded)
-    manifest.entries.push(Entry {
-      file,
-      header: encoded.header,
-      hidden: Hidden.new(sorted_ids.size),
-    })
+    manifest.entries.push(Entry.new(file, encoded.header))
   })
 }
 
 spec fn has_none(store: Store, entries: [Entry], ids: [Id]) -> Bool {
   every entry in entries {
-    every file: Stored { not store.holds(entry, file) or file.locates(ids, []) }
+    every file: Stored {
+      not store.holds(entry, file) or locates(entry, file, ids, [])
+    }
   }
 }
 
@@ -75,12 +73,32 @@ fn refuse_taken(store: Store, entries: [Entry], sorted_ids: [Id]) {
 // The number and the ID of some of a segment's pictures.
 type Held = List<(Number, Id)>
 
+// Whether this number is one of these pictures, and not an outdated entry with the same ID.
+spec fn is_named(entry: Entry, file: Stored, ids: [Id], number: Int) -> Bool {
+  0 <= number < entry.header.pictures
+    and ids.has(file.id_of(number))
+    and not entry.outdated.has(number)
+}
+
+// The list has each of these pictures that's in the segment, and no other.
+spec fn locates(entry: Entry, file: Stored, ids: [Id], held: [(Number, Id)]) -> Bool {
+  (every picture in held {
+    is_named(entry, file, ids, picture.0) and file.id_of(picture.0) == picture.1
+  })
+    and every number in 0..entry.header.pictures {
+      not is_named(entry, file, ids, number) or any picture in held { picture.0 == number }
+    }
+}
+
 // Just these pictures have been hidden, or shown again.
 spec fn marks_just(was: Entry, now: Entry, file: Stored, ids: [Id], is_hidden: Bool) -> Bool {
-  now.file == was.file and now.header == was.header and every number in 0..was.header.pictures {
-    now.hidden.has(number)
-      == if ids.has(file.id_of(number)) { is_hidden } else { was.hidden.has(number) }
-  }
+  now.file == was.file
+    and now.header == was.header
+    and now.outdated == was.outdated
+    and every number in 0..was.header.pictures {
+      now.hidden.has(number)
+        == if is_named(was, file, ids, number) { is_hidden } else { was.hidden.has(number) }
+    }
 }
 
 // Hides the pictures, or shows them again. If any ID is unknown, it changes none of them.
@@ -111,10 +129,13 @@ pub fn set_hidden(store: Store, ids: [Id], is_hidden: Bool) {
 }
 
 spec fn is_marked(was: Entry, now: Entry, held: Held, is_hidden: Bool) -> Bool {
-  now.file == was.file and now.header == was.header and every number in 0..was.header.pictures {
-    is_named = any picture in held { picture.0 == number }
-    now.hidden.has(number) == if is_named { is_hidden } else { was.hidden.has(number) }
-  }
+  now.file == was.file
+    and now.header == was.header
+    and now.outdated == was.outdated
+    and every number in 0..was.header.pictures {
+      is_held = any picture in held { picture.0 == number }
+      now.hidden.has(number) == if is_held { is_hidden } else { was.hidden.has(number) }
+    }
 }
 
 fn mark(edit entry: Entry, held: Held, is_hidden: Bool) {
@@ -122,6 +143,55 @@ fn mark(edit entry: Entry, held: Held, is_hidden: Bool) {
 
   // allow(slow-guard): it only goes through the pictures that were named.
   entry.hidden.set(held.map(((number, _)) => number), is_hidden)
+}
+
+// Just these pictures' entries have become outdated, in each segment of `was`.
+spec fn outdates_just(store: Store, was: [Entry], now: [Entry], ids: [Id]) -> Bool {
+  was.size <= now.size and every at, entry in was {
+    now[at].file == entry.file
+      and now[at].header == entry.header
+      and now[at].hidden == entry.hidden
+      and every file: Stored {
+        not store.holds(entry, file) or every number in 0..entry.header.pictures {
+          now[at].outdated.has(number)
+            == (entry.outdated.has(number) or is_named(entry, file, ids, number))
+        }
+      }
+  }
+}
+
+// Removes the pictures for good. If any ID is unknown, it removes none of them.
+pub fn delete(store: Store, ids: [Id]) {
+  claim if succeeds { Store.save returned _ }
+  claim before Store.save(_, now) {
+    last Store.load returned was
+      and now.entries.size == was.entries.size
+      and outdates_just(store, was.entries, now.entries, ids)
+  }
+
+  store.change((edit manifest) => {
+    outdate(edit manifest.entries, locate_all(store, manifest.entries, ids))
+  })
+}
+
+spec fn is_outdated(was: Entry, now: Entry, held: Held) -> Bool {
+  now.file == was.file
+    and now.header == was.header
+    and now.hidden == was.hidden
+    and every number in 0..was.header.pictures {
+      now.outdated.has(number)
+        == (was.outdated.has(number) or any picture in held { picture.0 == number })
+    }
+}
+
+fn outdate(edit entries: [Entry], held: [Held]) {
+  require held.size == entries.size
+  claim every at, entry in entries { is_outdated((old entries)[at], entry, held[at]) }
+
+  for at, edit entry in entries {
+    // allow(slow-guard): it only goes through the pictures that were named.
+    entry.outdated.set(held[at].map(((number, _)) => number), true)
+  }
 }
 
 // Returns which of the pictures each segment has. It fails if one is in none of them.
@@ -139,7 +209,7 @@ fn locate_all(store: Store, entries: [Entry], ids: [Id]) -> List<Held> {
   claim if succeeds {
     every at, held in result {
       every file: Stored {
-        if store.holds(entries[at], file) { file.locates(ids, held) }
+        if store.holds(entries[at], file) { locates(entries[at], file, ids, held) }
       }
     }
   }
@@ -150,7 +220,7 @@ fn locate_all(store: Store, entries: [Entry], ids: [Id]) -> List<Held> {
   for done, entry in entries {
     invariant all.size == done and every at, held in all {
       every file: Stored {
-        if store.holds(entries[at], file) { file.locates(ids, held) }
+        if store.holds(entries[at], file) { locates(entries[at], file, ids, held) }
       }
     }
 
@@ -167,19 +237,37 @@ fn locate_all(store: Store, entries: [Entry], ids: [Id]) -> List<Held> {
 fn held_in(store: Store, entry: Entry, sorted_ids: [Id]) -> Held {
   claim every file: Stored {
     if succeeds and store.holds(entry, file) and ids_ascend(sorted_ids) {
-      file.locates(sorted_ids, result)
+      locates(entry, file, sorted_ids, result)
     }
   }
 
   // New IDs are usually above all the old ones, and then no map has to be read.
   start = sorted_ids.partition_point(id => id < entry.header.lowest_id)
   end = sorted_ids.partition_point(id => id <= entry.header.highest_id)
-  if start >= end { [] } else { store.open_segment(entry).locate(sorted_ids[start..end]) }
+  if start >= end { return [] }
+  var held = store.open_segment(entry).locate(sorted_ids[start..end])
+  held.retain(((number, _)) => not entry.outdated.contains(number))
+  held
+}
+
+// What a search is meant to find in one segment.
+pub spec fn is_match(entry: Entry, file: Stored, query: Query, number: Number) -> Bool {
+  entry.shows(number) and search.has_tags(file, query, number)
+}
+
+pub spec fn is_result(entry: Entry, file: Stored, query: Query, id: Id) -> Bool {
+  any number: Number {
+    is_match(entry, file, query, number) and file.id_of(number) == id
+  }
+}
+
+spec fn matching(entry: Entry, file: Stored, query: Query) -> List<Number> {
+  terms.numbers_between(0, min(entry.header.pictures, 1 << 32))
+    .filter(number => is_match(entry, file, query, number))
 }
 
 spec fn is_found_in(entries: [Entry], files: [Stored], query: Query, id: Id, at: Int) -> Bool {
-  0 <= at < min(entries.size, files.size)
-    and search.is_result(files[at], entries[at].hidden, query, id)
+  0 <= at < min(entries.size, files.size) and is_result(entries[at], files[at], query, id)
 }
 
 // How many of the segments have a visible picture with this ID that matches.
@@ -225,7 +313,7 @@ fn find_in(store: Store, entries: [Entry], query: Query, limit: Int) -> (List<Fo
 
 spec fn matches_in(entries: [Entry], files: [Stored], query: Query, at: Int) -> Int {
   if 0 <= at < min(entries.size, files.size) {
-    search.matching(files[at], entries[at].hidden, query).size
+    matching(entries[at], files[at], query).size
   } else {
     0
   }
@@ -316,16 +404,19 @@ fn ask(store: Store, entry: Entry, question: Question, edit work: Work) -> Answe
   }
 
   reader = store.open_segment(entry)
+  if entry.outdated.is_empty() {
+    return ask_without(entry.hidden, reader, question, edit work)
+  }
+
+  ask_without(entry.outdated.union(entry.hidden), reader, question, edit work)
+}
+
+fn ask_without(unseen: Hidden, reader: Reader, question: Question, edit work: Work) -> Answer {
+  (header, query, limit) = (reader.header, question.query, question.limit)
   if question.is_count {
-    Answer {
-      header: entry.header,
-      count: search.count(reader, entry.hidden, question.query, edit work, question.limit),
-    }
+    Answer { header, count: search.count(reader, unseen, query, edit work, limit) }
   } else {
-    Answer {
-      header: entry.header,
-      found: search.find(reader, entry.hidden, question.query, edit work, question.limit),
-    }
+    Answer { header, found: search.find(reader, unseen, query, edit work, limit) }
   }
 }
 
@@ -400,13 +491,22 @@ fn end_group(edit ordered: List<Found>, edit group: List<Found>) {
   prove all_ids(ordered) == earlier + added
 }
 
-pub data SegmentStats { name: Text, pictures: Size, hidden: Int, tags: Size, bytes: Size }
+// An outdated entry counts neither as a picture nor as hidden.
+pub data SegmentStats {
+  name: Text,
+  pictures: Int,
+  hidden: Int,
+  outdated: Int,
+  tags: Size,
+  bytes: Size,
+}
 
 pub fn stats(store: Store) -> List<SegmentStats> {
   store.view(manifest => manifest.entries.map(entry => SegmentStats {
     name: segment_name(entry.file),
-    pictures: entry.header.pictures,
-    hidden: entry.hidden.count(),
+    pictures: entry.header.pictures - entry.outdated.count(),
+    hidden: entry.outdated.union(entry.hidden).count() - entry.outdated.count(),
+    outdated: entry.outdated.count(),
     tags: entry.header.tags,
     bytes: store.open_segment(entry).file_size(),
   }))

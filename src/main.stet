@@ -177,7 +177,8 @@ fn print_sizes(label: Str, sizes: merge.Sizes) {
 fn print_stats(folder: Path) {
   for segment in index.stats(store.open_to_read(folder)) {
     counts = "pictures {segment.pictures}, hidden {segment.hidden}, tags {segment.tags}"
-    Console.print("{segment.name}: {counts}, bytes {segment.bytes}")
+    outdated = if segment.outdated > 0 { ", outdated {segment.outdated}" } else { "" }
+    Console.print("{segment.name}: {counts}, bytes {segment.bytes}{outdated}")
   }
 }
 

@@ -1,17 +1,46 @@
-// The manifest lists an index's segments, and which pictures in each are hidden. Saving it is what
-// commits a change.
+// The manifest lists an index's segments, and which pictures in each are hidden or outdated. Saving
+// it is what commits a change.
 
 import bytes { Bytes }
 import ./hidden { Hidden }
 import ./marks { Marks }
 import ./segment_file { Header }
 
-pub data Entry { file: Size, header: Header, hidden: Hidden } where hidden.size == header.pictures
+pub data Entry {
+  file: Size,
+  header: Header,
+  hidden: Hidden,
+  outdated: Hidden,  // what retagged and deleted pictures have left here, hidden or not
+} where hidden.size == header.pictures and outdated.size == header.pictures
+
+// Nothing in it is hidden or outdated.
+pub fn Entry.new(file: Size, header: Header) -> Entry {
+  Entry { file, header, hidden: Hidden.new(header.pictures), outdated: Hidden.new(header.pictures) }
+}
+
+// Whether searches see the picture with this number.
+pub spec fn Entry.shows(self, number: Int) -> Bool {
+  0 <= number < @header.pictures and not @hidden.has(number) and not @outdated.has(number)
+}
 
 pub Entry is Bytes {
+  version = 3
+  fn upgrade(take old: EntryV2) -> Entry {
+    Entry {
+      file: old.file,
+      header: old.header,
+      outdated: Hidden.new(old.header.pictures),
+      hidden: take old.hidden,
+    }
+  }
+}
+
+data EntryV2 { file: Size, header: Header, hidden: Hidden } where hidden.size == header.pictures
+
+pub EntryV2 is Bytes {
   version = 2
-  fn upgrade(take old: EntryV1) -> Entry {
-    Entry { file: old.file, header: old.header, hidden: Hidden.marked(take old.hidden) }
+  fn upgrade(take old: EntryV1) -> EntryV2 {
+    EntryV2 { file: old.file, header: old.header, hidden: Hidden.marked(take old.hidden) }
   }
 }
 
@@ -28,7 +57,7 @@ pub Manifest is Bytes { is_saved = true }
 
 pub fn Manifest.files(self) -> List<Size> { @entries.map(entry => entry.file) }
 
-// Tells a segment from any other. Hiding its pictures doesn't change it.
+// Tells a segment from any other. Marking its pictures doesn't change it.
 pub data SegmentKey { file: Size, header: Header }
 
 pub fn keys_of(entries: [Entry]) -> List<SegmentKey> {

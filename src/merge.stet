@@ -626,7 +626,7 @@ fn commit(store: Store, take prepared: Prepared) {
     end = start + prepared.sources.size
     hidden = carry_hidden(manifest.entries[start..end], choice.order.take())
     file = store.save_segment(edit manifest, choice.encoded)
-    entry = Entry { file, header: choice.encoded.header, hidden }
+    entry = Entry { ..Entry.new(file, choice.encoded.header), hidden }
     choice.encoded.parts.clear()
 
     // The sources are about to be removed, and then a slip in the encoder couldn't be undone.

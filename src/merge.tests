@@ -15,7 +15,7 @@ with Fs, Disk, FileInfo, FileControl = FakeDisk.new()
 const theme_tags = 12
 
 // Even and odd IDs have different themes, so sorting them apart pays.
-fn themed(ids: [Id]) -> Segment {
+pub fn themed(ids: [Id]) -> Segment {
   var segment = Segment.new()
   for id in ids {
     tags = List.filled_by(theme_tags, n => "theme{id % 2}_{n}")
@@ -31,14 +31,14 @@ fn add(store: Store, segment: Segment) {
   index.add(store, segment_file.encode(segment), segment.ids.sorted())
 }
 
-fn index_of(segments: [Segment], name: Str = "art") -> Store {
+pub fn index_of(segments: [Segment], name: Str = "art") -> Store {
   stores.create("./{name}")
   store = stores.open_to_edit("./{name}")
   for segment in segments { add(store, segment) }
   store
 }
 
-fn found(store: Store, wanted: List<Text> = []) -> List<Id> {
+pub fn ids_found(store: Store, wanted: List<Text> = []) -> List<Id> {
   query = Query(wanted)
   ids = results.ids_in(index.find(store, query).0)
   expect results.ids_in(index.find(store, query, limit: 0).0) == ids
@@ -60,7 +60,7 @@ test "the reported saving is the difference between the folders on disk" {
   index.set_hidden(unmerged, hidden, true)
   expect outcome.is_renumbered and outcome.saved > 0
   expect outcome.saved == folder_size("plain") - folder_size("art")
-  expect found(store, ["theme1_0"]) == found(unmerged, ["theme1_0"])
+  expect ids_found(store, ["theme1_0"]) == ids_found(unmerged, ["theme1_0"])
 }
 
 test "the original order is kept if the number map eats up what the lists save" {
@@ -156,8 +156,8 @@ test "what's hidden, unhidden and added during a merge survives its renumbering"
   commit(store, prepared)
 
   expected = id_range(0, 402).filter(id => id is not (1 | 3 | 149 | 150 | 398 | 401))
-  expect prepared.choice.outcome.is_renumbered and found(store) == expected
-  expect found(store, ["theme1_0"]) == expected.filter(id => id % 2 == 1)
+  expect prepared.choice.outcome.is_renumbered and ids_found(store) == expected
+  expect ids_found(store, ["theme1_0"]) == expected.filter(id => id % 2 == 1)
 }
 
 test "a merge that was overtaken changes nothing" {
@@ -166,7 +166,7 @@ test "a merge that was overtaken changes nothing" {
   _ = run(store, each(1, 2))
   before = io.read("art/manifest")
   expect commit(store, prepared) fails Overtaken {}
-  expect io.read("art/manifest") == before and found(store) == [1, 2]
+  expect io.read("art/manifest") == before and ids_found(store) == [1, 2]
 }
 
 test "a merge changes nothing in an index that was rebuilt while it ran" {
@@ -175,7 +175,7 @@ test "a merge changes nothing in an index that was rebuilt while it ran" {
   for name in io.list_names("art") { io.remove("art/{name}") }
   index.set_hidden(index_of([themed([3, 2, 1])]), [3], true)
   expect commit(store, prepared) fails Overtaken {}
-  expect found(store) == [1, 2]
+  expect ids_found(store) == [1, 2]
 }
 
 test "a merge changes nothing once an old manifest has been put back" {
@@ -201,7 +201,7 @@ test "a power cut after a killed change leaves a sound index" {
   with Fs, Disk, FileInfo, FileControl = take disk {
     add(stores.open_to_edit("./art"), themed([3])) catch io.Error(_) {}
     Disk.restart(each(0..16))
-    expect found(stores.open_to_read("./art")).has(1)
+    expect ids_found(stores.open_to_read("./art")).has(1)
   }
 }
 

@@ -4,11 +4,9 @@ spec fn Answer.is_right(self, entry: Entry, file: Stored, question: Question) ->
   (ids, query) = (@found.ids(), question.query)
   @header == entry.header
     and if question.is_count {
-      @count == search.matching(file, entry.hidden, query).size
+      @count == matching(entry, file, query).size
     } else {
-      ids_ascend(ids) and every id: Id {
-        ids.has(id) == search.is_result(file, entry.hidden, query, id)
-      }
+      ids_ascend(ids) and every id: Id { ids.has(id) == is_result(entry, file, query, id) }
     }
 }
 
