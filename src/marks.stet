@@ -69,6 +69,16 @@ pub fn Marks.renumbered(self, order: Order) -> Marks {
   moved
 }
 
+// Returns the marks of the 64 numbers from `64 * at` on.
+pub inline fn Marks.word(self, at: Size) -> u64 {
+  require 64 * at < @size
+  claim every bit in 0..64 { has_bit(result, bit) == @has(64 * at + bit) }
+
+  word = @bits[8 * at..].load_le64_padded()
+  proof word_has_marks(self, 8 * at, word)
+  word
+}
+
 // Returns the marked numbers in ascending order.
 pub fn Marks.numbers(self) -> List<Number> {
   claim ascends(result) and every number in result { @has(number) }
@@ -78,8 +88,7 @@ pub fn Marks.numbers(self) -> List<Number> {
 
   var numbers = List<Number>()
   for word in 0..@bits.size.ceil_div(8) {
-    var rest = @bits[8 * word..].load_le64_padded()
-    proof word_has_marks(self, 8 * word, rest)
+    var rest = @word(word)
     spec var from = 0
     while rest != 0 {
       invariant 0 <= from <= 64 and lists_marks(numbers, self, 64 * word + from)
