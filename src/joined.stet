@@ -10,7 +10,8 @@ import parallel
 import ./dictionary { Dictionary }
 import ./digest { Digest }
 import ./gaps { Malformed }
-import ./manifest { Entry, SegmentKey, keys_of, offset_of }
+import ./kept { Kept }
+import ./manifest { Entry, SegmentKey, joined_marks, keys_of, offset_of }
 import ./postings { Cursor, Number, StoredList }
 import ./ranks { NumberMap, Rank }
 import ./record_file { Damaged, Run }
@@ -21,13 +22,14 @@ import ./terms
 
 pub type Joined {
   sources: List<Source>,
-  pub readonly keys: List<SegmentKey>,  // of the sources
-  pub readonly pictures: Size,
+  pub readonly keys: List<SegmentKey>,   // of the sources
+  pub readonly pictures: Size,           // which include the outdated entries
+  pub readonly kept: Kept,               // the numbers that aren't outdated
   pub readonly tags: List<Text>,         // in sorted order
   pub readonly batches: List<TagRange>,  // which cover the tags, in order
 }
   claim @sources.size == @keys.size and @pictures == offset_of(@keys, @keys.size)
-  claim @pictures <= max_pictures
+  claim @pictures <= max_pictures and @kept.dropped.size == @pictures
   claim cover(@batches, @tags.size)
   claim every at, source in @sources { at < @keys.size and is_source(source, @keys, at) }
 
@@ -40,7 +42,7 @@ spec fn is_source(source: Source, keys: [SegmentKey], at: Int) -> Bool {
 // The tags from `first` up to `end`.
 pub data TagRange { first: Size, end: Size }
 
-spec fn cover(batches: [TagRange], tags: Int) -> Bool {
+pub spec fn cover(batches: [TagRange], tags: Int) -> Bool {
   tags == (batches.last()?.end else 0) and every at, batch in batches {
     batch.first < batch.end and batch.first == if at == 0 { 0 } else { batches[at - 1].end }
   }
@@ -55,6 +57,7 @@ type Source {
 // A batch has about `batch_bytes` of lists, or more if it has dozens of files to open.
 pub fn Joined.open(store: Store, entries: [Entry], batch_bytes: Size = 512 * 1024) -> Joined {
   claim if succeeds { result.keys == keys_of(entries) }
+  claim if succeeds { manifest.are_joined(result.kept.dropped, entries, :outdated) }
 
   keys = keys_of(entries)
   var dictionary = Dictionary.new(), sources = List<Source>(), pictures = 0, sizes = List<Int>()
@@ -90,6 +93,7 @@ pub fn Joined.open(store: Store, entries: [Entry], batch_bytes: Size = 512 * 102
     sources,
     keys,
     pictures,
+    kept: Kept.without(joined_marks(entries, :outdated)),
     batches: batches_of(List.filled_by(tags.size, tag => sizes[numbers[tag]]), limit),
     tags,
   }
@@ -131,6 +135,19 @@ pub fn Joined.read_map(self, store: Store) -> NumberMap {
     if succeeds and @reads(store, files) { @has_ids(files, result) }
   }
 
+  // Unless each source's IDs were above the last one's, the ranks have to be worked out again.
+  map = @read_unsorted_map(store)
+  if map.ids.is_sorted() { return map }
+  NumberMap.of(List.filled_by(@pictures, number => map.id_of(number)))
+}
+
+// Returns the sources' maps end to end, so the IDs may not ascend.
+pub fn Joined.read_unsorted_map(self, store: Store) -> NumberMap {
+  claim if succeeds { result.has_size(@pictures) }
+  claim every files: List<Stored> {
+    if succeeds and @reads(store, files) { @has_ids(files, result) }
+  }
+
   var map = NumberMap { ids: List.filled(@pictures, 0), ranks: [] }
   for done, source in @sources {
     invariant map.has_size(@pictures)
@@ -144,9 +161,7 @@ pub fn Joined.read_map(self, store: Store) -> NumberMap {
     source.read_map(store, edit map)
   }
 
-  // Unless each source's IDs were above the last one's, the ranks have to be worked out again.
-  if map.ids.is_sorted() { return map }
-  NumberMap.of(List.filled_by(@pictures, number => map.id_of(number)))
+  map
 }
 
 // Fills the source's own stretch of the map.

@@ -83,3 +83,41 @@ pub proof fn offsets_ascend(segments: [SegmentKey], later: Int) {
     offset_of(segments, segment) + segments[segment].header.pictures <= offset_of(segments, later)
   }
 }
+
+pub type Mark = hidden | outdated
+
+pub fn Entry.marked(self, mark: Mark) -> read Hidden {
+  match mark {
+    :hidden => @hidden
+    :outdated => @outdated
+  }
+}
+
+// These are the segments' marks of one kind, end to end.
+pub spec fn are_joined(marks: Marks, entries: [Entry], mark: Mark) -> Bool {
+  marks.size == offset_of(keys_of(entries), entries.size) and every at, entry in entries {
+    every number in 0..entry.header.pictures {
+      marks.has(offset_of(keys_of(entries), at) + number) == entry.marked(mark).has(number)
+    }
+  }
+}
+
+pub fn joined_marks(entries: [Entry], mark: Mark) -> Marks {
+  claim are_joined(result, entries, mark)
+
+  spec keys = keys_of(entries)
+  var joined = Marks.new(0)
+  for done, next in entries {
+    invariant joined.size == offset_of(keys, done)
+    invariant every at in 0..done {
+      every number in 0..entries[at].header.pictures {
+        joined.has(offset_of(keys, at) + number) == entries[at].marked(mark).has(number)
+      }
+    }
+
+    proof offsets_ascend(keys, done)
+    joined.append(next.marked(mark).marks())
+  }
+
+  joined
+}

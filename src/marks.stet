@@ -55,7 +55,7 @@ pub fn Marks.append(edit self, other: Marks) {
   offset = @size
   @size += other.size
   @bits.grow_to((@size + 7) / 8, 0)
-  for number in 0..other.size { @set(offset + number, other.has(number)) }
+  for number in other.numbers() { @set(offset + number, true) }
 }
 
 // Each picture keeps its mark under its new number.

@@ -13,7 +13,7 @@ import ./digest { Digest }
 import ./found
 import ./hidden { Hidden }
 import ./joined { Joined, TagRange, tags_are_its_own }
-import ./manifest { Entry, Manifest, SegmentKey, keys_of, offset_of, offsets_ascend }
+import ./manifest { Entry, Manifest, SegmentKey, joined_marks, keys_of, offset_of, offsets_ascend }
 import ./marks { Marks }
 import ./number_map { Id }
 import ./order { Order }
@@ -655,20 +655,7 @@ spec fn hides_the_same(sources: [Entry], order: Order?, hidden: Hidden) -> Bool 
 fn carry_hidden(sources: [Entry], order: Order?) -> Hidden {
   claim hides_the_same(sources, order, result)
 
-  spec keys = keys_of(sources)
-  var joined = Marks.new(0)
-  for done, next in sources {
-    invariant joined.size == offset_of(keys, done)
-    invariant every source in 0..done {
-      every number in 0..sources[source].header.pictures {
-        joined.has(offset_of(keys, source) + number) == sources[source].hidden.has(number)
-      }
-    }
-
-    proof offsets_ascend(keys, done)
-    joined.append(next.hidden.marks())
-  }
-
-  proof offsets_ascend(keys, keys.size)
+  joined = joined_marks(sources, :hidden)
+  proof offsets_ascend(keys_of(sources), sources.size)
   Hidden.of(if order is some(known) { joined.renumbered(known) } else { joined })
 }

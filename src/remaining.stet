@@ -1,0 +1,155 @@
+// Reads joined segments without their outdated entries, and without the tags that only those had.
+// A merge sees just what it would if they had never been added.
+
+import cores
+import ./joined { Batch, Joined, TagRange, are_by_tag, cover }
+import ./manifest { offset_of }
+import ./number_map { Id }
+import ./postings { Number, StoredList }
+import ./ranks { NumberMap }
+import ./segment_file { Stored }
+import ./store { Store }
+
+pub type Remaining {
+  pub readonly joined: read Joined,
+  pub readonly pictures: Size,
+  pub readonly tags: List<Text>,         // in sorted order
+  pub readonly places: List<Size>,       // where each of those is among the joined tags
+  pub readonly batches: List<TagRange>,  // which cover the tags, in order
+}
+  claim @pictures == @joined.kept.count
+  claim cover(@batches, @tags.size)
+  claim @places.size == @tags.size and are_places(@places, @joined.tags.size)
+  claim every tag, place in @places {
+    place < @joined.tags.size and @tags.get(tag) == @joined.tags[place]
+  }
+
+spec fn are_places(places: [Size], end: Int) -> Bool {
+  every later, place in places {
+    place < end and every at in 0..later { places[at] < place }
+  }
+}
+
+// The files' tags have their joined places, and no remaining picture has one that's left out.
+pub spec fn Remaining.has_names(self, files: [Stored]) -> Bool {
+  @joined.has_names(files) and every place in 0..@joined.tags.size {
+    not is_used(@joined, files, place) or any each in @places { each == place }
+  }
+}
+
+spec fn is_used(joined: Joined, files: [Stored], place: Int) -> Bool {
+  any number: Number {
+    joined.kept.has(number) and joined.has_tag(files, place, number)
+  }
+}
+
+pub fn Remaining.of(store: Store, joined: Joined) -> Remaining {
+  claim if succeeds { identical(result.joined, joined) }
+  claim every files: List<Stored> {
+    if succeeds and joined.reads(store, files) { result.has_names(files) }
+  }
+
+  joined.check_names(store)
+  places = if joined.kept.dropped_count() == 0 {
+    List<Size>.filled_by(joined.tags.size, place => place)
+  } else {
+    cores
+      .map(joined.batches, tags => used_places(store, joined, tags))
+      .flat_map(some_places => some_places)
+  }
+
+  Remaining {
+    joined,
+    pictures: joined.kept.count,
+    tags: places.map(place => joined.tags[place]),
+    batches: batches_among(places, joined.batches),
+    places,
+  }
+}
+
+// Returns those of the joined tags that a remaining picture has.
+fn used_places(store: Store, joined: Joined, tags: TagRange) -> List<Size> {
+  batch = joined.read(store, tags)
+  stored = joined.lists(batch)
+  var places = List<Size>(), numbers = List<Number>()
+  for place in tags.first..tags.end {
+    joined.join(store, stored, place, edit numbers)
+    if numbers.any(number => joined.kept.look_up(number).0) { places.push(place) }
+  }
+
+  places
+}
+
+// Each batch has what remains of a joined one.
+fn batches_among(places: [Size], joined_batches: [TagRange]) -> List<TagRange> {
+  var batches = List<TagRange>(), first = 0
+  for batch in joined_batches {
+    end = places.partition_point(place => place < batch.end)
+    if first < end {
+      batches.push(TagRange { first, end })
+      first = end
+    }
+  }
+
+  batches
+}
+
+// Each remaining picture has its ID in the map, under its number among those.
+pub spec fn Remaining.has_ids(self, files: [Stored], map: NumberMap) -> Bool {
+  (keys, kept) = (@joined.keys, @joined.kept)
+  files.size == keys.size and every at in 0..files.size {
+    every number in 0..keys[at].header.pictures {
+      whole = offset_of(keys, at) + number
+      not kept.has(whole) or map.gives(kept.place(whole), files[at].id_of(number))
+    }
+  }
+}
+
+pub fn Remaining.read_map(self, store: Store) -> NumberMap {
+  claim if succeeds { result.has_size(@pictures) }
+  claim every files: List<Stored> {
+    if succeeds and @joined.reads(store, files) { @has_ids(files, result) }
+  }
+
+  if @joined.kept.dropped_count() == 0 { return @joined.read_map(store) }
+  NumberMap.of(@ids_in(@joined.read_unsorted_map(store)))
+}
+
+// It takes the map, so that its memory is free before the IDs are sorted.
+fn Remaining.ids_in(self, take map: NumberMap) -> List<Id> {
+  var ids = List<Id>()
+  ids.reserve_exact(@pictures)
+  for number in 0..@joined.pictures {
+    if @joined.kept.look_up(Number(number)).0 { ids.push(map.id_of(number)) }
+  }
+
+  ids
+}
+
+// Whether the remaining picture with this number has the remaining tag at this place.
+pub spec fn Remaining.has_tag(self, files: [Stored], tag: Int, number: Number) -> Bool {
+  @places.get(tag) is some(place) and any whole: Number {
+    @joined.kept.has(whole)
+      and @joined.kept.place(whole) == number
+      and @joined.has_tag(files, place, whole)
+  }
+}
+
+// Returns the joined tags that a batch has to read.
+pub fn Remaining.span(self, batch: TagRange) -> TagRange {
+  TagRange { first: @places[batch.first], end: @places[batch.end - 1] + 1 }
+}
+
+// Replaces `numbers` by the tag's list. It takes the joined lists of its batch's span.
+pub fn Remaining.join(
+  self,
+  store: Store,
+  lists: [StoredList],
+  tag: Size,
+  edit numbers: List<Number>,
+) {
+  proved require are_by_tag(lists)
+
+  @joined.join(store, lists, @places[tag], edit numbers)
+  numbers.truncate(@joined.kept.close_up(edit numbers))
+}
