@@ -39,6 +39,22 @@ pub spec fn Kept.has(self, number: Int) -> Bool {
 // What a number becomes, if it's kept.
 pub spec fn Kept.place(self, number: Int) -> Int { kept_below(@dropped, number) }
 
+// The kept number that has this place.
+pub spec fn Kept.number_at(self, place: Int) -> Int {
+  require 0 <= place < @count
+  claim @has(result) and @place(result) == place
+
+  last_up_to(@dropped, place, @dropped.size)
+}
+
+spec fn last_up_to(dropped: Marks, place: Int, end: Int) -> Int {
+  require 0 <= place < kept_below(dropped, end)
+  decreases end
+  claim 0 <= result < end and not dropped.has(result) and kept_below(dropped, result) == place
+
+  if place < kept_below(dropped, end - 1) { last_up_to(dropped, place, end - 1) } else { end - 1 }
+}
+
 pub fn Kept.without(take dropped: Marks) -> Kept {
   require dropped.size <= 1 << 32
   claim result.dropped == dropped

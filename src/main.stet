@@ -161,7 +161,13 @@ fn print_merge(folder: Path, options: Merge) {
 
   segment_count = merged.segments.with_noun("segment", "segments")
   Console.print("merged {segment_count} with {merged.pictures.with_noun("picture", "pictures")}")
-  outcome = merged.outcome
+  if merged.outcome is some(outcome) { print_outcome(outcome) }
+  if merged.dropped > 0 {
+    Console.print("dropped {merged.dropped.with_noun("outdated entry", "outdated entries")}")
+  }
+}
+
+fn print_outcome(outcome: merge.Outcome) {
   print_sizes("original order", outcome.original)
   print_sizes("new order", outcome.reordered)
   kept = if outcome.is_renumbered { "new" } else { "original" }

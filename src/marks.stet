@@ -45,6 +45,12 @@ pub fn Marks.set_all(edit self, numbers: [Number], is_marked: Bool) {
   for number in numbers { @set(number, is_marked) }
 }
 
+pub fn Marks.has_all(self, other: Marks) -> Bool {
+  claim result == every number in 0..other.size { @has(number) or not other.has(number) }
+
+  other.numbers().all(number => @has(number))
+}
+
 // Adds the other segment's marks after these.
 pub fn Marks.append(edit self, other: Marks) {
   claim @size == old @size + other.size
@@ -65,7 +71,7 @@ pub fn Marks.renumbered(self, order: Order) -> Marks {
   claim every number in 0..@size { result.has(number) == @has(order.old_numbers[number]) }
 
   var moved = Marks.new(@size)
-  for number, old_number in order.old_numbers { moved.set(number, @has(old_number)) }
+  for old_number in @numbers() { moved.set(order.new_numbers[old_number], true) }
   moved
 }
 

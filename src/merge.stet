@@ -1,7 +1,9 @@
-// Merges segments into one, and renumbers its pictures if that makes it smaller.
+// Merges segments into one, drops their outdated entries, and renumbers the remaining pictures if
+// that makes it smaller.
 //
-// The slow part, `prepare`, holds no lock, so pictures can be added and hidden while it runs. It
-// never looks at what's hidden. `commit` takes that from the manifest as it is by then.
+// The slow part, `prepare`, holds no lock, so pictures can be added, hidden, retagged and deleted
+// while it runs. It only looks at what was outdated when it began. `commit` takes the marks of the
+// other entries from the manifest as it is by then.
 
 part proofs/merge
 
@@ -12,22 +14,27 @@ import ./bisection
 import ./digest { Digest }
 import ./found
 import ./hidden { Hidden }
-import ./joined { Joined, TagRange, tags_are_its_own }
-import ./manifest { Entry, Manifest, SegmentKey, joined_marks, keys_of, offset_of, offsets_ascend }
+import ./index { is_match, is_result }
+import ./joined { Joined, TagRange }
+import ./kept { Kept }
+import ./manifest {
+  Entry, Manifest, Mark, SegmentKey, joined_marks, keys_of, offset_of, offsets_ascend,
+}
 import ./marks { Marks }
 import ./number_map { Id }
 import ./order { Order }
 import ./postings { Number, StoredList, numbers_in }
 import ./ranks { NumberMap, Rank }
 import ./record_file { Damaged, Part, records_of }
+import ./remaining { Remaining, tags_are_its_own }
 import ./rows { Rows }
-import ./search { Query, is_match, is_result }
+import ./search { Query }
 import ./segment_file { Encoded, Header, Stored }
 import ./segments
 import ./store { Store }
 import ./terms { ascends, is_in }
 
-// Another merge has replaced some of this one's segments.
+// Another merge has replaced some of this one's segments, or an old manifest has been put back.
 pub data Overtaken {}
 
 // The bytes in a segment's whole file, and how many of them are posting lists and the number map.
@@ -41,12 +48,13 @@ spec fn Sizes.are_of(self, file: Encoded) -> Bool {
 
 pub data Outcome { original: Sizes, reordered: Sizes, is_renumbered: Bool, saved: Size }
 
-pub data Report { segments: Size, pictures: Size, outcome: Outcome }
+// It has no outcome if no picture remains, since no segment is written then.
+pub data Report { segments: Size, pictures: Size, dropped: Size, outcome: Outcome? }
 
 // What a merge will write. It has an order only if it renumbers.
 type Choice { encoded: Encoded, digest: Digest, order: Order?, outcome: Outcome }
 
-type Prepared { sources: List<SegmentKey>, choice: Choice }
+type Prepared { sources: List<SegmentKey>, kept: Kept, choice: Choice }
 
 // The file is in the new order exactly if that's smaller, and the saving is the real difference.
 spec fn is_report_of(outcome: Outcome, file: Encoded) -> Bool {
@@ -55,48 +63,41 @@ spec fn is_report_of(outcome: Outcome, file: Encoded) -> Bool {
     and outcome.saved == outcome.original.total - file.size()
 }
 
-// No order can add a picture to a search's results, or take one away. `choose` claims the first of
-// these conditions, and `commit` the second.
+// No merge can add a picture to a search's results, or take one away, whatever has been hidden or
+// outdated since it began. `choose` claims the first of these conditions, and `commit` the others.
 pub proof fn merging_keeps_results(
   entries: [Entry],
   sources: [Stored],
+  kept: Kept,
   order: Order?,
   file: Stored,
-  hidden: Hidden,
+  merged: Entry,
   query: Query,
   id: Id,
 ) {
-  require is_merge_of(file, sources, keys_of(entries), order)
-  require hides_the_same(entries, order, hidden)
-  claim is_result(file, hidden, query, id)
-    == any at, source in sources { is_result(source, entries[at].hidden, query, id) }
+  require is_merge_of(file, sources, keys_of(entries), kept, order), merged.header == file.header
+  require drops_only_outdated(entries, kept), has_the_same_marks(entries, kept, order, merged)
+  claim is_result(merged, file, query, id)
+    == any at, source in sources { is_result(entries[at], source, query, id) }
 
   keys = keys_of(entries)
   prove every at, source in sources {
     every number: Number {
-      not (is_match(source, entries[at].hidden, query, number) and source.id_of(number) == id)
-        or is_result(file, hidden, query, id)
+      not (is_match(entries[at], source, query, number) and source.id_of(number) == id)
+        or is_result(merged, file, query, id)
     }
   } by {
-    matches_alike(entries, sources, order, file, hidden, query, at, number)
+    matches_alike(entries, sources, kept, order, file, merged, query, at, number)
   }
 
   prove every moved: Number {
-    not (is_match(file, hidden, query, moved) and file.id_of(moved) == id)
-      or any at, source in sources { is_result(source, entries[at].hidden, query, id) }
+    not (is_match(merged, file, query, moved) and file.id_of(moved) == id)
+      or any at, source in sources { is_result(entries[at], source, query, id) }
   } by {
-    whole = if order is some(known) { known.old_numbers[moved] } else { moved }
+    whole = kept.number_at(if order is some(known) { known.old_numbers[moved] } else { moved })
     from = source_of(keys, keys.size, whole)
-    matches_alike(
-      entries,
-      sources,
-      order,
-      file,
-      hidden,
-      query,
-      from,
-      Number(whole - offset_of(keys, from)),
-    )
+    number = Number(whole - offset_of(keys, from))
+    matches_alike(entries, sources, kept, order, file, merged, query, from, number)
   }
 }
 
@@ -104,25 +105,30 @@ pub proof fn merging_keeps_results(
 pub fn run(store: Store, newest: Size?) -> Report? {
   // It saves one file, which is the chosen one, and reports that choice.
   claim if succeeds { Store.save_segment.calls.size <= 1 }
-  claim if succeeds and result is some(report) {
-    any Store.save_segment(_, _, saved) returned _ { is_report_of(report.outcome, saved) }
+  claim if succeeds and result is some(report) and report.pictures > 0 {
+    report.outcome is some(outcome)
+      and any Store.save_segment(_, _, saved) returned _ { is_report_of(outcome, saved) }
   }
 
   claim if succeeds and result is some(report) {
     any commit(_, committed) returned _ {
-      report.outcome == committed.choice.outcome and any prepare returned made { made == committed }
+      report == committed.report() and any prepare returned made { made == committed }
     }
   }
 
   prepared = try prepare(store, newest)
-  report = Report {
-    segments: prepared.sources.size,
-    pictures: prepared.choice.encoded.header.pictures,
-    outcome: prepared.choice.outcome,
-  }
-
+  report = prepared.report()
   commit(store, prepared)
   report
+}
+
+fn Prepared.report(self) -> Report {
+  Report {
+    segments: @sources.size,
+    pictures: @kept.count,
+    dropped: @kept.dropped_count(),
+    outcome: if @kept.count > 0 { @choice.outcome } else { none },
+  }
 }
 
 fn prepare(store: Store, newest: Size?) -> Prepared? {
@@ -134,7 +140,7 @@ fn prepare(store: Store, newest: Size?) -> Prepared? {
   // The segments that will be replaced are those that were joined, in that order.
   claim if succeeds and result is some(prepared) {
     any choose(_, joined, _) returned choice {
-      joined.keys == prepared.sources and choice == prepared.choice
+      joined.keys == prepared.sources and joined.kept == prepared.kept and choice == prepared.choice
     }
   }
 
@@ -143,7 +149,7 @@ fn prepare(store: Store, newest: Size?) -> Prepared? {
   })
 
   if joined.keys.is_empty() { return none }
-  Prepared { sources: joined.keys, choice: choose_among(store, joined) }
+  Prepared { sources: joined.keys, kept: joined.kept, choice: choose_among(store, joined) }
 }
 
 // The sources are read more than once, and another merge may remove them meanwhile.
@@ -165,12 +171,17 @@ fn start_of(sources: [SegmentKey], manifest: Manifest) -> Size? {
 
 // Takes how many pictures have each tag, and each number's rank. Returns the old number for each
 // new one.
-fn propose(store: Store, joined: Joined, counts: [Size], old_ranks: [Rank]) -> List<Number> {
-  var rows = Rows.new(joined.pictures, counts)
+fn propose(store: Store, remaining: Remaining, counts: [Size], old_ranks: [Rank]) -> List<Number> {
+  joined = remaining.joined
+  var joined_counts = List<Size>.filled(joined.tags.size, 0)
+  for tag, place in remaining.places { joined_counts[place] = counts[tag] }
+  var rows = Rows.new(remaining.pictures, joined_counts)
   loop {
-    for tags in joined.batches {
-      batch = joined.read(store, tags)
-      rows.add(joined.lists(batch)) catch _ { panic("these lists have been unpacked before") }
+    for tags in remaining.batches {
+      batch = remaining.read(store, tags)
+      rows.add(joined.lists(batch), joined.kept) catch _ {
+        panic("these lists have been unpacked before")
+      }
     }
 
     if not rows.widen() { break }
@@ -185,14 +196,24 @@ fn propose(store: Store, joined: Joined, counts: [Size], old_ranks: [Rank]) -> L
   proposal
 }
 
-// The file has just the sources' pictures, and each has its ID and its tags under its new number.
-spec fn is_merge_of(file: Stored, sources: [Stored], keys: [SegmentKey], order: Order?) -> Bool {
+// The file has just the sources' kept entries, and each has its ID and its tags under its new
+// number.
+spec fn is_merge_of(
+  file: Stored,
+  sources: [Stored],
+  keys: [SegmentKey],
+  kept: Kept,
+  order: Order?,
+) -> Bool {
   sources.size == keys.size
-    and file.header.pictures == offset_of(keys, keys.size)
+    and kept.dropped.size == offset_of(keys, keys.size)
+    and file.header.pictures == kept.count
     and fits(order, file.header.pictures)
     and every at, source in sources {
       source.header == keys[at].header and every number in 0..source.header.pictures {
-        is_same_picture(file, new_number(order, offset_of(keys, at) + number), source, number)
+        whole = offset_of(keys, at) + number
+        not kept.has(whole)
+          or is_same_picture(file, new_number(order, kept.place(whole)), source, number)
       }
     }
 }
@@ -210,7 +231,7 @@ spec fn is_same_picture(file: Stored, moved: Int, source: Stored, number: Int) -
 fn choose(
   store: Store,
   joined: Joined,
-  proposer: fn(Store, Joined, [Size], [Rank]) -> List<Number> fails io.Error | Damaged,
+  proposer: fn(Store, Remaining, [Size], [Rank]) -> List<Number> fails io.Error | Damaged,
 ) -> Choice {
   claim if succeeds { is_report_of(result.outcome, result.encoded) }
   claim if succeeds { result.outcome.is_renumbered == (result.order is not none) }
@@ -218,7 +239,7 @@ fn choose(
   // Whichever order is kept, no picture gains or loses an ID or a tag.
   claim every sources: List<Stored>, file: Stored {
     if succeeds and joined.reads(store, sources) and result.encoded.is_file(file) {
-      is_merge_of(file, sources, joined.keys, result.order)
+      is_merge_of(file, sources, joined.keys, joined.kept, result.order)
     }
   } except [proposer]
 
@@ -226,9 +247,9 @@ fn choose(
   // that order, which is the one that it does write if it doesn't renumber.
   claim every sources: List<Stored> {
     if succeeds and joined.reads(store, sources) {
-      any Joined.read_map returned old_map {
-        begun = Encoded.start(old_map.ids, joined.tags)
-        if begun.finish(original_lists(joined, sources, begun.header), old_map.ranks) returns file {
+      any Remaining.read_map(rest, _) returned old_map {
+        begun = Encoded.start(old_map.ids, rest.tags)
+        if begun.finish(original_lists(rest, sources, begun.header), old_map.ranks) returns file {
           result.outcome.original.are_of(file)
             and (result.order is not none or result.encoded == file)
         }
@@ -236,7 +257,7 @@ fn choose(
     }
   } except [proposer]
 
-  // The order that will move the hidden marks is the one that the file was made with.
+  // The order that will move the marks is the one that the file was made with.
   claim if succeeds {
     any finish_file(_, _, _, order, _) returned made {
       order == result.order and made.0 == result.encoded
@@ -245,45 +266,45 @@ fn choose(
 
   // A file's ranks are in the same order as its lists.
   claim before finish_file(_, _, _, order, new_ranks) {
-    any Joined.read_map returned old_map {
+    any Remaining.read_map returned old_map {
       new_ranks == if order is some(known) { ranks_in(known, old_map.ranks) } else { old_map.ranks }
     }
   }
 
-  joined.check_names(store)
-  map = joined.read_map(store)
+  remaining = Remaining.of(store, joined)
+  map = remaining.read_map(store)
   spec whole_map = map
-  (start, names, old_ranks) = start_file(map, joined.tags)
+  (start, names, old_ranks) = start_file(map, remaining.tags)
 
   // The original order seldom wins, so its lists are only measured, and made again if it does.
-  measured = encode_lists(store, joined, start.header, none, is_kept: false)
+  measured = encode_lists(store, remaining, start.header, none, is_kept: false)
   original = sizes(start.finish([], old_ranks), measured)
   prove every sources: List<Stored> {
-    if joined.reads(store, sources) {
-      if start.finish(original_lists(joined, sources, start.header), old_ranks) returns file {
+    if remaining.reads(store, sources) {
+      if start.finish(original_lists(remaining, sources, start.header), old_ranks) returns file {
         original.are_of(file)
       }
     }
   } by {
     segment_file.lists_add_their_size(
       start,
-      original_lists(joined, sources, start.header),
+      original_lists(remaining, sources, start.header),
       old_ranks,
     )
   }
 
-  proposal = proposer(store, joined, measured.counts, old_ranks)
+  proposal = proposer(store, remaining, measured.counts, old_ranks)
   order = Order.of(proposal) else panic("bisection places every picture once")
-  if order.size() != joined.pictures { panic("bisection leaves no picture out") }
+  if order.size() != remaining.pictures { panic("bisection leaves no picture out") }
   (reordered, new_digest) = {
     new_ranks = ranks_in(order, old_ranks)
     prove every sources: List<Stored> {
-      if joined.reads(store, sources) {
-        is_begun(start, new_ranks, order, joined, sources, whole_map)
+      if remaining.reads(store, sources) {
+        is_begun(start, new_ranks, order, remaining, sources, whole_map)
       }
     }
 
-    finish_file(store, joined, start, order, new_ranks)
+    finish_file(store, remaining, start, order, new_ranks)
   }
 
   outcome = outcome_of(original, sizes(reordered, Lists {}))
@@ -292,10 +313,12 @@ fn choose(
   }
 
   prove every sources: List<Stored> {
-    if joined.reads(store, sources) { is_begun(start, old_ranks, none, joined, sources, whole_map) }
+    if remaining.reads(store, sources) {
+      is_begun(start, old_ranks, none, remaining, sources, whole_map)
+    }
   }
 
-  (encoded, its_digest) = finish_file(store, joined, start, none, old_ranks)
+  (encoded, its_digest) = finish_file(store, remaining, start, none, old_ranks)
   if sizes(encoded, Lists {}) != original { panic("a file is the size that was measured") }
   Choice { encoded, digest: names +% its_digest, order: none, outcome }
 }
@@ -320,7 +343,7 @@ fn start_file(take map: NumberMap, tags: [Text]) -> (Encoded, Digest, List<Rank>
 // Returns the whole file in this order, and the digest of what it adds to the start.
 fn finish_file(
   store: Store,
-  joined: Joined,
+  remaining: Remaining,
   start: Encoded,
   order: read Order?,
   new_ranks: [Rank],
@@ -333,30 +356,33 @@ fn finish_file(
 
   claim every sources: List<Stored>, map: NumberMap, file: Stored {
     if succeeds
-        and joined.reads(store, sources)
-        and is_begun(start, new_ranks, order, joined, sources, map)
+        and remaining.reads(store, sources)
+        and is_begun(start, new_ranks, order, remaining, sources, map)
         and result.0.is_file(file) {
-      is_merge_of(file, sources, joined.keys, order)
+      is_merge_of(file, sources, remaining.joined.keys, remaining.joined.kept, order)
     }
   }
 
   claim every sources: List<Stored> {
-    if succeeds and order is none and joined.reads(store, sources) and joined.has_names(sources) {
-      result.0 == start.finish(original_lists(joined, sources, start.header), new_ranks)
+    if succeeds
+        and order is none
+        and remaining.reads(store, sources)
+        and remaining.has_names(sources) {
+      result.0 == start.finish(original_lists(remaining, sources, start.header), new_ranks)
     }
   }
 
-  var lists = encode_lists(store, joined, start.header, order, is_kept: true)
+  var lists = encode_lists(store, remaining, start.header, order, is_kept: true)
   spec records = records_of(lists.parts)
   whole = start.finish(lists.parts.take(), new_ranks)
   prove every sources: List<Stored>, map: NumberMap, file: Stored {
-    if joined.reads(store, sources)
-        and is_begun(start, new_ranks, order, joined, sources, map)
+    if remaining.reads(store, sources)
+        and is_begun(start, new_ranks, order, remaining, sources, map)
         and whole.is_file(file) {
-      is_merge_of(file, sources, joined.keys, order)
+      is_merge_of(file, sources, remaining.joined.keys, remaining.joined.kept, order)
     }
   } by {
-    file_is_merge(file, whole, start, records, new_ranks, order, joined, sources, map)
+    file_is_merge(file, whole, start, records, new_ranks, order, remaining, sources, map)
   }
 
   (whole, digest.of_ranks(new_ranks) +% lists.digest)
@@ -387,7 +413,7 @@ data Lists {
 
 fn encode_lists(
   store: Store,
-  joined: Joined,
+  remaining: Remaining,
   header: Header,
   order: read Order?,
   is_kept: Bool,
@@ -395,47 +421,49 @@ fn encode_lists(
   claim every files: List<Stored> {
     if succeeds
         and is_kept
-        and joined.reads(store, files)
-        and joined.has_names(files)
-        and fits(order, joined.pictures) {
-      are_merged_lists(records_of(result.parts), joined, files, order, 0, joined.tags.size)
+        and remaining.reads(store, files)
+        and remaining.has_names(files)
+        and fits(order, remaining.pictures) {
+      are_merged_lists(records_of(result.parts), remaining, files, order, 0, remaining.tags.size)
     }
   }
 
   claim every files: List<Stored> {
-    if succeeds and order is none and joined.reads(store, files) and joined.has_names(files) {
-      result.stand_for(original_lists(joined, files, header), is_kept)
+    if succeeds and order is none and remaining.reads(store, files) and remaining.has_names(files) {
+      result.stand_for(original_lists(remaining, files, header), is_kept)
     }
   }
 
-  batches =
-    cores.map(joined.batches, tags => encode_batch(store, joined, header, order, tags, is_kept))
+  batches = cores.map(
+    remaining.batches,
+    tags => encode_batch(store, remaining, header, order, tags, is_kept),
+  )
   prove every files: List<Stored> {
     if is_kept
-        and joined.reads(store, files)
-        and joined.has_names(files)
-        and fits(order, joined.pictures) {
-      are_merged_batches(batches, joined, files, order)
+        and remaining.reads(store, files)
+        and remaining.has_names(files)
+        and fits(order, remaining.pictures) {
+      are_merged_batches(batches, remaining, files, order)
     }
   }
 
   prove every files: List<Stored> {
     if is_kept
-        and joined.reads(store, files)
-        and joined.has_names(files)
-        and fits(order, joined.pictures) {
-      are_merged_lists(records_in(batches), joined, files, order, 0, joined.tags.size)
+        and remaining.reads(store, files)
+        and remaining.has_names(files)
+        and fits(order, remaining.pictures) {
+      are_merged_lists(records_in(batches), remaining, files, order, 0, remaining.tags.size)
     }
   } by {
-    if are_merged_batches(batches, joined, files, order) {
-      batches_join(batches, joined, files, order, batches.size)
+    if are_merged_batches(batches, remaining, files, order) {
+      batches_join(batches, remaining, files, order, batches.size)
     }
   }
 
   prove every files: List<Stored> {
-    if order is none and joined.reads(store, files) and joined.has_names(files) {
-      batches.size == joined.batches.size and every at, tags in joined.batches {
-        batches[at].is_original(joined, files, header, tags, is_kept)
+    if order is none and remaining.reads(store, files) and remaining.has_names(files) {
+      batches.size == remaining.batches.size and every at, tags in remaining.batches {
+        batches[at].is_original(remaining, files, header, tags, is_kept)
       }
     }
   }
@@ -443,11 +471,11 @@ fn encode_lists(
   spec all = batches
   whole = Lists.join(batches)
   prove every files: List<Stored> {
-    if order is none and joined.reads(store, files) and joined.has_names(files) {
-      whole.stand_for(original_lists(joined, files, header), is_kept)
+    if order is none and remaining.reads(store, files) and remaining.has_names(files) {
+      whole.stand_for(original_lists(remaining, files, header), is_kept)
     }
   } by {
-    batches_stand_for(all, original_lists(joined, files, header), is_kept)
+    batches_stand_for(all, original_lists(remaining, files, header), is_kept)
   }
 
   whole
@@ -455,7 +483,7 @@ fn encode_lists(
 
 fn encode_batch(
   store: Store,
-  joined: Joined,
+  remaining: Remaining,
   header: Header,
   order: read Order?,
   tags: TagRange,
@@ -464,47 +492,47 @@ fn encode_batch(
   claim every files: List<Stored> {
     if succeeds
         and is_kept
-        and joined.reads(store, files)
-        and joined.has_names(files)
-        and fits(order, joined.pictures)
+        and remaining.reads(store, files)
+        and remaining.has_names(files)
+        and fits(order, remaining.pictures)
         and tags.first <= tags.end {
-      are_merged_lists(records_of(result.parts), joined, files, order, tags.first, tags.end)
+      are_merged_lists(records_of(result.parts), remaining, files, order, tags.first, tags.end)
     }
   }
 
   claim every files: List<Stored> {
-    if succeeds and order is none and joined.reads(store, files) and joined.has_names(files) {
-      result.is_original(joined, files, header, tags, is_kept)
+    if succeeds and order is none and remaining.reads(store, files) and remaining.has_names(files) {
+      result.is_original(remaining, files, header, tags, is_kept)
     }
   }
 
-  batch = joined.read(store, tags)
-  stored = joined.lists(batch)
+  batch = remaining.read(store, tags)
+  stored = remaining.joined.lists(batch)
   var lists = Lists {}, part = header.lists_from(tags.first), numbers = List<Number>()
   for tag in tags.first..tags.end {
     invariant lists.parts.is_empty() and every files: List<Stored> {
-      if joined.are_lists(files, tags, stored) and fits(order, joined.pictures) {
-        are_merged_lists(part.records(), joined, files, order, tags.first, tag)
+      if remaining.are_lists(files, tags, stored) and fits(order, remaining.pictures) {
+        are_merged_lists(part.records(), remaining, files, order, tags.first, tag)
       }
     }
 
     invariant every files: List<Stored> {
-      if order is none and joined.are_lists(files, tags, stored) {
-        original_part(joined, files, header, tags, tag) == part
+      if order is none and remaining.are_lists(files, tags, stored) {
+        original_part(remaining, files, header, tags, tag) == part
       }
     }
 
-    joined.join(store, stored, tag, edit numbers)
+    remaining.join(store, stored, tag, edit numbers)
     spec (earlier, list) = (part, numbers)
     add_list(edit part, edit numbers, order)
     prove if order is none { ascends(list) }
     prove if order is none { with_list(earlier, list) == part }
     prove every files: List<Stored> {
-      if order is none and joined.are_lists(files, tags, stored) {
-        list == joined_list(joined, files, tag)
+      if order is none and remaining.are_lists(files, tags, stored) {
+        list == joined_list(remaining, files, tag)
       }
     } by {
-      terms.same_numbers(list, joined_list(joined, files, tag))
+      terms.same_numbers(list, joined_list(remaining, files, tag))
     }
 
     lists.counts.push(numbers.size)
@@ -588,19 +616,24 @@ fn sizes(encoded: Encoded, lists: Lists) -> Sizes {
   }
 }
 
-// The sources, which were at `start`, have become one segment with the same pictures hidden. No
-// other segment has changed.
+// The sources, which were at `start`, have become one segment with the same marks, or none if all
+// their entries were dropped. No other segment has changed.
 spec fn is_merged(was: [Entry], now: [Entry], start: Int, prepared: Prepared) -> Bool {
   end = start + prepared.sources.size
-  0 <= start < now.size
-    and end <= was.size
-    and now == was[..start] + [now[start]] + was[end..]
+  0 <= start <= end <= was.size
     and keys_of(was[start..end]) == prepared.sources
-    and hides_the_same(was[start..end], prepared.choice.order, now[start].hidden)
+    and drops_only_outdated(was[start..end], prepared.kept)
+    and if prepared.kept.count == 0 {
+      now == was[..start] + was[end..]
+    } else {
+      start < now.size
+        and now == was[..start] + [now[start]] + was[end..]
+        and has_the_same_marks(was[start..end], prepared.kept, prepared.choice.order, now[start])
+    }
 }
 
 fn commit(store: Store, take prepared: Prepared) {
-  // It goes by the manifest as it is once the lock is held, whatever was hidden meanwhile.
+  // It goes by the manifest as it is once the lock is held, whatever was marked meanwhile.
   claim before Store.save(_, now) {
     last Store.load returned was
       and start_of(prepared.sources, was) is some(start)
@@ -608,10 +641,13 @@ fn commit(store: Store, take prepared: Prepared) {
   }
 
   // The new entry is for the chosen file, and that has been saved and read back.
-  claim if succeeds { Store.save_segment(_, _, prepared.choice.encoded) returned _ }
+  claim if succeeds and prepared.kept.count > 0 {
+    Store.save_segment(_, _, prepared.choice.encoded) returned _
+  }
+
   claim before Store.save_segment(_, _, saved) { saved == prepared.choice.encoded }
   claim before Store.save(_, now) {
-    any joined.digest_of(_, entry) returned sum {
+    prepared.kept.count == 0 or any joined.digest_of(_, entry) returned sum {
       now.entries.has(entry)
         and sum == prepared.choice.digest
         and entry.header == prepared.choice.encoded.header
@@ -624,9 +660,16 @@ fn commit(store: Store, take prepared: Prepared) {
   store.change((edit manifest) => {
     start = start_of(prepared.sources, manifest) else fail Overtaken {}
     end = start + prepared.sources.size
-    hidden = carry_hidden(manifest.entries[start..end], choice.order.take())
+    (sources, kept) = (manifest.entries[start..end], prepared.kept)
+
+    // Only an old manifest can have made a dropped entry a picture again.
+    if not joined_marks(sources, :outdated).has_all(kept.dropped) { fail Overtaken {} }
+    if kept.count == 0 { return manifest.entries.remove_range(start, end) }
+
+    hidden = carry(sources, :hidden, kept, choice.order)
+    outdated = carry(sources, :outdated, kept, choice.order.take())
     file = store.save_segment(edit manifest, choice.encoded)
-    entry = Entry { ..Entry.new(file, choice.encoded.header), hidden }
+    entry = Entry { file, header: choice.encoded.header, hidden, outdated }
     choice.encoded.parts.clear()
 
     // The sources are about to be removed, and then a slip in the encoder couldn't be undone.
@@ -642,20 +685,40 @@ spec fn new_number(order: Order?, number: Int) -> Int {
   if order is some(known) and known.new_numbers.get(number) is some(moved) { moved } else { number }
 }
 
-// Each picture is hidden under its new number exactly if it was under its old one.
-spec fn hides_the_same(sources: [Entry], order: Order?, hidden: Hidden) -> Bool {
-  every source, entry in sources {
+// No picture is dropped, whether it's hidden or not.
+spec fn drops_only_outdated(sources: [Entry], kept: Kept) -> Bool {
+  every at, entry in sources {
     every number in 0..entry.header.pictures {
-      hidden.has(new_number(order, offset_of(keys_of(sources), source) + number))
-        == entry.hidden.has(number)
+      kept.has(offset_of(keys_of(sources), at) + number) or entry.outdated.has(number)
     }
   }
 }
 
-fn carry_hidden(sources: [Entry], order: Order?) -> Hidden {
-  claim hides_the_same(sources, order, result)
+spec fn has_the_same_marks(sources: [Entry], kept: Kept, order: Order?, merged: Entry) -> Bool {
+  are_carried(merged.hidden, sources, :hidden, kept, order)
+    and are_carried(merged.outdated, sources, :outdated, kept, order)
+}
 
-  joined = joined_marks(sources, :hidden)
-  proof offsets_ascend(keys_of(sources), sources.size)
-  Hidden.of(if order is some(known) { joined.renumbered(known) } else { joined })
+// Each kept entry has the mark under its new number exactly if it had it under its old one.
+spec fn are_carried(
+  moved: Hidden,
+  sources: [Entry],
+  mark: Mark,
+  kept: Kept,
+  order: Order?,
+) -> Bool {
+  every at, entry in sources {
+    every number in 0..entry.header.pictures {
+      whole = offset_of(keys_of(sources), at) + number
+      not kept.has(whole)
+        or moved.has(new_number(order, kept.place(whole))) == entry.marked(mark).has(number)
+    }
+  }
+}
+
+fn carry(sources: [Entry], mark: Mark, kept: Kept, order: read Order?) -> Hidden {
+  claim are_carried(result, sources, mark, kept, order)
+
+  marks = kept.marks_of(joined_marks(sources, mark))
+  Hidden.of(if order is some(known) { marks.renumbered(known) } else { marks })
 }

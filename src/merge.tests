@@ -48,7 +48,7 @@ pub fn ids_found(store: Store, wanted: List<Text> = []) -> List<Id> {
 
 fn folder_size(name: Str) -> Int { io.list("./{name}").sum(entry => entry.stat.size) }
 
-fn merged(store: Store) -> Outcome { (run(store, none) else panic("there are segments")).outcome }
+fn merged(store: Store) -> Outcome { run(store, none)?.outcome else panic("there are pictures") }
 
 test "the reported saving is the difference between the folders on disk" {
   hidden = id_range(20, 60)
@@ -134,7 +134,7 @@ pub fn proposal_for(segment: Segment) -> List<Number> {
   store = index_of([segment], "proposal")
   joined = joined_in(store)
   counts: List<Size> = joined.tags.map(tag => segment.lists[tag].size)
-  propose(store, joined, counts, joined.read_map(store).ranks)
+  propose(store, Remaining.of(store, joined), counts, joined.read_map(store).ranks)
 }
 
 test "a merge whose sources are removed as it reads them is overtaken, and not damaged" {
@@ -158,6 +158,61 @@ test "what's hidden, unhidden and added during a merge survives its renumbering"
   expected = id_range(0, 402).filter(id => id is not (1 | 3 | 149 | 150 | 398 | 401))
   expect prepared.choice.outcome.is_renumbered and ids_found(store) == expected
   expect ids_found(store, ["theme1_0"]) == expected.filter(id => id % 2 == 1)
+}
+
+fn segment_bytes(name: Str) -> List<List<u8>> {
+  io.list_names("./{name}")
+    .filter(file => file != "manifest")
+    .map(file => io.read("./{name}/{file}"))
+}
+
+test "a merge writes and reports what it would if the outdated entries had never been added" {
+  // The largest fills the rows in several stretches.
+  (count, step) = each((3, 2), (400, 3), (400, 400), (14_000, 3))
+  all = id_range(0, count)
+  (gone, rest) = (all.filter(id => id % u64(step) == 0), all.filter(id => id % u64(step) != 0))
+  var own_tags = Segment.new()
+  own_tags.add(99_999, ["a", "theme0_5x", "theme1_0", "z"])
+  store = index_of([themed(all[count / 3..]), own_tags, themed(all[..count / 3])])
+  index.delete(store, gone + [99_999])
+
+  (early, late) = (rest.filter(id => id < count / 3), rest.filter(id => id >= count / 3))
+  plain = run(index_of([themed(late + early)], "plain"), none) else panic("there is a segment")
+  expect run(store, none) == Report { ..plain, segments: 3, dropped: gone.size + 1 }
+  expect segment_bytes("art") == segment_bytes("plain")
+}
+
+test "what's deleted and added again during a merge stays so, until the next one drops it" {
+  store = index_of([themed(id_range(0, 150)), themed(id_range(150, 400))])
+  index.set_hidden(store, [2, 7, 200], true)
+  index.delete(store, [1, 2, 150])
+
+  prepared = prepare(store, none) else panic("there are segments")
+  index.delete(store, [0, 7, 151, 399])
+  add(store, themed([2, 7]))
+  commit(store, prepared)
+
+  expected = id_range(0, 400).filter(id => id is not (0 | 1 | 150 | 151 | 200 | 399))
+  expect prepared.choice.outcome.is_renumbered and ids_found(store) == expected
+  expect run(store, none)?.dropped == 4 and ids_found(store) == expected
+  expect ids_found(store, ["theme1_0"]) == expected.filter(id => id % 2 == 1)
+}
+
+test "a merge in which no picture remains removes its segments, and writes none" {
+  store = index_of([themed([1]), themed([2]), themed([3, 4])])
+  index.delete(store, [2, 3, 4])
+  expect run(store, 2) == Report { segments: 2, pictures: 0, dropped: 3, outcome: none }
+  expect io.list_names("art") == ["1.segment", "manifest"] and ids_found(store) == [1]
+}
+
+test "a merge doesn't drop a picture that an old manifest has brought back" {
+  store = index_of([themed([1, 2])])
+  earlier = io.read("art/manifest")
+  index.delete(store, id_range(1, each(2, 3)))
+  prepared = prepare(store, none) else panic("there is a segment")
+  io.save("art/manifest", earlier)
+  expect commit(store, prepared) fails Overtaken {}
+  expect ids_found(store) == [1, 2]
 }
 
 test "a merge that was overtaken changes nothing" {

@@ -2,7 +2,7 @@
 // A merge sees just what it would if they had never been added.
 
 import cores
-import ./joined { Batch, Joined, TagRange, are_by_tag, cover }
+import ./joined { Batch, Joined, TagRange, are_by_tag, cover, is_listed }
 import ./manifest { offset_of }
 import ./number_map { Id }
 import ./postings { Number, StoredList }
@@ -28,6 +28,10 @@ spec fn are_places(places: [Size], end: Int) -> Bool {
   every later, place in places {
     place < end and every at in 0..later { places[at] < place }
   }
+}
+
+pub spec fn Remaining.reads(self, store: Store, files: [Stored]) -> Bool {
+  @joined.reads(store, files)
 }
 
 // The files' tags have their joined places, and no remaining picture has one that's left out.
@@ -108,7 +112,7 @@ pub spec fn Remaining.has_ids(self, files: [Stored], map: NumberMap) -> Bool {
 pub fn Remaining.read_map(self, store: Store) -> NumberMap {
   claim if succeeds { result.has_size(@pictures) }
   claim every files: List<Stored> {
-    if succeeds and @joined.reads(store, files) { @has_ids(files, result) }
+    if succeeds and @reads(store, files) { @has_ids(files, result) }
   }
 
   if @joined.kept.dropped_count() == 0 { return @joined.read_map(store) }
@@ -135,12 +139,37 @@ pub spec fn Remaining.has_tag(self, files: [Stored], tag: Int, number: Number) -
   }
 }
 
-// Returns the joined tags that a batch has to read.
-pub fn Remaining.span(self, batch: TagRange) -> TagRange {
-  TagRange { first: @places[batch.first], end: @places[batch.end - 1] + 1 }
+pub fn Remaining.read(self, store: Store, tags: TagRange) -> Batch {
+  claim every files: List<Stored> {
+    if succeeds and @reads(store, files) and @has_names(files) { @is_batch(files, tags, result) }
+  }
+
+  @joined.read(store, TagRange { first: @places[tags.first], end: @places[tags.end - 1] + 1 })
 }
 
-// Replaces `numbers` by the tag's list. It takes the joined lists of its batch's span.
+pub spec fn Remaining.is_batch(self, files: [Stored], tags: TagRange, batch: Batch) -> Bool {
+  batch.is_of(@joined, files) and every tag in tags.first..tags.end {
+    @places.get(tag) is some(place) and batch.tags.first <= place < batch.tags.end
+  }
+}
+
+// The joined lists are well formed, and say which entries have each of these remaining tags.
+pub spec fn Remaining.are_lists(
+  self,
+  files: [Stored],
+  tags: TagRange,
+  lists: [StoredList],
+) -> Bool {
+  @joined.has_names(files)
+    and (every list in lists { postings.is_list(list.bytes, list.pictures) })
+    and every tag in tags.first..tags.end {
+      @places.get(tag) is some(place) and every number: Number {
+        is_listed(lists, place, number) == @joined.has_tag(files, place, number)
+      }
+    }
+}
+
+// Replaces `numbers` by the tag's list. It takes the joined lists of the tag's batch.
 pub fn Remaining.join(
   self,
   store: Store,
@@ -149,7 +178,27 @@ pub fn Remaining.join(
   edit numbers: List<Number>,
 ) {
   proved require are_by_tag(lists)
+  claim every files: List<Stored>, tags: TagRange {
+    if succeeds and @are_lists(files, tags, lists) and tags.first <= tag < tags.end {
+      every number: Number { numbers.has(number) == @has_tag(files, tag, number) }
+    }
+  }
 
   @joined.join(store, lists, @places[tag], edit numbers)
   numbers.truncate(@joined.kept.close_up(edit numbers))
+}
+
+// A remaining picture has the tags that it has in its source, and no others.
+pub proof fn tags_are_its_own(remaining: Remaining, files: [Stored], at: Int, number: Number) {
+  require remaining.has_names(files), 0 <= at < files.size, number < files[at].header.pictures
+  require remaining.joined.kept.has(offset_of(remaining.joined.keys, at) + number)
+
+  spec place = remaining.joined.kept.place(offset_of(remaining.joined.keys, at) + number)
+  claim place < remaining.pictures and every name: Text {
+    files[at].has_tag(number, name.bytes) == any tag, each in remaining.tags {
+      each.bytes == name.bytes and remaining.has_tag(files, tag, Number(place))
+    }
+  }
+
+  joined.tags_are_its_own(remaining.joined, files, at, number)
 }

@@ -12,7 +12,7 @@ fn read_all(store: Store) -> Segment {
   remaining = Remaining.of(store, joined)
   var lists = Map<Text, List<Number>>()
   for tags in remaining.batches {
-    batch = joined.read(store, remaining.span(tags))
+    batch = remaining.read(store, tags)
     for tag in tags.first..tags.end {
       remaining.join(
         store,

@@ -6,6 +6,7 @@
 
 import parallel
 import ./blocks
+import ./kept { Kept }
 import ./postings { Cursor, Number, StoredList }
 
 // Stands for a tag. Commoner tags have lower codes.
@@ -92,38 +93,47 @@ fn empty_rows<n>(pictures: Size) -> List<Row<n>> {
   parallel.filled_by(pictures, _ => empty)
 }
 
-pub fn Rows.add(edit self, lists: [StoredList]) {
+// Each kept number has the row at its place.
+pub fn Rows.add(edit self, lists: [StoredList], kept: Kept) {
   match edit @table {
-    :narrow(rows) => add_to(edit rows, lists, @codes)
-    :medium(rows) => add_to(edit rows, lists, @codes)
-    :wide(rows) => add_to(edit rows, lists, @codes)
+    :narrow(rows) => add_to(edit rows, lists, kept, @codes)
+    :medium(rows) => add_to(edit rows, lists, kept, @codes)
+    :wide(rows) => add_to(edit rows, lists, kept, @codes)
   }
 }
 
 // Each core fills its own stretch of rows. More stretches would unpack short lists more often.
 const stretches = 4
 
-fn add_to<n>(edit rows: [Row<n>], lists: [StoredList], codes: [Code?]) {
+fn add_to<n>(edit rows: [Row<n>], lists: [StoredList], kept: Kept, codes: [Code?]) {
   rows.parallel_chunks(max(rows.size.ceil_div(stretches), 4096), (first, edit stretch) => {
     var numbers = [Number(0); blocks.capacity]
+    end = first + stretch.size
+    (joined_first, joined_end) = (kept.start_of(first), kept.start_of(end))
     for list in lists {
       code = codes[list.tag] else continue
-      (from, to) = (first - list.offset, first + stretch.size - list.offset)
+      (from, to) = (joined_first - list.offset, joined_end - list.offset)
       if to <= 0 or from >= list.pictures { continue }
 
+      offset = Number(list.offset)
       var cursor = Cursor.of(list.bytes, list.pictures)
       cursor.skip_to(from)
       loop {
-        block = numbers[..cursor.read(edit numbers)]
-        for number in block {
-          if from <= number < to { stretch.prefetch(number - from) }
+        size = cursor.read(edit numbers)
+        is_last = size < blocks.capacity or numbers[size - 1] >= to
+
+        // The cursor has checked its range.
+        for edit number in numbers[..size] { number +%= offset }
+        count = kept.close_up(edit numbers[..size])
+        for place in numbers[..count] {
+          if first <= place < end { stretch.prefetch(place - first) }
         }
 
-        for number in block {
-          if from <= number < to { add_tag(edit stretch[number - from], code) }
+        for place in numbers[..count] {
+          if first <= place < end { add_tag(edit stretch[place - first], code) }
         }
 
-        if block.size < blocks.capacity or block[block.size - 1] >= to { break }
+        if is_last { break }
       }
     }
   })

@@ -1,3 +1,5 @@
+import ./marks { Marks }
+
 // Fills rows for pictures that each have the first so many tags. Returns how often they were
 // widened.
 fn filled(tag_counts: [Int], edit widenings: Int) -> Rows {
@@ -12,10 +14,11 @@ fn filled(tag_counts: [Int], edit widenings: Int) -> Rows {
 
   var rows = Rows.new(pictures.size, lists.map(list => list.size))
   loop {
-    rows.add(List.filled_by(lists.size, tag => {
+    stored = List.filled_by(lists.size, tag => {
       StoredList { tag, offset: 0, pictures: pictures.size, bytes: encoded[tag] }
-    }))
+    })
 
+    rows.add(stored, Kept.without(Marks.new(pictures.size)))
     if not rows.widen() { return rows }
     widenings += 1
   }

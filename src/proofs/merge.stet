@@ -3,27 +3,28 @@ part of merge
 // The record is the tag's joined list, in this order.
 spec fn is_merged_list(
   record: [u8],
-  joined: Joined,
+  remaining: Remaining,
   files: [Stored],
   order: Order?,
   tag: Int,
 ) -> Bool {
   every number: Number {
-    number >= joined.pictures
-      or is_in(numbers_in(record), new_number(order, number)) == joined.has_tag(files, tag, number)
+    number >= remaining.pictures
+      or is_in(numbers_in(record), new_number(order, number))
+        == remaining.has_tag(files, tag, number)
   }
 }
 
 spec fn are_merged_lists(
   records: [List<u8>],
-  joined: Joined,
+  remaining: Remaining,
   files: [Stored],
   order: Order?,
   first: Int,
   end: Int,
 ) -> Bool {
   records.size == end - first
-    and every at, record in records { is_merged_list(record, joined, files, order, first + at) }
+    and every at, record in records { is_merged_list(record, remaining, files, order, first + at) }
 }
 
 spec fn records_in(batches: [Lists]) -> List<List<u8>> {
@@ -32,29 +33,35 @@ spec fn records_in(batches: [Lists]) -> List<List<u8>> {
 
 spec fn are_merged_batches(
   batches: [Lists],
-  joined: Joined,
+  remaining: Remaining,
   files: [Stored],
   order: Order?,
 ) -> Bool {
-  batches.size == joined.batches.size and every at, tags in joined.batches {
-    are_merged_lists(records_of(batches[at].parts), joined, files, order, tags.first, tags.end)
+  batches.size == remaining.batches.size and every at, tags in remaining.batches {
+    are_merged_lists(records_of(batches[at].parts), remaining, files, order, tags.first, tags.end)
   }
 }
 
-proof fn batches_join(batches: [Lists], joined: Joined, files: [Stored], order: Order?, end: Int) {
-  require are_merged_batches(batches, joined, files, order), 0 <= end <= batches.size
+proof fn batches_join(
+  batches: [Lists],
+  remaining: Remaining,
+  files: [Stored],
+  order: Order?,
+  end: Int,
+) {
+  require are_merged_batches(batches, remaining, files, order), 0 <= end <= batches.size
   decreases end
   claim are_merged_lists(
     records_in(batches[..end]),
-    joined,
+    remaining,
     files,
     order,
     0,
-    if end == 0 { 0 } else { joined.batches[end - 1].end },
+    if end == 0 { 0 } else { remaining.batches[end - 1].end },
   )
 
   if end == 0 { return }
-  batches_join(batches, joined, files, order, end - 1)
+  batches_join(batches, remaining, files, order, end - 1)
 }
 
 spec fn fits(order: Order?, pictures: Int) -> Bool {
@@ -75,15 +82,15 @@ spec fn is_begun(
   start: Encoded,
   new_ranks: [Rank],
   order: Order?,
-  joined: Joined,
+  remaining: Remaining,
   files: [Stored],
   map: NumberMap,
 ) -> Bool {
-  joined.has_names(files)
-    and joined.has_ids(files, map)
-    and map.has_size(joined.pictures)
-    and start.is_start(map.ids, joined.tags)
-    and are_moved(new_ranks, map.ranks, order, joined.pictures)
+  remaining.has_names(files)
+    and remaining.has_ids(files, map)
+    and map.has_size(remaining.pictures)
+    and start.is_start(map.ids, remaining.tags)
+    and are_moved(new_ranks, map.ranks, order, remaining.pictures)
 }
 
 proof fn file_is_merge(
@@ -93,22 +100,27 @@ proof fn file_is_merge(
   lists: [List<u8>],
   new_ranks: [Rank],
   order: Order?,
-  joined: Joined,
+  remaining: Remaining,
   files: [Stored],
   map: NumberMap,
 ) {
-  require is_begun(start, new_ranks, order, joined, files, map),
-    are_merged_lists(lists, joined, files, order, 0, joined.tags.size)
+  require is_begun(start, new_ranks, order, remaining, files, map),
+    are_merged_lists(lists, remaining, files, order, 0, remaining.tags.size)
   require whole.completes(start, lists, new_ranks), whole.is_file(file)
-  claim is_merge_of(file, files, joined.keys, order)
+  claim is_merge_of(file, files, remaining.joined.keys, remaining.joined.kept, order)
 
-  segment_file.file_reads_back(file, whole, start, map.ids, new_ranks, joined.tags, lists)
+  (keys, kept) = (remaining.joined.keys, remaining.joined.kept)
+  segment_file.file_reads_back(file, whole, start, map.ids, new_ranks, remaining.tags, lists)
   prove every at, source in files {
     every number in 0..source.header.pictures {
-      is_same_picture(file, new_number(order, offset_of(joined.keys, at) + number), source, number)
+      stored = offset_of(keys, at) + number
+      not kept.has(stored)
+        or is_same_picture(file, new_number(order, kept.place(stored)), source, number)
     }
   } by {
-    picture_is_merged(file, lists, new_ranks, order, joined, files, map, at, number)
+    if kept.has(offset_of(keys, at) + number) {
+      picture_is_merged(file, lists, new_ranks, order, remaining, files, map, at, number)
+    }
   }
 }
 
@@ -117,25 +129,28 @@ proof fn picture_is_merged(
   lists: [List<u8>],
   new_ranks: [Rank],
   order: Order?,
-  joined: Joined,
+  remaining: Remaining,
   files: [Stored],
   map: NumberMap,
   at: Int,
   number: Int,
 ) {
-  require joined.has_names(files), joined.has_ids(files, map), map.has_size(joined.pictures)
-  require are_moved(new_ranks, map.ranks, order, joined.pictures),
-    are_merged_lists(lists, joined, files, order, 0, joined.tags.size)
-  require file.has_all(map.ids, new_ranks, joined.tags, lists)
+  require remaining.has_names(files),
+    remaining.has_ids(files, map),
+    map.has_size(remaining.pictures)
+  require are_moved(new_ranks, map.ranks, order, remaining.pictures),
+    are_merged_lists(lists, remaining, files, order, 0, remaining.tags.size)
+  require file.has_all(map.ids, new_ranks, remaining.tags, lists)
   require 0 <= at < files.size, 0 <= number < files[at].header.pictures
+  require remaining.joined.kept.has(offset_of(remaining.joined.keys, at) + number)
 
-  spec whole = offset_of(joined.keys, at) + number
-  claim is_same_picture(file, new_number(order, whole), files[at], number)
+  spec place = remaining.joined.kept.place(offset_of(remaining.joined.keys, at) + number)
+  claim is_same_picture(file, new_number(order, place), files[at], number)
 
-  moved = new_number(order, whole)
-  tags_are_its_own(joined, files, at, Number(number))
-  prove every tag in 0..joined.tags.size {
-    numbers_in(file.list_at(tag)).has(Number(moved)) == joined.has_tag(files, tag, Number(whole))
+  moved = new_number(order, place)
+  tags_are_its_own(remaining, files, at, Number(number))
+  prove every tag in 0..remaining.tags.size {
+    numbers_in(file.list_at(tag)).has(Number(moved)) == remaining.has_tag(files, tag, Number(place))
   }
 }
 
@@ -151,37 +166,39 @@ spec fn source_of(keys: [SegmentKey], end: Int, number: Int) -> Int {
 proof fn matches_alike(
   entries: [Entry],
   sources: [Stored],
+  kept: Kept,
   order: Order?,
   file: Stored,
-  hidden: Hidden,
+  merged: Entry,
   query: Query,
   at: Int,
   number: Number,
 ) {
-  require is_merge_of(file, sources, keys_of(entries), order),
-    hides_the_same(entries, order, hidden)
+  require is_merge_of(file, sources, keys_of(entries), kept, order), merged.header == file.header
+  require has_the_same_marks(entries, kept, order, merged)
   require 0 <= at < sources.size, number < sources[at].header.pictures
+  require kept.has(offset_of(keys_of(entries), at) + number)
 
-  spec moved = new_number(order, offset_of(keys_of(entries), at) + number)
+  spec moved = new_number(order, kept.place(offset_of(keys_of(entries), at) + number))
   claim 0 <= moved < 1 << 32
     and file.id_of(moved) == sources[at].id_of(number)
-    and is_match(file, hidden, query, Number(moved))
-      == is_match(sources[at], entries[at].hidden, query, number)
+    and is_match(merged, file, query, Number(moved))
+      == is_match(entries[at], sources[at], query, number)
 
   offsets_ascend(keys_of(entries), entries.size)
 }
 
 // The original order
 
-// The pictures that have the tag, by their joined numbers.
-spec fn joined_list(joined: Joined, files: [Stored], tag: Int) -> List<Number> {
+// The pictures that have the tag, by their numbers in the original order.
+spec fn joined_list(remaining: Remaining, files: [Stored], tag: Int) -> List<Number> {
   claim ascends(result) and result.size <= 1 << 32
-  claim every number: Number { result.has(number) == joined.has_tag(files, tag, number) }
+  claim every number: Number { result.has(number) == remaining.has_tag(files, tag, number) }
 
   all = terms.numbers_between(0, 1 << 32)
   prove every number: Number { all[number] == number }
-  terms.filter_keeps(all, number => joined.has_tag(files, tag, number))
-  all.filter(number => joined.has_tag(files, tag, number))
+  terms.filter_keeps(all, number => remaining.has_tag(files, tag, number))
+  all.filter(number => remaining.has_tag(files, tag, number))
 }
 
 // To a proof, these two are none if the code that they call doesn't return.
@@ -194,7 +211,7 @@ fn with_list(take part: Part, take numbers: List<Number>) -> Part? {
 
 // What the encoder makes of the batch's lists, up to the tag at `end`.
 spec fn original_part(
-  joined: Joined,
+  remaining: Remaining,
   files: [Stored],
   header: Header,
   tags: TagRange,
@@ -204,19 +221,21 @@ spec fn original_part(
 
   if end <= tags.first { return empty_part(header, tags) }
   with_list(
-    try original_part(joined, files, header, tags, end - 1),
-    joined_list(joined, files, end - 1),
+    try original_part(remaining, files, header, tags, end - 1),
+    joined_list(remaining, files, end - 1),
   )
 }
 
-spec fn original_lists(joined: Joined, files: [Stored], header: Header) -> List<Part> {
+spec fn original_lists(remaining: Remaining, files: [Stored], header: Header) -> List<Part> {
   opaque
 
-  claim result.size == joined.batches.size and every at, tags in joined.batches {
-    if original_part(joined, files, header, tags, tags.end) is some(part) { result[at] == part }
+  claim result.size == remaining.batches.size and every at, tags in remaining.batches {
+    if original_part(remaining, files, header, tags, tags.end) is some(part) { result[at] == part }
   }
 
-  joined.batches.map(tags => original_part(joined, files, header, tags, tags.end) else Part.at(0))
+  remaining.batches.map(
+    tags => original_part(remaining, files, header, tags, tags.end) else Part.at(0)
+  )
 }
 
 // The lists are these parts, or else their measurements.
@@ -251,12 +270,13 @@ proof fn batches_stand_for(batches: [Lists], parts: [Part], is_kept: Bool) {
 
 spec fn Lists.is_original(
   self,
-  joined: Joined,
+  remaining: Remaining,
   files: [Stored],
   header: Header,
   tags: TagRange,
   is_kept: Bool,
 ) -> Bool {
   opaque
-  original_part(joined, files, header, tags, tags.end) is some(part) and @stand_for([part], is_kept)
+  original_part(remaining, files, header, tags, tags.end) is some(part)
+    and @stand_for([part], is_kept)
 }
