@@ -47,6 +47,7 @@ type Command =
   | search(tags: List<Text>, Search)  // print the IDs of the pictures that have all these tags
   | hide(ids: Ids)                    // leave these pictures out of every search
   | unhide(ids: Ids)                  // show these pictures again
+  | delete(ids: Ids)                  // remove these pictures for good
   | merge(Merge)                      // merge segments, and renumber them if that saves space
   | stats                             // list the segments, oldest first
   | check                             // read every file, to look for damage
@@ -72,6 +73,7 @@ Merge is cli.Cli { newest as "--newest N" }
 fn run(folder: Path, command: Command) {
   claim if succeeds and command is :hide(ids) { index.set_hidden(_, ids, true) returned _ }
   claim if succeeds and command is :unhide(ids) { index.set_hidden(_, ids, false) returned _ }
+  claim if succeeds and command is :delete(ids) { index.delete(_, ids) returned _ }
 
   match command {
     :init => store.create(folder)
@@ -79,6 +81,7 @@ fn run(folder: Path, command: Command) {
     :search(tags, options) => print_search(folder, tags, options)
     :hide(ids) => index.set_hidden(store.open_to_edit(folder), ids, true)
     :unhide(ids) => index.set_hidden(store.open_to_edit(folder), ids, false)
+    :delete(ids) => index.delete(store.open_to_edit(folder), ids)
     :merge(options) => print_merge(folder, options)
     :stats => print_stats(folder)
     :check => {

@@ -153,6 +153,69 @@ test "stats lists the segments" with scenarios {
   })
 }
 
+test "a deleted picture is unknown, until its ID is added again" with scenarios {
+  with_index(() => {
+    expect output_of("hide 20") == "" and output_of("delete 20 30 020") == ""
+    for command in ["hide", "unhide", "delete"] {
+      expect run_command("art {command} 10 30 20") == failure(1, "picture 30 isn't in the index")
+    }
+
+    expect output_of("search") == "10\n40\n" and output_of("search --count cat") == "1\n"
+    expect output_of("add", "20 fox") == "added 1 picture\n"
+    expect output_of("search fox") == "20\n" and output_of("search oil") == ""
+    expect run_command("art add", input: "20") == failure(1, "picture 20 is already in the index")
+    expect run_command("art delete").exit_code == 2
+  })
+}
+
+test "stats counts an outdated entry neither as a picture nor as hidden" with scenarios {
+  with_index(() => {
+    expect output_of("hide 20 40") == "" and output_of("delete 20") == ""
+    expect output_of("stats").lines() == [
+      "1.segment: pictures 2, hidden 0, tags 3, bytes {contents("art/1.segment").size}",
+      "2.segment: pictures 1, hidden 1, tags 4, bytes {contents("art/2.segment").size}, outdated 1",
+    ]
+  })
+}
+
+test "a merge drops its own segments' outdated entries, and the tags only they had" with scenarios {
+  with_index(() => {
+    _ = output_of("delete 10 20")
+    report = output_of("merge --newest 1").lines()
+    expect report.size == 5 and report[0] == "merged 1 segment with 1 picture"
+    expect report[4] == "dropped 1 outdated entry"
+    expect output_of("stats").lines() == [
+      "1.segment: pictures 1, hidden 0, tags 3, bytes {contents("art/1.segment").size}, outdated 1",
+      "3.segment: pictures 1, hidden 0, tags 3, bytes {contents("art/3.segment").size}",
+    ]
+  })
+}
+
+test "a merge of nothing but outdated entries leaves an empty index" with scenarios {
+  with_index(() => {
+    _ = output_of("delete 10 20 30 40")
+    expect output_of("merge") == "merged 2 segments with 0 pictures\ndropped 4 outdated entries\n"
+    expect segment_files() == [] and output_of("search") == "" and output_of("stats") == ""
+    expect output_of("merge") == "there is nothing to merge\n"
+    expect output_of("add", "10 fox") == "added 1 picture\n" and segment_files() == [3]
+  })
+}
+
+test "check and merge find damage even where only outdated entries are" with scenarios {
+  deleted = each("20", "10 20 30 40")
+  with_index(() => {
+    _ = output_of("delete {deleted}")
+    intact = contents("art/2.segment")
+    for at in 0..intact.size {
+      var changed = copy intact
+      changed[at] ^= u8(1) << (at % 8)
+      scenarios.write_file("art/2.segment", changed)
+      refusal = failure(3, "art/2.segment is damaged or missing")
+      expect run_command("art check") == refusal and run_command("art merge") == refusal
+    }
+  })
+}
+
 test "check finds damage to any byte, and a search is right or says so" with scenarios {
   path = each("art/manifest", "art/2.segment")
   with_index(() => {
