@@ -174,6 +174,73 @@ pub fn delete(store: Store, ids: [Id]) {
   })
 }
 
+// Replaces the pictures' tags by those in a new segment. If any ID is unknown, it changes none.
+pub fn retag(store: Store, encoded: Encoded, sorted_ids: [Id]) {
+  // One manifest has both the old entries outdated and the new ones listed, so that no search sees
+  // both or neither.
+  claim if succeeds { Store.save.calls.size == 1 }
+  claim before Store.save(_, now) {
+    last Store.load returned was
+      and now.entries.size == was.entries.size + Int(not sorted_ids.is_empty())
+      and outdates_just(store, was.entries, now.entries, sorted_ids)
+  }
+
+  // Each picture in the saved segment is hidden exactly if it was before, and none is outdated.
+  claim before Store.save(_, now) {
+    sorted_ids.is_empty()
+      or last Store.load returned was
+        and any Store.save_segment(_, _, saved) returned file {
+          saved == encoded
+            and now.entries.last() is some(entry)
+            and entry.file == file
+            and entry.header == encoded.header
+            and hides_as_before(store, was.entries, entry, sorted_ids)
+        }
+  }
+
+  store.change((edit manifest) => {
+    if sorted_ids.is_empty() { return }
+    held = locate_all(store, manifest.entries, sorted_ids)
+    hidden_ids = hidden_among(manifest.entries, held)
+    outdate(edit manifest.entries, held)
+    var entry = Entry.new(store.save_segment(edit manifest, encoded), encoded.header)
+    mark(edit entry, locate_all(store, [entry], hidden_ids)[0], true)
+    manifest.entries.push(entry)
+  })
+}
+
+spec fn is_hidden_picture(entries: [Entry], files: [Stored], id: Id) -> Bool {
+  any at, entry in entries {
+    at < files.size and any number: Number {
+      is_named(entry, files[at], [id], number) and entry.hidden.has(number)
+    }
+  }
+}
+
+spec fn hides_as_before(store: Store, was: [Entry], entry: Entry, ids: [Id]) -> Bool {
+  (every number in 0..entry.header.pictures { not entry.outdated.has(number) })
+    and every files: List<Stored>, file: Stored {
+      not (store.holds_all(was, files) and store.holds(entry, file))
+        or every number in 0..entry.header.pictures {
+          id = file.id_of(number)
+          entry.hidden.has(number) == (ids.has(id) and is_hidden_picture(was, files, id))
+        }
+    }
+}
+
+fn hidden_among(entries: [Entry], held: [Held]) -> List<Id> {
+  require held.size == entries.size
+
+  var ids = List<Id>()
+  for at, entry in entries {
+    for (number, id) in held[at] {
+      if entry.hidden.contains(number) { ids.push(id) }
+    }
+  }
+
+  ids
+}
+
 spec fn is_outdated(was: Entry, now: Entry, held: Held) -> Bool {
   now.file == was.file
     and now.header == was.header

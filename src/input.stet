@@ -1,4 +1,5 @@
-// Reads the pictures to add. Each line has an ID and then its tags, with spaces or tabs between.
+// Reads the pictures to add or retag. Each line has an ID and then its tags, with spaces or tabs
+// between.
 //
 // The input is cut into pieces of whole lines, and the cores parse a batch of them at a time. They
 // share one dictionary, which learns the batch's new tags afterward.

@@ -10,9 +10,11 @@ import ./found
 import ./index
 import ./input
 import ./merge
+import ./number_map { Id }
 import ./postings { Work }
 import ./record_file
 import ./search { Query }
+import ./segment_file { Encoded }
 import ./segments
 import ./store
 
@@ -44,6 +46,7 @@ data Options { folder: cli.File, command: Command }
 type Command =
   | init                              // make an empty index
   | add(file: cli.FileOrDash?)        // add pictures, from lines of "ID TAG..."
+  | retag(file: cli.FileOrDash?)      // replace pictures' tags, from the same kind of lines
   | search(tags: List<Text>, Search)  // print the IDs of the pictures that have all these tags
   | hide(ids: Ids)                    // leave these pictures out of every search
   | unhide(ids: Ids)                  // show these pictures again
@@ -78,6 +81,7 @@ fn run(folder: Path, command: Command) {
   match command {
     :init => store.create(folder)
     :add(file) => add(folder, file?.path())
+    :retag(file) => retag(folder, file?.path())
     :search(tags, options) => print_search(folder, tags, options)
     :hide(ids) => index.set_hidden(store.open_to_edit(folder), ids, true)
     :unhide(ids) => index.set_hidden(store.open_to_edit(folder), ids, false)
@@ -92,9 +96,23 @@ fn run(folder: Path, command: Command) {
 }
 
 fn add(folder: Path, file: Path?) {
-  cores.use_huge_pages()
   opened = store.open_to_edit(folder)
-  (encoded, ids) = {
+  (encoded, ids) = read_pictures(opened, file)
+  index.add(opened, encoded, ids)
+  Console.print("added {ids.size.with_noun("picture", "pictures")}")
+}
+
+fn retag(folder: Path, file: Path?) {
+  opened = store.open_to_edit(folder)
+  (encoded, ids) = read_pictures(opened, file)
+  index.retag(opened, encoded, ids)
+  Console.print("retagged {ids.size.with_noun("picture", "pictures")}")
+}
+
+// Returns the pictures' segment, and their IDs in ascending order.
+fn read_pictures(opened: store.Store, file: Path?) -> (Encoded, List<Id>) {
+  cores.use_huge_pages()
+  pictures = {
     var parser = input.Parser.new(), reader = io.reader_or_stdin(file)
     while reader.next() is some(bytes) { parser.add(bytes) }
     parser.finish()
@@ -103,8 +121,7 @@ fn add(folder: Path, file: Path?) {
     fail problem
   }
 
-  index.add(opened, encoded, ids)
-  Console.print("added {ids.size.with_noun("picture", "pictures")}")
+  pictures
 }
 
 fn print_search(folder: Path, tags: List<Text>, options: Search) {

@@ -201,6 +201,61 @@ test "a merge of nothing but outdated entries leaves an empty index" with scenar
   })
 }
 
+test "pictures are retagged and deleted, and a merge drops what they left" with scenarios {
+  scenarios.run(main, autostart: false, files: [("edits.txt", "30 ink\r\n\n010 dog dog\n")], () => {
+    expect output_of("init") == ""
+    expect output_of("add", "10 cat ink\n20 dog ink\n30 cat oil\n40 fox ink\n")
+      == "added 4 pictures\n"
+    expect output_of("hide 30") == ""
+    expect output_of("retag edits.txt") == "retagged 2 pictures\n"
+    expect output_of("delete 20 20") == ""
+    expect run_command("art retag", input: "40 cat\n20 dog\n")
+      == failure(1, "picture 20 isn't in the index")
+    expect output_of("search ink") == "40\n"
+    expect output_of("merge").lines() == [
+      "merged 2 segments with 3 pictures",
+      "original order: 161 bytes (posting lists 12, number map 12)",
+      "new order: 144 bytes (posting lists 13, number map 6)",
+      "kept the new order, saving 17 bytes",
+      "dropped 3 outdated entries",
+    ]
+
+    expect output_of("unhide 30") == "" and output_of("search ink") == "30\n40\n"
+  })
+}
+
+test "a retag replaces all of a picture's tags, and leaves it hidden or visible" with scenarios {
+  with_index(() => {
+    (_, before) = (output_of("hide 40 10"), all_files()[1..].list())
+    expect output_of("retag -", "40 fox\n20 cat oil\n30") == "retagged 3 pictures\n"
+    expect all_files()[1..3] == before and segment_files() == [1, 2, 3]
+    expect output_of("search") == "20\n30\n" and output_of("search cat") == "20\n"
+    expect output_of("retag", "40 owl") == "retagged 1 picture\n"
+    expect output_of("search --count") == "2\n" and output_of("unhide 40") == ""
+    expect output_of("search owl") == "40\n" and output_of("search --count fox") == "0\n"
+    expect output_of("search --without cat --without owl") == "30\n"
+    expect run_command("art add", input: "40") == failure(1, "picture 40 is already in the index")
+  })
+}
+
+test "a retag that's refused, or has no pictures, changes nothing" with scenarios {
+  with_index(() => {
+    before = all_files()
+    for (lines, message) in [
+      ("10 fox\nfox", "line 2 doesn't start with an ID"),
+      ("10 fox\r20 fox", "line 1 has a carriage return inside it"),
+      ("5 fox\n10 fox\n010 owl", "picture 10 is in the input twice"),
+      ("10 fox\n50 fox\n25 fox", "picture 25 isn't in the index"),
+    ] {
+      expect run_command("art retag", input: lines) == failure(1, message)
+    }
+
+    expect run_command("art retag", input: [0xff]) == failure(1, "line 1 isn't UTF-8")
+    expect run_command("art retag lost") == failure(2, "lost: no such file or folder")
+    expect output_of("retag", "\n") == "retagged 0 pictures\n" and all_files() == before
+  })
+}
+
 test "check and merge find damage even where only outdated entries are" with scenarios {
   deleted = each("20", "10 20 30 40")
   with_index(() => {

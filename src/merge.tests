@@ -31,6 +31,12 @@ fn add(store: Store, segment: Segment) {
   index.add(store, segment_file.encode(segment), segment.ids.sorted())
 }
 
+fn retag(store: Store, sorted_ids: [Id], tag: Str) {
+  var segment = Segment.new()
+  for id in sorted_ids { segment.add(id, [tag]) }
+  index.retag(store, segment_file.encode(segment), sorted_ids)
+}
+
 pub fn index_of(segments: [Segment], name: Str = "art") -> Store {
   stores.create("./{name}")
   store = stores.open_to_edit("./{name}")
@@ -196,6 +202,24 @@ test "what's deleted and added again during a merge stays so, until the next one
   expect prepared.choice.outcome.is_renumbered and ids_found(store) == expected
   expect run(store, none)?.dropped == 4 and ids_found(store) == expected
   expect ids_found(store, ["theme1_0"]) == expected.filter(id => id % 2 == 1)
+}
+
+test "a merge that's running doesn't bring back a retagged picture's old tags" {
+  store = index_of([themed(id_range(0, 400))])
+  index.set_hidden(store, [3], true)
+  retag(store, [1, 2], "cat")
+
+  prepared = prepare(store, none) else panic("there are segments")
+  retag(store, [2, 3, 5], "dog")
+  commit(store, prepared)
+
+  expect prepared.choice.outcome.is_renumbered
+  for _ in 0..2 {
+    expect ids_found(store, ["cat"]) == [1] and ids_found(store, ["dog"]) == [2, 5]
+    expect ids_found(store, ["theme1_0"]) == id_range(7, 400).filter(id => id % 2 == 1)
+    expect ids_found(store) == id_range(0, 400).filter(id => id != 3)
+    _ = run(store, none)
+  }
 }
 
 test "a merge in which no picture remains removes its segments, and writes none" {
