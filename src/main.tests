@@ -20,12 +20,17 @@ fn segment_files() -> List<Int> {
 
 // Runs a scene on an index of two segments.
 fn with_index(scene: fn()) {
-  scenarios.run(main, autostart: false, files: [("more", "50 cat oil\n")], () => {
-    expect output_of("init") == ""
-    expect output_of("add", "30 cat ink\n10 dog ink\n") == "added 2 pictures\n"
-    expect output_of("add -", "20 cat oil\n40 cat dog ink\n") == "added 2 pictures\n"
-    scene()
-  })
+  scenarios.run(
+    main,
+    autostart: false,
+    files: [("more", "50 cat oil\n"), ("edits", "40 theme1_0\n10 theme1_0 dog\n")],
+    () => {
+      expect output_of("init") == ""
+      expect output_of("add", "30 cat ink\n10 dog ink\n") == "added 2 pictures\n"
+      expect output_of("add -", "20 cat oil\n40 cat dog ink\n") == "added 2 pictures\n"
+      scene()
+    },
+  )
 }
 
 test "a search prints sorted IDs from every segment" with scenarios {
@@ -290,7 +295,7 @@ test "check finds damage to any byte, and a search is right or says so" with sce
 }
 
 test "a missing segment is reported" with scenarios {
-  command = each("search cat", "hide 10", "merge", "stats", "check")
+  command = each("search cat", "hide 10", "retag edits", "delete 20", "merge", "stats", "check")
   with_index(() => {
     scenarios.remove_file("art/1.segment")
     expect run_command("art {command}") == failure(3, "art/1.segment is damaged or missing")
@@ -306,7 +311,17 @@ test "init never replaces an index, even one that has lost its manifest" with sc
 }
 
 test "a lost manifest is damage, but a folder with no segments has no index" with scenarios {
-  command = each("search", "add more", "hide 10", "unhide 10", "merge", "stats", "check")
+  command = each(
+    "search",
+    "add more",
+    "retag edits",
+    "hide 10",
+    "unhide 10",
+    "delete 10",
+    "merge",
+    "stats",
+    "check",
+  )
   with_index(() => {
     scenarios.remove_file("art/manifest")
     expect run_command("art {command}") == failure(3, "art/manifest is damaged or missing")
@@ -316,7 +331,7 @@ test "a lost manifest is damage, but a folder with no segments has no index" wit
 }
 
 test "a manifest from before a merge doesn't cost the merged segment" with scenarios {
-  command = each("add", "add more")
+  command = each("add", "add more", "retag edits", "delete 10")
   with_index(() => {
     earlier = contents("art/manifest")
     _ = output_of("merge")
@@ -337,7 +352,18 @@ fn older_than(file: Str) -> CommandResult {
 }
 
 test "an old manifest is reported, and doesn't cost the newer segments" with scenarios {
-  command = each("search", "add", "add more", "hide 10", "unhide 10", "merge", "stats", "check")
+  command = each(
+    "search",
+    "add",
+    "add more",
+    "retag edits",
+    "hide 10",
+    "unhide 10",
+    "delete 10",
+    "merge",
+    "stats",
+    "check",
+  )
   with_index(() => {
     earlier = contents("art/manifest")
     for id in 1..=3 { _ = output_of("add", "{id} fox") }
@@ -346,10 +372,23 @@ test "an old manifest is reported, and doesn't cost the newer segments" with sce
     before = all_files()
     expect run_command("art {command}") == older_than("5") and all_files() == before
     expect run_command("art add", input: "no ID") == older_than("5")
+    expect run_command("art retag", input: "no ID") == older_than("5")
     expect run_command("art init") == failure(1, "art already has an index")
 
     scenarios.write_file("art/manifest", latest)
     expect output_of("hide 2") == "" and output_of("search fox") == "1\n3\n"
+  })
+}
+
+test "a manifest that lacks only deletes and one retag passes for a current one" with scenarios {
+  with_index(() => {
+    earlier = contents("art/manifest")
+    for command in ["delete 20", "retag edits", "delete 30"] { _ = output_of(command) }
+    scenarios.write_file("art/manifest", earlier)
+    expect output_of("check") == "no damage found\n" and output_of("search cat") == "20\n30\n40\n"
+    for _ in 0..2 { _ = output_of("retag edits") }
+    scenarios.write_file("art/manifest", earlier)
+    expect run_command("art search cat") == older_than("4")
   })
 }
 
@@ -390,11 +429,33 @@ test "a reader that several changes overtake finds no damage" with scenarios {
   })
 }
 
+test "a search sees all of a retag or none, whenever that and a merge overtake it" with scenarios {
+  (command, operation) = (each("search", "search cat", "search --count cat"), each(1..=60))
+  with_index(() => {
+    _ = output_of("delete 20")
+    (result, changes) = sim.pause_at_file_operation(
+      operation,
+      1m,
+      () => output_of(command),
+      _ => [output_of("retag", "10 cat\n30 dog\n40 dog"), output_of("merge")],
+    )
+
+    if operation == 60 { expect changes is none }  // So no operation was left out.
+    match command {
+      "search" => expect result == "10\n30\n40\n"
+      "search cat" => expect result is "30\n40\n" | "10\n"
+      else => expect result is "2\n" | "1\n"
+    }
+  })
+}
+
 table Change  | arguments: Str {
   add_nothing | "art add"
   add         | "art add more"
   hide_old    | "art hide 10"
   unhide_new  | "art unhide 60"
+  retag       | "art retag edits"
+  delete      | "art delete 20"
   merge       | "art merge"
   merge_one   | "art merge --newest 1"
   merge_two   | "art merge --newest 2"
@@ -499,6 +560,8 @@ test "with any byte of a renumbered segment damaged, a command is right or says 
     "search --count theme1_0 theme1_1 --without cat",
     "hide 20 101",
     "unhide 40",
+    "retag edits",
+    "delete 20 101",
     "add more",
     "add taken",
     "stats",
@@ -539,6 +602,15 @@ test "whatever fails, a change is made whole or not at all" with scenarios {
   with_index_worth_renumbering(() => check_all_or_nothing("art {command}", reads: searches))
 }
 
+test "whatever fails, a retag, a delete or a merge that drops is whole or not made" with scenarios {
+  set_time_limit(120s)
+  command = each("retag edits", "delete 20 101 103", "merge", "merge --newest 1")
+  with_index_worth_renumbering(() => {
+    expect output_of("add more") == "added 1 picture\n" and output_of("delete 30 50 105") == ""
+    check_all_or_nothing("art {command}", reads: searches + ["art stats"])
+  })
+}
+
 test "an init that's interrupted can be run again" with scenarios {
   with_index(() => check_all_or_nothing("new init", reads: ["new check"]))
 }
@@ -561,7 +633,28 @@ test "two commands at once act as if one ran after the other" with scenarios {
   )
 }
 
-type Step = add(count: u8) | hide(u16) | unhide(u16) | merge | merge_newest
+test "a retag or a delete and another command act as if one ran after the other" with scenarios {
+  set_time_limit(120s)
+  changes: List<Text> = ["art retag edits", "art delete 10 20 101"]
+  first = each(changes)
+  second =
+    each(changes + ["art add again", "art unhide 40", "art hide 10", "art merge", "art search"])
+  with_index_worth_renumbering(() => {
+    scenarios.write_file("again", "20 theme1_0\n")
+    _ = output_of("delete 30")
+    check_concurrent(first, second, reads: searches)
+  })
+}
+
+type Step =
+  | add(count: u8)
+  | add_again
+  | retag(u16, count: u8)
+  | delete(u16, count: u8)
+  | hide(u16)
+  | unhide(u16)
+  | merge
+  | merge_newest
 
 data Picture { id: Int, tags: List<Text>, is_hidden: Bool = false }
 
@@ -580,23 +673,48 @@ fn expect_search(pictures: [Picture], wanted: [Text], unwanted: Str) {
   expect output_of("search {wanted.join(" ")} --without {unwanted}") == expected
 }
 
+fn lines_of(pictures: [Picture]) -> Text {
+  pictures.map(picture => "{picture.id} {picture.tags.join(" ")}").join("\n")
+}
+
 test "any commands agree with a plain list of pictures" (steps: List<Step>) with scenarios {
   set_time_limit(120s)
   scenarios.run(main, autostart: false, () => {
     _ = output_of("init")
-    var pictures = List<Picture>()
+    var pictures = List<Picture>(), deleted = List<Picture>(), made = 0
     for step in [Step.add(90)] + steps.first_items(8).list() + [Step.merge] {
       match step {
         :add(count) => {
-          added = List.filled_by(count % 100, at => nth_picture(pictures.size + at))
-          _ = output_of("add", added.map(new => "{new.id} {new.tags.join(" ")}").join("\n"))
+          added = List.filled_by(count % 100, at => nth_picture(made + at))
+          _ = output_of("add", lines_of(added))
+          made += added.size
           pictures.append(added)
         }
-        :hide(choice) | :unhide(choice) => {
+        :add_again => {
+          added =
+            deleted.take().map(gone => Picture { id: gone.id, tags: nth_picture(gone.id).tags })
+          _ = output_of("add", lines_of(added))
+          pictures.append(added)
+        }
+        :retag(choice, count) => {
+          start = choice % (pictures.size + 1)
+          edit chosen = pictures[start..min(start + count, pictures.size)]
+          for at, edit picture in chosen { picture.tags = nth_picture(choice + at).tags }
+          _ = output_of("retag", lines_of(chosen))
+        }
+        :delete(choice, count) if not pictures.is_empty() => {
+          start = choice % pictures.size
+          chosen = copy pictures[start..].first_items(1 + count)
+          _ = output_of("delete {chosen.map(picture => "{picture.id}").join(" ")}")
+          pictures.remove_range(start, start + chosen.size)
+          deleted.append(chosen)
+        }
+        :hide(choice) | :unhide(choice) if not pictures.is_empty() => {
           edit picture = pictures[choice % pictures.size]
           picture.is_hidden = step is :hide(_)
           _ = output_of("{if picture.is_hidden { "hide" } else { "unhide" }} {picture.id}")
         }
+        :delete(_, _) | :hide(_) | :unhide(_) => {}
         :merge => _ = output_of("merge")
         :merge_newest => _ = output_of("merge --newest 2")
       }
@@ -604,6 +722,16 @@ test "any commands agree with a plain list of pictures" (steps: List<Step>) with
       expect_search(pictures, [], "nothing")
       expect_search(pictures, ["theme1_0", "style0"], "subject3")
     }
+
+    // The last merge has left just these pictures, and their tags.
+    (hidden, tags) = (
+      pictures.count(picture => picture.is_hidden),
+      Set.of(pictures.flat_map(picture => picture.tags)),
+    )
+    stats = output_of("stats")
+    expect stats.lines().size == min(pictures.size, 1) and not stats.contains("outdated")
+    expect pictures.is_empty()
+      or stats.contains("pictures {pictures.size}, hidden {hidden}, tags {tags.size},")
   })
 }
 
@@ -630,6 +758,22 @@ test "an index from an earlier version can be searched, changed and merged" with
       expect run_command("art add", input: "2498 cat")
         == failure(1, "picture 2498 is already in the index")
       expect run_command("art hide 103") == failure(1, "picture 103 isn't in the index")
+    }
+  })
+}
+
+test "an earlier version's pictures can be retagged and deleted" with scenarios {
+  files = each(version1, version2)
+  scenarios.run(main, autostart: false, () => {
+    _ = output_of("init")
+    for (name, saved) in files { scenarios.write_file("art/{name}", saved) }
+    expect output_of("retag", "100 fox\n114 fox\n501 fox") == "retagged 3 pictures\n"
+    expect output_of("delete 31 128 102") == ""
+    by7 = List.filled_by(169, n => "{142 + 14 * n}\n").join("")
+    for command in ["check", "merge", "check"] {
+      _ = output_of(command)
+      expect output_of("search fox") == "100\n501\n" and output_of("search by7") == by7
+      expect output_of("search --count") == "1198\n"
     }
   })
 }
