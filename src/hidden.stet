@@ -137,8 +137,8 @@ pub fn Hidden.set(edit self, numbers: [Number], is_hidden: Bool) {
 
   if numbers.is_empty() { return }
   if @form is :listed(_) and is_few(@count() + numbers.size, @size) {
-    others = without(@numbers(), numbers)
-    self = listing(if is_hidden { together(others, numbers) } else { others }, @size)
+    all = if is_hidden { together(@numbers(), numbers) } else { without(@numbers(), numbers) }
+    self = listing(all, @size)
   } else {
     var marks = @marks()
     marks.set_all(numbers, is_hidden)
@@ -146,14 +146,20 @@ pub fn Hidden.set(edit self, numbers: [Number], is_hidden: Bool) {
   }
 }
 
+// It's for a search, and isn't saved, so it takes whichever form is quicker to make.
 pub fn Hidden.union(self, other: Hidden) -> Hidden {
   require other.size == @size
   claim result.size == @size
   claim every number in 0..@size { result.has(number) == (@has(number) or other.has(number)) }
 
-  var both = copy self
-  both.set(other.numbers(), true)
-  both
+  if other.is_empty() { return self }
+  if @form is :listed(_) and other.form is :listed(_) {
+    return listing(together(@numbers(), other.numbers()), @size)
+  }
+
+  var marks = @marks()
+  marks.add_all(other.marks())
+  Hidden.marked(marks)
 }
 
 fn without(take numbers: List<Number>, others: [Number]) -> List<Number> {
@@ -168,15 +174,23 @@ fn without(take numbers: List<Number>, others: [Number]) -> List<Number> {
 }
 
 fn together(numbers: [Number], others: [Number]) -> List<Number> {
-  proved require ascends(numbers),
-    ascends(others),
-    every number in numbers { not others.has(number) }
+  proved require ascends(numbers), ascends(others)
   claim ascends(result)
   claim every number: Number {
     result.has(number) == (numbers.has(number) or others.has(number))
   }
 
-  (numbers + others).sorted()
+  var all = List<Number>(), at = 0, other_at = 0
+  all.reserve_exact(numbers.size + others.size)
+  while at < numbers.size and other_at < others.size {
+    (number, other) = (numbers[at], others[other_at])
+    all.push(min(number, other))
+    (at, other_at) = (at + Int(number <= other), other_at + Int(other <= number))
+  }
+
+  all.extend(numbers[at..])
+  all.extend(others[other_at..])
+  all
 }
 
 // Moves the visible ones of the ascending numbers to the front, and returns how many there are.

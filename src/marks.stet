@@ -45,6 +45,16 @@ pub fn Marks.set_all(edit self, numbers: [Number], is_marked: Bool) {
   for number in numbers { @set(number, is_marked) }
 }
 
+pub fn Marks.add_all(edit self, other: Marks) {
+  require other.size == @size
+  claim @size == old @size
+  claim every number in 0..@size {
+    @has(number) == ((old self).has(number) or other.has(number))
+  }
+
+  for at, edit byte in @bits { byte |= other.bits[at] }
+}
+
 pub fn Marks.has_all(self, other: Marks) -> Bool {
   claim result == every number in 0..other.size { @has(number) or not other.has(number) }
 
