@@ -113,6 +113,24 @@ pub simd fn Kept.close_up(self, edit numbers: [Number]) -> Size {
   size
 }
 
+// Each kept number's item moves to its place.
+pub fn Kept.items_of<T: Plain>(self, take items: List<T>) -> List<T> {
+  require items.size == @dropped.size
+  claim result.size == @count
+  claim every number, item in items {
+    if @has(number) { identical(result[@place(number)], item) }
+  }
+
+  var place = 0
+  for number in 0..items.size {
+    items[place] = items[number]
+    place += Int(not @dropped.has(number))
+  }
+
+  items.truncate(place)
+  items
+}
+
 // Each kept number's mark moves to its place.
 pub fn Kept.marks_of(self, marks: Marks) -> Marks {
   require marks.size == @dropped.size

@@ -10,6 +10,7 @@ test "it agrees with a plain list of the kept numbers" (choices: List<u8>, other
   plain = all.filter(number => choices.has(u8(number)) == is_inverted)
   kept = Kept.without(marks_at(size, all.filter(number => not plain.has(number))))
   expect kept.count == plain.size and kept.dropped_count() == size - plain.size
+  expect kept.items_of(all) == plain
   for place in 0..=plain.size {
     expect kept.start_of(place) == if place == 0 { 0 } else { Int(plain[place - 1]) + 1 }
   }

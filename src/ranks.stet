@@ -56,6 +56,23 @@ pub fn NumberMap.of(take ids: List<Id>) -> NumberMap {
   NumberMap { ids, ranks: inverse(order) }
 }
 
+// Takes a map whose IDs may not ascend, and returns one that gives each number the same ID.
+pub fn NumberMap.sorted(take self) -> NumberMap {
+  proved require @has_size(@ids.size), @ids.size <= 1 << 32
+  claim result.has_size(@ids.size)
+  claim every number in 0..@ids.size {
+    every id: Id { not @gives(number, id) or result.gives(number, id) }
+  }
+
+  var sorted = NumberMap.of(take @ids), old_ranks = take @ranks
+  if old_ranks.is_empty() { return sorted }
+  if not sorted.ranks.is_empty() {
+    old_ranks.parallel_each((_, edit rank) => { rank = sorted.ranks[rank] })
+  }
+
+  NumberMap { ids: take sorted.ids, ranks: old_ranks }
+}
+
 inline fn sort_key(id: Id) -> Int { Int.wrap(id ^ (u64(1) << 63)) }
 
 pub fn NumberMap.id_of(self, number: Size) -> Id {

@@ -3,7 +3,9 @@
 
 import cores
 import ./joined { Batch, Joined, TagRange, are_by_tag, cover, is_listed }
+import ./kept { Kept }
 import ./manifest { offset_of }
+import ./marks { Marks }
 import ./number_map { Id }
 import ./postings { Number, StoredList }
 import ./ranks { NumberMap }
@@ -116,18 +118,28 @@ pub fn Remaining.read_map(self, store: Store) -> NumberMap {
   }
 
   if @joined.kept.dropped_count() == 0 { return @joined.read_map(store) }
-  NumberMap.of(@ids_in(@joined.read_unsorted_map(store)))
+  without_dropped(@joined.read_unsorted_map(store), @joined.kept).sorted()
 }
 
-// It takes the map, so that its memory is free before the IDs are sorted.
-fn Remaining.ids_in(self, take map: NumberMap) -> List<Id> {
-  var ids = List<Id>()
-  ids.reserve_exact(@pictures)
-  for number in 0..@joined.pictures {
-    if @joined.kept.look_up(Number(number)).0 { ids.push(map.id_of(number)) }
+// The IDs stay in the order that they're stored in, which is much quicker to sort than that of the
+// numbers.
+fn without_dropped(take map: NumberMap, kept: Kept) -> NumberMap {
+  if map.ranks.is_empty() {
+    return NumberMap { ids: kept.items_of(take map.ids), ranks: [] }
   }
 
-  ids
+  var dropped = Marks.new(map.ids.size)
+  for number in kept.dropped.numbers() { dropped.set(map.ranks[number], true) }
+  kept_ranks = Kept.without(dropped)
+  var ranks = kept.items_of(take map.ranks)
+  for edit rank in ranks {
+    (is_kept, place) = kept_ranks.look_up(rank)
+    if not is_kept { panic("no two numbers have the same rank") }
+    rank = place
+  }
+
+  if kept_ranks.count != kept.count { panic("no two numbers have the same rank") }
+  NumberMap { ids: kept_ranks.items_of(take map.ids), ranks }
 }
 
 // Whether the remaining picture with this number has the remaining tag at this place.
