@@ -1,6 +1,8 @@
 #!/usr/bin/env python3
 """Merges a large index with the built program, $PROGRAM, while hiding pictures and searching.
 
+Then it retags and deletes some, before a second merge and during it.
+
 The results are compared with Python's sets. The argument is the number of pictures.
 """
 import fcntl
@@ -28,7 +30,7 @@ QUERIES = [  # the wanted tags, and the unwanted
 ]
 
 tagged = {tag: set() for wanted, unwanted in QUERIES for tag in wanted + unwanted}
-hidden = set()
+hidden, deleted = set(), set()
 
 
 def run(*args, input=None):
@@ -38,7 +40,7 @@ def run(*args, input=None):
 def expect_search(wanted, unwanted):
     """Returns how many blocks the search unpacked."""
     matches = set.intersection(*[tagged[tag] for tag in wanted] or [set(range(1, COUNT + 1))])
-    expected = sorted(matches.difference(hidden, *(tagged[tag] for tag in unwanted)))
+    expected = sorted(matches.difference(hidden, deleted, *(tagged[tag] for tag in unwanted)))
     query = [*wanted, *(f"--without={tag}" for tag in unwanted)]
     result = run("search", "--explain", *query)
     assert expected and list(map(int, result.stdout.split())) == expected, (wanted, unwanted)
@@ -50,7 +52,7 @@ def expect_search(wanted, unwanted):
 
 
 def expect_searches():
-    assert int(run("search", "--count").stdout) == COUNT - len(hidden)
+    assert int(run("search", "--count").stdout) == COUNT - len(hidden | deleted)
     unpacked = [expect_search(*query) for query in QUERIES]
     return sum(unpacked[:-1])  # The last query can't skip anything.
 
@@ -132,3 +134,52 @@ assert size_in_one_segment("pictures") == original, "the original order's size i
 assert f"kept the new order, saving {original - reordered} bytes" in report
 assert reordered < 0.9 * original, "renumbering saves at least a tenth"
 assert unpacked_after < unpacked_before, "renumbering lets searches skip more"
+
+
+# One picture in a hundred is retagged, and another one is deleted.
+late = {}  # the line of each retagged picture
+
+
+def retag(ids, tags):
+    late.update((picture, f"{picture} {' '.join(tags)}\n") for picture in ids)
+    run("retag", input="".join(late[picture] for picture in ids))
+    for tag, having in tagged.items():
+        (having.update if tag in tags else having.difference_update)(ids)
+
+
+def delete(ids):
+    run("delete", *map(str, ids))
+    deleted.update(ids)
+
+
+retag(sorted({*range(7, COUNT, 100), *hidden}), ["ink", "artist7", "retagged"])
+delete(sorted(set(range(50, COUNT, 100)) - hidden))
+expect_searches()
+dropped, remaining = len(late) + len(deleted), COUNT - len(deleted)
+
+with start_paused_merge() as merge:
+    try:
+        retag(range(1, COUNT, 1000), ["cat", "watercolor", "chibi"])
+        retag([7, min(hidden)], ["fandom3", "dragon"])
+        delete([107])
+        run("add", input="50\n107\n")
+        deleted -= {50, 107}
+        hidden -= {50, 107}
+        for having in tagged.values():
+            having -= {50, 107}
+        expect_searches()
+    finally:
+        merge.send_signal(signal.SIGCONT)
+    report = merge.stdout.read()
+
+print(report, end="")
+assert merge.returncode == 0, "pictures can be retagged and deleted while a merge runs"
+assert report.startswith(f"merged 2 segments with {remaining:,} pictures\n")
+assert report.endswith(f"dropped {dropped:,} outdated entries\n")
+expect_searches()
+
+assert run("merge").stdout.endswith(f"dropped {len(range(1, COUNT, 1000)) + 3:,} outdated entries\n")
+run("unhide", *map(str, hidden))
+hidden.clear()
+expect_searches()
+run("check")
