@@ -169,9 +169,7 @@ pub fn delete(store: Store, ids: [Id]) {
       and outdates_just(store, was.entries, now.entries, ids)
   }
 
-  store.change((edit manifest) => {
-    outdate(edit manifest.entries, locate_all(store, manifest.entries, ids))
-  })
+  store.change((edit manifest) => { _ = outdate_all(store, edit manifest.entries, ids) })
 }
 
 // Replaces the pictures' tags by those in a new segment. If any ID is unknown, it changes none.
@@ -200,12 +198,9 @@ pub fn retag(store: Store, encoded: Encoded, sorted_ids: [Id]) {
 
   store.change((edit manifest) => {
     if sorted_ids.is_empty() { return }
-    held = locate_all(store, manifest.entries, sorted_ids)
-    hidden_ids = hidden_among(manifest.entries, held)
-    outdate(edit manifest.entries, held)
-    var entry = Entry.new(store.save_segment(edit manifest, encoded), encoded.header)
-    mark(edit entry, locate_all(store, [entry], hidden_ids)[0], true)
-    manifest.entries.push(entry)
+    hidden_ids = outdate_all(store, edit manifest.entries, sorted_ids)
+    file = store.save_segment(edit manifest, encoded)
+    manifest.entries.push(with_hidden(store, Entry.new(file, encoded.header), hidden_ids))
   })
 }
 
@@ -228,14 +223,65 @@ spec fn hides_as_before(store: Store, was: [Entry], entry: Entry, ids: [Id]) -> 
     }
 }
 
-fn hidden_among(entries: [Entry], held: [Held]) -> List<Id> {
-  require held.size == entries.size
+fn with_hidden(store: Store, take entry: Entry, ids: [Id]) -> Entry {
+  claim if succeeds {
+    result.file == entry.file
+      and result.header == entry.header
+      and result.outdated == entry.outdated
+  }
+
+  claim every file: Stored {
+    if succeeds and store.holds(entry, file) { marks_just(entry, result, file, ids, true) }
+  }
+
+  held = locate_all(store, [entry], ids)
+  mark(edit entry, held[0], true)
+  entry
+}
+
+// Returns those of the pictures that were hidden. It fails if any ID is unknown.
+fn outdate_all(store: Store, edit entries: [Entry], ids: [Id]) -> List<Id> {
+  claim if succeeds { outdates_just(store, old entries, entries, ids) }
+  claim every files: List<Stored> {
+    if succeeds and store.holds_all(old entries, files) {
+      every id: Id {
+        result.has(id) == (ids.has(id) and is_hidden_picture(old entries, files, id))
+      }
+    }
+  }
+
+  held = locate_all(store, entries, ids)
+  var hidden_ids = List<Id>()
+  for at, entry in entries {
+    invariant every id: Id {
+      hidden_ids.has(id) == is_hidden_among(entries[..at], held, id)
+    }
+
+    hidden_ids.append(hidden_in(entry, held[at]))
+  }
+
+  prove every files: List<Stored> {
+    if store.holds_all(entries, files) {
+      every id: Id {
+        hidden_ids.has(id) == (ids.has(id) and is_hidden_picture(entries, files, id))
+      }
+    }
+  } by {
+    hidden_ones_are_held(entries, files, ids, held, hidden_ids)
+  }
+
+  outdate(edit entries, held)
+  hidden_ids
+}
+
+fn hidden_in(entry: Entry, held: Held) -> List<Id> {
+  claim every id: Id {
+    result.has(id) == any picture in held { picture.1 == id and entry.hidden.has(picture.0) }
+  }
 
   var ids = List<Id>()
-  for at, entry in entries {
-    for (number, id) in held[at] {
-      if entry.hidden.contains(number) { ids.push(id) }
-    }
+  for (number, id) in held {
+    if entry.hidden.contains(number) { ids.push(id) }
   }
 
   ids
@@ -256,6 +302,9 @@ fn outdate(edit entries: [Entry], held: [Held]) {
   claim every at, entry in entries { is_outdated((old entries)[at], entry, held[at]) }
 
   for at, edit entry in entries {
+    invariant entries[at..] == (old entries)[at..]
+    invariant every done in 0..at { is_outdated((old entries)[done], entries[done], held[done]) }
+
     // allow(slow-guard): it only goes through the pictures that were named.
     entry.outdated.set(held[at].map(((number, _)) => number), true)
   }

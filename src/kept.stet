@@ -3,6 +3,8 @@
 // Every number of every list is looked up here, so it's small enough to stay in the cache: a bit
 // for each number, and a count for every 64.
 
+part proofs/kept
+
 import ./marks { Marks }
 import ./postings { Number }
 
@@ -61,11 +63,16 @@ pub fn Kept.without(take dropped: Marks) -> Kept {
 
   var groups = List<Group>(), gone = 0
   for at in 0..dropped.size.ceil_div(64) {
+    invariant groups.size == at and 64 * at - gone == kept_below(dropped, 64 * at)
+    invariant every done, group in groups { is_group(group, dropped, done) }
+
     word = dropped.word(at)
     groups.push(Group { dropped: word, before: Number(64 * at - gone) })
+    proof group_has_places(groups[at], dropped, at, 64)
     gone += word.count_ones()
   }
 
+  proof none_dropped_past_the_end(dropped, 64 * groups.size)
   Kept { count: dropped.size - gone, dropped, groups }
 }
 
@@ -77,6 +84,7 @@ pub inline fn Kept.look_up(self, number: Number) -> (Bool, Number) {
   claim result.0 == @has(number) and result.1 == @place(number)
 
   (group, bit) = (@groups[number / 64], number % 64)
+  proof group_has_places(group, @dropped, number / 64, bit)
   gone = (group.dropped & ((u64(1) << bit) - 1)).count_ones()
   ((group.dropped >> bit) & 1 == 0, Number(Int(group.before) + bit - gone))
 }
@@ -92,19 +100,26 @@ pub fn Kept.start_of(self, place: Size) -> Size {
   low
 }
 
+pub spec fn Kept.are_places_of(self, places: [Number], numbers: [Number]) -> Bool {
+  every place: Number {
+    places.has(place) == any number in numbers { @has(number) and @place(number) == place }
+  }
+}
+
 // Moves the places of the kept numbers to the front, and returns how many there are.
 pub simd fn Kept.close_up(self, edit numbers: [Number]) -> Size {
   claim result <= numbers.size
   claim if every number in old numbers { number < @dropped.size } {
-    every place: Number {
-      numbers[..result].has(place)
-        == any number in old numbers { @has(number) and @place(number) == place }
-    }
+    @are_places_of(numbers[..result], old numbers)
   }
 
+  proof if @count == @dropped.size { nothing_moves(self) }
   if @dropped_count() == 0 { return numbers.size }
   var size = 0
   for at in 0..numbers.size {
+    invariant size <= at and numbers[at..] == (old numbers)[at..]
+    invariant @are_places_of(numbers[..size], (old numbers)[..at])
+
     (is_kept, place) = @look_up(numbers[at])
     numbers[size] = place
     size += Int(is_kept)
@@ -118,11 +133,19 @@ pub fn Kept.items_of<T: Plain>(self, take items: List<T>) -> List<T> {
   require items.size == @dropped.size
   claim result.size == @count
   claim every number, item in items {
-    if @has(number) { identical(result[@place(number)], item) }
+    if @has(number) {
+      @place(number) < result.size and identical(result[@place(number)], item)
+    }
   }
 
   var place = 0
   for number in 0..items.size {
+    invariant place == @place(number) and items.size == @dropped.size
+    invariant every later in number..items.size { identical(items[later], (old items)[later]) }
+    invariant every done in 0..number {
+      not @has(done) or (@place(done) < place and identical(items[@place(done)], (old items)[done]))
+    }
+
     items[place] = items[number]
     place += Int(not @dropped.has(number))
   }
@@ -139,6 +162,7 @@ pub fn Kept.marks_of(self, marks: Marks) -> Marks {
     if @has(number) { result.has(@place(number)) == marks.has(number) }
   }
 
+  proof places_differ(self)
   var numbers = marks.numbers(), moved = Marks.new(@count)
   numbers.truncate(@close_up(edit numbers))
   moved.set_all(numbers, true)

@@ -56,6 +56,7 @@ pub fn Marks.add_all(edit self, other: Marks) {
 }
 
 pub fn Marks.has_all(self, other: Marks) -> Bool {
+  require other.size == @size
   claim result == every number in 0..other.size { @has(number) or not other.has(number) }
 
   other.numbers().all(number => @has(number))
@@ -81,7 +82,7 @@ pub fn Marks.renumbered(self, order: Order) -> Marks {
   claim every number in 0..@size { result.has(number) == @has(order.old_numbers[number]) }
 
   var moved = Marks.new(@size)
-  for old_number in @numbers() { moved.set(order.new_numbers[old_number], true) }
+  for number, old_number in order.old_numbers { moved.set(number, @has(old_number)) }
   moved
 }
 

@@ -16,7 +16,7 @@ import ./found
 import ./hidden { Hidden }
 import ./index { is_match, is_result }
 import ./joined { Joined, TagRange }
-import ./kept { Kept }
+import ./kept { Kept, places_differ }
 import ./manifest {
   Entry, Manifest, Mark, SegmentKey, joined_marks, keys_of, offset_of, offsets_ascend,
 }
@@ -663,7 +663,7 @@ fn commit(store: Store, take prepared: Prepared) {
     (sources, kept) = (manifest.entries[start..end], prepared.kept)
 
     // Only an old manifest can have made a dropped entry a picture again.
-    if not joined_marks(sources, :outdated).has_all(kept.dropped) { fail Overtaken {} }
+    if not can_drop(sources, kept) { fail Overtaken {} }
     if kept.count == 0 { return manifest.entries.remove_range(start, end) }
 
     hidden = carry(sources, :hidden, kept, choice.order)
@@ -692,6 +692,13 @@ spec fn drops_only_outdated(sources: [Entry], kept: Kept) -> Bool {
       kept.has(offset_of(keys_of(sources), at) + number) or entry.outdated.has(number)
     }
   }
+}
+
+fn can_drop(sources: [Entry], kept: Kept) -> Bool {
+  claim if result { drops_only_outdated(sources, kept) }
+
+  proof offsets_ascend(keys_of(sources), sources.size)
+  joined_marks(sources, :outdated).has_all(kept.dropped)
 }
 
 spec fn has_the_same_marks(sources: [Entry], kept: Kept, order: Order?, merged: Entry) -> Bool {

@@ -21,14 +21,14 @@ pub type Remaining {
 }
   claim @pictures == @joined.kept.count
   claim cover(@batches, @tags.size)
-  claim @places.size == @tags.size and are_places(@places, @joined.tags.size)
+  claim @places.size == @tags.size and are_places(@places, 0, @joined.tags.size)
   claim every tag, place in @places {
     place < @joined.tags.size and @tags.get(tag) == @joined.tags[place]
   }
 
-spec fn are_places(places: [Size], end: Int) -> Bool {
+spec fn are_places(places: [Size], first: Int, end: Int) -> Bool {
   every later, place in places {
-    place < end and every at in 0..later { places[at] < place }
+    first <= place < end and every at in 0..later { places[at] < place }
   }
 }
 
@@ -59,26 +59,80 @@ pub fn Remaining.of(store: Store, joined: Joined) -> Remaining {
   places = if joined.kept.dropped_count() == 0 {
     List<Size>.filled_by(joined.tags.size, place => place)
   } else {
-    cores
-      .map(joined.batches, tags => used_places(store, joined, tags))
-      .flat_map(some_places => some_places)
+    used_places(store, joined)
   }
 
   Remaining {
     joined,
     pictures: joined.kept.count,
     tags: places.map(place => joined.tags[place]),
-    batches: batches_among(places, joined.batches),
+    batches: batches_among(places, joined),
     places,
   }
 }
 
-// Returns those of the joined tags that a remaining picture has.
-fn used_places(store: Store, joined: Joined, tags: TagRange) -> List<Size> {
+// These are the places in the range of just the tags that a remaining picture has.
+spec fn are_used(places: [Size], joined: Joined, files: [Stored], first: Int, end: Int) -> Bool {
+  every place in first..end {
+    is_used(joined, files, place) == any each in places { each == place }
+  }
+}
+
+spec fn end_of(batches: [TagRange]) -> Int { batches.last()?.end else 0 }
+
+fn used_places(store: Store, joined: Joined) -> List<Size> {
+  claim if succeeds { are_places(result, 0, joined.tags.size) }
+  claim every files: List<Stored> {
+    if succeeds and joined.reads(store, files) and joined.has_names(files) {
+      are_used(result, joined, files, 0, joined.tags.size)
+    }
+  }
+
+  parts = cores.map(joined.batches, tags => used_among(store, joined, tags))
+  prove parts.size == joined.batches.size
+  prove every at, tags in joined.batches { are_places(parts[at], tags.first, tags.end) }
+  prove every files: List<Stored> {
+    if joined.reads(store, files) and joined.has_names(files) {
+      every at, tags in joined.batches { are_used(parts[at], joined, files, tags.first, tags.end) }
+    }
+  }
+
+  prove cover(joined.batches, joined.tags.size)
+  var places = List<Size>()
+  for at, part in parts {
+    invariant are_places(places, 0, end_of(joined.batches[..at]))
+    invariant every files: List<Stored> {
+      if joined.reads(store, files) and joined.has_names(files) {
+        are_used(places, joined, files, 0, end_of(joined.batches[..at]))
+      }
+    }
+
+    prove end_of(joined.batches[..at]) == joined.batches[at].first
+    prove end_of(joined.batches[..at + 1]) == joined.batches[at].end
+    places.extend(part)
+  }
+
+  places
+}
+
+fn used_among(store: Store, joined: Joined, tags: TagRange) -> List<Size> {
+  claim if succeeds { are_places(result, tags.first, tags.end) }
+  claim every files: List<Stored> {
+    if succeeds and joined.reads(store, files) and joined.has_names(files) {
+      are_used(result, joined, files, tags.first, tags.end)
+    }
+  }
+
   batch = joined.read(store, tags)
   stored = joined.lists(batch)
   var places = List<Size>(), numbers = List<Number>()
   for place in tags.first..tags.end {
+    invariant are_places(places, tags.first, place) and every files: List<Stored> {
+      if joined.are_lists(files, tags, stored) {
+        are_used(places, joined, files, tags.first, place)
+      }
+    }
+
     joined.join(store, stored, place, edit numbers)
     if numbers.any(number => joined.kept.look_up(number).0) { places.push(place) }
   }
@@ -87,9 +141,16 @@ fn used_places(store: Store, joined: Joined, tags: TagRange) -> List<Size> {
 }
 
 // Each batch has what remains of a joined one.
-fn batches_among(places: [Size], joined_batches: [TagRange]) -> List<TagRange> {
+fn batches_among(places: [Size], joined: Joined) -> List<TagRange> {
+  claim if are_places(places, 0, joined.tags.size) { cover(result, places.size) }
+
   var batches = List<TagRange>(), first = 0
-  for batch in joined_batches {
+  for at, batch in joined.batches {
+    invariant cover(batches, first) and first <= places.size
+    invariant if are_places(places, 0, joined.tags.size) and at > 0 {
+      every later in first..places.size { places[later] >= joined.batches[at - 1].end }
+    }
+
     end = places.partition_point(place => place < batch.end)
     if first < end {
       batches.push(TagRange { first, end })
@@ -117,6 +178,9 @@ pub fn Remaining.read_map(self, store: Store) -> NumberMap {
     if succeeds and @reads(store, files) { @has_ids(files, result) }
   }
 
+  proof manifest.offsets_ascend(@joined.keys, @joined.keys.size)
+  proof if @pictures == @joined.pictures { kept.nothing_moves(@joined.kept) }
+  proof kept.places_differ(@joined.kept)
   if @joined.kept.dropped_count() == 0 { return @joined.read_map(store) }
   without_dropped(@joined.read_unsorted_map(store), @joined.kept).sorted()
 }
@@ -124,6 +188,14 @@ pub fn Remaining.read_map(self, store: Store) -> NumberMap {
 // The IDs stay in the order that they're stored in, which is much quicker to sort than that of the
 // numbers.
 fn without_dropped(take map: NumberMap, kept: Kept) -> NumberMap {
+  proved require map.has_size(kept.dropped.size)
+  claim result.has_size(kept.count)
+  claim every number in 0..kept.dropped.size {
+    every id: Id {
+      not (kept.has(number) and map.gives(number, id)) or result.gives(kept.place(number), id)
+    }
+  }
+
   if map.ranks.is_empty() {
     return NumberMap { ids: kept.items_of(take map.ids), ranks: [] }
   }
@@ -132,7 +204,13 @@ fn without_dropped(take map: NumberMap, kept: Kept) -> NumberMap {
   for number in kept.dropped.numbers() { dropped.set(map.ranks[number], true) }
   kept_ranks = Kept.without(dropped)
   var ranks = kept.items_of(take map.ranks)
-  for edit rank in ranks {
+  spec old_ranks = ranks
+  for at, edit rank in ranks {
+    invariant ranks.size == old_ranks.size and ranks[at..] == old_ranks[at..]
+    invariant every done in 0..at {
+      kept_ranks.has(old_ranks[done]) and ranks[done] == kept_ranks.place(old_ranks[done])
+    }
+
     (is_kept, place) = kept_ranks.look_up(rank)
     if not is_kept { panic("no two numbers have the same rank") }
     rank = place
@@ -197,6 +275,14 @@ pub fn Remaining.join(
   }
 
   @joined.join(store, lists, @places[tag], edit numbers)
+  prove every files: List<Stored>, tags: TagRange {
+    if @are_lists(files, tags, lists) and tags.first <= tag < tags.end {
+      every number in numbers { number < @joined.pictures }
+    }
+  } by {
+    joined.tagged_are_in_range(@joined, files, @places[tag])
+  }
+
   numbers.truncate(@joined.kept.close_up(edit numbers))
 }
 
@@ -212,5 +298,14 @@ pub proof fn tags_are_its_own(remaining: Remaining, files: [Stored], at: Int, nu
     }
   }
 
-  joined.tags_are_its_own(remaining.joined, files, at, number)
+  (all, whole) = (remaining.joined, offset_of(remaining.joined.keys, at) + number)
+  joined.tags_are_its_own(all, files, at, number)
+  kept.places_differ(all.kept)
+  prove every tag, own in remaining.places {
+    remaining.has_tag(files, tag, Number(place)) == all.has_tag(files, own, Number(whole))
+  }
+
+  prove every own in 0..all.tags.size {
+    not all.has_tag(files, own, Number(whole)) or is_used(all, files, own)
+  }
 }

@@ -86,3 +86,24 @@ proof fn answers_add_up(answers: [Answer], entries: [Entry], files: [Stored], qu
 proof fn counts_add_up(answers: [Answer], id: Id) {
   claim answered(answers).count_of(id) == answers.sum(answer => answer.found.ids().count_of(id))
 }
+
+spec fn is_hidden_among(entries: [Entry], held: [Held], id: Id) -> Bool {
+  any at in 0..min(entries.size, held.size) {
+    any picture in held[at] { picture.1 == id and entries[at].hidden.has(picture.0) }
+  }
+}
+
+proof fn hidden_ones_are_held(
+  entries: [Entry],
+  files: [Stored],
+  ids: [Id],
+  held: [Held],
+  hidden_ids: [Id],
+) {
+  require held.size == entries.size == files.size
+  require every at, entry in entries { locates(entry, files[at], ids, held[at]) }
+  require every id: Id { hidden_ids.has(id) == is_hidden_among(entries, held, id) }
+  claim every id: Id {
+    hidden_ids.has(id) == (ids.has(id) and is_hidden_picture(entries, files, id))
+  }
+}

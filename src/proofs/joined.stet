@@ -81,3 +81,12 @@ pub proof fn tags_are_its_own(joined: Joined, files: [Stored], at: Int, number: 
     }
   }
 }
+
+pub proof fn tagged_are_in_range(joined: Joined, files: [Stored], tag: Int) {
+  require joined.has_names(files)
+  claim every number: Number {
+    not joined.has_tag(files, tag, number) or number < joined.pictures
+  }
+
+  manifest.offsets_ascend(joined.keys, files.size)
+}

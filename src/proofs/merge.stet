@@ -186,6 +186,10 @@ proof fn matches_alike(
       == is_match(entries[at], sources[at], query, number)
 
   offsets_ascend(keys_of(entries), entries.size)
+  places_differ(kept)
+  prove moved < merged.header.pictures
+  prove merged.hidden.has(moved) == entries[at].hidden.has(number)
+  prove merged.outdated.has(moved) == entries[at].outdated.has(number)
 }
 
 // The original order
