@@ -302,7 +302,6 @@ fn outdate(edit entries: [Entry], held: [Held]) {
   claim every at, entry in entries { is_outdated((old entries)[at], entry, held[at]) }
 
   for at, edit entry in entries {
-    invariant entries[at..] == (old entries)[at..]
     invariant every done in 0..at { is_outdated((old entries)[done], entries[done], held[done]) }
 
     // allow(slow-guard): it only goes through the pictures that were named.

@@ -150,7 +150,6 @@ pub fn Joined.read_unsorted_map(self, store: Store) -> NumberMap {
 
   var map = NumberMap { ids: List.filled(@pictures, 0), ranks: [] }
   for done, source in @sources {
-    invariant map.has_size(@pictures)
     invariant every files: List<Stored> {
       if @reads(store, files) {
         every at in 0..done { has_stretch(map, offset_of(@keys, at), files[at]) }

@@ -64,7 +64,6 @@ pub fn Kept.without(take dropped: Marks) -> Kept {
   var groups = List<Group>(), gone = 0
   for at in 0..dropped.size.ceil_div(64) {
     invariant groups.size == at and 64 * at - gone == kept_below(dropped, 64 * at)
-    invariant every done, group in groups { is_group(group, dropped, done) }
 
     word = dropped.word(at)
     groups.push(Group { dropped: word, before: Number(64 * at - gone) })
@@ -141,7 +140,6 @@ pub fn Kept.items_of<T: Plain>(self, take items: List<T>) -> List<T> {
   var place = 0
   for number in 0..items.size {
     invariant place == @place(number) and items.size == @dropped.size
-    invariant every later in number..items.size { identical(items[later], (old items)[later]) }
     invariant every done in 0..number {
       not @has(done) or (@place(done) < place and identical(items[@place(done)], (old items)[done]))
     }

@@ -107,8 +107,6 @@ fn used_places(store: Store, joined: Joined) -> List<Size> {
       }
     }
 
-    prove end_of(joined.batches[..at]) == joined.batches[at].first
-    prove end_of(joined.batches[..at + 1]) == joined.batches[at].end
     places.extend(part)
   }
 
@@ -178,7 +176,6 @@ pub fn Remaining.read_map(self, store: Store) -> NumberMap {
     if succeeds and @reads(store, files) { @has_ids(files, result) }
   }
 
-  proof manifest.offsets_ascend(@joined.keys, @joined.keys.size)
   proof if @pictures == @joined.pictures { kept.nothing_moves(@joined.kept) }
   proof kept.places_differ(@joined.kept)
   if @joined.kept.dropped_count() == 0 { return @joined.read_map(store) }
@@ -206,7 +203,6 @@ fn without_dropped(take map: NumberMap, kept: Kept) -> NumberMap {
   var ranks = kept.items_of(take map.ranks)
   spec old_ranks = ranks
   for at, edit rank in ranks {
-    invariant ranks.size == old_ranks.size and ranks[at..] == old_ranks[at..]
     invariant every done in 0..at {
       kept_ranks.has(old_ranks[done]) and ranks[done] == kept_ranks.place(old_ranks[done])
     }
@@ -301,11 +297,4 @@ pub proof fn tags_are_its_own(remaining: Remaining, files: [Stored], at: Int, nu
   (all, whole) = (remaining.joined, offset_of(remaining.joined.keys, at) + number)
   joined.tags_are_its_own(all, files, at, number)
   kept.places_differ(all.kept)
-  prove every tag, own in remaining.places {
-    remaining.has_tag(files, tag, Number(place)) == all.has_tag(files, own, Number(whole))
-  }
-
-  prove every own in 0..all.tags.size {
-    not all.has_tag(files, own, Number(whole)) or is_used(all, files, own)
-  }
 }

@@ -16,29 +16,14 @@ pub proof fn places_differ(kept: Kept) {
     every number in 0..later {
       not kept.has(number) or kept.place(number) < kept.place(later)
     }
-  } by {
-    places_ascend(kept.dropped, later)
   }
 
   places_ascend(kept.dropped, kept.dropped.size)
 }
 
-// Numbers move down by how many earlier ones are dropped.
-proof fn places_fall(dropped: Marks, end: Int) {
-  decreases end
-  claim every number in 0..end {
-    number - kept_below(dropped, number) + Int(dropped.has(number))
-      <= end - kept_below(dropped, end)
-  }
-
-  if end > 0 { places_fall(dropped, end - 1) }
-}
-
 pub proof fn nothing_moves(kept: Kept) {
   require kept.count == kept.dropped.size
   claim every number in 0..kept.count { kept.has(number) and kept.place(number) == number }
-
-  places_fall(kept.dropped, kept.dropped.size)
 }
 
 proof fn none_dropped_past_the_end(dropped: Marks, end: Int) {
@@ -55,9 +40,7 @@ spec fn ones_below(word: u64, bit: Int) -> Int {
 
 proof fn one_more_bit(word: u64, bit: Int) {
   require 0 <= bit < 64
-  claim ones_below(word, bit + 1) == ones_below(word, bit) + Int(has_bit(word, bit)) by {
-    cases bit
-  }
+  claim ones_below(word, bit + 1) == ones_below(word, bit) + Int(has_bit(word, bit))
 }
 
 proof fn group_has_places(group: Group, dropped: Marks, at: Int, bit: Int) {

@@ -185,11 +185,7 @@ proof fn matches_alike(
     and is_match(merged, file, query, Number(moved))
       == is_match(entries[at], sources[at], query, number)
 
-  offsets_ascend(keys_of(entries), entries.size)
   places_differ(kept)
-  prove moved < merged.header.pictures
-  prove merged.hidden.has(moved) == entries[at].hidden.has(number)
-  prove merged.outdated.has(moved) == entries[at].outdated.has(number)
 }
 
 // The original order
