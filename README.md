@@ -17,21 +17,32 @@ Build it with `stet build -o tmp/pictag`, and put tmp/ on your PATH.
     $ pictag art hide 30
     $ pictag art search ink
     10
+    $ echo '20 fox ink' | pictag art retag
+    retagged 1 picture
+    $ pictag art delete 10
+    $ pictag art search ink
+    20
 
 | Command | What it does |
 |-|-|
 | `pictag INDEX init` | Makes an empty index in the folder INDEX. |
 | `pictag INDEX add [FILE]` | Adds a segment, from lines of `ID TAG...` in FILE or on standard input. |
+| `pictag INDEX retag [FILE]` | Replaces all of some pictures' tags, from the same kind of lines. A hidden picture stays hidden. |
 | `pictag INDEX search [TAG...]` | Prints the IDs of the visible pictures that have every tag, in ascending order. `--without TAG` leaves some out, `--count` only counts them, and `--explain` says how many blocks were skipped. |
 | `pictag INDEX hide ID...` | Leaves pictures out of every search, until `unhide ID...`. |
-| `pictag INDEX merge` | Merges all the segments, or the `--newest N`, and reports what reordering saved. |
+| `pictag INDEX delete ID...` | Removes pictures for good. Their IDs can be added again at once. |
+| `pictag INDEX merge` | Merges all the segments, or the `--newest N`, drops their outdated entries, and reports what reordering saved. |
 | `pictag INDEX stats` | Lists the segments. |
 | `pictag INDEX check` | Reads every file, to look for damage. |
 
 Commands can run at the same time. The exit code is 1 if a request is refused, 2 for a wrong command
 line or a file that can't be used, and 3 if the index is damaged. If the output can't be written,
-it's 101 (2 for a list of IDs), or 141 for a closed pipe. An `add` or a `merge` has then already
-made its change.
+it's 101 (2 for a list of IDs), or 141 for a closed pipe. An `add`, a `retag` or a `merge` has
+then already made its change.
+
+Neither `retag` nor `delete` rewrites a segment. The picture leaves an outdated entry in its old
+one, which no search sees and `stats` counts. Its old tags stay in that file until a merge drops
+them.
 
 Renumbering needs more pictures than that to pay for its number map:
 
@@ -49,6 +60,10 @@ With five million of those invented pictures, on four cores, adding them takes 1
 `character30_1 portrait` then takes under 2 ms, and unpacks 116 blocks where it unpacked 4,103.
 `python3 demo/load.py tmp/pictag tmp/load` times a whole load of adds, hides, searches and merges.
 
+Retagging or deleting one of those pictures takes as long as adding or hiding one. With one in a
+hundred retagged, a merge or a list of IDs takes no longer than if those had been added late. A
+`--count` takes up to 1 ms more, or about 2 ms more for a common tag, whose list has to be unpacked.
+
 ## If an old manifest is put back
 A segment whose number is above the manifest's next one makes the index damaged. Every command but
 `init` then exits with 3, changes nothing, and names the highest such file:
@@ -57,39 +72,49 @@ A segment whose number is above the manifest's next one makes the index damaged.
 
 Put the right manifest back, and the index works again. If that's lost, copy the whole folder
 somewhere safe, and then move out each file that's named until the report stops. The index is then
-as it was when the old manifest was saved, and the later pictures have to be added again. The copy
+as it was when the old manifest was saved, and the later changes have to be made again. The copy
 matters, since the segment with the next number is taken for a leftover, and the next change removes
 it. If a merge has since replaced the old manifest's segments, you need those from a backup too.
 
-A manifest that lacks only hides, unhides or one add can't be told from a current one, and those
-changes are lost.
+A manifest that lacks only hides, unhides, deletes and at most one add or retag can't be told from a
+current one. Those changes are lost, so deleted pictures and old tags come back. Further adds and
+retags go unnoticed too, if a merge in which no picture remained has removed their segments.
 
 ## What's proved
 The rules are numbered as in NOTES.md. A proof about a command covers the runs that succeed, and
 supposes that the segments' files are well formed (src/stored.stet) and don't change as they're
 read.
 
-**Renumbering (rule 1).** Whatever order bisection proposes, the file that a merge chooses has just
-its sources' pictures, each with its own ID and tags. With the hidden marks that the merge saves,
-every query then matches the same IDs as before.
+**Merging (rules 1, 9 and 11).** Whatever order bisection proposes, the file that a merge chooses
+has just the entries that it keeps, each with its own ID and tags. Every entry that it drops is
+outdated in the manifest that it replaces. With the marks that the merge saves, every query then
+matches the same IDs as with that manifest, whatever was hidden, retagged or deleted while it ran.
 
-**Searching (rule 2).** A search finds the ID of each visible picture that matches and no other, in
-ascending order, and `--count` prints how many there are. That's proved from the files' bytes, for
-any number of segments, on one core or several. An ID is found once for each segment that has it,
-and `add` saves nothing if an ID that it parsed is repeated, or a segment already has it. A search
-goes by just the tags that it was given, with their repeats left out.
+**Searching (rules 2 and 9).** A search finds the ID of each entry that matches and is neither
+hidden nor outdated, and no other, in ascending order, and `--count` prints how many there are.
+That's proved from the files' bytes and one manifest, for any number of segments, on one core or
+several. An ID is found once for each segment that has such an entry, and `add` saves nothing if an
+ID that it parsed is repeated, or has an entry that isn't outdated. A search goes by just the tags
+that it was given, with their repeats left out.
 
-**Adding.** An `add` of some pictures saves their segment, and lists it with none of them hidden.
+**Adding.** An `add` of some pictures saves their segment, and lists it with all of them visible.
 
-**Hiding (rule 3).** These are about the manifest that a command saves, and the last one it read.
-- `hide` hides the pictures with the IDs named, and `unhide` shows them. Neither changes any other.
-- After a merge, each picture is hidden under its new number exactly if it was under its old one.
+**Hiding, retagging and deleting (rules 3 and 9 to 11).** These are about the manifest that a
+command saves, and the last one it read.
+- `hide` hides the pictures with the IDs named, and `unhide` shows them. Neither changes any other,
+  or what's outdated.
+- `delete` and `retag` make the entries with their IDs outdated, and change no other mark.
+- A `retag` saves just one manifest, which also lists its new segment. Nothing there is outdated,
+  and each of its pictures is hidden exactly if it was before. That the segment has just the IDs
+  that were made outdated is only tested.
+- After a merge, each entry that it keeps is hidden or outdated under its new number exactly if it
+  was under its old one.
 - `add` and `merge` leave the other segments' marks alone.
 
 **The saving (rule 4).** The size in a merge's report for the original order is that of the file
 that it would write in that order, however large. It renumbers exactly when its new file is smaller.
-It saves the file that it chose, and its report says which that was. The saving is the original size
-less that file's.
+If any picture remains, it saves the file that it chose, and its report says which that was. The
+saving is the original size less that file's. Both sizes are without the dropped entries.
 
 **The formats.** Gaps, posting lists, ranks and IDs always decode to what was encoded. A segment's
 file holds the IDs, ranks, tags and lists that it was made from, and is well formed if those were.
@@ -108,6 +133,7 @@ renumbers.
 ## What's checked at run time
 - Every merge checks that its order has each picture once, and that it has matched up its sources'
   tags correctly. So bisection and the dictionary of tags need no proof there.
+- Once it holds the lock, a merge checks that each entry that it drops is still outdated.
 - A merge reads its new file back before it gives up the old ones. It compares a 64-bit digest of
   the IDs, ranks, tags and lists, which shows a fault in writing them, but not in renumbering.
 - A header takes the same room whatever its fingerprint. The proof of the original order's size
@@ -120,16 +146,21 @@ renumbers.
 
 ## What's only tested
 - That valid commands succeed, and how much bisection gains.
-- Reading the command line and `add`'s input, and printing the IDs that were found and a merge's
-  report.
-- That `add` and `merge` make well-formed files, which are the same as the plain model's, and that
-  the first version did. That earlier versions' indexes still work (test/version1, test/version2).
+- Reading the command line and the input of `add` and `retag`, and printing the IDs that were found,
+  `stats` and a merge's report.
+- That `add`, `retag` and `merge` make well-formed files, which are the same as the plain model's,
+  and that the first version did. That earlier versions' indexes still work (test/version1,
+  test/version2), and that the last version can't read a manifest with outdated entries.
+- That a merge drops all that was outdated when it began, and the tags that only those entries had.
+  It writes the same file as if they had never been added.
+- That an ID never has two entries that aren't outdated, whatever commands follow each other, and
+  that a search which a retag overtakes sees all of it or none (rule 10).
 - That the folder shrinks by the saving.
 - That the files and the manifest reach the disk as they were made, and that the lock keeps other
   changes out. The tests try a kill, a power cut and a failing disk at each file operation, and
   pairs of commands at once (rule 5).
 - Damage (rule 6). The tests flip a bit in each byte of a manifest and of two small segments, and
-  run `search`, `--count`, `hide`, `unhide`, `add` and `stats` on the one that's renumbered.
+  run searches, hides, `add`, `retag`, `delete` and `stats` on the one that's renumbered.
   test/damage.py damages every seventh byte of a segment with shortcuts, and slow/damage.sh every
   byte. Others lose a file, restore an old manifest, or put one segment in another's place.
 - That an old manifest is reported, and that a sound index never is (rule 8). The tests run three
@@ -137,15 +168,15 @@ renumbers.
 - That repeating a tag costs a search next to no time or memory (test/repeats.py).
 - That chosen tags can't crowd the dictionary, and so slow an `add` or a `merge`.
 - Whole commands, against a plain list of pictures.
-- The built program on half a million pictures, hiding and searching during a merge
-  (test/large.py). `PROGRAM=$PWD/tmp/pictag slow/millions.sh` does the same with five million.
+- The built program on half a million pictures, with hides, retags, deletes and searches during a
+  merge (test/large.py). `PROGRAM=$PWD/tmp/pictag slow/millions.sh` does the same with five million.
 
 ## Where things are
 In src/, main reads the command line, and index and merge do the work.
-- **Adding:** input parses the lines, and dictionary numbers their tags.
+- **Adding and retagging:** input parses the lines, and dictionary numbers their tags.
 - **Searching:** search intersects the lists, and found sorts and prints the results.
-- **Merging:** joined reads the segments as one, rows and bisection propose the order, order checks
-  it, and digest checks the new file.
+- **Merging:** joined reads the segments as one, kept and remaining leave out what's outdated, rows
+  and bisection propose the order, order checks it, and digest checks the new file.
 - **Files:** store, manifest and hidden keep the folder. segment_file, record_file, postings, gaps,
   number_map, ranks, shortcuts and blocks each describe their part of the format at the top.
 - **Proofs:** stored, layout and packing say what the bytes mean, terms has the words that claims
