@@ -60,9 +60,9 @@ With five million of those invented pictures, on four cores, adding them takes 1
 `character30_1 portrait` then takes under 2 ms, and unpacks 116 blocks where it unpacked 4,103.
 `python3 demo/load.py tmp/pictag tmp/load` times a whole load of adds, hides, searches and merges.
 
-Retagging or deleting one of those pictures takes as long as adding or hiding one. With one in a
-hundred retagged, a merge or a list of IDs takes no longer than if those had been added late. A
-`--count` takes up to 1 ms more, or about 2 ms more for a common tag, whose list has to be unpacked.
+Retagging or deleting one of those pictures takes about as long as adding or hiding one. With one in
+a hundred retagged, a merge or a list of IDs takes no longer than if those had been added late. A
+`--count` takes about 1 ms more, or 3 ms for one common tag, whose list then has to be unpacked.
 
 ## If an old manifest is put back
 A segment whose number is above the manifest's next one makes the index damaged. Every command but
