@@ -6,7 +6,8 @@ None.
 ## Rules that must always hold
 1. Renumbering never changes what a search prints.
 2. A search prints the permanent ID of every visible picture that matches, once, and no other.
-3. A picture that I hide stays hidden until I unhide or delete it, even if I hide it during a merge.
+3. A picture that I hide stays hidden until I unhide or delete it, even if I hide it during a merge,
+   or `add --replace` replaces it.
 4. A merge keeps the new order only if its files, with the number map, are smaller than with the
    original order, and the saving that it reports is the real one.
 5. Once a command has succeeded, no crash, power cut or other command loses its change. A command
@@ -16,8 +17,11 @@ None.
 8. A sound index is never reported as damaged, whatever was interrupted or is running.
 9. A search goes by each picture's latest tags alone. No merge, even one that was already running,
    brings back old tags or a deleted picture.
-10. A search that runs during a retag sees all of it or none, and never a picture twice.
+10. A search that runs during a retag or an `add --replace` sees all of it or none, and never a
+    picture twice.
 11. Only `delete` takes a picture out of the index, and a retag never changes whether it's hidden.
+12. After `add --replace`, every ID in the input has exactly the tags on its line, and no other
+    picture has changed.
 
 ## Other rules
 - An ID is a whole number from 0 to 2^64 - 1, in digits. `007` and `7` are the same picture.
@@ -30,8 +34,11 @@ None.
   tags. A search with no tags matches every visible picture.
 - A tag that's repeated among a search's wanted tags, or among its unwanted ones, counts once, even
   in `--explain`'s line, and costs no more than reading it. A tag that's among both matches nothing.
-- An `add` with a bad line, or an ID that's repeated or already in the index, adds nothing. A hidden
-  picture's ID stays taken. A deleted one's is unknown, and free for a new, visible picture.
+- An `add` with a bad line or a repeated ID changes nothing, and nor does one without `--replace`
+  whose ID is already in the index. A hidden picture's ID stays taken. A deleted one's is unknown,
+  and free for a new, visible picture.
+- `add --replace` counts a picture as replaced even if it's hidden or its tags stay the same, and a
+  deleted one's ID as added. All its lines go into one segment, and no pictures make none.
 - A `hide`, `unhide` or `delete` with an unknown ID changes nothing, and names the first. A repeated
   ID counts once, and hiding a hidden picture succeeds.
 - A `retag` reads lines as `add` does, and counts a picture even if its tags stay the same. One with
@@ -40,8 +47,8 @@ None.
 - `init` refuses a folder that has a manifest or a segment. No other command makes an index. A
   folder with segments and no manifest is a damaged index.
 - Hiding can be undone, so a merge keeps hidden pictures and their tags.
-- A retagged or deleted picture leaves one outdated entry in its old segment. In `stats`, "pictures"
-  and "hidden" leave those out, while "tags" and "bytes" describe the file.
+- A retagged, replaced or deleted picture leaves one outdated entry in its old segment. In `stats`,
+  "pictures" and "hidden" leave those out, while "tags" and "bytes" describe the file.
 - A merge drops the entries that were outdated in its segments when it began, and the tags that only
   they had. Those that become outdated while it runs stay so, until a later merge. If no picture
   remains, it writes no segment, but still reports damage in those that it would remove.
