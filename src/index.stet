@@ -169,11 +169,17 @@ pub fn delete(store: Store, ids: [Id]) {
       and outdates_just(store, was.entries, now.entries, ids)
   }
 
-  store.change((edit manifest) => { _ = outdate_all(store, edit manifest.entries, ids) })
+  store.change((edit manifest) => {
+    held = locate_all(store, manifest.entries, ids)
+    outdate(edit manifest.entries, held)
+  })
 }
 
-// Replaces the pictures' tags by those in a new segment. If any ID is unknown, it changes none.
-pub fn retag(store: Store, encoded: Encoded, sorted_ids: [Id]) {
+pub type IfUnknown = refuse | add
+
+// Replaces the pictures' tags by those in a new segment. An unknown ID either stops it from
+// changing any, or becomes a new picture. Returns how many it added.
+pub fn retag(store: Store, encoded: Encoded, sorted_ids: [Id], if_unknown: IfUnknown) -> Size {
   // One manifest has both the old entries outdated and the new ones listed, so that no search sees
   // both or neither.
   claim if succeeds { Store.save.calls.size == 1 }
@@ -196,12 +202,17 @@ pub fn retag(store: Store, encoded: Encoded, sorted_ids: [Id]) {
         }
   }
 
+  var added: Size = 0
   store.change((edit manifest) => {
     if sorted_ids.is_empty() { return }
-    hidden_ids = outdate_all(store, edit manifest.entries, sorted_ids)
+    (hidden_ids, unknown) = outdate_all(store, edit manifest.entries, sorted_ids)
+    if if_unknown is :refuse { refuse_unknown(unknown) }
     file = store.save_segment(edit manifest, encoded)
     manifest.entries.push(with_hidden(store, Entry.new(file, encoded.header), hidden_ids))
+    added = unknown.size
   })
+
+  added
 }
 
 spec fn is_hidden_picture(entries: [Entry], files: [Stored], id: Id) -> Bool {
@@ -239,18 +250,18 @@ fn with_hidden(store: Store, take entry: Entry, ids: [Id]) -> Entry {
   entry
 }
 
-// Returns those of the pictures that were hidden. It fails if any ID is unknown.
-fn outdate_all(store: Store, edit entries: [Entry], ids: [Id]) -> List<Id> {
+// Returns those of the IDs whose pictures were hidden, and those that are unknown.
+fn outdate_all(store: Store, edit entries: [Entry], ids: [Id]) -> (List<Id>, List<Id>) {
   claim if succeeds { outdates_just(store, old entries, entries, ids) }
   claim every files: List<Stored> {
     if succeeds and store.holds_all(old entries, files) {
       every id: Id {
-        result.has(id) == (ids.has(id) and is_hidden_picture(old entries, files, id))
+        result.0.has(id) == (ids.has(id) and is_hidden_picture(old entries, files, id))
       }
     }
   }
 
-  held = locate_all(store, entries, ids)
+  held = locate(store, entries, ids)
   var hidden_ids = List<Id>()
   for at, entry in entries {
     invariant every id: Id {
@@ -271,7 +282,7 @@ fn outdate_all(store: Store, edit entries: [Entry], ids: [Id]) -> List<Id> {
   }
 
   outdate(edit entries, held)
-  hidden_ids
+  (hidden_ids, unknown_among(ids, held))
 }
 
 fn hidden_in(entry: Entry, held: Held) -> List<Id> {
@@ -329,8 +340,39 @@ fn locate_all(store: Store, entries: [Entry], ids: [Id]) -> List<Held> {
     }
   }
 
+  held = locate(store, entries, ids)
+  refuse_unknown(unknown_among(ids, held))
+  held
+}
+
+fn refuse_unknown(unknown: [Id]) {
+  if unknown.first() is some(id) { fail IdProblem.unknown(id) }
+}
+
+// Returns the IDs that no segment holds, in the order that they were given.
+fn unknown_among(ids: [Id], all: [Held]) -> List<Id> {
+  var found = Set<Id>()
+  for held in all {
+    for (_, id) in held { found.add(id) }
+  }
+
+  ids.filter(id => not found.has(id))
+}
+
+// Returns which of the pictures each segment has.
+fn locate(store: Store, entries: [Entry], ids: [Id]) -> List<Held> {
+  claim never uses files except [files.read]
+  claim if succeeds { result.size == entries.size }
+  claim if succeeds {
+    every at, held in result {
+      every file: Stored {
+        if store.holds(entries[at], file) { locates(entries[at], file, ids, held) }
+      }
+    }
+  }
+
   sorted_ids = Set.of(ids).keys().sorted()
-  var all = List<Held>(), found = Set<Id>()
+  var all = List<Held>()
   prove ids_ascend(sorted_ids) and every id: Id { sorted_ids.has(id) == ids.has(id) }
   for done, entry in entries {
     invariant all.size == done and every at, held in all {
@@ -339,12 +381,9 @@ fn locate_all(store: Store, entries: [Entry], ids: [Id]) -> List<Held> {
       }
     }
 
-    held = held_in(store, entry, sorted_ids)
-    for (_, id) in held { found.add(id) }
-    all.push(held)
+    all.push(held_in(store, entry, sorted_ids))
   }
 
-  if ids.first_where(id => not found.has(id)) is some(id) { fail IdProblem.unknown(id) }
   all
 }
 

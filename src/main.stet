@@ -45,7 +45,7 @@ data Options { folder: cli.File, command: Command }
 
 type Command =
   | init                              // make an empty index
-  | add(file: cli.FileOrDash?)        // add pictures, from lines of "ID TAG..."
+  | add(file: cli.FileOrDash?, Add)   // add or --replace pictures, from lines of "ID TAG..."
   | retag(file: cli.FileOrDash?)      // replace pictures' tags, from the same kind of lines
   | search(tags: List<Text>, Search)  // print the IDs of the pictures that have all these tags
   | hide(ids: Ids)                    // leave these pictures out of every search
@@ -56,6 +56,10 @@ type Command =
   | check                             // read every file, to look for damage
 
 type Ids = List<u64> where it.size > 0
+
+data Add {
+  replace: Bool,  // if an ID is already in the index, replace all of that picture's tags
+}
 
 data Search {
   without: List<Text>,  // leave out the pictures that have this tag
@@ -80,7 +84,8 @@ fn run(folder: Path, command: Command) {
 
   match command {
     :init => store.create(folder)
-    :add(file) => add(folder, file?.path())
+    :add(file, options) if options.replace => add_or_replace(folder, file?.path())
+    :add(file, _) => add(folder, file?.path())
     :retag(file) => retag(folder, file?.path())
     :search(tags, options) => print_search(folder, tags, options)
     :hide(ids) => index.set_hidden(store.open_to_edit(folder), ids, true)
@@ -102,10 +107,18 @@ fn add(folder: Path, file: Path?) {
   Console.print("added {ids.size.with_noun("picture", "pictures")}")
 }
 
+fn add_or_replace(folder: Path, file: Path?) {
+  opened = store.open_to_edit(folder)
+  (encoded, ids) = read_pictures(opened, file)
+  added = index.retag(opened, encoded, ids, :add)
+  replaced = ids.size - added
+  Console.print("added {added.with_noun("picture", "pictures")}, replaced {replaced.with_commas()}")
+}
+
 fn retag(folder: Path, file: Path?) {
   opened = store.open_to_edit(folder)
   (encoded, ids) = read_pictures(opened, file)
-  index.retag(opened, encoded, ids)
+  _ = index.retag(opened, encoded, ids, :refuse)
   Console.print("retagged {ids.size.with_noun("picture", "pictures")}")
 }
 

@@ -261,6 +261,76 @@ test "a retag that's refused, or has no pictures, changes nothing" with scenario
   })
 }
 
+test "new and edited pictures are loaded from one file" with scenarios {
+  day = "50 cat ink\n20 fox ink\n40 owl ink\n30\n60 oil\n"
+  scenarios.run(main, autostart: false, files: [("day.txt", day)], () => {
+    expect output_of("init") == ""
+    expect output_of("add", "10 dog ink\n20 cat oil\n30 cat ink\n40 owl\n") == "added 4 pictures\n"
+    expect output_of("delete 40") == ""
+    expect output_of("add --replace day.txt") == "added 3 pictures, replaced 2\n"
+    expect run_command("art add --replace", input: "70 ink\n10 cat\n10 oil\n")
+      == failure(1, "picture 10 is in the input twice")
+    expect output_of("search ink") == "10\n20\n40\n50\n"
+    expect output_of("add --replace", "10 dog ink\n70 cat\n") == "added 1 picture, replaced 1\n"
+    expect output_of("stats").lines() == [
+      "1.segment: pictures 0, hidden 0, tags 5, bytes 184, outdated 4",
+      "2.segment: pictures 5, hidden 0, tags 5, bytes 203",
+      "3.segment: pictures 2, hidden 0, tags 3, bytes 143",
+    ]
+
+    expect output_of("search cat") == "50\n70\n"
+    expect output_of("search --without cat --without ink --without oil") == "30\n"
+  })
+}
+
+test "a replaced picture stays hidden, but a deleted one's ID comes back visible" with scenarios {
+  with_index(() => {
+    expect output_of("hide 10 20 40") == "" and output_of("delete 20") == ""
+    expect output_of("add --replace -", "40 fox\n25 fox\n20 fox\n30 fox")
+      == "added 2 pictures, replaced 2\n"
+    expect output_of("search fox") == "20\n25\n30\n" and output_of("search --count") == "3\n"
+    expect output_of("add --replace", "40 owl") == "added 0 pictures, replaced 1\n"
+    expect output_of("search owl") == "" and output_of("unhide 10 40") == ""
+    expect output_of("search owl") == "40\n" and output_of("search ink") == "10\n"
+  })
+}
+
+test "both of add --replace's numbers have commas in thousands" with scenarios {
+  lines = themed(List.filled_by(2001, at => 100 + at)).lines()
+  with_index(() => {
+    expect output_of("add --replace", lines[..1000].join("\n"))
+      == "added 1,000 pictures, replaced 0\n"
+    expect output_of("add --replace", lines.join("\n")) == "added 1,001 pictures, replaced 1,000\n"
+  })
+}
+
+test "an add --replace that's refused, or has no pictures, changes nothing" with scenarios {
+  with_index(() => {
+    before = all_files()
+    for (lines, message) in [
+      ("5 fox\n10 fox\nfox", "line 3 doesn't start with an ID"),
+      ("10 fox\r20 fox", "line 1 has a carriage return inside it"),
+      ("5 fox\n10 fox\n010 fox", "picture 10 is in the input twice"),
+      ("5 fox\n10 fox\n5 owl", "picture 5 is in the input twice"),
+    ] {
+      expect run_command("art add --replace", input: lines) == failure(1, message)
+    }
+
+    expect run_command("art add --replace", input: [0xff]) == failure(1, "line 1 isn't UTF-8")
+    expect run_command("art add --replace lost") == failure(2, "lost: no such file or folder")
+    expect output_of("add --replace", "\n") == "added 0 pictures, replaced 0\n"
+    expect all_files() == before
+  })
+}
+
+test "the help describes --replace, which only add takes" with scenarios {
+  with_index(() => {
+    expect output_of("--help").contains("add or --replace pictures")
+    expect output_of("add --help").contains("--replace  if an ID is already in the index")
+    expect run_command("art retag --replace edits").exit_code == 2
+  })
+}
+
 test "check and merge find damage even where only outdated entries are" with scenarios {
   deleted = each("20", "10 20 30 40")
   with_index(() => {
