@@ -23,7 +23,11 @@ fn with_index(scene: fn()) {
   scenarios.run(
     main,
     autostart: false,
-    files: [("more", "50 cat oil\n"), ("edits", "40 theme1_0\n10 theme1_0 dog\n")],
+    files: [
+      ("more", "50 cat oil\n"),
+      ("edits", "40 theme1_0\n10 theme1_0 dog\n"),
+      ("day", "55 theme1_0\n40 theme1_0\n20 theme1_0 dog\n"),
+    ],
     () => {
       expect output_of("init") == ""
       expect output_of("add", "30 cat ink\n10 dog ink\n") == "added 2 pictures\n"
@@ -365,7 +369,16 @@ test "check finds damage to any byte, and a search is right or says so" with sce
 }
 
 test "a missing segment is reported" with scenarios {
-  command = each("search cat", "hide 10", "retag edits", "delete 20", "merge", "stats", "check")
+  command = each(
+    "search cat",
+    "add --replace day",
+    "hide 10",
+    "retag edits",
+    "delete 20",
+    "merge",
+    "stats",
+    "check",
+  )
   with_index(() => {
     scenarios.remove_file("art/1.segment")
     expect run_command("art {command}") == failure(3, "art/1.segment is damaged or missing")
@@ -384,6 +397,7 @@ test "a lost manifest is damage, but a folder with no segments has no index" wit
   command = each(
     "search",
     "add more",
+    "add --replace day",
     "retag edits",
     "hide 10",
     "unhide 10",
@@ -401,7 +415,7 @@ test "a lost manifest is damage, but a folder with no segments has no index" wit
 }
 
 test "a manifest from before a merge doesn't cost the merged segment" with scenarios {
-  command = each("add", "add more", "retag edits", "delete 10")
+  command = each("add", "add more", "add --replace day", "retag edits", "delete 10")
   with_index(() => {
     earlier = contents("art/manifest")
     _ = output_of("merge")
@@ -426,6 +440,7 @@ test "an old manifest is reported, and doesn't cost the newer segments" with sce
     "search",
     "add",
     "add more",
+    "add --replace day",
     "retag edits",
     "hide 10",
     "unhide 10",
@@ -442,6 +457,7 @@ test "an old manifest is reported, and doesn't cost the newer segments" with sce
     before = all_files()
     expect run_command("art {command}") == older_than("5") and all_files() == before
     expect run_command("art add", input: "no ID") == older_than("5")
+    expect run_command("art add --replace", input: "no ID") == older_than("5")
     expect run_command("art retag", input: "no ID") == older_than("5")
     expect run_command("art init") == failure(1, "art already has an index")
 
@@ -519,9 +535,28 @@ test "a search sees all of a retag or none, whenever that and a merge overtake i
   })
 }
 
+test "a search sees all of an add --replace or none, whichever overtakes the other" with scenarios {
+  (search, load) = ("search cat", "add --replace swap")
+  ((paused, other), operation) = (each((search, load), (load, search)), each(1..=60))
+  with_index(() => {
+    scenarios.write_file("swap", "50 cat\n10 cat\n30 dog\n40 cat\n")
+    (first, second) =
+      sim.pause_at_file_operation(operation, 1m, () => output_of(paused), _ => output_of(other))
+
+    if operation == 60 { expect second is none }  // So no operation was left out.
+    if second is some(meanwhile) {
+      found = if paused == search { first } else { meanwhile }
+      expect found is "20\n30\n40\n" | "10\n20\n40\n50\n"
+    }
+
+    if second is not none or paused == load { expect output_of(search) == "10\n20\n40\n50\n" }
+  })
+}
+
 table Change  | arguments: Str {
   add_nothing | "art add"
   add         | "art add more"
+  add_replace | "art add --replace day"
   hide_old    | "art hide 10"
   unhide_new  | "art unhide 60"
   retag       | "art retag edits"
@@ -634,6 +669,7 @@ test "with any byte of a renumbered segment damaged, a command is right or says 
     "delete 20 101",
     "add more",
     "add taken",
+    "add --replace day",
     "stats",
   )
 
@@ -681,6 +717,13 @@ test "whatever fails, a retag, a delete or a merge that drops is whole or not ma
   })
 }
 
+test "whatever fails, an add --replace is made whole or not at all" with scenarios {
+  set_time_limit(120s)
+  with_index_worth_renumbering(
+    () => check_all_or_nothing("art add --replace day", reads: searches + ["art stats"])
+  )
+}
+
 test "an init that's interrupted can be run again" with scenarios {
   with_index(() => check_all_or_nothing("new init", reads: ["new check"]))
 }
@@ -716,9 +759,22 @@ test "a retag or a delete and another command act as if one ran after the other"
   })
 }
 
+test "an add --replace and another change act as if one ran after the other" with scenarios {
+  set_time_limit(120s)
+  load: Text = "art add --replace day"
+  other: Text =
+    "art {each("add --replace again", "add again", "retag again", "delete 20", "hide 20", "merge")}"
+  (first, second) = each((load, other), (other, load))
+  with_index_worth_renumbering(() => {
+    scenarios.write_file("again", "55 fox\n")
+    check_concurrent(first, second, reads: searches)
+  })
+}
+
 type Step =
   | add(count: u8)
   | add_again
+  | add_or_replace(u16, count: u8, new: u8)
   | retag(u16, count: u8)
   | delete(u16, count: u8)
   | hide(u16)
@@ -765,6 +821,28 @@ test "any commands agree with a plain list of pictures" (steps: List<Step>) with
             deleted.take().map(gone => Picture { id: gone.id, tags: nth_picture(gone.id).tags })
           _ = output_of("add", lines_of(added))
           pictures.append(added)
+        }
+        :add_or_replace(choice, count, new) => {
+          // The lines are some new pictures, some that are there, and half of the deleted ones.
+          start = choice % (pictures.size + 1)
+          ids = List.filled_by(new % 20, at => nth_picture(made + at).id)
+            + pictures[start..].first_items(count).map(picture => picture.id)
+            + deleted.split_off(deleted.size / 2).map(gone => gone.id)
+          lines =
+            List.filled_by(ids.size, at => Picture { ..nth_picture(choice + at), id: ids[at] })
+          made += new % 20
+          var added = 0
+          for line in lines {
+            if pictures.find_where(picture => picture.id == line.id) is some(at) {
+              pictures[at].tags = line.tags
+            } else {
+              pictures.push(line)
+              added += 1
+            }
+          }
+
+          expect output_of("add --replace", lines_of(lines))
+            == "added {added.with_noun("picture", "pictures")}, replaced {lines.size - added}\n"
         }
         :retag(choice, count) => {
           start = choice % (pictures.size + 1)
@@ -844,6 +922,21 @@ test "an earlier version's pictures can be retagged and deleted" with scenarios 
       _ = output_of(command)
       expect output_of("search fox") == "100\n501\n" and output_of("search by7") == by7
       expect output_of("search --count") == "1198\n"
+    }
+  })
+}
+
+test "an earlier version's pictures can be replaced, among new ones" with scenarios {
+  files = each(version1, version2)
+  scenarios.run(main, autostart: false, () => {
+    _ = output_of("init")
+    for (name, saved) in files { scenarios.write_file("art/{name}", saved) }
+    expect output_of("add --replace", "100 fox\n101 fox\n114 fox\n501 fox\n9000 fox")
+      == "added 2 pictures, replaced 3\n"
+    for command in ["check", "merge", "check"] {
+      _ = output_of(command)
+      expect output_of("search fox") == "100\n101\n501\n9000\n"
+      expect output_of("search fox by7") == "" and output_of("search --count") == "1202\n"
     }
   })
 }
