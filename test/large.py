@@ -1,7 +1,8 @@
 #!/usr/bin/env python3
 """Merges a large index with the built program, $PROGRAM, while hiding pictures and searching.
 
-Then it retags and deletes some, before a second merge and during it.
+Then it retags and deletes some, before a second merge and during it. Last, it replaces some and
+adds others from one input during a merge, and then replaces them all.
 
 The results are compared with Python's sets. The argument is the number of pictures.
 """
@@ -31,6 +32,7 @@ QUERIES = [  # the wanted tags, and the unwanted
 
 tagged = {tag: set() for wanted, unwanted in QUERIES for tag in wanted + unwanted}
 hidden, deleted = set(), set()
+highest_id = COUNT
 
 
 def run(*args, input=None):
@@ -39,7 +41,7 @@ def run(*args, input=None):
 
 def expect_search(wanted, unwanted):
     """Returns how many blocks the search unpacked."""
-    matches = set.intersection(*[tagged[tag] for tag in wanted] or [set(range(1, COUNT + 1))])
+    matches = set.intersection(*[tagged[tag] for tag in wanted] or [set(range(1, highest_id + 1))])
     expected = sorted(matches.difference(hidden, deleted, *(tagged[tag] for tag in unwanted)))
     query = [*wanted, *(f"--without={tag}" for tag in unwanted)]
     result = run("search", "--explain", *query)
@@ -52,7 +54,7 @@ def expect_search(wanted, unwanted):
 
 
 def expect_searches():
-    assert int(run("search", "--count").stdout) == COUNT - len(hidden | deleted)
+    assert int(run("search", "--count").stdout) == highest_id - len(hidden | deleted)
     unpacked = [expect_search(*query) for query in QUERIES]
     return sum(unpacked[:-1])  # The last query can't skip anything.
 
@@ -179,7 +181,38 @@ assert report.endswith(f"dropped {dropped:,} outdated entries\n")
 expect_searches()
 
 assert run("merge").stdout.endswith(f"dropped {len(range(1, COUNT, 1000)) + 3:,} outdated entries\n")
+
+
+def add_or_replace(ids, tags):
+    added = sum(picture > highest_id or picture in deleted for picture in ids)
+    lines = "".join(f"{picture} {' '.join(tags)}\n" for picture in ids)
+    report = run("add", "--replace", input=lines).stdout
+    assert report == f"added {added:,} pictures, replaced {len(ids) - added:,}\n", report
+    deleted.difference_update(ids)
+    for tag, having in tagged.items():
+        (having.update if tag in tags else having.difference_update)(ids)
+
+
+with start_paused_merge() as merge:
+    try:
+        edited = {*range(3, COUNT, 100), *range(150, COUNT, 200), *hidden}
+        add_or_replace([*range(COUNT + 1, COUNT + 2001), *edited], ["ink", "fandom3", "dragon"])
+        highest_id += 2000
+        expect_searches()
+    finally:
+        merge.send_signal(signal.SIGCONT)
+    report = merge.stdout.read()
+
+assert merge.returncode == 0, "pictures can be replaced while a merge runs"
+assert report.startswith(f"merged 1 segment with {remaining + 1:,} pictures\n"), report
+expect_searches()
 run("unhide", *map(str, hidden))
 hidden.clear()
 expect_searches()
+
+report = run("add", "--replace", "pictures").stdout
+assert report == f"added {len(deleted):,} pictures, replaced {COUNT - len(deleted):,}\n", report
+for query in ["ink", "--without=fandom3"], ["cat", "watercolor"], ["retagged"]:
+    plain = subprocess.run([PICTAG[0], "plain", "search", *query], capture_output=True, check=True)
+    assert run("search", *query).stdout == plain.stdout.decode(), query
 run("check")
