@@ -202,6 +202,17 @@ pub fn retag(store: Store, encoded: Encoded, sorted_ids: [Id], if_unknown: IfUnk
         }
   }
 
+  // It counts just the IDs that no picture had, and only adds any if it's asked to.
+  claim if succeeds {
+    last Store.load returned was and every files: List<Stored> {
+      if store.holds_all(was.entries, files) {
+        result == sorted_ids.count(id => not is_picture(was.entries, files, id))
+      }
+    }
+  }
+
+  claim if succeeds and if_unknown is :refuse { result == 0 }
+
   var added: Size = 0
   store.change((edit manifest) => {
     if sorted_ids.is_empty() { return }
@@ -213,6 +224,12 @@ pub fn retag(store: Store, encoded: Encoded, sorted_ids: [Id], if_unknown: IfUnk
   })
 
   added
+}
+
+spec fn is_picture(entries: [Entry], files: [Stored], id: Id) -> Bool {
+  any at, entry in entries {
+    at < files.size and any number: Number { is_named(entry, files[at], [id], number) }
+  }
 }
 
 spec fn is_hidden_picture(entries: [Entry], files: [Stored], id: Id) -> Bool {
@@ -261,6 +278,12 @@ fn outdate_all(store: Store, edit entries: [Entry], ids: [Id]) -> (List<Id>, Lis
     }
   }
 
+  claim every files: List<Stored> {
+    if succeeds and store.holds_all(old entries, files) {
+      result.1.size == ids.count(id => not is_picture(old entries, files, id))
+    }
+  }
+
   held = locate(store, entries, ids)
   var hidden_ids = List<Id>()
   for at, entry in entries {
@@ -281,8 +304,18 @@ fn outdate_all(store: Store, edit entries: [Entry], ids: [Id]) -> (List<Id>, Lis
     hidden_ones_are_held(entries, files, ids, held, hidden_ids)
   }
 
+  unknown = unknown_among(ids, held)
+  prove every files: List<Stored> {
+    if store.holds_all(entries, files) {
+      unknown.size == ids.count(id => not is_picture(entries, files, id))
+    }
+  } by {
+    pictures_are_held(entries, files, ids, held)
+    count_same(ids, id => not is_held(held, id), id => not is_picture(entries, files, id))
+  }
+
   outdate(edit entries, held)
-  (hidden_ids, unknown_among(ids, held))
+  (hidden_ids, unknown)
 }
 
 fn hidden_in(entry: Entry, held: Held) -> List<Id> {
@@ -349,10 +382,20 @@ fn refuse_unknown(unknown: [Id]) {
   if unknown.first() is some(id) { fail IdProblem.unknown(id) }
 }
 
+spec fn is_held(all: [Held], id: Id) -> Bool {
+  any held in all {
+    any picture in held { picture.1 == id }
+  }
+}
+
 // Returns the IDs that no segment holds, in the order that they were given.
 fn unknown_among(ids: [Id], all: [Held]) -> List<Id> {
+  claim result == ids.filter(id => not is_held(all, id))
+
   var found = Set<Id>()
-  for held in all {
+  for done, held in all {
+    invariant every id: Id { found.has(id) == is_held(all[..done], id) }
+
     for (_, id) in held { found.add(id) }
   }
 

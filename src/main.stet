@@ -81,6 +81,17 @@ fn run(folder: Path, command: Command) {
   claim if succeeds and command is :hide(ids) { index.set_hidden(_, ids, true) returned _ }
   claim if succeeds and command is :unhide(ids) { index.set_hidden(_, ids, false) returned _ }
   claim if succeeds and command is :delete(ids) { index.delete(_, ids) returned _ }
+  claim if succeeds and command is :add(_, options) and options.replace {
+    index.retag(_, _, _, :add) returned _
+  }
+
+  // Only `add --replace` may both add pictures and replace them.
+  claim before index.retag(_, _, _, if_unknown) {
+    match if_unknown {
+      :add => command is :add(_, options) and options.replace
+      :refuse => command is :retag(_)
+    }
+  }
 
   match command {
     :init => store.create(folder)

@@ -107,3 +107,9 @@ proof fn hidden_ones_are_held(
     hidden_ids.has(id) == (ids.has(id) and is_hidden_picture(entries, files, id))
   }
 }
+
+proof fn pictures_are_held(entries: [Entry], files: [Stored], ids: [Id], held: [Held]) {
+  require held.size == entries.size == files.size
+  require every at, entry in entries { locates(entry, files[at], ids, held[at]) }
+  claim every id in ids { is_held(held, id) == is_picture(entries, files, id) }
+}
