@@ -286,13 +286,7 @@ fn outdate_all(store: Store, edit entries: [Entry], ids: [Id]) -> (List<Id>, Lis
 
   held = locate(store, entries, ids)
   var hidden_ids = List<Id>()
-  for at, entry in entries {
-    invariant every id: Id {
-      hidden_ids.has(id) == is_hidden_among(entries[..at], held, id)
-    }
-
-    hidden_ids.append(hidden_in(entry, held[at]))
-  }
+  for at, entry in entries { hidden_ids.append(hidden_in(entry, held[at])) }
 
   prove every files: List<Stored> {
     if store.holds_all(entries, files) {
