@@ -22,11 +22,14 @@ Build it with `stet build -o tmp/pictag`, and put tmp/ on your PATH.
     $ pictag art delete 10
     $ pictag art search ink
     20
+    $ printf '20 fox oil\n40 owl oil\n' | pictag art add --replace
+    added 1 picture, replaced 1
 
 | Command | What it does |
 |-|-|
 | `pictag INDEX init` | Makes an empty index in the folder INDEX. |
 | `pictag INDEX add [FILE]` | Adds a segment, from lines of `ID TAG...` in FILE or on standard input. |
+| `pictag INDEX add --replace [FILE]` | The same, but a line whose ID is already in the index replaces all of that picture's tags. A hidden picture stays hidden. |
 | `pictag INDEX retag [FILE]` | Replaces all of some pictures' tags, from the same kind of lines. A hidden picture stays hidden. |
 | `pictag INDEX search [TAG...]` | Prints the IDs of the visible pictures that have every tag, in ascending order. `--without TAG` leaves some out, `--count` only counts them, and `--explain` says how many blocks were skipped. |
 | `pictag INDEX hide ID...` | Leaves pictures out of every search, until `unhide ID...`. |
@@ -40,8 +43,12 @@ line or a file that can't be used, and 3 if the index is damaged. If the output 
 it's 101 (2 for a list of IDs), or 141 for a closed pipe. An `add`, a `retag` or a `merge` has
 then already made its change.
 
-Neither `retag` nor `delete` rewrites a segment. The picture leaves an outdated entry in its old
-one, which no search sees and `stats` counts. Its old tags stay in that file until a merge drops
+`add --replace` loads new and edited pictures as one change, so a search sees all of them or none.
+An ID alone leaves its picture with no tags. A picture counts as replaced even if its tags stay the
+same, and a deleted one's ID counts as added. A bad line or a repeated ID changes nothing.
+
+Retagging, replacing or deleting a picture rewrites no segment. It leaves an outdated entry in its
+old one, which no search sees and `stats` counts. Its old tags stay in that file until a merge drops
 them.
 
 Renumbering needs more pictures than that to pay for its number map:
@@ -63,6 +70,7 @@ With five million of those invented pictures, on four cores, adding them takes 1
 Retagging or deleting one of those pictures takes about as long as adding or hiding one. With one in
 a hundred retagged, a merge or a list of IDs takes no longer than if those had been added late. A
 `--count` takes about 1 ms more, or 3 ms for one common tag, whose list then has to be unpacked.
+`add --replace` takes about as long as retagging as many pictures: 0.15 s for 50,000.
 
 ## If an old manifest is put back
 A segment whose number is above the manifest's next one makes the index damaged. Every command but
@@ -78,7 +86,8 @@ it. If a merge has since replaced the old manifest's segments, you need those fr
 
 A manifest that lacks only hides, unhides, deletes and at most one add or retag can't be told from a
 current one. Those changes are lost, so deleted pictures and old tags come back. Further adds and
-retags go unnoticed too, if a merge in which no picture remained has removed their segments.
+retags go unnoticed too, if a merge in which no picture remained has removed their segments. An
+`add --replace` counts as one add here.
 
 ## What's proved
 The rules are numbered as in NOTES.md. A proof about a command covers the runs that succeed, and
@@ -94,22 +103,26 @@ matches the same IDs as with that manifest, whatever was hidden, retagged or del
 hidden nor outdated, and no other, in ascending order, and `--count` prints how many there are.
 That's proved from the files' bytes and one manifest, for any number of segments, on one core or
 several. An ID is found once for each segment that has such an entry, and `add` saves nothing if an
-ID that it parsed is repeated, or has an entry that isn't outdated. A search goes by just the tags
-that it was given, with their repeats left out.
+ID that it parsed is repeated, or, without `--replace`, has an entry that isn't outdated. A search
+goes by just the tags that it was given, with their repeats left out.
 
-**Adding.** An `add` of some pictures saves their segment, and lists it with all of them visible.
+**Adding.** A plain `add` of some pictures saves their segment, and lists it with all of them
+visible.
 
-**Hiding, retagging and deleting (rules 3 and 9 to 11).** These are about the manifest that a
-command saves, and the last one it read.
+**Hiding, retagging, replacing and deleting (rules 3, 9 to 11 and part of 12).** These are about the
+manifest that a command saves, and the last one it read.
 - `hide` hides the pictures with the IDs named, and `unhide` shows them. Neither changes any other,
   or what's outdated.
-- `delete` and `retag` make the entries with their IDs outdated, and change no other mark.
-- A `retag` saves just one manifest, which also lists its new segment. Nothing there is outdated,
-  and each of its pictures is hidden exactly if it was before. That the segment has just the IDs
-  that were made outdated is only tested.
+- `delete`, `retag` and `add --replace` make the entries with their IDs outdated, and change no
+  other mark.
+- A `retag` or an `add --replace` saves just one manifest, which also lists its new segment. Nothing
+  there is outdated, and each of its pictures is hidden exactly if it was before, so a new one is
+  visible. That the segment has just the input's IDs, each with its line's tags, is only tested.
+- `add --replace` counts as added just the IDs that no picture had. Printing its two numbers is only
+  tested. A `retag` only succeeds if every ID had a picture.
 - After a merge, each entry that it keeps is hidden or outdated under its new number exactly if it
   was under its old one.
-- `add` and `merge` leave the other segments' marks alone.
+- A plain `add` and a `merge` leave the other segments' marks alone.
 
 **The saving (rule 4).** The size in a merge's report for the original order is that of the file
 that it would write in that order, however large. It renumbers exactly when its new file is smaller.
@@ -154,22 +167,24 @@ renumbers.
 - That a merge drops all that was outdated when it began, and the tags that only those entries had.
   It writes the same file as if they had never been added.
 - That an ID never has two entries that aren't outdated, whatever commands follow each other, and
-  that a search which a retag overtakes sees all of it or none (rule 10).
+  that a search which a retag or an `add --replace` overtakes sees all of it or none (rule 10).
 - That the folder shrinks by the saving.
 - That the files and the manifest reach the disk as they were made, and that the lock keeps other
   changes out. The tests try a kill, a power cut and a failing disk at each file operation, and
   pairs of commands at once (rule 5).
 - Damage (rule 6). The tests flip a bit in each byte of a manifest and of two small segments, and
-  run searches, hides, `add`, `retag`, `delete` and `stats` on the one that's renumbered.
-  test/damage.py damages every seventh byte of a segment with shortcuts, and slow/damage.sh every
-  byte. Others lose a file, restore an old manifest, or put one segment in another's place.
+  run searches, hides, both kinds of `add`, `retag`, `delete` and `stats` on the one that's
+  renumbered. test/damage.py damages every seventh byte of a segment with shortcuts, and
+  slow/damage.sh every byte. Others lose a file, restore an old manifest, or put one segment in
+  another's place.
 - That an old manifest is reported, and that a sound index never is (rule 8). The tests run three
   changes at each file operation of a reader, and cut the power in an `add` after a killed one.
 - That repeating a tag costs a search next to no time or memory (test/repeats.py).
 - That chosen tags can't crowd the dictionary, and so slow an `add` or a `merge`.
 - Whole commands, against a plain list of pictures.
-- The built program on half a million pictures, with hides, retags, deletes and searches during a
-  merge (test/large.py). `PROGRAM=$PWD/tmp/pictag slow/millions.sh` does the same with five million.
+- The built program on half a million pictures, with hides, retags, deletes, an `add --replace` and
+  searches during a merge (test/large.py). `PROGRAM=$PWD/tmp/pictag slow/millions.sh` does the same
+  with five million.
 
 ## Where things are
 In src/, main reads the command line, and index and merge do the work.
