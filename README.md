@@ -90,44 +90,50 @@ retags go unnoticed too, if a merge in which no picture remained has removed the
 `add --replace` counts as one add here.
 
 ## What's proved
-The rules are numbered as in NOTES.md. A proof about a command covers the runs that succeed, and
-supposes that the segments' files are well formed (src/stored.stet) and don't change as they're
-read.
+The rules are numbered as in NOTES.md. The proofs have these limits:
+- They cover the commands that succeed, and not whether a valid one does.
+- They suppose that the segments' files are well formed (src/stored.stet) and don't change as
+  they're read. That the commands write such files is only tested.
+- They start once the input has been read. That a new segment has just the input's IDs, each with
+  its line's tags, is only tested, for both kinds of `add` and for `retag`.
 
-**Merging (rules 1, 9 and 11).** Whatever order bisection proposes, the file that a merge chooses
-has just the entries that it keeps, each with its own ID and tags. Every entry that it drops is
-outdated in the manifest that it replaces. With the marks that the merge saves, every query then
-matches the same IDs as with that manifest, whatever was hidden, retagged or deleted while it ran.
+An *entry* is a picture's ID and tags in one segment. The manifest lists the segments, and marks the
+entries that are hidden or outdated.
 
-**Searching (rules 2 and 9).** A search finds the ID of each entry that matches and is neither
-hidden nor outdated, and no other, in ascending order, and `--count` prints how many there are.
-That's proved from the files' bytes and one manifest, for any number of segments, on one core or
-several. An ID is found once for each segment that has such an entry, and `add` saves nothing if an
-ID that it parsed is repeated, or, without `--replace`, has an entry that isn't outdated. A search
-goes by just the tags that it was given, with their repeats left out.
+**Merging (parts of rules 1, 9 and 11).** A merge drops only outdated entries. Each of the others
+keeps its ID and tags, whatever order bisection proposes, and the new file has nothing else. So
+every search matches the same IDs just after a merge as just before it finishes, whatever was
+hidden, retagged or deleted while it ran.
 
-**Adding.** A plain `add` of some pictures saves their segment, and lists it with all of them
-visible.
+**Searching (parts of rules 2 and 9).** A search finds the ID of each entry that matches the tags
+given and is neither hidden nor outdated. It finds no other, they're in ascending order, and
+`--count` prints how many there are. That's proved from the files' bytes and one manifest, for any
+number of segments, on one core or several. That no ID is found twice is only tested, and so is
+printing the IDs.
 
-**Hiding, retagging, replacing and deleting (rules 3, 9 to 11 and part of 12).** These are about the
-manifest that a command saves, and the last one it read.
+**Adding.** A plain `add` saves a segment, and lists it with all its pictures visible. It saves
+nothing if one of its IDs already belongs to a picture.
+
+**Hiding, retagging, replacing and deleting (parts of rules 3 and 9 to 12).** These compare the
+manifest that a command saves with the last one it read.
 - `hide` hides the pictures with the IDs named, and `unhide` shows them. Neither changes any other,
   or what's outdated.
-- `delete`, `retag` and `add --replace` make the entries with their IDs outdated, and change no
+- `delete`, `retag` and `add --replace` make the old entries with their IDs outdated, and change no
   other mark.
 - A `retag` or an `add --replace` saves just one manifest, which also lists its new segment. Nothing
   there is outdated, and each of its pictures is hidden exactly if it was before, so a new one is
-  visible. That the segment has just the input's IDs, each with its line's tags, is only tested.
+  visible.
 - `add --replace` counts as added just the IDs that no picture had. Printing its two numbers is only
   tested. A `retag` only succeeds if every ID had a picture.
 - After a merge, each entry that it keeps is hidden or outdated under its new number exactly if it
   was under its old one.
 - A plain `add` and a `merge` leave the other segments' marks alone.
 
-**The saving (rule 4).** The size in a merge's report for the original order is that of the file
-that it would write in that order, however large. It renumbers exactly when its new file is smaller.
-If any picture remains, it saves the file that it chose, and its report says which that was. The
-saving is the original size less that file's. Both sizes are without the dropped entries.
+**The saving (rule 4).** A merge only keeps the new order if that file is smaller than the one that
+it would write in the original order. Its report gives the real size of the original order's file,
+says which order it saved, and gives the real saving. Both sizes leave out the dropped entries. If
+it turns the new order down, the size that it reports for that order is only tested. So it isn't
+proved that a smaller order is always kept.
 
 **The formats.** Gaps, posting lists, ranks and IDs always decode to what was encoded. A segment's
 file holds the IDs, ranks, tags and lists that it was made from, and is well formed if those were.
@@ -144,6 +150,7 @@ The tests' plain model, src/segments.stet, is also proved to keep IDs and tags a
 renumbers.
 
 ## What's checked at run time
+- Every `add` and `retag` checks that no ID is in its input twice.
 - Every merge checks that its order has each picture once, and that it has matched up its sources'
   tags correctly. So bisection and the dictionary of tags need no proof there.
 - Once it holds the lock, a merge checks that each entry that it drops is still outdated.
