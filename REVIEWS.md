@@ -53,3 +53,73 @@ then loads a full export without merging first. Nothing says that it has to merg
 4. **An `add` can succeed on a damaged index.** With 1.segment cut short, an `add` of a higher ID
    and a `merge --newest 1` both succeeded, while searches exited with 3. Nothing was lost, but a
    job that only adds wouldn't learn of the damage.
+
+## 2027-01-08, a second review, at 653dd62
+I found two more bugs, both about time. I saw no wrong answer, lost change or panic. The code is the
+same as in the review above, so its bug and its questions still stand.
+
+### What I tried
+- 289 random histories that start from 1,023 to 262,145 pictures, against a plain list of pictures.
+  The sizes sat at the edges of chunks, shortcuts and sampling, and the IDs crossed powers of ten,
+  2^32 and 2^63, or reached the top of their range. They ran on one, three and four cores.
+- 87 more such histories, each begun by a build of an earlier version and finished by this one.
+- 4,955 runs of the built program with one system call made to fail, or a signal sent at it. Each
+  left all of its change or none. A killed merge's unfinished file was removed by the next merge.
+- Shuffled groups of like pictures, whose best order is known, up to 3.2 million pictures and two
+  million tags. Merges came close to it for large groups, and gained less for groups of ten or four.
+- Tags and folder names that look like options or commands, pipes that don't block or that give a
+  byte or a line at a time, 300 hides at once, and a limit of 24 open files.
+- Long reads beside a stream of small changes, and searches with thousands of different tags.
+
+### Bugs
+Both start from this index:
+
+    python3 demo/pictures.py 5000000 > all.txt
+    pictag art init
+    pictag art add all.txt
+    pictag art merge
+
+**1. A `check` or a slow search doesn't finish while small merges keep coming.**
+
+    echo '6000000 cat' | pictag art add
+    for n in $(seq 6000001 6000130); do
+      echo "$n cat" | pictag art add
+      pictag art merge --newest 2
+      sleep 1
+    done > /dev/null &
+    time timeout 120 pictag art search --count $(seq -f '--without=artist%g' 10000 10999)
+
+This is a site that adds each upload as it comes, and keeps its segments few by merging the newest
+two. Those merges never touch the large segment.
+
+- **Right:** a count in a few seconds. NOTES.md says that searches never wait, and README.md that
+  commands can run at the same time. The search takes about 2 s alone, and took 5 s beside the same
+  loop without its `merge`.
+- **Seen:** it printed nothing, and had used 225 s of processor time when I stopped it after 120 s.
+  Quicker commands do the same if uploads come faster, in a longer loop:
+  - With `sleep 0.1`, a search without just 100 artists, which takes 0.3 s alone, was still running
+    after 30 s. So was `pictag art check` in three tries out of five, though it also takes 0.3 s.
+  - With `sleep 0.05`, `check` was still running after 120 s. Another, which had run for 5 s, ended
+    with "no damage found" as soon as the loop stopped.
+  - Searches of one to three tags stayed quick, even with no `sleep`.
+
+**2. A search that leaves out many rare tags can take a minute.**
+
+    time pictag art search --count $(seq -f '--without=artist%g' 10000 49999)
+
+This is a long list of artists who are muted, or have opted out. It matters less than the first bug,
+since few lists are this long, but nothing limits them.
+
+- **Right:** a few seconds at most. Those tags' lists hold 2.8 million numbers in all. `check` reads
+  every list in the index in 0.3 s, and a merge rewrites them all in 2 s.
+- **Seen:** 56 to 73 s. With 10,000 artists it takes 16 to 23 s, which is longer than running a
+  separate `search` for each of them and putting the results together (11 s). The counts agree.
+
+### For the owner to decide
+1. **Frequent small merges keep a full merge from ever succeeding.** NOTES.md says that the second
+   of two merges that share a segment is refused. Beside the loop in bug 1, five tries out of five
+   at `pictag art merge` ended with "another merge finished first". So such a site has to pause its
+   small merges to renumber the large segment, or to drop deleted pictures' tags from it.
+2. **Exit code 2 doesn't always mean that nothing changed.** When I made the last sync of the folder
+   fail, `add --replace` and `merge` exited with 2, and their change was in the index. That keeps
+   rule 5, but README.md only warns of a change already made when the output can't be written.
