@@ -1,0 +1,65 @@
+#!/usr/bin/env python3
+"""Runs slow readers while uploads and merges keep coming, with the built program, $PROGRAM.
+
+A reader only runs for a millisecond between two uploads, so that it's overtaken on any machine.
+"""
+import itertools
+import os
+import signal
+import subprocess
+import time
+
+PICTAG = [os.environ["PROGRAM"], "art"]
+COUNT, ARTISTS = 1_000_000, 20_000
+new_ids = itertools.count(COUNT)
+
+
+def run(*args, input=None):
+    subprocess.run([*PICTAG, *args], input=input, capture_output=True, text=True, check=True)
+
+
+def add_one():
+    run("add", input=f"{next(new_ids)} new\n")
+
+
+def upload():
+    add_one()
+    run("merge", "--newest", "2")
+
+
+def read_during(changes, *args):
+    """Returns the reader's exit code and output. It may only do the work a few times over."""
+    quiet = subprocess.Popen([*PICTAG, *args], stdout=subprocess.DEVNULL, stderr=subprocess.DEVNULL)
+    usage = os.wait4(quiet.pid, 0)[2]
+    allowed = 4 * (usage.ru_utime + usage.ru_stime) + 0.5
+
+    with subprocess.Popen([*PICTAG, *args], stdout=subprocess.PIPE, text=True) as reader:
+        try:
+            while reader.poll() is None:
+                reader.send_signal(signal.SIGSTOP)
+                assert cpu_seconds(reader) < allowed, f"{args[0]} is still running"
+                changes()
+                reader.send_signal(signal.SIGCONT)
+                time.sleep(0.001)
+        finally:
+            reader.kill()
+        return reader.returncode, reader.stdout.read()
+
+
+def cpu_seconds(process):
+    if process.returncode is not None:
+        return 0
+    with open(f"/proc/{process.pid}/stat") as stat:
+        ticks = sum(map(int, stat.read().rpartition(")")[2].split()[11:13]))
+    return ticks / os.sysconf("SC_CLK_TCK")
+
+
+run("init")
+run("add", input="".join(f"{n} artist{n % ARTISTS} style{n % 7}\n" for n in range(COUNT)))
+add_one()
+
+SEARCH = ["search", "--count", "--without=new", *(f"--without=artist{n}" for n in range(1000))]
+FOUND = f"{COUNT - 1000 * COUNT // ARTISTS}\n"
+
+assert read_during(upload, *SEARCH) == (0, FOUND)
+assert read_during(upload, "check") == (0, "no damage found\n")
