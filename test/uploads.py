@@ -5,6 +5,7 @@ A reader only runs for a millisecond between two uploads, so that it's overtaken
 """
 import itertools
 import os
+import resource
 import signal
 import subprocess
 import time
@@ -63,3 +64,27 @@ FOUND = f"{COUNT - 1000 * COUNT // ARTISTS}\n"
 
 assert read_during(upload, *SEARCH) == (0, FOUND)
 assert read_during(upload, "check") == (0, "no damage found\n")
+
+# There are more segments than open files, and each merge replaces many of them.
+resource.setrlimit(resource.RLIMIT_NOFILE, (32, 32))
+for _ in range(50):
+    add_one()
+
+
+def upload_many():
+    for _ in range(7):
+        add_one()
+    run("merge", "--newest", "8")
+
+
+assert read_during(upload_many, *SEARCH) == (0, FOUND)
+assert read_during(upload_many, "check") == (0, "no damage found\n")
+add_one()
+assert sum(name.endswith(".segment") for name in os.listdir("art")) == 53, "none is left over"
+
+with open("art/1.segment", "r+b") as segment:
+    segment.seek(-1, os.SEEK_END)
+    last = segment.read(1)[0]
+    segment.seek(-1, os.SEEK_END)
+    segment.write(bytes([last ^ 1]))
+assert read_during(add_one, "check") == (3, "")

@@ -1,0 +1,62 @@
+import system { FakeDisk }
+import ./index
+import ./joined
+import ./merge { index_of, themed }
+import ./number_map { Id }
+
+with Fs, Disk, FileInfo, FileControl = FakeDisk.new()
+
+type Change = add | add_and_delete | merge_newest(u8) | merge_all
+
+// A merge is refused if one of its segments is damaged.
+fn make(store: Store, changes: [Change], edit next_id: Id) {
+  for change in changes {
+    {
+      match change {
+        :add | :add_and_delete => {
+          index.add(store, segment_file.encode(themed([next_id])), [next_id])
+          if change is :add_and_delete { index.delete(store, [next_id]) }
+          next_id += 1
+        }
+        :merge_newest(count) => _ = merge.run(store, 1 + count % 8)
+        :merge_all => _ = merge.run(store, none)
+      }
+    } catch problem {
+      expect problem is Damaged(_)
+    }
+  }
+}
+
+fn index_with_segments(count: Int) -> Store {
+  index_of(List.filled_by(count, at => themed([Id(at)])))
+}
+
+fn listed(store: Store) -> List<Text> { index.stats(store).map(segment => segment.name) }
+
+// Searches, stats and check all read through `view`. Here the changes come again on every try.
+test "whatever overtakes a reader, two tries show it one moment's index, or the damage" (
+  changes: List<Change>,
+  segments: u8,
+  is_damaged: Bool,
+) {
+  store = index_with_segments(1 + segments % 8)
+  if is_damaged { io.save("art/1.segment", "damaged") }
+  var tries = 0, next_id: Id = 100, latest = List<u8>()
+  seen = store.view(manifest => {
+    tries += 1
+    expect tries <= 2
+    latest = io.read("art/manifest")
+    make(store, changes.first_items(4), edit next_id)
+    for entry in manifest.entries { _ = joined.digest_of(store, entry) }
+    record_file.encode([bytes.encode(manifest)])
+  }) catch Damaged(damage) {
+    expect is_damaged and damage.file == "./art/1.segment"
+    return
+  }
+
+  expect not is_damaged and seen == latest
+
+  // The reader holds nothing back once it has finished.
+  make(store, [:add], edit next_id)
+  expect io.list_names("art").filter(name => is_segment(name)) == listed(store).sorted()
+}
