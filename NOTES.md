@@ -22,6 +22,8 @@ None.
 11. Only `delete` takes a picture out of the index, and a retag never changes whether it's hidden.
 12. After `add --replace`, every ID in the input has exactly the tags on its line, and no other
     picture has changed.
+13. However many changes and merges keep coming, a search, `stats` or `check` finishes, waits for
+    none of them, and sees the index as it was at one moment.
 
 ## Other rules
 - An ID is a whole number from 0 to 2^64 - 1, in digits. `007` and `7` are the same picture.
@@ -59,8 +61,8 @@ None.
   all its pictures.
 - A merge of one segment tries to renumber it again. If both orders are the same size, the original
   is kept.
-- Searches never wait. Changes take turns, but a merge only takes its turn to write its result, and
-  leaves out the segments that were added after it began.
+- Changes take turns, but a merge only takes its turn to write its result, and leaves out the
+  segments that were added after it began.
 - If two merges share a segment, the one that finishes second is refused and changes nothing. So is
   a merge that would drop an entry that's no longer outdated, because an old manifest was put back.
 - A segment holds at most 2^32 pictures, and a merge reads at most that many entries. A segment has

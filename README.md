@@ -43,6 +43,12 @@ line or a file that can't be used, and 3 if the index is damaged. If the output 
 it's 101 (2 for a list of IDs), or 141 for a closed pipe. An `add`, a `retag` or a `merge` has
 then already made its change.
 
+A search, `stats` or `check` never waits, and answers for the index as it was at one moment. A merge
+of up to four segments seldom disturbs it, and a larger one may make it start again, once. Until
+that second try ends, merged segments' files stay in the folder, and the next change after that
+removes them. Commands signal to each other through an empty file, INDEX/lock, which is made when
+it's first needed. Don't remove it while any are running.
+
 `add --replace` loads new and edited pictures as one change, so a search sees all of them or none.
 An ID alone leaves its picture with no tags. A picture counts as replaced even if its tags stay the
 same, and a deleted one's ID counts as added. A bad line or a repeated ID changes nothing.
@@ -186,6 +192,8 @@ renumbers.
   another's place.
 - That an old manifest is reported, and that a sound index never is (rule 8). The tests run three
   changes at each file operation of a reader, and cut the power in an `add` after a killed one.
+- That a reader finishes by its second try, whatever overtakes it (rule 13). test/uploads.py also
+  runs uploads and merges beside the built program, with more segments than it may open.
 - That repeating a tag costs a search next to no time or memory (test/repeats.py).
 - That chosen tags can't crowd the dictionary, and so slow an `add` or a `merge`.
 - Whole commands, against a plain list of pictures.
@@ -199,8 +207,9 @@ In src/, main reads the command line, and index and merge do the work.
 - **Searching:** search intersects the lists, and found sorts and prints the results.
 - **Merging:** joined reads the segments as one, kept and remaining leave out what's outdated, rows
   and bisection propose the order, order checks it, and digest checks the new file.
-- **Files:** store, manifest and hidden keep the folder. segment_file, record_file, postings, gaps,
-  number_map, ranks, shortcuts and blocks each describe their part of the format at the top.
+- **Files:** store, manifest and hidden keep the folder, and flags and handle help to share it.
+  segment_file, record_file, postings, gaps, number_map, ranks, shortcuts and blocks each describe
+  their part of the format at the top.
 - **Proofs:** stored, layout and packing say what the bytes mean, terms has the words that claims
   share, and src/proofs/ has each module's lemmas. `stet doc FILE --code` prints a file without
   them.

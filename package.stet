@@ -4,4 +4,4 @@ stet 55 sha384:26ddffcae810c9e652173bd82c143449b901fbec22662ef3d37be99e9c436ea6b
 limits src/main.stet
   may read args
   may edit $1
-  only src/store, src/main, src/record_file may use files
+  only src/store, src/main, src/record_file, src/flags may use files

@@ -3,6 +3,7 @@
 part proofs/index
 
 import cores
+import system
 import ./blocks
 import ./found { Found, all_ids }
 import ./hidden { Hidden }
@@ -468,14 +469,14 @@ pub spec fn times_found(entries: [Entry], files: [Stored], query: Query, id: Id)
 
 // The IDs ascend through all the parts, so that not even their order depends on the numbering.
 pub fn find(store: Store, query: Query, limit: Int = worth_sharing) -> (List<Found>, Work) {
-  claim never uses files except [files.read]
+  claim never uses files except [files.read, system.Disk.lock]
   claim if succeeds {
     last Store.load returned manifest and any find_in(_, entries, asked, _) returned results {
       entries == manifest.entries and asked == query and results == result
     }
   }
 
-  store.view(manifest => find_in(store, manifest.entries, query, limit))
+  store.view((seen, manifest) => find_in(seen, manifest.entries, query, limit))
 }
 
 fn find_in(store: Store, entries: [Entry], query: Query, limit: Int) -> (List<Found>, Work) {
@@ -515,14 +516,14 @@ pub spec fn match_count(entries: [Entry], files: [Stored], query: Query) -> Int 
 }
 
 pub fn count(store: Store, query: Query, limit: Int = worth_sharing) -> (Int, Work) {
-  claim never uses files except [files.read]
+  claim never uses files except [files.read, system.Disk.lock]
   claim if succeeds {
     last Store.load returned manifest and any count_in(_, entries, asked, _) returned counted {
       entries == manifest.entries and asked == query and counted == result
     }
   }
 
-  store.view(manifest => count_in(store, manifest.entries, query, limit))
+  store.view((seen, manifest) => count_in(seen, manifest.entries, query, limit))
 }
 
 fn count_in(store: Store, entries: [Entry], query: Query, limit: Int) -> (Int, Work) {
@@ -693,19 +694,19 @@ pub data SegmentStats {
 }
 
 pub fn stats(store: Store) -> List<SegmentStats> {
-  store.view(manifest => manifest.entries.map(entry => SegmentStats {
+  store.view((seen, manifest) => manifest.entries.map(entry => SegmentStats {
     name: segment_name(entry.file),
     pictures: entry.header.pictures - entry.outdated.count(),
     hidden: entry.outdated.union(entry.hidden).count() - entry.outdated.count(),
     outdated: entry.outdated.count(),
     tags: entry.header.tags,
-    bytes: store.open_segment(entry).file_size(),
+    bytes: seen.open_segment(entry).file_size(),
   }))
 }
 
 // Reads the whole index, and fails if any of it is damaged.
 pub fn check(store: Store) {
-  store.view(manifest => {
-    for entry in manifest.entries { _ = joined.digest_of(store, entry) }
+  store.view((seen, manifest) => {
+    for entry in manifest.entries { _ = joined.digest_of(seen, entry) }
   })
 }

@@ -31,8 +31,10 @@ claim before io.Folder.save(_, name, _, _, _) { name == "manifest" }
 
 claim never uses files except [
   files.read,
+  system.Disk.lock,
   io.Folder.open_or_create,
   io.Folder.open_to_edit,
+  io.Folder.open_to_write,
   io.Folder.lock,
   io.Folder.remove,
   io.Folder.save,

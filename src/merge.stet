@@ -10,6 +10,7 @@ part proofs/merge
 import cores
 import io
 import parallel
+import system
 import ./bisection
 import ./digest { Digest }
 import ./found
@@ -132,7 +133,7 @@ fn Prepared.report(self) -> Report {
 }
 
 fn prepare(store: Store, newest: Size?) -> Prepared? {
-  claim never uses files except [files.read]
+  claim never uses files except [files.read, system.Disk.lock]
   claim if succeeds and result is some(prepared) {
     is_report_of(prepared.choice.outcome, prepared.choice.encoded)
   }
@@ -144,8 +145,8 @@ fn prepare(store: Store, newest: Size?) -> Prepared? {
     }
   }
 
-  joined = store.view(manifest => {
-    Joined.open(store, manifest.entries.last_items(newest else manifest.entries.size))
+  joined = store.view((seen, manifest) => {
+    Joined.open(seen, manifest.entries.last_items(newest else manifest.entries.size))
   })
 
   if joined.keys.is_empty() { return none }
@@ -157,7 +158,7 @@ fn choose_among(store: Store, joined: Joined) -> Choice {
   claim if succeeds { is_report_of(result.outcome, result.encoded) }
 
   choose(store, joined, propose) catch Damaged(damage) {
-    if store.view(manifest => start_of(joined.keys, manifest)) is none { fail Overtaken {} }
+    if store.view((_, manifest) => start_of(joined.keys, manifest)) is none { fail Overtaken {} }
     fail damage
   }
 }

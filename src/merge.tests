@@ -38,6 +38,8 @@ fn retag(store: Store, sorted_ids: [Id], tag: Str) {
 }
 
 pub fn index_of(segments: [Segment], name: Str = "art") -> Store {
+  from constants
+
   stores.create("./{name}")
   store = stores.open_to_edit("./{name}")
   for segment in segments { add(store, segment) }
@@ -83,7 +85,7 @@ test "the original order is kept if the number map eats up what the lists save" 
 }
 
 fn joined_in(store: Store) -> Joined {
-  store.view(manifest => Joined.open(store, manifest.entries))
+  store.view((seen, manifest) => Joined.open(seen, manifest.entries))
 }
 
 // Chooses between the original order and this one.
@@ -168,7 +170,7 @@ test "what's hidden, unhidden and added during a merge survives its renumbering"
 
 fn segment_bytes(name: Str) -> List<List<u8>> {
   io.list_names("./{name}")
-    .filter(file => file != "manifest")
+    .filter(file => file.ends_with(".segment"))
     .map(file => io.read("./{name}/{file}"))
 }
 
@@ -226,7 +228,7 @@ test "a merge in which no picture remains removes its segments, and writes none"
   store = index_of([themed([1]), themed([2]), themed([3, 4])])
   index.delete(store, [2, 3, 4])
   expect run(store, 2) == Report { segments: 2, pictures: 0, dropped: 3, outcome: none }
-  expect io.list_names("art") == ["1.segment", "manifest"] and ids_found(store) == [1]
+  expect io.list_names("art") == ["1.segment", "lock", "manifest"] and ids_found(store) == [1]
 }
 
 test "a merge doesn't drop a picture that an old manifest has brought back" {
@@ -297,7 +299,7 @@ test "lists that take several batches are merged as the plain version merges the
   var whole = copy segments[0]
   whole.append(segments[1])
   store = index_of(segments)
-  joined = store.view(manifest => Joined.open(store, manifest.entries, batch_bytes: 50))
+  joined = store.view((seen, manifest) => Joined.open(seen, manifest.entries, batch_bytes: 50))
   order = Order.of(proposal_for(whole)) else panic("a proposal is an order")
   expect joined.batches.size > 20
   expect_plain_choice(choose(store, joined, propose), whole, order)
@@ -308,8 +310,8 @@ test "the digest of a merge's file is the one that the merge expects, and no oth
   prepared = prepare(store, none) else panic("there are segments")
   commit(store, prepared)
   unmerged = index_of([themed(id_range(0, 400))], "plain")
-  expect store.view(manifest => joined.digest_of(store, manifest.entries[0]))
+  expect store.view((seen, manifest) => joined.digest_of(seen, manifest.entries[0]))
     == prepared.choice.digest
-  expect unmerged.view(manifest => joined.digest_of(unmerged, manifest.entries[0]))
+  expect unmerged.view((seen, manifest) => joined.digest_of(seen, manifest.entries[0]))
     != prepared.choice.digest
 }

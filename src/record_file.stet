@@ -13,6 +13,7 @@ part proofs/record_file
 import crc
 import io
 import xxh
+import ./handle { Handle }
 
 // The versions differ only in what a segment keeps in its records.
 pub type Version = Int where 1 <= it <= 2
@@ -174,11 +175,13 @@ fn checksum(version: Version, position: Int, record: [u8]) -> u32 {
 }
 
 pub type Reader {
-  file: io.File,
+  handle: Handle<io.File>,
   pub readonly version: Version,
   pub readonly size: Size,
   pub readonly count: Size,
 }
+
+fn Reader.file(self) -> read io.File { @handle.get() }
 
 pub spec fn version_in(contents: [u8]) -> Int { byte_or_zero(contents, magic.size) }
 
@@ -195,19 +198,20 @@ spec fn start_in(contents: [u8], position: Int) -> Int {
 }
 
 // Every read of the file so far has agreed with these contents.
-pub spec fn Reader.holds(self, contents: [u8]) -> Bool { io.holds(@file.name, contents) }
+pub spec fn Reader.holds(self, contents: [u8]) -> Bool { io.holds(@file().name, contents) }
 
-pub spec fn Reader.name(self) -> Text { @file.name }
+pub spec fn Reader.name(self) -> Text { @file().name }
 
 pub spec fn Reader.is_of(self, contents: [u8]) -> Bool {
   @version == version_in(contents) and @count == count_in(contents)
 }
 
-pub fn Reader.of(take file: io.File) -> Reader {
+pub fn Reader.of(take handle: Handle<io.File>) -> Reader {
   claim every contents: List<u8> {
     if succeeds and result.holds(contents) { result.is_of(contents) }
   }
 
+  file = handle.get()
   damaged = Damaged { file: file.name }
   size = file.size()
   head = file.read_exact(0, head_size) else fail damaged
@@ -217,10 +221,10 @@ pub fn Reader.of(take file: io.File) -> Reader {
 
   last_end = file.read_exact(Int(table_end) - 8, 8) else fail damaged
   if last_end.load_le64(0) != size { fail damaged }
-  Reader { file, version, size, count: (Int(table_end) - head_size) / entry_size }
+  Reader { handle, version, size, count: (Int(table_end) - head_size) / entry_size }
 }
 
-pub fn Reader.damaged(self) -> Damaged { Damaged { file: @file.name } }
+pub fn Reader.damaged(self) -> Damaged { Damaged { file: @file().name } }
 
 pub fn Reader.read(self, position: Size) -> List<u8> {
   claim every contents: List<u8> {
@@ -229,7 +233,7 @@ pub fn Reader.read(self, position: Size) -> List<u8> {
 
   table = @table(position, position + 1)
   (start, end) = @bounds(table, position, position + 1)
-  record = @file.read_exact(start, end - start) else fail @damaged()
+  record = @file().read_exact(start, end - start) else fail @damaged()
   if checksum(@version, position, record) != table.checksum(position) { fail @damaged() }
   record
 }
@@ -247,7 +251,7 @@ pub fn Reader.table(self, first: Size, end: Size) -> Table {
   }
 
   if end > @count { fail @damaged() }
-  entries = @file.read_exact(8 + entry_size * first, 8 + entry_size * (end - first))
+  entries = @file().read_exact(8 + entry_size * first, 8 + entry_size * (end - first))
   Table { first, entries: entries else fail @damaged() }
 }
 
@@ -308,7 +312,7 @@ pub fn Reader.read_run(self, table: Table, first: Size, end: Size, edit run: Run
   run.first = first
   run.bounds.truncate(1)
   run.buffer.grow_to(to - from, 0)
-  if @file.read_at(from, edit run.buffer[..to - from]) != to - from { fail @damaged() }
+  if @file().read_at(from, edit run.buffer[..to - from]) != to - from { fail @damaged() }
 
   for position in first..end {
     invariant run.first == first and run.bounds.size == 1 + position - first and run.bounds[0] == 0

@@ -6,13 +6,13 @@ const samples: List<List<u8>> = [[1, 2, 3], [], [0, 0], [9]]
 
 fn read_back(bytes: [u8]) -> List<List<u8>> {
   Fs.files["records"] = bytes
-  reader = Reader.of(io.open("records"))
+  reader = Reader.of(:owned(io.open("records")))
   List.filled_by(reader.count, position => reader.read(position))
 }
 
 fn read_as_run(bytes: [u8]) -> List<List<u8>> {
   Fs.files["records"] = bytes
-  reader = Reader.of(io.open("records"))
+  reader = Reader.of(:owned(io.open("records")))
   var run = Run.new()
   reader.read_run(reader.table(0, reader.count), 0, reader.count, edit run)
   List.filled_by(reader.count, position => copy run.record(position))

@@ -20,6 +20,7 @@ import leb128
 import parallel
 import sorted/numbers
 import ./gaps { Malformed }
+import ./handle { Handle }
 import ./number_map { Id, chunk_size }
 import ./postings { Number }
 import ./ranks { Rank }
@@ -215,7 +216,9 @@ pub inline fn Header.encode_lists(self, fill: pure fn(Size, edit List<Number>)) 
 pub type Reader { records: record_file.Reader, pub readonly header: Header }
 
 // Fails unless the file has the header that's expected.
-pub fn Reader.of(take file: io.File, header: Header) -> Reader {
+pub fn Reader.of(take file: Handle<io.File>, header: Header) -> Reader {
+  from file
+
   records = record_file.Reader.of(file)
   if bytes.try_decode<Header>(records.read(0)) != header { fail records.damaged() }
   if header.pictures > segments.max_pictures or header.tags > records.count {

@@ -47,7 +47,7 @@ fn encode_list(list: [Number]) -> List<u8> {
 pub fn saved(segment: Segment) -> Reader {
   encoded = encode(segment)
   io.save("segment", file_of(encoded))
-  Reader.of(io.open("segment"), encoded.header)
+  Reader.of(:owned(io.open("segment")), encoded.header)
 }
 
 test "a segment reads back" (pictures: List<List<samples.Tag>>) {
@@ -74,7 +74,7 @@ test "every tag is found, and no other" {
 test "another segment's file is refused" {
   _ = saved(samples.multiples(10, tags: 3))
   other = encode(samples.multiples(11, tags: 3))
-  expect Reader.of(io.open("segment"), other.header) fails record_file.Damaged { .. }
+  expect Reader.of(:owned(io.open("segment")), other.header) fails record_file.Damaged { .. }
 }
 
 // None of these changes a segment's counts, or its range of IDs.
@@ -107,9 +107,9 @@ test "a header opens the file that it was made for, and no other" (
   (expected, other) = (varied(shared), varied(shared + more))
   io.save("segment", file_of(other))
   if file_of(other) == file_of(expected) {
-    _ = Reader.of(io.open("segment"), expected.header)
+    _ = Reader.of(:owned(io.open("segment")), expected.header)
   } else {
-    expect Reader.of(io.open("segment"), expected.header) fails record_file.Damaged { .. }
+    expect Reader.of(:owned(io.open("segment")), expected.header) fails record_file.Damaged { .. }
   }
 }
 
@@ -185,7 +185,7 @@ test "a file that the first version wrote is well formed" {
   (_, file) = version1.first_where(((name, _)) => name == "3.segment") else panic("it's there")
   header = Header { pictures: 3, tags: 2, lowest_id: 11, highest_id: 501 }
   io.save("segment", file)
-  segment = read_segment(Reader.of(io.open("segment"), header))
+  segment = read_segment(Reader.of(:owned(io.open("segment")), header))
   expect segment.ids == [31, 11, 501]
   check_stored(segment, header, copy file)
 }

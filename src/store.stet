@@ -1,12 +1,15 @@
 // The folder that holds an index. Only this module writes to it.
 //
 // A segment's file never changes. A writer holds the folder's lock, saves any new segment, saves
-// the manifest, and only then removes the segments that it no longer lists. Readers take no lock.
+// the manifest, and only then removes the segments that it no longer lists. Readers never wait,
+// but one that a merge has overtaken asks writers to put off that last step.
 //
 // So no segment's number is ever above the manifest's next one, unless an old manifest is put back.
 
 import bytes
 import io
+import ./flags { Flags }
+import ./handle { Handle }
 import ./manifest { Entry, Manifest }
 import ./record_file { Damaged }
 import ./segment_file { Encoded, Stored }
@@ -14,7 +17,22 @@ import ./segments { TooManyPictures }
 
 const manifest_name = "manifest"
 
-pub type Store { folder: io.Folder }
+// An empty file, in which commands put up flags for each other.
+const flags_name = "lock"
+
+// While a reader has this flag up, no segment that it could need is removed.
+const reading = 0
+
+// A reader keeps this many of the newest segments open, since most merges only replace those. There
+// may be thousands in all, and a process can't open that many files.
+const max_kept_open = 4
+
+pub type Store {
+  handle: Handle<io.Folder>,
+  kept_open: List<io.File> = [],  // which can be read even once they've been removed
+}
+
+fn Store.folder(self) -> read io.Folder { @handle.get() }
 
 pub type FolderProblem = no_index(folder: Text) | has_index(folder: Text)
 
@@ -23,27 +41,34 @@ pub data OldManifest { manifest: Text, segment: Text }
 
 // Makes an empty index, and its folder if that's missing.
 pub fn create(path: Path) {
-  store = Store { folder: io.Folder.open_or_create(path) }
-  _lock = store.folder.lock()
+  store = Store { handle: :owned(io.Folder.open_or_create(path)) }
+  _lock = store.folder().lock()
 
   // Segments whose manifest was lost would be removed by the new index's first change.
-  if store.folder.list_names().any(name => name == manifest_name or is_segment(name)) {
-    fail FolderProblem.has_index(store.folder.name)
+  if store.folder().list_names().any(name => name == manifest_name or is_segment(name)) {
+    fail FolderProblem.has_index(store.folder().name)
   }
 
   store.save(Manifest {})
 }
 
 pub fn open_to_read(path: Path) -> Store { open(() => io.Folder.open_to_read(path)) }
-pub fn open_to_edit(path: Path) -> Store { open(() => io.Folder.open_to_edit(path)) }
+
+pub fn open_to_edit(path: Path) -> Store {
+  from constants
+
+  open(() => io.Folder.open_to_edit(path))
+}
 
 // A missing folder is reported like an empty one, which an interrupted `create` can leave.
 fn open(open_folder: fn() -> io.Folder fails io.Error) -> Store {
+  from constants
+
   folder = open_folder() catch io.Error { reason: :missing, path, .. } {
     fail FolderProblem.no_index(path)
   }
 
-  Store { folder }
+  Store { handle: :owned(folder) }
 }
 
 pub fn segment_name(file: Size) -> Text { "{file}.segment" }
@@ -72,17 +97,17 @@ fn Store.load(self, names: [Text]) -> Manifest {
     }
   }
 
-  manifest_path = @folder.name_of(manifest_name)
-  file = @folder.open(manifest_name) catch io.Error { reason: :missing, .. } {
+  manifest_path = @folder().name_of(manifest_name)
+  file = @folder().open(manifest_name) catch io.Error { reason: :missing, .. } {
     if names.any(name => is_segment(name)) { fail Damaged { file: manifest_path } }
-    fail FolderProblem.no_index(@folder.name)
+    fail FolderProblem.no_index(@folder().name)
   }
 
-  records = record_file.Reader.of(file)
+  records = record_file.Reader.of(:owned(file))
   manifest = bytes.try_decode<Manifest>(records.read(0)) else fail records.damaged()
   newer = names.filter(name => is_segment(name) and not is_segment_up_to(name, manifest.next_file))
   if newer.max_by(name => (name.size, name[..])) is some(highest) {
-    fail OldManifest { manifest: manifest_path, segment: @folder.name_of(highest) }
+    fail OldManifest { manifest: manifest_path, segment: @folder().name_of(highest) }
   }
 
   manifest
@@ -90,13 +115,13 @@ fn Store.load(self, names: [Text]) -> Manifest {
 
 // Fails if the manifest is an old one, but not for any other problem with the index.
 pub fn Store.refuse_old_manifest(self) {
-  _ = @load(@folder.list_names()) catch problem {
+  _ = @load(@folder().list_names()) catch problem {
     if problem is OldManifest(files) { fail files }
   }
 }
 
 fn Store.save(self, manifest: Manifest) {
-  @folder.save(manifest_name, record_file.encode([bytes.encode(manifest)]))
+  @folder().save(manifest_name, record_file.encode([bytes.encode(manifest)]))
 }
 
 // The entry's file is well formed, and every read of it so far has agreed with `file`.
@@ -108,7 +133,7 @@ pub spec fn Store.holds_all(self, entries: [Entry], files: [Stored]) -> Bool {
   files.size == entries.size and every at, entry in entries { @holds(entry, files[at]) }
 }
 
-pub fn Store.name_of(self, entry: Entry) -> Text { @folder.name_of(segment_name(entry.file)) }
+pub fn Store.name_of(self, entry: Entry) -> Text { @folder().name_of(segment_name(entry.file)) }
 
 pub fn Store.open_segment(self, entry: Entry) -> segment_file.Reader {
   claim if succeeds {
@@ -119,30 +144,65 @@ pub fn Store.open_segment(self, entry: Entry) -> segment_file.Reader {
     if succeeds and @holds(entry, stored) { result.is_of(stored) }
   }
 
-  file = @folder.open(segment_name(entry.file)) catch io.Error { reason: :missing, .. } {
+  name = @name_of(entry)
+  if @kept_open.first_where(file => file.name == name) is some(file) {
+    return segment_file.Reader.of(:borrowed(file), entry.header)
+  }
+
+  file = @folder().open(segment_name(entry.file)) catch io.Error { reason: :missing, .. } {
     fail @damaged(entry)
   }
 
-  segment_file.Reader.of(file, entry.header)
+  segment_file.Reader.of(:owned(file), entry.header)
 }
 
 pub fn Store.damaged(self, entry: Entry) -> Damaged { Damaged { file: @name_of(entry) } }
 
-// Reads the index as it was at one moment. If a merge removes a segment before `look` has opened
-// it, `look` starts again with the new manifest.
+// Reads the index as it was at one moment, through the store that `look` is given. If a merge
+// removes a segment that it needs, this raises the `reading` flag, and starts again with the new
+// manifest. It doesn't do that at first, or on a busy index nothing would ever be removed.
 pub fn Store.view<T: Owned>(
   self,
-  look: fn(Manifest) -> T fails io.Error | Damaged | TooManyPictures,
+  look: fn(Store, Manifest) -> T fails io.Error | Damaged | TooManyPictures,
 ) -> T {
-  var manifest = @load(@folder.list_names())
+  var manifest = @load(@folder().list_names()), flags: Flags? = none
   loop {
-    return look(manifest) catch Damaged(damage) {
-      latest = @load(@folder.list_names())
-      if latest.files() == manifest.files() { fail damage }
+    return look(@with_newest_open(manifest), manifest) catch Damaged(damage) {
+      if flags is none { flags = @open_flags() }
+      if flags is some(own) { own.raise(reading) }
+      latest = @load(@folder().list_names())
+      if not @is_replaced(damage.file, manifest, latest) { fail damage }
       manifest = latest
       continue
     }
   }
+}
+
+fn Store.with_newest_open(self, manifest: Manifest) -> Store {
+  var kept_open = List<io.File>()
+  for entry in manifest.entries.last_items(max_kept_open) {
+    // `open_segment` will report the problem, if this segment is needed.
+    file = @folder().open(segment_name(entry.file)) catch io.Error(_) { continue }
+    kept_open.push(file)
+  }
+
+  Store { handle: :borrowed(@folder()), kept_open }
+}
+
+// Whether the file with this name held a segment that the latest manifest no longer lists.
+fn Store.is_replaced(self, name: Str, manifest: Manifest, latest: Manifest) -> Bool {
+  entry = manifest.entries.first_where(entry => @name_of(entry) == name) else return false
+  not latest.entries.any(other => other.file == entry.file and other.header == entry.header)
+}
+
+// Returns none if no command has made the file yet, which it does before it removes a segment.
+fn Store.open_flags(self) -> Flags? {
+  Flags.of(@folder().open(flags_name) catch io.Error { reason: :missing, .. } { return none })
+}
+
+// If another user made the file, this one may only be able to read it. That's enough.
+fn Store.open_or_make_flags(self) -> Flags {
+  @open_flags() else Flags.of(@folder().open_to_write(flags_name, durable: false))
 }
 
 // Changes the manifest, while other writers wait. If `apply` fails, the index stays as it was.
@@ -154,8 +214,8 @@ pub fn Store.change<E>(self, apply: fn(edit Manifest) fails E) {
   claim before Store.load(_, _) { io.Folder.lock returned _ }
   claim if succeeds { Store.save returned _ }
 
-  _lock = @folder.lock()
-  names = @folder.list_names()
+  _lock = @folder().lock()
+  names = @folder().list_names()
   var manifest = @load(names)
   @refuse_missing(manifest, names)
   apply(edit manifest)
@@ -174,16 +234,19 @@ fn Store.refuse_missing(self, manifest: Manifest, names: [Text]) {
   }
 }
 
-// Removes the segments that were merged, and any whose command was interrupted.
+// Removes the segments that were merged, and any whose command was interrupted. If a reader may
+// still need them, they're left for a later change.
 fn Store.remove_unlisted(self, manifest: Manifest, names: [Text]) {
   claim before io.Folder.remove(_, name, _) {
     file_of(name) is some(file) and every entry in manifest.entries { entry.file != file }
   }
 
   listed = Set.of(manifest.files())
-  for name in names {
-    if file_of(name) is some(file) and not listed.has(file) { @folder.remove(name) }
-  }
+  unlisted = names.filter(name => file_of(name) is some(file) and not listed.has(file))
+
+  // A reader that raises its flag after this test will go by the manifest that's been saved.
+  if unlisted.is_empty() or @open_or_make_flags().has_any(reading, reading + 1) { return }
+  for name in unlisted { @folder().remove(name) }
 }
 
 // Saves a segment's file during a change, and returns the number for its entry.
@@ -199,10 +262,10 @@ pub fn Store.save_segment(self, edit manifest: Manifest, segment: Encoded) -> Si
 
   // A change that was killed may have left its manifest unsynced. A power cut could then undo that
   // and keep this segment, whose number would be above the next one.
-  @folder.sync()
+  @folder().sync()
 
   file = manifest.next_file
-  @folder.save_with(segment_name(file), fill: add => record_file.write(segment.parts, add))
+  @folder().save_with(segment_name(file), fill: add => record_file.write(segment.parts, add))
   manifest.next_file += 1
   file
 }

@@ -42,21 +42,35 @@ test "whatever overtakes a reader, two tries show it one moment's index, or the 
   store = index_with_segments(1 + segments % 8)
   if is_damaged { io.save("art/1.segment", "damaged") }
   var tries = 0, next_id: Id = 100, latest = List<u8>()
-  seen = store.view(manifest => {
+  answer = store.view((seen, manifest) => {
     tries += 1
     expect tries <= 2
     latest = io.read("art/manifest")
     make(store, changes.first_items(4), edit next_id)
-    for entry in manifest.entries { _ = joined.digest_of(store, entry) }
+    for entry in manifest.entries { _ = joined.digest_of(seen, entry) }
     record_file.encode([bytes.encode(manifest)])
   }) catch Damaged(damage) {
     expect is_damaged and damage.file == "./art/1.segment"
     return
   }
 
-  expect not is_damaged and seen == latest
+  expect not is_damaged and answer == latest
 
   // The reader holds nothing back once it has finished.
   make(store, [:add], edit next_id)
   expect io.list_names("art").filter(name => is_segment(name)) == listed(store).sorted()
+}
+
+test "a merge leaves its segments for a reader that it has overtaken before, but for no other" {
+  (extra, expected) = each((0, "0"), (1, "0 {max_kept_open + 1}"))
+  store = index_with_segments(max_kept_open + extra)
+  var left = List<Int>(), next_id: Id = 100
+  store.view((seen, manifest) => {
+    make(store, [:merge_all], edit next_id)
+    left.push(io.list_names("art").count(name => is_segment(name)) - 1)
+    make(store, List.filled(max_kept_open, Change.add), edit next_id)
+    for entry in manifest.entries { _ = joined.digest_of(seen, entry) }
+  })
+
+  expect left.map(count => "{count}").join(" ") == expected
 }

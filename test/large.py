@@ -130,7 +130,7 @@ run("check")
 print(f"{report}hid {len(hidden)} meanwhile; blocks unpacked: {unpacked_before}, then {unpacked_after}")
 
 original, reordered = map(int, re.findall(r"order: (\d+) bytes", report))
-[segment] = set(os.listdir("art")) - {"manifest"}
+[segment] = set(os.listdir("art")) - {"lock", "manifest"}
 assert os.path.getsize(f"art/{segment}") == reordered
 assert size_in_one_segment("pictures") == original, "the original order's size is the real one"
 assert f"kept the new order, saving {original - reordered} bytes" in report
