@@ -327,6 +327,25 @@ test "an add --replace that's refused, or has no pictures, changes nothing" with
   })
 }
 
+test "a cut-off export doesn't wipe another picture's tags" with scenarios {
+  scenarios.run(main, autostart: false, files: [("day.txt", "30 owl artist1\n12")], () => {
+    expect output_of("init") == ""
+    pictures = "12 cat ink\n30 cat artist1\n40 cat artist2 artist3\n50 cat artist4\n1234 dog"
+    expect output_of("add", pictures) == "added 5 pictures\n"
+    expect run_command("art add --replace day.txt")
+      == failure(1, "line 2 has no line feed at its end")
+    expect run_command("art retag", input: "50 fox\r\n\r\n1234 fox oil\r")
+      == failure(1, "line 3 has no line feed at its end")
+    expect output_of("search cat") == "12\n30\n40\n50\n"
+    expect output_of("add --replace", "1234 cat artist9\n12\n60 cat artist5\n \r")
+      == "added 1 picture, replaced 2\n"
+    expect output_of("retag", "50 cat artist7\n40 cat\n") == "retagged 2 pictures\n"
+    artists = List.filled_by(49, n => n + 1).filter(n => n is not 7..=9)
+    expect output_of("search cat {artists.map(n => "--without=artist{n}").join(" ")}")
+      == "40\n50\n1234\n"
+  })
+}
+
 test "the help describes --replace, which only add takes" with scenarios {
   with_index(() => {
     expect output_of("--help").contains("add or --replace pictures")
