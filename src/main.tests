@@ -346,6 +346,43 @@ test "a cut-off export doesn't wipe another picture's tags" with scenarios {
   })
 }
 
+// A cut ID or tag is another picture's, or another tag.
+const export_ids: List<Int> = [1, 12, 123, 1234]
+const export_tags: List<Text> = ["", " o", " oil", " 猫", " oil 猫"]
+const export_ends: List<Text> = ["\n", "\r\n", " \n \r\n"]
+
+test "wherever an export is cut, a picture gets all of its line's tags or keeps its own" (
+  kinds: [u8; 4],
+  has_byte_order_mark: Bool,
+  cut: u8,
+) with scenarios {
+  command = each("add --replace", "retag")
+  var export: Text = if has_byte_order_mark { "\u{feff}" } else { "" }
+  var lines = List<(Int, Text, Int, Int)>()  // the ID, the tags, and where the line starts and ends
+  for at, kind in kinds {
+    (id, tags) = (export_ids[(at + kinds[0]) % 4], export_tags[kind % 5])
+    start = export.size
+    export.add("{id}{tags}{export_ends[kind % 3]}")
+    lines.push((id, tags, start, start + export.bytes[start..].find_or_end('\n') + 1))
+  }
+
+  size = export.size - cut % (export.size + 1)
+  is_in_line = lines.any(line => line.2 < size < line.3) or (has_byte_order_mark and 0 < size < 3)
+  scenarios.run(main, autostart: false, () => {
+    _ = output_of("init")
+    _ = output_of("add", export_ids.map(id => "{id} own\n").join(""))
+    expect run_command("art {command}", input: export.bytes[..size]).exit_code == Int(is_in_line)
+    for tag in ["own", "o", "oil", "猫"] {
+      having = lines.filter(line => {
+        if is_in_line or size < line.3 { tag == "own" } else { line.1.words().has(tag) }
+      })
+
+      expect output_of("search {tag}")
+        == having.map(line => line.0).sorted().map(id => "{id}\n").join("")
+    }
+  })
+}
+
 test "the help describes --replace, which only add takes" with scenarios {
   with_index(() => {
     expect output_of("--help").contains("add or --replace pictures")
