@@ -24,6 +24,7 @@ None.
     picture has changed.
 13. However many changes and merges keep coming, a search, `stats` or `check` finishes, waits for
     none of them, and sees the index as it was at one moment.
+14. `add --replace` and `retag` never take tags from a line that has no line feed.
 
 ## Other rules
 - An ID is a whole number from 0 to 2^64 - 1, in digits. `007` and `7` are the same picture.
@@ -43,9 +44,9 @@ None.
   deleted one's ID as added. All its lines go into one segment, and no pictures make none.
 - A `hide`, `unhide` or `delete` with an unknown ID changes nothing, and names the first. A repeated
   ID counts once, and hiding a hidden picture succeeds.
-- A `retag` reads lines as `add` does, and counts a picture even if its tags stay the same. One with
-  a bad line, or an ID that's repeated or unknown, changes nothing. It reports them in that order,
-  and names the lowest such ID. One of no pictures adds no segment.
+- A `retag` reads lines as `add --replace` does, and counts a picture even if its tags stay the
+  same. One with a bad line, or an ID that's repeated or unknown, changes nothing. It reports them
+  in that order, and names the lowest such ID. One of no pictures adds no segment.
 - `init` refuses a folder that has a manifest or a segment. No other command makes an index. A
   folder with segments and no manifest is a damaged index.
 - Hiding can be undone, so a merge keeps hidden pictures and their tags.

@@ -53,6 +53,10 @@ it's first needed. Don't remove it while any are running.
 An ID alone leaves its picture with no tags. A picture counts as replaced even if its tags stay the
 same, and a deleted one's ID counts as added. A bad line or a repeated ID changes nothing.
 
+For `add --replace` and `retag`, a last line that has any word and no line feed is a bad line, since
+the file may have been cut off. A cut just after a line feed can't be seen: the lines before it are
+loaded, and the other pictures stay as they were. A plain `add` needs no line feed at the end.
+
 Retagging, replacing or deleting a picture rewrites no segment. It leaves an outdated entry in its
 old one, which no search sees and `stats` counts. Its old tags stay in that file until a merge drops
 them.
@@ -194,6 +198,7 @@ renumbers.
   changes at each file operation of a reader, and cut the power in an `add` after a killed one.
 - That a reader finishes by its second try, whatever overtakes it (rule 13). test/uploads.py also
   runs uploads and merges beside the built program, with more segments than it may open.
+- That a last line with no line feed is noticed, wherever an input is cut (rule 14).
 - That repeating a tag costs a search next to no time or memory (test/repeats.py).
 - That chosen tags can't crowd the dictionary, and so slow an `add` or a `merge`.
 - Whole commands, against a plain list of pictures.

@@ -14,7 +14,15 @@ import ./segment_file { Encoded }
 import ./segments { TooManyPictures, max_pictures }
 import ./terms { ids_ascend }
 
-pub type BadInput = not_utf8(line: Int) | bad_id(line: Int) | inner_return(line: Int) | repeated(Id)
+pub type BadInput =
+  | not_utf8(line: Int)
+  | bad_id(line: Int)
+  | inner_return(line: Int)
+  | no_line_feed(line: Int)
+  | repeated(Id)
+
+// Whether the last line needs one. Without it, the line may have been cut off.
+pub type LineFeed = optional | required
 
 const byte_order_mark: [u8; 3] = [0xef, 0xbb, 0xbf]
 
@@ -199,11 +207,14 @@ inline fn is_space(byte: u8) -> Bool {
 }
 
 // Returns the new segment's file, and its IDs in ascending order.
-pub fn Parser.finish(take self) -> (Encoded, List<Id>) {
+pub fn Parser.finish(take self, line_feed: LineFeed) -> (Encoded, List<Id>) {
   claim if succeeds { ids_ascend(result.1) }
 
+  is_last_blank = (@unfinished.strip_prefix(byte_order_mark) else @unfinished).all(is_space)
   @waiting.push(@unfinished.take())
   @parse_waiting()
+  if line_feed is :required and not is_last_blank { fail BadInput.no_line_feed(@lines) }
+
   map = NumberMap.of(@ids.take())
   for at in 1..map.ids.size {
     if map.ids[at - 1] == map.ids[at] { fail BadInput.repeated(map.ids[at]) }

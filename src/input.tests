@@ -3,13 +3,17 @@ import ./samples
 import ./segments { Segment }
 
 // The plain version, which goes a line at a time.
-fn plain_parse(text: [u8]) -> Segment {
+fn plain_parse(text: [u8], line_feed: LineFeed) -> Segment {
   var segment = Segment.new()
   for at, line in (text.strip_prefix(byte_order_mark) else text).lines() {
     words = (line.utf8() else fail BadInput.not_utf8(at + 1)).words().list()
     if words.is_empty() { continue }
     id = words[0].to_u64() else fail BadInput.bad_id(at + 1)
     if line.trim().has('\r') { fail BadInput.inner_return(at + 1) }
+    if line_feed is :required and at == text.count(byte => byte == '\n') {
+      fail BadInput.no_line_feed(at + 1)
+    }
+
     segment.add(id, words[1..])
   }
 
@@ -21,16 +25,16 @@ fn plain_parse(text: [u8]) -> Segment {
   segment
 }
 
-fn fast_parse(text: [u8], read_size: Size) -> (Encoded, List<Id>) {
+fn fast_parse(text: [u8], read_size: Size, line_feed: LineFeed = :optional) -> (Encoded, List<Id>) {
   var parser = Parser.new(max_held: read_size % 2 * 1000)
   for bytes in text.chunks(read_size) { parser.add(copy bytes) }
-  parser.finish()
+  parser.finish(line_feed)
 }
 
 // Returns what the plain version does, once it has checked that the real one does the same.
-fn parsed(text: [u8], read_size: Size = 7) -> Segment {
-  segment = plain_parse(text) catch BadInput(problem) {
-    _ = fast_parse(text, read_size) catch BadInput(same) {
+fn parsed(text: [u8], read_size: Size = 7, line_feed: LineFeed = :optional) -> Segment {
+  segment = plain_parse(text, line_feed) catch BadInput(problem) {
+    _ = fast_parse(text, read_size, line_feed) catch BadInput(same) {
       expect same == problem
       fail problem
     }
@@ -38,7 +42,7 @@ fn parsed(text: [u8], read_size: Size = 7) -> Segment {
     panic("the input is refused")
   }
 
-  (encoded, ids) = fast_parse(text, read_size) catch e { panic("the input is accepted") }
+  (encoded, ids) = fast_parse(text, read_size, line_feed) catch e { panic("the input is accepted") }
   expect encoded == segment_file.encode(segment) and ids == segment.ids.sorted()
   segment
 }
@@ -64,6 +68,17 @@ test "a carriage return is found between two words, wherever it falls in a block
   expect parsed("1 cat\r\n{padding}\r2 dog\r \r\n\r \r\n3\r", read_size).ids == [1, 2, 3]
 }
 
+test "only a last line that has a word needs a line feed" {
+  read_size = each(1, 2, 99)
+  for blank in ["", "\u{feff}", "\u{feff} \r", "7 cat\n", "7 cat\n\t\r\u{c}"] {
+    _ = parsed(blank, read_size, :required)
+  }
+
+  expect parsed("\u{feff}7", read_size, :required) fails BadInput.no_line_feed(1)
+  expect parsed("7 cat\n\n7 cat \r", read_size, :required) fails BadInput.no_line_feed(3)
+  expect parsed("7 cat\ncat\n8", read_size, :required) fails BadInput.bad_id(2)
+}
+
 test "an ID can't be given twice" {
   expect parsed("7 cat\n8 cat\n007 dog") fails BadInput.repeated(7)
 }
@@ -76,7 +91,7 @@ test "a byte-order mark is dropped, but only at the start" {
 }
 
 test "any bytes are read as the plain version reads them" (text: List<u8>, read_size: u8) {
-  _ = parsed(text, 1 + Int(read_size)) catch _ { return }
+  _ = parsed(text, 1 + Int(read_size), each(LineFeed.all)) catch _ { return }
 }
 
 const separators: List<Text> = [" ", " ", "\t", "   ", "\u{c}"]
@@ -107,7 +122,7 @@ test "generated lines are read as the plain version reads them" (lines: u8, read
   }
 
   text.truncate(max(text.size - Sim.below(3), 0))
-  _ = parsed(text, 1 + 3 * Int(read_size)) catch _ { return }
+  _ = parsed(text, 1 + 3 * Int(read_size), each(LineFeed.all)) catch _ { return }
 }
 
 const line_breaks: List<Text> = [

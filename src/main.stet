@@ -95,6 +95,9 @@ fn run(folder: Path, command: Command) {
     }
   }
 
+  // Tags are only overwritten from an input whose last line had to be whole.
+  claim before index.retag(_, _, _, _) { last input.Parser.finish(_, :required) returned _ }
+
   match command {
     :init => store.create(folder)
     :add(file, options) if options.replace => add_or_replace(folder, file?.path())
@@ -115,14 +118,14 @@ fn run(folder: Path, command: Command) {
 
 fn add(folder: Path, file: Path?) {
   opened = store.open_to_edit(folder)
-  (encoded, ids) = read_pictures(opened, file)
+  (encoded, ids) = read_pictures(opened, file, :optional)
   index.add(opened, encoded, ids)
   Console.print("added {ids.size.with_noun("picture", "pictures")}")
 }
 
 fn add_or_replace(folder: Path, file: Path?) {
   opened = store.open_to_edit(folder)
-  (encoded, ids) = read_pictures(opened, file)
+  (encoded, ids) = read_pictures(opened, file, :required)
   added = index.retag(opened, encoded, ids, :add)
   replaced = ids.size - added
   Console.print("added {added.with_noun("picture", "pictures")}, replaced {replaced.with_commas()}")
@@ -130,18 +133,22 @@ fn add_or_replace(folder: Path, file: Path?) {
 
 fn retag(folder: Path, file: Path?) {
   opened = store.open_to_edit(folder)
-  (encoded, ids) = read_pictures(opened, file)
+  (encoded, ids) = read_pictures(opened, file, :required)
   _ = index.retag(opened, encoded, ids, :refuse)
   Console.print("retagged {ids.size.with_noun("picture", "pictures")}")
 }
 
 // Returns the pictures' segment, and their IDs in ascending order.
-fn read_pictures(opened: store.Store, file: Path?) -> (Encoded, List<Id>) {
+fn read_pictures(
+  opened: store.Store,
+  file: Path?,
+  line_feed: input.LineFeed,
+) -> (Encoded, List<Id>) {
   cores.use_huge_pages()
   pictures = {
     var parser = input.Parser.new(), reader = io.reader_or_stdin(file)
     while reader.next() is some(bytes) { parser.add(bytes) }
-    parser.finish()
+    parser.finish(line_feed)
   } catch problem {
     opened.refuse_old_manifest()  // Every command reports that, whatever its input.
     fail problem
@@ -251,6 +258,8 @@ fn main() -> u8 {
       input.BadInput(:bad_id(line)) => report(refused, "line {line} doesn't start with an ID")
       input.BadInput(:inner_return(line)) =>
         report(refused, "line {line} has a carriage return inside it")
+      input.BadInput(:no_line_feed(line)) =>
+        report(refused, "line {line} has no line feed at its end")
       input.BadInput(:repeated(id)) => report(refused, "picture {id} is in the input twice")
       index.IdProblem(:already_added(id)) => report(refused, "picture {id} is already in the index")
       index.IdProblem(:unknown(id)) => report(refused, "picture {id} isn't in the index")

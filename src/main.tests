@@ -236,10 +236,10 @@ test "pictures are retagged and deleted, and a merge drops what they left" with 
 test "a retag replaces all of a picture's tags, and leaves it hidden or visible" with scenarios {
   with_index(() => {
     (_, before) = (output_of("hide 40 10"), all_files()[1..].list())
-    expect output_of("retag -", "40 fox\n20 cat oil\n30") == "retagged 3 pictures\n"
+    expect output_of("retag -", "40 fox\n20 cat oil\n30\n") == "retagged 3 pictures\n"
     expect all_files()[1..3] == before and segment_files() == [1, 2, 3]
     expect output_of("search") == "20\n30\n" and output_of("search cat") == "20\n"
-    expect output_of("retag", "40 owl") == "retagged 1 picture\n"
+    expect output_of("retag", "40 owl\n") == "retagged 1 picture\n"
     expect output_of("search --count") == "2\n" and output_of("unhide 40") == ""
     expect output_of("search owl") == "40\n" and output_of("search --count fox") == "0\n"
     expect output_of("search --without cat --without owl") == "30\n"
@@ -253,8 +253,8 @@ test "a retag that's refused, or has no pictures, changes nothing" with scenario
     for (lines, message) in [
       ("10 fox\nfox", "line 2 doesn't start with an ID"),
       ("10 fox\r20 fox", "line 1 has a carriage return inside it"),
-      ("5 fox\n10 fox\n010 owl", "picture 10 is in the input twice"),
-      ("10 fox\n50 fox\n25 fox", "picture 25 isn't in the index"),
+      ("5 fox\n10 fox\n010 owl\n", "picture 10 is in the input twice"),
+      ("10 fox\n50 fox\n25 fox\n", "picture 25 isn't in the index"),
     ] {
       expect run_command("art retag", input: lines) == failure(1, message)
     }
@@ -290,10 +290,10 @@ test "new and edited pictures are loaded from one file" with scenarios {
 test "a replaced picture stays hidden, but a deleted one's ID comes back visible" with scenarios {
   with_index(() => {
     expect output_of("hide 10 20 40") == "" and output_of("delete 20") == ""
-    expect output_of("add --replace -", "40 fox\n25 fox\n20 fox\n30 fox")
+    expect output_of("add --replace -", "40 fox\n25 fox\n20 fox\n30 fox\n")
       == "added 2 pictures, replaced 2\n"
     expect output_of("search fox") == "20\n25\n30\n" and output_of("search --count") == "3\n"
-    expect output_of("add --replace", "40 owl") == "added 0 pictures, replaced 1\n"
+    expect output_of("add --replace", "40 owl\n") == "added 0 pictures, replaced 1\n"
     expect output_of("search owl") == "" and output_of("unhide 10 40") == ""
     expect output_of("search owl") == "40\n" and output_of("search ink") == "10\n"
   })
@@ -302,9 +302,10 @@ test "a replaced picture stays hidden, but a deleted one's ID comes back visible
 test "both of add --replace's numbers have commas in thousands" with scenarios {
   lines = themed(List.filled_by(2001, at => 100 + at)).lines()
   with_index(() => {
-    expect output_of("add --replace", lines[..1000].join("\n"))
+    expect output_of("add --replace", lines[..1000].join("\n") + "\n")
       == "added 1,000 pictures, replaced 0\n"
-    expect output_of("add --replace", lines.join("\n")) == "added 1,001 pictures, replaced 1,000\n"
+    expect output_of("add --replace", lines.join("\n") + "\n")
+      == "added 1,001 pictures, replaced 1,000\n"
   })
 }
 
@@ -314,8 +315,8 @@ test "an add --replace that's refused, or has no pictures, changes nothing" with
     for (lines, message) in [
       ("5 fox\n10 fox\nfox", "line 3 doesn't start with an ID"),
       ("10 fox\r20 fox", "line 1 has a carriage return inside it"),
-      ("5 fox\n10 fox\n010 fox", "picture 10 is in the input twice"),
-      ("5 fox\n10 fox\n5 owl", "picture 5 is in the input twice"),
+      ("5 fox\n10 fox\n010 fox\n", "picture 10 is in the input twice"),
+      ("5 fox\n10 fox\n5 owl\n", "picture 5 is in the input twice"),
     ] {
       expect run_command("art add --replace", input: lines) == failure(1, message)
     }
@@ -579,7 +580,7 @@ test "a search sees all of a retag or none, whenever that and a merge overtake i
       operation,
       1m,
       () => output_of(command),
-      _ => [output_of("retag", "10 cat\n30 dog\n40 dog"), output_of("merge")],
+      _ => [output_of("retag", "10 cat\n30 dog\n40 dog\n"), output_of("merge")],
     )
 
     if operation == 60 { expect changes is none }  // So no operation was left out.
@@ -856,7 +857,7 @@ fn expect_search(pictures: [Picture], wanted: [Text], unwanted: Str) {
 }
 
 fn lines_of(pictures: [Picture]) -> Text {
-  pictures.map(picture => "{picture.id} {picture.tags.join(" ")}").join("\n")
+  pictures.map(picture => "{picture.id} {picture.tags.join(" ")}\n").join("")
 }
 
 test "any commands agree with a plain list of pictures" (steps: List<Step>) with scenarios {
@@ -971,7 +972,7 @@ test "an earlier version's pictures can be retagged and deleted" with scenarios 
   scenarios.run(main, autostart: false, () => {
     _ = output_of("init")
     for (name, saved) in files { scenarios.write_file("art/{name}", saved) }
-    expect output_of("retag", "100 fox\n114 fox\n501 fox") == "retagged 3 pictures\n"
+    expect output_of("retag", "100 fox\n114 fox\n501 fox\n") == "retagged 3 pictures\n"
     expect output_of("delete 31 128 102") == ""
     by7 = List.filled_by(169, n => "{142 + 14 * n}\n").join("")
     for command in ["check", "merge", "check"] {
@@ -987,7 +988,7 @@ test "an earlier version's pictures can be replaced, among new ones" with scenar
   scenarios.run(main, autostart: false, () => {
     _ = output_of("init")
     for (name, saved) in files { scenarios.write_file("art/{name}", saved) }
-    expect output_of("add --replace", "100 fox\n101 fox\n114 fox\n501 fox\n9000 fox")
+    expect output_of("add --replace", "100 fox\n101 fox\n114 fox\n501 fox\n9000 fox\n")
       == "added 2 pictures, replaced 3\n"
     for command in ["check", "merge", "check"] {
       _ = output_of(command)
