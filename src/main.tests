@@ -1,7 +1,9 @@
 // These tests run the real main on a simulated machine.
 
 import sim
-import server/scenarios { CommandResult, check_all_or_nothing, check_concurrent, run_command }
+import server/scenarios {
+  CommandResult, HostProcess, check_all_or_nothing, check_concurrent, run_command, start_command,
+}
 
 // Runs a command on the index "art", and returns what it printed. It has to succeed.
 fn output_of(command: Str, input: Str = "") -> Text {
@@ -825,6 +827,36 @@ test "an add --replace and another change act as if one ran after the other" wit
   with_index_worth_renumbering(() => {
     scenarios.write_file("again", "55 fox\n")
     check_concurrent(first, second, reads: searches)
+  })
+}
+
+// Starts a command on the index, and gives it time to finish, or to begin to wait.
+fn started(command: Str) -> HostProcess {
+  process = start_command("art {command}")
+  _ = process.wait_for_exit(2s)
+  process
+}
+
+fn output_at_end(process: HostProcess) -> Text {
+  expect process.wait_for_exit(5s) == 0 and process.stderr() == ""
+  process.stdout()
+}
+
+test "a full merge succeeds, wherever an upload's merge comes in it" with scenarios {
+  set_time_limit(120s)
+  operation = each(1..=200)
+  with_index(() => {
+    _ = output_of("delete 10")
+    (report, small) = sim.pause_at_file_operation(
+      operation,
+      1m,
+      () => output_of("merge"),
+      _ => started("merge --newest 2"),
+    )
+
+    if operation == 200 { expect small is none }  // So no operation was left out.
+    if small is some(process) { _ = output_at_end(process) }
+    expect report.starts_with("merged ") and not output_of("stats").contains("outdated")
   })
 }
 
