@@ -1,6 +1,7 @@
 // These tests run the real main on a simulated machine.
 
 import sim
+import tasks
 import server/scenarios {
   CommandResult, HostProcess, check_all_or_nothing, check_concurrent, run_command, start_command,
 }
@@ -799,9 +800,7 @@ test "two commands at once act as if one ran after the other" with scenarios {
   set_time_limit(120s)
   (first, second) = (each(Concurrent.all), each(Concurrent.all))
   with_index_worth_renumbering(
-    () => check_concurrent(first.arguments, second.arguments, reads: searches, busy: [
-      "another merge",
-    ])
+    () => check_concurrent(first.arguments, second.arguments, reads: searches)
   )
 }
 
@@ -857,6 +856,58 @@ test "a full merge succeeds, wherever an upload's merge comes in it" with scenar
     if operation == 200 { expect small is none }  // So no operation was left out.
     if small is some(process) { _ = output_at_end(process) }
     expect report.starts_with("merged ") and not output_of("stats").contains("outdated")
+  })
+}
+
+test "any two merges at once act as if one ran after the other" with scenarios {
+  set_time_limit(120s)
+  merges: List<Text> = ["art merge", "art merge --newest 1", "art merge --newest 2"]
+  (first, second) = (each(merges), each(merges))
+  with_index(() => {
+    expect output_of("add more") == "added 1 picture\n" and output_of("delete 10 20") == ""
+    check_concurrent(first, second, reads: ["art search cat", "art stats"])
+  })
+}
+
+// Each of these merges has one more picture than the one before, which shows their order.
+const merge_two = "merge --newest 2"
+
+fn with_single_pictures(scene: fn()) {
+  with_index(() => {
+    for id in 1..=6 { _ = output_of("add", "{id} fox") }
+    scene()
+  })
+}
+
+fn pictures_merged(report: Str) -> Int { report.words().get(4)?.to_int() else panic("it merged") }
+
+test "merges go in the order that they came, and a killed one holds nobody up" with scenarios {
+  set_time_limit(120s)
+  (operation, is_killed) = (each(1..=200), each(false, true))
+  with_single_pictures(() => {
+    (first, later) = sim.pause_at_file_operation(
+      operation,
+      1m,
+      () => run_command("art {merge_two}"),
+      caller => {
+        waiting = List.filled_by(4, _ => started(merge_two))
+        waiting[1].signal(:kill)
+        if is_killed { sim.kill(caller) }
+        [waiting[0], waiting[2], waiting[3]].list()
+      },
+    )
+
+    if operation == 200 { expect later is none }  // So no operation was left out.
+    expect is_killed or first.exit_code == 0
+    counts = (later else []).map(process => pictures_merged(output_at_end(process)))
+    expect every at in 1..counts.size { counts[at - 1] < counts[at] }
+  })
+}
+
+test "however merges that start together interleave, each has a turn of its own" with scenarios {
+  with_single_pictures(() => {
+    reports = simulate(only: [:slow], () => tasks.map_index(3, _ => output_of(merge_two)))
+    expect reports.map(report => pictures_merged(report)).sorted() == [2, 3, 4]
   })
 }
 
