@@ -25,6 +25,7 @@ None.
 13. However many changes and merges keep coming, a search, `stats` or `check` finishes, waits for
     none of them, and sees the index as it was at one moment.
 14. `add --replace` and `retag` never take tags from a line that has no line feed.
+15. No merge is refused or kept waiting for ever because other merges are running.
 
 ## Other rules
 - An ID is a whole number from 0 to 2^64 - 1, in digits. `007` and `7` are the same picture.
@@ -62,10 +63,11 @@ None.
   all its pictures.
 - A merge of one segment tries to renumber it again. If both orders are the same size, the original
   is kept.
-- Changes take turns, but a merge only takes its turn to write its result, and leaves out the
-  segments that were added after it began.
-- If two merges share a segment, the one that finishes second is refused and changes nothing. So is
-  a merge that would drop an entry that's no longer outdated, because an old manifest was put back.
+- Changes take turns, but a merge only holds up the other kinds while it writes its result. It
+  begins when the earlier merges have ended, and leaves out the segments that are added after that.
+- A merge is still refused, with "another merge finished first", if its segments were replaced by
+  something that took no turn, such as an earlier version. So is one that would drop an entry that's
+  no longer outdated, because an old manifest was put back. Neither changes anything.
 - A segment holds at most 2^32 pictures, and a merge reads at most that many entries. A segment has
   to fit in memory to be added or merged, and its number map has to fit to be checked.
 - A file counts as a segment if its name is a number of any size, with no leading zero, and then

@@ -43,6 +43,10 @@ line or a file that can't be used, and 3 if the index is damaged. If the output 
 it's 101 (2 for a list of IDs), or 141 for a closed pipe. An `add`, a `retag` or a `merge` has
 then already made its change.
 
+Merges take turns, in the order that they came, and each only picks its segments once it's its turn.
+So a `merge --newest 2` that waited for a full merge may take in the large segment that it made. One
+that's killed holds nobody up, but one that's only stopped does, even if it was still waiting.
+
 A search, `stats` or `check` never waits, and answers for the index as it was at one moment. A merge
 of up to four segments seldom disturbs it, and a larger one may make it start again, once. Until
 that second try ends, merged segments' files stay in the folder, and the next change after that
@@ -199,6 +203,7 @@ renumbers.
 - That a reader finishes by its second try, whatever overtakes it (rule 13). test/uploads.py also
   runs uploads and merges beside the built program, with more segments than it may open.
 - That a last line with no line feed is noticed, wherever an input is cut (rule 14).
+- That merges take turns in the order that they came, and that none waits for a killed one (rule 15).
 - That repeating a tag costs a search next to no time or memory (test/repeats.py).
 - That chosen tags can't crowd the dictionary, and so slow an `add` or a `merge`.
 - Whole commands, against a plain list of pictures.

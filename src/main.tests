@@ -474,6 +474,13 @@ test "a lost manifest is damage, but a folder with no segments has no index" wit
   })
 }
 
+test "a merge leaves nothing in a folder that has no index" with scenarios {
+  scenarios.run(main, autostart: false, files: [("art/notes", "")], () => {
+    expect run_command("art merge") == failure(2, "art has no index")
+    expect scenarios.read_file("art/lock") is none
+  })
+}
+
 test "a manifest from before a merge doesn't cost the merged segment" with scenarios {
   command = each("add", "add more", "add --replace day", "retag edits", "delete 10")
   with_index(() => {
@@ -843,7 +850,7 @@ fn output_at_end(process: HostProcess) -> Text {
 
 test "a full merge succeeds, wherever an upload's merge comes in it" with scenarios {
   set_time_limit(120s)
-  operation = each(1..=200)
+  operation = each(1..=300)
   with_index(() => {
     _ = output_of("delete 10")
     (report, small) = sim.pause_at_file_operation(
@@ -853,7 +860,7 @@ test "a full merge succeeds, wherever an upload's merge comes in it" with scenar
       _ => started("merge --newest 2"),
     )
 
-    if operation == 200 { expect small is none }  // So no operation was left out.
+    if operation == 300 { expect small is none }  // So no operation was left out.
     if small is some(process) { _ = output_at_end(process) }
     expect report.starts_with("merged ") and not output_of("stats").contains("outdated")
   })
@@ -883,7 +890,7 @@ fn pictures_merged(report: Str) -> Int { report.words().get(4)?.to_int() else pa
 
 test "merges go in the order that they came, and a killed one holds nobody up" with scenarios {
   set_time_limit(120s)
-  (operation, is_killed) = (each(1..=200), each(false, true))
+  (operation, is_killed) = (each(1..=300), each(false, true))
   with_single_pictures(() => {
     (first, later) = sim.pause_at_file_operation(
       operation,
@@ -897,7 +904,7 @@ test "merges go in the order that they came, and a killed one holds nobody up" w
       },
     )
 
-    if operation == 200 { expect later is none }  // So no operation was left out.
+    if operation == 300 { expect later is none }  // So no operation was left out.
     expect is_killed or first.exit_code == 0
     counts = (later else []).map(process => pictures_merged(output_at_end(process)))
     expect every at in 1..counts.size { counts[at - 1] < counts[at] }

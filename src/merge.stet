@@ -1,9 +1,9 @@
 // Merges segments into one, drops their outdated entries, and renumbers the remaining pictures if
 // that makes it smaller.
 //
-// The slow part, `prepare`, holds no lock, so pictures can be added, hidden, retagged and deleted
-// while it runs. It only looks at what was outdated when it began. `commit` takes the marks of the
-// other entries from the manifest as it is by then.
+// Merges take turns. The slow part, `prepare`, keeps no other command out, so pictures can be
+// added, hidden, retagged and deleted while it runs. It only looks at what was outdated when it
+// began. `commit` takes the marks of the other entries from the manifest as it is by then.
 
 part proofs/merge
 
@@ -35,7 +35,8 @@ import ./segments
 import ./store { Store }
 import ./terms { ascends, is_in }
 
-// Another merge has replaced some of this one's segments, or an old manifest has been put back.
+// An old manifest has been put back, or some of the segments have been replaced out of turn, as by
+// an earlier version's merge.
 pub data Overtaken {}
 
 // The bytes in a segment's whole file, and how many of them are posting lists and the number map.
@@ -117,6 +118,10 @@ pub fn run(store: Store, newest: Size?) -> Report? {
     }
   }
 
+  // It only picks its segments once it's its turn.
+  claim before prepare(_, _) { Store.take_merge_turn returned _ }
+
+  _turn = store.take_merge_turn()
   prepared = try prepare(store, newest)
   report = prepared.report()
   commit(store, prepared)
@@ -153,7 +158,7 @@ fn prepare(store: Store, newest: Size?) -> Prepared? {
   Prepared { sources: joined.keys, kept: joined.kept, choice: choose_among(store, joined) }
 }
 
-// The sources are read more than once, and another merge may remove them meanwhile.
+// The sources are read more than once, and a merge that takes no turn may remove them meanwhile.
 fn choose_among(store: Store, joined: Joined) -> Choice {
   claim if succeeds { is_report_of(result.outcome, result.encoded) }
 

@@ -23,6 +23,9 @@ const flags_name = "lock"
 // While a reader has this flag up, no segment that it could need is removed.
 const reading = 0
 
+// Merges queue at the flags from this one on.
+const first_merge = 1
+
 // A reader keeps this many of the newest segments open, since most merges only replace those. There
 // may be thousands in all, and a process can't open that many files.
 const max_kept_open = 4
@@ -203,6 +206,14 @@ fn Store.open_flags(self) -> Flags? {
 // If another user made the file, this one may only be able to read it. That's enough.
 fn Store.open_or_make_flags(self) -> Flags {
   @open_flags() else Flags.of(@folder().open_to_write(flags_name, durable: false))
+}
+
+// Waits for the merges that came earlier. Later ones wait until the result is dropped.
+pub fn Store.take_merge_turn(self) -> Flags {
+  _ = @load(@folder().list_names())  // A folder with no index doesn't get the file.
+  flags = @open_or_make_flags()
+  flags.queue(first_merge)
+  flags
 }
 
 // Changes the manifest, while other writers wait. If `apply` fails, the index stays as it was.
