@@ -204,6 +204,7 @@ renumbers.
   runs uploads and merges beside the built program, with more segments than it may open.
 - That a last line with no line feed is noticed, wherever an input is cut (rule 14).
 - That merges take turns in the order that they came, and that none waits for a killed one (rule 15).
+- That many segments whose IDs interleave don't slow a large change (test/interleaved.py).
 - That repeating a tag costs a search next to no time or memory (test/repeats.py).
 - That chosen tags can't crowd the dictionary, and so slow an `add` or a `merge`.
 - Whole commands, against a plain list of pictures.

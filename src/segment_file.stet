@@ -388,7 +388,10 @@ fn Reader.ranks_of(self, ascending: [Id]) -> List<(Rank, Id)> {
   }
 
   lowest = @unbroken_from() else {
-    return if @records.version == 1 { @scan_ids(ascending) } else { @search_ids(ascending) }
+    // A segment's cost mustn't grow with the IDs that are sought, since thousands may span them
+    // all.
+    must_scan = @records.version == 1 or ascending.size > 2 * @header.pictures
+    return if must_scan { @scan_ids(ascending) } else { @search_ids(ascending) }
   }
 
   var found = List<(Rank, Id)>()
@@ -405,25 +408,26 @@ fn Reader.ranks_of(self, ascending: [Id]) -> List<(Rank, Id)> {
   found
 }
 
-// For IDs that are stored in any order.
+// Looks for each stored ID among these, so they may be stored in any order.
 fn Reader.scan_ids(self, ids: [Id]) -> List<(Rank, Id)> {
+  spec is_ordered = terms.ids_ascend(ids)
   claim every file: Stored {
-    if succeeds and @reads(file) { lists_ranks(result, file, ids, @header.pictures) }
+    if succeeds and @reads(file) and is_ordered { lists_ranks(result, file, ids, @header.pictures) }
   }
 
   var found = List<(Rank, Id)>()
-  sought = Set.of(ids)
   for chunk in 0..@header.chunks() {
     invariant every file: Stored {
-      if @reads(file) { lists_ranks(found, file, ids, chunk * chunk_size) }
+      if @reads(file) and is_ordered { lists_ranks(found, file, ids, chunk * chunk_size) }
     }
 
     for at, id in @read_id_chunk(chunk) {
       invariant every file: Stored {
-        if @reads(file) { lists_ranks(found, file, ids, chunk * chunk_size + at) }
+        if @reads(file) and is_ordered { lists_ranks(found, file, ids, chunk * chunk_size + at) }
       }
 
-      if sought.has(id) { found.push((Rank(chunk * chunk_size + at), id)) }
+      place = ids.partition_point(other => other < id)
+      if ids.get(place) == id { found.push((Rank(chunk * chunk_size + at), id)) }
     }
   }
 
