@@ -51,6 +51,30 @@ test "a search across many blocks and chunks" {
   expect ids == matching.map(at => samples.id_at(at)).sorted()
 }
 
+test "a search without many tags, rare and common, agrees with looking at each picture" (
+  wanted: List<u8>,
+  seed: u8,
+) {
+  var rng = random.new(seed), hidden = Marks.new(600), work = Work {}
+  for number in 0..600 { hidden.set(number, rng.chance(0.1)) }
+  needed = wanted.first_items(2).map(n => 1 + n % 4)
+  unwanted = List.filled_by(rng.below(100), _ => 2 + rng.below(200))
+  expected = List.filled_by(600, at => at).filter(at => {
+    not hidden.has(at)
+      and needed.all(n => at % n == 0)
+      and unwanted.all(n => n > 150 or at % n != 0)
+  })
+
+  query = Query(needed.map(n => "by{n}"), unwanted.map(n => "by{n}"))
+  reader = segment_file.saved(samples.multiples(600, tags: 150))
+  expect found_ids(reader, Hidden.of(hidden), query, edit work)
+    == expected.map(at => samples.id_at(at)).sorted()
+
+  // Every list's blocks are counted, once.
+  lists = Set.of(needed).keys().map(n => Int(n)) + Set.of(unwanted).keys().filter(n => n <= 150)
+  expect work.blocks == lists.sum(n => 600.ceil_div(n).ceil_div(blocks.capacity))
+}
+
 test "a rare tag lets the search skip most of a common one" {
   var segment = samples.multiples(1280, tags: 1), work = Work {}
   segment.add(500_000, ["by1", "rare"])

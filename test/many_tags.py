@@ -4,6 +4,7 @@
 None may cost much more than a `check`, which reads every list in the index.
 """
 import os
+import random
 import subprocess
 
 PICTAG = [os.environ["PROGRAM"], "art"]
@@ -38,7 +39,23 @@ def expect_search(wanted, unwanted):
         assert seconds < 3 * check_seconds + 0.5 and mb < check_mb + 50, f"{seconds:.2f} s, {mb:.0f} MB"
 
 
+def expect_drawn_searches():
+    for wanted in [], ["style0"], ["style1", "fandom7"], ["artist5"]:
+        for most in 100, 2 * ARTISTS:
+            unwanted = [f"artist{n}" for n in rng.sample(range(2 * ARTISTS), rng.randint(most // 4, most))]
+            unwanted += [f"fandom{n}" for n in rng.sample(range(101), rng.choice([0, 1, 60]))]
+            unwanted += ["style2"] * rng.randint(0, 1)
+            rng.shuffle(unwanted)
+            expect_search(wanted, unwanted)
+
+
+rng = random.Random(5)
 run("init")
-add(range(COUNT))
+add(range(COUNT - 600))
+for first in range(COUNT - 600, COUNT, 2):
+    add([first, first + 1])
+expect_drawn_searches()
+
 run("merge")
+expect_drawn_searches()
 expect_search([], [f"artist{n}" for n in range(15_000)])
