@@ -79,5 +79,6 @@ None.
   known only by their counts and their range of IDs, and the first version's are slower. An earlier
   version reports an index that this one has changed as damaged.
 - `--explain` keeps a search on one core. A `--count` of one tag only unpacks the blocks that hidden
-  pictures or outdated entries fall in.
+  pictures or outdated entries fall in. A search that leaves out over 16 rare tags unpacks all their
+  blocks.
 - A search only notices damage in the records that it reads.

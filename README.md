@@ -85,6 +85,8 @@ Retagging or deleting one of those pictures takes about as long as adding or hid
 a hundred retagged, a merge or a list of IDs takes no longer than if those had been added late. A
 `--count` takes about 1 ms more, or 3 ms for one common tag, whose list then has to be unpacked.
 `add --replace` takes about as long as retagging as many pictures: 0.15 s for 50,000.
+Replacing all five million takes 2 to 3 s, even among thousands of segments. A search that leaves
+out 40,000 artists takes 0.2 s, or a second or two if they're spread over 2,000 segments.
 
 ## If an old manifest is put back
 A segment whose number is above the manifest's next one makes the index damaged. Every command but
@@ -205,7 +207,8 @@ renumbers.
 - That a last line with no line feed is noticed, wherever an input is cut (rule 14).
 - That merges take turns in the order that they came, and that none waits for a killed one (rule 15).
 - That many segments whose IDs interleave don't slow a large change (test/interleaved.py).
-- That repeating a tag costs a search next to no time or memory (test/repeats.py).
+- That repeating a tag costs a search next to no time or memory (test/repeats.py), and that leaving
+  out thousands costs about as much as a `check` at most (test/many_tags.py).
 - That chosen tags can't crowd the dictionary, and so slow an `add` or a `merge`.
 - Whole commands, against a plain list of pictures.
 - The built program on half a million pictures, with hides, retags, deletes, an `add --replace` and

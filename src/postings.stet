@@ -385,7 +385,7 @@ pub fn read_back(numbers: [Number], pictures: Size) -> List<Number> {
 }
 
 // A filter looks up this many neighboring numbers at once.
-const window = 4096
+pub const window = 4096
 
 // Keeps the candidates that are in a list, or else those that aren't. It only unpacks a block that
 // a candidate falls in.

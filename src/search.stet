@@ -17,9 +17,16 @@ import ./segments { Segment }
 import ./terms { ascends, ids_ascend, numbers_between }
 
 // A picture matches if it has every wanted tag and no unwanted one.
-pub type Query { pub readonly wanted: List<Text>, pub readonly unwanted: List<Text> }
+pub type Query {
+  pub readonly wanted: List<Text>,
+  pub readonly unwanted: List<Text>,
+  unwanted_set: Set<List<u8>>,
+}
   // Each tag costs a search the memory and the time for its list.
   claim @wanted.all_distinct(tag => tag) and @unwanted.all_distinct(tag => tag)
+  claim every name: List<u8> {
+    @unwanted_set.has(name) == any tag in @unwanted { tag.bytes == name }
+  }
 
 pub Query is Equal
 
@@ -27,7 +34,11 @@ pub Query is Equal
 pub fn Query.new(wanted: [Text], unwanted: [Text] = []) -> Query {
   claim result.asks_for(wanted, unwanted)
 
-  Query { wanted: Set.of(wanted).keys(), unwanted: Set.of(unwanted).keys() }
+  Query {
+    wanted: Set.of(wanted).keys(),
+    unwanted: Set.of(unwanted).keys(),
+    unwanted_set: Set.of(unwanted.map(tag => copy tag.bytes)),
+  }
 }
 
 pub spec fn Query.asks_for(self, wanted: [Text], unwanted: [Text]) -> Bool {
@@ -107,6 +118,9 @@ const max_shares = 4
 // Reading a chunk of ranks takes about as long as unpacking this many numbers.
 const chunk_effort = 600
 
+// If a search leaves out more tags than this, it deals with them together.
+const few_tags = 16
+
 // Returns the visible pictures that match. The cores share a search whose effort is over `limit`.
 pub fn find(
   reader: Reader,
@@ -115,6 +129,7 @@ pub fn find(
   edit work: Work,
   limit: Int = worth_sharing,
 ) -> Found {
+  require hidden.size == reader.header.pictures
   claim never uses files except [files.read]
   claim every file: Stored {
     if succeeds and reader.reads(file) {
@@ -123,14 +138,15 @@ pub fn find(
     }
   }
 
-  lists = Lists.of(reader, query) else return :listed([])
+  var lists = Lists.of(reader, query) else return :listed([])
   prove every file: Stored {
     if reader.reads(file) { lists.matches(hidden) == matching(file, hidden, query) }
   } by {
     lists_give_matches(lists, file, hidden, query)
   }
 
-  ids_of(reader, lists.ranks(reader, hidden, edit work, limit))
+  with_rare = lists.hide_rare(hidden, edit work) catch Malformed(_) { fail reader.damaged() }
+  ids_of(reader, lists.ranks(reader, with_rare else hidden, edit work, limit))
 }
 
 fn ids_of(reader: Reader, take ranks: RankSet) -> Found {
@@ -245,14 +261,15 @@ pub fn count(
     if succeeds and reader.reads(file) { result == matching(file, hidden, query).size }
   }
 
-  lists = Lists.of(reader, query) else return 0
+  var lists = Lists.of(reader, query) else return 0
   prove every file: Stored {
     if reader.reads(file) { lists.matches(hidden) == matching(file, hidden, query) }
   } by {
     lists_give_matches(lists, file, hidden, query)
   }
 
-  lists.count(hidden, edit work, limit) catch Malformed(_) { fail reader.damaged() }
+  with_rare = lists.hide_rare(hidden, edit work) catch Malformed(_) { fail reader.damaged() }
+  lists.count(with_rare else hidden, edit work, limit) catch Malformed(_) { fail reader.damaged() }
 }
 
 fn Lists.count(self, hidden: Hidden, edit work: Work, limit: Int) -> Int {
@@ -370,7 +387,7 @@ fn Lists.of(reader: Reader, query: Query) -> Lists? {
   }
 
   pictures = reader.header.pictures
-  var wanted = List<List<u8>>(), unwanted = List<List<u8>>()
+  var wanted = List<List<u8>>()
   for done, tag in query.wanted {
     invariant wanted.size == done and every file: Stored {
       if reader.reads(file) {
@@ -381,6 +398,26 @@ fn Lists.of(reader: Reader, query: Query) -> Lists? {
     wanted.push(try list_of(reader, tag))
   }
 
+  unwanted = unwanted_lists(reader, query)
+  Lists.arranged(wanted, unwanted, pictures) catch Malformed(_) { fail reader.damaged() }
+}
+
+fn unwanted_lists(reader: Reader, query: Query) -> List<List<u8>> {
+  spec pictures = reader.header.pictures
+  claim every file: Stored {
+    if succeeds and reader.reads(file) {
+      (every list in result { is_list(list, pictures) }) and every number: Number {
+        is_in_none(result, number)
+          == every tag in query.unwanted { not file.has_tag(number, tag.bytes) }
+      }
+    }
+  }
+
+  if query.unwanted.size > few_tags and reader.is_worth_scanning(query.unwanted.size) {
+    return reader.lists_among(query.unwanted_set)
+  }
+
+  var unwanted = List<List<u8>>()
   for done, tag in query.unwanted {
     invariant every file: Stored {
       if reader.reads(file) {
@@ -394,7 +431,7 @@ fn Lists.of(reader: Reader, query: Query) -> Lists? {
     if list_of(reader, tag) is some(list) { unwanted.push(list) }
   }
 
-  Lists.arranged(wanted, unwanted, pictures) catch Malformed(_) { fail reader.damaged() }
+  unwanted
 }
 
 inline fn list_of(reader: Reader, tag: Str) -> List<u8>? {
@@ -431,11 +468,74 @@ fn Lists.arranged(
 
   wanted.sort_by(list => count_of(list, pictures))
   candidates = if wanted.first() is some(lead) { count_of(lead, pictures) } else { pictures }
-  reach = candidates * blocks.capacity
-  effort = candidates
-    + wanted.sum(list => min(count_of(list, pictures), reach))
-    + unwanted.sum(list => min(count_of(list, pictures), reach))
+  effort =
+    candidates + effort_of(wanted, candidates, pictures) + effort_of(unwanted, candidates, pictures)
   Lists { wanted, unwanted, pictures, candidates, effort }
+}
+
+fn effort_of(lists: [List<u8>], candidates: Size, pictures: Size) -> Int {
+  lists.sum(list => min(count_of(list, pictures), candidates * blocks.capacity))
+}
+
+// A filter takes a window's memory and a pass over the candidates, however short its list is. So if
+// many unwanted lists are short, this takes them out, and returns `hidden` with their pictures too.
+fn Lists.hide_rare(edit self, hidden: Hidden, edit work: Work) -> Hidden? {
+  claim @pictures == old @pictures
+  claim if succeeds and (old self).is_valid() and hidden.size == @pictures {
+    now = result else hidden
+    @is_valid() and now.size == @pictures and @matches(now) == (old self).matches(hidden)
+  }
+
+  (pictures, longest) = (@pictures, max(@candidates / 16, postings.window))
+  if @unwanted.count(list => count_of(list, pictures) <= longest) <= few_tags { return none }
+
+  (rare, common) = split_by_count(@unwanted.take(), longest, pictures)
+  @unwanted = common
+  @effort -= effort_of(rare, @candidates, pictures)
+  var marks = hidden.marks()
+  mark_all(edit marks, rare, edit work)
+  unseen = Hidden.marked(marks)
+  proof if (old self).is_valid() and hidden.size == pictures {
+    matches_stay(old self, hidden, self, unseen)
+  }
+
+  unseen
+}
+
+// Returns the lists that have at most `longest` numbers, and the others.
+fn split_by_count(
+  take lists: List<List<u8>>,
+  longest: Int,
+  pictures: Size,
+) -> (List<List<u8>>, List<List<u8>>) {
+  claim if succeeds { are_split(lists, result.0, result.1) }
+
+  var short = List<List<u8>>(), long = List<List<u8>>()
+  for done, list in take lists {
+    invariant are_split((old lists)[..done], short, long)
+
+    if count_of(list, pictures) <= longest { short.push(list) } else { long.push(list) }
+  }
+
+  (short, long)
+}
+
+fn mark_all(edit marks: Marks, lists: [List<u8>], edit work: Work) {
+  claim marks.size == old marks.size
+  claim if succeeds and (every list in lists { is_list(list, marks.size) }) {
+    every number: Number {
+      marks.has(number) == ((old marks).has(number) or not is_in_none(lists, number))
+    }
+  }
+
+  var numbers = List<Number>()
+  for list in lists {
+    var cursor = Cursor.of(list, marks.size)
+    numbers.grow_to(cursor.count, 0)
+    size = cursor.read(edit numbers)
+    marks.set_all(numbers[..size], true)
+    work.add(cursor)
+  }
 }
 
 fn count_of(list: [u8], pictures: Size) -> Size { Cursor.of(list, pictures).count }

@@ -850,6 +850,32 @@ pub fn Reader.find_list(self, tag: Str) -> List<u8>? {
   none
 }
 
+// Whether `lists_among` is quicker than finding this many lists one by one.
+pub fn Reader.is_worth_scanning(self, count: Size) -> Bool { count > @header.tags / group_size }
+
+// Returns the posting lists of those of these tags that are here, by going through all that are.
+pub fn Reader.lists_among(self, sought: Set<List<u8>>) -> List<List<u8>> {
+  claim every file: Stored {
+    if succeeds and @reads(file) { file.has_lists_among(sought, result, @header.tags) }
+  }
+
+  run = @read_run(@header.first_group(), @header.first_list())
+  var rest = cursor.new([]), lists = List<List<u8>>()
+  for at in 0..@header.tags {
+    invariant every file: Stored {
+      if @reads(file) {
+        (at % group_size == 0 or rest.rest == file.tags_from(at))
+          and file.has_lists_among(sought, lists, at)
+      }
+    }
+
+    if at % group_size == 0 { rest = cursor.new(run.nth(at / group_size)) }
+    if sought.has(@next_tag(edit rest)) { lists.push(@records.read(@header.first_list() + at)) }
+  }
+
+  lists
+}
+
 // Reads one record into the run, unless it's there already.
 fn Reader.load(self, table: Table, position: Size, edit run: Run) {
   claim every file: Stored {

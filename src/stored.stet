@@ -136,6 +136,18 @@ pub spec fn Stored.has_lists(self, run: Run, first: Int, end: Int) -> Bool {
   run.has_just(@bytes, @first_list() + first, @first_list() + end)
 }
 
+// These are the lists of just those of the first `end` tags that are sought.
+pub spec fn Stored.has_lists_among(
+  self,
+  sought: Set<List<u8>>,
+  lists: [List<u8>],
+  end: Int,
+) -> Bool {
+  (every list in lists {
+    any at in 0..end { sought.has(@tag_at(at)) and list == @list_at(at) }
+  }) and every at in 0..end { not sought.has(@tag_at(at)) or lists.has(@list_at(at)) }
+}
+
 spec fn Stored.has_valid_tags(self) -> Bool {
   every later in 0..@header.tags {
     has_varint(@tags_from(later))

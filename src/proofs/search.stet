@@ -99,6 +99,30 @@ proof fn lists_give_matches(lists: Lists, file: Stored, hidden: Hidden, query: Q
   terms.same_numbers(lists.matches(hidden), matching(file, hidden, query))
 }
 
+spec fn are_split(lists: [List<u8>], one: [List<u8>], other: [List<u8>]) -> Bool {
+  (every list in lists { one.has(list) or other.has(list) })
+    and (every list in one { lists.has(list) })
+    and every list in other { lists.has(list) }
+}
+
+// It makes no difference whether a picture is left out by a list or as hidden.
+proof fn matches_stay(was: Lists, hidden: Hidden, now: Lists, unseen: Hidden) {
+  require was.is_valid(), now.wanted == was.wanted, now.pictures == was.pictures
+  require every number: Number {
+    (is_in_none(now.unwanted, number) and not unseen.has(number))
+      == (is_in_none(was.unwanted, number) and not hidden.has(number))
+  }
+
+  claim now.matches(unseen) == was.matches(hidden)
+
+  candidates_ascend(was)
+  terms.filter_keeps(was.all_candidates(), number => was.passes(number))
+  terms.filter_keeps(was.passing(was.all_candidates()), number => not hidden.has(number))
+  terms.filter_keeps(now.all_candidates(), number => now.passes(number))
+  terms.filter_keeps(now.passing(now.all_candidates()), number => not unseen.has(number))
+  terms.same_numbers(now.matches(unseen), was.matches(hidden))
+}
+
 // Counting the hidden pictures that are in a list gives the number of its visible ones.
 proof fn visible_are_the_rest(list: [Number], hidden: Hidden, numbers: [Number]) {
   require ascends(list),
