@@ -113,7 +113,6 @@ pub fn Marks.numbers(self) -> List<Number> {
         has_bit(rest, bit) == (bit >= from and @has(64 * word + bit))
       }
 
-      proof terms.lowest_bit(rest)
       spec from = rest.trailing_zeros() + 1
       numbers.push(Number(64 * word + rest.trailing_zeros()))
       rest &= rest - 1

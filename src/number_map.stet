@@ -128,11 +128,9 @@ pub fn decode_chunk(bytes: [u8], count: Size) -> List<Id>? {
     }
 
     size = min(capacity, count - ids.size)
-    spec (start, block_at) = (ids.size, at)
     (try blocks.read(bytes, edit at, size)).unpack(edit steps)
 
-    for done, step in steps[..size] {
-      invariant ids.size == start + done
+    for step in steps[..size] {
       invariant if is_chunk(bytes, count) { is_walked(ids, previous, all, lowest, highest) }
 
       previous = take_step(previous, step, lowest, highest)

@@ -464,7 +464,6 @@ pub simd fn Filter.select(edit self, edit candidates: [Number]) -> Size {
     last = @note_window(candidates[at])
     @sift(last, edit candidates, edit at, edit kept)
     proof if is_ready {
-      prove at > from
       filter_same(
         (old candidates)[from..at],
         number => is_noted(@recent, number) == @is_wanted,

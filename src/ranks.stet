@@ -52,7 +52,6 @@ pub fn NumberMap.of(take ids: List<Id>) -> NumberMap {
 
   numbers.sort_u64s(edit ids)
   proof sorts_agree(order, all, old ids, ids)
-  prove every number in 0..ids.size { order.has(all[number]) }
   NumberMap { ids, ranks: inverse(order) }
 }
 
@@ -188,7 +187,6 @@ pub simd fn look_up(chunk: [u8], count: Size, limit: Size, edit numbers: [u32]) 
     if width > 32 or chunk.size != head_size + gaps.packed_size(count, width) { fail Malformed {} }
     (lowest, packed) = (chunk.load_le32(1), chunk[head_size..])
     for at in 0..numbers.size {
-      invariant if is_valid { highest < limit }
       invariant every done in 0..at { numbers[done] <= highest }
 
       rank = u64(lowest) + gaps.field_at(packed, Int(numbers[at] % chunk_size) * width, width)

@@ -418,16 +418,7 @@ fn unwanted_lists(reader: Reader, query: Query) -> List<List<u8>> {
   }
 
   var unwanted = List<List<u8>>()
-  for done, tag in query.unwanted {
-    invariant every file: Stored {
-      if reader.reads(file) {
-        (every list in unwanted { is_list(list, pictures) }) and every number: Number {
-          is_in_none(unwanted, number)
-            == every at in 0..done { not file.has_tag(number, query.unwanted[at].bytes) }
-        }
-      }
-    }
-
+  for tag in query.unwanted {
     if list_of(reader, tag) is some(list) { unwanted.push(list) }
   }
 
@@ -511,9 +502,7 @@ fn split_by_count(
   claim if succeeds { are_split(lists, result.0, result.1) }
 
   var short = List<List<u8>>(), long = List<List<u8>>()
-  for done, list in take lists {
-    invariant are_split((old lists)[..done], short, long)
-
+  for list in take lists {
     if count_of(list, pictures) <= longest { short.push(list) } else { long.push(list) }
   }
 

@@ -395,13 +395,7 @@ fn Reader.ranks_of(self, ascending: [Id]) -> List<(Rank, Id)> {
   }
 
   var found = List<(Rank, Id)>()
-  for done, id in ascending {
-    invariant every file: Stored {
-      if @is_of(file) and terms.ids_ascend(ascending) {
-        lists_ranks(found, file, ascending[..done], @header.pictures)
-      }
-    }
-
+  for id in ascending {
     if lowest <= id <= @header.highest_id { found.push((Rank(id - lowest), id)) }
   }
 

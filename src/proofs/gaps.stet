@@ -126,8 +126,6 @@ proof fn bitmap_reads_back(bitmap: [u64; 2], whole: [u8], count: Count, half: In
   packing.word_has_bits(bitmap[half], whole, 8 * half)
   prove every k in 0..64 {
     has_bit(bitmap[half], k) == packing.bit_in(kept, 64 * half + k)
-  } by {
-    prove has_bit(bitmap[half], k) == has_bit(bitmap[(64 * half + k) / 64], (64 * half + k) % 64)
   }
 
   packing.same_bits(field(kept, 64 * half, 64), bitmap[half])

@@ -30,7 +30,6 @@ pub proof fn field_in_word(word: u64, bytes: [u8], at: Int, shift: Int, width: I
   claim field(bytes, 8 * at + shift, width) == low_part(word >> shift, width)
 
   word_has_bits(word, bytes, at)
-  low_part_has_bits(word >> shift, width)
   same_bits(field(bytes, 8 * at + shift, width), low_part(word >> shift, width))
 }
 
@@ -147,11 +146,6 @@ pub proof fn packed_joins(bytes: [u8], values: [u64], more_bytes: [u8], more: [u
   prove every at in 0..more.size {
     nth(bytes + more_bytes, width, values.size + at) == nth(more_bytes, width, at)
   } by {
-    prove every k in 0..64 {
-      bit_in(bytes + more_bytes, 8 * bytes.size + at * width + k)
-        == bit_in(more_bytes, at * width + k)
-    }
-
     same_bits(nth(bytes + more_bytes, width, values.size + at), nth(more_bytes, width, at))
   }
 }

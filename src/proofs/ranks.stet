@@ -34,6 +34,5 @@ proof fn sorts_agree(order: [u32], numbers: [u32], unsorted: [Id], ids: [Id]) {
   claim order.map(number => unsorted.get(number) else 0) == ids
 
   picked = order.map(number => unsorted.get(number) else 0)
-  prove numbers.map(number => unsorted.get(number) else 0) == unsorted
   permutation_sorted(picked, ids, (a, b) => a < b)
 }

@@ -130,7 +130,6 @@ proof fn visible_are_the_rest(list: [Number], hidden: Hidden, numbers: [Number])
     every number: Int { terms.is_in(numbers, number) == hidden.has(number) }
   claim visible(list, hidden).size == list.size - numbers.filter(number => list.has(number)).size
 
-  terms.filter_keeps(numbers, number => list.has(number))
   terms.same_numbers(
     list.filter(number => hidden.has(number)),
     numbers.filter(number => list.has(number)),
