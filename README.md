@@ -160,7 +160,8 @@ segments that the new manifest doesn't list. Saving a segment uses up the manife
 
 **Newer segments (rule 7).** In any run, even one that fails, each file that's removed is a segment
 whose number is at most the next one of the manifest that was last read. The only files that are
-saved are the manifest and the segment with that next number.
+saved are the manifest and the segment with that next number. The only other file that's made is
+INDEX/lock, and nothing is written to it.
 
 The tests' plain model, src/segments.stet, is also proved to keep IDs and tags as it joins and
 renumbers.

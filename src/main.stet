@@ -28,6 +28,7 @@ claim before io.Folder.save_with(_, name, _, _, _) {
 }
 
 claim before io.Folder.save(_, name, _, _, _) { name == "manifest" }
+claim before io.Folder.open_to_write(_, name, _, _, _) { name == "lock" }
 
 claim never uses files except [
   files.read,
