@@ -160,8 +160,8 @@ segments that the new manifest doesn't list. Saving a segment uses up the manife
 
 **Newer segments (rule 7).** In any run, even one that fails, each file that's removed is a segment
 whose number is at most the next one of the manifest that was last read. The only files that are
-saved are the manifest and the segment with that next number. The only other file that's made is
-INDEX/lock, and nothing is written to it.
+saved are the manifest and the segment with that next number. Besides those, only INDEX/lock is
+opened for writing, and nothing is written to it.
 
 The tests' plain model, src/segments.stet, is also proved to keep IDs and tags as it joins and
 renumbers.
@@ -206,7 +206,7 @@ renumbers.
 - That a reader finishes by its second try, whatever overtakes it (rule 13). test/uploads.py also
   runs uploads and merges beside the built program, with more segments than it may open.
 - That a last line with no line feed is noticed, wherever an input is cut (rule 14).
-- That merges take turns in the order that they came, and that none waits for a killed one (rule 15).
+- That merges take turns in the order that they came, and none waits for a killed one (rule 15).
 - That many segments whose IDs interleave don't slow a large change (test/interleaved.py).
 - That repeating a tag costs a search next to no time or memory (test/repeats.py), and that leaving
   out thousands costs about as much as a `check` at most (test/many_tags.py).
