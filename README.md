@@ -116,12 +116,12 @@ The rules are numbered as in NOTES.md. The proofs have these limits:
 An *entry* is a picture's ID and tags in one segment. The manifest lists the segments, and marks the
 entries that are hidden or outdated.
 
-**Merging (parts of rules 1, 9 and 11).** A merge drops only outdated entries. Each of the others
+**Merging (parts of rules 1 and 9).** A merge drops only outdated entries. Each of the others
 keeps its ID and tags, whatever order bisection proposes, and the new file has nothing else. So
 every search matches the same IDs just after a merge as just before it finishes, whatever was
 hidden, retagged or deleted while it ran.
 
-**Searching (parts of rules 2 and 9).** A search finds the ID of each entry that matches the tags
+**Searching (part of rule 2).** A search finds the ID of each entry that matches the tags
 given and is neither hidden nor outdated. It finds no other, they're in ascending order, and
 `--count` prints how many there are. That's proved from the files' bytes and one manifest, for any
 number of segments, on one core or several. That no ID is found twice is only tested, and so is
@@ -130,7 +130,7 @@ printing the IDs.
 **Adding.** A plain `add` saves a segment, and lists it with all its pictures visible. It saves
 nothing if one of its IDs already belongs to a picture.
 
-**Hiding, retagging, replacing and deleting (parts of rules 3 and 9 to 12).** These compare the
+**Hiding, retagging, replacing and deleting (parts of rules 2, 3 and 9 to 11).** These compare the
 manifest that a command saves with the last one it read.
 - `hide` hides the pictures with the IDs named, and `unhide` shows them. Neither changes any other,
   or what's outdated.
@@ -203,10 +203,10 @@ renumbers.
   another's place.
 - That an old manifest is reported, and that a sound index never is (rule 8). The tests run three
   changes at each file operation of a reader, and cut the power in an `add` after a killed one.
-- That a reader finishes by its second try, whatever overtakes it (rule 13). test/uploads.py also
+- That a reader finishes by its second try, whatever overtakes it (rule 10). test/uploads.py also
   runs uploads and merges beside the built program, with more segments than it may open.
-- That a last line with no line feed is noticed, wherever an input is cut (rule 14).
-- That merges take turns in the order that they came, and none waits for a killed one (rule 15).
+- That a last line with no line feed is noticed, wherever an input is cut (rule 12).
+- That merges take turns in the order that they came, and none waits for a killed one (rule 13).
 - That many segments whose IDs interleave don't slow a large change (test/interleaved.py).
 - That repeating a tag costs a search next to no time or memory (test/repeats.py), and that leaving
   out thousands costs about as much as a `check` at most (test/many_tags.py).
