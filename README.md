@@ -222,7 +222,7 @@ In src/, main reads the command line, and index and merge do the work.
 - **Searching:** search intersects the lists, and found sorts and prints the results.
 - **Merging:** joined reads the segments as one, kept and remaining leave out what's outdated, rows
   and bisection propose the order, order checks it, and digest checks the new file.
-- **Files:** store, manifest and hidden keep the folder, and flags and handle help to share it.
+- **Files:** store, manifest and number_set keep the folder, and flags and handle help to share it.
   segment_file, record_file, postings, gaps, number_map, ranks, shortcuts and blocks each describe
   their part of the format at the top.
 - **Proofs:** stored, layout and packing say what the bytes mean, terms has the words that claims

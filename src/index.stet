@@ -6,7 +6,7 @@ import cores
 import system
 import ./blocks
 import ./found { Found, all_ids }
-import ./hidden { Hidden }
+import ./number_set { NumberSet }
 import ./joined
 import ./manifest { Entry }
 import ./number_map { Id }
@@ -603,12 +603,12 @@ fn ask(store: Store, entry: Entry, question: Question, edit work: Work) -> Answe
   ask_without(entry.outdated.union(entry.hidden), reader, question, edit work)
 }
 
-fn ask_without(unseen: Hidden, reader: Reader, question: Question, edit work: Work) -> Answer {
+fn ask_without(excluded: NumberSet, reader: Reader, question: Question, edit work: Work) -> Answer {
   (header, query, limit) = (reader.header, question.query, question.limit)
   if question.is_count {
-    Answer { header, count: search.count(reader, unseen, query, edit work, limit) }
+    Answer { header, count: search.count(reader, excluded, query, edit work, limit) }
   } else {
-    Answer { header, found: search.find(reader, unseen, query, edit work, limit) }
+    Answer { header, found: search.find(reader, excluded, query, edit work, limit) }
   }
 }
 

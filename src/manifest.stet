@@ -2,20 +2,25 @@
 // it is what commits a change.
 
 import bytes { Bytes }
-import ./hidden { Hidden }
+import ./number_set { NumberSet }
 import ./marks { Marks }
 import ./segment_file { Header }
 
 pub data Entry {
   file: Size,
   header: Header,
-  hidden: Hidden,
-  outdated: Hidden,  // what retagged and deleted pictures have left here, hidden or not
+  hidden: NumberSet,
+  outdated: NumberSet,  // what retagged and deleted pictures have left here, hidden or not
 } where hidden.size == header.pictures and outdated.size == header.pictures
 
 // Nothing in it is hidden or outdated.
 pub fn Entry.new(file: Size, header: Header) -> Entry {
-  Entry { file, header, hidden: Hidden.new(header.pictures), outdated: Hidden.new(header.pictures) }
+  Entry {
+    file,
+    header,
+    hidden: NumberSet.new(header.pictures),
+    outdated: NumberSet.new(header.pictures),
+  }
 }
 
 // Whether searches see the picture with this number.
@@ -29,18 +34,18 @@ pub Entry is Bytes {
     Entry {
       file: old.file,
       header: old.header,
-      outdated: Hidden.new(old.header.pictures),
+      outdated: NumberSet.new(old.header.pictures),
       hidden: take old.hidden,
     }
   }
 }
 
-data EntryV2 { file: Size, header: Header, hidden: Hidden } where hidden.size == header.pictures
+data EntryV2 { file: Size, header: Header, hidden: NumberSet } where hidden.size == header.pictures
 
 pub EntryV2 is Bytes {
   version = 2
   fn upgrade(take old: EntryV1) -> EntryV2 {
-    EntryV2 { file: old.file, header: old.header, hidden: Hidden.marked(take old.hidden) }
+    EntryV2 { file: old.file, header: old.header, hidden: NumberSet.marked(take old.hidden) }
   }
 }
 
@@ -86,7 +91,7 @@ pub proof fn offsets_ascend(segments: [SegmentKey], later: Int) {
 
 pub type Mark = hidden | outdated
 
-pub fn Entry.marked(self, mark: Mark) -> read Hidden {
+pub fn Entry.marked(self, mark: Mark) -> read NumberSet {
   match mark {
     :hidden => @hidden
     :outdated => @outdated

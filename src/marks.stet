@@ -1,4 +1,4 @@
-// Says which of a segment's pictures are hidden, with a bit for each number.
+// A bit for each of a segment's numbers. What a mark stands for is up to its user.
 //
 // It takes the same room on disk whichever bits are set, so renumbering can't make it larger.
 

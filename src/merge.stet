@@ -14,7 +14,7 @@ import system
 import ./bisection
 import ./digest { Digest }
 import ./found
-import ./hidden { Hidden }
+import ./number_set { NumberSet }
 import ./index { is_match, is_result }
 import ./joined { Joined, TagRange }
 import ./kept { Kept, places_differ }
@@ -714,7 +714,7 @@ spec fn has_the_same_marks(sources: [Entry], kept: Kept, order: Order?, merged: 
 
 // Each kept entry has the mark under its new number exactly if it had it under its old one.
 spec fn are_carried(
-  moved: Hidden,
+  moved: NumberSet,
   sources: [Entry],
   mark: Mark,
   kept: Kept,
@@ -729,9 +729,9 @@ spec fn are_carried(
   }
 }
 
-fn carry(sources: [Entry], mark: Mark, kept: Kept, order: read Order?) -> Hidden {
+fn carry(sources: [Entry], mark: Mark, kept: Kept, order: read Order?) -> NumberSet {
   claim are_carried(result, sources, mark, kept, order)
 
   marks = kept.marks_of(joined_marks(sources, mark))
-  Hidden.of(if order is some(known) { marks.renumbered(known) } else { marks })
+  NumberSet.of(if order is some(known) { marks.renumbered(known) } else { marks })
 }

@@ -1,4 +1,7 @@
 // Searches one segment's file.
+//
+// The caller says which numbers are excluded whatever their tags: those of the hidden pictures and
+// the outdated entries.
 
 part proofs/search
 
@@ -6,7 +9,7 @@ import cores
 import ./blocks
 import ./found { Found, RankSet }
 import ./gaps { Malformed }
-import ./hidden { Hidden }
+import ./number_set { NumberSet }
 import ./marks { Marks }
 import ./number_map { Id }
 import ./order { Order }
@@ -53,23 +56,24 @@ pub spec fn has_tags(file: Stored, query: Query, number: Number) -> Bool {
 }
 
 // What a search is meant to find.
-pub spec fn is_match(file: Stored, hidden: Hidden, query: Query, number: Number) -> Bool {
-  number < file.header.pictures and not hidden.has(number) and has_tags(file, query, number)
+pub spec fn is_match(file: Stored, excluded: NumberSet, query: Query, number: Number) -> Bool {
+  number < file.header.pictures and not excluded.has(number) and has_tags(file, query, number)
 }
 
-pub spec fn matching(file: Stored, hidden: Hidden, query: Query) -> List<Number> {
-  claim ascends(result)
-    and every number: Number { result.has(number) == is_match(file, hidden, query, number) }
+pub spec fn matching(file: Stored, excluded: NumberSet, query: Query) -> List<Number> {
+  claim ascends(result) and every number: Number {
+    result.has(number) == is_match(file, excluded, query, number)
+  }
 
   all = numbers_between(0, min(file.header.pictures, 1 << 32))
   prove every number: Number { number >= file.header.pictures or all[number] == number }
-  terms.filter_keeps(all, number => is_match(file, hidden, query, number))
-  all.filter(number => is_match(file, hidden, query, number))
+  terms.filter_keeps(all, number => is_match(file, excluded, query, number))
+  all.filter(number => is_match(file, excluded, query, number))
 }
 
-pub spec fn is_result(file: Stored, hidden: Hidden, query: Query, id: Id) -> Bool {
+pub spec fn is_result(file: Stored, excluded: NumberSet, query: Query, id: Id) -> Bool {
   any number: Number {
-    is_match(file, hidden, query, number) and file.id_of(number) == id
+    is_match(file, excluded, query, number) and file.id_of(number) == id
   }
 }
 
@@ -121,32 +125,32 @@ const chunk_effort = 600
 // If a search leaves out more tags than this, it deals with them together.
 const few_tags = 16
 
-// Returns the visible pictures that match. The cores share a search whose effort is over `limit`.
+// Returns the pictures that match. The cores share a search whose effort is over `limit`.
 pub fn find(
   reader: Reader,
-  hidden: Hidden,
+  excluded: NumberSet,
   query: Query,
   edit work: Work,
   limit: Int = worth_sharing,
 ) -> Found {
-  require hidden.size == reader.header.pictures
+  require excluded.size == reader.header.pictures
   claim never uses files except [files.read]
   claim every file: Stored {
     if succeeds and reader.reads(file) {
       ids_ascend(result.ids())
-        and every id: Id { result.ids().has(id) == is_result(file, hidden, query, id) }
+        and every id: Id { result.ids().has(id) == is_result(file, excluded, query, id) }
     }
   }
 
   var lists = Lists.of(reader, query) else return :listed([])
   prove every file: Stored {
-    if reader.reads(file) { lists.matches(hidden) == matching(file, hidden, query) }
+    if reader.reads(file) { lists.matches(excluded) == matching(file, excluded, query) }
   } by {
-    lists_give_matches(lists, file, hidden, query)
+    lists_give_matches(lists, file, excluded, query)
   }
 
-  with_rare = lists.hide_rare(hidden, edit work) catch Malformed(_) { fail reader.damaged() }
-  ids_of(reader, lists.ranks(reader, with_rare else hidden, edit work, limit))
+  with_rare = lists.exclude_rare(excluded, edit work) catch Malformed(_) { fail reader.damaged() }
+  ids_of(reader, lists.ranks(reader, with_rare else excluded, edit work, limit))
 }
 
 fn ids_of(reader: Reader, take ranks: RankSet) -> Found {
@@ -170,11 +174,13 @@ fn ids_of(reader: Reader, take ranks: RankSet) -> Found {
   :listed(reader.ids_at(ranks.ascending()))
 }
 
-// Returns the ranks of the visible pictures that match.
-fn Lists.ranks(self, reader: Reader, hidden: Hidden, edit work: Work, limit: Int) -> RankSet {
+// Returns the ranks of the pictures that match.
+fn Lists.ranks(self, reader: Reader, excluded: NumberSet, edit work: Work, limit: Int) -> RankSet {
   spec is_ready = @is_valid() and @pictures == reader.header.pictures
   claim every file: Stored {
-    if succeeds and reader.reads(file) and is_ready { has_ranks_of(result, @matches(hidden), file) }
+    if succeeds and reader.reads(file) and is_ready {
+      has_ranks_of(result, @matches(excluded), file)
+    }
   }
 
   chunks = if reader.has_ranks() { min(@candidates / 2, reader.header.chunks()) } else { 0 }
@@ -185,21 +191,21 @@ fn Lists.ranks(self, reader: Reader, hidden: Hidden, edit work: Work, limit: Int
   sets = in_shares(
     is_shared,
     edit work,
-    share => @ranks_in(share, reader, hidden, max_listed),
+    share => @ranks_in(share, reader, excluded, max_listed),
   ) catch Malformed(_) {
     fail reader.damaged()
   }
 
   prove every file: Stored {
-    if reader.reads(file) and is_ready { are_shares_of(sets, self, hidden, file) }
+    if reader.reads(file) and is_ready { are_shares_of(sets, self, excluded, file) }
   }
 
   prove every file: Stored {
     if reader.reads(file) and is_ready {
-      found.are_apart(sets) and have_all_ranks(sets, @matches(hidden), file)
+      found.are_apart(sets) and have_all_ranks(sets, @matches(excluded), file)
     }
   } by {
-    sets_divide(sets, self, hidden, file)
+    sets_divide(sets, self, excluded, file)
   }
 
   found.union(sets)
@@ -209,23 +215,23 @@ fn Lists.ranks_in(
   self,
   share: Share,
   reader: Reader,
-  hidden: Hidden,
+  excluded: NumberSet,
   max_listed: Size,
 ) -> (RankSet, Work) {
   spec is_ready = @is_valid() and @pictures == reader.header.pictures
   claim every file: Stored {
     if succeeds and reader.reads(file) and is_ready {
-      has_ranks_of(result.0, @matches_in(share, hidden), file)
+      has_ranks_of(result.0, @matches_in(share, excluded), file)
     }
   }
 
   var matches = Matches.of(self, share), batch = [Number(0); batch_size]
   var ranks = RankSet.new(@pictures, max_listed), lookup = RankLookup.new()
   spec var done: List<Number> = []
-  proof if is_ready { share_ascends(self, share, hidden) }
-  while matches.next(hidden, edit batch) is some(size) {
+  proof if is_ready { share_ascends(self, share, excluded) }
+  while matches.next(excluded, edit batch) is some(size) {
     invariant if is_ready {
-      matches.is_valid() and done + matches.remaining(hidden) == @matches_in(share, hidden)
+      matches.is_valid() and done + matches.remaining(excluded) == @matches_in(share, excluded)
     }
 
     invariant every file: Stored {
@@ -247,60 +253,64 @@ fn Lists.ranks_in(
   (ranks, matches.work())
 }
 
-// Returns how many visible pictures match, for which it needs no IDs.
+// Returns how many pictures match, for which it needs no IDs.
 pub fn count(
   reader: Reader,
-  hidden: Hidden,
+  excluded: NumberSet,
   query: Query,
   edit work: Work,
   limit: Int = worth_sharing,
 ) -> Int {
-  require hidden.size == reader.header.pictures
+  require excluded.size == reader.header.pictures
   claim never uses files except [files.read]
   claim every file: Stored {
-    if succeeds and reader.reads(file) { result == matching(file, hidden, query).size }
+    if succeeds and reader.reads(file) { result == matching(file, excluded, query).size }
   }
 
   var lists = Lists.of(reader, query) else return 0
   prove every file: Stored {
-    if reader.reads(file) { lists.matches(hidden) == matching(file, hidden, query) }
+    if reader.reads(file) { lists.matches(excluded) == matching(file, excluded, query) }
   } by {
-    lists_give_matches(lists, file, hidden, query)
+    lists_give_matches(lists, file, excluded, query)
   }
 
-  with_rare = lists.hide_rare(hidden, edit work) catch Malformed(_) { fail reader.damaged() }
-  lists.count(with_rare else hidden, edit work, limit) catch Malformed(_) { fail reader.damaged() }
+  with_rare = lists.exclude_rare(excluded, edit work) catch Malformed(_) { fail reader.damaged() }
+  lists.count(with_rare else excluded, edit work, limit) catch Malformed(_) {
+    fail reader.damaged()
+  }
 }
 
-fn Lists.count(self, hidden: Hidden, edit work: Work, limit: Int) -> Int {
-  claim if succeeds and @is_valid() and hidden.size == @pictures { result == @matches(hidden).size }
+fn Lists.count(self, excluded: NumberSet, edit work: Work, limit: Int) -> Int {
+  claim if succeeds and @is_valid() and excluded.size == @pictures {
+    result == @matches(excluded).size
+  }
 
   if @unwanted.is_empty() and @wanted.size <= 1 {
     prove @passing(@all_candidates()) == @all_candidates()
-    if @wanted is [list] { return count_visible(list, hidden, edit work) }
-    proof if @pictures <= 1 << 32 { all_but_the_hidden(hidden, @pictures) }
-    return @pictures - hidden.count()
+    if @wanted is [list] { return count_included(list, excluded, edit work) }
+    proof if @pictures <= 1 << 32 { all_but_the_excluded(excluded, @pictures) }
+    return @pictures - excluded.count()
   }
 
-  counts = in_shares(@effort > limit, edit work, share => @count_in(share, hidden))
-  proof shares_cover(self, counts.size, hidden)
+  counts = in_shares(@effort > limit, edit work, share => @count_in(share, excluded))
+  proof shares_cover(self, counts.size, excluded)
   prove if @is_valid() {
     every end in 0..counts.size + 1 {
-      counts[..end].sum() == @matches_before(end, counts.size, hidden).size
+      counts[..end].sum() == @matches_before(end, counts.size, excluded).size
     }
   }
 
   counts.sum()
 }
 
-fn Lists.count_in(self, share: Share, hidden: Hidden) -> (Int, Work) {
-  claim if @is_valid() { succeeds and result.0 == @matches_in(share, hidden).size }
+fn Lists.count_in(self, share: Share, excluded: NumberSet) -> (Int, Work) {
+  claim if @is_valid() { succeeds and result.0 == @matches_in(share, excluded).size }
 
   var matches = Matches.of(self, share), batch = [Number(0); batch_size], total = 0
-  while matches.next(hidden, edit batch) is some(size) {
+  while matches.next(excluded, edit batch) is some(size) {
     invariant if @is_valid() {
       matches.is_valid()
-        and total + matches.remaining(hidden).size == @matches_in(share, hidden).size
+        and total + matches.remaining(excluded).size == @matches_in(share, excluded).size
     }
 
     total += size
@@ -349,15 +359,15 @@ pub fn results_of<T: Copy + Owned>(take shares: List<(T, Work)>, edit work: Work
   results
 }
 
-// A list says how many numbers it has, so only the blocks with hidden ones have to be unpacked.
-fn count_visible(list: [u8], hidden: Hidden, edit work: Work) -> Int {
-  claim if is_list(list, hidden.size) {
-    succeeds and result == visible(numbers_in(list), hidden).size
+// A list says how many numbers it has, so only the blocks with excluded ones have to be unpacked.
+fn count_included(list: [u8], excluded: NumberSet, edit work: Work) -> Int {
+  claim if is_list(list, excluded.size) {
+    succeeds and result == included(numbers_in(list), excluded).size
   }
 
-  var filter = Filter.of(Cursor.of(list, hidden.size), true), numbers = hidden.numbers()
-  proof if is_list(list, hidden.size) {
-    visible_are_the_rest(numbers_in(list), hidden, numbers)
+  var filter = Filter.of(Cursor.of(list, excluded.size), true), numbers = excluded.numbers()
+  proof if is_list(list, excluded.size) {
+    included_are_the_rest(numbers_in(list), excluded, numbers)
     filter_same(numbers, number => filter.passes(number), number => numbers_in(list).has(number))
   }
 
@@ -469,12 +479,13 @@ fn effort_of(lists: [List<u8>], candidates: Size, pictures: Size) -> Int {
 }
 
 // A filter takes a window's memory and a pass over the candidates, however short its list is. So if
-// many unwanted lists are short, this takes them out, and returns `hidden` with their pictures too.
-fn Lists.hide_rare(edit self, hidden: Hidden, edit work: Work) -> Hidden? {
+// many unwanted lists are short, this takes them out, and returns `excluded` with their pictures
+// too.
+fn Lists.exclude_rare(edit self, excluded: NumberSet, edit work: Work) -> NumberSet? {
   claim @pictures == old @pictures
-  claim if succeeds and (old self).is_valid() and hidden.size == @pictures {
-    now = result else hidden
-    @is_valid() and now.size == @pictures and @matches(now) == (old self).matches(hidden)
+  claim if succeeds and (old self).is_valid() and excluded.size == @pictures {
+    now = result else excluded
+    @is_valid() and now.size == @pictures and @matches(now) == (old self).matches(excluded)
   }
 
   (pictures, longest) = (@pictures, max(@candidates / 16, postings.window))
@@ -483,14 +494,14 @@ fn Lists.hide_rare(edit self, hidden: Hidden, edit work: Work) -> Hidden? {
   (rare, common) = split_by_count(@unwanted.take(), longest, pictures)
   @unwanted = common
   @effort -= effort_of(rare, @candidates, pictures)
-  var marks = hidden.marks()
+  var marks = excluded.marks()
   mark_all(edit marks, rare, edit work)
-  unseen = Hidden.marked(marks)
-  proof if (old self).is_valid() and hidden.size == pictures {
-    matches_stay(old self, hidden, self, unseen)
+  widened = NumberSet.marked(marks)
+  proof if (old self).is_valid() and excluded.size == pictures {
+    matches_stay(old self, excluded, self, widened)
   }
 
-  unseen
+  widened
 }
 
 // Returns the lists that have at most `longest` numbers, and the others.
@@ -577,9 +588,9 @@ type Matches {
 
 fn Matches.of(lists: Lists, share: Share) -> Matches {
   claim if lists.is_valid() {
-    succeeds
-      and result.is_valid()
-      and every hidden: Hidden { result.remaining(hidden) == lists.matches_in(share, hidden) }
+    succeeds and result.is_valid() and every excluded: NumberSet {
+      result.remaining(excluded) == lists.matches_in(share, excluded)
+    }
   }
 
   others = lists.wanted[min(1, lists.wanted.size)..]
@@ -601,15 +612,15 @@ fn Matches.of(lists: Lists, share: Share) -> Matches {
   Matches { candidates: Candidates.of(lists, share), filters }
 }
 
-// Writes the next visible matches at the start of `batch` and returns how many there are, which may
+// Writes the next matches at the start of `batch` and returns how many there are, which may
 // be 0. Returns none once the candidates have run out.
-fn Matches.next(edit self, hidden: Hidden, edit batch: Batch) -> Size? {
-  spec before = (old self).remaining(hidden)
+fn Matches.next(edit self, excluded: NumberSet, edit batch: Batch) -> Size? {
+  spec before = (old self).remaining(excluded)
   claim if (old self).is_valid() {
     succeeds and @is_valid() and match result {
       some(size) => size <= batch_size
         and ascends(batch[..size])
-        and before == batch[..size] + @remaining(hidden)
+        and before == batch[..size] + @remaining(excluded)
       none => before == []
     }
   }
@@ -624,10 +635,10 @@ fn Matches.next(edit self, hidden: Hidden, edit batch: Batch) -> Size? {
       number => all_pass(@filters, @filters.size, number),
       number => all_pass(old @filters, @filters.size, number),
     )
-    terms.filter_keeps(batch[..passed], number => not hidden.has(number))
+    terms.filter_keeps(batch[..passed], number => not excluded.has(number))
   }
 
-  hidden.keep_visible(edit batch[..passed])
+  excluded.keep_others(edit batch[..passed])
 }
 
 // Moves the numbers that pass every filter to the front, and returns how many there are.

@@ -6,12 +6,12 @@ import ./segment_file
 with Fs, Disk, FileInfo, FileControl = FakeDisk.new()
 
 // It checks that counting agrees, and that both do when the cores share them.
-fn found_ids(reader: Reader, hidden: Hidden, query: Query, edit work: Work) -> List<Id> {
-  ids = found.ids_in([find(reader, hidden, query, edit work)])
+fn found_ids(reader: Reader, excluded: NumberSet, query: Query, edit work: Work) -> List<Id> {
+  ids = found.ids_in([find(reader, excluded, query, edit work)])
   var other_work = Work {}
-  expect count(reader, hidden, query, edit other_work) == ids.size
-  expect count(reader, hidden, query, edit other_work, limit: 0) == ids.size
-  expect found.ids_in([find(reader, hidden, query, edit other_work, limit: 0)]) == ids
+  expect count(reader, excluded, query, edit other_work) == ids.size
+  expect count(reader, excluded, query, edit other_work, limit: 0) == ids.size
+  expect found.ids_in([find(reader, excluded, query, edit other_work, limit: 0)]) == ids
   ids
 }
 
@@ -37,7 +37,7 @@ test "a search agrees with looking at each picture" (
   query = Query(wanted.map(tag => "{tag.name}"), unwanted.map(tag => "{tag.name}"))
   expect found_ids(
     segment_file.saved(samples.segment_of(pictures)),
-    Hidden.of(hidden),
+    NumberSet.of(hidden),
     query,
     edit work,
   ) == expected.sorted()
@@ -46,7 +46,12 @@ test "a search agrees with looking at each picture" (
 test "a search across many blocks and chunks" {
   reader = segment_file.saved(samples.multiples(5000, tags: 7))
   var work = Work {}
-  ids = found_ids(reader, Hidden.new(5000), Query(["by2", "by7", "by3"], ["by5", "no"]), edit work)
+  ids = found_ids(
+    reader,
+    NumberSet.new(5000),
+    Query(["by2", "by7", "by3"], ["by5", "no"]),
+    edit work,
+  )
   matching = List.filled_by(5000, at => at).filter(at => at % 42 == 0 and at % 5 != 0)
   expect ids == matching.map(at => samples.id_at(at)).sorted()
 }
@@ -67,7 +72,7 @@ test "a search without many tags, rare and common, agrees with looking at each p
 
   query = Query(needed.map(n => "by{n}"), unwanted.map(n => "by{n}"))
   reader = segment_file.saved(samples.multiples(600, tags: 150))
-  expect found_ids(reader, Hidden.of(hidden), query, edit work)
+  expect found_ids(reader, NumberSet.of(hidden), query, edit work)
     == expected.map(at => samples.id_at(at)).sorted()
 
   // Every list's blocks are counted, once.
@@ -78,8 +83,12 @@ test "a search without many tags, rare and common, agrees with looking at each p
 test "a rare tag lets the search skip most of a common one" {
   var segment = samples.multiples(1280, tags: 1), work = Work {}
   segment.add(500_000, ["by1", "rare"])
-  expect found_ids(segment_file.saved(segment), Hidden.new(1281), Query(["by1", "rare"]), edit work)
-    == [500_000]
+  expect found_ids(
+    segment_file.saved(segment),
+    NumberSet.new(1281),
+    Query(["by1", "rare"]),
+    edit work,
+  ) == [500_000]
   expect work == Work { blocks: 12, unpacked: 2 }
 }
 
@@ -97,10 +106,10 @@ test "a search of a renumbered file finds the same pictures" (
   order = Order.of(shuffled) else panic("a shuffle is an order")
 
   query = Query([wanted.name], [unwanted.name])
-  before = found_ids(segment_file.saved(segment), Hidden.of(hidden), query, edit work)
+  before = found_ids(segment_file.saved(segment), NumberSet.of(hidden), query, edit work)
   after = found_ids(
     segment_file.saved(segment.renumbered(order)),
-    Hidden.of(hidden.renumbered(order)),
+    NumberSet.of(hidden.renumbered(order)),
     query,
     edit work,
   )

@@ -49,36 +49,36 @@ spec fn Lists.candidates_in(self, share: Share) -> List<Number> {
   @all_candidates()[min(@start_of(share.index, share.count), end)..end]
 }
 
-spec fn visible(numbers: [Number], hidden: Hidden) -> List<Number> {
-  numbers.filter(number => not hidden.has(number))
+spec fn included(numbers: [Number], excluded: NumberSet) -> List<Number> {
+  numbers.filter(number => not excluded.has(number))
 }
 
 spec fn Lists.passing(self, numbers: [Number]) -> List<Number> {
   numbers.filter(number => @passes(number))
 }
 
-spec fn Lists.matches_in(self, share: Share, hidden: Hidden) -> List<Number> {
-  visible(@passing(@candidates_in(share)), hidden)
+spec fn Lists.matches_in(self, share: Share, excluded: NumberSet) -> List<Number> {
+  included(@passing(@candidates_in(share)), excluded)
 }
 
-spec fn Lists.matches(self, hidden: Hidden) -> List<Number> {
-  visible(@passing(@all_candidates()), hidden)
+spec fn Lists.matches(self, excluded: NumberSet) -> List<Number> {
+  included(@passing(@all_candidates()), excluded)
 }
 
 // The matches of the first `end` of `count` shares.
-spec fn Lists.matches_before(self, end: Int, count: Int, hidden: Hidden) -> List<Number> {
-  visible(@passing(@all_candidates()[..@start_of(end, count)]), hidden)
+spec fn Lists.matches_before(self, end: Int, count: Int, excluded: NumberSet) -> List<Number> {
+  included(@passing(@all_candidates()[..@start_of(end, count)]), excluded)
 }
 
 // Every candidate is in exactly one share.
-proof fn shares_cover(lists: Lists, count: Size, hidden: Hidden) {
+proof fn shares_cover(lists: Lists, count: Size, excluded: NumberSet) {
   require count == 1 or count == max_shares
-  claim lists.matches_before(0, count, hidden) == []
-    and lists.matches_before(count, count, hidden) == lists.matches(hidden)
+  claim lists.matches_before(0, count, excluded) == []
+    and lists.matches_before(count, count, excluded) == lists.matches(excluded)
   claim every index in 0..count {
-    lists.matches_before(index + 1, count, hidden)
-      == lists.matches_before(index, count, hidden)
-        + lists.matches_in(Share { index, count }, hidden)
+    lists.matches_before(index + 1, count, excluded)
+      == lists.matches_before(index, count, excluded)
+        + lists.matches_in(Share { index, count }, excluded)
   }
 }
 
@@ -89,14 +89,14 @@ proof fn candidates_ascend(lists: Lists) {
   if lists.wanted.first() is some(lead) { postings.list_ascends(lead, lists.pictures) }
 }
 
-proof fn lists_give_matches(lists: Lists, file: Stored, hidden: Hidden, query: Query) {
+proof fn lists_give_matches(lists: Lists, file: Stored, excluded: NumberSet, query: Query) {
   require lists.are_for(file, query)
-  claim lists.matches(hidden) == matching(file, hidden, query)
+  claim lists.matches(excluded) == matching(file, excluded, query)
 
   candidates_ascend(lists)
   terms.filter_keeps(lists.all_candidates(), number => lists.passes(number))
-  terms.filter_keeps(lists.passing(lists.all_candidates()), number => not hidden.has(number))
-  terms.same_numbers(lists.matches(hidden), matching(file, hidden, query))
+  terms.filter_keeps(lists.passing(lists.all_candidates()), number => not excluded.has(number))
+  terms.same_numbers(lists.matches(excluded), matching(file, excluded, query))
 }
 
 spec fn are_split(lists: [List<u8>], one: [List<u8>], other: [List<u8>]) -> Bool {
@@ -105,33 +105,33 @@ spec fn are_split(lists: [List<u8>], one: [List<u8>], other: [List<u8>]) -> Bool
     and every list in other { lists.has(list) }
 }
 
-// It makes no difference whether a picture is left out by a list or as hidden.
-proof fn matches_stay(was: Lists, hidden: Hidden, now: Lists, unseen: Hidden) {
+// It makes no difference whether a picture is left out by a list or by the set.
+proof fn matches_stay(was: Lists, excluded: NumberSet, now: Lists, widened: NumberSet) {
   require was.is_valid(), now.wanted == was.wanted, now.pictures == was.pictures
   require every number: Number {
-    (is_in_none(now.unwanted, number) and not unseen.has(number))
-      == (is_in_none(was.unwanted, number) and not hidden.has(number))
+    (is_in_none(now.unwanted, number) and not widened.has(number))
+      == (is_in_none(was.unwanted, number) and not excluded.has(number))
   }
 
-  claim now.matches(unseen) == was.matches(hidden)
+  claim now.matches(widened) == was.matches(excluded)
 
   candidates_ascend(was)
   terms.filter_keeps(was.all_candidates(), number => was.passes(number))
-  terms.filter_keeps(was.passing(was.all_candidates()), number => not hidden.has(number))
+  terms.filter_keeps(was.passing(was.all_candidates()), number => not excluded.has(number))
   terms.filter_keeps(now.all_candidates(), number => now.passes(number))
-  terms.filter_keeps(now.passing(now.all_candidates()), number => not unseen.has(number))
-  terms.same_numbers(now.matches(unseen), was.matches(hidden))
+  terms.filter_keeps(now.passing(now.all_candidates()), number => not widened.has(number))
+  terms.same_numbers(now.matches(widened), was.matches(excluded))
 }
 
-// Counting the hidden pictures that are in a list gives the number of its visible ones.
-proof fn visible_are_the_rest(list: [Number], hidden: Hidden, numbers: [Number]) {
+// Counting the excluded pictures that are in a list gives the number of its included ones.
+proof fn included_are_the_rest(list: [Number], excluded: NumberSet, numbers: [Number]) {
   require ascends(list),
     ascends(numbers),
-    every number: Int { terms.is_in(numbers, number) == hidden.has(number) }
-  claim visible(list, hidden).size == list.size - numbers.filter(number => list.has(number)).size
+    every number: Int { terms.is_in(numbers, number) == excluded.has(number) }
+  claim included(list, excluded).size == list.size - numbers.filter(number => list.has(number)).size
 
   terms.same_numbers(
-    list.filter(number => hidden.has(number)),
+    list.filter(number => excluded.has(number)),
     numbers.filter(number => list.has(number)),
   )
 }
@@ -184,8 +184,8 @@ spec fn Matches.is_valid(self) -> Bool {
     and every filter in @filters { filter.is_valid() }
 }
 
-spec fn Matches.remaining(self, hidden: Hidden) -> List<Number> {
-  visible(passing_all(@candidates.remaining(), @filters, @filters.size), hidden)
+spec fn Matches.remaining(self, excluded: NumberSet) -> List<Number> {
+  included(passing_all(@candidates.remaining(), @filters, @filters.size), excluded)
 }
 
 spec fn is_filter_of(filter: Filter, list: [u8], is_wanted: Bool) -> Bool {
@@ -213,14 +213,14 @@ proof fn filters_agree(lists: Lists, share: Share, filters: [Filter]) {
   )
 }
 
-proof fn all_but_the_hidden(hidden: Hidden, end: Int) {
+proof fn all_but_the_excluded(excluded: NumberSet, end: Int) {
   require 0 <= end <= 1 << 32
   decreases end
-  claim visible(numbers_between(0, end), hidden).size
-    == end - range_list(0, end).count(number => hidden.has(number))
+  claim included(numbers_between(0, end), excluded).size
+    == end - range_list(0, end).count(number => excluded.has(number))
 
   if end == 0 { return }
-  all_but_the_hidden(hidden, end - 1)
+  all_but_the_excluded(excluded, end - 1)
 }
 
 // The set has the ranks of just these numbers.
@@ -230,42 +230,43 @@ spec fn has_ranks_of(ranks: RankSet, numbers: [Number], file: Stored) -> Bool {
   }
 }
 
-proof fn share_ascends(lists: Lists, share: Share, hidden: Hidden) {
+proof fn share_ascends(lists: Lists, share: Share, excluded: NumberSet) {
   require lists.is_valid()
-  claim ascends(lists.matches_in(share, hidden))
-    and every number in lists.matches_in(share, hidden) { number < lists.pictures }
+  claim ascends(lists.matches_in(share, excluded))
+    and every number in lists.matches_in(share, excluded) { number < lists.pictures }
 
   candidates_ascend(lists)
   terms.filter_keeps(lists.candidates_in(share), number => lists.passes(number))
-  terms.filter_keeps(lists.passing(lists.candidates_in(share)), number => not hidden.has(number))
+  terms.filter_keeps(lists.passing(lists.candidates_in(share)), number => not excluded.has(number))
 }
 
 // Each match is in one share, and in no other.
-proof fn shares_divide(lists: Lists, count: Size, hidden: Hidden) {
-  require count == 1 or count == max_shares, ascends(lists.matches(hidden))
+proof fn shares_divide(lists: Lists, count: Size, excluded: NumberSet) {
+  require count == 1 or count == max_shares, ascends(lists.matches(excluded))
   claim every number: Number {
-    lists.matches(hidden).has(number)
-      == any index in 0..count { lists.matches_in(Share { index, count }, hidden).has(number) }
+    lists.matches(excluded).has(number) == any index in 0..count {
+      lists.matches_in(Share { index, count }, excluded).has(number)
+    }
   }
 
   claim every later in 0..count {
     every index in 0..later {
-      every number in lists.matches_in(Share { index, count }, hidden) {
-        not lists.matches_in(Share { index: later, count }, hidden).has(number)
+      every number in lists.matches_in(Share { index, count }, excluded) {
+        not lists.matches_in(Share { index: later, count }, excluded).has(number)
       }
     }
   }
 
-  shares_cover(lists, count, hidden)
-  parts = range_list(0, count).map(index => lists.matches_in(Share { index, count }, hidden))
+  shares_cover(lists, count, excluded)
+  parts = range_list(0, count).map(index => lists.matches_in(Share { index, count }, excluded))
   prove every end in 0..count + 1 {
-    parts[..end].flat_map(part => part) == lists.matches_before(end, count, hidden)
+    parts[..end].flat_map(part => part) == lists.matches_before(end, count, excluded)
   }
 
   prove parts[..count] == parts
   pieces_are_apart(parts)
   prove every index in 0..count {
-    parts[index] == lists.matches_in(Share { index, count }, hidden)
+    parts[index] == lists.matches_in(Share { index, count }, excluded)
   }
 }
 
@@ -287,9 +288,9 @@ proof fn pieces_are_apart(parts: [List<Number>]) {
   pieces_are_apart(earlier)
 }
 
-spec fn are_shares_of(sets: [RankSet], lists: Lists, hidden: Hidden, file: Stored) -> Bool {
+spec fn are_shares_of(sets: [RankSet], lists: Lists, excluded: NumberSet, file: Stored) -> Bool {
   (sets.size == 1 or sets.size == max_shares) and every index, set in sets {
-    has_ranks_of(set, lists.matches_in(Share { index, count: sets.size }, hidden), file)
+    has_ranks_of(set, lists.matches_in(Share { index, count: sets.size }, excluded), file)
   }
 }
 
@@ -299,32 +300,33 @@ spec fn have_all_ranks(sets: [RankSet], numbers: [Number], file: Stored) -> Bool
   }
 }
 
-proof fn sets_divide(sets: [RankSet], lists: Lists, hidden: Hidden, file: Stored) {
+proof fn sets_divide(sets: [RankSet], lists: Lists, excluded: NumberSet, file: Stored) {
   require lists.is_valid(),
     file.is_well_formed(),
     lists.pictures == file.header.pictures,
-    are_shares_of(sets, lists, hidden, file)
-  claim found.are_apart(sets) and have_all_ranks(sets, lists.matches(hidden), file)
+    are_shares_of(sets, lists, excluded, file)
+  claim found.are_apart(sets) and have_all_ranks(sets, lists.matches(excluded), file)
 
-  prove lists.matches(hidden) == lists.matches_in(Share { index: 0, count: 1 }, hidden)
+  prove lists.matches(excluded) == lists.matches_in(Share { index: 0, count: 1 }, excluded)
 
-  share_ascends(lists, Share { index: 0, count: 1 }, hidden)
-  shares_divide(lists, sets.size, hidden)
+  share_ascends(lists, Share { index: 0, count: 1 }, excluded)
+  shares_divide(lists, sets.size, excluded)
   prove every index, set in sets {
     every rank: Rank {
-      not set.has(rank) or any number in lists.matches(hidden) { file.rank_of(number) == rank }
+      not set.has(rank) or any number in lists.matches(excluded) { file.rank_of(number) == rank }
     }
   } by {
-    own = lists.matches_in(Share { index, count: sets.size }, hidden)
-    prove has_ranks_of(set, own, file) and every number in own { lists.matches(hidden).has(number) }
+    own = lists.matches_in(Share { index, count: sets.size }, excluded)
+    prove has_ranks_of(set, own, file)
+      and every number in own { lists.matches(excluded).has(number) }
   }
 
-  prove every number in lists.matches(hidden) {
+  prove every number in lists.matches(excluded) {
     0 <= file.rank_of(number) < 1 << 32 and any set in sets { set.has(Rank(file.rank_of(number))) }
   } by {
-    prove 0 <= file.rank_of(number) < 1 << 32 and lists.matches(hidden).has(number)
+    prove 0 <= file.rank_of(number) < 1 << 32 and lists.matches(excluded).has(number)
     prove every index in 0..sets.size {
-      not lists.matches_in(Share { index, count: sets.size }, hidden).has(number)
+      not lists.matches_in(Share { index, count: sets.size }, excluded).has(number)
         or sets[index].has(Rank(file.rank_of(number)))
     }
   }

@@ -1,9 +1,9 @@
-// Some of a segment's numbers that searches leave out: its hidden pictures, or its outdated
-// entries.
+// A set of a segment's numbers. The manifest has one for the segment's hidden pictures and one for
+// its outdated entries, and a search has one for all that it excludes.
 //
-// Every command reads the manifest, and usually few pictures are hidden. So those are just listed,
-// until a bit for each picture would be smaller. Either way, the room that they take depends only
-// on how many there are, so renumbering can't make it larger.
+// Every command reads the manifest, and its sets are usually small. So a set's numbers are just
+// listed, until a bit for each picture would be smaller. Either way, the room that they take
+// depends only on how many there are, so renumbering can't make it larger.
 
 import bytes { Bytes }
 import ./marks { Marks }
@@ -11,7 +11,8 @@ import ./postings { Number }
 import ./ranks
 import ./terms { ascends, is_in }
 
-pub type Hidden { pub readonly size: Size, form: Form }
+// Its numbers are all below `size`.
+pub type NumberSet { pub readonly size: Size, form: Form }
   claim match @form {
     :listed(list) => is_listing(list, @size)
     :marked(marks) => marks.size == @size
@@ -20,8 +21,8 @@ pub type Hidden { pub readonly size: Size, form: Form }
 // A list has four bytes for each number, in ascending order.
 type Form = listed(List<u8>) | marked(Marks)
 
-pub Hidden is Bytes
-pub Hidden is Equal
+pub NumberSet is Bytes
+pub NumberSet is Equal
 
 spec fn is_listing(list: [u8], size: Int) -> Bool {
   list.size % 4 == 0 and every at in 0..list.size / 4 {
@@ -34,52 +35,51 @@ spec fn numbers_in(list: [u8]) -> List<Number> {
   range_list(0, list.size / 4).map(at => list.load_le32(4 * at))
 }
 
-// Whether the picture with this number is hidden.
-pub spec fn Hidden.has(self, number: Int) -> Bool {
+pub spec fn NumberSet.has(self, number: Int) -> Bool {
   0 <= number < @size and match @form {
     :listed(list) => is_in(numbers_in(list), number)
     :marked(marks) => marks.has(number)
   }
 }
 
-pub fn Hidden.new(size: Size) -> Hidden {
+pub fn NumberSet.new(size: Size) -> NumberSet {
   claim result.size == size and every number in 0..size { not result.has(number) }
 
-  Hidden { size, form: :listed([]) }
+  NumberSet { size, form: :listed([]) }
 }
 
 // Keeps a bit for each picture, as the first version of the manifest always did.
-pub fn Hidden.marked(take marks: Marks) -> Hidden {
+pub fn NumberSet.marked(take marks: Marks) -> NumberSet {
   claim result.size == old marks.size
   claim every number in 0..marks.size { result.has(number) == marks.has(number) }
 
-  Hidden { size: marks.size, form: :marked(marks) }
+  NumberSet { size: marks.size, form: :marked(marks) }
 }
 
-pub fn Hidden.of(take marks: Marks) -> Hidden {
+pub fn NumberSet.of(take marks: Marks) -> NumberSet {
   claim result.size == marks.size
   claim every number in 0..marks.size { result.has(number) == marks.has(number) }
 
   if is_few(marks.count(), marks.size) {
     listing(marks.numbers(), marks.size)
   } else {
-    Hidden.marked(marks)
+    NumberSet.marked(marks)
   }
 }
 
 fn is_few(count: Int, size: Size) -> Bool { count == 0 or count < size / 32 }
 
-fn listing(numbers: [Number], size: Size) -> Hidden {
+fn listing(numbers: [Number], size: Size) -> NumberSet {
   proved require ascends(numbers), every number in numbers { number < size }
   claim result.size == size
   claim every number in 0..size { result.has(number) == is_in(numbers, number) }
 
   var list = List<u8>()
   list.put_le32s(numbers, number => number)
-  Hidden { size, form: :listed(list) }
+  NumberSet { size, form: :listed(list) }
 }
 
-pub fn Hidden.count(self) -> Int {
+pub fn NumberSet.count(self) -> Int {
   claim result == range_list(0, @size).count(number => @has(number))
 
   proof if @form is :listed(list) {
@@ -93,7 +93,7 @@ pub fn Hidden.count(self) -> Int {
   }
 }
 
-pub fn Hidden.is_empty(self) -> Bool {
+pub fn NumberSet.is_empty(self) -> Bool {
   claim if result {
     every number in 0..@size { not @has(number) }
   }
@@ -101,15 +101,15 @@ pub fn Hidden.is_empty(self) -> Bool {
   @count() == 0
 }
 
-pub fn Hidden.contains(self, number: Number) -> Bool {
+pub fn NumberSet.contains(self, number: Number) -> Bool {
   claim result == @has(number)
 
   var alone = [number]
-  @keep_visible(edit alone) == 0
+  @keep_others(edit alone) == 0
 }
 
-// Returns the hidden numbers in ascending order.
-pub fn Hidden.numbers(self) -> List<Number> {
+// Returns the numbers in ascending order.
+pub fn NumberSet.numbers(self) -> List<Number> {
   claim ascends(result) and every number: Int { is_in(result, number) == @has(number) }
 
   match @form {
@@ -118,7 +118,7 @@ pub fn Hidden.numbers(self) -> List<Number> {
   }
 }
 
-pub fn Hidden.marks(self) -> Marks {
+pub fn NumberSet.marks(self) -> Marks {
   claim result.size == @size and every number in 0..@size { result.has(number) == @has(number) }
 
   if @form is :marked(marks) { return marks }
@@ -127,27 +127,27 @@ pub fn Hidden.marks(self) -> Marks {
   marks
 }
 
-// Hides the ascending numbers, or shows them again.
-pub fn Hidden.set(edit self, numbers: [Number], is_hidden: Bool) {
+// Puts the ascending numbers in the set, or takes them out.
+pub fn NumberSet.set(edit self, numbers: [Number], is_member: Bool) {
   require ranks.is_rising(numbers), numbers.all(number => number < @size)
   claim @size == old @size
   claim every number in 0..@size {
-    @has(number) == if is_in(numbers, number) { is_hidden } else { (old self).has(number) }
+    @has(number) == if is_in(numbers, number) { is_member } else { (old self).has(number) }
   }
 
   if numbers.is_empty() { return }
   if @form is :listed(_) and is_few(@count() + numbers.size, @size) {
-    all = if is_hidden { together(@numbers(), numbers) } else { without(@numbers(), numbers) }
+    all = if is_member { together(@numbers(), numbers) } else { without(@numbers(), numbers) }
     self = listing(all, @size)
   } else {
     var marks = @marks()
-    marks.set_all(numbers, is_hidden)
-    self = Hidden.of(marks)
+    marks.set_all(numbers, is_member)
+    self = NumberSet.of(marks)
   }
 }
 
 // It's for a search, and isn't saved, so it takes whichever form is quicker to make.
-pub fn Hidden.union(self, other: Hidden) -> Hidden {
+pub fn NumberSet.union(self, other: NumberSet) -> NumberSet {
   require other.size == @size
   claim result.size == @size
   claim every number in 0..@size { result.has(number) == (@has(number) or other.has(number)) }
@@ -159,7 +159,7 @@ pub fn Hidden.union(self, other: Hidden) -> Hidden {
 
   var marks = @marks()
   marks.add_all(other.marks())
-  Hidden.marked(marks)
+  NumberSet.marked(marks)
 }
 
 fn without(take numbers: List<Number>, others: [Number]) -> List<Number> {
@@ -193,8 +193,9 @@ fn together(numbers: [Number], others: [Number]) -> List<Number> {
   all
 }
 
-// Moves the visible ones of the ascending numbers to the front, and returns how many there are.
-pub fn Hidden.keep_visible(self, edit numbers: [Number]) -> Size {
+// Moves those of the ascending numbers that aren't in the set to the front, and returns how many
+// there are.
+pub fn NumberSet.keep_others(self, edit numbers: [Number]) -> Size {
   claim result <= numbers.size
   claim if ascends(old numbers) {
     numbers[..result] == (old numbers).filter(number => not @has(number))
