@@ -163,7 +163,7 @@ whose number is at most the next one of the manifest that was last read. The onl
 saved are the manifest and the segment with that next number. Besides those, only INDEX/lock is
 opened for writing, and nothing is written to it.
 
-The tests' plain model, src/segments.stet, is also proved to keep IDs and tags as it joins and
+The tests' plain model, src/plain_segment.stet, is also proved to keep IDs and tags as it joins and
 renumbers.
 
 ## What's checked at run time

@@ -2,9 +2,9 @@ import system { FakeDisk }
 import ./merge { proposal_for }
 import ./number_map { Id }
 import ./order { Order }
+import ./plain_segment { Segment }
 import ./postings { Number }
 import ./samples
-import ./segments { Segment }
 
 with Fs, Disk, FileInfo, FileControl = FakeDisk.new()
 

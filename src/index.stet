@@ -6,10 +6,10 @@ import cores
 import system
 import ./blocks
 import ./found { Found, all_ids }
-import ./number_set { NumberSet }
 import ./joined
 import ./manifest { Entry }
 import ./number_map { Id }
+import ./number_set { NumberSet }
 import ./postings { Number, Work }
 import ./search { Query, worth_sharing }
 import ./segment_file { Encoded, Header, Reader, Stored }

@@ -10,8 +10,7 @@ import ./dictionary { Dictionary }
 import ./number_map { Id }
 import ./postings { Number }
 import ./ranks { NumberMap }
-import ./segment_file { Encoded }
-import ./segments { TooManyPictures, max_pictures }
+import ./segment_file { Encoded, TooManyPictures, max_pictures }
 import ./terms { ids_ascend }
 
 pub type BadInput =

@@ -1,6 +1,6 @@
 import sim
+import ./plain_segment { Segment }
 import ./samples
-import ./segments { Segment }
 
 // The plain version, which goes a line at a time.
 fn plain_parse(text: [u8], line_feed: LineFeed) -> Segment {

@@ -15,8 +15,7 @@ import ./manifest { Entry, SegmentKey, joined_marks, keys_of, offset_of }
 import ./postings { Cursor, Number, StoredList }
 import ./ranks { NumberMap, Rank }
 import ./record_file { Damaged, Run }
-import ./segment_file { Stored }
-import ./segments { TooManyPictures, max_pictures }
+import ./segment_file { Stored, TooManyPictures, max_pictures }
 import ./store { Store }
 import ./terms
 

@@ -15,7 +15,6 @@ import ./postings { Work }
 import ./record_file
 import ./search { Query }
 import ./segment_file { Encoded }
-import ./segments
 import ./store
 
 // No command removes or overwrites a segment whose number is above the manifest's next one.
@@ -265,7 +264,7 @@ fn main() -> u8 {
       index.IdProblem(:already_added(id)) => report(refused, "picture {id} is already in the index")
       index.IdProblem(:unknown(id)) => report(refused, "picture {id} isn't in the index")
       merge.Overtaken(_) => report(refused, "another merge finished first")
-      segments.TooManyPictures(_) => report(refused, "a segment can't hold over 2^32 pictures")
+      segment_file.TooManyPictures(_) => report(refused, "a segment can't hold over 2^32 pictures")
       store.FolderProblem(:has_index(folder)) => report(refused, "{folder} already has an index")
       store.FolderProblem(:no_index(folder)) => report(unusable, "{folder} has no index")
       io.Error(error) => report(unusable, error.unquoted())

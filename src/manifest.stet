@@ -2,8 +2,8 @@
 // it is what commits a change.
 
 import bytes { Bytes }
-import ./number_set { NumberSet }
 import ./marks { Marks }
+import ./number_set { NumberSet }
 import ./segment_file { Header }
 
 pub data Entry {

@@ -14,7 +14,6 @@ import system
 import ./bisection
 import ./digest { Digest }
 import ./found
-import ./number_set { NumberSet }
 import ./index { is_match, is_result }
 import ./joined { Joined, TagRange }
 import ./kept { Kept, places_differ }
@@ -23,7 +22,9 @@ import ./manifest {
 }
 import ./marks { Marks }
 import ./number_map { Id }
+import ./number_set { NumberSet }
 import ./order { Order }
+import ./plain_segment
 import ./postings { Number, StoredList, numbers_in }
 import ./ranks { NumberMap, Rank }
 import ./record_file { Damaged, Part, records_of }
@@ -31,7 +32,6 @@ import ./remaining { Remaining, tags_are_its_own }
 import ./rows { Rows }
 import ./search { Query }
 import ./segment_file { Encoded, Header, Stored }
-import ./segments
 import ./store { Store }
 import ./terms { ascends, is_in }
 
@@ -591,7 +591,7 @@ fn Lists.join(take batches: List<Lists>) -> Lists {
 // Gives the list's pictures their new numbers, in ascending order.
 fn renumber(edit list: List<Number>, order: Order) {
   claim if ascends(old list) and (every number in old list { number < order.size() }) {
-    list == segments.renumbered_list(old list, order)
+    list == plain_segment.renumbered_list(old list, order)
   }
 
   // No picture gains the tag or loses it.
@@ -610,7 +610,7 @@ fn renumber(edit list: List<Number>, order: Order) {
   prove if ascends(old list) { terms.are_distinct(list) }
   found.sort_distinct(edit list, order.size())
   proof if ascends(old list) {
-    terms.same_numbers(list, segments.renumbered_list(old list, order))
+    terms.same_numbers(list, plain_segment.renumbered_list(old list, order))
   }
 }
 

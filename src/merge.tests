@@ -4,10 +4,10 @@ import system { FakeDisk }
 import ./found as results
 import ./index
 import ./number_map { Id }
+import ./plain_segment { Segment }
 import ./ranks { NumberMap }
 import ./samples { Tag }
 import ./search { Query }
-import ./segments { Segment }
 import ./store as stores
 
 with Fs, Disk, FileInfo, FileControl = FakeDisk.new()

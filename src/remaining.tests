@@ -1,8 +1,8 @@
 import system { FakeDisk }
 import ./index
 import ./merge { index_of }
+import ./plain_segment { Segment }
 import ./samples { Tag }
-import ./segments { Segment }
 
 with Fs, Disk, FileInfo, FileControl = FakeDisk.new()
 

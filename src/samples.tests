@@ -1,6 +1,6 @@
 // Segments for the other tests to use.
 
-import ./segments { Segment }
+import ./plain_segment { Segment }
 
 // There are only a few, so that generated pictures often share them.
 pub table Tag {

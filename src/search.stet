@@ -9,14 +9,14 @@ import cores
 import ./blocks
 import ./found { Found, RankSet }
 import ./gaps { Malformed }
-import ./number_set { NumberSet }
 import ./marks { Marks }
 import ./number_map { Id }
+import ./number_set { NumberSet }
 import ./order { Order }
+import ./plain_segment { Segment }
 import ./postings { Cursor, Filter, Number, Work, is_list, numbers_in }
 import ./ranks { Rank }
 import ./segment_file { RankLookup, Reader, Stored }
-import ./segments { Segment }
 import ./terms { ascends, ids_ascend, numbers_between }
 
 // A picture matches if it has every wanted tag and no unwanted one.

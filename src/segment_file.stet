@@ -25,9 +25,14 @@ import ./number_map { Id, chunk_size }
 import ./postings { Number }
 import ./ranks { Rank }
 import ./record_file { Fingerprint, Part, Run, Table, records_of, size_of }
-import ./segments
 import ./shortcuts
 import ./terms { after_varint, ascends, has_varint }
+
+// A picture's number has 32 bits.
+pub const max_pictures = 1 << 32
+
+// A segment would have more than `max_pictures`.
+pub data TooManyPictures {}
 
 const group_size = 64
 
@@ -221,9 +226,7 @@ pub fn Reader.of(take file: Handle<io.File>, header: Header) -> Reader {
 
   records = record_file.Reader.of(file)
   if bytes.try_decode<Header>(records.read(0)) != header { fail records.damaged() }
-  if header.pictures > segments.max_pictures or header.tags > records.count {
-    fail records.damaged()
-  }
+  if header.pictures > max_pictures or header.tags > records.count { fail records.damaged() }
 
   with_ranks = header.first_shortcuts() + header.shortcuts().ceil_div(chunk_size)
   if records.count != header.first_ranks()

@@ -1,8 +1,8 @@
 import system { FakeDisk }
+import ./plain_segment { Segment }
 import ./postings { StoredList }
 import ./ranks { NumberMap }
 import ./samples
-import ./segments { Segment }
 
 with Fs, Disk, FileInfo, FileControl = FakeDisk.new()
 

@@ -12,8 +12,7 @@ import ./flags { Flags }
 import ./handle { Handle }
 import ./manifest { Entry, Manifest }
 import ./record_file { Damaged }
-import ./segment_file { Encoded, Stored }
-import ./segments { TooManyPictures }
+import ./segment_file { Encoded, Stored, TooManyPictures }
 
 const manifest_name = "manifest"
 

@@ -39,7 +39,7 @@ pub spec fn Reader.is_of(self, file: Stored) -> Bool {
 }
 
 pub spec fn Stored.is_well_formed(self) -> Bool {
-  0 < @header.pictures <= segments.max_pictures
+  0 < @header.pictures <= max_pictures
     and @bytes.size <= max_size
     and @has_valid_ids()
     and @has_valid_ranks()
@@ -214,7 +214,7 @@ pub proof fn file_reads_back(
   require start.is_start(ids, tags), whole.completes(start, lists, order), whole.is_file(file)
   require lists.size == tags.size, order == [] or order.size == ids.size
   claim file.has_all(ids, order, tags, lists)
-  claim if 0 < ids.size <= segments.max_pictures
+  claim if 0 < ids.size <= max_pictures
       and terms.ids_ascend(ids)
       and terms.are_distinct(order)
       and (every rank in order { rank < ids.size })

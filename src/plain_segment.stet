@@ -7,10 +7,8 @@ import sorted/numbers
 import ./number_map { Id }
 import ./order { Order }
 import ./postings { Number }
+import ./segment_file { TooManyPictures, max_pictures }
 import ./terms { ascends, is_in }
-
-// A picture's number has 32 bits.
-pub const max_pictures = 1 << 32
 
 pub type Segment {
   pub readonly ids: List<Id> = [],                      // the ID of each number
@@ -22,9 +20,6 @@ pub type Segment {
   }
 
 pub Segment is Equal
-
-// A segment would have more than `max_pictures`.
-pub data TooManyPictures {}
 
 pub fn Segment.new() -> Segment { Segment {} }
 
