@@ -7,7 +7,7 @@ import system
 import ./blocks
 import ./found { Found, all_ids }
 import ./joined
-import ./manifest { Entry }
+import ./manifest { SegmentInfo }
 import ./number_map { Id }
 import ./number_set { NumberSet }
 import ./postings { Number, Work }
@@ -24,12 +24,12 @@ pub fn add(store: Store, encoded: Encoded, sorted_ids: [Id]) {
 
   // The other segments stay as they are, and so does what's hidden in them.
   claim before Store.save(_, now) {
-    last Store.load returned was and was.entries.is_prefix_of(now.entries)
+    last Store.load returned was and was.segments.is_prefix_of(now.segments)
   }
 
   // It saves nothing if a picture in any segment has one of these IDs.
   claim before Store.save_segment(_, _, _) {
-    last Store.load returned was and has_none(store, was.entries, sorted_ids)
+    last Store.load returned was and has_none(store, was.segments, sorted_ids)
   }
 
   // It only succeeds once it has saved the segment, and listed it with every picture visible.
@@ -38,34 +38,34 @@ pub fn add(store: Store, encoded: Encoded, sorted_ids: [Id]) {
     sorted_ids.is_empty()
       or any Store.save_segment(_, _, saved) returned file {
         saved == encoded
-          and now.entries.last() is some(entry)
-          and entry.file == file
-          and entry.header == encoded.header
-          and every number in 0..entry.header.pictures { entry.shows(number) }
+          and now.segments.last() is some(segment)
+          and segment.file == file
+          and segment.header == encoded.header
+          and every number in 0..segment.header.pictures { segment.shows(number) }
       }
   }
 
   store.change((edit manifest) => {
     if sorted_ids.is_empty() { return }
-    refuse_taken(store, manifest.entries, sorted_ids)
+    refuse_taken(store, manifest.segments, sorted_ids)
     file = store.save_segment(edit manifest, encoded)
-    manifest.entries.push(Entry.new(file, encoded.header))
+    manifest.segments.push(SegmentInfo.new(file, encoded.header))
   })
 }
 
-spec fn has_none(store: Store, entries: [Entry], ids: [Id]) -> Bool {
-  every entry in entries {
+spec fn has_none(store: Store, segments: [SegmentInfo], ids: [Id]) -> Bool {
+  every segment in segments {
     every file: Stored {
-      not store.holds(entry, file) or locates(entry, file, ids, [])
+      not store.holds(segment, file) or locates(segment, file, ids, [])
     }
   }
 }
 
-fn refuse_taken(store: Store, entries: [Entry], sorted_ids: [Id]) {
-  claim if succeeds and ids_ascend(sorted_ids) { has_none(store, entries, sorted_ids) }
+fn refuse_taken(store: Store, segments: [SegmentInfo], sorted_ids: [Id]) {
+  claim if succeeds and ids_ascend(sorted_ids) { has_none(store, segments, sorted_ids) }
 
-  for entry in entries {
-    if held_in(store, entry, sorted_ids).first() is some((_, id)) {
+  for segment in segments {
+    if held_in(store, segment, sorted_ids).first() is some((_, id)) {
       fail IdProblem.already_added(id)
     }
   }
@@ -75,24 +75,30 @@ fn refuse_taken(store: Store, entries: [Entry], sorted_ids: [Id]) {
 type Held = List<(Number, Id)>
 
 // Whether this number is one of these pictures, and not an outdated entry with the same ID.
-spec fn is_named(entry: Entry, file: Stored, ids: [Id], number: Int) -> Bool {
-  0 <= number < entry.header.pictures
+spec fn is_named(segment: SegmentInfo, file: Stored, ids: [Id], number: Int) -> Bool {
+  0 <= number < segment.header.pictures
     and ids.has(file.id_of(number))
-    and not entry.outdated.has(number)
+    and not segment.outdated.has(number)
 }
 
 // The list has each of these pictures that's in the segment, and no other.
-spec fn locates(entry: Entry, file: Stored, ids: [Id], held: [(Number, Id)]) -> Bool {
+spec fn locates(segment: SegmentInfo, file: Stored, ids: [Id], held: [(Number, Id)]) -> Bool {
   (every picture in held {
-    is_named(entry, file, ids, picture.0) and file.id_of(picture.0) == picture.1
+    is_named(segment, file, ids, picture.0) and file.id_of(picture.0) == picture.1
   })
-    and every number in 0..entry.header.pictures {
-      not is_named(entry, file, ids, number) or any picture in held { picture.0 == number }
+    and every number in 0..segment.header.pictures {
+      not is_named(segment, file, ids, number) or any picture in held { picture.0 == number }
     }
 }
 
 // Just these pictures have been hidden, or shown again.
-spec fn marks_just(was: Entry, now: Entry, file: Stored, ids: [Id], is_hidden: Bool) -> Bool {
+spec fn marks_just(
+  was: SegmentInfo,
+  now: SegmentInfo,
+  file: Stored,
+  ids: [Id],
+  is_hidden: Bool,
+) -> Bool {
   now.file == was.file
     and now.header == was.header
     and now.outdated == was.outdated
@@ -107,29 +113,31 @@ pub fn set_hidden(store: Store, ids: [Id], is_hidden: Bool) {
   claim if succeeds { Store.save returned _ }
   claim before Store.save(_, now) {
     last Store.load returned was
-      and now.entries.size == was.entries.size
-      and every at, entry in was.entries {
+      and now.segments.size == was.segments.size
+      and every at, segment in was.segments {
         every file: Stored {
-          if store.holds(entry, file) { marks_just(entry, now.entries[at], file, ids, is_hidden) }
+          if store.holds(segment, file) {
+            marks_just(segment, now.segments[at], file, ids, is_hidden)
+          }
         }
       }
   }
 
   store.change((edit manifest) => {
-    held = locate_all(store, manifest.entries, ids)
-    spec was = manifest.entries
+    held = locate_all(store, manifest.segments, ids)
+    spec was = manifest.segments
     for at in 0..held.size {
-      invariant manifest.entries.size == was.size and manifest.entries[at..] == was[at..]
+      invariant manifest.segments.size == was.size and manifest.segments[at..] == was[at..]
       invariant every done in 0..at {
-        is_marked(was[done], manifest.entries[done], held[done], is_hidden)
+        is_marked(was[done], manifest.segments[done], held[done], is_hidden)
       }
 
-      mark(edit manifest.entries[at], held[at], is_hidden)
+      mark(edit manifest.segments[at], held[at], is_hidden)
     }
   })
 }
 
-spec fn is_marked(was: Entry, now: Entry, held: Held, is_hidden: Bool) -> Bool {
+spec fn is_marked(was: SegmentInfo, now: SegmentInfo, held: Held, is_hidden: Bool) -> Bool {
   now.file == was.file
     and now.header == was.header
     and now.outdated == was.outdated
@@ -139,23 +147,23 @@ spec fn is_marked(was: Entry, now: Entry, held: Held, is_hidden: Bool) -> Bool {
     }
 }
 
-fn mark(edit entry: Entry, held: Held, is_hidden: Bool) {
-  claim is_marked(old entry, entry, held, is_hidden)
+fn mark(edit segment: SegmentInfo, held: Held, is_hidden: Bool) {
+  claim is_marked(old segment, segment, held, is_hidden)
 
   // allow(slow-guard): it only goes through the pictures that were named.
-  entry.hidden.set(held.map(((number, _)) => number), is_hidden)
+  segment.hidden.set(held.map(((number, _)) => number), is_hidden)
 }
 
 // Just these pictures' entries have become outdated, in each segment of `was`.
-spec fn outdates_just(store: Store, was: [Entry], now: [Entry], ids: [Id]) -> Bool {
-  was.size <= now.size and every at, entry in was {
-    now[at].file == entry.file
-      and now[at].header == entry.header
-      and now[at].hidden == entry.hidden
+spec fn outdates_just(store: Store, was: [SegmentInfo], now: [SegmentInfo], ids: [Id]) -> Bool {
+  was.size <= now.size and every at, segment in was {
+    now[at].file == segment.file
+      and now[at].header == segment.header
+      and now[at].hidden == segment.hidden
       and every file: Stored {
-        not store.holds(entry, file) or every number in 0..entry.header.pictures {
+        not store.holds(segment, file) or every number in 0..segment.header.pictures {
           now[at].outdated.has(number)
-            == (entry.outdated.has(number) or is_named(entry, file, ids, number))
+            == (segment.outdated.has(number) or is_named(segment, file, ids, number))
         }
       }
   }
@@ -166,13 +174,13 @@ pub fn delete(store: Store, ids: [Id]) {
   claim if succeeds { Store.save returned _ }
   claim before Store.save(_, now) {
     last Store.load returned was
-      and now.entries.size == was.entries.size
-      and outdates_just(store, was.entries, now.entries, ids)
+      and now.segments.size == was.segments.size
+      and outdates_just(store, was.segments, now.segments, ids)
   }
 
   store.change((edit manifest) => {
-    held = locate_all(store, manifest.entries, ids)
-    outdate(edit manifest.entries, held)
+    held = locate_all(store, manifest.segments, ids)
+    outdate(edit manifest.segments, held)
   })
 }
 
@@ -186,8 +194,8 @@ pub fn retag(store: Store, encoded: Encoded, sorted_ids: [Id], if_unknown: IfUnk
   claim if succeeds { Store.save.calls.size == 1 }
   claim before Store.save(_, now) {
     last Store.load returned was
-      and now.entries.size == was.entries.size + Int(not sorted_ids.is_empty())
-      and outdates_just(store, was.entries, now.entries, sorted_ids)
+      and now.segments.size == was.segments.size + Int(not sorted_ids.is_empty())
+      and outdates_just(store, was.segments, now.segments, sorted_ids)
   }
 
   // Each picture in the saved segment is hidden exactly if it was before, and none is outdated.
@@ -196,18 +204,18 @@ pub fn retag(store: Store, encoded: Encoded, sorted_ids: [Id], if_unknown: IfUnk
       or last Store.load returned was
         and any Store.save_segment(_, _, saved) returned file {
           saved == encoded
-            and now.entries.last() is some(entry)
-            and entry.file == file
-            and entry.header == encoded.header
-            and hides_as_before(store, was.entries, entry, sorted_ids)
+            and now.segments.last() is some(segment)
+            and segment.file == file
+            and segment.header == encoded.header
+            and hides_as_before(store, was.segments, segment, sorted_ids)
         }
   }
 
   // It counts just the IDs that no picture had, and only adds any if it's asked to.
   claim if succeeds {
     last Store.load returned was and every files: List<Stored> {
-      if store.holds_all(was.entries, files) {
-        result == sorted_ids.count(id => not is_picture(was.entries, files, id))
+      if store.holds_all(was.segments, files) {
+        result == sorted_ids.count(id => not is_picture(was.segments, files, id))
       }
     }
   }
@@ -217,116 +225,116 @@ pub fn retag(store: Store, encoded: Encoded, sorted_ids: [Id], if_unknown: IfUnk
   var added: Size = 0
   store.change((edit manifest) => {
     if sorted_ids.is_empty() { return }
-    (hidden_ids, unknown) = outdate_all(store, edit manifest.entries, sorted_ids)
+    (hidden_ids, unknown) = outdate_all(store, edit manifest.segments, sorted_ids)
     if if_unknown is :refuse { refuse_unknown(unknown) }
     file = store.save_segment(edit manifest, encoded)
-    manifest.entries.push(with_hidden(store, Entry.new(file, encoded.header), hidden_ids))
+    manifest.segments.push(with_hidden(store, SegmentInfo.new(file, encoded.header), hidden_ids))
     added = unknown.size
   })
 
   added
 }
 
-spec fn is_picture(entries: [Entry], files: [Stored], id: Id) -> Bool {
-  any at, entry in entries {
-    at < files.size and any number: Number { is_named(entry, files[at], [id], number) }
+spec fn is_picture(segments: [SegmentInfo], files: [Stored], id: Id) -> Bool {
+  any at, segment in segments {
+    at < files.size and any number: Number { is_named(segment, files[at], [id], number) }
   }
 }
 
-spec fn is_hidden_picture(entries: [Entry], files: [Stored], id: Id) -> Bool {
-  any at, entry in entries {
+spec fn is_hidden_picture(segments: [SegmentInfo], files: [Stored], id: Id) -> Bool {
+  any at, segment in segments {
     at < files.size and any number: Number {
-      is_named(entry, files[at], [id], number) and entry.hidden.has(number)
+      is_named(segment, files[at], [id], number) and segment.hidden.has(number)
     }
   }
 }
 
-spec fn hides_as_before(store: Store, was: [Entry], entry: Entry, ids: [Id]) -> Bool {
-  (every number in 0..entry.header.pictures { not entry.outdated.has(number) })
+spec fn hides_as_before(store: Store, was: [SegmentInfo], segment: SegmentInfo, ids: [Id]) -> Bool {
+  (every number in 0..segment.header.pictures { not segment.outdated.has(number) })
     and every files: List<Stored>, file: Stored {
-      not (store.holds_all(was, files) and store.holds(entry, file))
-        or every number in 0..entry.header.pictures {
+      not (store.holds_all(was, files) and store.holds(segment, file))
+        or every number in 0..segment.header.pictures {
           id = file.id_of(number)
-          entry.hidden.has(number) == (ids.has(id) and is_hidden_picture(was, files, id))
+          segment.hidden.has(number) == (ids.has(id) and is_hidden_picture(was, files, id))
         }
     }
 }
 
-fn with_hidden(store: Store, take entry: Entry, ids: [Id]) -> Entry {
+fn with_hidden(store: Store, take segment: SegmentInfo, ids: [Id]) -> SegmentInfo {
   claim if succeeds {
-    result.file == entry.file
-      and result.header == entry.header
-      and result.outdated == entry.outdated
+    result.file == segment.file
+      and result.header == segment.header
+      and result.outdated == segment.outdated
   }
 
   claim every file: Stored {
-    if succeeds and store.holds(entry, file) { marks_just(entry, result, file, ids, true) }
+    if succeeds and store.holds(segment, file) { marks_just(segment, result, file, ids, true) }
   }
 
-  held = locate_all(store, [entry], ids)
-  mark(edit entry, held[0], true)
-  entry
+  held = locate_all(store, [segment], ids)
+  mark(edit segment, held[0], true)
+  segment
 }
 
 // Returns those of the IDs whose pictures were hidden, and those that are unknown.
-fn outdate_all(store: Store, edit entries: [Entry], ids: [Id]) -> (List<Id>, List<Id>) {
-  claim if succeeds { outdates_just(store, old entries, entries, ids) }
+fn outdate_all(store: Store, edit segments: [SegmentInfo], ids: [Id]) -> (List<Id>, List<Id>) {
+  claim if succeeds { outdates_just(store, old segments, segments, ids) }
   claim every files: List<Stored> {
-    if succeeds and store.holds_all(old entries, files) {
+    if succeeds and store.holds_all(old segments, files) {
       every id: Id {
-        result.0.has(id) == (ids.has(id) and is_hidden_picture(old entries, files, id))
+        result.0.has(id) == (ids.has(id) and is_hidden_picture(old segments, files, id))
       }
     }
   }
 
   claim every files: List<Stored> {
-    if succeeds and store.holds_all(old entries, files) {
-      result.1.size == ids.count(id => not is_picture(old entries, files, id))
+    if succeeds and store.holds_all(old segments, files) {
+      result.1.size == ids.count(id => not is_picture(old segments, files, id))
     }
   }
 
-  held = locate(store, entries, ids)
+  held = locate(store, segments, ids)
   var hidden_ids = List<Id>()
-  for at, entry in entries { hidden_ids.append(hidden_in(entry, held[at])) }
+  for at, segment in segments { hidden_ids.append(hidden_in(segment, held[at])) }
 
   prove every files: List<Stored> {
-    if store.holds_all(entries, files) {
+    if store.holds_all(segments, files) {
       every id: Id {
-        hidden_ids.has(id) == (ids.has(id) and is_hidden_picture(entries, files, id))
+        hidden_ids.has(id) == (ids.has(id) and is_hidden_picture(segments, files, id))
       }
     }
   } by {
-    hidden_ones_are_held(entries, files, ids, held, hidden_ids)
+    hidden_ones_are_held(segments, files, ids, held, hidden_ids)
   }
 
   unknown = unknown_among(ids, held)
   prove every files: List<Stored> {
-    if store.holds_all(entries, files) {
-      unknown.size == ids.count(id => not is_picture(entries, files, id))
+    if store.holds_all(segments, files) {
+      unknown.size == ids.count(id => not is_picture(segments, files, id))
     }
   } by {
-    pictures_are_held(entries, files, ids, held)
-    count_same(ids, id => not is_held(held, id), id => not is_picture(entries, files, id))
+    pictures_are_held(segments, files, ids, held)
+    count_same(ids, id => not is_held(held, id), id => not is_picture(segments, files, id))
   }
 
-  outdate(edit entries, held)
+  outdate(edit segments, held)
   (hidden_ids, unknown)
 }
 
-fn hidden_in(entry: Entry, held: Held) -> List<Id> {
+fn hidden_in(segment: SegmentInfo, held: Held) -> List<Id> {
   claim every id: Id {
-    result.has(id) == any picture in held { picture.1 == id and entry.hidden.has(picture.0) }
+    result.has(id) == any picture in held { picture.1 == id and segment.hidden.has(picture.0) }
   }
 
   var ids = List<Id>()
   for (number, id) in held {
-    if entry.hidden.contains(number) { ids.push(id) }
+    if segment.hidden.contains(number) { ids.push(id) }
   }
 
   ids
 }
 
-spec fn is_outdated(was: Entry, now: Entry, held: Held) -> Bool {
+spec fn is_outdated(was: SegmentInfo, now: SegmentInfo, held: Held) -> Bool {
   now.file == was.file
     and now.header == was.header
     and now.hidden == was.hidden
@@ -336,22 +344,24 @@ spec fn is_outdated(was: Entry, now: Entry, held: Held) -> Bool {
     }
 }
 
-fn outdate(edit entries: [Entry], held: [Held]) {
-  require held.size == entries.size
-  claim every at, entry in entries { is_outdated((old entries)[at], entry, held[at]) }
+fn outdate(edit segments: [SegmentInfo], held: [Held]) {
+  require held.size == segments.size
+  claim every at, segment in segments { is_outdated((old segments)[at], segment, held[at]) }
 
-  for at, edit entry in entries {
-    invariant every done in 0..at { is_outdated((old entries)[done], entries[done], held[done]) }
+  for at, edit segment in segments {
+    invariant every done in 0..at {
+      is_outdated((old segments)[done], segments[done], held[done])
+    }
 
     // allow(slow-guard): it only goes through the pictures that were named.
-    entry.outdated.set(held[at].map(((number, _)) => number), true)
+    segment.outdated.set(held[at].map(((number, _)) => number), true)
   }
 }
 
 // Returns which of the pictures each segment has. It fails if one is in none of them.
-fn locate_all(store: Store, entries: [Entry], ids: [Id]) -> List<Held> {
+fn locate_all(store: Store, segments: [SegmentInfo], ids: [Id]) -> List<Held> {
   claim never uses files except [files.read]
-  claim if succeeds { result.size == entries.size }
+  claim if succeeds { result.size == segments.size }
   claim if succeeds {
     every id in ids {
       any held in result {
@@ -363,12 +373,12 @@ fn locate_all(store: Store, entries: [Entry], ids: [Id]) -> List<Held> {
   claim if succeeds {
     every at, held in result {
       every file: Stored {
-        if store.holds(entries[at], file) { locates(entries[at], file, ids, held) }
+        if store.holds(segments[at], file) { locates(segments[at], file, ids, held) }
       }
     }
   }
 
-  held = locate(store, entries, ids)
+  held = locate(store, segments, ids)
   refuse_unknown(unknown_among(ids, held))
   held
 }
@@ -398,13 +408,13 @@ fn unknown_among(ids: [Id], all: [Held]) -> List<Id> {
 }
 
 // Returns which of the pictures each segment has.
-fn locate(store: Store, entries: [Entry], ids: [Id]) -> List<Held> {
+fn locate(store: Store, segments: [SegmentInfo], ids: [Id]) -> List<Held> {
   claim never uses files except [files.read]
-  claim if succeeds { result.size == entries.size }
+  claim if succeeds { result.size == segments.size }
   claim if succeeds {
     every at, held in result {
       every file: Stored {
-        if store.holds(entries[at], file) { locates(entries[at], file, ids, held) }
+        if store.holds(segments[at], file) { locates(segments[at], file, ids, held) }
       }
     }
   }
@@ -412,135 +422,141 @@ fn locate(store: Store, entries: [Entry], ids: [Id]) -> List<Held> {
   sorted_ids = Set.of(ids).keys().sorted()
   var all = List<Held>()
   prove ids_ascend(sorted_ids) and every id: Id { sorted_ids.has(id) == ids.has(id) }
-  for done, entry in entries {
+  for done, segment in segments {
     invariant all.size == done and every at, held in all {
       every file: Stored {
-        if store.holds(entries[at], file) { locates(entries[at], file, ids, held) }
+        if store.holds(segments[at], file) { locates(segments[at], file, ids, held) }
       }
     }
 
-    all.push(held_in(store, entry, sorted_ids))
+    all.push(held_in(store, segment, sorted_ids))
   }
 
   all
 }
 
 // Returns the number and the ID of each of these pictures that's in the segment.
-fn held_in(store: Store, entry: Entry, sorted_ids: [Id]) -> Held {
+fn held_in(store: Store, segment: SegmentInfo, sorted_ids: [Id]) -> Held {
   claim every file: Stored {
-    if succeeds and store.holds(entry, file) and ids_ascend(sorted_ids) {
-      locates(entry, file, sorted_ids, result)
+    if succeeds and store.holds(segment, file) and ids_ascend(sorted_ids) {
+      locates(segment, file, sorted_ids, result)
     }
   }
 
   // New IDs are usually above all the old ones, and then no map has to be read.
-  start = sorted_ids.partition_point(id => id < entry.header.lowest_id)
-  end = sorted_ids.partition_point(id => id <= entry.header.highest_id)
+  start = sorted_ids.partition_point(id => id < segment.header.lowest_id)
+  end = sorted_ids.partition_point(id => id <= segment.header.highest_id)
   if start >= end { return [] }
-  var held = store.open_segment(entry).locate(sorted_ids[start..end])
-  held.retain(((number, _)) => not entry.outdated.contains(number))
+  var held = store.open_segment(segment).locate(sorted_ids[start..end])
+  held.retain(((number, _)) => not segment.outdated.contains(number))
   held
 }
 
 // What a search is meant to find in one segment.
-pub spec fn is_match(entry: Entry, file: Stored, query: Query, number: Number) -> Bool {
-  entry.shows(number) and search.has_tags(file, query, number)
+pub spec fn is_match(segment: SegmentInfo, file: Stored, query: Query, number: Number) -> Bool {
+  segment.shows(number) and search.has_tags(file, query, number)
 }
 
-pub spec fn is_result(entry: Entry, file: Stored, query: Query, id: Id) -> Bool {
+pub spec fn is_result(segment: SegmentInfo, file: Stored, query: Query, id: Id) -> Bool {
   any number: Number {
-    is_match(entry, file, query, number) and file.id_of(number) == id
+    is_match(segment, file, query, number) and file.id_of(number) == id
   }
 }
 
-spec fn matching(entry: Entry, file: Stored, query: Query) -> List<Number> {
-  terms.numbers_between(0, min(entry.header.pictures, 1 << 32))
-    .filter(number => is_match(entry, file, query, number))
+spec fn matching(segment: SegmentInfo, file: Stored, query: Query) -> List<Number> {
+  terms.numbers_between(0, min(segment.header.pictures, 1 << 32))
+    .filter(number => is_match(segment, file, query, number))
 }
 
-spec fn is_found_in(entries: [Entry], files: [Stored], query: Query, id: Id, at: Int) -> Bool {
-  0 <= at < min(entries.size, files.size) and is_result(entries[at], files[at], query, id)
+spec fn is_found_in(
+  segments: [SegmentInfo],
+  files: [Stored],
+  query: Query,
+  id: Id,
+  at: Int,
+) -> Bool {
+  0 <= at < min(segments.size, files.size) and is_result(segments[at], files[at], query, id)
 }
 
 // How many of the segments have a visible picture with this ID that matches.
-pub spec fn times_found(entries: [Entry], files: [Stored], query: Query, id: Id) -> Int {
-  range_list(0, entries.size).count(at => is_found_in(entries, files, query, id, at))
+pub spec fn times_found(segments: [SegmentInfo], files: [Stored], query: Query, id: Id) -> Int {
+  range_list(0, segments.size).count(at => is_found_in(segments, files, query, id, at))
 }
 
 // The IDs ascend through all the parts, so that not even their order depends on the numbering.
 pub fn find(store: Store, query: Query, limit: Int = worth_sharing) -> (List<Found>, Work) {
   claim never uses files except [files.read, system.Disk.lock]
   claim if succeeds {
-    last Store.load returned manifest and any find_in(_, entries, asked, _) returned results {
-      entries == manifest.entries and asked == query and results == result
+    last Store.load returned manifest and any find_in(_, segments, asked, _) returned results {
+      segments == manifest.segments and asked == query and results == result
     }
   }
 
-  store.view((seen, manifest) => find_in(seen, manifest.entries, query, limit))
+  store.view((seen, manifest) => find_in(seen, manifest.segments, query, limit))
 }
 
-fn find_in(store: Store, entries: [Entry], query: Query, limit: Int) -> (List<Found>, Work) {
+fn find_in(store: Store, segments: [SegmentInfo], query: Query, limit: Int) -> (List<Found>, Work) {
   claim every files: List<Stored> {
-    if succeeds and store.holds_all(entries, files) {
+    if succeeds and store.holds_all(segments, files) {
       never_falls(all_ids(result.0)) and every id: Id {
-        all_ids(result.0).count_of(id) == times_found(entries, files, query, id)
+        all_ids(result.0).count_of(id) == times_found(segments, files, query, id)
       }
     }
   }
 
   question = Question { query, is_count: false, limit }
-  (answers, work) = ask_each(store, entries, question)
+  (answers, work) = ask_each(store, segments, question)
   prove every files: List<Stored> {
-    if store.holds_all(entries, files) {
+    if store.holds_all(segments, files) {
       (every answer in answers { answer.is_in_range() }) and every id: Id {
-        answered(answers).count_of(id) == times_found(entries, files, query, id)
+        answered(answers).count_of(id) == times_found(segments, files, query, id)
       }
     }
   } by {
-    answers_have_results(answers, entries, files, question)
+    answers_have_results(answers, segments, files, question)
   }
 
   (in_order(answers), work)
 }
 
-spec fn matches_in(entries: [Entry], files: [Stored], query: Query, at: Int) -> Int {
-  if 0 <= at < min(entries.size, files.size) {
-    matching(entries[at], files[at], query).size
+spec fn matches_in(segments: [SegmentInfo], files: [Stored], query: Query, at: Int) -> Int {
+  if 0 <= at < min(segments.size, files.size) {
+    matching(segments[at], files[at], query).size
   } else {
     0
   }
 }
 
-pub spec fn match_count(entries: [Entry], files: [Stored], query: Query) -> Int {
-  range_list(0, entries.size).sum(at => matches_in(entries, files, query, at))
+pub spec fn match_count(segments: [SegmentInfo], files: [Stored], query: Query) -> Int {
+  range_list(0, segments.size).sum(at => matches_in(segments, files, query, at))
 }
 
 pub fn count(store: Store, query: Query, limit: Int = worth_sharing) -> (Int, Work) {
   claim never uses files except [files.read, system.Disk.lock]
   claim if succeeds {
-    last Store.load returned manifest and any count_in(_, entries, asked, _) returned counted {
-      entries == manifest.entries and asked == query and counted == result
+    last Store.load returned manifest and any count_in(_, segments, asked, _) returned counted {
+      segments == manifest.segments and asked == query and counted == result
     }
   }
 
-  store.view((seen, manifest) => count_in(seen, manifest.entries, query, limit))
+  store.view((seen, manifest) => count_in(seen, manifest.segments, query, limit))
 }
 
-fn count_in(store: Store, entries: [Entry], query: Query, limit: Int) -> (Int, Work) {
+fn count_in(store: Store, segments: [SegmentInfo], query: Query, limit: Int) -> (Int, Work) {
   claim every files: List<Stored> {
-    if succeeds and store.holds_all(entries, files) {
-      result.0 == match_count(entries, files, query)
+    if succeeds and store.holds_all(segments, files) {
+      result.0 == match_count(segments, files, query)
     }
   }
 
   question = Question { query, is_count: true, limit }
-  (answers, work) = ask_each(store, entries, question)
+  (answers, work) = ask_each(store, segments, question)
   prove every files: List<Stored> {
-    if store.holds_all(entries, files) {
-      answers.sum(answer => answer.count) == match_count(entries, files, query)
+    if store.holds_all(segments, files) {
+      answers.sum(answer => answer.count) == match_count(segments, files, query)
     }
   } by {
-    answers_add_up(answers, entries, files, question)
+    answers_add_up(answers, segments, files, question)
   }
 
   (answers.sum(answer => answer.count), work)
@@ -552,22 +568,22 @@ data Question { query: Query, is_count: Bool, limit: Int }
 data Answer { header: Header, found: Found = :listed([]), count: Int = 0 }
 
 // Searches the segments in turn, until those so far show that the rest are worth sharing.
-fn ask_each(store: Store, entries: [Entry], question: Question) -> (List<Answer>, Work) {
-  claim if succeeds { answer_for(result.0, store, entries, question) }
+fn ask_each(store: Store, segments: [SegmentInfo], question: Question) -> (List<Answer>, Work) {
+  claim if succeeds { answer_for(result.0, store, segments, question) }
 
   var answers = List<Answer>(), work = Work {}
-  var searched = 0, left = entries.sum(entry => entry.header.pictures)
-  for done, entry in entries {
-    invariant answer_for(answers, store, entries[..done], question)
+  var searched = 0, left = segments.sum(segment => segment.header.pictures)
+  for done, segment in segments {
+    invariant answer_for(answers, store, segments[..done], question)
 
     effort = F64(2 * blocks.capacity * work.unpacked) * F64(left) / F64(max(searched, 1))
-    if entries.size - done > 1 and effort > F64(question.limit) { break }
-    answers.push(ask(store, entry, question, edit work))
-    (searched, left) = (searched + entry.header.pictures, left - entry.header.pictures)
+    if segments.size - done > 1 and effort > F64(question.limit) { break }
+    answers.push(ask(store, segment, question, edit work))
+    (searched, left) = (searched + segment.header.pictures, left - segment.header.pictures)
   }
 
-  if answers.size < entries.size {
-    answers.append(ask_on_cores(store, entries[answers.size..], question, edit work))
+  if answers.size < segments.size {
+    answers.append(ask_on_cores(store, segments[answers.size..], question, edit work))
   }
 
   (answers, work)
@@ -575,32 +591,32 @@ fn ask_each(store: Store, entries: [Entry], question: Question) -> (List<Answer>
 
 fn ask_on_cores(
   store: Store,
-  entries: [Entry],
+  segments: [SegmentInfo],
   question: Question,
   edit work: Work,
 ) -> List<Answer> {
-  claim if succeeds { answer_for(result, store, entries, question) }
+  claim if succeeds { answer_for(result, store, segments, question) }
 
-  shared = cores.map(entries, entry => {
+  shared = cores.map(segments, segment => {
     var done = Work {}
-    (ask(store, entry, question, edit done), done)
+    (ask(store, segment, question, edit done), done)
   })
 
   work.blocks += shared.sum(pair => pair.1.blocks)
   search.results_of(shared, edit work)
 }
 
-fn ask(store: Store, entry: Entry, question: Question, edit work: Work) -> Answer {
+fn ask(store: Store, segment: SegmentInfo, question: Question, edit work: Work) -> Answer {
   claim every file: Stored {
-    if succeeds and store.holds(entry, file) { result.is_right(entry, file, question) }
+    if succeeds and store.holds(segment, file) { result.is_right(segment, file, question) }
   }
 
-  reader = store.open_segment(entry)
-  if entry.outdated.is_empty() {
-    return ask_without(entry.hidden, reader, question, edit work)
+  reader = store.open_segment(segment)
+  if segment.outdated.is_empty() {
+    return ask_without(segment.hidden, reader, question, edit work)
   }
 
-  ask_without(entry.outdated.union(entry.hidden), reader, question, edit work)
+  ask_without(segment.outdated.union(segment.hidden), reader, question, edit work)
 }
 
 fn ask_without(excluded: NumberSet, reader: Reader, question: Question, edit work: Work) -> Answer {
@@ -694,19 +710,19 @@ pub data SegmentStats {
 }
 
 pub fn stats(store: Store) -> List<SegmentStats> {
-  store.view((seen, manifest) => manifest.entries.map(entry => SegmentStats {
-    name: segment_name(entry.file),
-    pictures: entry.header.pictures - entry.outdated.count(),
-    hidden: entry.outdated.union(entry.hidden).count() - entry.outdated.count(),
-    outdated: entry.outdated.count(),
-    tags: entry.header.tags,
-    bytes: seen.open_segment(entry).file_size(),
+  store.view((seen, manifest) => manifest.segments.map(segment => SegmentStats {
+    name: segment_name(segment.file),
+    pictures: segment.header.pictures - segment.outdated.count(),
+    hidden: segment.outdated.union(segment.hidden).count() - segment.outdated.count(),
+    outdated: segment.outdated.count(),
+    tags: segment.header.tags,
+    bytes: seen.open_segment(segment).file_size(),
   }))
 }
 
 // Reads the whole index, and fails if any of it is damaged.
 pub fn check(store: Store) {
   store.view((seen, manifest) => {
-    for entry in manifest.entries { _ = joined.digest_of(seen, entry) }
+    for segment in manifest.segments { _ = joined.digest_of(seen, segment) }
   })
 }

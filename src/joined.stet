@@ -11,7 +11,7 @@ import ./dictionary { Dictionary }
 import ./digest { Digest }
 import ./gaps { Malformed }
 import ./kept { Kept }
-import ./manifest { Entry, SegmentKey, joined_marks, keys_of, offset_of }
+import ./manifest { SegmentInfo, SegmentKey, joined_marks, keys_of, offset_of }
 import ./postings { Cursor, Number, StoredList }
 import ./ranks { NumberMap, Rank }
 import ./record_file { Damaged, Run }
@@ -33,8 +33,8 @@ pub type Joined {
   claim every at, source in @sources { at < @keys.size and is_source(source, @keys, at) }
 
 spec fn is_source(source: Source, keys: [SegmentKey], at: Int) -> Bool {
-  source.entry.file == keys[at].file
-    and source.entry.header == keys[at].header
+  source.segment.file == keys[at].file
+    and source.segment.header == keys[at].header
     and source.offset == offset_of(keys, at)
 }
 
@@ -48,35 +48,41 @@ pub spec fn cover(batches: [TagRange], tags: Int) -> Bool {
 }
 
 type Source {
-  entry: Entry,
+  segment: SegmentInfo,
   offset: Size,       // the number of its first picture
   places: List<u32>,  // where each of its tags is among the joined tags
 }
 
 // A batch has about `batch_bytes` of lists, or more if it has dozens of files to open.
-pub fn Joined.open(store: Store, entries: [Entry], batch_bytes: Size = 512 * 1024) -> Joined {
-  claim if succeeds { result.keys == keys_of(entries) }
-  claim if succeeds { manifest.are_joined(result.kept.dropped, entries, :outdated) }
+pub fn Joined.open(
+  store: Store,
+  segments: [SegmentInfo],
+  batch_bytes: Size = 512 * 1024,
+) -> Joined {
+  claim if succeeds { result.keys == keys_of(segments) }
+  claim if succeeds {
+    manifest.are_joined(result.kept.dropped, segments, :outdated)
+  }
 
-  keys = keys_of(entries)
+  keys = keys_of(segments)
   var dictionary = Dictionary.new(), sources = List<Source>(), pictures = 0, sizes = List<Int>()
-  for done, entry in entries {
+  for done, segment in segments {
     invariant sources.size == done and pictures == offset_of(keys, done)
     invariant every at, source in sources { is_source(source, keys, at) }
 
-    own = store.open_segment(entry).read_tags()
+    own = store.open_segment(segment).read_tags()
     var (places, missing) = dictionary.find_all(own.text, own.edges)
     for at in missing {
       (start, end) = (own.edges[2 * at], own.edges[2 * at + 1])
       tag = own.text[start..end]
-      if tag.is_empty() or tag.has(' ') or tag.utf8() is none { fail store.damaged(entry) }
+      if tag.is_empty() or tag.has(' ') or tag.utf8() is none { fail store.damaged(segment) }
       places[at] = dictionary.add(own.text, start, end)
     }
 
     sizes.grow_to(dictionary.size(), 0)
     for at, number in places { sizes[number] += own.list_sizes[at] }
-    sources.push(Source { entry, offset: pictures, places })
-    pictures += entry.header.pictures
+    sources.push(Source { segment, offset: pictures, places })
+    pictures += segment.header.pictures
     if pictures > max_pictures { fail TooManyPictures {} }
   }
 
@@ -84,7 +90,7 @@ pub fn Joined.open(store: Store, entries: [Entry], batch_bytes: Size = 512 * 102
   place_of = ranks.inverse(numbers)
   for edit source in sources {
     for edit place in source.places { place = place_of[place] }
-    if not ranks.is_rising(source.places) { fail store.damaged(source.entry) }
+    if not ranks.is_rising(source.places) { fail store.damaged(source.segment) }
   }
 
   limit = batch_bytes * max(sources.size / 16, 1)
@@ -92,7 +98,7 @@ pub fn Joined.open(store: Store, entries: [Entry], batch_bytes: Size = 512 * 102
     sources,
     keys,
     pictures,
-    kept: Kept.without(joined_marks(entries, :outdated)),
+    kept: Kept.without(joined_marks(segments, :outdated)),
     batches: batches_of(List.filled_by(tags.size, tag => sizes[numbers[tag]]), limit),
     tags,
   }
@@ -116,7 +122,7 @@ fn batches_of(sizes: [Int], limit: Size) -> List<TagRange> {
 // These are the sources' files, which are well formed, and every read so far has agreed with them.
 pub spec fn Joined.reads(self, store: Store, files: [Stored]) -> Bool {
   files.size == @sources.size
-    and every at, source in @sources { store.holds(source.entry, files[at]) }
+    and every at, source in @sources { store.holds(source.segment, files[at]) }
 }
 
 // Each picture has its ID in the map, under its joined number.
@@ -168,10 +174,10 @@ fn Source.read_map(self, store: Store, edit map: NumberMap) {
   claim map.has_size(old map.ids.size)
   claim if succeeds { keeps_start(old map, map, @offset) }
   claim every file: Stored {
-    if succeeds and store.holds(@entry, file) { has_stretch(map, @offset, file) }
+    if succeeds and store.holds(@segment, file) { has_stretch(map, @offset, file) }
   }
 
-  reader = store.open_segment(@entry)
+  reader = store.open_segment(@segment)
   (start, end) = (@offset, @offset + reader.header.pictures)
   reader.read_ids(edit map.ids[start..end])
   if not reader.has_ranks() and map.ranks.is_empty() { return }
@@ -193,7 +199,7 @@ pub spec fn Joined.has_names(self, files: [Stored]) -> Bool {
 }
 
 spec fn Source.has_names(self, file: Stored, tags: [Text]) -> Bool {
-  file.header == @entry.header
+  file.header == @segment.header
     and file.is_well_formed()
     and terms.ascends(@places)
     and file.has_tags_at(tags, @places)
@@ -214,7 +220,7 @@ pub fn Joined.check_names(self, store: Store) {
     }
 
     proof terms.neighbors_ascend(source.places)
-    reader = store.open_segment(source.entry)
+    reader = store.open_segment(source.segment)
     if not ranks.is_rising(source.places) or not reader.has_tags_at(@tags, source.places) {
       panic("each source's tags have their places among the joined ones")
     }
@@ -263,14 +269,14 @@ pub fn Joined.read(self, store: Store, tags: TagRange) -> Batch {
 
 fn Source.read(self, store: Store, tags: TagRange) -> (Int, Run) {
   claim every file: Stored {
-    if succeeds and store.holds(@entry, file) and terms.ascends(@places) {
+    if succeeds and store.holds(@segment, file) and terms.ascends(@places) {
       @has_run(file, tags, result.0, result.1)
     }
   }
 
   first = @places.partition_point(place => place < tags.first)
   end = @places.partition_point(place => place < tags.end)
-  (first, if first < end { store.open_segment(@entry).read_lists(first, end) } else { Run.new() })
+  (first, if first < end { store.open_segment(@segment).read_lists(first, end) } else { Run.new() })
 }
 
 pub spec fn is_listed(lists: [StoredList], tag: Int, number: Number) -> Bool {
@@ -318,7 +324,7 @@ fn Source.lists(self, first: Int, run: Run) -> List<StoredList> {
   from run
   claim result.size == run.size()
   claim every file: Stored {
-    if file.header == @entry.header and file.has_lists(run, first, first + run.size()) {
+    if file.header == @segment.header and file.has_lists(run, first, first + run.size()) {
       every at, list in result { @has_list(file, first + at, list) }
     }
   }
@@ -326,7 +332,7 @@ fn Source.lists(self, first: Int, run: Run) -> List<StoredList> {
   List.filled_by(run.size(), at => StoredList {
     tag: @places[first + at],
     offset: @offset,
-    pictures: @entry.header.pictures,
+    pictures: @segment.header.pictures,
     bytes: run.nth(at),
   })
 }
@@ -355,12 +361,12 @@ pub fn Joined.join(self, store: Store, lists: [StoredList], tag: Size, edit numb
 
 fn Joined.damaged(self, store: Store, list: StoredList) -> Damaged {
   source = @sources.last_where(source => source.offset <= list.offset) else panic("it has a source")
-  store.damaged(source.entry)
+  store.damaged(source.segment)
 }
 
 // Reads every record of a segment, so it finds any damage.
-pub fn digest_of(store: Store, entry: Entry) -> Digest {
-  joined = Joined.open(store, [entry])
+pub fn digest_of(store: Store, segment: SegmentInfo) -> Digest {
+  joined = Joined.open(store, [segment])
   of_map = digest_of_map(joined.read_map(store), joined.tags)
   lists = cores.map(joined.batches, tags => {
     var sum = Digest(0), numbers = List<Number>()

@@ -1,4 +1,4 @@
-// The manifest lists an index's segments, and which pictures in each are hidden or outdated. Saving
+// The manifest lists an index's segments, and which entries in each are hidden or outdated. Saving
 // it is what commits a change.
 
 import bytes { Bytes }
@@ -6,7 +6,8 @@ import ./marks { Marks }
 import ./number_set { NumberSet }
 import ./segment_file { Header }
 
-pub data Entry {
+// What the manifest says about one segment. An *entry* is one picture's ID and tags in a segment.
+pub data SegmentInfo {
   file: Size,
   header: Header,
   hidden: NumberSet,
@@ -14,8 +15,8 @@ pub data Entry {
 } where hidden.size == header.pictures and outdated.size == header.pictures
 
 // Nothing in it is hidden or outdated.
-pub fn Entry.new(file: Size, header: Header) -> Entry {
-  Entry {
+pub fn SegmentInfo.new(file: Size, header: Header) -> SegmentInfo {
+  SegmentInfo {
     file,
     header,
     hidden: NumberSet.new(header.pictures),
@@ -24,14 +25,14 @@ pub fn Entry.new(file: Size, header: Header) -> Entry {
 }
 
 // Whether searches see the picture with this number.
-pub spec fn Entry.shows(self, number: Int) -> Bool {
+pub spec fn SegmentInfo.shows(self, number: Int) -> Bool {
   0 <= number < @header.pictures and not @hidden.has(number) and not @outdated.has(number)
 }
 
-pub Entry is Bytes {
+pub SegmentInfo is Bytes {
   version = 3
-  fn upgrade(take old: EntryV2) -> Entry {
-    Entry {
+  fn upgrade(take old: SegmentInfoV2) -> SegmentInfo {
+    SegmentInfo {
       file: old.file,
       header: old.header,
       outdated: NumberSet.new(old.header.pictures),
@@ -40,58 +41,59 @@ pub Entry is Bytes {
   }
 }
 
-data EntryV2 { file: Size, header: Header, hidden: NumberSet } where hidden.size == header.pictures
+data SegmentInfoV2 { file: Size, header: Header, hidden: NumberSet }
+  where hidden.size == header.pictures
 
-pub EntryV2 is Bytes {
+pub SegmentInfoV2 is Bytes {
   version = 2
-  fn upgrade(take old: EntryV1) -> EntryV2 {
-    EntryV2 { file: old.file, header: old.header, hidden: NumberSet.marked(take old.hidden) }
+  fn upgrade(take old: SegmentInfoV1) -> SegmentInfoV2 {
+    SegmentInfoV2 { file: old.file, header: old.header, hidden: NumberSet.marked(take old.hidden) }
   }
 }
 
-data EntryV1 { file: Size, header: Header, hidden: Marks } where hidden.size == header.pictures
+data SegmentInfoV1 { file: Size, header: Header, hidden: Marks }
+  where hidden.size == header.pictures
 
-pub EntryV1 is Bytes
+pub SegmentInfoV1 is Bytes
 
 pub data Manifest {
-  entries: List<Entry> = [],  // oldest first
-  next_file: Size = 1,        // A number that a manifest has listed is never used again.
+  segments: List<SegmentInfo> = [],  // oldest first
+  next_file: Size = 1,               // A number that a manifest has listed is never used again.
 }
 
-pub Manifest is Bytes { is_saved = true }
+pub Manifest is Bytes {
+  is_saved = true
+  segments as "entries"  // the name that every version has saved
+}
 
-pub fn Manifest.files(self) -> List<Size> { @entries.map(entry => entry.file) }
+pub fn Manifest.files(self) -> List<Size> { @segments.map(segment => segment.file) }
 
 // Tells a segment from any other. Marking its pictures doesn't change it.
 pub data SegmentKey { file: Size, header: Header }
 
-pub fn keys_of(entries: [Entry]) -> List<SegmentKey> {
-  entries.map(entry => SegmentKey { file: entry.file, header: entry.header })
+pub fn keys_of(segments: [SegmentInfo]) -> List<SegmentKey> {
+  segments.map(segment => SegmentKey { file: segment.file, header: segment.header })
 }
 
 // Where a segment's pictures start, with the segments end to end. A merge's claims about the lists
 // and about the hidden marks both go by this.
-pub spec fn offset_of(segments: [SegmentKey], segment: Int) -> Int {
-  require 0 <= segment <= segments.size
+pub spec fn offset_of(keys: [SegmentKey], at: Int) -> Int {
+  require 0 <= at <= keys.size
   claim result >= 0
 
-  if segment == 0 {
-    0
-  } else {
-    offset_of(segments, segment - 1) + segments[segment - 1].header.pictures
-  }
+  if at == 0 { 0 } else { offset_of(keys, at - 1) + keys[at - 1].header.pictures }
 }
 
-pub proof fn offsets_ascend(segments: [SegmentKey], later: Int) {
-  require 0 <= later <= segments.size
-  claim every segment in 0..later {
-    offset_of(segments, segment) + segments[segment].header.pictures <= offset_of(segments, later)
+pub proof fn offsets_ascend(keys: [SegmentKey], later: Int) {
+  require 0 <= later <= keys.size
+  claim every at in 0..later {
+    offset_of(keys, at) + keys[at].header.pictures <= offset_of(keys, later)
   }
 }
 
 pub type Mark = hidden | outdated
 
-pub fn Entry.marked(self, mark: Mark) -> read NumberSet {
+pub fn SegmentInfo.marked(self, mark: Mark) -> read NumberSet {
   match mark {
     :hidden => @hidden
     :outdated => @outdated
@@ -99,24 +101,24 @@ pub fn Entry.marked(self, mark: Mark) -> read NumberSet {
 }
 
 // These are the segments' marks of one kind, end to end.
-pub spec fn are_joined(marks: Marks, entries: [Entry], mark: Mark) -> Bool {
-  marks.size == offset_of(keys_of(entries), entries.size) and every at, entry in entries {
-    every number in 0..entry.header.pictures {
-      marks.has(offset_of(keys_of(entries), at) + number) == entry.marked(mark).has(number)
+pub spec fn are_joined(marks: Marks, segments: [SegmentInfo], mark: Mark) -> Bool {
+  marks.size == offset_of(keys_of(segments), segments.size) and every at, segment in segments {
+    every number in 0..segment.header.pictures {
+      marks.has(offset_of(keys_of(segments), at) + number) == segment.marked(mark).has(number)
     }
   }
 }
 
-pub fn joined_marks(entries: [Entry], mark: Mark) -> Marks {
-  claim are_joined(result, entries, mark)
+pub fn joined_marks(segments: [SegmentInfo], mark: Mark) -> Marks {
+  claim are_joined(result, segments, mark)
 
-  spec keys = keys_of(entries)
+  spec keys = keys_of(segments)
   var joined = Marks.new(0)
-  for done, next in entries {
+  for done, next in segments {
     invariant joined.size == offset_of(keys, done)
     invariant every at in 0..done {
-      every number in 0..entries[at].header.pictures {
-        joined.has(offset_of(keys, at) + number) == entries[at].marked(mark).has(number)
+      every number in 0..segments[at].header.pictures {
+        joined.has(offset_of(keys, at) + number) == segments[at].marked(mark).has(number)
       }
     }
 

@@ -18,7 +18,7 @@ import ./index { is_match, is_result }
 import ./joined { Joined, TagRange }
 import ./kept { Kept, places_differ }
 import ./manifest {
-  Entry, Manifest, Mark, SegmentKey, joined_marks, keys_of, offset_of, offsets_ascend,
+  SegmentInfo, Manifest, Mark, SegmentKey, joined_marks, keys_of, offset_of, offsets_ascend,
 }
 import ./marks { Marks }
 import ./number_map { Id }
@@ -68,38 +68,38 @@ spec fn is_report_of(outcome: Outcome, file: Encoded) -> Bool {
 // No merge can add a picture to a search's results, or take one away, whatever has been hidden or
 // outdated since it began. `choose` claims the first of these conditions, and `commit` the others.
 pub proof fn merging_keeps_results(
-  entries: [Entry],
+  segments: [SegmentInfo],
   sources: [Stored],
   kept: Kept,
   order: Order?,
   file: Stored,
-  merged: Entry,
+  merged: SegmentInfo,
   query: Query,
   id: Id,
 ) {
-  require is_merge_of(file, sources, keys_of(entries), kept, order), merged.header == file.header
-  require drops_only_outdated(entries, kept), has_the_same_marks(entries, kept, order, merged)
+  require is_merge_of(file, sources, keys_of(segments), kept, order), merged.header == file.header
+  require drops_only_outdated(segments, kept), has_the_same_marks(segments, kept, order, merged)
   claim is_result(merged, file, query, id)
-    == any at, source in sources { is_result(entries[at], source, query, id) }
+    == any at, source in sources { is_result(segments[at], source, query, id) }
 
-  keys = keys_of(entries)
+  keys = keys_of(segments)
   prove every at, source in sources {
     every number: Number {
-      not (is_match(entries[at], source, query, number) and source.id_of(number) == id)
+      not (is_match(segments[at], source, query, number) and source.id_of(number) == id)
         or is_result(merged, file, query, id)
     }
   } by {
-    matches_alike(entries, sources, kept, order, file, merged, query, at, number)
+    matches_alike(segments, sources, kept, order, file, merged, query, at, number)
   }
 
   prove every moved: Number {
     not (is_match(merged, file, query, moved) and file.id_of(moved) == id)
-      or any at, source in sources { is_result(entries[at], source, query, id) }
+      or any at, source in sources { is_result(segments[at], source, query, id) }
   } by {
     whole = kept.number_at(if order is some(known) { known.old_numbers[moved] } else { moved })
     from = source_of(keys, keys.size, whole)
     number = Number(whole - offset_of(keys, from))
-    matches_alike(entries, sources, kept, order, file, merged, query, from, number)
+    matches_alike(segments, sources, kept, order, file, merged, query, from, number)
   }
 }
 
@@ -151,7 +151,7 @@ fn prepare(store: Store, newest: Size?) -> Prepared? {
   }
 
   joined = store.view((seen, manifest) => {
-    Joined.open(seen, manifest.entries.last_items(newest else manifest.entries.size))
+    Joined.open(seen, manifest.segments.last_items(newest else manifest.segments.size))
   })
 
   if joined.keys.is_empty() { return none }
@@ -168,9 +168,9 @@ fn choose_among(store: Store, joined: Joined) -> Choice {
   }
 }
 
-// Returns where the sources start among the manifest's entries, if they're all still there.
+// Returns where the sources start among the manifest's segments, if they're all still there.
 fn start_of(sources: [SegmentKey], manifest: Manifest) -> Size? {
-  keys = keys_of(manifest.entries)
+  keys = keys_of(manifest.segments)
   start = try keys.find(try sources.first())
   if keys.slice(start, start + sources.size) == sources { start } else { none }
 }
@@ -624,7 +624,7 @@ fn sizes(encoded: Encoded, lists: Lists) -> Sizes {
 
 // The sources, which were at `start`, have become one segment with the same marks, or none if all
 // their entries were dropped. No other segment has changed.
-spec fn is_merged(was: [Entry], now: [Entry], start: Int, prepared: Prepared) -> Bool {
+spec fn is_merged(was: [SegmentInfo], now: [SegmentInfo], start: Int, prepared: Prepared) -> Bool {
   end = start + prepared.sources.size
   0 <= start <= end <= was.size
     and keys_of(was[start..end]) == prepared.sources
@@ -643,22 +643,22 @@ fn commit(store: Store, take prepared: Prepared) {
   claim before Store.save(_, now) {
     last Store.load returned was
       and start_of(prepared.sources, was) is some(start)
-      and is_merged(was.entries, now.entries, start, prepared)
+      and is_merged(was.segments, now.segments, start, prepared)
   }
 
-  // The new entry is for the chosen file, and that has been saved and read back.
+  // The new segment is the chosen file, and that has been saved and read back.
   claim if succeeds and prepared.kept.count > 0 {
     Store.save_segment(_, _, prepared.choice.encoded) returned _
   }
 
   claim before Store.save_segment(_, _, saved) { saved == prepared.choice.encoded }
   claim before Store.save(_, now) {
-    prepared.kept.count == 0 or any joined.digest_of(_, entry) returned sum {
-      now.entries.has(entry)
+    prepared.kept.count == 0 or any joined.digest_of(_, segment) returned sum {
+      now.segments.has(segment)
         and sum == prepared.choice.digest
-        and entry.header == prepared.choice.encoded.header
+        and segment.header == prepared.choice.encoded.header
         and last Store.save_segment returned file
-        and file == entry.file
+        and file == segment.file
     }
   }
 
@@ -666,24 +666,24 @@ fn commit(store: Store, take prepared: Prepared) {
   store.change((edit manifest) => {
     start = start_of(prepared.sources, manifest) else fail Overtaken {}
     end = start + prepared.sources.size
-    (sources, kept) = (manifest.entries[start..end], prepared.kept)
+    (sources, kept) = (manifest.segments[start..end], prepared.kept)
 
     // Only an old manifest can have made a dropped entry a picture again.
     if not can_drop(sources, kept) { fail Overtaken {} }
-    if kept.count == 0 { return manifest.entries.remove_range(start, end) }
+    if kept.count == 0 { return manifest.segments.remove_range(start, end) }
 
     hidden = carry(sources, :hidden, kept, choice.order)
     outdated = carry(sources, :outdated, kept, choice.order.take())
     file = store.save_segment(edit manifest, choice.encoded)
-    entry = Entry { file, header: choice.encoded.header, hidden, outdated }
+    segment = SegmentInfo { file, header: choice.encoded.header, hidden, outdated }
     choice.encoded.parts.clear()
 
     // The sources are about to be removed, and then a slip in the encoder couldn't be undone.
-    if joined.digest_of(store, entry) != choice.digest {
+    if joined.digest_of(store, segment) != choice.digest {
       panic("a merged segment reads back as it was written")
     }
 
-    manifest.entries.replace_range(start, end, [entry])
+    manifest.segments.replace_range(start, end, [segment])
   })
 }
 
@@ -692,22 +692,27 @@ spec fn new_number(order: Order?, number: Int) -> Int {
 }
 
 // No picture is dropped, whether it's hidden or not.
-spec fn drops_only_outdated(sources: [Entry], kept: Kept) -> Bool {
-  every at, entry in sources {
-    every number in 0..entry.header.pictures {
-      kept.has(offset_of(keys_of(sources), at) + number) or entry.outdated.has(number)
+spec fn drops_only_outdated(sources: [SegmentInfo], kept: Kept) -> Bool {
+  every at, segment in sources {
+    every number in 0..segment.header.pictures {
+      kept.has(offset_of(keys_of(sources), at) + number) or segment.outdated.has(number)
     }
   }
 }
 
-fn can_drop(sources: [Entry], kept: Kept) -> Bool {
+fn can_drop(sources: [SegmentInfo], kept: Kept) -> Bool {
   claim if result { drops_only_outdated(sources, kept) }
 
   proof offsets_ascend(keys_of(sources), sources.size)
   joined_marks(sources, :outdated).has_all(kept.dropped)
 }
 
-spec fn has_the_same_marks(sources: [Entry], kept: Kept, order: Order?, merged: Entry) -> Bool {
+spec fn has_the_same_marks(
+  sources: [SegmentInfo],
+  kept: Kept,
+  order: Order?,
+  merged: SegmentInfo,
+) -> Bool {
   are_carried(merged.hidden, sources, :hidden, kept, order)
     and are_carried(merged.outdated, sources, :outdated, kept, order)
 }
@@ -715,21 +720,21 @@ spec fn has_the_same_marks(sources: [Entry], kept: Kept, order: Order?, merged: 
 // Each kept entry has the mark under its new number exactly if it had it under its old one.
 spec fn are_carried(
   moved: NumberSet,
-  sources: [Entry],
+  sources: [SegmentInfo],
   mark: Mark,
   kept: Kept,
   order: Order?,
 ) -> Bool {
-  every at, entry in sources {
-    every number in 0..entry.header.pictures {
+  every at, segment in sources {
+    every number in 0..segment.header.pictures {
       whole = offset_of(keys_of(sources), at) + number
       not kept.has(whole)
-        or moved.has(new_number(order, kept.place(whole))) == entry.marked(mark).has(number)
+        or moved.has(new_number(order, kept.place(whole))) == segment.marked(mark).has(number)
     }
   }
 }
 
-fn carry(sources: [Entry], mark: Mark, kept: Kept, order: read Order?) -> NumberSet {
+fn carry(sources: [SegmentInfo], mark: Mark, kept: Kept, order: read Order?) -> NumberSet {
   claim are_carried(result, sources, mark, kept, order)
 
   marks = kept.marks_of(joined_marks(sources, mark))

@@ -85,7 +85,7 @@ test "the original order is kept if the number map eats up what the lists save" 
 }
 
 fn joined_in(store: Store) -> Joined {
-  store.view((seen, manifest) => Joined.open(seen, manifest.entries))
+  store.view((seen, manifest) => Joined.open(seen, manifest.segments))
 }
 
 // Chooses between the original order and this one.
@@ -299,7 +299,7 @@ test "lists that take several batches are merged as the plain version merges the
   var whole = copy segments[0]
   whole.append(segments[1])
   store = index_of(segments)
-  joined = store.view((seen, manifest) => Joined.open(seen, manifest.entries, batch_bytes: 50))
+  joined = store.view((seen, manifest) => Joined.open(seen, manifest.segments, batch_bytes: 50))
   order = Order.of(proposal_for(whole)) else panic("a proposal is an order")
   expect joined.batches.size > 20
   expect_plain_choice(choose(store, joined, propose), whole, order)
@@ -310,8 +310,8 @@ test "the digest of a merge's file is the one that the merge expects, and no oth
   prepared = prepare(store, none) else panic("there are segments")
   commit(store, prepared)
   unmerged = index_of([themed(id_range(0, 400))], "plain")
-  expect store.view((seen, manifest) => joined.digest_of(seen, manifest.entries[0]))
+  expect store.view((seen, manifest) => joined.digest_of(seen, manifest.segments[0]))
     == prepared.choice.digest
-  expect unmerged.view((seen, manifest) => joined.digest_of(seen, manifest.entries[0]))
+  expect unmerged.view((seen, manifest) => joined.digest_of(seen, manifest.segments[0]))
     != prepared.choice.digest
 }

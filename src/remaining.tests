@@ -8,7 +8,7 @@ with Fs, Disk, FileInfo, FileControl = FakeDisk.new()
 
 // Reads all that remains of the index, in batches of a tag or two.
 fn read_all(store: Store) -> Segment {
-  joined = store.view((seen, manifest) => Joined.open(seen, manifest.entries, batch_bytes: 8))
+  joined = store.view((seen, manifest) => Joined.open(seen, manifest.segments, batch_bytes: 8))
   remaining = Remaining.of(store, joined)
   var lists = Map<Text, List<Number>>()
   for tags in remaining.batches {

@@ -10,7 +10,7 @@ import bytes
 import io
 import ./flags { Flags }
 import ./handle { Handle }
-import ./manifest { Entry, Manifest }
+import ./manifest { Manifest, SegmentInfo }
 import ./record_file { Damaged }
 import ./segment_file { Encoded, Stored, TooManyPictures }
 
@@ -126,39 +126,43 @@ fn Store.save(self, manifest: Manifest) {
   @folder().save(manifest_name, record_file.encode([bytes.encode(manifest)]))
 }
 
-// The entry's file is well formed, and every read of it so far has agreed with `file`.
-pub spec fn Store.holds(self, entry: Entry, file: Stored) -> Bool {
-  file.header == entry.header and file.is_well_formed() and io.holds(@name_of(entry), file.bytes)
+// The segment's file is well formed, and every read of it so far has agreed with `file`.
+pub spec fn Store.holds(self, segment: SegmentInfo, file: Stored) -> Bool {
+  file.header == segment.header
+    and file.is_well_formed()
+    and io.holds(@name_of(segment), file.bytes)
 }
 
-pub spec fn Store.holds_all(self, entries: [Entry], files: [Stored]) -> Bool {
-  files.size == entries.size and every at, entry in entries { @holds(entry, files[at]) }
+pub spec fn Store.holds_all(self, segments: [SegmentInfo], files: [Stored]) -> Bool {
+  files.size == segments.size and every at, segment in segments { @holds(segment, files[at]) }
 }
 
-pub fn Store.name_of(self, entry: Entry) -> Text { @folder().name_of(segment_name(entry.file)) }
+pub fn Store.name_of(self, segment: SegmentInfo) -> Text {
+  @folder().name_of(segment_name(segment.file))
+}
 
-pub fn Store.open_segment(self, entry: Entry) -> segment_file.Reader {
+pub fn Store.open_segment(self, segment: SegmentInfo) -> segment_file.Reader {
   claim if succeeds {
-    result.name() == @name_of(entry) and result.header == entry.header
+    result.name() == @name_of(segment) and result.header == segment.header
   }
 
   claim every stored: Stored {
-    if succeeds and @holds(entry, stored) { result.is_of(stored) }
+    if succeeds and @holds(segment, stored) { result.is_of(stored) }
   }
 
-  name = @name_of(entry)
+  name = @name_of(segment)
   if @kept_open.first_where(file => file.name == name) is some(file) {
-    return segment_file.Reader.of(:borrowed(file), entry.header)
+    return segment_file.Reader.of(:borrowed(file), segment.header)
   }
 
-  file = @folder().open(segment_name(entry.file)) catch io.Error { reason: :missing, .. } {
-    fail @damaged(entry)
+  file = @folder().open(segment_name(segment.file)) catch io.Error { reason: :missing, .. } {
+    fail @damaged(segment)
   }
 
-  segment_file.Reader.of(:owned(file), entry.header)
+  segment_file.Reader.of(:owned(file), segment.header)
 }
 
-pub fn Store.damaged(self, entry: Entry) -> Damaged { Damaged { file: @name_of(entry) } }
+pub fn Store.damaged(self, segment: SegmentInfo) -> Damaged { Damaged { file: @name_of(segment) } }
 
 // Reads the index as it was at one moment, through the store that `look` is given. If a merge
 // removes a segment that it needs, this raises the `reading` flag, and starts again with the new
@@ -182,9 +186,9 @@ pub fn Store.view<T: Owned>(
 
 fn Store.with_newest_open(self, manifest: Manifest) -> Store {
   var kept_open = List<io.File>()
-  for entry in manifest.entries.last_items(max_kept_open) {
+  for segment in manifest.segments.last_items(max_kept_open) {
     // `open_segment` will report the problem, if this segment is needed.
-    file = @folder().open(segment_name(entry.file)) catch io.Error(_) { continue }
+    file = @folder().open(segment_name(segment.file)) catch io.Error(_) { continue }
     kept_open.push(file)
   }
 
@@ -193,8 +197,8 @@ fn Store.with_newest_open(self, manifest: Manifest) -> Store {
 
 // Whether the file with this name held a segment that the latest manifest no longer lists.
 fn Store.is_replaced(self, name: Str, manifest: Manifest, latest: Manifest) -> Bool {
-  entry = manifest.entries.first_where(entry => @name_of(entry) == name) else return false
-  not latest.entries.any(other => other.file == entry.file and other.header == entry.header)
+  segment = manifest.segments.first_where(segment => @name_of(segment) == name) else return false
+  not latest.segments.any(other => other.file == segment.file and other.header == segment.header)
 }
 
 // Returns none if no command has made the file yet, which it does before it removes a segment.
@@ -239,8 +243,8 @@ pub fn Store.change<E>(self, apply: fn(edit Manifest) fails E) {
 // would then take the merged segment for a leftover, and remove or overwrite it.
 fn Store.refuse_missing(self, manifest: Manifest, names: [Text]) {
   present = Set.of(names)
-  for entry in manifest.entries {
-    if not present.has(segment_name(entry.file)) { fail @damaged(entry) }
+  for segment in manifest.segments {
+    if not present.has(segment_name(segment.file)) { fail @damaged(segment) }
   }
 }
 
@@ -248,7 +252,7 @@ fn Store.refuse_missing(self, manifest: Manifest, names: [Text]) {
 // still need them, they're left for a later change.
 fn Store.remove_unlisted(self, manifest: Manifest, names: [Text]) {
   claim before io.Folder.remove(_, name, _) {
-    file_of(name) is some(file) and every entry in manifest.entries { entry.file != file }
+    file_of(name) is some(file) and every segment in manifest.segments { segment.file != file }
   }
 
   listed = Set.of(manifest.files())
@@ -259,8 +263,8 @@ fn Store.remove_unlisted(self, manifest: Manifest, names: [Text]) {
   for name in unlisted { @folder().remove(name) }
 }
 
-// Saves a segment's file during a change, and returns the number for its entry.
-pub fn Store.save_segment(self, edit manifest: Manifest, segment: Encoded) -> Size {
+// Saves a segment's file during a change, and returns its number.
+pub fn Store.save_segment(self, edit manifest: Manifest, encoded: Encoded) -> Size {
   // Each number is used once, so that a segment is never saved over another.
   claim if succeeds {
     result == old manifest.next_file and manifest.next_file > result
@@ -275,7 +279,7 @@ pub fn Store.save_segment(self, edit manifest: Manifest, segment: Encoded) -> Si
   @folder().sync()
 
   file = manifest.next_file
-  @folder().save_with(segment_name(file), fill: add => record_file.write(segment.parts, add))
+  @folder().save_with(segment_name(file), fill: add => record_file.write(encoded.parts, add))
   manifest.next_file += 1
   file
 }

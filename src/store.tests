@@ -47,7 +47,7 @@ test "whatever overtakes a reader, two tries show it one moment's index, or the 
     expect tries <= 2
     latest = io.read("art/manifest")
     make(store, changes.first_items(4), edit next_id)
-    for entry in manifest.entries { _ = joined.digest_of(seen, entry) }
+    for segment in manifest.segments { _ = joined.digest_of(seen, segment) }
     record_file.encode([bytes.encode(manifest)])
   }) catch Damaged(damage) {
     expect is_damaged and damage.file == "./art/1.segment"
@@ -69,7 +69,7 @@ test "a merge leaves its segments for a reader that it has overtaken before, but
     make(store, [:merge_all], edit next_id)
     left.push(io.list_names("art").count(name => is_segment(name)) - 1)
     make(store, List.filled(max_kept_open, Change.add), edit next_id)
-    for entry in manifest.entries { _ = joined.digest_of(seen, entry) }
+    for segment in manifest.segments { _ = joined.digest_of(seen, segment) }
   })
 
   expect left.map(count => "{count}").join(" ") == expected

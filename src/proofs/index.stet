@@ -1,32 +1,37 @@
 part of index
 
-spec fn Answer.is_right(self, entry: Entry, file: Stored, question: Question) -> Bool {
+spec fn Answer.is_right(self, segment: SegmentInfo, file: Stored, question: Question) -> Bool {
   (ids, query) = (@found.ids(), question.query)
-  @header == entry.header
+  @header == segment.header
     and if question.is_count {
-      @count == matching(entry, file, query).size
+      @count == matching(segment, file, query).size
     } else {
-      ids_ascend(ids) and every id: Id { ids.has(id) == is_result(entry, file, query, id) }
+      ids_ascend(ids) and every id: Id { ids.has(id) == is_result(segment, file, query, id) }
     }
 }
 
 spec fn are_right(
   answers: [Answer],
-  entries: [Entry],
+  segments: [SegmentInfo],
   files: [Stored],
   question: Question,
 ) -> Bool {
-  answers.size == entries.size == files.size and every at, answer in answers {
+  answers.size == segments.size == files.size and every at, answer in answers {
     files[at].is_well_formed()
-      and files[at].header == entries[at].header
-      and answer.is_right(entries[at], files[at], question)
+      and files[at].header == segments[at].header
+      and answer.is_right(segments[at], files[at], question)
   }
 }
 
-spec fn answer_for(answers: [Answer], store: Store, entries: [Entry], question: Question) -> Bool {
-  answers.size == entries.size and every at, answer in answers {
+spec fn answer_for(
+  answers: [Answer],
+  store: Store,
+  segments: [SegmentInfo],
+  question: Question,
+) -> Bool {
+  answers.size == segments.size and every at, answer in answers {
     every file: Stored {
-      if store.holds(entries[at], file) { answer.is_right(entries[at], file, question) }
+      if store.holds(segments[at], file) { answer.is_right(segments[at], file, question) }
     }
   }
 }
@@ -40,36 +45,36 @@ spec fn answered(answers: [Answer]) -> List<Id> { answers.flat_map(answer => ans
 
 proof fn answers_have_results(
   answers: [Answer],
-  entries: [Entry],
+  segments: [SegmentInfo],
   files: [Stored],
   question: Question,
 ) {
-  require are_right(answers, entries, files, question), not question.is_count
+  require are_right(answers, segments, files, question), not question.is_count
   claim every answer in answers { answer.is_in_range() }
   claim every id: Id {
-    answered(answers).count_of(id) == times_found(entries, files, question.query, id)
+    answered(answers).count_of(id) == times_found(segments, files, question.query, id)
   } by {
-    answers_count_id(answers, entries, files, question, id, answers.size)
+    answers_count_id(answers, segments, files, question, id, answers.size)
   }
 }
 
 proof fn answers_count_id(
   answers: [Answer],
-  entries: [Entry],
+  segments: [SegmentInfo],
   files: [Stored],
   question: Question,
   id: Id,
   end: Int,
 ) {
-  require are_right(answers, entries, files, question),
+  require are_right(answers, segments, files, question),
     not question.is_count,
     0 <= end <= answers.size
   decreases end
   claim answered(answers[..end]).count_of(id)
-    == range_list(0, end).count(at => is_found_in(entries, files, question.query, id, at))
+    == range_list(0, end).count(at => is_found_in(segments, files, question.query, id, at))
 
   if end == 0 { return }
-  answers_count_id(answers, entries, files, question, id, end - 1)
+  answers_count_id(answers, segments, files, question, id, end - 1)
   counts_once(answers[end - 1].found.ids(), id)
 }
 
@@ -78,38 +83,43 @@ proof fn counts_once(ids: [Id], id: Id) {
   claim ids.count_of(id) == Int(ids.has(id))
 }
 
-proof fn answers_add_up(answers: [Answer], entries: [Entry], files: [Stored], question: Question) {
-  require are_right(answers, entries, files, question), question.is_count
-  claim answers.sum(answer => answer.count) == match_count(entries, files, question.query)
+proof fn answers_add_up(
+  answers: [Answer],
+  segments: [SegmentInfo],
+  files: [Stored],
+  question: Question,
+) {
+  require are_right(answers, segments, files, question), question.is_count
+  claim answers.sum(answer => answer.count) == match_count(segments, files, question.query)
 }
 
 proof fn counts_add_up(answers: [Answer], id: Id) {
   claim answered(answers).count_of(id) == answers.sum(answer => answer.found.ids().count_of(id))
 }
 
-spec fn is_hidden_among(entries: [Entry], held: [Held], id: Id) -> Bool {
-  any at in 0..min(entries.size, held.size) {
-    any picture in held[at] { picture.1 == id and entries[at].hidden.has(picture.0) }
+spec fn is_hidden_among(segments: [SegmentInfo], held: [Held], id: Id) -> Bool {
+  any at in 0..min(segments.size, held.size) {
+    any picture in held[at] { picture.1 == id and segments[at].hidden.has(picture.0) }
   }
 }
 
 proof fn hidden_ones_are_held(
-  entries: [Entry],
+  segments: [SegmentInfo],
   files: [Stored],
   ids: [Id],
   held: [Held],
   hidden_ids: [Id],
 ) {
-  require held.size == entries.size == files.size
-  require every at, entry in entries { locates(entry, files[at], ids, held[at]) }
-  require every id: Id { hidden_ids.has(id) == is_hidden_among(entries, held, id) }
+  require held.size == segments.size == files.size
+  require every at, segment in segments { locates(segment, files[at], ids, held[at]) }
+  require every id: Id { hidden_ids.has(id) == is_hidden_among(segments, held, id) }
   claim every id: Id {
-    hidden_ids.has(id) == (ids.has(id) and is_hidden_picture(entries, files, id))
+    hidden_ids.has(id) == (ids.has(id) and is_hidden_picture(segments, files, id))
   }
 }
 
-proof fn pictures_are_held(entries: [Entry], files: [Stored], ids: [Id], held: [Held]) {
-  require held.size == entries.size == files.size
-  require every at, entry in entries { locates(entry, files[at], ids, held[at]) }
-  claim every id in ids { is_held(held, id) == is_picture(entries, files, id) }
+proof fn pictures_are_held(segments: [SegmentInfo], files: [Stored], ids: [Id], held: [Held]) {
+  require held.size == segments.size == files.size
+  require every at, segment in segments { locates(segment, files[at], ids, held[at]) }
+  claim every id in ids { is_held(held, id) == is_picture(segments, files, id) }
 }

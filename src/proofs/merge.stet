@@ -164,26 +164,26 @@ spec fn source_of(keys: [SegmentKey], end: Int, number: Int) -> Int {
 }
 
 proof fn matches_alike(
-  entries: [Entry],
+  segments: [SegmentInfo],
   sources: [Stored],
   kept: Kept,
   order: Order?,
   file: Stored,
-  merged: Entry,
+  merged: SegmentInfo,
   query: Query,
   at: Int,
   number: Number,
 ) {
-  require is_merge_of(file, sources, keys_of(entries), kept, order), merged.header == file.header
-  require has_the_same_marks(entries, kept, order, merged)
+  require is_merge_of(file, sources, keys_of(segments), kept, order), merged.header == file.header
+  require has_the_same_marks(segments, kept, order, merged)
   require 0 <= at < sources.size, number < sources[at].header.pictures
-  require kept.has(offset_of(keys_of(entries), at) + number)
+  require kept.has(offset_of(keys_of(segments), at) + number)
 
-  spec moved = new_number(order, kept.place(offset_of(keys_of(entries), at) + number))
+  spec moved = new_number(order, kept.place(offset_of(keys_of(segments), at) + number))
   claim 0 <= moved < 1 << 32
     and file.id_of(moved) == sources[at].id_of(number)
     and is_match(merged, file, query, Number(moved))
-      == is_match(entries[at], sources[at], query, number)
+      == is_match(segments[at], sources[at], query, number)
 
   places_differ(kept)
 }
