@@ -283,7 +283,7 @@ fn choose(
   (start, names, old_ranks) = start_file(map, remaining.tags)
 
   // The original order seldom wins, so its lists are only measured, and made again if it does.
-  measured = encode_lists(store, remaining, start.header, none, is_kept: false)
+  measured = encode_lists(store, remaining, start.header, none, is_written: false)
   original = sizes(start.finish([], old_ranks), measured)
   prove every sources: List<Stored> {
     if remaining.reads(store, sources) {
@@ -355,8 +355,8 @@ fn finish_file(
   new_ranks: [Rank],
 ) -> (Encoded, Digest) {
   claim if succeeds {
-    any encode_lists(_, _, _, used, is_kept) returned lists {
-      used == order and is_kept and result.0 == start.finish(lists.parts, new_ranks)
+    any encode_lists(_, _, _, used, is_written) returned lists {
+      used == order and is_written and result.0 == start.finish(lists.parts, new_ranks)
     }
   }
 
@@ -378,7 +378,7 @@ fn finish_file(
     }
   }
 
-  var lists = encode_lists(store, remaining, start.header, order, is_kept: true)
+  var lists = encode_lists(store, remaining, start.header, order, is_written: true)
   spec records = records_of(lists.parts)
   whole = start.finish(lists.parts.take(), new_ranks)
   prove every sources: List<Stored>, map: NumberMap, file: Stored {
@@ -412,21 +412,22 @@ fn ranks_in(order: Order, old_ranks: [Rank]) -> List<Rank> {
 data Lists {
   parts: List<Part> = [],
   digest: Digest = 0,
-  counts: List<Size> = [],  // how many pictures have each tag
-  dropped_bytes: Size = 0,  // of lists that aren't in the parts
-  dropped_size: Size = 0,   // what those would add to the file
+  counts: List<Size> = [],   // how many pictures have each tag
+  measured_bytes: Size = 0,  // of lists that were only measured, and aren't in the parts
+  measured_size: Size = 0,   // what those would add to the file
 }
 
+// Unless they're to be written, it only measures them.
 fn encode_lists(
   store: Store,
   remaining: Remaining,
   header: Header,
   order: read Order?,
-  is_kept: Bool,
+  is_written: Bool,
 ) -> Lists {
   claim every files: List<Stored> {
     if succeeds
-        and is_kept
+        and is_written
         and remaining.reads(store, files)
         and remaining.has_names(files)
         and fits(order, remaining.pictures) {
@@ -436,16 +437,16 @@ fn encode_lists(
 
   claim every files: List<Stored> {
     if succeeds and order is none and remaining.reads(store, files) and remaining.has_names(files) {
-      result.stand_for(original_lists(remaining, files, header), is_kept)
+      result.stand_for(original_lists(remaining, files, header), is_written)
     }
   }
 
   batches = cores.map(
     remaining.batches,
-    tags => encode_batch(store, remaining, header, order, tags, is_kept),
+    tags => encode_batch(store, remaining, header, order, tags, is_written),
   )
   prove every files: List<Stored> {
-    if is_kept
+    if is_written
         and remaining.reads(store, files)
         and remaining.has_names(files)
         and fits(order, remaining.pictures) {
@@ -454,7 +455,7 @@ fn encode_lists(
   }
 
   prove every files: List<Stored> {
-    if is_kept
+    if is_written
         and remaining.reads(store, files)
         and remaining.has_names(files)
         and fits(order, remaining.pictures) {
@@ -469,7 +470,7 @@ fn encode_lists(
   prove every files: List<Stored> {
     if order is none and remaining.reads(store, files) and remaining.has_names(files) {
       batches.size == remaining.batches.size and every at, tags in remaining.batches {
-        batches[at].is_original(remaining, files, header, tags, is_kept)
+        batches[at].is_original(remaining, files, header, tags, is_written)
       }
     }
   }
@@ -478,10 +479,10 @@ fn encode_lists(
   whole = Lists.join(batches)
   prove every files: List<Stored> {
     if order is none and remaining.reads(store, files) and remaining.has_names(files) {
-      whole.stand_for(original_lists(remaining, files, header), is_kept)
+      whole.stand_for(original_lists(remaining, files, header), is_written)
     }
   } by {
-    batches_stand_for(all, original_lists(remaining, files, header), is_kept)
+    batches_stand_for(all, original_lists(remaining, files, header), is_written)
   }
 
   whole
@@ -493,11 +494,11 @@ fn encode_batch(
   header: Header,
   order: read Order?,
   tags: TagRange,
-  is_kept: Bool,
+  is_written: Bool,
 ) -> Lists {
   claim every files: List<Stored> {
     if succeeds
-        and is_kept
+        and is_written
         and remaining.reads(store, files)
         and remaining.has_names(files)
         and fits(order, remaining.pictures)
@@ -508,7 +509,7 @@ fn encode_batch(
 
   claim every files: List<Stored> {
     if succeeds and order is none and remaining.reads(store, files) and remaining.has_names(files) {
-      result.is_original(remaining, files, header, tags, is_kept)
+      result.is_original(remaining, files, header, tags, is_written)
     }
   }
 
@@ -542,13 +543,13 @@ fn encode_batch(
     }
 
     lists.counts.push(numbers.size)
-    if is_kept { lists.digest +%= digest.of_list(tag, numbers) }
+    if is_written { lists.digest +%= digest.of_list(tag, numbers) }
   }
 
-  if is_kept {
+  if is_written {
     lists.parts.push(part)
   } else {
-    (lists.dropped_bytes, lists.dropped_size) = (part.bytes.size, part.size())
+    (lists.measured_bytes, lists.measured_size) = (part.bytes.size, part.size())
   }
 
   lists
@@ -573,15 +574,15 @@ fn add_list(edit part: Part, edit numbers: List<Number>, order: read Order?) {
 fn Lists.join(take batches: List<Lists>) -> Lists {
   claim records_of(result.parts) == records_in(batches)
   claim result.parts == batches.flat_map(batch => batch.parts)
-  claim result.dropped_size == batches.sum(batch => batch.dropped_size)
-  claim result.dropped_bytes == batches.sum(batch => batch.dropped_bytes)
+  claim result.measured_size == batches.sum(batch => batch.measured_size)
+  claim result.measured_bytes == batches.sum(batch => batch.measured_bytes)
 
   var all = Lists {}
   for batch in take batches {
     all.digest +%= batch.digest
     all.counts.extend(batch.counts)
-    all.dropped_bytes += batch.dropped_bytes
-    all.dropped_size += batch.dropped_size
+    all.measured_bytes += batch.measured_bytes
+    all.measured_size += batch.measured_size
     all.parts.append(take batch.parts)
   }
 
@@ -616,8 +617,8 @@ fn renumber(edit list: List<Number>, order: Order) {
 
 fn sizes(encoded: Encoded, lists: Lists) -> Sizes {
   Sizes {
-    total: encoded.size() + lists.dropped_size,
-    lists: encoded.list_bytes + lists.dropped_bytes,
+    total: encoded.size() + lists.measured_size,
+    lists: encoded.list_bytes + lists.measured_bytes,
     map: encoded.map_bytes,
   }
 }

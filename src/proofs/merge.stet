@@ -239,32 +239,32 @@ spec fn original_lists(remaining: Remaining, files: [Stored], header: Header) ->
 }
 
 // The lists are these parts, or else their measurements.
-spec fn Lists.stand_for(self, parts: [Part], is_kept: Bool) -> Bool {
-  if is_kept {
+spec fn Lists.stand_for(self, parts: [Part], is_written: Bool) -> Bool {
+  if is_written {
     @parts == parts
   } else {
-    @dropped_size == parts.sum(part => part.size())
-      and @dropped_bytes == parts.sum(part => part.bytes.size)
+    @measured_size == parts.sum(part => part.size())
+      and @measured_bytes == parts.sum(part => part.bytes.size)
   }
 }
 
-spec fn stand_for(batches: [Lists], parts: [Part], is_kept: Bool) -> Bool {
+spec fn stand_for(batches: [Lists], parts: [Part], is_written: Bool) -> Bool {
   batches.size == parts.size
-    and every at, batch in batches { batch.stand_for([parts[at]], is_kept) }
+    and every at, batch in batches { batch.stand_for([parts[at]], is_written) }
 }
 
-proof fn batches_stand_for(batches: [Lists], parts: [Part], is_kept: Bool) {
-  require stand_for(batches, parts, is_kept)
+proof fn batches_stand_for(batches: [Lists], parts: [Part], is_written: Bool) {
+  require stand_for(batches, parts, is_written)
   decreases batches.size
-  claim if is_kept {
+  claim if is_written {
     batches.flat_map(batch => batch.parts) == parts
   } else {
-    batches.sum(batch => batch.dropped_size) == parts.sum(part => part.size())
-      and batches.sum(batch => batch.dropped_bytes) == parts.sum(part => part.bytes.size)
+    batches.sum(batch => batch.measured_size) == parts.sum(part => part.size())
+      and batches.sum(batch => batch.measured_bytes) == parts.sum(part => part.bytes.size)
   }
 
   if batches.size > 0 {
-    batches_stand_for(batches[..batches.size - 1], parts[..parts.size - 1], is_kept)
+    batches_stand_for(batches[..batches.size - 1], parts[..parts.size - 1], is_written)
   }
 }
 
@@ -274,9 +274,9 @@ spec fn Lists.is_original(
   files: [Stored],
   header: Header,
   tags: TagRange,
-  is_kept: Bool,
+  is_written: Bool,
 ) -> Bool {
   opaque
   original_part(remaining, files, header, tags, tags.end) is some(part)
-    and @stand_for([part], is_kept)
+    and @stand_for([part], is_written)
 }
