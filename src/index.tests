@@ -1,4 +1,5 @@
 import system { FakeDisk }
+import ./inspect
 import ./merge { ids_found, index_of, themed }
 
 with Fs, Disk, FileInfo, FileControl = FakeDisk.new()
@@ -11,7 +12,7 @@ test "a deleted picture is in no search, and can't be shown again" {
   expect set_hidden(store, [3, 2], false) fails IdProblem.unknown(2)
   expect delete(store, [1, 5]) fails IdProblem.unknown(5)
   expect ids_found(store) == [1, 4]
-  expect stats(store).map(line => (line.pictures, line.hidden, line.outdated))
+  expect inspect.stats(store).map(line => (line.pictures, line.hidden, line.outdated))
     == [(2, 1, 1), (1, 0, 1)]
 }
 

@@ -8,7 +8,9 @@ import io
 import system
 import ./found
 import ./index
+import ./index_search
 import ./input
+import ./inspect
 import ./merge
 import ./number_map { Id }
 import ./postings { Work }
@@ -110,7 +112,7 @@ fn run(folder: Path, command: Command) {
     :merge(options) => print_merge(folder, options)
     :stats => print_stats(folder)
     :check => {
-      index.check(store.open_to_read(folder))
+      inspect.check(store.open_to_read(folder))
       Console.print("no damage found")
     }
   }
@@ -184,12 +186,12 @@ fn print_search(folder: Path, tags: List<Text>, options: Search) {
 
 fn print_count(opened: store.Store, query: Query, limit: Int) -> Work {
   claim if succeeds {
-    any index.count(_, asked, _) returned counted {
+    any index_search.count(_, asked, _) returned counted {
       asked == query and io.printed() == "{counted.0}\n".bytes
     }
   }
 
-  (count, work) = index.count(opened, query, limit)
+  (count, work) = index_search.count(opened, query, limit)
   Console.print("{count}")
   work
 }
@@ -197,10 +199,10 @@ fn print_count(opened: store.Store, query: Query, limit: Int) -> Work {
 fn print_ids(opened: store.Store, query: Query, limit: Int) -> Work {
   claim if succeeds { found.print returned _ }
   claim before found.print(printed, _) {
-    any index.find(_, asked, _) returned results { asked == query and results.0 == printed }
+    any index_search.find(_, asked, _) returned results { asked == query and results.0 == printed }
   }
 
-  (parts, work) = index.find(opened, query, limit)
+  (parts, work) = index_search.find(opened, query, limit)
   io.with_stdout(write => found.print(parts, write))
   work
 }
@@ -234,7 +236,7 @@ fn print_sizes(label: Str, sizes: merge.Sizes) {
 }
 
 fn print_stats(folder: Path) {
-  for segment in index.stats(store.open_to_read(folder)) {
+  for segment in inspect.stats(store.open_to_read(folder)) {
     counts = "pictures {segment.pictures}, hidden {segment.hidden}, tags {segment.tags}"
     outdated = if segment.outdated > 0 { ", outdated {segment.outdated}" } else { "" }
     Console.print("{segment.name}: {counts}, bytes {segment.bytes}{outdated}")

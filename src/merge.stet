@@ -14,7 +14,7 @@ import system
 import ./bisection
 import ./digest { Digest }
 import ./found
-import ./index { is_match, is_result }
+import ./index_search { is_match, is_result }
 import ./joined { Joined, TagRange }
 import ./kept { Kept, places_differ }
 import ./manifest {

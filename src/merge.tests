@@ -48,9 +48,9 @@ pub fn index_of(segments: [Segment], name: Str = "art") -> Store {
 
 pub fn ids_found(store: Store, wanted: List<Text> = []) -> List<Id> {
   query = Query(wanted)
-  ids = results.ids_in(index.find(store, query).0)
-  expect results.ids_in(index.find(store, query, limit: 0).0) == ids
-  expect index.count(store, query, limit: 0).0 == ids.size
+  ids = results.ids_in(index_search.find(store, query).0)
+  expect results.ids_in(index_search.find(store, query, limit: 0).0) == ids
+  expect index_search.count(store, query, limit: 0).0 == ids.size
   ids
 }
 

@@ -1,5 +1,6 @@
 import system { FakeDisk }
 import ./index
+import ./inspect
 import ./joined
 import ./merge { index_of, themed }
 import ./number_map { Id }
@@ -31,7 +32,7 @@ fn index_with_segments(count: Int) -> Store {
   index_of(List.filled_by(count, at => themed([Id(at)])))
 }
 
-fn listed(store: Store) -> List<Text> { index.stats(store).map(segment => segment.name) }
+fn listed(store: Store) -> List<Text> { inspect.stats(store).map(segment => segment.name) }
 
 // Searches, stats and check all read through `view`. Here the changes come again on every try.
 test "whatever overtakes a reader, two tries show it one moment's index, or the damage" (
