@@ -6,11 +6,12 @@ import cli
 import cores
 import io
 import system
+import ./changes as index
 import ./found
-import ./index
 import ./index_search
 import ./input
 import ./inspect
+import ./locating
 import ./merge
 import ./number_map { Id }
 import ./postings { Work }
@@ -263,8 +264,9 @@ fn main() -> u8 {
       input.BadInput(:no_line_feed(line)) =>
         report(refused, "line {line} has no line feed at its end")
       input.BadInput(:repeated(id)) => report(refused, "picture {id} is in the input twice")
-      index.IdProblem(:already_added(id)) => report(refused, "picture {id} is already in the index")
-      index.IdProblem(:unknown(id)) => report(refused, "picture {id} isn't in the index")
+      locating.IdProblem(:already_added(id)) =>
+        report(refused, "picture {id} is already in the index")
+      locating.IdProblem(:unknown(id)) => report(refused, "picture {id} isn't in the index")
       merge.Overtaken(_) => report(refused, "another merge finished first")
       segment_file.TooManyPictures(_) => report(refused, "a segment can't hold over 2^32 pictures")
       store.FolderProblem(:has_index(folder)) => report(refused, "{folder} already has an index")

@@ -1,8 +1,8 @@
 import random
 import splitmix
 import system { FakeDisk }
+import ./changes
 import ./found as results
-import ./index
 import ./number_map { Id }
 import ./plain_segment { Segment }
 import ./ranks { NumberMap }
@@ -28,13 +28,13 @@ pub fn themed(ids: [Id]) -> Segment {
 fn id_range(from: Int, to: Int) -> List<Id> { List.filled_by(to - from, at => Id(from + at)) }
 
 fn add(store: Store, segment: Segment) {
-  index.add(store, segment_file.encode(segment), segment.ids.sorted())
+  changes.add(store, segment_file.encode(segment), segment.ids.sorted())
 }
 
 fn retag(store: Store, sorted_ids: [Id], tag: Str) {
   var segment = Segment.new()
   for id in sorted_ids { segment.add(id, [tag]) }
-  _ = index.retag(store, segment_file.encode(segment), sorted_ids, :refuse)
+  _ = changes.retag(store, segment_file.encode(segment), sorted_ids, :refuse)
 }
 
 pub fn index_of(segments: [Segment], name: Str = "art") -> Store {
@@ -61,11 +61,11 @@ fn merged(store: Store) -> Outcome { run(store, none)?.outcome else panic("there
 test "the reported saving is the difference between the folders on disk" {
   hidden = id_range(20, 60)
   store = index_of([themed(id_range(0, 150)), themed(id_range(150, 400))])
-  index.set_hidden(store, hidden, true)
+  changes.set_hidden(store, hidden, true)
   outcome = merged(store)
 
   unmerged = index_of([themed(id_range(0, 400))], "plain")
-  index.set_hidden(unmerged, hidden, true)
+  changes.set_hidden(unmerged, hidden, true)
   expect outcome.is_renumbered and outcome.saved > 0
   expect outcome.saved == folder_size("plain") - folder_size("art")
   expect ids_found(store, ["theme1_0"]) == ids_found(unmerged, ["theme1_0"])
@@ -154,13 +154,13 @@ test "a merge whose sources are removed as it reads them is overtaken, and not d
 
 test "what's hidden, unhidden and added during a merge survives its renumbering" {
   store = index_of([themed(id_range(0, 150)), themed(id_range(150, 400))])
-  index.set_hidden(store, [3, 4], true)
+  changes.set_hidden(store, [3, 4], true)
 
   prepared = prepare(store, none) else panic("there are segments")
-  index.set_hidden(store, [1, 149, 150, 398], true)
-  index.set_hidden(store, [4], false)
+  changes.set_hidden(store, [1, 149, 150, 398], true)
+  changes.set_hidden(store, [4], false)
   add(store, themed([400, 401]))
-  index.set_hidden(store, [401], true)
+  changes.set_hidden(store, [401], true)
   commit(store, prepared)
 
   expected = id_range(0, 402).filter(id => id is not (1 | 3 | 149 | 150 | 398 | 401))
@@ -182,7 +182,7 @@ test "a merge writes and reports what it would if the outdated entries had never
   var own_tags = Segment.new()
   own_tags.add(99_999, ["a", "theme0_5x", "theme1_0", "z"])
   store = index_of([themed(all[count / 3..]), own_tags, themed(all[..count / 3])])
-  index.delete(store, gone + [99_999])
+  changes.delete(store, gone + [99_999])
 
   (early, late) = (rest.filter(id => id < count / 3), rest.filter(id => id >= count / 3))
   plain = run(index_of([themed(late + early)], "plain"), none) else panic("there is a segment")
@@ -192,11 +192,11 @@ test "a merge writes and reports what it would if the outdated entries had never
 
 test "what's deleted and added again during a merge stays so, until the next one drops it" {
   store = index_of([themed(id_range(0, 150)), themed(id_range(150, 400))])
-  index.set_hidden(store, [2, 7, 200], true)
-  index.delete(store, [1, 2, 150])
+  changes.set_hidden(store, [2, 7, 200], true)
+  changes.delete(store, [1, 2, 150])
 
   prepared = prepare(store, none) else panic("there are segments")
-  index.delete(store, [0, 7, 151, 399])
+  changes.delete(store, [0, 7, 151, 399])
   add(store, themed([2, 7]))
   commit(store, prepared)
 
@@ -208,7 +208,7 @@ test "what's deleted and added again during a merge stays so, until the next one
 
 test "a merge that's running doesn't bring back a retagged picture's old tags" {
   store = index_of([themed(id_range(0, 400))])
-  index.set_hidden(store, [3], true)
+  changes.set_hidden(store, [3], true)
   retag(store, [1, 2], "cat")
 
   prepared = prepare(store, none) else panic("there are segments")
@@ -226,7 +226,7 @@ test "a merge that's running doesn't bring back a retagged picture's old tags" {
 
 test "a merge in which no picture remains removes its segments, and writes none" {
   store = index_of([themed([1]), themed([2]), themed([3, 4])])
-  index.delete(store, [2, 3, 4])
+  changes.delete(store, [2, 3, 4])
   expect run(store, 2) == Report { segments: 2, pictures: 0, dropped: 3, outcome: none }
   expect io.list_names("art") == ["1.segment", "lock", "manifest"] and ids_found(store) == [1]
 }
@@ -234,7 +234,7 @@ test "a merge in which no picture remains removes its segments, and writes none"
 test "a merge doesn't drop a picture that an old manifest has brought back" {
   store = index_of([themed([1, 2])])
   earlier = io.read("art/manifest")
-  index.delete(store, id_range(1, each(2, 3)))
+  changes.delete(store, id_range(1, each(2, 3)))
   prepared = prepare(store, none) else panic("there is a segment")
   io.save("art/manifest", earlier)
   expect commit(store, prepared) fails Overtaken {}
@@ -254,7 +254,7 @@ test "a merge changes nothing in an index that was rebuilt while it ran" {
   store = index_of([themed([1, 2, 3])])
   prepared = prepare(store, none) else panic("there are segments")
   for name in io.list_names("art") { io.remove("art/{name}") }
-  index.set_hidden(index_of([themed([3, 2, 1])]), [3], true)
+  changes.set_hidden(index_of([themed([3, 2, 1])]), [3], true)
   expect commit(store, prepared) fails Overtaken {}
   expect ids_found(store) == [1, 2]
 }

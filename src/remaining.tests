@@ -1,5 +1,5 @@
 import system { FakeDisk }
-import ./index
+import ./changes
 import ./merge { index_of }
 import ./plain_segment { Segment }
 import ./samples { Tag }
@@ -43,6 +43,6 @@ test "what remains is the segment that the pictures that weren't deleted would m
   }
 
   store = index_of(segments)
-  index.delete(store, deleted)
+  changes.delete(store, deleted)
   expect read_all(store) == rest
 }

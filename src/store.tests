@@ -1,5 +1,5 @@
 import system { FakeDisk }
-import ./index
+import ./changes as index
 import ./inspect
 import ./joined
 import ./merge { index_of, themed }

@@ -1,5 +1,7 @@
 import system { FakeDisk }
 import ./inspect
+import ./locating { IdProblem }
+import ./locating
 import ./merge { ids_found, index_of, themed }
 
 with Fs, Disk, FileInfo, FileControl = FakeDisk.new()

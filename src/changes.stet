@@ -1,15 +1,14 @@
 // The commands that change an index's pictures.
 
-part proofs/index
+part proofs/changes
 
+import ./locating { Held, has_none, is_held, is_named, is_picture, locates }
 import ./manifest { SegmentInfo }
 import ./number_map { Id }
 import ./postings { Number }
 import ./segment_file { Encoded, Stored }
 import ./store { Store }
 import ./terms { ids_ascend }
-
-pub type IdProblem = already_added(Id) | unknown(Id)
 
 // Adds the pictures as a new segment. If any ID is taken, it adds none of them.
 pub fn add(store: Store, encoded: Encoded, sorted_ids: [Id]) {
@@ -40,48 +39,10 @@ pub fn add(store: Store, encoded: Encoded, sorted_ids: [Id]) {
 
   store.change((edit manifest) => {
     if sorted_ids.is_empty() { return }
-    refuse_taken(store, manifest.segments, sorted_ids)
+    locating.refuse_taken(store, manifest.segments, sorted_ids)
     file = store.save_segment(edit manifest, encoded)
     manifest.segments.push(SegmentInfo.new(file, encoded.header))
   })
-}
-
-spec fn has_none(store: Store, segments: [SegmentInfo], ids: [Id]) -> Bool {
-  every segment in segments {
-    every file: Stored {
-      not store.holds(segment, file) or locates(segment, file, ids, [])
-    }
-  }
-}
-
-fn refuse_taken(store: Store, segments: [SegmentInfo], sorted_ids: [Id]) {
-  claim if succeeds and ids_ascend(sorted_ids) { has_none(store, segments, sorted_ids) }
-
-  for segment in segments {
-    if held_in(store, segment, sorted_ids).first() is some((_, id)) {
-      fail IdProblem.already_added(id)
-    }
-  }
-}
-
-// The number and the ID of some of a segment's pictures.
-type Held = List<(Number, Id)>
-
-// Whether this number is one of these pictures, and not an outdated entry with the same ID.
-spec fn is_named(segment: SegmentInfo, file: Stored, ids: [Id], number: Int) -> Bool {
-  0 <= number < segment.header.pictures
-    and ids.has(file.id_of(number))
-    and not segment.outdated.has(number)
-}
-
-// The list has each of these pictures that's in the segment, and no other.
-spec fn locates(segment: SegmentInfo, file: Stored, ids: [Id], held: [(Number, Id)]) -> Bool {
-  (every picture in held {
-    is_named(segment, file, ids, picture.0) and file.id_of(picture.0) == picture.1
-  })
-    and every number in 0..segment.header.pictures {
-      not is_named(segment, file, ids, number) or any picture in held { picture.0 == number }
-    }
 }
 
 // Just these pictures have been hidden, or shown again.
@@ -117,7 +78,7 @@ pub fn set_hidden(store: Store, ids: [Id], is_hidden: Bool) {
   }
 
   store.change((edit manifest) => {
-    held = locate_all(store, manifest.segments, ids)
+    held = locating.locate_or_refuse(store, manifest.segments, ids)
     spec was = manifest.segments
     for at in 0..held.size {
       invariant manifest.segments.size == was.size and manifest.segments[at..] == was[at..]
@@ -172,7 +133,7 @@ pub fn delete(store: Store, ids: [Id]) {
   }
 
   store.change((edit manifest) => {
-    held = locate_all(store, manifest.segments, ids)
+    held = locating.locate_or_refuse(store, manifest.segments, ids)
     outdate(edit manifest.segments, held)
   })
 }
@@ -219,19 +180,13 @@ pub fn retag(store: Store, encoded: Encoded, sorted_ids: [Id], if_unknown: IfUnk
   store.change((edit manifest) => {
     if sorted_ids.is_empty() { return }
     (hidden_ids, unknown) = outdate_all(store, edit manifest.segments, sorted_ids)
-    if if_unknown is :refuse { refuse_unknown(unknown) }
+    if if_unknown is :refuse { locating.refuse_unknown(unknown) }
     file = store.save_segment(edit manifest, encoded)
     manifest.segments.push(with_hidden(store, SegmentInfo.new(file, encoded.header), hidden_ids))
     added = unknown.size
   })
 
   added
-}
-
-spec fn is_picture(segments: [SegmentInfo], files: [Stored], id: Id) -> Bool {
-  any at, segment in segments {
-    at < files.size and any number: Number { is_named(segment, files[at], [id], number) }
-  }
 }
 
 spec fn is_hidden_picture(segments: [SegmentInfo], files: [Stored], id: Id) -> Bool {
@@ -264,7 +219,7 @@ fn with_hidden(store: Store, take segment: SegmentInfo, ids: [Id]) -> SegmentInf
     if succeeds and store.holds(segment, file) { marks_just(segment, result, file, ids, true) }
   }
 
-  held = locate_all(store, [segment], ids)
+  held = locating.locate_or_refuse(store, [segment], ids)
   mark(edit segment, held[0], true)
   segment
 }
@@ -286,7 +241,7 @@ fn outdate_all(store: Store, edit segments: [SegmentInfo], ids: [Id]) -> (List<I
     }
   }
 
-  held = locate(store, segments, ids)
+  held = locating.locate(store, segments, ids)
   var hidden_ids = List<Id>()
   for at, segment in segments { hidden_ids.append(hidden_in(segment, held[at])) }
 
@@ -300,7 +255,7 @@ fn outdate_all(store: Store, edit segments: [SegmentInfo], ids: [Id]) -> (List<I
     hidden_ones_are_held(segments, files, ids, held, hidden_ids)
   }
 
-  unknown = unknown_among(ids, held)
+  unknown = locating.unknown_among(ids, held)
   prove every files: List<Stored> {
     if store.holds_all(segments, files) {
       unknown.size == ids.count(id => not is_picture(segments, files, id))
@@ -349,98 +304,4 @@ fn outdate(edit segments: [SegmentInfo], held: [Held]) {
     // allow(slow-guard): it only goes through the pictures that were named.
     segment.outdated.set(held[at].map(((number, _)) => number), true)
   }
-}
-
-// Returns which of the pictures each segment has. It fails if one is in none of them.
-fn locate_all(store: Store, segments: [SegmentInfo], ids: [Id]) -> List<Held> {
-  claim never uses files except [files.read]
-  claim if succeeds { result.size == segments.size }
-  claim if succeeds {
-    every id in ids {
-      any held in result {
-        any picture in held { picture.1 == id }
-      }
-    }
-  }
-
-  claim if succeeds {
-    every at, held in result {
-      every file: Stored {
-        if store.holds(segments[at], file) { locates(segments[at], file, ids, held) }
-      }
-    }
-  }
-
-  held = locate(store, segments, ids)
-  refuse_unknown(unknown_among(ids, held))
-  held
-}
-
-fn refuse_unknown(unknown: [Id]) {
-  if unknown.first() is some(id) { fail IdProblem.unknown(id) }
-}
-
-spec fn is_held(all: [Held], id: Id) -> Bool {
-  any held in all {
-    any picture in held { picture.1 == id }
-  }
-}
-
-// Returns the IDs that no segment holds, in the order that they were given.
-fn unknown_among(ids: [Id], all: [Held]) -> List<Id> {
-  claim result == ids.filter(id => not is_held(all, id))
-
-  var found = Set<Id>()
-  for done, held in all {
-    invariant every id: Id { found.has(id) == is_held(all[..done], id) }
-
-    for (_, id) in held { found.add(id) }
-  }
-
-  ids.filter(id => not found.has(id))
-}
-
-// Returns which of the pictures each segment has.
-fn locate(store: Store, segments: [SegmentInfo], ids: [Id]) -> List<Held> {
-  claim never uses files except [files.read]
-  claim if succeeds { result.size == segments.size }
-  claim if succeeds {
-    every at, held in result {
-      every file: Stored {
-        if store.holds(segments[at], file) { locates(segments[at], file, ids, held) }
-      }
-    }
-  }
-
-  sorted_ids = Set.of(ids).keys().sorted()
-  var all = List<Held>()
-  prove ids_ascend(sorted_ids) and every id: Id { sorted_ids.has(id) == ids.has(id) }
-  for done, segment in segments {
-    invariant all.size == done and every at, held in all {
-      every file: Stored {
-        if store.holds(segments[at], file) { locates(segments[at], file, ids, held) }
-      }
-    }
-
-    all.push(held_in(store, segment, sorted_ids))
-  }
-
-  all
-}
-
-// Returns the number and the ID of each of these pictures that's in the segment.
-fn held_in(store: Store, segment: SegmentInfo, sorted_ids: [Id]) -> Held {
-  claim every file: Stored {
-    if succeeds and store.holds(segment, file) and ids_ascend(sorted_ids) {
-      locates(segment, file, sorted_ids, result)
-    }
-  }
-
-  // New IDs are usually above all the old ones, and then no map has to be read.
-  start = sorted_ids.partition_point(id => id < segment.header.lowest_id)
-  end = sorted_ids.partition_point(id => id <= segment.header.highest_id)
-  if start >= end { return [] }
-  var held = store.open_segment(segment).locate(sorted_ids[start..end])
-  held.retain(((number, _)) => not segment.outdated.contains(number))
-  held
 }
