@@ -3,7 +3,7 @@
 part proofs/changes
 
 import ./locating { Held, has_none, is_held, is_named, is_picture, locates }
-import ./manifest { SegmentInfo }
+import ./manifest { Mark, SegmentInfo }
 import ./number_map { Id }
 import ./postings { Number }
 import ./segment_file { Encoded, Stored }
@@ -46,7 +46,7 @@ pub fn add(store: Store, encoded: Encoded, sorted_ids: [Id]) {
 }
 
 // Just these pictures have been hidden, or shown again.
-spec fn marks_just(
+spec fn hides_just(
   was: SegmentInfo,
   now: SegmentInfo,
   file: Stored,
@@ -71,7 +71,7 @@ pub fn set_hidden(store: Store, ids: [Id], is_hidden: Bool) {
       and every at, segment in was.segments {
         every file: Stored {
           if store.holds(segment, file) {
-            marks_just(segment, now.segments[at], file, ids, is_hidden)
+            hides_just(segment, now.segments[at], file, ids, is_hidden)
           }
         }
       }
@@ -79,33 +79,8 @@ pub fn set_hidden(store: Store, ids: [Id], is_hidden: Bool) {
 
   store.change((edit manifest) => {
     held = locating.locate_or_refuse(store, manifest.segments, ids)
-    spec was = manifest.segments
-    for at in 0..held.size {
-      invariant manifest.segments.size == was.size and manifest.segments[at..] == was[at..]
-      invariant every done in 0..at {
-        is_marked(was[done], manifest.segments[done], held[done], is_hidden)
-      }
-
-      mark(edit manifest.segments[at], held[at], is_hidden)
-    }
+    mark_each(edit manifest.segments, held, :hidden, is_hidden)
   })
-}
-
-spec fn is_marked(was: SegmentInfo, now: SegmentInfo, held: Held, is_hidden: Bool) -> Bool {
-  now.file == was.file
-    and now.header == was.header
-    and now.outdated == was.outdated
-    and every number in 0..was.header.pictures {
-      is_held = any picture in held { picture.0 == number }
-      now.hidden.has(number) == if is_held { is_hidden } else { was.hidden.has(number) }
-    }
-}
-
-fn mark(edit segment: SegmentInfo, held: Held, is_hidden: Bool) {
-  claim is_marked(old segment, segment, held, is_hidden)
-
-  // allow(slow-guard): it only goes through the pictures that were named.
-  segment.hidden.set(held.map(((number, _)) => number), is_hidden)
 }
 
 // Just these pictures' entries have become outdated, in each segment of `was`.
@@ -134,7 +109,7 @@ pub fn delete(store: Store, ids: [Id]) {
 
   store.change((edit manifest) => {
     held = locating.locate_or_refuse(store, manifest.segments, ids)
-    outdate(edit manifest.segments, held)
+    mark_each(edit manifest.segments, held, :outdated, true)
   })
 }
 
@@ -216,11 +191,11 @@ fn with_hidden(store: Store, take segment: SegmentInfo, ids: [Id]) -> SegmentInf
   }
 
   claim every file: Stored {
-    if succeeds and store.holds(segment, file) { marks_just(segment, result, file, ids, true) }
+    if succeeds and store.holds(segment, file) { hides_just(segment, result, file, ids, true) }
   }
 
   held = locating.locate_or_refuse(store, [segment], ids)
-  mark(edit segment, held[0], true)
+  mark_in(edit segment, held[0], :hidden, true)
   segment
 }
 
@@ -265,7 +240,7 @@ fn outdate_all(store: Store, edit segments: [SegmentInfo], ids: [Id]) -> (List<I
     count_same(ids, id => not is_held(held, id), id => not is_picture(segments, files, id))
   }
 
-  outdate(edit segments, held)
+  mark_each(edit segments, held, :outdated, true)
   (hidden_ids, unknown)
 }
 
@@ -282,26 +257,48 @@ fn hidden_in(segment: SegmentInfo, held: Held) -> List<Id> {
   ids
 }
 
-spec fn is_outdated(was: SegmentInfo, now: SegmentInfo, held: Held) -> Bool {
+// Just these pictures have gained the mark, or lost it.
+spec fn is_marked(
+  was: SegmentInfo,
+  now: SegmentInfo,
+  held: Held,
+  mark: Mark,
+  is_set: Bool,
+) -> Bool {
   now.file == was.file
     and now.header == was.header
-    and now.hidden == was.hidden
+    and (mark is :hidden or now.hidden == was.hidden)
+    and (mark is :outdated or now.outdated == was.outdated)
     and every number in 0..was.header.pictures {
-      now.outdated.has(number)
-        == (was.outdated.has(number) or any picture in held { picture.0 == number })
+      is_held = any picture in held { picture.0 == number }
+      now.marked(mark).has(number) == if is_held { is_set } else { was.marked(mark).has(number) }
     }
 }
 
-fn outdate(edit segments: [SegmentInfo], held: [Held]) {
+// Sets or clears the mark on the pictures that each segment holds.
+fn mark_each(edit segments: [SegmentInfo], held: [Held], mark: Mark, is_set: Bool) {
   require held.size == segments.size
-  claim every at, segment in segments { is_outdated((old segments)[at], segment, held[at]) }
+  claim every at, segment in segments {
+    is_marked((old segments)[at], segment, held[at], mark, is_set)
+  }
 
   for at, edit segment in segments {
     invariant every done in 0..at {
-      is_outdated((old segments)[done], segments[done], held[done])
+      is_marked((old segments)[done], segments[done], held[done], mark, is_set)
     }
 
+    mark_in(edit segment, held[at], mark, is_set)
+  }
+}
+
+fn mark_in(edit segment: SegmentInfo, held: Held, mark: Mark, is_set: Bool) {
+  claim is_marked(old segment, segment, held, mark, is_set)
+
+  numbers = held.map(((number, _)) => number)
+  match mark {
     // allow(slow-guard): it only goes through the pictures that were named.
-    segment.outdated.set(held[at].map(((number, _)) => number), true)
+    :hidden => segment.hidden.set(numbers, is_set)
+    // allow(slow-guard): so does this.
+    :outdated => segment.outdated.set(numbers, is_set)
   }
 }
