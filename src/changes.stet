@@ -1,11 +1,8 @@
 // The commands that change an index's pictures.
 
-part proofs/changes
-
-import ./locating { Held, has_none, is_held, is_named, is_picture, locates }
+import ./locating { Held, has_none, is_hidden_picture, is_named, is_picture }
 import ./manifest { Mark, SegmentInfo }
 import ./number_map { Id }
-import ./postings { Number }
 import ./segment_file { Encoded, Stored }
 import ./store { Store }
 import ./terms { ids_ascend }
@@ -115,9 +112,15 @@ pub fn delete(store: Store, ids: [Id]) {
 
 pub type IfUnknown = refuse | add
 
-// Replaces the pictures' tags by those in a new segment. An unknown ID either stops it from
-// changing any, or becomes a new picture. Returns how many it added.
-pub fn retag(store: Store, encoded: Encoded, sorted_ids: [Id], if_unknown: IfUnknown) -> Size {
+// Carries out both `retag` and `add --replace`. The pictures go in a new segment, and take the
+// place of those with the same IDs. An unknown ID either stops it from changing anything, or
+// becomes a new picture. Returns how many were new.
+pub fn put_pictures(
+  store: Store,
+  encoded: Encoded,
+  sorted_ids: [Id],
+  if_unknown: IfUnknown,
+) -> Size {
   // One manifest has both the old entries outdated and the new ones listed, so that no search sees
   // both or neither.
   claim if succeeds { Store.save.calls.size == 1 }
@@ -154,22 +157,16 @@ pub fn retag(store: Store, encoded: Encoded, sorted_ids: [Id], if_unknown: IfUnk
   var added: Size = 0
   store.change((edit manifest) => {
     if sorted_ids.is_empty() { return }
-    (hidden_ids, unknown) = outdate_all(store, edit manifest.segments, sorted_ids)
-    if if_unknown is :refuse { locating.refuse_unknown(unknown) }
+    located = locating.survey(store, manifest.segments, sorted_ids)
+    if if_unknown is :refuse { locating.refuse_unknown(located.unknown) }
+    mark_each(edit manifest.segments, located.held, :outdated, true)
     file = store.save_segment(edit manifest, encoded)
-    manifest.segments.push(with_hidden(store, SegmentInfo.new(file, encoded.header), hidden_ids))
-    added = unknown.size
+    segment = with_hidden(store, SegmentInfo.new(file, encoded.header), located.hidden_ids)
+    manifest.segments.push(segment)
+    added = located.unknown.size
   })
 
   added
-}
-
-spec fn is_hidden_picture(segments: [SegmentInfo], files: [Stored], id: Id) -> Bool {
-  any at, segment in segments {
-    at < files.size and any number: Number {
-      is_named(segment, files[at], [id], number) and segment.hidden.has(number)
-    }
-  }
 }
 
 spec fn hides_as_before(store: Store, was: [SegmentInfo], segment: SegmentInfo, ids: [Id]) -> Bool {
@@ -197,64 +194,6 @@ fn with_hidden(store: Store, take segment: SegmentInfo, ids: [Id]) -> SegmentInf
   held = locating.locate_or_refuse(store, [segment], ids)
   mark_in(edit segment, held[0], :hidden, true)
   segment
-}
-
-// Returns those of the IDs whose pictures were hidden, and those that are unknown.
-fn outdate_all(store: Store, edit segments: [SegmentInfo], ids: [Id]) -> (List<Id>, List<Id>) {
-  claim if succeeds { outdates_just(store, old segments, segments, ids) }
-  claim every files: List<Stored> {
-    if succeeds and store.holds_all(old segments, files) {
-      every id: Id {
-        result.0.has(id) == (ids.has(id) and is_hidden_picture(old segments, files, id))
-      }
-    }
-  }
-
-  claim every files: List<Stored> {
-    if succeeds and store.holds_all(old segments, files) {
-      result.1.size == ids.count(id => not is_picture(old segments, files, id))
-    }
-  }
-
-  held = locating.locate(store, segments, ids)
-  var hidden_ids = List<Id>()
-  for at, segment in segments { hidden_ids.append(hidden_in(segment, held[at])) }
-
-  prove every files: List<Stored> {
-    if store.holds_all(segments, files) {
-      every id: Id {
-        hidden_ids.has(id) == (ids.has(id) and is_hidden_picture(segments, files, id))
-      }
-    }
-  } by {
-    hidden_ones_are_held(segments, files, ids, held, hidden_ids)
-  }
-
-  unknown = locating.unknown_among(ids, held)
-  prove every files: List<Stored> {
-    if store.holds_all(segments, files) {
-      unknown.size == ids.count(id => not is_picture(segments, files, id))
-    }
-  } by {
-    pictures_are_held(segments, files, ids, held)
-    count_same(ids, id => not is_held(held, id), id => not is_picture(segments, files, id))
-  }
-
-  mark_each(edit segments, held, :outdated, true)
-  (hidden_ids, unknown)
-}
-
-fn hidden_in(segment: SegmentInfo, held: Held) -> List<Id> {
-  claim every id: Id {
-    result.has(id) == any picture in held { picture.1 == id and segment.hidden.has(picture.0) }
-  }
-
-  var ids = List<Id>()
-  for (number, id) in held {
-    if segment.hidden.contains(number) { ids.push(id) }
-  }
-
-  ids
 }
 
 // Just these pictures have gained the mark, or lost it.

@@ -87,11 +87,11 @@ fn run(folder: Path, command: Command) {
   claim if succeeds and command is :unhide(ids) { index.set_hidden(_, ids, false) returned _ }
   claim if succeeds and command is :delete(ids) { index.delete(_, ids) returned _ }
   claim if succeeds and command is :add(_, options) and options.replace {
-    index.retag(_, _, _, :add) returned _
+    index.put_pictures(_, _, _, :add) returned _
   }
 
   // Only `add --replace` may both add pictures and replace them.
-  claim before index.retag(_, _, _, if_unknown) {
+  claim before index.put_pictures(_, _, _, if_unknown) {
     match if_unknown {
       :add => command is :add(_, options) and options.replace
       :refuse => command is :retag(_)
@@ -99,7 +99,7 @@ fn run(folder: Path, command: Command) {
   }
 
   // Tags are only overwritten from an input whose last line had to be whole.
-  claim before index.retag(_, _, _, _) { last input.Parser.finish(_, :required) returned _ }
+  claim before index.put_pictures(_, _, _, _) { last input.Parser.finish(_, :required) returned _ }
 
   match command {
     :init => store.create(folder)
@@ -129,7 +129,7 @@ fn add(folder: Path, file: Path?) {
 fn add_or_replace(folder: Path, file: Path?) {
   opened = store.open_to_edit(folder)
   (encoded, ids) = read_pictures(opened, file, :required)
-  added = index.retag(opened, encoded, ids, :add)
+  added = index.put_pictures(opened, encoded, ids, :add)
   replaced = ids.size - added
   Console.print("added {added.with_noun("picture", "pictures")}, replaced {replaced.with_commas()}")
 }
@@ -137,7 +137,7 @@ fn add_or_replace(folder: Path, file: Path?) {
 fn retag(folder: Path, file: Path?) {
   opened = store.open_to_edit(folder)
   (encoded, ids) = read_pictures(opened, file, :required)
-  _ = index.retag(opened, encoded, ids, :refuse)
+  _ = index.put_pictures(opened, encoded, ids, :refuse)
   Console.print("retagged {ids.size.with_noun("picture", "pictures")}")
 }
 

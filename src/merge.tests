@@ -34,7 +34,7 @@ fn add(store: Store, segment: Segment) {
 fn retag(store: Store, sorted_ids: [Id], tag: Str) {
   var segment = Segment.new()
   for id in sorted_ids { segment.add(id, [tag]) }
-  _ = changes.retag(store, segment_file.encode(segment), sorted_ids, :refuse)
+  _ = changes.put_pictures(store, segment_file.encode(segment), sorted_ids, :refuse)
 }
 
 pub fn index_of(segments: [Segment], name: Str = "art") -> Store {

@@ -1,4 +1,4 @@
-part of changes
+part of locating
 
 spec fn is_hidden_among(segments: [SegmentInfo], held: [Held], id: Id) -> Bool {
   any at in 0..min(segments.size, held.size) {
