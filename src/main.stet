@@ -6,7 +6,7 @@ import cli
 import cores
 import io
 import system
-import ./changes as index
+import ./changes
 import ./found
 import ./index_search
 import ./input
@@ -83,15 +83,15 @@ Search is cli.Cli { without as "--without TAG" }
 Merge is cli.Cli { newest as "--newest N" }
 
 fn run(folder: Path, command: Command) {
-  claim if succeeds and command is :hide(ids) { index.set_hidden(_, ids, true) returned _ }
-  claim if succeeds and command is :unhide(ids) { index.set_hidden(_, ids, false) returned _ }
-  claim if succeeds and command is :delete(ids) { index.delete(_, ids) returned _ }
+  claim if succeeds and command is :hide(ids) { changes.set_hidden(_, ids, true) returned _ }
+  claim if succeeds and command is :unhide(ids) { changes.set_hidden(_, ids, false) returned _ }
+  claim if succeeds and command is :delete(ids) { changes.delete(_, ids) returned _ }
   claim if succeeds and command is :add(_, options) and options.replace {
-    index.put_pictures(_, _, _, :add) returned _
+    changes.put_pictures(_, _, _, :add) returned _
   }
 
   // Only `add --replace` may both add pictures and replace them.
-  claim before index.put_pictures(_, _, _, if_unknown) {
+  claim before changes.put_pictures(_, _, _, if_unknown) {
     match if_unknown {
       :add => command is :add(_, options) and options.replace
       :refuse => command is :retag(_)
@@ -99,17 +99,19 @@ fn run(folder: Path, command: Command) {
   }
 
   // Tags are only overwritten from an input whose last line had to be whole.
-  claim before index.put_pictures(_, _, _, _) { last input.Parser.finish(_, :required) returned _ }
+  claim before changes.put_pictures(_, _, _, _) {
+    last input.Parser.finish(_, :required) returned _
+  }
 
   match command {
     :init => store.create(folder)
-    :add(file, options) if options.replace => add_or_replace(folder, file?.path())
-    :add(file, _) => add(folder, file?.path())
-    :retag(file) => retag(folder, file?.path())
+    :add(file, options) if options.replace => load(folder, file?.path(), :add_or_replace)
+    :add(file, _) => load(folder, file?.path(), :add)
+    :retag(file) => load(folder, file?.path(), :retag)
     :search(tags, options) => print_search(folder, tags, options)
-    :hide(ids) => index.set_hidden(store.open_to_edit(folder), ids, true)
-    :unhide(ids) => index.set_hidden(store.open_to_edit(folder), ids, false)
-    :delete(ids) => index.delete(store.open_to_edit(folder), ids)
+    :hide(ids) => changes.set_hidden(store.open_to_edit(folder), ids, true)
+    :unhide(ids) => changes.set_hidden(store.open_to_edit(folder), ids, false)
+    :delete(ids) => changes.delete(store.open_to_edit(folder), ids)
     :merge(options) => print_merge(folder, options)
     :stats => print_stats(folder)
     :check => {
@@ -119,27 +121,34 @@ fn run(folder: Path, command: Command) {
   }
 }
 
-fn add(folder: Path, file: Path?) {
-  opened = store.open_to_edit(folder)
-  (encoded, ids) = read_pictures(opened, file, :optional)
-  index.add(opened, encoded, ids)
-  Console.print("added {ids.size.with_noun("picture", "pictures")}")
+// The commands that read lines of pictures. Those that overwrite tags refuse a line that may have
+// been cut off.
+table Load       | line_feed: input.LineFeed {
+  add            | :optional
+  add_or_replace | :required
+  retag          | :required
 }
 
-fn add_or_replace(folder: Path, file: Path?) {
+fn load(folder: Path, file: Path?, kind: Load) {
   opened = store.open_to_edit(folder)
-  (encoded, ids) = read_pictures(opened, file, :required)
-  added = index.put_pictures(opened, encoded, ids, :add)
-  replaced = ids.size - added
-  Console.print("added {added.with_noun("picture", "pictures")}, replaced {replaced.with_commas()}")
+  (encoded, ids) = read_pictures(opened, file, kind.line_feed)
+  match kind {
+    :add => {
+      changes.add(opened, encoded, ids)
+      Console.print("added {pictures_text(ids.size)}")
+    }
+    :add_or_replace => {
+      added = changes.put_pictures(opened, encoded, ids, :add)
+      Console.print("added {pictures_text(added)}, replaced {(ids.size - added).with_commas()}")
+    }
+    :retag => {
+      _ = changes.put_pictures(opened, encoded, ids, :refuse)
+      Console.print("retagged {pictures_text(ids.size)}")
+    }
+  }
 }
 
-fn retag(folder: Path, file: Path?) {
-  opened = store.open_to_edit(folder)
-  (encoded, ids) = read_pictures(opened, file, :required)
-  _ = index.put_pictures(opened, encoded, ids, :refuse)
-  Console.print("retagged {ids.size.with_noun("picture", "pictures")}")
-}
+fn pictures_text(count: Int) -> Text { count.with_noun("picture", "pictures") }
 
 // Returns the pictures' segment, and their IDs in ascending order.
 fn read_pictures(
@@ -216,7 +225,7 @@ fn print_merge(folder: Path, options: Merge) {
   }
 
   segment_count = merged.segments.with_noun("segment", "segments")
-  Console.print("merged {segment_count} with {merged.pictures.with_noun("picture", "pictures")}")
+  Console.print("merged {segment_count} with {pictures_text(merged.pictures)}")
   if merged.outcome is some(outcome) { print_outcome(outcome) }
   if merged.dropped > 0 {
     Console.print("dropped {merged.dropped.with_noun("outdated entry", "outdated entries")}")

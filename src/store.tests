@@ -1,5 +1,5 @@
 import system { FakeDisk }
-import ./changes as index
+import ./changes
 import ./inspect
 import ./joined
 import ./merge { index_of, themed }
@@ -10,13 +10,13 @@ with Fs, Disk, FileInfo, FileControl = FakeDisk.new()
 type Change = add | add_and_delete | merge_newest(u8) | merge_all
 
 // A merge is refused if one of its segments is damaged.
-fn make(store: Store, changes: [Change], edit next_id: Id) {
-  for change in changes {
+fn make(store: Store, steps: [Change], edit next_id: Id) {
+  for change in steps {
     {
       match change {
         :add | :add_and_delete => {
-          index.add(store, segment_file.encode(themed([next_id])), [next_id])
-          if change is :add_and_delete { index.delete(store, [next_id]) }
+          changes.add(store, segment_file.encode(themed([next_id])), [next_id])
+          if change is :add_and_delete { changes.delete(store, [next_id]) }
           next_id += 1
         }
         :merge_newest(count) => _ = merge.run(store, 1 + count % 8)
@@ -36,7 +36,7 @@ fn listed(store: Store) -> List<Text> { inspect.stats(store).map(segment => segm
 
 // Searches, stats and check all read through `view`. Here the changes come again on every try.
 test "whatever overtakes a reader, two tries show it one moment's index, or the damage" (
-  changes: List<Change>,
+  steps: List<Change>,
   segments: u8,
   is_damaged: Bool,
 ) {
@@ -47,7 +47,7 @@ test "whatever overtakes a reader, two tries show it one moment's index, or the 
     tries += 1
     expect tries <= 2
     latest = io.read("art/manifest")
-    make(store, changes.first_items(4), edit next_id)
+    make(store, steps.first_items(4), edit next_id)
     for segment in manifest.segments { _ = joined.digest_of(seen, segment) }
     record_file.encode([bytes.encode(manifest)])
   }) catch Damaged(damage) {
