@@ -23,6 +23,9 @@ import ./terms { ascends, ids_ascend, numbers_between }
 pub type Query {
   pub readonly wanted: List<Text>,
   pub readonly unwanted: List<Text>,
+
+  // A segment either looks up each of `unwanted`, or tests each of its own tags against this. Those
+  // are stored as bytes, and there may be thousands of segments, so the set is made once, here.
   unwanted_set: Set<List<u8>>,
 }
   // Each tag costs a search the memory and the time for its list.
@@ -122,8 +125,23 @@ const max_shares = 4
 // Reading a chunk of ranks takes about as long as unpacking this many numbers.
 const chunk_effort = 600
 
-// If a search leaves out more tags than this, it deals with them together.
-const few_tags = 16
+// Up to this many unwanted tags are always looked up one by one. A segment may go through all of
+// its own tags to find more.
+const max_lookups = 16
+
+// Up to this many rare unwanted tags get a filter each. Marking their pictures instead would take a
+// bit for every picture, and couldn't skip any of their blocks.
+const max_rare_filters = 16
+
+// A filter's test of a candidate stays in the cache, and the cores can share those. Marking a
+// number costs several times as much, on one core. So a list is only rare if there are this many
+// candidates for each of its numbers, or it's no longer than a filter's window. The figure is a
+// rough one.
+const candidates_per_rare = 16
+
+// Found ranks are listed until there's more than one for each word of a bit set. From there on, the
+// bits are about as quick to go through, and a list would soon take more memory.
+const pictures_per_word = 64
 
 // Returns the pictures that match. The cores share a search whose effort is over `limit`.
 pub fn find(
@@ -142,7 +160,51 @@ pub fn find(
     }
   }
 
-  var lists = Lists.of(reader, query) else return :listed([])
+  plan = Plan.of(reader, excluded, query, edit work) else return :listed([])
+  ids_of(reader, plan.lists.ranks(reader, plan.excluded(), edit work, limit))
+}
+
+// Returns how many pictures match, for which it needs no IDs.
+pub fn count(
+  reader: Reader,
+  excluded: NumberSet,
+  query: Query,
+  edit work: Work,
+  limit: Int = worth_sharing,
+) -> Int {
+  require excluded.size == reader.header.pictures
+  claim never uses files except [files.read]
+  claim every file: Stored {
+    if succeeds and reader.reads(file) { result == matching(file, excluded, query).size }
+  }
+
+  plan = Plan.of(reader, excluded, query, edit work) else return 0
+  plan.lists.count(plan.excluded(), edit work, limit) catch Malformed(_) { fail reader.damaged() }
+}
+
+// What a search has left to do, once it has read its lists and dealt with the rare unwanted tags.
+type Plan {
+  lists: Lists,
+  given: read NumberSet,  // what the caller excluded
+  with_rare: NumberSet?,  // that and the pictures of the rare tags, if their lists were taken out
+}
+
+fn Plan.excluded(self) -> read NumberSet { @with_rare else @given }
+
+// Returns none if no picture here has one of the wanted tags.
+fn Plan.of(reader: Reader, excluded: NumberSet, query: Query, edit work: Work) -> Plan? {
+  from excluded
+  require excluded.size == reader.header.pictures
+  claim every file: Stored {
+    if succeeds and reader.reads(file) {
+      match result {
+        some(plan) => plan.gives(matching(file, excluded, query), file)
+        none => every number: Number { not has_tags(file, query, number) }
+      }
+    }
+  }
+
+  var lists = try Lists.of(reader, query)
   prove every file: Stored {
     if reader.reads(file) { lists.matches(excluded) == matching(file, excluded, query) }
   } by {
@@ -150,7 +212,7 @@ pub fn find(
   }
 
   with_rare = lists.exclude_rare(excluded, edit work) catch Malformed(_) { fail reader.damaged() }
-  ids_of(reader, lists.ranks(reader, with_rare else excluded, edit work, limit))
+  Plan { lists, given: excluded, with_rare }
 }
 
 fn ids_of(reader: Reader, take ranks: RankSet) -> Found {
@@ -187,7 +249,8 @@ fn Lists.ranks(self, reader: Reader, excluded: NumberSet, edit work: Work, limit
   is_shared = @effort + chunk_effort * chunks > limit
 
   // Ranks that come in order need no sorting, and a share's are better marked with the others'.
-  max_listed = @pictures / if reader.has_ranks() and not is_shared { found.sparse } else { 64 }
+  max_listed = @pictures
+    / if reader.has_ranks() and not is_shared { found.sparse } else { pictures_per_word }
   sets = in_shares(
     is_shared,
     edit work,
@@ -251,33 +314,6 @@ fn Lists.ranks_in(
   }
 
   (ranks, matches.work())
-}
-
-// Returns how many pictures match, for which it needs no IDs.
-pub fn count(
-  reader: Reader,
-  excluded: NumberSet,
-  query: Query,
-  edit work: Work,
-  limit: Int = worth_sharing,
-) -> Int {
-  require excluded.size == reader.header.pictures
-  claim never uses files except [files.read]
-  claim every file: Stored {
-    if succeeds and reader.reads(file) { result == matching(file, excluded, query).size }
-  }
-
-  var lists = Lists.of(reader, query) else return 0
-  prove every file: Stored {
-    if reader.reads(file) { lists.matches(excluded) == matching(file, excluded, query) }
-  } by {
-    lists_give_matches(lists, file, excluded, query)
-  }
-
-  with_rare = lists.exclude_rare(excluded, edit work) catch Malformed(_) { fail reader.damaged() }
-  lists.count(with_rare else excluded, edit work, limit) catch Malformed(_) {
-    fail reader.damaged()
-  }
 }
 
 fn Lists.count(self, excluded: NumberSet, edit work: Work, limit: Int) -> Int {
@@ -423,7 +459,7 @@ fn unwanted_lists(reader: Reader, query: Query) -> List<List<u8>> {
     }
   }
 
-  if query.unwanted.size > few_tags and reader.is_worth_scanning(query.unwanted.size) {
+  if query.unwanted.size > max_lookups and reader.is_worth_scanning(query.unwanted.size) {
     return reader.lists_among(query.unwanted_set)
   }
 
@@ -488,8 +524,10 @@ fn Lists.exclude_rare(edit self, excluded: NumberSet, edit work: Work) -> Number
     @is_valid() and now.size == @pictures and @matches(now) == (old self).matches(excluded)
   }
 
-  (pictures, longest) = (@pictures, max(@candidates / 16, postings.window))
-  if @unwanted.count(list => count_of(list, pictures) <= longest) <= few_tags { return none }
+  (pictures, longest) = (@pictures, max(@candidates / candidates_per_rare, postings.window))
+  if @unwanted.count(list => count_of(list, pictures) <= longest) <= max_rare_filters {
+    return none
+  }
 
   (rare, common) = split_by_count(@unwanted.take(), longest, pictures)
   @unwanted = common

@@ -65,6 +65,12 @@ spec fn Lists.matches(self, excluded: NumberSet) -> List<Number> {
   included(@passing(@all_candidates()), excluded)
 }
 
+spec fn Plan.gives(self, numbers: [Number], file: Stored) -> Bool {
+  @lists.is_valid()
+    and @lists.pictures == file.header.pictures == @excluded().size
+    and @lists.matches(@excluded()) == numbers
+}
+
 // The matches of the first `end` of `count` shares.
 spec fn Lists.matches_before(self, end: Int, count: Int, excluded: NumberSet) -> List<Number> {
   included(@passing(@all_candidates()[..@start_of(end, count)]), excluded)
