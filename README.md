@@ -108,7 +108,7 @@ retags go unnoticed too, if a merge in which no picture remained has removed the
 ## What's proved
 The rules are numbered as in NOTES.md. The proofs have these limits:
 - They cover the commands that succeed, and not whether a valid one does.
-- They suppose that the segments' files are well formed (src/stored.stet) and don't change as
+- They suppose that the segments' files are well formed (src/segment_file/stored.stet) and don't change as
   they're read. That the commands write such files is only tested.
 - They start once the input has been read. That a new segment has just the input's IDs, each with
   its line's tags, is only tested, for both kinds of `add` and for `retag`.
