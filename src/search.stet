@@ -233,7 +233,7 @@ fn ids_of(reader: Reader, take ranks: RankSet) -> Found {
     return results
   }
 
-  :listed(reader.ids_at(ranks.ascending()))
+  :listed(reader.ranks_to_sorted_ids(ranks.ascending()))
 }
 
 // Returns the ranks of the pictures that match.
@@ -308,7 +308,7 @@ fn Lists.ranks_in(
       }
     }
 
-    reader.to_ranks(edit batch[..size], edit lookup)
+    reader.numbers_to_ranks(edit batch[..size], edit lookup)
     ranks.add(batch[..size])
     spec done = done + numbers
   }

@@ -100,11 +100,11 @@ pub fn Reader.locate(self, ascending: [Id]) -> List<(Number, Id)> {
     if succeeds and @reads(file) and terms.ids_ascend(ascending) { file.locates(ascending, result) }
   }
 
-  ranked = @ranks_of(ascending)
+  ranked = @ids_to_ranks(ascending)
   if ranked.is_empty() or not @has_ranks() { return ranked }
 
   sought = ranked.map(((rank, _)) => rank)
-  their_numbers = @walk_to(sought) else @scan_for(sought)
+  their_numbers = @ranks_to_numbers_by_walk(sought) else @ranks_to_numbers_by_scan(sought)
   found = List.filled_by(ranked.size, at => (their_numbers[at], ranked[at].1))
   prove every file: Stored {
     if @reads(file) and terms.ids_ascend(ascending) {

@@ -143,7 +143,7 @@ test "pictures are located by shortcuts, or if those fail by reading every rank"
   reader = saved(Segment.of(ids, Map()) else panic("there are no lists"))
   for number in [1, 70_001, count - 2] {
     expect reader.locate([ids[number]]) == [(Number(number), ids[number])]
-    expect (reader.walk_to([Rank(ids[number])]) is none) == has_few_stops
+    expect (reader.ranks_to_numbers_by_walk([Rank(ids[number])]) is none) == has_few_stops
   }
 
   expect read_segment(reader).ids == ids

@@ -59,7 +59,7 @@ fn decode_ids(run: Run, edit ids: [Id]) {
 }
 
 // Returns the IDs at the ascending ranks, in ascending order.
-pub fn Reader.ids_at(self, sought: [Rank]) -> List<Id> {
+pub fn Reader.ranks_to_sorted_ids(self, sought: [Rank]) -> List<Id> {
   claim every file: Stored {
     if succeeds
         and @reads(file)
@@ -71,14 +71,14 @@ pub fn Reader.ids_at(self, sought: [Rank]) -> List<Id> {
     }
   }
 
-  var ids = @look_up_ids(sought)
+  var ids = @ranks_to_ids(sought)
   spec unsorted = ids
   if @records.version == 1 { numbers.sort_u64s(edit ids) }
   prove every id: Id { ids.has(id) == unsorted.has(id) }
   ids
 }
 
-fn Reader.look_up_ids(self, sought: [Rank]) -> List<Id> {
+fn Reader.ranks_to_ids(self, sought: [Rank]) -> List<Id> {
   claim if succeeds { result.size == sought.size }
   claim every file: Stored {
     if succeeds and @reads(file) {
@@ -112,7 +112,8 @@ fn Reader.look_up_ids(self, sought: [Rank]) -> List<Id> {
   ids
 }
 
-fn Reader.ranks_of(self, ascending: [Id]) -> List<(Rank, Id)> {
+// Returns the rank and the ID of each of these pictures that's here.
+fn Reader.ids_to_ranks(self, ascending: [Id]) -> List<(Rank, Id)> {
   claim every file: Stored {
     if succeeds and @reads(file) and terms.ids_ascend(ascending) {
       lists_ranks(result, file, ascending, @header.pictures)
@@ -120,10 +121,14 @@ fn Reader.ranks_of(self, ascending: [Id]) -> List<(Rank, Id)> {
   }
 
   lowest = @unbroken_from() else {
-    // A segment's cost mustn't grow with the IDs that are sought, since thousands may span them
-    // all.
+    // Thousands of segments may each span all the IDs that are sought, so a small one's cost
+    // mustn't grow with those.
     must_scan = @records.version == 1 or ascending.size > 2 * @header.pictures
-    return if must_scan { @scan_ids(ascending) } else { @search_ids(ascending) }
+    return if must_scan {
+      @ids_to_ranks_by_scan(ascending)
+    } else {
+      @ids_to_ranks_by_search(ascending)
+    }
   }
 
   var found = List<(Rank, Id)>()
@@ -135,7 +140,7 @@ fn Reader.ranks_of(self, ascending: [Id]) -> List<(Rank, Id)> {
 }
 
 // Looks for each stored ID among these, so they may be stored in any order.
-fn Reader.scan_ids(self, ids: [Id]) -> List<(Rank, Id)> {
+fn Reader.ids_to_ranks_by_scan(self, ids: [Id]) -> List<(Rank, Id)> {
   spec is_ordered = terms.ids_ascend(ids)
   claim every file: Stored {
     if succeeds and @reads(file) and is_ordered { lists_ranks(result, file, ids, @header.pictures) }
@@ -161,7 +166,7 @@ fn Reader.scan_ids(self, ids: [Id]) -> List<(Rank, Id)> {
 }
 
 // For IDs that are stored in ascending order. It only reads the chunks that could have these.
-fn Reader.search_ids(self, ascending: [Id]) -> List<(Rank, Id)> {
+fn Reader.ids_to_ranks_by_search(self, ascending: [Id]) -> List<(Rank, Id)> {
   spec is_ordered = terms.ids_ascend(ascending) and @records.version > 1
   claim every file: Stored {
     if succeeds and @reads(file) and is_ordered {

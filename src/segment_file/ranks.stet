@@ -12,7 +12,7 @@ pub spec fn RankLookup.is_of(self, file: Stored) -> Bool {
 }
 
 // Replaces each of the ascending numbers by its rank.
-pub fn Reader.to_ranks(self, edit ascending: [Number], edit lookup: RankLookup) {
+pub fn Reader.numbers_to_ranks(self, edit ascending: [Number], edit lookup: RankLookup) {
   spec are_numbers = ascends(old ascending)
     and every number in old ascending { number < @header.pictures }
   claim every file: Stored {
@@ -44,12 +44,17 @@ pub fn Reader.to_ranks(self, edit ascending: [Number], edit lookup: RankLookup) 
       @records.read_run(table, first + chunk, first + chunk + wanted, edit lookup.run)
     }
 
-    @look_up_ranks(chunk, lookup.run.record(first + chunk), edit ascending[at..end])
+    @numbers_to_ranks_in_chunk(chunk, lookup.run.record(first + chunk), edit ascending[at..end])
     at = end
   }
 }
 
-inline fn Reader.look_up_ranks(self, chunk: Size, record: [u8], edit some_numbers: [Number]) {
+inline fn Reader.numbers_to_ranks_in_chunk(
+  self,
+  chunk: Size,
+  record: [u8],
+  edit some_numbers: [Number],
+) {
   claim every file: Stored {
     if succeeds
         and @is_of(file)
@@ -130,11 +135,11 @@ fn Reader.read_rank_run(self, first: Size, edit run: List<Rank>, edit lookup: Ra
   run.grow_to(size, 0)
   run.truncate(size)
   for at, edit number in run { number = Number(first + at) }
-  @to_ranks(edit run, edit lookup)
+  @numbers_to_ranks(edit run, edit lookup)
 }
 
 // Returns the number that has each rank, or none if that would read more chunks than there are.
-fn Reader.walk_to(self, sought: [Rank]) -> List<Number>? {
+fn Reader.ranks_to_numbers_by_walk(self, sought: [Rank]) -> List<Number>? {
   claim every file: Stored {
     if succeeds and @reads(file) and file.has_ranks() and result is some(found) {
       have_ranks(found, sought, file)
@@ -157,7 +162,7 @@ fn Reader.walk_to(self, sought: [Rank]) -> List<Number>? {
       try shortcuts.number_of(
         rank,
         edit steps_left,
-        number => @rank_of(number, table, edit run),
+        number => @number_to_rank(number, table, edit run),
         stop => @shortcut_of(stop, table, edit other_run),
       )
     )
@@ -166,7 +171,7 @@ fn Reader.walk_to(self, sought: [Rank]) -> List<Number>? {
   found
 }
 
-fn Reader.rank_of(self, number: Number, table: Table, edit run: Run) -> Rank {
+fn Reader.number_to_rank(self, number: Number, table: Table, edit run: Run) -> Rank {
   require number < @header.pictures
   claim every file: Stored {
     if succeeds and @reads(file) and file.has_ranks() and table.is_of(file.bytes) {
@@ -178,7 +183,7 @@ fn Reader.rank_of(self, number: Number, table: Table, edit run: Run) -> Rank {
   chunk = Int(number) / chunk_size
   position = @header.first_ranks() + chunk
   @records.read_run(table, position, position + 1, edit run)
-  @look_up_ranks(chunk, run.record(position), edit items)
+  @numbers_to_ranks_in_chunk(chunk, run.record(position), edit items)
   items[0]
 }
 
@@ -196,7 +201,7 @@ fn Reader.shortcut_of(self, stop: u32, table: Table, edit run: Run) -> u32 {
 }
 
 // Returns the number that has each of the ascending ranks, by reading all the ranks.
-fn Reader.scan_for(self, sought: [Rank]) -> List<Number> {
+fn Reader.ranks_to_numbers_by_scan(self, sought: [Rank]) -> List<Number> {
   spec are_ranks = ascends(sought) and every rank in sought { rank < @header.pictures }
   claim every file: Stored {
     if succeeds and @reads(file) and are_ranks { have_ranks(result, sought, file) }
