@@ -19,7 +19,7 @@ pub fn Encoded.start(ids: [Id], tags: [Text]) -> Encoded {
   }
 
   groups = encode_groups(header.first_group(), tags)
-  chunks = id_parts(1, ids)
+  chunks = encode_chunks(1, ids, number_map.encode_chunk)
   map_bytes = byte_count(chunks)
   Encoded { header, parts: chunks + [groups], list_bytes: 0, map_bytes }
 }
@@ -78,9 +78,9 @@ fn encode_ranks(header: Header, order: [Rank]) -> List<Part> {
   claim are_rank_chunks(records_of(result), order)
 
   if every number, rank in order { rank == number } { return [] }
-  var chunks = rank_parts(header.first_ranks(), order)
+  var chunks = encode_chunks(header.first_ranks(), order, ranks.encode_chunk)
   if header.shortcuts() > 0 {
-    more = rank_parts(header.first_shortcuts(), shortcuts.of(order))
+    more = encode_chunks(header.first_shortcuts(), shortcuts.of(order), ranks.encode_chunk)
     chunks.append(more)
   }
 
@@ -89,55 +89,27 @@ fn encode_ranks(header: Header, order: [Rank]) -> List<Part> {
 
 fn byte_count(parts: [Part]) -> Size { parts.sum(part => part.bytes.size) }
 
-fn id_parts(first: Size, ids: [Id]) -> List<Part> {
-  claim are_id_chunks(records_of(result), ids)
+// Cuts IDs or ranks into chunks, and encodes each as a record, from position `first` on.
+inline fn encode_chunks<T: Plain>(
+  first: Size,
+  items: [T],
+  encode: pure fn([T]) -> List<u8>,
+) -> List<Part> {
+  claim records_of(result).size == items.size.ceil_div(chunk_size)
+  claim every at, record in records_of(result) { record == encode(chunk_of(items, at, chunk_size)) }
 
-  chunks = ids.size.ceil_div(chunk_size)
-  parts =
-    parallel.filled_by(chunks.ceil_div(run_chunks), run => id_part(first, ids, run * run_chunks))
+  chunks = items.size.ceil_div(chunk_size)
+  parts = parallel.filled_by(chunks.ceil_div(run_chunks), run => {
+    start = run * run_chunks
+    count = min(run_chunks, chunks - start)
+    Part.of(
+      first + start,
+      List.filled_by(count, at => encode(items.chunk_up_to(start + at, chunk_size))),
+    )
+  })
+
   proof runs_join(parts, chunks)
   parts
-}
-
-fn id_part(first: Size, ids: [Id], chunk: Size) -> Part {
-  claim result.records().size == min(run_chunks, ids.size.ceil_div(chunk_size) - chunk)
-  claim every at, record in result.records() {
-    is_id_chunk(record, chunk_of(ids, chunk + at, chunk_size))
-  }
-
-  count = min(run_chunks, ids.size.ceil_div(chunk_size) - chunk)
-  Part.of(
-    first + chunk,
-    List.filled_by(count, at => number_map.encode_chunk(ids.chunk_up_to(chunk + at, chunk_size))),
-  )
-}
-
-fn rank_parts(first: Size, order: [Rank]) -> List<Part> {
-  claim records_of(result).size == order.size.ceil_div(chunk_size)
-  claim every at, record in records_of(result) {
-    is_rank_chunk(record, chunk_of(order, at, chunk_size))
-  }
-
-  chunks = order.size.ceil_div(chunk_size)
-  parts = parallel.filled_by(
-    chunks.ceil_div(run_chunks),
-    run => rank_part(first, order, run * run_chunks),
-  )
-  proof runs_join(parts, chunks)
-  parts
-}
-
-fn rank_part(first: Size, order: [Rank], chunk: Size) -> Part {
-  claim result.records().size == min(run_chunks, order.size.ceil_div(chunk_size) - chunk)
-  claim every at, record in result.records() {
-    is_rank_chunk(record, chunk_of(order, chunk + at, chunk_size))
-  }
-
-  count = min(run_chunks, order.size.ceil_div(chunk_size) - chunk)
-  Part.of(
-    first + chunk,
-    List.filled_by(count, at => ranks.encode_chunk(order.chunk_up_to(chunk + at, chunk_size))),
-  )
 }
 
 // Encodes every tag's list, whose numbers `fill` adds to the empty list that it's given.
