@@ -2,6 +2,40 @@
 
 part of segment_file
 
+// Goes through all of a segment's tags in order, from one group to the next.
+type TagWalk {
+  groups: read Run,
+  rest: cursor.Cursor,  // of the current group
+  taken: Size = 0,
+}
+
+fn TagWalk.of(groups: Run) -> TagWalk { TagWalk { groups, rest: cursor.new([]) } }
+
+spec fn TagWalk.is_of(self, file: Stored) -> Bool {
+  @groups.has_just(file.bytes, 1 + file.chunks(), file.first_list())
+    and (@taken % group_size == 0 or @rest.rest == file.tags_from(@taken))
+}
+
+inline fn Reader.next_tag(self, edit walk: TagWalk) -> [u8] {
+  claim if succeeds { walk.taken == old walk.taken + 1 }
+  claim every file: Stored {
+    if succeeds and @is_of(file) and (old walk).is_of(file) and old walk.taken < @header.tags {
+      walk.is_of(file) and result == file.tag_at(old walk.taken)
+    }
+  }
+
+  if walk.taken % group_size == 0 {
+    walk.rest = cursor.new(walk.groups.nth(walk.taken / group_size))
+  }
+
+  walk.taken += 1
+  @next_in_group(edit walk.rest)
+}
+
+fn Reader.next_in_group(self, edit rest: cursor.Cursor) -> [u8] {
+  rest.length_prefixed() catch _ { fail @damaged() }
+}
+
 // A segment's tags in sorted order.
 pub data Tags {
   text: List<u8> = [],
@@ -12,20 +46,18 @@ pub data Tags {
 pub fn Reader.read_tags(self) -> Tags {
   (first_group, first_list) = (@header.first_group(), @header.first_list())
   table = @records.table(first_group, @header.first_ranks())
-  var run = Run.new(), tags = Tags {}
-  @records.read_run(table, first_group, first_list, edit run)
-  for group in 0..run.size() {
-    var rest = cursor.new(run.nth(group))
-    for at in group * group_size..min((group + 1) * group_size, @header.tags) {
-      size = @next_tag(edit rest).size
-      end = tags.text.size + rest.position()
-      tags.edges.extend([end - size, end])
-      (from, to) = @records.bounds(table, first_list + at, first_list + at + 1)
-      tags.list_sizes.push(to - from)
-    }
+  var groups = Run.new(), tags = Tags {}
+  @records.read_run(table, first_group, first_list, edit groups)
+  var walk = TagWalk.of(groups)
+  for at in 0..@header.tags {
+    start = tags.text.size
+    tags.text.extend(@next_tag(edit walk))
+    tags.edges.extend([start, tags.text.size])
+    (from, to) = @records.bounds(table, first_list + at, first_list + at + 1)
+    tags.list_sizes.push(to - from)
 
-    if not rest.is_at_end() { fail @damaged() }
-    tags.text.extend(run.nth(group))
+    ends_group = walk.taken % group_size == 0 or walk.taken == @header.tags
+    if ends_group and not walk.rest.is_at_end() { fail @damaged() }
   }
 
   tags
@@ -38,26 +70,21 @@ pub fn Reader.has_tags_at(self, tags: [Text], places: [u32]) -> Bool {
   }
 
   if places.size != @header.tags { return false }
-  run = @read_run(@header.first_group(), @header.first_list())
-  var rest = cursor.new([])
+  groups = @read_run(@header.first_group(), @header.first_list())
+  var walk = TagWalk.of(groups)
   for at, place in places {
-    invariant every file: Stored {
+    invariant walk.taken == at and every file: Stored {
       if @reads(file) {
-        (at % group_size == 0 or rest.rest == file.tags_from(at)) and every done in 0..at {
+        walk.is_of(file) and every done in 0..at {
           places[done] < tags.size and tags[places[done]].bytes == file.tag_at(done)
         }
       }
     }
 
-    if at % group_size == 0 { rest = cursor.new(run.nth(at / group_size)) }
-    if @next_tag(edit rest) != tags[place].bytes { return false }
+    if @next_tag(edit walk) != tags[place].bytes { return false }
   }
 
   true
-}
-
-fn Reader.next_tag(self, edit rest: cursor.Cursor) -> [u8] {
-  rest.length_prefixed() catch _ { fail @damaged() }
 }
 
 // Returns the bytes of the tag's posting list, or none if no picture here has the tag.
@@ -95,7 +122,7 @@ pub fn Reader.find_list(self, tag: Str) -> List<u8>? {
       if @reads(file) { rest.rest == file.tags_from(middle * group_size) }
     }
 
-    first = @next_tag(edit rest)
+    first = @next_in_group(edit rest)
 
     // Without this step, the proof takes a long search.
     prove every file: Stored {
@@ -116,7 +143,7 @@ pub fn Reader.find_list(self, tag: Str) -> List<u8>? {
       }
     }
 
-    if @next_tag(edit rest) == tag.bytes { return @records.read(@header.first_list() + at) }
+    if @next_in_group(edit rest) == tag.bytes { return @records.read(@header.first_list() + at) }
   }
 
   none
@@ -131,18 +158,14 @@ pub fn Reader.lists_among(self, sought: Set<List<u8>>) -> List<List<u8>> {
     if succeeds and @reads(file) { file.has_lists_among(sought, result, @header.tags) }
   }
 
-  run = @read_run(@header.first_group(), @header.first_list())
-  var rest = cursor.new([]), lists = List<List<u8>>()
+  groups = @read_run(@header.first_group(), @header.first_list())
+  var walk = TagWalk.of(groups), lists = List<List<u8>>()
   for at in 0..@header.tags {
-    invariant every file: Stored {
-      if @reads(file) {
-        (at % group_size == 0 or rest.rest == file.tags_from(at))
-          and file.has_lists_among(sought, lists, at)
-      }
+    invariant walk.taken == at and every file: Stored {
+      if @reads(file) { walk.is_of(file) and file.has_lists_among(sought, lists, at) }
     }
 
-    if at % group_size == 0 { rest = cursor.new(run.nth(at / group_size)) }
-    if sought.has(@next_tag(edit rest)) { lists.push(@records.read(@header.first_list() + at)) }
+    if sought.has(@next_tag(edit walk)) { lists.push(@records.read(@header.first_list() + at)) }
   }
 
   lists
