@@ -2,7 +2,7 @@ import system { FakeDisk }
 import ./inspect
 import ./locating { IdProblem }
 import ./locating
-import ./merge { ids_found, index_of, themed }
+import ./samples { ids_found, index_of, themed }
 
 with Fs, Disk, FileInfo, FileControl = FakeDisk.new()
 

@@ -2,56 +2,20 @@ import random
 import splitmix
 import system { FakeDisk }
 import ./changes
-import ./found as results
 import ./number_map { Id }
 import ./plain_segment { Segment }
 import ./ranks { NumberMap }
-import ./samples { Tag }
-import ./search { Query }
+import ./samples { Tag, add, ids_found, index_of, themed }
 import ./store as stores
 
 with Fs, Disk, FileInfo, FileControl = FakeDisk.new()
 
-const theme_tags = 12
-
-// Even and odd IDs have different themes, so sorting them apart pays.
-pub fn themed(ids: [Id]) -> Segment {
-  var segment = Segment.new()
-  for id in ids {
-    tags = List.filled_by(theme_tags, n => "theme{id % 2}_{n}")
-    segment.add(id, tags.map(tag => tag[..]))
-  }
-
-  segment
-}
-
 fn id_range(from: Int, to: Int) -> List<Id> { List.filled_by(to - from, at => Id(from + at)) }
-
-fn add(store: Store, segment: Segment) {
-  changes.add(store, segment_file.encode(segment), segment.ids.sorted())
-}
 
 fn retag(store: Store, sorted_ids: [Id], tag: Str) {
   var segment = Segment.new()
   for id in sorted_ids { segment.add(id, [tag]) }
   _ = changes.put_pictures(store, segment_file.encode(segment), sorted_ids, :refuse)
-}
-
-pub fn index_of(segments: [Segment], name: Str = "art") -> Store {
-  from constants
-
-  stores.create("./{name}")
-  store = stores.open_to_edit("./{name}")
-  for segment in segments { add(store, segment) }
-  store
-}
-
-pub fn ids_found(store: Store, wanted: List<Text> = []) -> List<Id> {
-  query = Query(wanted)
-  ids = results.ids_in(index_search.find(store, query).0)
-  expect results.ids_in(index_search.find(store, query, limit: 0).0) == ids
-  expect index_search.count(store, query, limit: 0).0 == ids.size
-  ids
 }
 
 fn folder_size(name: Str) -> Int { io.list("./{name}").sum(entry => entry.stat.size) }
@@ -136,7 +100,8 @@ test "for any segments and any order, a merge writes what the plain version does
   expect_plain_choice(choose_with(index_of(segments), shuffled), whole, order)
 }
 
-// Returns the old number for each new one, as bisection proposes.
+// Returns the old number for each new one, as bisection proposes. It's here, and not in
+// samples.tests, because `propose` is private.
 pub fn proposal_for(segment: Segment) -> List<Number> {
   if segment.ids.is_empty() { return [] }
   store = index_of([segment], "proposal")

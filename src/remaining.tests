@@ -1,8 +1,7 @@
 import system { FakeDisk }
 import ./changes
-import ./merge { index_of }
 import ./plain_segment { Segment }
-import ./samples { Tag }
+import ./samples { Tag, index_of }
 
 with Fs, Disk, FileInfo, FileControl = FakeDisk.new()
 

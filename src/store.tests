@@ -2,8 +2,9 @@ import system { FakeDisk }
 import ./changes
 import ./inspect
 import ./joined
-import ./merge { index_of, themed }
+import ./merge
 import ./number_map { Id }
+import ./samples { index_of, themed }
 
 with Fs, Disk, FileInfo, FileControl = FakeDisk.new()
 
