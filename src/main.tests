@@ -13,9 +13,18 @@ fn output_of(command: Str, input: Str = "") -> Text {
   result.stdout
 }
 
+fn run_all(commands: [Text]) {
+  for command in commands { _ = output_of(command) }
+}
+
+// What a search prints if it finds these pictures.
+fn id_lines(ids: [Int]) -> Text { ids.sorted().map(id => "{id}\n").join("") }
+
 fn failure(exit_code: Int, message: Str) -> CommandResult {
   CommandResult { exit_code, stderr: "pictag: {message}\n" }
 }
+
+fn damage_report(path: Str) -> CommandResult { failure(3, "{path} is damaged or missing") }
 
 fn segment_files() -> List<Int> {
   List.filled_by(9, n => n).filter(n => scenarios.read_file_bytes("art/{n}.segment") is not none)
@@ -30,6 +39,7 @@ fn with_index(scene: fn()) {
       ("more", "50 cat oil\n"),
       ("edits", "40 theme1_0\n10 theme1_0 dog\n"),
       ("day", "55 theme1_0\n40 theme1_0\n20 theme1_0 dog\n"),
+      ("themed", themed_lines(124)),
     ],
     () => {
       expect output_of("init") == ""
@@ -250,21 +260,30 @@ test "a retag replaces all of a picture's tags, and leaves it hidden or visible"
   })
 }
 
-test "a retag that's refused, or has no pictures, changes nothing" with scenarios {
+test "a retag or an add --replace that's refused, or is empty, changes nothing" with scenarios {
+  (command, if_empty) =
+    each(("retag", "retagged 0 pictures\n"), ("add --replace", "added 0 pictures, replaced 0\n"))
   with_index(() => {
     before = all_files()
     for (lines, message) in [
       ("10 fox\nfox", "line 2 doesn't start with an ID"),
+      ("5 fox\n10 fox\nfox", "line 3 doesn't start with an ID"),
       ("10 fox\r20 fox", "line 1 has a carriage return inside it"),
       ("5 fox\n10 fox\n010 owl\n", "picture 10 is in the input twice"),
-      ("10 fox\n50 fox\n25 fox\n", "picture 25 isn't in the index"),
+      ("5 fox\n10 fox\n010 fox\n", "picture 10 is in the input twice"),
+      ("5 fox\n10 fox\n5 owl\n", "picture 5 is in the input twice"),
     ] {
-      expect run_command("art retag", input: lines) == failure(1, message)
+      expect run_command("art {command}", input: lines) == failure(1, message)
     }
 
-    expect run_command("art retag", input: [0xff]) == failure(1, "line 1 isn't UTF-8")
-    expect run_command("art retag lost") == failure(2, "lost: no such file or folder")
-    expect output_of("retag", "\n") == "retagged 0 pictures\n" and all_files() == before
+    if command == "retag" {
+      expect run_command("art retag", input: "10 fox\n50 fox\n25 fox\n")
+        == failure(1, "picture 25 isn't in the index")
+    }
+
+    expect run_command("art {command}", input: [0xff]) == failure(1, "line 1 isn't UTF-8")
+    expect run_command("art {command} lost") == failure(2, "lost: no such file or folder")
+    expect output_of(command, "\n") == if_empty and all_files() == before
   })
 }
 
@@ -303,31 +322,12 @@ test "a replaced picture stays hidden, but a deleted one's ID comes back visible
 }
 
 test "both of add --replace's numbers have commas in thousands" with scenarios {
-  lines = themed(List.filled_by(2001, at => 100 + at)).lines()
+  lines = themed_lines(2001).lines()
   with_index(() => {
     expect output_of("add --replace", lines[..1000].join("\n") + "\n")
       == "added 1,000 pictures, replaced 0\n"
     expect output_of("add --replace", lines.join("\n") + "\n")
       == "added 1,001 pictures, replaced 1,000\n"
-  })
-}
-
-test "an add --replace that's refused, or has no pictures, changes nothing" with scenarios {
-  with_index(() => {
-    before = all_files()
-    for (lines, message) in [
-      ("5 fox\n10 fox\nfox", "line 3 doesn't start with an ID"),
-      ("10 fox\r20 fox", "line 1 has a carriage return inside it"),
-      ("5 fox\n10 fox\n010 fox\n", "picture 10 is in the input twice"),
-      ("5 fox\n10 fox\n5 owl\n", "picture 5 is in the input twice"),
-    ] {
-      expect run_command("art add --replace", input: lines) == failure(1, message)
-    }
-
-    expect run_command("art add --replace", input: [0xff]) == failure(1, "line 1 isn't UTF-8")
-    expect run_command("art add --replace lost") == failure(2, "lost: no such file or folder")
-    expect output_of("add --replace", "\n") == "added 0 pictures, replaced 0\n"
-    expect all_files() == before
   })
 }
 
@@ -381,8 +381,7 @@ test "wherever an export is cut, a picture gets all of its line's tags or keeps 
         if is_in_line or size < line.3 { tag == "own" } else { line.1.words().has(tag) }
       })
 
-      expect output_of("search {tag}")
-        == having.map(line => line.0).sorted().map(id => "{id}\n").join("")
+      expect output_of("search {tag}") == id_lines(having.map(line => line.0))
     }
   })
 }
@@ -395,18 +394,25 @@ test "the help describes --replace, which only add takes" with scenarios {
   })
 }
 
+// Runs the check once for each of the file's bytes, with a bit of that byte flipped.
+fn with_each_byte_damaged(path: Str, check: fn()) {
+  intact = contents(path)
+  for at in 0..intact.size {
+    var changed = copy intact
+    changed[at] ^= u8(1) << (at % 8)
+    scenarios.write_file(path, changed)
+    check()
+  }
+}
+
 test "check and merge find damage even where only outdated entries are" with scenarios {
   deleted = each("20", "10 20 30 40")
   with_index(() => {
     _ = output_of("delete {deleted}")
-    intact = contents("art/2.segment")
-    for at in 0..intact.size {
-      var changed = copy intact
-      changed[at] ^= u8(1) << (at % 8)
-      scenarios.write_file("art/2.segment", changed)
-      refusal = failure(3, "art/2.segment is damaged or missing")
+    refusal = damage_report("art/2.segment")
+    with_each_byte_damaged("art/2.segment", () => {
       expect run_command("art check") == refusal and run_command("art merge") == refusal
-    }
+    })
   })
 }
 
@@ -414,34 +420,42 @@ test "check finds damage to any byte, and a search is right or says so" with sce
   path = each("art/manifest", "art/2.segment")
   with_index(() => {
     expect output_of("hide 20") == "" and output_of("check") == "no damage found\n"
-    (intact, refusal) = (contents(path), failure(3, "{path} is damaged or missing"))
-    for at in 0..intact.size {
-      var changed = copy intact
-      changed[at] ^= u8(1) << (at % 8)
-      scenarios.write_file(path, changed)
+    refusal = damage_report(path)
+    with_each_byte_damaged(path, () => {
       expect run_command("art check") == refusal and run_command("art merge") == refusal
 
       // A search doesn't read other tags' lists.
       result = run_command("art search cat")
       expect result == refusal or result == CommandResult { stdout: "30\n40\n" }
-    }
+    })
   })
 }
 
+// These work on the index that `with_index` makes.
+table Change  | command: Str {
+  add_nothing | "add"
+  add         | "add more"
+  add_replace | "add --replace day"
+  hide        | "hide 10"
+  unhide      | "unhide 10"
+  unhide_new  | "unhide 60"
+  retag       | "retag edits"
+  delete_old  | "delete 10"
+  delete      | "delete 20"
+  merge       | "merge"
+  merge_one   | "merge --newest 1"
+  merge_two   | "merge --newest 2"
+}
+
+fn all_but_init() -> List<Text> {
+  Change.all.map(change => "{change.command}") + ["search", "search cat", "stats", "check"]
+}
+
 test "a missing segment is reported" with scenarios {
-  command = each(
-    "search cat",
-    "add --replace day",
-    "hide 10",
-    "retag edits",
-    "delete 20",
-    "merge",
-    "stats",
-    "check",
-  )
+  command = each(all_but_init())
   with_index(() => {
     scenarios.remove_file("art/1.segment")
-    expect run_command("art {command}") == failure(3, "art/1.segment is damaged or missing")
+    expect run_command("art {command}") == damage_report("art/1.segment")
   })
 }
 
@@ -454,21 +468,10 @@ test "init never replaces an index, even one that has lost its manifest" with sc
 }
 
 test "a lost manifest is damage, but a folder with no segments has no index" with scenarios {
-  command = each(
-    "search",
-    "add more",
-    "add --replace day",
-    "retag edits",
-    "hide 10",
-    "unhide 10",
-    "delete 10",
-    "merge",
-    "stats",
-    "check",
-  )
+  command = each(all_but_init())
   with_index(() => {
     scenarios.remove_file("art/manifest")
-    expect run_command("art {command}") == failure(3, "art/manifest is damaged or missing")
+    expect run_command("art {command}") == damage_report("art/manifest")
     for file in segment_files() { scenarios.remove_file("art/{file}.segment") }
     expect run_command("art {command}") == failure(2, "art has no index")
   })
@@ -482,15 +485,16 @@ test "a merge leaves nothing in a folder that has no index" with scenarios {
 }
 
 test "a manifest from before a merge doesn't cost the merged segment" with scenarios {
-  command = each("add", "add more", "add --replace day", "retag edits", "delete 10")
+  change = each(Change.all)
+  missing = if change is :merge_one { 2 } else { 1 }
   with_index(() => {
     earlier = contents("art/manifest")
     _ = output_of("merge")
     merged = contents("art/3.segment")
     scenarios.write_file("art/manifest", earlier)
-    result = run_command("art {command}")
+    result = run_command("art {change.command}")
     expect scenarios.read_file_bytes("art/3.segment") == merged
-    expect result == failure(3, "art/1.segment is damaged or missing")
+    expect result == damage_report("art/{missing}.segment")
   })
 }
 
@@ -503,19 +507,7 @@ fn older_than(file: Str) -> CommandResult {
 }
 
 test "an old manifest is reported, and doesn't cost the newer segments" with scenarios {
-  command = each(
-    "search",
-    "add",
-    "add more",
-    "add --replace day",
-    "retag edits",
-    "hide 10",
-    "unhide 10",
-    "delete 10",
-    "merge",
-    "stats",
-    "check",
-  )
+  command = each(all_but_init())
   with_index(() => {
     earlier = contents("art/manifest")
     for id in 1..=3 { _ = output_of("add", "{id} fox") }
@@ -536,7 +528,7 @@ test "an old manifest is reported, and doesn't cost the newer segments" with sce
 test "a manifest that lacks only deletes and one retag passes for a current one" with scenarios {
   with_index(() => {
     earlier = contents("art/manifest")
-    for command in ["delete 20", "retag edits", "delete 30"] { _ = output_of(command) }
+    run_all(["delete 20", "retag edits", "delete 30"])
     scenarios.write_file("art/manifest", earlier)
     expect output_of("check") == "no damage found\n" and output_of("search cat") == "20\n30\n40\n"
     for _ in 0..2 { _ = output_of("retag edits") }
@@ -566,34 +558,44 @@ test "the next segment is a leftover, and the highest above it is named" with sc
   })
 }
 
+// Has a test run once for each of `first`'s file operations, with `second` run in a pause just
+// before it. There have to be fewer than `limit`. The second result is none in the runs that are
+// past them.
+fn overtaken<A, B>(
+  limit: Int,
+  first: concurrent fn() -> A,
+  second: concurrent fn(Int) -> B,
+) -> (A, B?) {
+  operation = each(1..=limit)
+  results = sim.pause_at_file_operation(operation, 1m, first, second)
+  if operation == limit { expect results.1 is none }  // So no operation was left out.
+  results
+}
+
 test "a reader that several changes overtake finds no damage" with scenarios {
-  (command, operation) = (each("search dog", "stats", "check"), each(1..=120))
+  command = each("search dog", "stats", "check")
   with_index(() => {
-    (result, changes) = sim.pause_at_file_operation(
-      operation,
-      1m,
+    (result, _) = overtaken(
+      120,
       () => run_command("art {command}"),
       _ => ["add more", "merge", "merge"].map(change => output_of(change)),
     )
 
-    if operation == 120 { expect changes is none }  // So no operation was left out.
     expect result.exit_code == 0 and result.stderr == ""
     if command == "search dog" { expect result.stdout == "10\n40\n" }
   })
 }
 
 test "a search sees all of a retag or none, whenever that and a merge overtake it" with scenarios {
-  (command, operation) = (each("search", "search cat", "search --count cat"), each(1..=60))
+  command = each("search", "search cat", "search --count cat")
   with_index(() => {
     _ = output_of("delete 20")
-    (result, changes) = sim.pause_at_file_operation(
-      operation,
-      1m,
+    (result, _) = overtaken(
+      60,
       () => output_of(command),
       _ => [output_of("retag", "10 cat\n30 dog\n40 dog\n"), output_of("merge")],
     )
 
-    if operation == 60 { expect changes is none }  // So no operation was left out.
     match command {
       "search" => expect result == "10\n30\n40\n"
       "search cat" => expect result is "30\n40\n" | "10\n"
@@ -604,13 +606,10 @@ test "a search sees all of a retag or none, whenever that and a merge overtake i
 
 test "a search sees all of an add --replace or none, whichever overtakes the other" with scenarios {
   (search, load) = ("search cat", "add --replace swap")
-  ((paused, other), operation) = (each((search, load), (load, search)), each(1..=60))
+  (paused, other) = each((search, load), (load, search))
   with_index(() => {
     scenarios.write_file("swap", "50 cat\n10 cat\n30 dog\n40 cat\n")
-    (first, second) =
-      sim.pause_at_file_operation(operation, 1m, () => output_of(paused), _ => output_of(other))
-
-    if operation == 60 { expect second is none }  // So no operation was left out.
+    (first, second) = overtaken(60, () => output_of(paused), _ => output_of(other))
     if second is some(meanwhile) {
       found = if paused == search { first } else { meanwhile }
       expect found is "20\n30\n40\n" | "10\n20\n40\n50\n"
@@ -618,19 +617,6 @@ test "a search sees all of an add --replace or none, whichever overtakes the oth
 
     if second is not none or paused == load { expect output_of(search) == "10\n20\n40\n50\n" }
   })
-}
-
-table Change  | arguments: Str {
-  add_nothing | "art add"
-  add         | "art add more"
-  add_replace | "art add --replace day"
-  hide_old    | "art hide 10"
-  unhide_new  | "art unhide 60"
-  retag       | "art retag edits"
-  delete      | "art delete 20"
-  merge       | "art merge"
-  merge_one   | "art merge --newest 1"
-  merge_two   | "art merge --newest 2"
 }
 
 test "no change touches a folder that lacks one of its manifest's segments" (
@@ -642,7 +628,7 @@ test "no change touches a folder that lacks one of its manifest's segments" (
     _ = output_of("add", "60 cat")
     var manifests: List<List<u8>> = [contents("art/manifest")]
     for change in history.first_items(4) {
-      _ = run_command(change.arguments)
+      _ = run_command("art {change.command}")
       manifests.push(contents("art/manifest"))
     }
 
@@ -655,7 +641,7 @@ test "no change touches a folder that lacks one of its manifest's segments" (
 
     before = all_files()
     for change in Change.all {
-      expect run_command(change.arguments).exit_code == 3 and all_files() == before
+      expect run_command("art {change.command}").exit_code == 3 and all_files() == before
     }
   })
 }
@@ -668,7 +654,7 @@ test "whichever manifest is put back, no command touches a segment above its nex
     var copies: List<(List<u8>, Int)> = [(contents("art/manifest"), 2)], highest = 2
     for at, change in history.first_items(5) {
       scenarios.write_file("more", "{60 + at} cat")
-      _ = run_command(change.arguments)
+      _ = run_command("art {change.command}")
       highest = segment_files().max() else panic("there are segments")
       copies.push((contents("art/manifest"), highest))
     }
@@ -681,21 +667,24 @@ test "whichever manifest is put back, no command touches a segment above its nex
     }
 
     before = all_files()
-    for command in Change.all.map(change => change.arguments) + ["art search", "art check"] {
-      expect run_command(command) == older_than("{highest}") and all_files() == before
+    for command in all_but_init() {
+      expect run_command("art {command}") == older_than("{highest}") and all_files() == before
     }
   })
 }
 
-// Lines for pictures whose even and odd IDs have different tags, so that renumbering pays.
-fn themed(ids: [Int]) -> Text {
+// Lines for the pictures from 100 on. Even and odd IDs have different tags, so renumbering pays.
+fn themed_lines(count: Int) -> Text {
+  ids = List.filled_by(count, at => 100 + at)
   ids.map(id => "{id} {List.filled_by(20, n => "theme{id % 2}_{n}").join(" ")}\n").join("")
 }
 
+// After these commands, a merge of the index that `with_index` makes keeps the new order.
+const worth_renumbering: List<Text> = ["add themed", "hide 40 103"]
+
 fn with_index_worth_renumbering(scene: fn()) {
   with_index(() => {
-    _ = output_of("add", themed(List.filled_by(124, at => 100 + at)))
-    _ = output_of("hide 40 103")
+    run_all(worth_renumbering)
     scene()
   })
 }
@@ -744,16 +733,13 @@ test "with any byte of a renumbered segment damaged, a command is right or says 
     expect output_of("merge").contains("kept the new order")
     scenarios.write_file("taken", "101 cat\n")
     (path, manifest) = ("art/4.segment", contents("art/manifest"))
-    (intact, right) = (contents(path), run_from(manifest, command))
-    refusal = (failure(3, "{path} is damaged or missing"), manifest)
+    right = run_from(manifest, command)
+    refusal = (damage_report(path), manifest)
     expect right.0.exit_code == Int(command == "add taken")
-    for at in 0..intact.size {
-      var changed = copy intact
-      changed[at] ^= u8(1) << (at % 8)
-      scenarios.write_file(path, changed)
+    with_each_byte_damaged(path, () => {
       result = run_from(manifest, command)
       expect result == refusal or result == right
-    }
+    })
   })
 }
 
@@ -761,78 +747,80 @@ test "a copy of a segment from before it was renumbered is reported" with scenar
   command = each("search", "hide 100", "merge", "check")
   scenarios.run(main, autostart: false, () => {
     _ = output_of("init")
-    _ = output_of("add", themed(List.filled_by(124, at => 100 + at)))
+    _ = output_of("add", themed_lines(124))
     earlier = contents("art/1.segment")
     expect output_of("hide 103") == "" and output_of("merge").contains("kept the new order")
     scenarios.write_file("art/2.segment", earlier)
-    expect run_command("art {command}") == failure(3, "art/2.segment is damaged or missing")
+    expect run_command("art {command}") == damage_report("art/2.segment")
   })
 }
 
 test "whatever fails, a change is made whole or not at all" with scenarios {
   set_time_limit(120s)
-  command = each("add more", "hide 20 30 101", "unhide 40 103", "merge")
-  with_index_worth_renumbering(() => check_all_or_nothing("art {command}", reads: searches))
-}
+  (has_outdated, command) = each(
+    (false, "add more"),
+    (false, "add --replace day"),
+    (false, "hide 20 30 101"),
+    (false, "unhide 40 103"),
+    (false, "merge"),
+    (true, "retag edits"),
+    (true, "delete 20 101 103"),
+    (true, "merge"),
+    (true, "merge --newest 1"),
+  )
 
-test "whatever fails, a retag, a delete or a merge that drops is whole or not made" with scenarios {
-  set_time_limit(120s)
-  command = each("retag edits", "delete 20 101 103", "merge", "merge --newest 1")
   with_index_worth_renumbering(() => {
-    expect output_of("add more") == "added 1 picture\n" and output_of("delete 30 50 105") == ""
+    if has_outdated {
+      expect output_of("add more") == "added 1 picture\n" and output_of("delete 30 50 105") == ""
+    }
+
     check_all_or_nothing("art {command}", reads: searches + ["art stats"])
   })
-}
-
-test "whatever fails, an add --replace is made whole or not at all" with scenarios {
-  set_time_limit(120s)
-  with_index_worth_renumbering(
-    () => check_all_or_nothing("art add --replace day", reads: searches + ["art stats"])
-  )
 }
 
 test "an init that's interrupted can be run again" with scenarios {
   with_index(() => check_all_or_nothing("new init", reads: ["new check"]))
 }
 
-table Concurrent | arguments: Str {
-  add            | "art add more"
-  hide           | "art hide 20 30 101"
-  unhide         | "art unhide 40 103"
-  merge          | "art merge"
-  search         | "art search"
-}
+// After the setup, each of the first commands is paused to let each of the second ones run.
+data Race { setup: List<Text>, first: List<Text>, second: List<Text>, reads: List<Text> = searches }
+
+const basics: List<Text> = ["add more", "hide 20 30 101", "unhide 40 103", "merge", "search"]
+const outdating: List<Text> = ["retag edits", "delete 10 20 101"]
+const beside_outdating: List<Text> = ["add taken", "unhide 40", "hide 10", "merge", "search"]
+
+const beside_replace: List<Text> = [
+  "add --replace new", "add new", "retag new", "delete 20", "hide 20", "merge",
+]
+
+const merges: List<Text> = ["merge", "merge --newest 1", "merge --newest 2"]
+
+const races: List<Race> = [
+  Race { setup: worth_renumbering, first: basics, second: basics },
+  Race {
+    setup: worth_renumbering + ["delete 30"],
+    first: outdating,
+    second: outdating + beside_outdating,
+  },
+  Race { setup: worth_renumbering, first: ["add --replace day"], second: beside_replace },
+  Race { setup: worth_renumbering, first: beside_replace, second: ["add --replace day"] },
+  Race {
+    setup: ["add more", "delete 10 20"],
+    first: merges,
+    second: merges,
+    reads: ["art search cat", "art stats"],
+  },
+]
 
 test "two commands at once act as if one ran after the other" with scenarios {
   set_time_limit(120s)
-  (first, second) = (each(Concurrent.all), each(Concurrent.all))
-  with_index_worth_renumbering(
-    () => check_concurrent(first.arguments, second.arguments, reads: searches)
-  )
-}
-
-test "a retag or a delete and another command act as if one ran after the other" with scenarios {
-  set_time_limit(120s)
-  changes: List<Text> = ["art retag edits", "art delete 10 20 101"]
-  first = each(changes)
-  second =
-    each(changes + ["art add again", "art unhide 40", "art hide 10", "art merge", "art search"])
-  with_index_worth_renumbering(() => {
-    scenarios.write_file("again", "20 theme1_0\n")
-    _ = output_of("delete 30")
-    check_concurrent(first, second, reads: searches)
-  })
-}
-
-test "an add --replace and another change act as if one ran after the other" with scenarios {
-  set_time_limit(120s)
-  load: Text = "art add --replace day"
-  other: Text =
-    "art {each("add --replace again", "add again", "retag again", "delete 20", "hide 20", "merge")}"
-  (first, second) = each((load, other), (other, load))
-  with_index_worth_renumbering(() => {
-    scenarios.write_file("again", "55 fox\n")
-    check_concurrent(first, second, reads: searches)
+  race = each(races)
+  (first, second) = (each(race.first), each(race.second))
+  with_index(() => {
+    scenarios.write_file("taken", "20 theme1_0\n")
+    scenarios.write_file("new", "55 fox\n")
+    run_all(race.setup)
+    check_concurrent("art {first}", "art {second}", reads: race.reads)
   })
 }
 
@@ -850,29 +838,12 @@ fn output_at_end(process: HostProcess) -> Text {
 
 test "a full merge succeeds, wherever an upload's merge comes in it" with scenarios {
   set_time_limit(120s)
-  operation = each(1..=300)
   with_index(() => {
     _ = output_of("delete 10")
-    (report, small) = sim.pause_at_file_operation(
-      operation,
-      1m,
-      () => output_of("merge"),
-      _ => started("merge --newest 2"),
-    )
+    (report, small) = overtaken(300, () => output_of("merge"), _ => started("merge --newest 2"))
 
-    if operation == 300 { expect small is none }  // So no operation was left out.
     if small is some(process) { _ = output_at_end(process) }
     expect report.starts_with("merged ") and not output_of("stats").contains("outdated")
-  })
-}
-
-test "any two merges at once act as if one ran after the other" with scenarios {
-  set_time_limit(120s)
-  merges: List<Text> = ["art merge", "art merge --newest 1", "art merge --newest 2"]
-  (first, second) = (each(merges), each(merges))
-  with_index(() => {
-    expect output_of("add more") == "added 1 picture\n" and output_of("delete 10 20") == ""
-    check_concurrent(first, second, reads: ["art search cat", "art stats"])
   })
 }
 
@@ -890,11 +861,10 @@ fn pictures_merged(report: Str) -> Int { report.words().get(4)?.to_int() else pa
 
 test "merges go in the order that they came, and a killed one holds nobody up" with scenarios {
   set_time_limit(120s)
-  (operation, is_killed) = (each(1..=300), each(false, true))
+  is_killed = each(false, true)
   with_single_pictures(() => {
-    (first, later) = sim.pause_at_file_operation(
-      operation,
-      1m,
+    (first, later) = overtaken(
+      300,
       () => run_command("art {merge_two}"),
       caller => {
         waiting = List.filled_by(4, _ => started(merge_two))
@@ -904,7 +874,6 @@ test "merges go in the order that they came, and a killed one holds nobody up" w
       },
     )
 
-    if operation == 300 { expect later is none }  // So no operation was left out.
     expect is_killed or first.exit_code == 0
     counts = (later else []).map(process => pictures_merged(output_at_end(process)))
     expect every at in 1..counts.size { counts[at - 1] < counts[at] }
@@ -942,8 +911,7 @@ fn expect_search(pictures: [Picture], wanted: [Text], unwanted: Str) {
   ids = visible
     .filter(picture => wanted.all(tag => picture.tags.has(tag)))
     .map(picture => picture.id)
-  expected = ids.sorted().map(id => "{id}\n").join("")
-  expect output_of("search {wanted.join(" ")} --without {unwanted}") == expected
+  expect output_of("search {wanted.join(" ")} --without {unwanted}") == id_lines(ids)
 }
 
 fn lines_of(pictures: [Picture]) -> Text {
@@ -1038,52 +1006,64 @@ const version1 = embed "../test/version1/"
 // The second version, which had no fingerprints, wrote this one in the same way.
 const version2 = embed "../test/version2/"
 
+// Some changes to that index, and what some searches have to print after them.
+data Case { changes: List<CaseChange>, searches: List<(Text, Text)> }
+data CaseChange { command: Text, input: Text = "", output: Text = "" }
+
+fn by7_without(left_out: [Int]) -> (Text, Text) {
+  ids = [31, 501] + List.filled_by(172, n => 100 + 14 * n)
+  ("by7", id_lines(ids.filter(id => not left_out.has(id))))
+}
+
+fn cases() -> List<Case> {
+  (hide, unhide) = (CaseChange { command: "hide 31 128" }, CaseChange { command: "unhide 114" })
+  neither: (Text, Text) = ("--count --without theme0_0 --without by7", "513\n")
+  retag = CaseChange {
+    command: "retag",
+    input: "100 fox\n114 fox\n501 fox\n",
+    output: "retagged 3 pictures\n",
+  }
+
+  load = CaseChange {
+    command: "add --replace",
+    input: "100 fox\n101 fox\n114 fox\n501 fox\n9000 fox\n",
+    output: "added 2 pictures, replaced 3\n",
+  }
+
+  [
+    Case { changes: [], searches: [by7_without([114]), neither] },
+    Case { changes: [hide], searches: [by7_without([31, 114, 128]), neither] },
+    Case { changes: [hide, unhide], searches: [by7_without([31, 128]), neither] },
+    Case {
+      changes: [retag, CaseChange { command: "delete 31 128 102" }],
+      searches: [
+        ("fox", "100\n501\n"),
+        by7_without([31, 100, 114, 128, 501]),
+        ("--count", "1198\n"),
+      ],
+    },
+    Case {
+      changes: [load],
+      searches: [("fox", "100\n101\n501\n9000\n"), ("fox by7", ""), ("--count", "1202\n")],
+    },
+  ]
+}
+
 test "an index from an earlier version can be searched, changed and merged" with scenarios {
-  files = each(version1, version2)
+  (files, case) = (each(version1, version2), each(cases()))
   scenarios.run(main, autostart: false, () => {
     _ = output_of("init")
     for (name, saved) in files { scenarios.write_file("art/{name}", saved) }
-    var by7 = ([31, 501] + List.filled_by(172, n => 100 + 14 * n)).filter(id => id != 114)
-    for command in ["check", "hide 31 128", "unhide 114", "merge", "check"] {
+    for change in case.changes {
+      expect output_of(change.command, change.input) == change.output
+    }
+
+    for command in ["check", "merge", "check"] {
       _ = output_of(command)
-      if command == "hide 31 128" { by7.retain(id => id is not (31 | 128)) }
-      if command == "unhide 114" { by7.push(114) }
-      expect output_of("search by7") == by7.sorted().map(id => "{id}\n").join("")
-      expect output_of("search --count --without theme0_0 --without by7") == "513\n"
+      for (arguments, output) in case.searches { expect output_of("search {arguments}") == output }
       expect run_command("art add", input: "2498 cat")
         == failure(1, "picture 2498 is already in the index")
       expect run_command("art hide 103") == failure(1, "picture 103 isn't in the index")
-    }
-  })
-}
-
-test "an earlier version's pictures can be retagged and deleted" with scenarios {
-  files = each(version1, version2)
-  scenarios.run(main, autostart: false, () => {
-    _ = output_of("init")
-    for (name, saved) in files { scenarios.write_file("art/{name}", saved) }
-    expect output_of("retag", "100 fox\n114 fox\n501 fox\n") == "retagged 3 pictures\n"
-    expect output_of("delete 31 128 102") == ""
-    by7 = List.filled_by(169, n => "{142 + 14 * n}\n").join("")
-    for command in ["check", "merge", "check"] {
-      _ = output_of(command)
-      expect output_of("search fox") == "100\n501\n" and output_of("search by7") == by7
-      expect output_of("search --count") == "1198\n"
-    }
-  })
-}
-
-test "an earlier version's pictures can be replaced, among new ones" with scenarios {
-  files = each(version1, version2)
-  scenarios.run(main, autostart: false, () => {
-    _ = output_of("init")
-    for (name, saved) in files { scenarios.write_file("art/{name}", saved) }
-    expect output_of("add --replace", "100 fox\n101 fox\n114 fox\n501 fox\n9000 fox\n")
-      == "added 2 pictures, replaced 3\n"
-    for command in ["check", "merge", "check"] {
-      _ = output_of(command)
-      expect output_of("search fox") == "100\n101\n501\n9000\n"
-      expect output_of("search fox by7") == "" and output_of("search --count") == "1202\n"
     }
   })
 }
