@@ -295,6 +295,22 @@ test "a replaced picture stays hidden, but a deleted one's ID comes back visible
   })
 }
 
+test "hidden and replaced pictures are left out beside many rare tags" with scenarios {
+  (highest, rare) = ("18446744073709551615", List.filled_by(17, n => "a{n + 1}"))
+  with_empty_index(() => {
+    lines =
+      "{highest} cat -x\n0 cat\n5 cat {rare.join(" ")}\n7 cat\n9 cat -x\n11 cat a17\n13 cat a18\n"
+    expect output_of("add", lines) == "added 7 pictures\n" and output_of("hide 9 0") == ""
+    expect output_of("add --replace", "9 cat -x owl\n7 Cat -x\n")
+      == "added 0 pictures, replaced 2\n"
+    expect output_of("search --count cat {rare.map(tag => "--without={tag}").join(" ")}") == "2\n"
+    expect output_of("search -- -x") == "7\n{highest}\n"
+    expect output_of("delete 9 7") == ""
+    expect output_of("merge --newest 1")
+      == "merged 1 segment with 0 pictures\ndropped 2 outdated entries\n"
+  })
+}
+
 test "both of add --replace's numbers have commas in thousands" with scenarios {
   lines = themed_lines(2001).lines()
   with_index(() => {
