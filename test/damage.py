@@ -4,10 +4,10 @@
 A command has to do just what it does on the intact file, or report the damage and change nothing.
 `check` and `merge` have to report it. It flips a bit in every Nth byte, where N is the argument.
 """
-import os
 import pathlib
-import subprocess
 import sys
+
+import pictag
 
 STRIDE = int(sys.argv[1]) if len(sys.argv) > 1 else 7
 COUNT = 65_536 + 40
@@ -19,9 +19,8 @@ def id_of(rank):
 
 
 def run(command, input=""):
-    args = [os.environ["PROGRAM"], "art", *command.split()]
-    result = subprocess.run(args, input=input, capture_output=True, text=True)
-    return result.returncode, result.stdout, result.stderr, MANIFEST.read_bytes()
+    result = pictag.run(*command.split(), input=input, may_fail=True)
+    return result.code, result.output, result.errors, MANIFEST.read_bytes()
 
 
 def run_and_undo(command, input=""):

@@ -3,36 +3,30 @@
 
 Each has to take about as long as it does if the same pictures are in one segment.
 """
-import os
 import random
-import subprocess
+
+from pictag import run
 
 COUNT, SEGMENTS = 2_000_000, 600
 
 
-def run(index, *args, ids=()):
-    """Returns the output, and the seconds of CPU."""
+def load(index, *command, ids):
     with open("lines", "w") as file:
         file.writelines(f"{picture} cat\n" for picture in ids)
-    with subprocess.Popen([os.environ["PROGRAM"], index, *args], stdout=subprocess.PIPE) as process:
-        output = process.stdout.read()
-        _, status, usage = os.wait4(process.pid, 0)
-    assert status == 0
-    return output, usage.ru_utime + usage.ru_stime
+    return run(*command, "lines", index=index)
 
 
-def expect_as_quick(index, plain, *args, ids):
-    expected, plain_seconds = run(plain, *args, "lines", ids=ids)
-    output, seconds = run(index, *args, "lines", ids=ids)
-    assert output == expected
-    assert seconds < 2 * plain_seconds + 0.5, f"{index} took {seconds:.2f} s, not {plain_seconds:.2f}"
+def expect_as_quick(index, plain, *command, ids):
+    expected, actual = load(plain, *command, ids=ids), load(index, *command, ids=ids)
+    assert actual.output == expected.output
+    assert actual.seconds < 2 * expected.seconds + 0.5, (index, actual.cost(), expected.cost())
 
 
 for index in "retagged", "plain":
-    run(index, "init")
-    run(index, "add", "lines", ids=range(COUNT))
+    run("init", index=index)
+    load(index, "add", ids=range(COUNT))
 for n in range(SEGMENTS):
-    run("retagged", "retag", "lines", ids=[n, COUNT - 1 - n])
+    load("retagged", "retag", ids=[n, COUNT - 1 - n])
 expect_as_quick("retagged", "plain", "add", "--replace", ids=range(COUNT))
 
 # The pictures have even IDs, and are dealt out among the segments in several ways.
@@ -45,11 +39,11 @@ for index, parts in {
     "any_sizes": [shuffled[start:end] for start, end in zip(cuts, cuts[1:])],
 }.items():
     plain = f"{index}_plain"
-    run(index, "init")
+    run("init", index=index)
     for part in parts:
-        run(index, "add", "lines", ids=part)
-    run(plain, "init")
-    run(plain, "add", "lines", ids=(picture for part in parts for picture in part))
+        load(index, "add", ids=part)
+    run("init", index=plain)
+    load(plain, "add", ids=(picture for part in parts for picture in part))
 
     expect_as_quick(index, plain, "add", ids=range(1, COUNT, 2))
     expect_as_quick(index, plain, "retag", ids=range(0, COUNT, 3))

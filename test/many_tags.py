@@ -3,11 +3,10 @@
 
 None may cost much more than a `check`, which reads every list in the index.
 """
-import os
 import random
-import subprocess
 
-PICTAG = [os.environ["PROGRAM"], "art"]
+from pictag import line, run, without
+
 COUNT, ARTISTS = 500_000, 20_000
 
 
@@ -15,28 +14,18 @@ def tags_of(picture):
     return f"artist{picture * 7919 % ARTISTS}", f"fandom{picture % 101}", f"style{picture % 3}"
 
 
-def run(*args):
-    """Returns the output, the seconds of CPU and the peak of memory in MB."""
-    with subprocess.Popen([*PICTAG, *args], stdout=subprocess.PIPE, text=True) as process:
-        output = process.stdout.read()
-        _, status, usage = os.wait4(process.pid, 0)
-    assert status == 0
-    return output, usage.ru_utime + usage.ru_stime, usage.ru_maxrss / 1024
-
-
 def add(ids):
-    lines = "".join(f"{picture} {' '.join(tags_of(picture))}\n" for picture in ids)
-    subprocess.run([*PICTAG, "add"], input=lines, capture_output=True, text=True, check=True)
+    run("add", input="".join(line(picture, tags_of(picture)) for picture in ids))
 
 
 def expect_search(wanted, unwanted):
     needed, left_out = set(wanted), set(unwanted)
     ids = [n for n in range(COUNT) if left_out.isdisjoint(tags := tags_of(n)) and needed <= {*tags}]
-    _, check_seconds, check_mb = run("check")
+    check = run("check")
     for option, expected in ([], ids), (["--count"], [len(ids)]):
-        output, seconds, mb = run("search", *option, *wanted, *(f"--without={t}" for t in unwanted))
-        assert list(map(int, output.split())) == expected, (option, wanted, len(unwanted))
-        assert seconds < 3 * check_seconds + 0.5 and mb < check_mb + 50, f"{seconds:.2f} s, {mb:.0f} MB"
+        found = run("search", *option, *wanted, *without(unwanted))
+        assert list(map(int, found.output.split())) == expected, (option, wanted, len(unwanted))
+        assert found.seconds < 3 * check.seconds + 0.5 and found.mb < check.mb + 50, found.cost()
 
 
 def expect_drawn_searches():

@@ -7,16 +7,12 @@ import itertools
 import os
 import resource
 import signal
-import subprocess
 import time
 
-PICTAG = [os.environ["PROGRAM"], "art"]
+from pictag import run, seconds_so_far, start, without
+
 COUNT, ARTISTS = 1_000_000, 20_000
 new_ids = itertools.count(COUNT)
-
-
-def run(*args, input=None):
-    subprocess.run([*PICTAG, *args], input=input, capture_output=True, text=True, check=True)
 
 
 def add_one():
@@ -30,15 +26,14 @@ def upload():
 
 def read_during(changes, *args):
     """Returns the reader's exit code and output. It may only do the work a few times over."""
-    quiet = subprocess.Popen([*PICTAG, *args], stdout=subprocess.DEVNULL, stderr=subprocess.DEVNULL)
-    usage = os.wait4(quiet.pid, 0)[2]
-    allowed = 4 * (usage.ru_utime + usage.ru_stime) + 0.5
+    allowed = 4 * run(*args, may_fail=True).seconds + 0.5
 
-    with subprocess.Popen([*PICTAG, *args], stdout=subprocess.PIPE, text=True) as reader:
+    with start(*args) as reader:
         try:
             while reader.poll() is None:
                 reader.send_signal(signal.SIGSTOP)
-                assert cpu_seconds(reader) < allowed, f"{args[0]} is still running"
+                if reader.returncode is None:  # Sending a signal may find that it has ended.
+                    assert seconds_so_far(reader) < allowed, f"{args[0]} is still running"
                 changes()
                 reader.send_signal(signal.SIGCONT)
                 time.sleep(0.001)
@@ -47,19 +42,11 @@ def read_during(changes, *args):
         return reader.returncode, reader.stdout.read()
 
 
-def cpu_seconds(process):
-    if process.returncode is not None:
-        return 0
-    with open(f"/proc/{process.pid}/stat") as stat:
-        ticks = sum(map(int, stat.read().rpartition(")")[2].split()[11:13]))
-    return ticks / os.sysconf("SC_CLK_TCK")
-
-
 run("init")
 run("add", input="".join(f"{n} artist{n % ARTISTS} style{n % 7}\n" for n in range(COUNT)))
 add_one()
 
-SEARCH = ["search", "--count", "--without=new", *(f"--without=artist{n}" for n in range(1000))]
+SEARCH = ["search", "--count", "--without=new", *without(f"artist{n}" for n in range(1000))]
 FOUND = f"{COUNT - 1000 * COUNT // ARTISTS}\n"
 
 assert read_during(upload, *SEARCH) == (0, FOUND)
