@@ -249,8 +249,8 @@ fn Lists.ranks(self, reader: Reader, excluded: NumberSet, edit work: Work, limit
   is_shared = @effort + chunk_effort * chunks > limit
 
   // Ranks that come in order need no sorting, and a share's are better marked with the others'.
-  max_listed = @pictures
-    / if reader.has_ranks() and not is_shared { found.sparse } else { pictures_per_word }
+  needs_sorting = reader.has_ranks() and not is_shared
+  max_listed = @pictures / if needs_sorting { found.sparse } else { pictures_per_word }
   sets = in_shares(
     is_shared,
     edit work,

@@ -26,4 +26,4 @@ def cpu_seconds(index, is_chosen):
 
 
 plain, crafted = cpu_seconds("plain", lambda tag: True), cpu_seconds("crafted", crowds_old_hash)
-assert crafted < 10 * plain + 0.5, f"crafted tags took {crafted:.2f} s, and plain ones {plain:.2f} s"
+assert crafted < 10 * plain + 0.5, f"crafted tags took {crafted:.2f} s, not {plain:.2f} s"

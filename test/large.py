@@ -93,7 +93,7 @@ class Index:
 
 @contextlib.contextmanager
 def paused_merge():
-    """Gives a merge that's stopped in the middle of its work, however quick it is, until the end."""
+    """Gives a merge that stays stopped in the middle of its work, however quick it is."""
     folder = os.open("art", os.O_RDONLY)
     fcntl.flock(folder, fcntl.LOCK_EX)  # It can't finish until this is released.
     merge = start("merge")
@@ -186,7 +186,8 @@ def replace_during_a_merge(index):
     ids = [*range(COUNT + 1, COUNT + 2001), *edited]
     expected = expected_report(ids)
     with paused_merge() as merge:
-        assert index.load("add", "--replace", ids=ids, tags=["ink", "fandom3", "dragon"]) == expected
+        printed = index.load("add", "--replace", ids=ids, tags=["ink", "fandom3", "dragon"])
+        assert printed == expected
         index.expect_searches()
 
     assert report_of(merge).startswith(f"merged 1 segment with {count:,} pictures\n")

@@ -31,7 +31,8 @@ def expect_search(wanted, unwanted):
 def expect_drawn_searches():
     for wanted in [], ["style0"], ["style1", "fandom7"], ["artist5"]:
         for most in 100, 2 * ARTISTS:
-            unwanted = [f"artist{n}" for n in rng.sample(range(2 * ARTISTS), rng.randint(most // 4, most))]
+            artists = rng.sample(range(2 * ARTISTS), rng.randint(most // 4, most))
+            unwanted = [f"artist{n}" for n in artists]
             unwanted += [f"fandom{n}" for n in rng.sample(range(101), rng.choice([0, 1, 60]))]
             unwanted += ["style2"] * rng.randint(0, 1)
             rng.shuffle(unwanted)
