@@ -61,8 +61,7 @@ None.
   describe the file.
 
 **Merges**
-- Segments only merge when the `merge` command is run. It leaves out those that are added after it
-  has begun.
+- A merge leaves out the segments that are added after it has begun.
 - A merge drops the entries that were outdated in its segments when it began, and the tags that only
   they had. Those that become outdated while it runs stay so, until a later merge. If no picture
   remains, it writes no segment, but reports any damage in those that it would remove.
