@@ -274,4 +274,4 @@ In src/, main reads the command line, and passes it to changes, index_search, me
 The scripts in test/ run the built program, through test/pictag.py.
 
 src/main.counts is a profile that speeds up the build's code by about 4%. After a large change, take
-it again with `stet build --profile -- python3 demo/load.py tmp/main tmp/load`, in about 12 minutes.
+it again with `stet build --profile -- python3 demo/load.py tmp/main tmp/load`, in about 10 minutes.
